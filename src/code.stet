@@ -1,0 +1,27 @@
+// Nested categories and regions, such as works/roads/bridges or uk/wales.
+import unicode
+
+// The levels go from the broadest to the narrowest.
+pub type Code { pub readonly levels: List<Text> }
+
+pub Code is Shown, FromText {
+  misfit = "must be names with a slash between them, such as works/roads"
+
+  fn text(self) -> Text { @levels.join("/") }
+
+  // Case and the spaces around a level don't count.
+  fn read(text: Str) -> Code? {
+    levels = text.split('/').map(level => unicode.name_key(level))
+    if levels.any(level => level.is_empty()) { none } else { Code { levels } }
+  }
+}
+
+// Returns whether `inner` is this code, or is nested in it at any depth.
+pub fn Code.covers(self, inner: Code) -> Bool {
+  @levels.size <= inner.levels.size and inner.levels[..@levels.size] == @levels
+}
+
+// Returns whether any of the wanted codes covers one that's offered. Naming none accepts anything.
+pub fn accepts(wanted: [Code], offered: [Code]) -> Bool {
+  wanted.is_empty() or wanted.any(outer => offered.any(inner => outer.covers(inner)))
+}
