@@ -1,7 +1,7 @@
 // Values that several modules' tests use.
 import ./code { Code }
 import ./interest { Supplier }
-import ./tender { Tender }
+import ./tender { Money, Tender }
 
 pub fn codes(text: Str) -> List<Code> {
   text.words().map(word => Code.read(word) else panic("that's a code"))
@@ -26,3 +26,5 @@ pub fn bridge() -> Tender {
     deadline: day(30),
   }
 }
+
+pub fn money(amount: u8) -> Money { Money.units(Int(amount) * 100) }
