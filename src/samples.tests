@@ -1,6 +1,8 @@
 // Values that several modules' tests use.
+import json
 import ./code { Code }
-import ./interest { Supplier }
+import ./feed { Event }
+import ./interest { Interest, InterestId, Supplier }
 import ./tender { Money, Tender }
 
 pub fn codes(text: Str) -> List<Code> {
@@ -28,3 +30,15 @@ pub fn bridge() -> Tender {
 }
 
 pub fn money(amount: u8) -> Money { Money.units(Int(amount) * 100) }
+
+// The feed's line for an interest in one category, which is also the interest's name.
+pub fn interest_line(name: Str, category: Str) -> Text {
+  interest = Interest { supplier: supplier(name), name: category, categories: codes(category) }
+  json.encode(Event.interest(interest)) + "\n"
+}
+
+pub fn removal_line(name: Str, category: Str) -> Text {
+  json.encode(Event.remove_interest(InterestId { supplier: supplier(name), name: category })) + "\n"
+}
+
+pub fn tender_line(tender: Tender) -> Text { json.encode(Event.tender(tender)) + "\n" }
