@@ -25,3 +25,8 @@ pub Tender is Json
 
 // The words that an interest can exclude.
 pub fn Tender.words(self) -> Words { Words.of([@title, @description]) }
+
+// Returns whether two versions differ in nothing but their numbers.
+pub fn Tender.has_same_terms(self, other: Tender) -> Bool {
+  Tender { ..self, version: other.version } == other
+}

@@ -1,0 +1,78 @@
+// One tender's versions, and what each supplier has been told of it.
+//
+// Notices aren't queued up for each version. A supplier's next one is worked out when its turn
+// comes, from what they know and how the tender stands, and only one is under way at a time.
+import ./interest { Supplier }
+import ./tender { Tender }
+
+// `at` and `since` are positions in the dossier's versions.
+pub data Notice {
+  at: Size,
+  since: Size?,    // The version that the supplier knows, or none to send the whole tender.
+  is_match: Bool,  // Whether the tender still matches one of the supplier's interests.
+}
+
+pub type Outcome = delivered | refused
+
+// A supplier's latest notice. Until it has an outcome, it may or may not have reached them.
+pub data Contact { notice: Notice, outcome: Outcome? }
+
+// How a version that has just arrived compares with those in the dossier.
+pub type Arrival = newer | repeated | outdated | conflicting
+
+pub type Dossier {
+  pub readonly versions: List<Tender>,
+  pub readonly matches: Set<Supplier>,  // The latest version's.
+  pub readonly contacts: Map<Supplier, Contact>,
+} where versions.size > 0
+
+pub fn Dossier.new(take tender: Tender, matches: [Supplier]) -> Dossier {
+  Dossier { versions: [tender], matches: Set.of(matches), contacts: Map() }
+}
+
+pub fn Dossier.latest(self) -> read Tender { @versions[@versions.size - 1] }
+
+pub fn Dossier.compare(self, tender: Tender) -> Arrival {
+  if tender.version > @latest().version { return :newer }
+  known = @versions.first_where(each => each.version == tender.version) else return :outdated
+  if known == tender { :repeated } else { :conflicting }
+}
+
+pub fn Dossier.amend(edit self, take tender: Tender, matches: [Supplier]) {
+  require tender.version > @latest().version
+
+  @versions.push(tender)
+  @matches = Set.of(matches)
+}
+
+// Returns the notice that the supplier is owed, or none if they're up to date.
+pub fn Dossier.owed_to(self, supplier: Supplier) -> Notice? {
+  whole = Notice { at: @versions.size - 1, since: none, is_match: @matches.has(supplier) }
+  contact = @contacts.get(supplier) else return if whole.is_match { whole } else { none }
+  known = contact.notice.at
+  match contact.outcome {
+    // It's sent again just as it was, so that the mail service can recognize a repeat.
+    none => contact.notice
+    // An earlier try may have got through, so there's no telling which version they know.
+    some(:refused) => whole
+    some(:delivered) if @versions[known].has_same_terms(@latest()) => none
+    some(:delivered) => Notice { ..whole, since: known }
+  }
+}
+
+// Returns the notice to send. No other can follow it until `finish` is called.
+pub fn Dossier.begin(edit self, supplier: Supplier) -> Notice? {
+  notice = try @owed_to(supplier)
+  @contacts[supplier] = Contact { notice, outcome: none }
+  notice
+}
+
+pub fn Dossier.is_sending_to(self, supplier: Supplier) -> Bool {
+  @contacts.get(supplier) is some(contact) and contact.outcome is none
+}
+
+pub fn Dossier.finish(edit self, supplier: Supplier, outcome: Outcome) {
+  require @is_sending_to(supplier)
+
+  @contacts[supplier].outcome = outcome
+}

@@ -1,0 +1,70 @@
+import ./samples { bridge, day, supplier }
+
+fn ann() -> Supplier { supplier("ann") }
+
+fn bo() -> Supplier { supplier("bo") }
+
+fn postponed(version: tender.Version, to: u8) -> Tender {
+  Tender { ..bridge(), version, deadline: day(to) }
+}
+
+fn told_to_ann() -> Dossier {
+  var dossier = Dossier.new(bridge(), [ann()])
+  expect dossier.begin(ann()) == Notice { at: 0, since: none, is_match: true }
+  dossier.finish(ann(), :delivered)
+  dossier
+}
+
+test "nothing is owed to someone who has been told, or who doesn't match" {
+  dossier = told_to_ann()
+  expect dossier.owed_to(ann()) is none and dossier.owed_to(bo()) is none
+}
+
+test "a newcomer is owed the whole tender, and a past match what changed" {
+  var dossier = told_to_ann()
+  dossier.amend(postponed(2, 40), [bo()])
+  expect dossier.owed_to(bo()) == Notice { at: 1, since: none, is_match: true }
+  expect dossier.owed_to(ann()) == Notice { at: 1, since: 0, is_match: false }
+}
+
+test "someone who stops matching before they're told is never told" {
+  var dossier = Dossier.new(bridge(), [ann()])
+  dossier.amend(Tender { ..bridge(), version: 2, status: :canceled }, [])
+  expect dossier.begin(ann()) is none
+}
+
+test "a notice that's under way is finished before the cancellation follows it" {
+  var dossier = Dossier.new(bridge(), [ann()])
+  first = dossier.begin(ann())
+  dossier.amend(Tender { ..bridge(), version: 2, status: :canceled }, [])
+  expect dossier.begin(ann()) == first
+  dossier.finish(ann(), :delivered)
+  expect dossier.begin(ann()) == Notice { at: 1, since: 0, is_match: false }
+}
+
+test "amendments that arrive before a supplier's turn are merged, and may cancel out" {
+  var dossier = told_to_ann()
+  dossier.amend(postponed(2, 40), [ann()])
+  dossier.amend(postponed(3, 50), [ann()])
+  expect dossier.owed_to(ann()) == Notice { at: 2, since: 0, is_match: true }
+  dossier.amend(Tender { ..bridge(), version: 4 }, [ann()])
+  expect dossier.owed_to(ann()) is none
+}
+
+test "after a refusal, the whole tender is owed" {
+  var dossier = told_to_ann()
+  dossier.amend(postponed(2, 40), [ann()])
+  _ = dossier.begin(ann())
+  dossier.finish(ann(), :refused)
+  dossier.amend(Tender { ..bridge(), version: 3 }, [])
+  expect dossier.owed_to(ann()) == Notice { at: 2, since: none, is_match: false }
+}
+
+test "only a higher version is newer" {
+  var dossier = told_to_ann()
+  dossier.amend(postponed(3, 40), [])
+  expect dossier.compare(postponed(4, 40)) is :newer
+  expect dossier.compare(postponed(3, 40)) is :repeated and dossier.compare(bridge()) is :repeated
+  expect dossier.compare(postponed(2, 40)) is :outdated
+  expect dossier.compare(postponed(3, 41)) is :conflicting
+}
