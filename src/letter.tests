@@ -1,0 +1,64 @@
+import ./samples { bridge, codes, day, supplier }
+
+fn whole_letter(tender: Tender) -> Letter {
+  write(Dossier.new(tender, []), supplier("ann"), Notice { at: 0, since: none, is_match: true })
+}
+
+fn change_letter(earlier: Tender, later: Tender, is_match: Bool = true) -> Letter {
+  var dossier = Dossier.new(earlier, [])
+  dossier.amend(Tender { ..later, version: 2 }, [])
+  write(dossier, supplier("ann"), Notice { at: 1, since: 0, is_match })
+}
+
+test "a first notice has the whole tender" {
+  letter = whole_letter(bridge())
+  expect letter.subject == "Tender T-1: Repaint the bridge" and letter.kind is :whole
+  expect letter.text == """
+    Tender T-1, version 1
+
+    Status: open
+    Title: Repaint the bridge
+    Deadline: 2027-03-31T00:00:00Z
+    Value: 50,000.00
+    Categories: works/roads/bridges
+    Regions: uk/wales
+    Description: The old paint has lead in it.
+
+    """
+}
+
+test "a later notice has only what changed" {
+  moved = Tender { ..bridge(), deadline: day(40), value: none, regions: codes("fr be") }
+  letter = change_letter(bridge(), moved, is_match: false)
+  expect letter.subject == "New deadline for tender T-1: Repaint the bridge" and letter.version == 2
+  expect letter.text == """
+    Tender T-1, version 2
+    This has changed since version 1:
+
+    Deadline: 2027-04-10T00:00:00Z
+    Value: not given
+    Regions: fr, be
+
+    It no longer matches your saved interests, but you'll still hear of changes.
+
+    """
+}
+
+test "the subject names the most important change" {
+  canceled = Tender { ..bridge(), status: :canceled, deadline: day(1) }
+  expect change_letter(bridge(), canceled).kind is :cancellation
+  expect whole_letter(canceled).kind is :cancellation
+  expect change_letter(canceled, bridge()).kind is :reopening
+  expect change_letter(bridge(), Tender { ..bridge(), title: "Paint" }).kind is :amendment
+}
+
+test "a tender's text can't add a header or a field" {
+  letter = whole_letter(Tender {
+    ..bridge(),
+    title: "Paint\r\nBcc: eve@example.com",
+    description: "Hi\nStatus: canceled",
+  })
+
+  expect letter.subject == "Tender T-1: Paint Bcc: eve@example.com"
+  expect letter.text.ends_with("Description: Hi\n  Status: canceled\n")
+}
