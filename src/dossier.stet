@@ -76,3 +76,9 @@ pub fn Dossier.finish(edit self, supplier: Supplier, outcome: Outcome) {
 
   @contacts[supplier].outcome = outcome
 }
+
+// Returns everyone who is owed a notice.
+pub fn Dossier.owed_suppliers(self) -> List<Supplier> {
+  audience = @contacts.keys() + @matches.keys().filter(supplier => not @contacts.has(supplier))
+  audience.filter(supplier => @owed_to(supplier) is not none)
+}

@@ -1,0 +1,26 @@
+// Rotates who hears first.
+//
+// Each tender has different suppliers, so stepping round a fixed ring wouldn't be fair. They line
+// up by how long it is since each was first.
+import ./interest { Supplier }
+
+pub type Rotation { rounds: Size, last_led: Map<Supplier, Size> }
+
+pub fn Rotation.new() -> Rotation { Rotation { rounds: 0, last_led: Map() } }
+
+// Returns the suppliers in the order that they should hear, and sends the first to the back of
+// later lines.
+pub fn Rotation.line_up(edit self, suppliers: [Supplier]) -> List<Supplier> {
+  line = suppliers.sorted_by(supplier => @last_round_led(supplier))
+
+  // Being the only one to hear isn't a head start, so it doesn't use up a turn.
+  if line.size > 1 {
+    @rounds += 1
+    @last_led[line[0]] = @rounds
+  }
+
+  line
+}
+
+// Rounds count from 1, so someone who has never led comes before everyone who has.
+fn Rotation.last_round_led(self, supplier: Supplier) -> Size { @last_led.get(supplier) else 0 }
