@@ -1,0 +1,196 @@
+import ./samples { bridge, day, supplier }
+import ./tender { Status }
+
+type Person = ann | bo | cy
+type Lot = one | two
+type Day = u8 where it <= 3
+data Terms { status: Status, deadline: Day, is_large: Bool }
+type Ending = delivered | refused | lost | unconfirmed
+
+type Step =
+  | publish(Lot, Terms, Set<Person>)
+  | send
+  | end_call(u8, Ending)
+  | release_retries
+  | next_day
+  | restart
+
+// What a supplier has gathered about one tender, from the text of their letters alone.
+data Belief { version: Int = 0, fields: Map<Text, Text> = Map() }
+
+data Call { errand: Errand, letter: Letter }
+
+// An outbox, with a mail service that drops repeats, and the suppliers who read its letters.
+type World {
+  outbox: Outbox,
+  today: u8 = 0,
+  published: Map<Text, Tender> = Map(),
+  matches: Map<Text, List<Supplier>> = Map(),
+  calls: List<Call> = [],
+  resting: Set<Errand> = Set(),
+  seen: List<Letter> = [],
+  was_refused: Set<Errand> = Set(),
+  begun: Set<Errand> = Set(),
+  beliefs: Map<Errand, Belief> = Map(),
+}
+
+fn World.take_step(edit self, step: Step) {
+  now = day(@today)
+  match step {
+    :publish(lot, terms, people) => @publish(lot.name, terms, people)
+    :send => _ = @send()
+    :end_call(which, ending) => if @calls.size > 0 { @end_call(Int(which) % @calls.size, ending) }
+    :release_retries => {
+      @outbox.release_retries(MonotonicTime.distant_future(), now)
+      @resting.clear()
+    }
+    :next_day => @today = min(@today + 1, 4)
+    :restart => {
+      @outbox = Outbox.new(@outbox.ledger, now)
+      @calls.clear()
+      @resting.clear()
+    }
+  }
+}
+
+fn World.publish(edit self, id: Str, terms: Terms, people: Set<Person>) {
+  tender = Tender {
+    ..bridge(),
+    id,
+    version: (@published.get(id)?.version else 0) + 1,
+    status: terms.status,
+    deadline: day(terms.deadline),
+    title: if terms.is_large { "large" } else { "small" },
+  }
+
+  matches = people.map(person => supplier(person.name)).filter(_ => terms.status is :open)
+  @outbox.publish(tender, matches, day(@today))
+  @published[id] = tender
+  @matches[id] = matches
+}
+
+fn World.send(edit self) -> Bool {
+  now = day(@today)
+  waiting = @outbox.ledger.turns.keys().filter(errand => {
+    not (@calls.any(call => call.errand == errand)
+      or @resting.has(errand)
+      or @outbox.set_aside.has(errand))
+  })
+
+  most_urgent = waiting.min_by(errand => @outbox.ledger.rank(errand, now) else panic("it's owed"))
+  expect @outbox.take_next(now) == most_urgent
+  errand = most_urgent else return false
+
+  // Nobody's first notice is of a tender that doesn't match.
+  if @begun.add(errand) { expect @matches[errand.tender].has(errand.supplier) }
+  @calls.push(Call { errand, letter: @outbox.begin(errand) })
+  true
+}
+
+fn World.end_call(edit self, at: Int, ending: Ending) {
+  call = @calls.remove(at)
+  if ending is :delivered | :unconfirmed { @receive(call) }
+  match ending {
+    :delivered => @outbox.finish(call.errand, :delivered, day(@today))
+    :refused => {
+      @outbox.finish(call.errand, :refused, day(@today))
+      @was_refused.add(call.errand)
+    }
+    :lost | :unconfirmed => {
+      _ = @outbox.retry_later(call.errand, Clock.monotonic())
+      @resting.add(call.errand)
+    }
+  }
+}
+
+fn World.receive(edit self, call: Call) {
+  if @seen.has(call.letter) { return }
+  @seen.push(call.letter)
+
+  var fields = Map<Text, Text>()
+  for line in call.letter.text.lines() {
+    if line.cut_text(": ") is (label, some(value)) { fields[label] = value }
+  }
+
+  edit belief = @beliefs.get_or_insert(call.errand, Belief {})
+  if @was_refused.has(call.errand) {
+    expect call.letter.version >= belief.version
+  } else if belief.version == 0 {
+    expect fields.size == 7
+  } else {
+    expect call.letter.version > belief.version
+    expect fields.size > 0 and fields.all((label, value) => belief.fields[label] != value)
+  }
+
+  belief.version = call.letter.version
+  for label, value in fields { belief.fields[label] = value }
+}
+
+// Lets the mail service recover, and sends all that's left.
+fn World.settle(edit self) {
+  while @calls.size > 0 { @end_call(0, :delivered) }
+  @take_step(:release_retries)
+  while @send() { @end_call(0, :delivered) }
+  expect @outbox.is_idle()
+  expect @outbox.set_aside.all(errand => @was_refused.has(errand))
+
+  @take_step(:restart)
+  while @send() { @end_call(0, :delivered) }
+}
+
+fn check_story(steps: [Step]) {
+  var world = World { outbox: Outbox.new(Ledger.new(), day(0)) }
+  for step in steps { world.take_step(step) }
+  world.settle()
+
+  for id, suppliers in world.matches {
+    expect suppliers.all(supplier => world.beliefs.has(Errand { tender: id, supplier }))
+  }
+
+  for errand, belief in world.beliefs {
+    tender = world.published[errand.tender]
+    expect belief.fields["Status"] == tender.status.name and belief.fields["Title"] == tender.title
+    expect belief.fields["Deadline"] == "{tender.deadline}".replace(".000", "")
+  }
+}
+
+test "whatever happens, each supplier hears in order and ends up knowing the truth" (
+  steps: List<Step>,
+) {
+  check_story(steps)
+}
+
+// Steps in no order seldom get a supplier through several versions.
+test "the same when each amendment overtakes a call" (
+  rounds: List<(Terms, Set<Person>, u8, Ending, Step)>,
+) {
+  check_story(rounds.flat_map(((terms, people, which, ending, extra)) => {
+    [Step.publish(:one, terms, people), :end_call(which, ending), :send, extra]
+  }))
+}
+
+test "a failing errand waits longer each time, up to a limit" {
+  var outbox = Outbox.new(Ledger.new(), day(0)), clock = Clock.monotonic()
+  outbox.publish(bridge(), [supplier("ann")], day(0))
+  for seconds in [1, 2, 4, 8, 16, 32, 64, 128, 256, 300, 300] {
+    errand = outbox.take_next(day(0)) else panic("it's due")
+    _ = outbox.begin(errand)
+    expect outbox.retry_later(errand, clock) == 1s * seconds
+    clock += 1s * seconds
+    outbox.release_retries(clock - 1ms, day(0))
+    expect outbox.take_next(day(0)) is none and not outbox.is_idle()
+    outbox.release_retries(clock, day(0))
+  }
+}
+
+test "a refused notice is set aside until the tender changes" {
+  var outbox = Outbox.new(Ledger.new(), day(0))
+  outbox.publish(bridge(), [supplier("ann")], day(0))
+  errand = outbox.take_next(day(0)) else panic("it's owed")
+  _ = outbox.begin(errand)
+  outbox.finish(errand, :refused, day(0))
+  expect outbox.is_idle() and outbox.take_next(day(0)) is none
+
+  outbox.publish(Tender { ..bridge(), version: 2 }, [], day(0))
+  expect not outbox.is_idle() and outbox.take_next(day(0)) == errand
+}
