@@ -1,0 +1,65 @@
+// The worker's memory: a log of all that has happened, which is replayed at each start.
+import bytes { Bytes }
+import error
+import tasks
+import server/wal
+import ./dossier { Outcome }
+import ./index { Index }
+import ./ledger { Errand, Ledger }
+import ./matching { Change }
+
+pub type Entry =
+  | change(Change)  // A tender is saved with its matches, so a replay doesn't search again.
+  | began(Errand)   // Which notice it was follows from the entries before this one.
+  | finished(Errand, Outcome)
+
+pub Entry is Bytes { is_saved = true }
+
+pub data Recovered { index: Index, ledger: Ledger }
+
+// Creates the folder if it's missing, and keeps other workers out of it. Use the log as `wal.Wal`,
+// inside `while_syncing`.
+pub fn open(folder: Path) -> (wal.Writer, Recovered) {
+  var state = Recovered { index: Index.new(), ledger: Ledger.new() }
+  var log = wal.open(folder, "journal", record => {
+    bytes.try_decode<Entry>(record) is some(entry) and state.replay(entry)
+  })
+
+  // No tender is ever forgotten, so a snapshot would be about as large as the log.
+  log.disable_checkpoints()
+  (log, state)
+}
+
+// Returns false if the entry can't have followed the earlier ones.
+fn Recovered.replay(edit self, entry: Entry) -> Bool {
+  match entry {
+    :change(:saved(interest)) => @index.save(interest)
+    :change(:removed(id)) => @index.remove(id)
+    :change(:published(matched)) => {
+      if @ledger.compare(matched.tender) is not :newer { return false }
+      _ = @ledger.publish(matched.tender, matched.suppliers)
+    }
+    :began(errand) => return @ledger.begin(errand) is not none
+    :finished(errand, outcome) => {
+      if not @ledger.is_sending(errand) { return false }
+      @ledger.finish(errand, outcome)
+    }
+  }
+
+  true
+}
+
+// Runs `work` beside the task that syncs the log, and then closes the log.
+pub fn while_syncing<R, E>(work: fn() -> R fails E) -> R fails E {
+  tasks.cancel_when(work, () => wal.run_writer(_ => false, _ => true))
+}
+
+// Make the change in memory only if this succeeds, and before the next wait.
+pub fn write(entry: Entry) {
+  _ = wal.write(bytes.encode(entry)) catch e { fail error.other("can't write the journal: {e}") }
+}
+
+// Waits until all that has been written would survive a power failure.
+pub fn sync() {
+  if not wal.wait_synced(wal.last_seq()) { fail error.other("can't sync the journal to disk") }
+}

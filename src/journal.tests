@@ -1,0 +1,50 @@
+import error
+import system { FakeDisk }
+import ./code { Code }
+import ./dossier { Notice }
+import ./interest { Interest }
+import ./matching { Matched }
+import ./samples { bridge, codes, supplier }
+
+with Fs, Disk, FileInfo, FileControl = FakeDisk.new()
+
+fn append(entries: [Entry]) {
+  (opened, _) = open("data")
+  with wal.Wal = take opened {
+    while_syncing(() => {
+      for entry in entries { write(entry) }
+      sync()
+    })
+  }
+}
+
+fn errand(name: Str) -> Errand { Errand { tender: "T-1", supplier: supplier(name) } }
+
+test "a replay restores the interests, and what was sent, under way and waiting" {
+  kept = Interest { supplier: supplier("ann"), name: "kept", regions: codes("uk") }
+  dropped = Interest { supplier: supplier("bo"), name: "dropped" }
+  suppliers = ["ann", "bo", "cy"].map(name => supplier(name))
+  append([
+    :change(:saved(kept)),
+    :change(:saved(dropped)),
+    :change(:published(Matched { tender: bridge(), suppliers })),
+    :change(:removed(dropped.id())),
+    :began(errand("ann")),
+    :began(errand("bo")),
+    :finished(errand("ann"), :delivered),
+  ])
+
+  (_, state) = open("data")
+  expect state.index.interests.values() == [kept]
+  expect Set.of(state.ledger.turns.keys()) == Set.of([errand("bo"), errand("cy")])
+  expect state.ledger.is_sending(errand("bo")) and not state.ledger.is_sending(errand("cy"))
+}
+
+test "a journal that makes no sense is refused" {
+  append([each(Entry.began(errand("ann")), Entry.finished(errand("ann"), :delivered))])
+  expect open("data") fails error.Error { cause: :damaged, .. }
+}
+
+test "a code is the same after it has been saved" (text: Text) {
+  if Code.read(text) is some(code) { expect Code.read("{code}") == code }
+}
