@@ -1,0 +1,64 @@
+// The mail service's HTTP interface, which README.md describes.
+import codec
+import json
+import sha256
+import web
+import ./letter { Letter }
+
+const call_timeout = 30s
+
+// How long to leave a service alone that's down, or that's busy and doesn't say for how long.
+const usual_pause = 5s
+
+pub type MailService { api: web.Client }
+
+pub type Verdict =
+  | accepted
+  | refused         // The service won't take this letter.
+  | try_again       // The letter may or may not have been taken.
+  | busy(Duration)  // The same, and no letter should be sent for this long.
+  | misconfigured   // The address, the token or a certificate is wrong, so no letter can be sent.
+
+pub data Reply { verdict: Verdict, description: Text }
+
+pub fn MailService.from_env() -> MailService {
+  MailService { api: web.from_env(url: "MAIL_URL", bearer: "MAIL_TOKEN") }
+}
+
+// Makes one call. Retries are left to the caller, since they count against the service's limit.
+pub fn MailService.send(self, letter: Letter) -> Reply {
+  body = json.encode(letter)
+
+  // Every try of a notice has the same body, even after a restart, and so has the same key.
+  key = codec.hex(sha256.sha256(body))
+  call = web.Request {
+    method: "POST",
+    headers: [("idempotency-key", key)],
+    body: :json(body),
+    timeout: call_timeout,
+    effect: :once,
+    truncate_body: true,
+  }
+
+  sent = @api.send("/", call)
+  verdict: Verdict = match sent {
+    :response(response) =>
+      judge(response.status, response.retry_after(Clock.now()) else usual_pause)
+    :too_large(status, _) | :truncated(status, _) => judge(status, usual_pause)
+    :not_sent(cause) => if cause.is_lasting() { :misconfigured } else { :busy(usual_pause) }
+    :lost(_) | :timed_out | :canceled(_) => :try_again
+    :invalid(_) => :misconfigured
+  }
+
+  Reply { verdict, description: sent.describe() }
+}
+
+fn judge(status: u16, pause: Duration) -> Verdict {
+  match status {
+    200..=299 => :accepted
+    400 | 413 | 422 => :refused
+    429 | 503 => :busy(pause)
+    300..=399 | 401 | 403 | 404 | 405 => :misconfigured
+    else => :try_again
+  }
+}

@@ -1,0 +1,45 @@
+import ./samples { supplier }
+
+fn service() -> MailService {
+  MailService { api: web.Client { site: web.site("https://mail.example/v1/send") } }
+}
+
+fn letter_to(name: Str) -> Letter {
+  Letter {
+    to: supplier(name),
+    subject: "Hi",
+    text: "Text",
+    tender: "T-1",
+    version: 1,
+    kind: :whole,
+  }
+}
+
+fn verdict_for(status: u16) -> Verdict {
+  with web.Http = web.FakeHttp { replies: [web.reply(status)] } {
+    service().send(letter_to("ann")).verdict
+  }
+}
+
+test verdict_for {
+  200 => :accepted
+  202 => :accepted
+  308 => :misconfigured
+  401 => :misconfigured
+  409 => :try_again
+  422 => :refused
+  429 => :busy(5s)
+  500 => :try_again
+  503 => :busy(5s)
+}
+
+test "a letter that's sent again has the same key, and another letter doesn't" {
+  var http = web.FakeHttp { replies: [web.reply(500), web.reply(200), web.reply(200)] }
+  with web.Http = edit http {
+    for name in ["ann", "ann", "bo"] { _ = service().send(letter_to(name)) }
+  }
+
+  keys = http.sent.map(call => copy call.header("idempotency-key") else "")
+  expect keys.size == 3 and keys[0] == keys[1] and keys[1] != keys[2]
+  expect http.sent[0].url == "https://mail.example/v1/send"
+}
