@@ -1,8 +1,6 @@
 // The feed on standard input: one JSON object on each line, for an interest or a tender.
 import io
 import json { Json }
-import streams
-import system
 import ./interest { Interest, InterestId }
 import ./tender { Tender }
 
@@ -12,26 +10,19 @@ pub Event is Json { tag = :member("type") }
 
 pub type Feed {
   input: io.Reader,
-  lines: streams.LineReader,
+  unfinished_line: List<u8> = [],
   line_number: Int = 0,
   pub readonly invalid_lines: Int = 0,
 }
 
-pub fn Feed.open() -> Feed {
-  Feed { input: io.stdin(), lines: streams.LineReader.new_batching(system.no_limit) }
-}
+pub fn Feed.open() -> Feed { Feed { input: io.stdin() } }
 
 // Waits for a line, and returns the events of all that have arrived with it, or none at the end.
 // An invalid line is reported and left out, so that it doesn't hold up other tenders.
 pub fn Feed.next_events(edit self) -> List<Event>? {
-  has_lines = @lines.next(() => @input.next()) catch streams.LineTooLong(_) {
-    panic("lines have no limit")
-  }
-
-  if not has_lines { return none }
-
+  lines = try @next_lines()
   var events = List<Event>()
-  for line in @lines.line().split('\n') {
+  for line in lines.split('\n') {
     @line_number += 1
     if line.trim().is_empty() { continue }
 
@@ -46,4 +37,16 @@ pub fn Feed.next_events(edit self) -> List<Event>? {
   }
 
   events
+}
+
+// Returns whole lines, without the last one's ending. A batching LineReader won't do here, since it
+// waits for its batch to fill, and on a quiet feed that could take hours.
+fn Feed.next_lines(edit self) -> List<u8>? {
+  while @input.next() is some(chunk) {
+    (before, after) = chunk.cut_last('\n')
+    @unfinished_line.extend(before)
+    if after is some(rest) { return replace(edit @unfinished_line, copy rest) }
+  }
+
+  if @unfinished_line.is_empty() { none } else { replace(edit @unfinished_line, []) }
 }

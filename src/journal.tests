@@ -1,7 +1,6 @@
 import error
 import system { FakeDisk }
 import ./code { Code }
-import ./dossier { Notice }
 import ./interest { Interest }
 import ./matching { Matched }
 import ./samples { bridge, codes, supplier }

@@ -14,10 +14,9 @@ pub type MailService { api: web.Client }
 
 pub type Verdict =
   | accepted
-  | refused         // The service won't take this letter.
-  | try_again       // The letter may or may not have been taken.
-  | busy(Duration)  // The same, and no letter should be sent for this long.
-  | misconfigured   // The address, the token or a certificate is wrong, so no letter can be sent.
+  | refused  // The service won't take this letter.
+  | try_again(pause: Duration)  // It may or may not have been taken. Send nothing during the pause.
+  | misconfigured  // The address, the token or a certificate is wrong, so no letter can be sent.
 
 pub data Reply { verdict: Verdict, description: Text }
 
@@ -45,8 +44,8 @@ pub fn MailService.send(self, letter: Letter) -> Reply {
     :response(response) =>
       judge(response.status, response.retry_after(Clock.now()) else usual_pause)
     :too_large(status, _) | :truncated(status, _) => judge(status, usual_pause)
-    :not_sent(cause) => if cause.is_lasting() { :misconfigured } else { :busy(usual_pause) }
-    :lost(_) | :timed_out | :canceled(_) => :try_again
+    :not_sent(cause) => if cause.is_lasting() { :misconfigured } else { :try_again(usual_pause) }
+    :lost(_) | :timed_out | :canceled(_) => :try_again(0s)
     :invalid(_) => :misconfigured
   }
 
@@ -57,8 +56,8 @@ fn judge(status: u16, pause: Duration) -> Verdict {
   match status {
     200..=299 => :accepted
     400 | 413 | 422 => :refused
-    429 | 503 => :busy(pause)
+    429 | 503 => :try_again(pause)
     300..=399 | 401 | 403 | 404 | 405 => :misconfigured
-    else => :try_again
+    else => :try_again(0s)
   }
 }

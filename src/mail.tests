@@ -26,11 +26,11 @@ test verdict_for {
   202 => :accepted
   308 => :misconfigured
   401 => :misconfigured
-  409 => :try_again
+  409 => :try_again(0s)
   422 => :refused
-  429 => :busy(5s)
-  500 => :try_again
-  503 => :busy(5s)
+  429 => :try_again(5s)
+  500 => :try_again(0s)
+  503 => :try_again(5s)
 }
 
 test "a letter that's sent again has the same key, and another letter doesn't" {

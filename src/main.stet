@@ -1,23 +1,55 @@
+// tenders run --data FOLDER [--rate N] [--per DURATION] [--senders N] < FEED
 // tenders match < FEED
 //
-// Matches public tenders against suppliers' saved interests.
+// Matches public tenders against suppliers' saved interests, and mails them notices. MAIL_URL says
+// where the mail service is, and MAIL_TOKEN is its token.
 import cli
 import io
 import json { Json }
 import ./feed { Feed }
 import ./index { Index }
 import ./interest { Supplier }
+import ./mail { MailService }
 import ./matching
+import ./pace
+import ./worker
 
 // Matches the tenders on standard input against suppliers' interests.
 type Command =
-  | match_only  // print each tender's matches, and neither send nor save anything
+  | run(RunOptions)  // send notices through the mail service at MAIL_URL, with MAIL_TOKEN
+  | match_only       // print each tender's matches, and neither send nor save anything
+
+data RunOptions {
+  data: cli.File,         // where to keep the interests, the tenders and who has been told
+  rate: pace.Rate = 10,   // the most calls that the mail service takes in a period
+  per: pace.Period = 1s,  // the length of that period
+  senders: Senders = 8,   // the most calls at once
+}
+
+type Senders = Int where 1 <= it <= 1000
 
 Command is cli.Cli { match_only as "match" }
 
-// The exit codes. The command line's parser gives 2 too.
+RunOptions is cli.Cli {
+  data as "--data FOLDER"
+  per as "--per DURATION"
+}
+
 const exit_incomplete: u8 = 1
+const exit_misused: u8 = 2
 const exit_failed: u8 = 3
+
+fn run_worker(options: RunOptions) -> u8 {
+  service = MailService.from_env() catch e { return io.report(exit_misused, "tenders: {e}") }
+  limits = worker.Limits { rate: options.rate, period: options.per, senders: options.senders }
+  left = worker.run(options.data.path(), service, limits)
+  if left.rejected_lines == 0 and left.refused_notices == 0 { return 0 }
+
+  io.report(
+    exit_incomplete,
+    "tenders: lines rejected: {left.rejected_lines}, notices refused: {left.refused_notices}",
+  )
+}
 
 data MatchReport is Json { tender: Text, version: Int, suppliers: List<Supplier> }
 
@@ -42,7 +74,12 @@ fn print_matches() -> u8 {
 
 fn main() -> u8 {
   command = cli.read<Command>("tenders") catch e { return cli.report(e) }
-  match command {
-    :match_only => print_matches() catch e { io.report(exit_failed, "tenders: {e}") }
+  {
+    match command {
+      :run(options) => run_worker(options)
+      :match_only => print_matches()
+    }
+  } catch e {
+    io.report(exit_failed, "tenders: {e}")
   }
 }

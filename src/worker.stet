@@ -1,0 +1,133 @@
+// The worker's tasks. One takes in the feed, one starts calls at the allowed pace, and several
+// senders wait for the mail service's replies.
+import error
+import queue
+import tasks
+import server/wal
+import ./desk { Desk, Job }
+import ./dossier { Arrival }
+import ./feed { Feed }
+import ./index { Index }
+import ./journal { Recovered }
+import ./mail { MailService }
+import ./matching { Matched }
+import ./pace { Pace }
+
+pub data Limits { rate: pace.Rate, period: pace.Period, senders: Size }
+
+// What a run couldn't deal with.
+pub data Leftovers { rejected_lines: Int, refused_notices: Int }
+
+// About how long a sync of the journal takes.
+const sync_time = 20ms
+
+// Returns once the feed has ended and every notice has been delivered or refused.
+pub fn run(folder: Path, service: MailService, limits: Limits) -> Leftovers {
+  (log, recovered) = journal.open(folder)
+  Recovered { index, ledger } = take recovered
+  pace = Pace.new(limits.rate, limits.period, Clock.monotonic())
+  var interests = index
+  with wal.Wal = take log {
+    with Desk = desk.State.new(ledger, pace, limits.senders) {
+      journal.while_syncing(() => {
+        (rejected_lines, _) =
+          tasks.all(() => take_in(edit interests), () => send_all(service, limits.senders))
+        journal.sync()
+        Leftovers { rejected_lines, refused_notices: Desk.refused_count() }
+      })
+    }
+  }
+}
+
+// Returns how many of the feed's lines were rejected.
+fn take_in(edit index: Index) -> Int {
+  var feed = Feed.open(), conflicts = 0
+  while feed.next_events() is some(events) {
+    var receipts = List<LogLine>()
+    for change in matching.resolve(edit index, events) {
+      :published(matched) = change else {
+        journal.write(:change(change))
+        continue
+      }
+
+      arrival = Desk.publish(matched)
+      if arrival is :conflicting { conflicts += 1 }
+      receipts.push(receipt(matched, arrival))
+    }
+
+    // Whoever writes the feed can rely on a receipt, and needn't send the lines up to it again.
+    journal.sync()
+    for line in receipts { Console.line(line) }
+  }
+
+  Desk.end_feed()
+  feed.invalid_lines + conflicts
+}
+
+fn receipt(matched: Matched, arrival: Arrival) -> LogLine {
+  news: LogLine = match arrival {
+    :newer => "saved, with {matched.suppliers.size} matching"
+    :repeated => "skipped, as it's already saved"
+    :outdated => "skipped, as a later version is saved"
+    :conflicting => "rejected, as that version is saved with other terms"
+  }
+
+  "{matched.tender.id} version {matched.tender.version}: {news}"
+}
+
+fn send_all(service: MailService, senders: Size) {
+  _ = queue.Queue<Job>.new(senders).with_handle(
+    jobs => tasks.all(
+      () => {
+        while next_job() is some(job) and queue.put(jobs, job) {}
+        queue.close(jobs)
+      },
+      () => tasks.each_index(senders, _ => {
+        while queue.pop(jobs) is :ok(job) { deliver(service, job) }
+      }),
+    )
+  )
+}
+
+// Waits for a job whose call may start at once. Returns none when there will be no more.
+fn next_job() -> Job? {
+  while not tasks.is_canceled() {
+    match Desk.advise(sync_time) {
+      :stop => return none
+      :wait(time) => _ = desk.changed.wait(time)
+      :take_job => if Desk.take_job() is some(job) {
+        // If a crash lost the record of a call, the supplier might never hear of a cancellation.
+        journal.sync()
+        while not Desk.try_call() {
+          if tasks.sleep(Desk.time_to_next_call()) is not :woke { return none }
+        }
+
+        return job
+      }
+    }
+  }
+
+  none
+}
+
+fn deliver(service: MailService, job: Job) {
+  letter = job.letter
+  reply = service.send(letter)
+  notice: LogLine =
+    "{letter.tender} version {letter.version}: {letter.kind.name} notice to {letter.to}"
+  match reply.verdict {
+    :accepted => {
+      Desk.finish(job.errand, :delivered)
+      Console.line("{notice} sent")
+    }
+    :refused => {
+      Desk.finish(job.errand, :refused)
+      Log.line("{notice} was refused, and is set aside: {reply.description}")
+    }
+    :try_again(pause) => {
+      delay = Desk.retry_later(job.errand, pause)
+      Log.line("{notice} will be tried again after {delay}: {reply.description}")
+    }
+    :misconfigured => fail error.other("check MAIL_URL and MAIL_TOKEN: {reply.description}")
+  }
+}
