@@ -42,7 +42,16 @@ const exit_failed: u8 = 3
 fn run_worker(options: RunOptions) -> u8 {
   service = MailService.from_env() catch e { return io.report(exit_misused, "tenders: {e}") }
   limits = worker.Limits { rate: options.rate, period: options.per, senders: options.senders }
-  left = worker.run(options.data.path(), service, limits)
+  match worker.run(options.data.path(), service, limits) {
+    :finished(left) => report_leftovers(left)
+    :interrupted(signal) => {
+      Signals.exit_with_signal(signal)
+      signal.exit_code()
+    }
+  }
+}
+
+fn report_leftovers(left: worker.Leftovers) -> u8 {
   if left.rejected_lines == 0 and left.refused_notices == 0 { return 0 }
 
   io.report(

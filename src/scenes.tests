@@ -111,3 +111,27 @@ test "who hears first goes on rotating after a restart" {
     expect Peers.delivered.map(mail => mail.to).join(" ") == "ann bo cy bo cy ann cy ann bo"
   })
 }
+
+test "after SIGTERM, calls under way end, and the next run sends the rest" {
+  with_worker(() => {
+    Peers.delay_ms = 3000
+    worker = start_command("{run} --senders 2")
+    worker.type_text(builders("a b c d e") + tender_line(bridge()))
+    wait(1s)
+    worker.signal(:term)
+    expect worker.wait_for_exit(5s) == 143 and Peers.delivered.size == 2
+
+    expect run_command(run).exit_code == 0
+    expect Peers.delivered.size == 5 and Peers.call_times.size == 5
+  })
+}
+
+test "a second worker is kept out of the folder" {
+  with_worker(() => {
+    first = start_command(run)
+    wait(1s)
+    expect run_command(run, input: builders("ann") + tender_line(bridge())).exit_code == 3
+    first.signal(:int)
+    expect first.wait_for_exit(1s) == 130 and Peers.call_times.is_empty()
+  })
+}

@@ -2,7 +2,9 @@
 // senders wait for the mail service's replies.
 import error
 import queue
+import sockets
 import tasks
+import unix
 import server/wal
 import ./desk { Desk, Job }
 import ./dossier { Arrival }
@@ -18,24 +20,41 @@ pub data Limits { rate: pace.Rate, period: pace.Period, senders: Size }
 // What a run couldn't deal with.
 pub data Leftovers { rejected_lines: Int, refused_notices: Int }
 
+pub type Ending = finished(Leftovers) | interrupted(unix.SignalKind)
+
+// Calls that are under way get 5 s to end after a signal, and then the journal has to be closed.
+const shutdown_grace = 10s
+
 // About how long a sync of the journal takes.
 const sync_time = 20ms
 
-// Returns once the feed has ended and every notice has been delivered or refused.
-pub fn run(folder: Path, service: MailService, limits: Limits) -> Leftovers {
+// Runs until the feed has ended and every notice has been delivered or refused, or until a signal.
+pub fn run(folder: Path, service: MailService, limits: Limits) -> Ending {
   (log, recovered) = journal.open(folder)
   Recovered { index, ledger } = take recovered
   pace = Pace.new(limits.rate, limits.period, Clock.monotonic())
   var interests = index
-  with wal.Wal = take log {
-    with Desk = desk.State.new(ledger, pace, limits.senders) {
-      journal.while_syncing(() => {
-        (rejected_lines, _) =
-          tasks.all(() => take_in(edit interests), () => send_all(service, limits.senders))
-        journal.sync()
-        Leftovers { rejected_lines, refused_notices: Desk.refused_count() }
+  with wal.Wal = take log, Desk = desk.State.new(ledger, pace, limits.senders) {
+    journal.while_syncing(() => {
+      (leftovers, signal) = sockets.until_signal([:int, :term, :hup], shutdown_grace, () => {
+        work(edit interests, service, limits.senders)
       })
-    }
+
+      if signal is some(kind) { return :interrupted(kind) }
+      :finished(leftovers else panic("only a signal cancels the work"))
+    })
+  }
+}
+
+// Returns none if it's canceled.
+fn work(edit index: Index, service: MailService, senders: Size) -> Leftovers? {
+  {
+    (rejected_lines, _) = tasks.all(() => take_in(edit index), () => send_all(service, senders))
+    journal.sync()
+    Leftovers { rejected_lines, refused_notices: Desk.refused_count() }
+  } catch e {
+    // A cancel makes reads and syncs fail, which isn't worth reporting.
+    if tasks.is_canceled() { none } else { fail e }
   }
 }
 
@@ -83,7 +102,7 @@ fn send_all(service: MailService, senders: Size) {
         queue.close(jobs)
       },
       () => tasks.each_index(senders, _ => {
-        while queue.pop(jobs) is :ok(job) { deliver(service, job) }
+        while queue.pop(jobs) is :ok(job) { as_cleanup(() => deliver(service, job)) }
       }),
     )
   )
