@@ -1,6 +1,7 @@
 // These tests run the whole worker on a simulated machine, against a fake mail service.
 import server/scenarios {
-  CommandResult, Peers, peer_address, run_command, set_peer, start_command, wait,
+  CommandResult, PeerResponse, Peers, becomes_true, peer_address, run_command, set_disk_fault,
+  set_peer, start_command, wait,
 }
 import ./fake_mail { FakeMail, deliveries }
 import ./main
@@ -133,5 +134,143 @@ test "a second worker is kept out of the folder" {
     expect run_command(run, input: builders("ann") + tender_line(bridge())).exit_code == 3
     first.signal(:int)
     expect first.wait_for_exit(1s) == 130 and Peers.call_times.is_empty()
+  })
+}
+
+test "nothing is sent while the service has asked for a pause" {
+  with_worker(() => {
+    Peers.busy_calls = 1
+    expect run_command(run, input: builders("ann bo") + tender_line(bridge())).exit_code == 0
+    expect Peers.delivered.size == 2 and Peers.call_times[1] - Peers.call_times[0] >= 1m
+  })
+}
+
+test "an outage delays notices, and loses none" {
+  with_worker(() => {
+    set_peer("mail", each(PeerResponse.down, :stall, :drop, :status(500), :late(20s)))
+    worker = start_command(run)
+    worker.type_text(builders("ann bo") + tender_line(bridge()))
+    wait(1m)
+    worker.type_text(cancellation(2))
+    worker.close_input()
+    wait(1m)
+    set_peer("mail", :ok)
+    expect worker.wait_for_exit(5m) == 0
+    expect delivered().sorted() == [
+      "ann T-1 v1 whole",
+      "ann T-1 v2 cancellation",
+      "bo T-1 v1 whole",
+      "bo T-1 v2 cancellation",
+    ]
+  })
+}
+
+test "a letter that keeps failing doesn't hold up the others" {
+  with_worker(() => {
+    Peers.statuses["ann"] = 500
+    worker = start_command("{run} --senders 1")
+    worker.type_text(builders("ann bo cy") + tender_line(bridge()))
+    worker.close_input()
+    expect worker.wait_for_exit(5s) is none and Peers.delivered.size == 2
+    Peers.statuses.clear()
+    expect worker.wait_for_exit(10s) == 0 and Peers.delivered.size == 3
+  })
+}
+
+test "a refused letter is reported, and the next run tries it again" {
+  with_worker(() => {
+    Peers.statuses["ann"] = 422
+    ended = run_command(run, input: builders("ann bo") + tender_line(bridge()))
+    expect ended.exit_code == 1 and ended.stderr.contains("notices refused: 1")
+    expect delivered() == ["bo T-1 v1 whole"] and Peers.call_times.size == 2
+
+    Peers.statuses.clear()
+    expect run_command(run).exit_code == 0
+    expect delivered() == ["bo T-1 v1 whole", "ann T-1 v1 whole"]
+  })
+}
+
+test "a wrong token stops the worker, though its feed is open, and loses nothing" {
+  with_worker(() => {
+    set_peer("mail", :status(401))
+    worker = start_command(run)
+    worker.type_text(builders("ann bo") + tender_line(bridge()))
+    expect worker.wait_for_exit(1s) == 3
+      and worker.stderr().contains("check MAIL_URL and MAIL_TOKEN")
+
+    set_peer("mail", :ok)
+    expect run_command(run).exit_code == 0 and Peers.delivered.size == 2
+  })
+}
+
+test "with a full disk, there's no receipt and no letter" {
+  with_worker(() => {
+    _ = run_command(run, input: builders("ann"))
+    set_disk_fault(:full)
+    ended = run_command(run, input: tender_line(bridge()))
+    expect ended.exit_code == 3 and ended.stdout == "" and Peers.call_times.is_empty()
+  })
+}
+
+// Checks that each of them was told of the tender, and last of its cancellation.
+fn expect_cancellations(names: Str) {
+  for name in names.words() {
+    expect Peers.delivered.last_where(mail => mail.to == name)?.kind == "cancellation"
+  }
+}
+
+test "whatever fails in a first notice, whoever got it also gets the cancellation" {
+  with_worker(() => {
+    first = builders("ann bo") + tender_line(bridge())
+    _ = simulate(() => run_command(run, input: first))
+    told = Peers.delivered.map(mail => mail.to).join(" ")
+    expect run_command(run, input: cancellation(2)).exit_code == 0
+    expect_cancellations(told)
+  })
+}
+
+test "whatever fails in an amendment, sending the feed again tells everyone once" {
+  with_worker(() => {
+    first = builders("ann") + tender_line(bridge())
+    _ = run_command(run, input: first)
+    feed =
+      first + builders("bo") + tender_line(Tender { ..bridge(), version: 2, deadline: day(40) })
+    _ = simulate(() => run_command(run, input: feed))
+    expect run_command(run, input: feed).exit_code == 0
+    expect delivered().sorted()
+      == ["ann T-1 v1 whole", "ann T-1 v2 deadline_change", "bo T-1 v2 whole"]
+  })
+}
+
+test "whatever fails, a tender that got a receipt needn't be sent again" {
+  with_worker(() => {
+    ended = simulate(() => run_command(run, input: builders("ann") + tender_line(bridge())))
+    expect run_command(run).exit_code == 0
+    if ended.stdout.contains("saved") { expect delivered() == ["ann T-1 v1 whole"] }
+  })
+}
+
+test "amendments race with a flaky service's late and lost replies" {
+  with_worker(() => {
+    set_peer("mail", :flaky(40))
+    simulate(only: [], () => {
+      worker = start_command(run)
+      worker.type_text(builders("ann bo cy") + tender_line(bridge()))
+      expect becomes_true(10m, () => Peers.delivered.size > 0)
+      for version in 2..=3 {
+        worker.type_text(tender_line(Tender { ..bridge(), version, deadline: day(u8(version)) }))
+        wait(250ms)
+      }
+
+      worker.type_text(cancellation(4))
+      worker.close_input()
+      wait(40s)
+      set_peer("mail", :ok)
+      expect worker.wait_for_exit(10m) == 0
+    })
+
+    wait(30s)  // Any late calls arrive.
+    expect_cancellations(Peers.delivered.map(mail => mail.to).join(" "))
+    expect Peers.delivered.size >= 2
   })
 }
