@@ -1,0 +1,133 @@
+#!/usr/bin/env python3
+"""Runs the built program on thousands of interests, and compares it with checking every one.
+
+The worker is also killed in the middle of its work, and given the feed again.
+"""
+import json
+import os
+import random
+import subprocess
+import sys
+import threading
+import time
+
+sys.dont_write_bytecode = True
+sys.path.insert(0, os.path.join(os.path.dirname(__file__), "..", "examples"))
+import mail_service
+
+PROGRAM = os.environ["PROGRAM"]
+WORDS = [f"word{n}" for n in range(300)]
+rng = random.Random(1)
+
+
+def code(depth):
+    return "/".join(str(rng.randrange(12)) for _ in range(depth))
+
+
+def new_interest(number):
+    low = rng.randrange(500)
+    return {
+        "type": "interest",
+        "supplier": f"s{number // 4}@example.com",
+        "name": f"n{number}",
+        "categories": [code(rng.randint(1, 3)) for _ in range(rng.choice([0] + [1, 2, 3] * 9))],
+        "regions": [code(rng.randint(1, 2)) for _ in range(rng.choice([0] + [1, 2] * 9))],
+        "min_value": low,
+        "max_value": low + rng.randrange(500),
+        "excluded_words": rng.sample(WORDS, rng.randrange(3)),
+    }
+
+
+def new_tender(number, version=1):
+    return {
+        "type": "tender",
+        "id": f"T-{number}",
+        "version": version,
+        "status": "canceled" if version > 1 and rng.random() < 0.3 else "open",
+        "title": "Supplies",
+        "description": " ".join(rng.sample(WORDS, 60)),
+        "categories": [code(3) for _ in range(rng.randint(1, 2))],
+        "regions": [code(2)],
+        "value": rng.randrange(1000),
+        "deadline": f"2090-01-{rng.randint(1, 28):02}T12:00:00Z",
+    }
+
+
+def accepts(wanted, offered):
+    return not wanted or any(f"{b}/".startswith(f"{a}/") for a in wanted for b in offered)
+
+
+def check_every_interest(tender):
+    words = set(tender["description"].split())
+    return sorted({
+        interest["supplier"]
+        for interest in interests
+        if tender["status"] == "open"
+        and interest["min_value"] <= tender["value"] <= interest["max_value"]
+        and accepts(interest["regions"], tender["regions"])
+        and accepts(interest["categories"], tender["categories"])
+        and words.isdisjoint(interest["excluded_words"])
+    })
+
+
+def lines(events):
+    return "".join(json.dumps(event) + "\n" for event in events).encode()
+
+
+def test_match():
+    tenders = [new_tender(number) for number in range(5_000)]
+    feed = lines(interests + tenders)
+    printed = subprocess.run([PROGRAM, "match"], input=feed, stdout=subprocess.PIPE, check=True)
+    reports = [json.loads(line) for line in printed.stdout.splitlines()]
+    assert [report["tender"] for report in reports] == [tender["id"] for tender in tenders]
+    for tender, report in list(zip(tenders, reports))[::50]:
+        assert report["suppliers"] == check_every_interest(tender), tender["id"]
+
+
+def test_run():
+    letters = []
+    server = mail_service.create(0, letters.append)
+    server.handle_error = lambda *_: None  # The kill breaks its connections.
+    threading.Thread(target=server.serve_forever, daemon=True).start()
+    command = [PROGRAM, "run", "--data", "data", "--rate", "1000"]
+    settings = dict(os.environ, MAIL_URL=f"http://127.0.0.1:{server.server_port}", MAIL_TOKEN="t")
+    first = [new_tender(number) for number in range(25)]
+    latest = [new_tender(number, version=2) for number in range(25)]
+
+    # The feed stays open, so this also shows that the worker doesn't wait for its end.
+    worker = subprocess.Popen(command, stdin=subprocess.PIPE, stdout=subprocess.DEVNULL, env=settings)
+    try:
+        worker.stdin.write(lines(interests + first))
+        worker.stdin.flush()
+        give_up = time.monotonic() + 60
+        while len(letters) < 500:
+            assert time.monotonic() < give_up and worker.poll() is None
+            time.sleep(0.01)
+    finally:
+        worker.kill()
+        worker.wait()
+
+    feed = lines(interests + first + latest)
+    subprocess.run(command, input=feed, stdout=subprocess.DEVNULL, env=settings, check=True)
+
+    heard = {}
+    for letter in letters:
+        heard.setdefault((letter["tender"], letter["to"]), []).append(letter)
+    for before, after in zip(first, latest):
+        matched_before, matched_after = check_every_interest(before), check_every_interest(after)
+        assert all((after["id"], supplier) in heard for supplier in matched_after)
+        for (tender_id, supplier), received in heard.items():
+            if tender_id != after["id"]:
+                continue
+            versions = [letter["version"] for letter in received]
+            assert versions in ([1, 2], [2]), (tender_id, supplier, versions)
+            assert supplier in (matched_before if versions[0] == 1 else matched_after)
+            assert received[0]["kind"] == "whole"
+            assert (received[-1]["kind"] == "cancellation") == (after["status"] == "canceled")
+            assert any(after["deadline"] in letter["text"] for letter in received)
+    print(f"{len(letters)} letters")
+
+
+interests = [new_interest(number) for number in range(20_000)]
+test_match()
+test_run()
