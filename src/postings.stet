@@ -3,17 +3,49 @@ import ./code { Code }
 import ./interest { InterestId }
 
 // A code's levels. The empty path is above every code, and lists the interests that name none.
-type CodePath = List<Text>
+pub type CodePath = List<Text>
 
 pub type Postings { lists: Map<CodePath, Set<InterestId>> = Map() }
 
 pub fn Postings.new() -> Postings { Postings {} }
 
+pub spec fn Postings.lists_under(self, path: CodePath, id: InterestId) -> Bool {
+  @lists.get(path) is some(ids) and ids.has(id)
+}
+
+// Says that the interest is listed under all of its codes.
+pub spec fn Postings.has(self, id: InterestId, wanted: [Code]) -> Bool {
+  if wanted.size == 0 {
+    @lists_under([], id)
+  } else {
+    every code in wanted { @lists_under(code.levels, id) }
+  }
+}
+
+// Says that every other interest is listed just as it was.
+pub spec fn Postings.differs_only_in(self, before: Postings, id: InterestId) -> Bool {
+  every path: CodePath {
+    every other: InterestId {
+      other == id or @lists_under(path, other) == before.lists_under(path, other)
+    }
+  }
+}
+
 pub fn Postings.add(edit self, id: InterestId, wanted: [Code]) {
-  for path in paths_of(wanted) { @lists.get_or_insert(path, Set()).add(id) }
+  claim @has(id, wanted) and @differs_only_in(old self, id)
+
+  paths = paths_of(wanted)
+  for at, path in paths {
+    invariant @differs_only_in(old self, id)
+    invariant every done in 0..at { @lists_under(paths[done], id) }
+
+    @lists.get_or_insert(path, Set()).add(id)
+  }
 }
 
 pub fn Postings.remove(edit self, id: InterestId, wanted: [Code]) {
+  claim @differs_only_in(old self, id)
+
   for path in paths_of(wanted) {
     edit ids = @lists.get(path) else continue  // An interest may name a code twice.
     ids.swap_remove(id)
@@ -23,6 +55,12 @@ pub fn Postings.remove(edit self, id: InterestId, wanted: [Code]) {
 
 // Returns each interest that accepts these codes. One that does so in several ways is repeated.
 pub fn Postings.find(self, offered: [Code]) -> List<InterestId> {
+  claim every path: CodePath {
+    every id: InterestId {
+      if is_above(path, offered) and @lists_under(path, id) { result.has(id) }
+    }
+  }
+
   var found = List<InterestId>()
   for path in paths_above(offered) {
     for id in @lists.get(path) else continue { found.push(id) }
@@ -40,12 +78,36 @@ fn paths_of(wanted: [Code]) -> List<CodePath> {
   if wanted.is_empty() { [[]] } else { wanted.map(code => copy code.levels) }
 }
 
+pub spec fn is_above(path: CodePath, offered: [Code]) -> Bool {
+  path.size == 0 or any code in offered {
+    path.size <= code.levels.size and code.levels[..path.size] == path
+  }
+}
+
 // Returns the paths of these codes, and of all that they're nested in.
 fn paths_above(offered: [Code]) -> Set<CodePath> {
+  claim every path: CodePath {
+    if is_above(path, offered) { result.has(path) }
+  }
+
   var paths = Set<CodePath>()
   paths.put([])
-  for code in offered {
-    for depth in 1..code.levels.size + 1 { paths.add(code.levels[..depth]) }
+  for at, code in offered {
+    invariant every path: CodePath {
+      if is_above(path, offered[..at]) { paths.has(path) }
+    }
+
+    for depth in 1..code.levels.size + 1 {
+      invariant every path: CodePath {
+        if is_above(path, offered[..at]) { paths.has(path) }
+      }
+
+      invariant every path: CodePath {
+        if path.size < depth and code.levels[..path.size] == path { paths.has(path) }
+      }
+
+      paths.add(code.levels[..depth])
+    }
   }
 
   paths
