@@ -25,14 +25,36 @@ pub type Dossier {
   pub readonly matches: Set<Supplier>,  // The latest version's.
   pub readonly contacts: Map<Supplier, Contact>,
 } where versions.size > 0
+  claim every later in 0..@versions.size {
+    every earlier in 0..later { @versions[earlier].version < @versions[later].version }
+  }
+  claim every _, contact in @contacts { contact.notice.at < @versions.size }
+  claim every method { @follows(old self) }
+
+// Says that history is never rewritten, nobody who was contacted is forgotten or taken back to an
+// older version, and a notice that's under way isn't replaced.
+spec fn Dossier.follows(self, before: Dossier) -> Bool {
+  before.versions.size <= @versions.size
+    and (every at, tender in before.versions { @versions[at] == tender })
+    and every supplier, was in before.contacts {
+      @contacts.get(supplier) is some(contact)
+        and contact.notice.at >= was.notice.at
+        and (was.outcome is not none or contact.notice == was.notice)
+    }
+}
 
 pub fn Dossier.new(take tender: Tender, matches: [Supplier]) -> Dossier {
+  claim result.versions == [old tender] and result.contacts.is_empty()
+  claim every supplier: Supplier { result.matches.has(supplier) == matches.has(supplier) }
+
   Dossier { versions: [tender], matches: Set.of(matches), contacts: Map() }
 }
 
 pub fn Dossier.latest(self) -> read Tender { @versions[@versions.size - 1] }
 
 pub fn Dossier.compare(self, tender: Tender) -> Arrival {
+  claim (result is :newer) == every known in @versions { known.version < tender.version }
+
   if tender.version > @latest().version { return :newer }
   known = @versions.first_where(each => each.version == tender.version) else return :outdated
   if known == tender { :repeated } else { :conflicting }
@@ -40,6 +62,8 @@ pub fn Dossier.compare(self, tender: Tender) -> Arrival {
 
 pub fn Dossier.amend(edit self, take tender: Tender, matches: [Supplier]) {
   require tender.version > @latest().version
+  claim @versions == old @versions + [old tender] and identical(@contacts, old @contacts)
+  claim every supplier: Supplier { @matches.has(supplier) == matches.has(supplier) }
 
   @versions.push(tender)
   @matches = Set.of(matches)
@@ -47,6 +71,31 @@ pub fn Dossier.amend(edit self, take tender: Tender, matches: [Supplier]) {
 
 // Returns the notice that the supplier is owed, or none if they're up to date.
 pub fn Dossier.owed_to(self, supplier: Supplier) -> Notice? {
+  // A newcomer is owed the whole of the latest version, if it matches, and otherwise nothing.
+  claim if not @contacts.has(supplier) { (result is not none) == @matches.has(supplier) }
+  claim if not @contacts.has(supplier) and result is some(notice) {
+    notice.since is none and notice.at == @versions.size - 1
+  }
+
+  // Nobody who may have heard of the tender is left with a wrong status or deadline.
+  claim if result is none and @contacts.get(supplier) is some(last) {
+    last.outcome == :delivered
+      and @versions[last.notice.at].status == @latest().status
+      and @versions[last.notice.at].deadline == @latest().deadline
+  }
+
+  // Nobody is owed an older version than they may have.
+  claim if result is some(notice) and @contacts.get(supplier) is some(last) {
+    notice.at < @versions.size and @versions[notice.at].version >= @versions[last.notice.at].version
+  }
+
+  // After a delivery, the next notice is of a newer version, and starts from the one delivered.
+  claim if result is some(notice)
+      and @contacts.get(supplier) is some(last)
+      and last.outcome == :delivered {
+    notice.since == last.notice.at and last.notice.at < notice.at == @versions.size - 1
+  }
+
   whole = Notice { at: @versions.size - 1, since: none, is_match: @matches.has(supplier) }
   contact = @contacts.get(supplier) else return if whole.is_match { whole } else { none }
   known = contact.notice.at
@@ -62,6 +111,9 @@ pub fn Dossier.owed_to(self, supplier: Supplier) -> Notice? {
 
 // Returns the notice to send. No other can follow it until `finish` is called.
 pub fn Dossier.begin(edit self, supplier: Supplier) -> Notice? {
+  claim result == (old self).owed_to(supplier)
+  claim if result is some(notice) { @contacts.get(supplier) == Contact { notice, outcome: none } }
+
   notice = try @owed_to(supplier)
   @contacts[supplier] = Contact { notice, outcome: none }
   notice
@@ -79,6 +131,8 @@ pub fn Dossier.finish(edit self, supplier: Supplier, outcome: Outcome) {
 
 // Returns everyone who is owed a notice.
 pub fn Dossier.owed_suppliers(self) -> List<Supplier> {
+  claim every supplier: Supplier { result.has(supplier) == (@owed_to(supplier) is not none) }
+
   audience = @contacts.keys() + @matches.keys().filter(supplier => not @contacts.has(supplier))
   audience.filter(supplier => @owed_to(supplier) is not none)
 }

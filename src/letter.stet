@@ -68,6 +68,20 @@ fn kind_of(known: Tender?, tender: Tender) -> Kind {
 }
 
 fn fields_to_send(known: Tender?, tender: Tender) -> List<Field> {
+  claim if known is none {
+    every field: Field { result.has(field) }
+  }
+
+  claim if known is some(earlier) {
+    result.has(:status) == (earlier.status != tender.status)
+      and result.has(:deadline) == (earlier.deadline != tender.deadline)
+  }
+
+  // Every change to a tender shows in some field.
+  claim if known is some(earlier) and earlier.id == tender.id {
+    result.is_empty() == earlier.has_same_terms(tender)
+  }
+
   Field.all.filter(field => if known is some(earlier) {
     field.differs(earlier, tender)
   } else {
