@@ -14,11 +14,17 @@ pub Rank is Ordered
 
 pub type Ledger {
   pub readonly dossiers: Map<Text, Dossier> = Map(),
-  pub readonly turns: Map<Errand, Int> = Map(),  // Has just the errands that are owed.
+  pub readonly turns: Map<Errand, Int> = Map(),
   next_turn: Int = 0,
   // With one rotation for both, a supplier's turns to be first might all fall on amendments.
   first_notices: Rotation = Rotation.new(),
   later_notices: Rotation = Rotation.new(),
+}
+  // Every notice that's owed has a turn, and no other does.
+  claim every errand: Errand { @turns.has(errand) == is_owed(@dossiers, errand) }
+
+spec fn is_owed(dossiers: Map<Text, Dossier>, errand: Errand) -> Bool {
+  dossiers.get(errand.tender) is some(dossier) and dossier.owed_to(errand.supplier) is not none
 }
 
 pub fn Ledger.new() -> Ledger { Ledger {} }
@@ -31,32 +37,66 @@ pub fn Ledger.compare(self, tender: Tender) -> Arrival {
 pub fn Ledger.publish(edit self, tender: Tender, matches: [Supplier]) -> List<Errand> {
   require @compare(tender) is :newer
 
-  var earlier_audience = List<Supplier>()
-  if edit @dossiers.get(tender.id) is some(dossier) {
-    earlier_audience = dossier.owed_suppliers()
+  id = tender.id
+  if edit @dossiers.get(id) is some(dossier) {
+    were_owed = dossier.owed_suppliers()
     dossier.amend(tender, matches)
+    end_turns(edit @turns, id, were_owed.filter(supplier => dossier.owed_to(supplier) is none))
   } else {
-    @dossiers[tender.id] = Dossier.new(tender, matches)
+    @dossiers[id] = Dossier.new(tender, matches)
   }
-
-  for supplier in earlier_audience { @drop_if_done(Errand { tender: tender.id, supplier }) }
-  owed =
-    @dossiers[tender.id].owed_suppliers().map(supplier => Errand { tender: tender.id, supplier })
 
   // Those who were already waiting keep their turns.
-  var told = List<Supplier>(), untold = List<Supplier>()
-  for errand in owed {
-    if @turns.has(errand) { continue }
-    edit group = if @dossiers[tender.id].contacts.has(errand.supplier) { told } else { untold }
-    group.push(errand.supplier)
+  dossier = @dossiers[id]
+  owed = dossier.owed_suppliers()
+  prove every errand: Errand {
+    if errand.tender != id { @turns.has(errand) == is_owed(@dossiers, errand) }
   }
 
-  for supplier in @later_notices.line_up(told) + @first_notices.line_up(untold) {
-    @turns[Errand { tender: tender.id, supplier }] = @next_turn
-    @next_turn += 1
+  prove every errand: Errand {
+    if errand.tender == id and @turns.has(errand) { owed.has(errand.supplier) }
   }
 
-  owed
+  joining = owed.filter(supplier => not @turns.has(Errand { tender: id, supplier }))
+  told = @later_notices.line_up(joining.filter(supplier => dossier.contacts.has(supplier)))
+  untold = @first_notices.line_up(joining.filter(supplier => not dossier.contacts.has(supplier)))
+  prove every supplier: Supplier {
+    told.has(supplier) == (joining.has(supplier) and dossier.contacts.has(supplier))
+  }
+
+  prove every supplier: Supplier {
+    untold.has(supplier) == (joining.has(supplier) and not dossier.contacts.has(supplier))
+  }
+
+  prove every supplier: Supplier { (told + untold).has(supplier) == joining.has(supplier) }
+  give_turns(edit @turns, edit @next_turn, id, told + untold)
+  prove every errand: Errand {
+    if errand.tender == id { @turns.has(errand) == owed.has(errand.supplier) }
+  }
+
+  owed.map(supplier => Errand { tender: id, supplier })
+}
+
+fn give_turns(edit turns: Map<Errand, Int>, edit next_turn: Int, tender: Str, line: [Supplier]) {
+  claim every errand: Errand {
+    turns.has(errand)
+      == ((old turns).has(errand) or (errand.tender == tender and line.has(errand.supplier)))
+  }
+
+  for supplier in line {
+    turns[Errand { tender, supplier }] = next_turn
+    next_turn += 1
+  }
+}
+
+fn end_turns(edit turns: Map<Errand, Int>, tender: Str, suppliers: [Supplier]) {
+  claim every errand: Errand {
+    turns.has(errand)
+      == ((old turns).has(errand)
+        and not (errand.tender == tender and suppliers.has(errand.supplier)))
+  }
+
+  for supplier in suppliers { _ = turns.swap_remove(Errand { tender, supplier }) }
 }
 
 pub fn Ledger.begin(edit self, errand: Errand) -> Notice? {
@@ -71,12 +111,9 @@ pub fn Ledger.is_sending(self, errand: Errand) -> Bool {
 pub fn Ledger.finish(edit self, errand: Errand, outcome: Outcome) {
   require @is_sending(errand)
 
-  @dossiers[errand.tender].finish(errand.supplier, outcome)
-  @drop_if_done(errand)
-}
-
-fn Ledger.drop_if_done(edit self, errand: Errand) {
-  if @dossiers[errand.tender].owed_to(errand.supplier) is none { _ = @turns.swap_remove(errand) }
+  edit dossier = @dossiers[errand.tender]
+  dossier.finish(errand.supplier, outcome)
+  if dossier.owed_to(errand.supplier) is none { _ = @turns.swap_remove(errand) }
 }
 
 // Returns none if the errand isn't owed.

@@ -7,10 +7,13 @@ pub type Rate = Int where 1 <= it <= 1_000_000
 pub type Period = Duration where 1ms <= it <= 24h
 
 pub type Pace { pub readonly gap: Duration, pub readonly next_call: MonotonicTime }
+  claim every method { @gap == old @gap }
 
 // Allows `rate` calls in any `period`. The service counts a call when it arrives, and some take
 // longer to get there, so they're a twentieth further apart than that needs.
 pub fn Pace.new(rate: Rate, period: Period, now: MonotonicTime) -> Pace {
+  claim result.gap.micros() * rate > period.micros()
+
   gap = 1us * (period.micros() * 21).ceil_div(rate * 20)
 
   // An earlier run may have made a call just now.
@@ -19,6 +22,9 @@ pub fn Pace.new(rate: Rate, period: Period, now: MonotonicTime) -> Pace {
 
 // Returns whether a call may start now, and counts it if so.
 pub fn Pace.try_call(edit self, now: MonotonicTime) -> Bool {
+  claim result == (now >= old @next_call)
+  claim if result { @next_call == now + @gap }
+
   if now < @next_call { return false }
   @next_call = now + @gap
   true

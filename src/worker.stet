@@ -110,6 +110,11 @@ fn send_all(service: MailService, senders: Size) {
 
 // Waits for a job whose call may start at once. Returns none when there will be no more.
 fn next_job() -> Job? {
+  // A job is taken, then its record reaches the disk, and then the pace allows its call.
+  claim before journal.sync() { last Desk.take_job returned some(_) }
+  claim before Desk.try_call() { journal.sync returned _ }
+  claim if succeeds and result is not none { last Desk.try_call returned true }
+
   while not tasks.is_canceled() {
     match Desk.advise(sync_time) {
       :stop => return none
