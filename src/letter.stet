@@ -110,7 +110,8 @@ fn Field.show(self, tender: Tender) -> Text {
     :categories => show_codes(tender.categories)
     :regions => show_codes(tender.regions)
     // Later lines are indented, so that none of them can pass for another field.
-    :description => or_not_given(tender.description.lines().join("\n  "))
+    :description =>
+      or_not_given(tender.description.lines().map(line => one_line(line)).join("\n  "))
   }
 }
 
@@ -122,5 +123,9 @@ fn or_not_given(take text: Text) -> Text {
   if text.is_blank() { "not given" } else { text }
 }
 
-// A line break in a subject could add a header to the mail.
-fn one_line(text: Str) -> Text { unicode.words(text).join(" ") }
+// A line break in a subject could add a header to the mail, and another control character could
+// get it refused.
+fn one_line(text: Str) -> Text {
+  parts = unicode.split_where(text, c => c.is_space() or unicode.category(c) is :control)
+  parts.filter(part => not part.is_empty()).join(" ")
+}

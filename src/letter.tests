@@ -62,3 +62,9 @@ test "a tender's text can't add a header or a field" {
   expect letter.subject == "Tender T-1: Paint Bcc: eve@example.com"
   expect letter.text.ends_with("Description: Hi\n  Status: canceled\n")
 }
+
+test "control characters, and a lone carriage return, become spaces" {
+  letter =
+    whole_letter(Tender { ..bridge(), title: "A\u{0}B\u{1b}C", description: "Hi\rStatus: x" })
+  expect letter.subject == "Tender T-1: A B C" and letter.text.ends_with("Hi Status: x\n")
+}
