@@ -84,13 +84,14 @@ pub spec fn is_above(path: CodePath, offered: [Code]) -> Bool {
   }
 }
 
-// Returns the paths of these codes, and of all that they're nested in.
-fn paths_above(offered: [Code]) -> Set<CodePath> {
+// Returns the paths of these codes, and of all that they're nested in. They're borrowed, since
+// copies of them all would take memory in the square of a code's depth.
+fn paths_above(offered: [Code]) -> Set<[Text]> {
   claim every path: CodePath {
     if is_above(path, offered) { result.has(path) }
   }
 
-  var paths = Set<CodePath>()
+  var paths = Set<[Text]>()
   paths.put([])
   for at, code in offered {
     invariant every path: CodePath {
@@ -106,7 +107,7 @@ fn paths_above(offered: [Code]) -> Set<CodePath> {
         if path.size < depth and code.levels[..path.size] == path { paths.has(path) }
       }
 
-      paths.add(code.levels[..depth])
+      paths.put(code.levels[..depth])
     }
   }
 
