@@ -21,3 +21,25 @@
 5. A crash, a restart or a failure of the mail service neither loses my notice nor sends it twice.
 6. The mail service isn't called faster than its limit, and notices with near deadlines go first.
 7. The same supplier doesn't always hear first.
+
+## Other rules that a user would notice
+- A new or changed interest applies from the next tender or amendment on. Tenders that were already
+  published aren't matched again.
+- Removing an interest doesn't withdraw a notice that's waiting, or stop news of a tender that the
+  supplier has been told of.
+- A supplier gets one notice of a tender, however many of their interests match.
+- Amendments that arrive before a supplier's turn are merged into one notice. If they cancel each
+  other out, none is sent. Someone who stops matching before their first notice starts gets nothing.
+- A higher version with the status `open` reopens a canceled tender.
+- After a refusal, it isn't certain what the supplier knows. So as an exception to rule 4, their next
+  notice has the whole tender, and it's sent even if the tender no longer matches or is canceled.
+- News of a changed deadline is ranked by the earlier of the old and the new one. A tender whose
+  deadlines have all passed is still sent, but after the open ones.
+- Among equal deadlines, the notice that was owed first goes first. Within a tender, those who were
+  told before go ahead of newcomers.
+- Suppliers line up by how long it is since each was first. First notices and later ones rotate
+  separately, and being the only one to hear doesn't use up a turn.
+- A notice is chosen about 20 ms before its call. If the service then asks for a pause, that notice
+  still goes first afterward.
+- Calls are 5% further apart than the rate needs, and the first waits for one such gap.
+- Addresses are compared and sent in lower case, and categories and regions are shown in lower case.

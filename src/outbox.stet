@@ -32,6 +32,7 @@ pub fn Outbox.new(take ledger: Ledger, now: Moment) -> Outbox {
 }
 
 pub fn Outbox.publish(edit self, tender: Tender, matches: [Supplier], now: Moment) {
+  // allow(slow-guard): for a newer version, the check is one comparison.
   for errand in @ledger.publish(tender, matches) {
     @set_aside.swap_remove(errand)
     @enqueue(errand, now)
