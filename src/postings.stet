@@ -94,10 +94,6 @@ fn paths_above(offered: [Code]) -> Set<[Text]> {
   var paths = Set<[Text]>()
   paths.put([])
   for at, code in offered {
-    invariant every path: CodePath {
-      if is_above(path, offered[..at]) { paths.has(path) }
-    }
-
     for depth in 1..code.levels.size + 1 {
       invariant every path: CodePath {
         if is_above(path, offered[..at]) { paths.has(path) }
