@@ -83,8 +83,10 @@ Proved:
   way isn't replaced before it has an outcome. The order of arrival also depends on the service's keys.
 - The fields chosen for a change notice include a changed status or deadline, and there's at least one
   if anything changed. The wording is only tested.
-- Of the suppliers who line up together, the first is one who has waited longest to be first.
-- A job is only handed to a sender after the journal has been synced and the pace has allowed a call.
+- Of the suppliers who line up together, the first is one who has waited longest to be first. That
+  their notices go in that order is only tested.
+- The task that picks a notice syncs the journal, and then waits for the pace, before it lets the
+  notice go. What the journal holds is only tested.
 
 Only tested:
 - The order by deadline, the rate that the service sees, retries, signals and reading the feed.

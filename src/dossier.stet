@@ -33,7 +33,7 @@ pub type Dossier {
 
 // Says that history is never rewritten, nobody who was contacted is forgotten or taken back to an
 // older version, and a notice that's under way isn't replaced.
-spec fn Dossier.follows(self, before: Dossier) -> Bool {
+pub spec fn Dossier.follows(self, before: Dossier) -> Bool {
   before.versions.size <= @versions.size
     and (every at, tender in before.versions { @versions[at] == tender })
     and every supplier, was in before.contacts {
@@ -113,6 +113,9 @@ pub fn Dossier.owed_to(self, supplier: Supplier) -> Notice? {
 pub fn Dossier.begin(edit self, supplier: Supplier) -> Notice? {
   claim result == (old self).owed_to(supplier)
   claim if result is some(notice) { @contacts.get(supplier) == Contact { notice, outcome: none } }
+  claim every other: Supplier {
+    other == supplier or @contacts.get(other) == (old @contacts).get(other)
+  }
 
   notice = try @owed_to(supplier)
   @contacts[supplier] = Contact { notice, outcome: none }
@@ -125,6 +128,10 @@ pub fn Dossier.is_sending_to(self, supplier: Supplier) -> Bool {
 
 pub fn Dossier.finish(edit self, supplier: Supplier, outcome: Outcome) {
   require @is_sending_to(supplier)
+  claim @contacts.get(supplier) is some(contact) and contact.outcome == outcome
+  claim every other: Supplier {
+    other == supplier or @contacts.get(other) == (old @contacts).get(other)
+  }
 
   @contacts[supplier].outcome = outcome
 }

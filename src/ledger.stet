@@ -22,6 +22,10 @@ pub type Ledger {
 }
   // Every notice that's owed has a turn, and no other does.
   claim every errand: Errand { @turns.has(errand) == is_owed(@dossiers, errand) }
+  // No dossier is dropped or started afresh.
+  claim every method {
+    every id, was in old @dossiers { @dossiers.get(id) is some(dossier) and dossier.follows(was) }
+  }
 
 spec fn is_owed(dossiers: Map<Text, Dossier>, errand: Errand) -> Bool {
   dossiers.get(errand.tender) is some(dossier) and dossier.owed_to(errand.supplier) is not none
