@@ -15,10 +15,20 @@ pub Supplier is Shown, FromText {
 
   fn text(self) -> Text { copy @address }
 
+  // It checks the form that's saved, or the journal could hold an address that can't be read back.
   fn read(text: Str) -> Supplier? {
-    _ = try smtp.Address.parse(text)
-    Supplier { address: text.lower_ascii() }
+    address = text.lower_ascii()
+    if is_mail_address(address) { Supplier { address } } else { none }
   }
+}
+
+// The parser only takes an IPv6 address whose tag has its usual capitals.
+fn is_mail_address(lower_case: Str) -> Bool {
+  smtp.Address.parse(lower_case.replace("@[ipv6:", "@[IPv6:")) is not none
+}
+
+pub proof fn supplier_reads_back(text: Str) {
+  claim if Supplier.read(text) is some(supplier) { Supplier.read(supplier.text()) == supplier }
 }
 
 // Each supplier chooses the names of their own interests.

@@ -1,7 +1,7 @@
 import error
 import system { FakeDisk }
 import ./code { Code }
-import ./interest { Interest }
+import ./interest { Interest, Supplier }
 import ./matching { Matched }
 import ./samples { bridge, codes, supplier }
 
@@ -46,4 +46,16 @@ test "a journal that makes no sense is refused" {
 
 test "a code is the same after it has been saved" (text: Text) {
   if Code.read(text) is some(code) { expect Code.read("{code}") == code }
+}
+
+// If one didn't read back, no later run could open the journal.
+test "every form of address is the same after it has been saved" {
+  local = each("Ann", "A.B+Tag", "O'Neil", "A..B", "A/B")
+  domain = each("Example.COM", "XN--Bcher-kva.example", "[192.0.2.1]", "[IPv6:2001:DB8::1]")
+  address = Supplier.read("{local}@{domain}") else panic("that's an address")
+  interest = Interest { supplier: address, name: "mine" }
+  append([:change(:saved(interest))])
+
+  (_, state) = open("data")
+  expect state.index.interests.values() == [interest]
 }
