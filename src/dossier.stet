@@ -54,6 +54,9 @@ pub fn Dossier.latest(self) -> read Tender { @versions[@versions.size - 1] }
 
 pub fn Dossier.compare(self, tender: Tender) -> Arrival {
   claim (result is :newer) == every known in @versions { known.version < tender.version }
+  claim (result is :repeated) == @versions.has(tender)
+  claim (result is :conflicting)
+    == any known in @versions { known.version == tender.version and known != tender }
 
   if tender.version > @latest().version { return :newer }
   known = @versions.first_where(each => each.version == tender.version) else return :outdated
@@ -96,6 +99,23 @@ pub fn Dossier.owed_to(self, supplier: Supplier) -> Notice? {
     notice.since == last.notice.at and last.notice.at < notice.at == @versions.size - 1
   }
 
+  // Someone who was told is owed news of any change to the terms, and nothing if there's none.
+  claim if @contacts.get(supplier) is some(last) and last.outcome == :delivered {
+    (result is none) == @versions[last.notice.at].has_same_terms(@latest())
+  }
+
+  // A notice with no outcome is owed again unchanged, and a refusal is followed by the whole
+  // tender.
+  claim if @contacts.get(supplier) is some(last) and last.outcome is none { result == last.notice }
+  claim if @contacts.get(supplier) is some(last) and last.outcome == :refused {
+    result is some(notice) and notice.since is none and notice.at == @versions.size - 1
+  }
+
+  // A new notice says truly whether the tender still matches.
+  claim if result is some(notice) and not @is_sending_to(supplier) {
+    notice.is_match == @matches.has(supplier)
+  }
+
   whole = Notice { at: @versions.size - 1, since: none, is_match: @matches.has(supplier) }
   contact = @contacts.get(supplier) else return if whole.is_match { whole } else { none }
   known = contact.notice.at
@@ -113,6 +133,8 @@ pub fn Dossier.owed_to(self, supplier: Supplier) -> Notice? {
 pub fn Dossier.begin(edit self, supplier: Supplier) -> Notice? {
   claim result == (old self).owed_to(supplier)
   claim if result is some(notice) { @contacts.get(supplier) == Contact { notice, outcome: none } }
+  claim if result is none { identical(self, old self) }
+  claim @versions == old @versions and identical(@matches, old @matches)
   claim every other: Supplier {
     other == supplier or @contacts.get(other) == (old @contacts).get(other)
   }
@@ -128,7 +150,8 @@ pub fn Dossier.is_sending_to(self, supplier: Supplier) -> Bool {
 
 pub fn Dossier.finish(edit self, supplier: Supplier, outcome: Outcome) {
   require @is_sending_to(supplier)
-  claim @contacts.get(supplier) is some(contact) and contact.outcome == outcome
+  claim @contacts.get(supplier) == Contact { notice: (old @contacts)[supplier].notice, outcome }
+  claim @versions == old @versions and identical(@matches, old @matches)
   claim every other: Supplier {
     other == supplier or @contacts.get(other) == (old @contacts).get(other)
   }

@@ -28,5 +28,15 @@ pub fn Tender.words(self) -> Words { Words.of([@title, @description]) }
 
 // Returns whether two versions differ in nothing but their numbers.
 pub fn Tender.has_same_terms(self, other: Tender) -> Bool {
+  claim result
+    == (@id == other.id
+      and @status == other.status
+      and @title == other.title
+      and @description == other.description
+      and @categories == other.categories
+      and @regions == other.regions
+      and @value == other.value
+      and @deadline == other.deadline)
+
   Tender { ..self, version: other.version } == other
 }
