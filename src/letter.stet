@@ -38,6 +38,14 @@ table Field   | label: Str {
 }
 
 pub fn write(dossier: Dossier, to: Supplier, notice: Notice) -> Letter {
+  spec sent = dossier.versions[notice.at]
+  claim result.to == to and result.tender == sent.id and result.version == sent.version
+
+  // A cancellation is never passed off as something else, nor an open tender as canceled.
+  claim (result.kind is :cancellation)
+    == (sent.status is :canceled
+      and not (notice.since is some(at) and dossier.versions[at].status is :canceled))
+
   tender = dossier.versions[notice.at]
   known = notice.since.map(at => dossier.versions[at])
   kind = kind_of(known, tender)
@@ -74,7 +82,12 @@ fn fields_to_send(known: Tender?, tender: Tender) -> List<Field> {
 
   claim if known is some(earlier) {
     result.has(:status) == (earlier.status != tender.status)
+      and result.has(:title) == (earlier.title != tender.title)
       and result.has(:deadline) == (earlier.deadline != tender.deadline)
+      and result.has(:value) == (earlier.value != tender.value)
+      and result.has(:categories) == (earlier.categories != tender.categories)
+      and result.has(:regions) == (earlier.regions != tender.regions)
+      and result.has(:description) == (earlier.description != tender.description)
   }
 
   // Every change to a tender shows in some field.

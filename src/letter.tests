@@ -68,3 +68,43 @@ test "control characters, and a lone carriage return, become spaces" {
     whole_letter(Tender { ..bridge(), title: "A\u{0}B\u{1b}C", description: "Hi\rStatus: x" })
   expect letter.subject == "Tender T-1: A B C" and letter.text.ends_with("Hi Status: x\n")
 }
+
+test "for every set of changes, a later notice has just those lines" {
+  var later = bridge(), lines = List<Str>()
+  if each(false, true) {
+    later.status = :canceled
+    lines.push("Status: canceled")
+  }
+
+  if each(false, true) {
+    later.title = "Paint"
+    lines.push("Title: Paint")
+  }
+
+  if each(false, true) {
+    later.deadline = day(1)
+    lines.push("Deadline: 2027-03-02T00:00:00Z")
+  }
+
+  if each(false, true) {
+    later.value = 0.5
+    lines.push("Value: 0.50")
+  }
+
+  if each(false, true) {
+    later.categories = []
+    lines.push("Categories: not given")
+  }
+
+  if each(false, true) {
+    later.regions = codes("uk")
+    lines.push("Regions: uk")
+  }
+
+  if each(false, true) {
+    later.description = ""
+    lines.push("Description: not given")
+  }
+
+  expect change_letter(bridge(), later).text.lines()[3..] == lines
+}
