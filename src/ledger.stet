@@ -22,6 +22,8 @@ pub type Ledger {
 }
   // Every notice that's owed has a turn, and no other does.
   claim every errand: Errand { @turns.has(errand) == is_owed(@dossiers, errand) }
+  // No two share a turn, or one would push the other out of the outbox's queue.
+  claim are_distinct_turns(@turns, @next_turn)
   // No dossier is dropped or started afresh.
   claim every method {
     every id, was in old @dossiers { @dossiers.get(id) is some(dossier) and dossier.follows(was) }
@@ -31,15 +33,58 @@ spec fn is_owed(dossiers: Map<Text, Dossier>, errand: Errand) -> Bool {
   dossiers.get(errand.tender) is some(dossier) and dossier.owed_to(errand.supplier) is not none
 }
 
-pub fn Ledger.new() -> Ledger { Ledger {} }
+spec fn are_distinct_turns(turns: Map<Errand, Int>, next_turn: Int) -> Bool {
+  every errand: Errand {
+    if turns.get(errand) is some(turn) {
+      turn < next_turn and every other: Errand { other == errand or turns.get(other) != turn }
+    }
+  }
+}
+
+// Says that every other tender's dossier is as it was.
+pub spec fn Ledger.differs_only_in(self, before: Ledger, tender: Text) -> Bool {
+  every other: Text {
+    other == tender or identical(@dossiers.get(other), before.dossiers.get(other))
+  }
+}
+
+pub fn Ledger.new() -> Ledger {
+  claim result.dossiers.is_empty()
+
+  Ledger {}
+}
 
 pub fn Ledger.compare(self, tender: Tender) -> Arrival {
+  claim result
+    == if @dossiers.get(tender.id) is some(known) { known.compare(tender) } else { :newer }
+
   @dossiers.get(tender.id)?.compare(tender) else :newer
 }
 
 // Adds a newer version, and returns the errands that are now owed for its tender.
 pub fn Ledger.publish(edit self, tender: Tender, matches: [Supplier]) -> List<Errand> {
   require @compare(tender) is :newer
+
+  // It records just this version and these matches, and nobody is counted as told of it.
+  claim @dossiers.get(tender.id) is some(now)
+    and (every supplier: Supplier { now.matches.has(supplier) == matches.has(supplier) })
+    and if (old @dossiers).get(tender.id) is some(was) {
+      now.versions == was.versions + [tender] and identical(now.contacts, was.contacts)
+    } else {
+      now.versions == [tender] and now.contacts.is_empty()
+    }
+
+  claim @differs_only_in(old self, tender.id)
+  claim every errand: Errand {
+    result.has(errand) == (errand.tender == tender.id and @turns.has(errand))
+  }
+
+  // Nobody loses their place, and those who join come after all who were waiting.
+  claim every errand: Errand {
+    if @turns.get(errand) is some(turn) {
+      if (old @turns).get(errand) is some(was) { turn == was } else { turn >= old @next_turn }
+    }
+  }
 
   id = tender.id
   if edit @dossiers.get(id) is some(dossier) {
@@ -82,6 +127,16 @@ pub fn Ledger.publish(edit self, tender: Tender, matches: [Supplier]) -> List<Er
 }
 
 fn give_turns(edit turns: Map<Errand, Int>, edit next_turn: Int, tender: Str, line: [Supplier]) {
+  proved require are_distinct_turns(turns, next_turn)
+  claim are_distinct_turns(turns, next_turn)
+  claim every errand: Errand {
+    if errand.tender == tender and line.has(errand.supplier) {
+      turns.get(errand) is some(turn) and turn >= old next_turn
+    } else {
+      turns.get(errand) == (old turns).get(errand)
+    }
+  }
+
   claim every errand: Errand {
     turns.has(errand)
       == ((old turns).has(errand) or (errand.tender == tender and line.has(errand.supplier)))
@@ -95,9 +150,11 @@ fn give_turns(edit turns: Map<Errand, Int>, edit next_turn: Int, tender: Str, li
 
 fn end_turns(edit turns: Map<Errand, Int>, tender: Str, suppliers: [Supplier]) {
   claim every errand: Errand {
-    turns.has(errand)
-      == ((old turns).has(errand)
-        and not (errand.tender == tender and suppliers.has(errand.supplier)))
+    if errand.tender == tender and suppliers.has(errand.supplier) {
+      not turns.has(errand)
+    } else {
+      turns.get(errand) == (old turns).get(errand)
+    }
   }
 
   for supplier in suppliers { _ = turns.swap_remove(Errand { tender, supplier }) }
