@@ -29,6 +29,9 @@ pub type Dossier {
     every earlier in 0..later { @versions[earlier].version < @versions[later].version }
   }
   claim every _, contact in @contacts { contact.notice.at < @versions.size }
+  claim every _, contact in @contacts {
+    if contact.notice.since is some(known) { known < contact.notice.at }
+  }
   claim every method { @follows(old self) }
 
 // Says that history is never rewritten, nobody who was contacted is forgotten or taken back to an

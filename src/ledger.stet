@@ -1,5 +1,5 @@
 // Every tender's dossier, and the order of the notices that are owed. This is what outlasts a run.
-import ./dossier { Arrival, Dossier, Notice, Outcome }
+import ./dossier { Arrival, Contact, Dossier, Notice, Outcome }
 import ./interest { Supplier }
 import ./rotation { Rotation }
 import ./tender { Tender }
@@ -46,6 +46,51 @@ pub spec fn Ledger.differs_only_in(self, before: Ledger, tender: Text) -> Bool {
   every other: Text {
     other == tender or identical(@dossiers.get(other), before.dossiers.get(other))
   }
+}
+
+// The part of an errand's rank that doesn't depend on the time. `due` and `closes` are the first
+// and the last of the deadlines that the supplier knows or will learn.
+pub data Standing { due: Moment, closes: Moment, turn: Int }
+
+// Returns none if the errand isn't owed.
+pub spec fn Ledger.standing(self, errand: Errand) -> Standing? {
+  turn = try @turns.get(errand)
+  dossier = try @dossiers.get(errand.tender)
+  notice = try dossier.owed_to(errand.supplier)
+  sent = (try dossier.versions.get(notice.at)).deadline
+  known = (try dossier.versions.get(notice.since else notice.at)).deadline
+  latest = dossier.latest().deadline
+  Standing { due: min(latest, min(sent, known)), closes: max(latest, max(sent, known)), turn }
+}
+
+pub spec fn Standing.rank(self, now: Moment) -> Rank {
+  Rank { is_closed: @closes < now, due: @due, turn: @turn }
+}
+
+// The supplier's latest notice of the tender, if they've had one.
+pub spec fn Ledger.contact(self, errand: Errand) -> Contact? {
+  (try @dossiers.get(errand.tender)).contacts.get(errand.supplier)
+}
+
+// Says that the mail service refused this supplier's notice of the latest version.
+pub spec fn Ledger.was_refused(self, errand: Errand) -> Bool {
+  @dossiers.get(errand.tender) is some(dossier)
+    and dossier.contacts.get(errand.supplier) is some(contact)
+    and contact.outcome == :refused
+    and contact.notice.at == dossier.versions.size - 1
+}
+
+// Says that no version or match has changed, nor what anyone was told, apart from this one errand.
+pub spec fn Ledger.changes_only_contact(self, before: Ledger, errand: Errand) -> Bool {
+  @differs_only_in(before, errand.tender)
+    and (every other: Errand { other == errand or @contact(other) == before.contact(other) })
+    and if @dossiers.get(errand.tender) is some(now) {
+      before.dossiers.get(errand.tender) is some(was)
+        and now.versions == was.versions
+        and identical(now.matches, was.matches)
+    } else {
+      true
+    }
 }
 
 pub fn Ledger.new() -> Ledger {
@@ -161,6 +206,11 @@ fn end_turns(edit turns: Map<Errand, Int>, tender: Str, suppliers: [Supplier]) {
 }
 
 pub fn Ledger.begin(edit self, errand: Errand) -> Notice? {
+  claim result == (old @dossiers).get(errand.tender)?.owed_to(errand.supplier)
+  claim if result is some(notice) { @contact(errand) == Contact { notice, outcome: none } }
+  claim @changes_only_contact(old self, errand)
+  claim every any_errand: Errand { @standing(any_errand) == (old self).standing(any_errand) }
+
   edit dossier = try @dossiers.get(errand.tender)
   dossier.begin(errand.supplier)
 }
@@ -171,6 +221,14 @@ pub fn Ledger.is_sending(self, errand: Errand) -> Bool {
 
 pub fn Ledger.finish(edit self, errand: Errand, outcome: Outcome) {
   require @is_sending(errand)
+  claim (old self).contact(errand) is some(was)
+    and @contact(errand) == Contact { notice: was.notice, outcome }
+  claim @changes_only_contact(old self, errand)
+  claim every other: Errand {
+    other == errand or @standing(other) == (old self).standing(other)
+  }
+
+  claim not @turns.has(errand) or @turns.get(errand) == (old @turns).get(errand)
 
   edit dossier = @dossiers[errand.tender]
   dossier.finish(errand.supplier, outcome)
@@ -182,6 +240,17 @@ pub fn Ledger.finish(edit self, errand: Errand, outcome: Outcome) {
 // News of a postponement is due by the deadline that the supplier is still working to. And a
 // tender that has closed, by every deadline that they know or will learn, can wait for open ones.
 pub fn Ledger.rank(self, errand: Errand, now: Moment) -> Rank? {
+  claim (result is not none) == @turns.has(errand)
+  claim if result is some(rank) {
+    @standing(errand) is some(standing) and rank == standing.rank(now)
+  }
+
+  // A tender that can still be bid for is never put behind one with a later deadline.
+  claim if result is some(rank) and @dossiers.get(errand.tender) is some(dossier) {
+    rank.due <= dossier.latest().deadline
+      and (dossier.latest().deadline < now or not rank.is_closed)
+  }
+
   turn = try @turns.get(errand)
   dossier = @dossiers[errand.tender]
   notice = dossier.owed_to(errand.supplier) else panic("only an errand that's owed has a turn")
