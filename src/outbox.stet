@@ -17,6 +17,8 @@ pub type Outbox {
   pub readonly ledger: Ledger,
   // An errand is added again whenever its rank improves, and `take_next` weeds out the old entries.
   queue: SortedMap<Rank, Errand> = SortedMap.new(),
+  // The latest time that anything in the queue was ranked by.
+  ranked_at: Moment,
   // The errands that are with a sender, or in `retries`.
   held: Set<Errand> = Set(),
   retries: Heap<Retry> = Heap(),
@@ -26,9 +28,15 @@ pub type Outbox {
 }
 
 pub fn Outbox.new(take ledger: Ledger, now: Moment) -> Outbox {
-  var outbox = Outbox { ledger }
-  for errand in outbox.ledger.turns.keys() { outbox.enqueue(errand, now) }
+  var outbox = Outbox { ledger, ranked_at: now }
+  outbox.rank_all(now)
   outbox
+}
+
+fn Outbox.rank_all(edit self, now: Moment) {
+  @queue.clear()
+  @ranked_at = now
+  for errand in @ledger.turns.keys() { @enqueue(errand, now) }
 }
 
 pub fn Outbox.publish(edit self, tender: Tender, matches: [Supplier], now: Moment) {
@@ -40,6 +48,7 @@ pub fn Outbox.publish(edit self, tender: Tender, matches: [Supplier], now: Momen
 }
 
 fn Outbox.enqueue(edit self, errand: Errand, now: Moment) {
+  @ranked_at = max(@ranked_at, now)
   if @ledger.rank(errand, now) is some(rank) { _ = @queue.put(rank, errand) }
 }
 
@@ -51,6 +60,10 @@ pub fn Outbox.may_have_next(self) -> Bool { not @queue.is_empty() }
 
 // Returns the most urgent errand, and holds it until `finish` or its retry.
 pub fn Outbox.take_next(edit self, now: Moment) -> Errand? {
+  // If the clock has been put back, a tender that was ranked as closed may be open.
+  if now < @ranked_at { @rank_all(now) }
+  @ranked_at = now
+
   while @queue.pop_first() is some(entry) {
     errand = entry.value
     if @held.has(errand) or @set_aside.has(errand) { continue }

@@ -13,6 +13,7 @@ type Step =
   | end_call(u8, Ending)
   | release_retries
   | next_day
+  | set_clock(Day)
   | restart
 
 // What a supplier has gathered about one tender, from the text of their letters alone.
@@ -45,6 +46,7 @@ fn World.take_step(edit self, step: Step) {
       @resting.clear()
     }
     :next_day => @today = min(@today + 1, 4)
+    :set_clock(today) => @today = today
     :restart => {
       @outbox = Outbox.new(@outbox.ledger, now)
       @calls.clear()
@@ -193,4 +195,11 @@ test "a refused notice is set aside until the tender changes" {
 
   outbox.publish(Tender { ..bridge(), version: 2 }, [], day(0))
   expect not outbox.is_idle() and outbox.take_next(day(0)) == errand
+}
+
+test "a tender that only seemed closed goes first again when the clock is put back" {
+  var outbox = Outbox.new(Ledger.new(), day(0))
+  outbox.publish(Tender { ..bridge(), id: "near", deadline: day(2) }, [supplier("ann")], day(9))
+  outbox.publish(Tender { ..bridge(), id: "far", deadline: day(30) }, [supplier("ann")], day(9))
+  expect outbox.take_next(day(1))?.tender == "near"
 }
