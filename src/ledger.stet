@@ -67,6 +67,18 @@ pub spec fn Standing.rank(self, now: Moment) -> Rank {
   Rank { is_closed: @closes < now, due: @due, turn: @turn }
 }
 
+// Says that both are owed, and that the first is open while the second has closed, or else is due
+// sooner, or else has the earlier turn.
+pub spec fn Ledger.goes_before(self, first: Errand, second: Errand, now: Moment) -> Bool {
+  @standing(first) is some(a)
+    and @standing(second) is some(b)
+    and if (a.closes < now) != (b.closes < now) {
+      b.closes < now
+    } else {
+      a.due < b.due or (a.due == b.due and a.turn < b.turn)
+    }
+}
+
 // The supplier's latest notice of the tender, if they've had one.
 pub spec fn Ledger.contact(self, errand: Errand) -> Contact? {
   (try @dossiers.get(errand.tender)).contacts.get(errand.supplier)

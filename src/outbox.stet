@@ -1,8 +1,8 @@
 // Chooses the next notice to send. Apart from its ledger, this is rebuilt at each start.
-import sorted { SortedMap }
+import ./agenda { Agenda }
 import ./dossier { Outcome }
 import ./interest { Supplier }
-import ./ledger { Errand, Ledger, Rank }
+import ./ledger { Errand, Ledger }
 import ./letter { Letter }
 import ./tender { Tender }
 
@@ -15,10 +15,7 @@ fn is_sooner(a: Retry, b: Retry) -> Bool { a.at < b.at }
 
 pub type Outbox {
   pub readonly ledger: Ledger,
-  // An errand is added again whenever its rank improves, and `take_next` weeds out the old entries.
-  queue: SortedMap<Rank, Errand> = SortedMap.new(),
-  // The latest time that anything in the queue was ranked by.
-  ranked_at: Moment,
+  agenda: Agenda,
   // The errands that are with a sender, or in `retries`.
   held: Set<Errand> = Set(),
   retries: Heap<Retry> = Heap(),
@@ -28,52 +25,28 @@ pub type Outbox {
 }
 
 pub fn Outbox.new(take ledger: Ledger, now: Moment) -> Outbox {
-  var outbox = Outbox { ledger, ranked_at: now }
-  outbox.rank_all(now)
-  outbox
-}
-
-fn Outbox.rank_all(edit self, now: Moment) {
-  @queue.clear()
-  @ranked_at = now
-  for errand in @ledger.turns.keys() { @enqueue(errand, now) }
+  agenda = Agenda.new(ledger, now)
+  Outbox { ledger, agenda }
 }
 
 pub fn Outbox.publish(edit self, tender: Tender, matches: [Supplier], now: Moment) {
   // allow(slow-guard): for a newer version, the check is one comparison.
   for errand in @ledger.publish(tender, matches) {
     @set_aside.swap_remove(errand)
-    @enqueue(errand, now)
+    @agenda.add(@ledger, errand, now)
   }
-}
-
-fn Outbox.enqueue(edit self, errand: Errand, now: Moment) {
-  @ranked_at = max(@ranked_at, now)
-  if @ledger.rank(errand, now) is some(rank) { _ = @queue.put(rank, errand) }
 }
 
 // Returns true if all that's owed has been delivered or set aside.
 pub fn Outbox.is_idle(self) -> Bool { @ledger.turns.size == @set_aside.size }
 
 // If this is false, `take_next` would return none.
-pub fn Outbox.may_have_next(self) -> Bool { not @queue.is_empty() }
+pub fn Outbox.may_have_next(self) -> Bool { not @agenda.is_empty() }
 
 // Returns the most urgent errand, and holds it until `finish` or its retry.
 pub fn Outbox.take_next(edit self, now: Moment) -> Errand? {
-  // If the clock has been put back, a tender that was ranked as closed may be open.
-  if now < @ranked_at { @rank_all(now) }
-  @ranked_at = now
-
-  while @queue.pop_first() is some(entry) {
-    errand = entry.value
-    if @held.has(errand) or @set_aside.has(errand) { continue }
-    rank = @ledger.rank(errand, now) else continue
-    if rank == entry.key {
-      @held.add(errand)
-      return errand
-    }
-
-    _ = @queue.put(rank, errand)
+  while @agenda.take_first(@ledger, now) is some(errand) {
+    if not @set_aside.has(errand) and @held.add(errand) { return errand }
   }
 
   none
@@ -92,7 +65,11 @@ pub fn Outbox.finish(edit self, errand: Errand, outcome: Outcome, now: Moment) {
 
   dossier = @ledger.dossiers[errand.tender]
   was_latest = dossier.contacts[errand.supplier].notice.at == dossier.versions.size - 1
-  if outcome is :refused and was_latest { @set_aside.add(errand) } else { @enqueue(errand, now) }
+  if outcome is :refused and was_latest {
+    @set_aside.add(errand)
+  } else {
+    @agenda.add(@ledger, errand, now)
+  }
 }
 
 // Holds an errand for longer after each failure, so that it can't crowd out the others. It's never
@@ -111,6 +88,6 @@ pub fn Outbox.release_retries(edit self, until: MonotonicTime, now: Moment) {
   while @next_retry() is some(at) and at <= until {
     retry = @retries.pop(is_sooner) else panic("there's a next retry")
     @held.swap_remove(retry.errand)
-    @enqueue(retry.errand, now)
+    @agenda.add(@ledger, retry.errand, now)
   }
 }
