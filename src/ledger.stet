@@ -92,6 +92,18 @@ pub spec fn Ledger.was_refused(self, errand: Errand) -> Bool {
     and contact.notice.at == dossier.versions.size - 1
 }
 
+// Says that just this version and these matches were added, and nobody is counted as told of it.
+pub spec fn Ledger.records(self, before: Ledger, tender: Tender, matches: [Supplier]) -> Bool {
+  @differs_only_in(before, tender.id)
+    and @dossiers.get(tender.id) is some(now)
+    and (every supplier: Supplier { now.matches.has(supplier) == matches.has(supplier) })
+    and if before.dossiers.get(tender.id) is some(was) {
+      now.versions == was.versions + [tender] and identical(now.contacts, was.contacts)
+    } else {
+      now.versions == [tender] and now.contacts.is_empty()
+    }
+}
+
 // Says that no version or match has changed, nor what anyone was told, apart from this one errand.
 pub spec fn Ledger.changes_only_contact(self, before: Ledger, errand: Errand) -> Bool {
   @differs_only_in(before, errand.tender)
@@ -122,16 +134,7 @@ pub fn Ledger.compare(self, tender: Tender) -> Arrival {
 pub fn Ledger.publish(edit self, tender: Tender, matches: [Supplier]) -> List<Errand> {
   require @compare(tender) is :newer
 
-  // It records just this version and these matches, and nobody is counted as told of it.
-  claim @dossiers.get(tender.id) is some(now)
-    and (every supplier: Supplier { now.matches.has(supplier) == matches.has(supplier) })
-    and if (old @dossiers).get(tender.id) is some(was) {
-      now.versions == was.versions + [tender] and identical(now.contacts, was.contacts)
-    } else {
-      now.versions == [tender] and now.contacts.is_empty()
-    }
-
-  claim @differs_only_in(old self, tender.id)
+  claim @records(old self, tender, matches)
   claim every errand: Errand {
     result.has(errand) == (errand.tender == tender.id and @turns.has(errand))
   }

@@ -17,34 +17,97 @@ pub type Outbox {
   pub readonly ledger: Ledger,
   agenda: Agenda,
   // The errands that are with a sender, or in `retries`.
-  held: Set<Errand> = Set(),
+  pub readonly held: Set<Errand> = Set(),
   retries: Heap<Retry> = Heap(),
   retry_delays: Map<Errand, Duration> = Map(),
   // These were refused, and wait for another version of their tender or for the next run.
   pub readonly set_aside: Set<Errand> = Set(),
 }
+  // Every notice that's owed is on the agenda, held or set aside.
+  claim every errand: Errand {
+    if @ledger.turns.has(errand) and not @held.has(errand) and not @set_aside.has(errand) {
+      @agenda.lists(@ledger, errand)
+    }
+  }
+  // None is set aside unless the latest version was refused.
+  claim every errand in @set_aside { @ledger.was_refused(errand) }
+
+// Says that the errand is owed, and that nothing keeps it from being sent.
+pub spec fn Outbox.is_waiting(self, errand: Errand) -> Bool {
+  @ledger.turns.has(errand) and not @held.has(errand) and not @set_aside.has(errand)
+}
 
 pub fn Outbox.new(take ledger: Ledger, now: Moment) -> Outbox {
+  claim identical(result.ledger, old ledger)
+    and result.held.is_empty()
+    and result.set_aside.is_empty()
+
   agenda = Agenda.new(ledger, now)
   Outbox { ledger, agenda }
 }
 
 pub fn Outbox.publish(edit self, tender: Tender, matches: [Supplier], now: Moment) {
+  claim @ledger.records(old @ledger, tender, matches) and identical(@held, old @held)
+  claim every errand: Errand {
+    @set_aside.has(errand) == ((old @set_aside).has(errand) and errand.tender != tender.id)
+  }
+
   // allow(slow-guard): for a newer version, the check is one comparison.
-  for errand in @ledger.publish(tender, matches) {
+  owed = @ledger.publish(tender, matches)
+  prove every errand in @set_aside { errand.tender != tender.id or owed.has(errand) }
+  for at, errand in owed {
+    invariant every other: Errand {
+      @set_aside.has(other) == ((old @set_aside).has(other) and not owed[..at].has(other))
+    }
+
+    invariant every other: Errand {
+      if owed[..at].has(other) or (other.tender != tender.id and (old self).is_waiting(other)) {
+        @agenda.lists(@ledger, other)
+      }
+    }
+
     @set_aside.swap_remove(errand)
     @agenda.add(@ledger, errand, now)
   }
 }
 
 // Returns true if all that's owed has been delivered or set aside.
-pub fn Outbox.is_idle(self) -> Bool { @ledger.turns.size == @set_aside.size }
+pub fn Outbox.is_idle(self) -> Bool {
+  claim result == every errand, _ in @ledger.turns { @set_aside.has(errand) }
+
+  prove every errand in @set_aside { @ledger.turns.has(errand) }
+  proof pigeonhole(@set_aside.keys(), errand => errand, @ledger.turns.keys())
+  prove if every errand, _ in @ledger.turns { @set_aside.has(errand) } {
+    @ledger.turns.size <= @set_aside.size
+  } by {
+    pigeonhole(@ledger.turns.keys(), errand => errand, @set_aside.keys())
+  }
+
+  @ledger.turns.size == @set_aside.size
+}
 
 // If this is false, `take_next` would return none.
-pub fn Outbox.may_have_next(self) -> Bool { not @agenda.is_empty() }
+pub fn Outbox.may_have_next(self) -> Bool {
+  claim every errand: Errand { result or not @is_waiting(errand) }
+
+  not @agenda.is_empty()
+}
 
 // Returns the most urgent errand, and holds it until `finish` or its retry.
 pub fn Outbox.take_next(edit self, now: Moment) -> Errand? {
+  claim if result is some(first) { (old self).is_waiting(first) }
+  claim every other: Errand {
+    if (old self).is_waiting(other) and result != other {
+      result is some(first) and @ledger.goes_before(first, other, now)
+    }
+  }
+
+  claim every errand: Errand {
+    @held.has(errand) == ((old @held).has(errand) or result == errand)
+  }
+
+  claim identical(@ledger, old @ledger) and identical(@set_aside, old @set_aside)
+
   while @agenda.take_first(@ledger, now) is some(errand) {
     if not @set_aside.has(errand) and @held.add(errand) { return errand }
   }
@@ -54,11 +117,27 @@ pub fn Outbox.take_next(edit self, now: Moment) -> Errand? {
 
 // Call this with what `take_next` has just returned.
 pub fn Outbox.begin(edit self, errand: Errand) -> Letter {
+  proved require @ledger.turns.has(errand) and not @set_aside.has(errand)
+  claim @ledger.is_sending(errand) and @ledger.changes_only_contact(old @ledger, errand)
+
+  // The letter is the one for the notice that was owed, which is the one that's now under way.
+  claim (old @ledger).dossiers[errand.tender].owed_to(errand.supplier) is some(notice)
+    and @ledger.contact(errand)?.notice == notice
+    and result == letter.write(@ledger.dossiers[errand.tender], errand.supplier, notice)
+
   notice = @ledger.begin(errand) else panic("take_next only returns an errand that's owed")
   letter.write(@ledger.dossiers[errand.tender], errand.supplier, notice)
 }
 
 pub fn Outbox.finish(edit self, errand: Errand, outcome: Outcome, now: Moment) {
+  claim @ledger.contact(errand)?.outcome == outcome
+  claim @ledger.changes_only_contact(old @ledger, errand)
+  claim every other: Errand {
+    @held.has(other) == ((old @held).has(other) and other != errand)
+  }
+
+  claim @set_aside.has(errand) == @ledger.was_refused(errand)
+
   @ledger.finish(errand, outcome)
   @held.swap_remove(errand)
   _ = @retry_delays.swap_remove(errand)
