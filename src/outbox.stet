@@ -31,6 +31,11 @@ pub type Outbox {
   }
   // None is set aside unless the latest version was refused.
   claim every errand in @set_aside { @ledger.was_refused(errand) }
+  claim is_heap(@retries.items(), is_sooner)
+  claim every _, delay in @retry_delays { first_retry_delay <= delay <= max_retry_delay }
+  claim every method except [retry_later, release_retries] { identical(@retries, old @retries) }
+  claim every method except [publish, begin, finish] { identical(@ledger, old @ledger) }
+  claim every method except [take_next, finish, release_retries] { identical(@held, old @held) }
 
 // Says that the errand is owed, and that nothing keeps it from being sent.
 pub spec fn Outbox.is_waiting(self, errand: Errand) -> Bool {
@@ -47,7 +52,7 @@ pub fn Outbox.new(take ledger: Ledger, now: Moment) -> Outbox {
 }
 
 pub fn Outbox.publish(edit self, tender: Tender, matches: [Supplier], now: Moment) {
-  claim @ledger.records(old @ledger, tender, matches) and identical(@held, old @held)
+  claim @ledger.records(old @ledger, tender, matches)
   claim every errand: Errand {
     @set_aside.has(errand) == ((old @set_aside).has(errand) and errand.tender != tender.id)
   }
@@ -86,6 +91,20 @@ pub fn Outbox.is_idle(self) -> Bool {
   @ledger.turns.size == @set_aside.size
 }
 
+// Once it's idle, everyone who matches a tender or was ever told of it has been delivered its
+// current terms, unless the mail service refused their notice of the latest version.
+pub proof fn nobody_is_left_behind(outbox: Outbox, errand: Errand) {
+  require outbox.is_idle()
+
+  claim if outbox.ledger.dossiers.get(errand.tender) is some(dossier)
+      and (dossier.matches.has(errand.supplier) or dossier.contacts.has(errand.supplier))
+      and not outbox.ledger.was_refused(errand) {
+    dossier.contacts.get(errand.supplier) is some(last)
+      and last.outcome == :delivered
+      and dossier.versions[last.notice.at].has_same_terms(dossier.latest())
+  }
+}
+
 // If this is false, `take_next` would return none.
 pub fn Outbox.may_have_next(self) -> Bool {
   claim every errand: Errand { result or not @is_waiting(errand) }
@@ -106,7 +125,7 @@ pub fn Outbox.take_next(edit self, now: Moment) -> Errand? {
     @held.has(errand) == ((old @held).has(errand) or result == errand)
   }
 
-  claim identical(@ledger, old @ledger) and identical(@set_aside, old @set_aside)
+  claim identical(@set_aside, old @set_aside)
 
   while @agenda.take_first(@ledger, now) is some(errand) {
     if not @set_aside.has(errand) and @held.add(errand) { return errand }
@@ -154,17 +173,54 @@ pub fn Outbox.finish(edit self, errand: Errand, outcome: Outcome, now: Moment) {
 // Holds an errand for longer after each failure, so that it can't crowd out the others. It's never
 // given up. Returns the delay.
 pub fn Outbox.retry_later(edit self, errand: Errand, now: MonotonicTime) -> Duration {
+  claim 1s <= result <= 5m
+  claim is_permutation(
+    @retries.items(),
+    (old @retries).items() + [Retry { at: now + result, errand }],
+  )
+
   delay = @retry_delays.get(errand) else first_retry_delay
   @retry_delays[errand] = min(delay * 2, max_retry_delay)
   @retries.push(Retry { at: now + delay, errand }, is_sooner)
   delay
 }
 
-pub fn Outbox.next_retry(self) -> MonotonicTime? { @retries.peek()?.at }
+pub fn Outbox.next_retry(self) -> MonotonicTime? {
+  claim every retry in @retries.items() { result is some(first) and first <= retry.at }
+  claim if result is some(first) {
+    any retry in @retries.items() { retry.at == first }
+  }
+
+  @retries.peek()?.at
+}
 
 // Puts the errands whose delays have ended back in their places.
 pub fn Outbox.release_retries(edit self, until: MonotonicTime, now: Moment) {
+  claim every retry: Retry {
+    @retries.items().has(retry) == ((old @retries).items().has(retry) and retry.at > until)
+  }
+
+  claim every errand: Errand {
+    @held.has(errand)
+      == ((old @held).has(errand) and not any retry in (old @retries).items() {
+        retry.errand == errand and retry.at <= until
+      })
+  }
+
+  spec before = @retries.items()
   while @next_retry() is some(at) and at <= until {
+    invariant every retry in @retries.items() { before.has(retry) }
+    invariant every retry in before {
+      @retries.items().has(retry) or (retry.at <= until and not @held.has(retry.errand))
+    }
+
+    invariant every errand: Errand { not @held.has(errand) or (old @held).has(errand) }
+    invariant every errand: Errand {
+      if (old @held).has(errand) and not @held.has(errand) {
+        any retry in before { retry.errand == errand and retry.at <= until }
+      }
+    }
+
     retry = @retries.pop(is_sooner) else panic("there's a next retry")
     @held.swap_remove(retry.errand)
     @agenda.add(@ledger, retry.errand, now)
