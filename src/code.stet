@@ -23,5 +23,10 @@ pub fn Code.covers(self, inner: Code) -> Bool {
 
 // Returns whether any of the wanted codes covers one that's offered. Naming none accepts anything.
 pub fn accepts(wanted: [Code], offered: [Code]) -> Bool {
+  claim result
+    == (wanted.size == 0 or any outer in wanted {
+      any inner in offered { outer.levels.is_prefix_of(inner.levels) }
+    })
+
   wanted.is_empty() or wanted.any(outer => offered.any(inner => outer.covers(inner)))
 }

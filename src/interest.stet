@@ -50,10 +50,24 @@ fn is_range(low: Money?, high: Money?) -> Bool {
   if low is some(least) and high is some(most) { least <= most } else { true }
 }
 
-pub fn Interest.id(self) -> InterestId { InterestId { supplier: @supplier, name: @name } }
+pub fn Interest.id(self) -> InterestId {
+  // One supplier's interest can never replace another's.
+  claim result.supplier == @supplier and result.name == @name
+
+  InterestId { supplier: @supplier, name: @name }
+}
 
 // `words` is `tender.words()`, which the caller works out once for all interests.
 pub fn Interest.matches(self, tender: Tender, words: Words) -> Bool {
+  spec is_too_low = tender.value is some(value) and @min_value is some(least) and value < least
+  spec is_too_high = tender.value is some(value) and @max_value is some(most) and value > most
+  claim result
+    == (tender.status != :canceled
+      and not (is_too_low or is_too_high)
+      and code.accepts(@categories, tender.categories)
+      and code.accepts(@regions, tender.regions)
+      and every phrase in @excluded_words { not words.has(phrase) })
+
   tender.status is :open
     and @accepts_value(tender.value)
     and code.accepts(@categories, tender.categories)

@@ -24,3 +24,55 @@ expect Phrase.read(" - ") is none
 test "a phrase reads back from its text" (text: Text) {
   if Phrase.read(text) is some(phrase) { expect Phrase.read("{phrase}") == phrase }
 }
+
+// Some of these are parts of others, or differ only by an accent.
+table Word | plain: Str | varied: Str {
+  car      | "car"      | "CAR"
+  carpet   | "carpet"   | "Carpet"
+  pet      | "pet"      | "pEt"
+  cafe     | "cafe"     | "Cafe"
+  accented | "café"     | "CAFE\u{301}"
+  grade    | "b2"       | "B2"
+  letter   | "b"        | "B"
+}
+
+table Gap | text: Str {
+  space   | " "
+  comma   | ", "
+  hyphen  | "-"
+  newline | "\r\n"
+  unicode | "\u{a0}“"
+}
+
+data Token { word: Word, is_varied: Bool, gap: Gap }
+
+fn spell(tokens: [Token]) -> Text {
+  tokens
+    .map(token => {
+      "{if token.is_varied { token.word.varied } else { token.word.plain }}{token.gap.text}"
+    })
+    .join("")
+}
+
+// The model, which compares words and never sees their spelling.
+fn has_run(tokens: [Token], run: [Token]) -> Bool {
+  for start in 0..tokens.size - run.size + 1 {
+    if tokens[start..start + run.size].map(each => each.word) == run.map(each => each.word) {
+      return true
+    }
+  }
+
+  false
+}
+
+type ShortPhrase = List<Token> where 1 <= it.size <= 2
+
+test "a phrase is found just where its words come in a row" (
+  title: List<Token>,
+  description: List<Token>,
+  phrase: ShortPhrase,
+) {
+  words = Words.of([spell(title), spell(description)])
+  excluded = Phrase.read(spell(phrase)) else panic("that's a phrase")
+  expect words.has(excluded) == (has_run(title, phrase) or has_run(description, phrase))
+}
