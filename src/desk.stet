@@ -32,6 +32,14 @@ pub shared port Desk = State {
 }
 
 pub type State { outbox: Outbox, pace: Pace, free_senders: Int, has_feed_ended: Bool = false }
+  // These three are the changes that the journal records, and the ledger has no others.
+  claim every method except [publish, take_job, finish] {
+    identical(@outbox.ledger, old @outbox.ledger)
+  }
+  // The pace is never started afresh, which would forget its calls.
+  claim every method {
+    @pace.gap == old @pace.gap and (old @pace.calls).is_prefix_of(@pace.calls)
+  }
 
 pub fn State.new(take ledger: Ledger, pace: Pace, senders: Int) -> State {
   State { outbox: Outbox.new(ledger, Clock.now()), pace, free_senders: senders }
@@ -39,6 +47,16 @@ pub fn State.new(take ledger: Ledger, pace: Pace, senders: Int) -> State {
 
 // Does nothing unless the version is newer than any so far.
 pub fn State.publish(edit self, matched: Matched) -> Arrival fails error.Error {
+  claim if succeeds { result == (old @outbox.ledger).compare(matched.tender) }
+  claim before journal.write(entry) { entry == :change(:published(matched)) }
+  claim if succeeds and result is :newer {
+    journal.write.calls.size == 1
+      and journal.write returned _
+      and @outbox.ledger.records(old @outbox.ledger, matched.tender, matched.suppliers)
+  } else {
+    not journal.write returned _ and identical(self, old self)
+  }
+
   arrival = @outbox.ledger.compare(matched.tender)
   if arrival is :newer {
     journal.write(:change(:published(matched)))
@@ -56,6 +74,20 @@ pub fn State.end_feed(edit self) {
 
 // A job isn't taken until `lead` before its call can start, since a more urgent one may yet arrive.
 pub fn State.advise(edit self, lead: Duration) -> Advice {
+  claim (result is :stop) == (@has_feed_ended and @outbox.is_idle())
+
+  // While a notice waits and a sender is free, only the pace holds it back.
+  claim every errand: Errand {
+    if @outbox.is_waiting(errand) and @free_senders > 0 and result is :wait(time) {
+      any Clock.monotonic returned now { time == @pace.next_call - now - lead }
+    }
+  }
+
+  // It doesn't sleep through a retry.
+  claim if result is :wait(time) and @free_senders > 0 and @outbox.next_retry() is some(at) {
+    any Clock.monotonic returned now { time == at - now or time == @pace.next_call - now - lead }
+  }
+
   now = Clock.monotonic()
   @outbox.release_retries(now, Clock.now())
   if @has_feed_ended and @outbox.is_idle() { return :stop }
@@ -70,17 +102,57 @@ pub fn State.advise(edit self, lead: Duration) -> Advice {
 
 // The job has to end in `finish` or `retry_later`.
 pub fn State.take_job(edit self) -> Job? fails error.Error {
+  claim journal.write.calls.size <= 1
+  claim if succeeds and result is some(job) {
+    (old @outbox).is_waiting(job.errand)
+      and job.letter.to == job.errand.supplier
+      and @outbox.ledger.is_sending(job.errand)
+      and @outbox.ledger.changes_only_contact(old @outbox.ledger, job.errand)
+  } else {
+    identical(@outbox.ledger, old @outbox.ledger)
+  }
+
+  claim every other: Errand {
+    if succeeds and (old @outbox).is_waiting(other) {
+      result is some(job)
+        and any Clock.now returned now {
+          job.errand == other or (old @outbox.ledger).goes_before(job.errand, other, now)
+        }
+    }
+  }
+
+  // No notice starts without a record.
+  claim if succeeds and result is some(job) and not (old @outbox.ledger).is_sending(job.errand) {
+    any journal.write(entry) returned _ { entry == :began(job.errand) }
+  }
+
   errand = try @outbox.take_next(Clock.now())
   if not @outbox.ledger.is_sending(errand) { journal.write(:began(errand)) }
   @free_senders -= 1
   Job { errand, letter: @outbox.begin(errand) }
 }
 
-pub fn State.try_call(edit self) -> Bool { @pace.try_call(Clock.monotonic()) }
+pub fn State.try_call(edit self) -> Bool {
+  claim if result {
+    any Clock.monotonic returned now { @pace.calls == old @pace.calls + [now] }
+  }
+
+  @pace.try_call(Clock.monotonic())
+}
 
 pub fn State.time_to_next_call(self) -> Duration { @pace.next_call - Clock.monotonic() }
 
 pub fn State.finish(edit self, errand: Errand, outcome: Outcome) fails error.Error {
+  claim before journal.write(entry) { entry == :finished(errand, outcome) }
+  claim if succeeds {
+    journal.write.calls.size == 1
+      and journal.write returned _
+      and @outbox.ledger.contact(errand)?.outcome == outcome
+      and @outbox.ledger.changes_only_contact(old @outbox.ledger, errand)
+  } else {
+    identical(self, old self)
+  }
+
   journal.write(:finished(errand, outcome))
   @outbox.finish(errand, outcome, Clock.now())
   @free_senders += 1
@@ -89,6 +161,8 @@ pub fn State.finish(edit self, errand: Errand, outcome: Outcome) fails error.Err
 
 // Holds back every call for `pause`. Returns the least time before this errand's next try.
 pub fn State.retry_later(edit self, errand: Errand, pause: Duration) -> Duration {
+  claim any Clock.monotonic returned now { @pace.next_call >= now + pause }
+
   now = Clock.monotonic()
   @pace.hold(now + pause)
   @free_senders += 1

@@ -32,6 +32,19 @@ pub fn open(folder: Path) -> (wal.Writer, Recovered) {
 
 // Returns false if the entry can't have followed the earlier ones.
 fn Recovered.replay(edit self, entry: Entry) -> Bool {
+  claim match entry {
+    :change(:saved(interest)) => result and @index.interests.get(interest.id()) == interest
+    :change(:removed(id)) => result and not @index.interests.has(id)
+    :change(:published(matched)) => result == ((old @ledger).compare(matched.tender) is :newer)
+      and (not result or @ledger.records(old @ledger, matched.tender, matched.suppliers))
+    :began(errand) => result == (old @ledger).turns.has(errand)
+      and (not result or @ledger.is_sending(errand))
+      and @ledger.changes_only_contact(old @ledger, errand)
+    :finished(errand, outcome) => result == (old @ledger).is_sending(errand)
+      and (not result or @ledger.contact(errand)?.outcome == outcome)
+      and @ledger.changes_only_contact(old @ledger, errand)
+  }
+
   match entry {
     :change(:saved(interest)) => @index.save(interest)
     :change(:removed(id)) => @index.remove(id)
@@ -56,10 +69,20 @@ pub fn while_syncing<R, E>(work: fn() -> R fails E) -> R fails E {
 
 // Make the change in memory only if this succeeds, and before the next wait.
 pub fn write(entry: Entry) {
+  claim if succeeds {
+    any wal.write(record) returned _ { record == bytes.encode(entry) }
+  }
+
   _ = wal.write(bytes.encode(entry)) catch e { fail error.other("can't write the journal: {e}") }
 }
 
 // Waits until all that has been written would survive a power failure.
 pub fn sync() {
+  claim if succeeds {
+    any wal.wait_synced(seq) returned is_synced {
+      is_synced and last wal.last_seq returned newest and seq == newest
+    }
+  }
+
   if not wal.wait_synced(wal.last_seq()) { fail error.other("can't sync the journal to disk") }
 }
