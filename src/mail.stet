@@ -26,6 +26,23 @@ pub fn MailService.from_env() -> MailService {
 
 // Makes one call. Retries are left to the caller, since they count against the service's limit.
 pub fn MailService.send(self, letter: Letter) -> Reply {
+  claim web.Client.send.calls.size == 1
+  claim before web.Client.send(_, _, call) {
+    call.effect is :once
+      and call.body is :json(body)
+      and body == json.encode(letter)
+      and call.headers == [("idempotency-key", codec.hex(sha256.sha256(body)))]
+  }
+
+  // Nothing but a 2xx reply counts as a delivery.
+  claim any web.Client.send returned sent {
+    (result.verdict is :accepted) == match sent {
+      :response(response) => 200 <= response.status < 300
+      :too_large(status, _) | :truncated(status, _) => 200 <= status < 300
+      else => false
+    }
+  }
+
   body = json.encode(letter)
 
   // Every try of a notice has the same body, even after a restart, and so has the same key.

@@ -14,6 +14,9 @@ import ./matching
 import ./pace
 import ./worker
 
+// Every call to the mail service is a job's, so none gets round the pace or the journal.
+claim never uses network except [worker.deliver, MailService.from_env]
+
 // Matches the tenders on standard input against suppliers' interests.
 type Command =
   | run(RunOptions)  // send notices through the mail service at MAIL_URL, with MAIL_TOKEN
@@ -63,6 +66,8 @@ fn report_leftovers(left: worker.Leftovers) -> u8 {
 data MatchReport is Json { tender: Text, version: Int, suppliers: List<Supplier> }
 
 fn print_matches() -> u8 {
+  claim never uses network
+
   var feed = Feed.open(), index = Index.new()
   while feed.next_events() is some(events) {
     for change in matching.resolve(edit index, events) {

@@ -12,7 +12,7 @@ import ./feed { Feed }
 import ./index { Index }
 import ./journal { Recovered }
 import ./mail { MailService }
-import ./matching { Matched }
+import ./matching { Change, Matched }
 import ./pace { Pace }
 
 pub data Limits { rate: pace.Rate, period: pace.Period, senders: Size }
@@ -60,12 +60,21 @@ fn work(edit index: Index, service: MailService, senders: Size) -> Leftovers? {
 
 // Returns how many of the feed's lines were rejected.
 fn take_in(edit index: Index) -> Int {
+  // No receipt is printed while anything that was taken in has yet to reach the disk.
+  claim before Console.line(_) {
+    after Desk.publish returned _ { journal.sync returned _ }
+  }
+
+  claim before Console.line(_) {
+    after save_interest_change returned _ { journal.sync returned _ }
+  }
+
   var feed = Feed.open(), conflicts = 0
   while feed.next_events() is some(events) {
     var receipts = List<LogLine>()
     for change in matching.resolve(edit index, events) {
       :published(matched) = change else {
-        journal.write(:change(change))
+        save_interest_change(change)
         continue
       }
 
@@ -82,6 +91,8 @@ fn take_in(edit index: Index) -> Int {
   Desk.end_feed()
   feed.invalid_lines + conflicts
 }
+
+fn save_interest_change(change: Change) { journal.write(:change(change)) }
 
 fn receipt(matched: Matched, arrival: Arrival) -> LogLine {
   news: LogLine = match arrival {
@@ -114,6 +125,11 @@ fn next_job() -> Job? {
   claim before journal.sync() { last Desk.take_job returned some(_) }
   claim before Desk.try_call() { journal.sync returned _ }
   claim if succeeds and result is not none { last Desk.try_call returned true }
+  claim if succeeds and result is some(job) {
+    last Desk.take_job returned some(taken)
+      and taken == job
+      and after Desk.take_job returned some(_) { journal.sync returned _ }
+  }
 
   while not tasks.is_canceled() {
     match Desk.advise(sync_time) {
@@ -135,6 +151,26 @@ fn next_job() -> Job? {
 }
 
 fn deliver(service: MailService, job: Job) {
+  // The pace allowed one call, of this letter.
+  claim MailService.send.calls.size <= 1
+  claim before MailService.send(_, letter) { letter == job.letter }
+
+  // It only counts as delivered or refused if the service said so. Otherwise it's tried again.
+  claim before Desk.finish(errand, outcome) {
+    errand == job.errand and last MailService.send returned reply and match outcome {
+      :delivered => reply.verdict is :accepted
+      :refused => reply.verdict is :refused
+    }
+  }
+
+  claim before Desk.retry_later(errand, pause) {
+    errand == job.errand
+      and last MailService.send returned reply
+      and reply.verdict == :try_again(pause)
+  }
+
+  claim if succeeds { Desk.finish.calls.size + Desk.retry_later.calls.size == 1 }
+
   letter = job.letter
   reply = service.send(letter)
   notice: LogLine =
