@@ -165,7 +165,11 @@ pub fn Dossier.finish(edit self, supplier: Supplier, outcome: Outcome) {
 // Returns everyone who is owed a notice.
 pub fn Dossier.owed_suppliers(self) -> List<Supplier> {
   claim every supplier: Supplier { result.has(supplier) == (@owed_to(supplier) is not none) }
+  claim result.all_distinct(supplier => supplier)
 
-  audience = @contacts.keys() + @matches.keys().filter(supplier => not @contacts.has(supplier))
+  newcomers = @matches.keys().filter(supplier => not @contacts.has(supplier))
+  prove newcomers.all_distinct(supplier => supplier)
+  audience = @contacts.keys() + newcomers
+  prove audience.all_distinct(supplier => supplier)
   audience.filter(supplier => @owed_to(supplier) is not none)
 }

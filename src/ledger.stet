@@ -117,6 +117,27 @@ pub spec fn Ledger.changes_only_contact(self, before: Ledger, errand: Errand) ->
     }
 }
 
+spec fn Ledger.has_joined(self, before: Ledger, errand: Errand) -> Bool {
+  @turns.has(errand) and not before.turns.has(errand)
+}
+
+spec fn Ledger.is_told(self, errand: Errand) -> Bool { @contact(errand) is not none }
+
+spec fn Ledger.leads_group(self, before: Ledger, first: Errand) -> Bool {
+  @has_joined(before, first) and every other: Errand {
+    if @has_joined(before, other) and @is_told(other) == @is_told(first) {
+      @turns[first] <= @turns[other]
+    }
+  }
+}
+
+// Those who were told before go ahead of newcomers, and each group lines up by its own rotation.
+spec fn Ledger.lines_up_before(self, a: Errand, b: Errand) -> Bool {
+  if @is_told(a) != @is_told(b) { return @is_told(a) }
+  rotation = if @is_told(a) { @later_notices } else { @first_notices }
+  rotation.last_round_led(a.supplier) <= rotation.last_round_led(b.supplier)
+}
+
 pub fn Ledger.new() -> Ledger {
   claim result.dossiers.is_empty()
 
@@ -143,6 +164,26 @@ pub fn Ledger.publish(edit self, tender: Tender, matches: [Supplier]) -> List<Er
   claim every errand: Errand {
     if @turns.get(errand) is some(turn) {
       if (old @turns).get(errand) is some(was) { turn == was } else { turn >= old @next_turn }
+    }
+  }
+
+  claim every a: Errand {
+    every b: Errand {
+      if @has_joined(old self, a) and @has_joined(old self, b) and @turns[a] < @turns[b] {
+        (old self).lines_up_before(a, b)
+      }
+    }
+  }
+
+  // Whoever is first in their group goes behind the rest of it next time.
+  claim every first: Errand {
+    every other: Errand {
+      if @leads_group(old self, first)
+          and other != first
+          and @has_joined(old self, other)
+          and @is_told(other) == @is_told(first) {
+        not @lines_up_before(first, other)
+      }
     }
   }
 
@@ -178,7 +219,20 @@ pub fn Ledger.publish(edit self, tender: Tender, matches: [Supplier]) -> List<Er
   }
 
   prove every supplier: Supplier { (told + untold).has(supplier) == joining.has(supplier) }
+  prove told.all_distinct(supplier => supplier) and untold.all_distinct(supplier => supplier)
+  prove (told + untold).all_distinct(supplier => supplier)
+  spec start = @next_turn
+  spec front = told
+  spec back = untold
   give_turns(edit @turns, edit @next_turn, id, told + untold)
+  prove if front.size > 0 {
+    @turns.get(Errand { tender: id, supplier: front[0] }) == start
+  }
+
+  prove if back.size > 0 {
+    @turns.get(Errand { tender: id, supplier: back[0] }) == start + front.size
+  }
+
   prove every errand: Errand {
     if errand.tender == id { @turns.has(errand) == owed.has(errand.supplier) }
   }
@@ -189,9 +243,13 @@ pub fn Ledger.publish(edit self, tender: Tender, matches: [Supplier]) -> List<Er
 fn give_turns(edit turns: Map<Errand, Int>, edit next_turn: Int, tender: Str, line: [Supplier]) {
   proved require are_distinct_turns(turns, next_turn)
   claim are_distinct_turns(turns, next_turn)
+  claim if line.all_distinct(supplier => supplier) {
+    every at, supplier in line { turns.get(Errand { tender, supplier }) == old next_turn + at }
+  }
+
   claim every errand: Errand {
     if errand.tender == tender and line.has(errand.supplier) {
-      turns.get(errand) is some(turn) and turn >= old next_turn
+      turns.get(errand) is some(turn) and line.get(turn - old next_turn) == errand.supplier
     } else {
       turns.get(errand) == (old turns).get(errand)
     }

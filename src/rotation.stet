@@ -19,6 +19,12 @@ pub fn Rotation.line_up(edit self, suppliers: [Supplier]) -> List<Supplier> {
     (old self).last_round_led(result[0]) <= (old self).last_round_led(other)
   }
 
+  claim every later in 0..result.size {
+    every earlier in 0..later {
+      (old self).last_round_led(result[earlier]) <= (old self).last_round_led(result[later])
+    }
+  }
+
   claim every other: Supplier {
     if result.size > 1 and other != result[0] {
       @last_round_led(other) < @last_round_led(result[0])
@@ -42,4 +48,4 @@ pub fn Rotation.line_up(edit self, suppliers: [Supplier]) -> List<Supplier> {
 }
 
 // Rounds count from 1, so someone who has never led comes before everyone who has.
-fn Rotation.last_round_led(self, supplier: Supplier) -> Size { @last_led.get(supplier) else 0 }
+pub fn Rotation.last_round_led(self, supplier: Supplier) -> Size { @last_led.get(supplier) else 0 }
