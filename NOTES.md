@@ -41,5 +41,7 @@
   separately, and being the only one to hear doesn't use up a turn.
 - A notice is chosen about 20 ms before its call. If the service then asks for a pause, that notice
   still goes first afterward.
+- When a retry fails, no more notices come back from their delays until a call has ended in some other
+  way, or nothing else is waiting. So letters that keep failing can't take every call.
 - Calls are 5% further apart than the rate needs, and the first waits for one such gap.
 - Addresses are compared and sent in lower case, and categories and regions are shown in lower case.

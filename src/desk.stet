@@ -31,7 +31,14 @@ pub shared port Desk = State {
   refused_count,
 }
 
-pub type State { outbox: Outbox, pace: Pace, free_senders: Int, has_feed_ended: Bool = false }
+pub type State {
+  outbox: Outbox,
+  pace: Pace,
+  free_senders: Int,
+  has_feed_ended: Bool = false,
+  // Whether the latest call to end was a retry that failed again.
+  has_retry_failed: Bool = false,
+}
   // These three are the changes that the journal records, and the ledger has no others.
   claim every method except [publish, take_job, finish] {
     identical(@outbox.ledger, old @outbox.ledger)
@@ -89,7 +96,11 @@ pub fn State.advise(edit self, lead: Duration) -> Advice {
   }
 
   now = Clock.monotonic()
-  @outbox.release_retries(now, Clock.now())
+
+  // At a low rate, every delay has ended by the next call, so retries could take all the calls.
+  is_turn_of_others = @has_retry_failed and @outbox.may_have_next()
+  if not is_turn_of_others { @outbox.release_retries(now, Clock.now()) }
+
   if @has_feed_ended and @outbox.is_idle() { return :stop }
   if @free_senders == 0 { return :wait(forever) }
   if not @outbox.may_have_next() {
@@ -155,6 +166,7 @@ pub fn State.finish(edit self, errand: Errand, outcome: Outcome) fails error.Err
 
   journal.write(:finished(errand, outcome))
   @outbox.finish(errand, outcome, Clock.now())
+  @has_retry_failed = false
   @free_senders += 1
   changed.wake_all()
 }
@@ -165,6 +177,7 @@ pub fn State.retry_later(edit self, errand: Errand, pause: Duration) -> Duration
 
   now = Clock.monotonic()
   @pace.hold(now + pause)
+  @has_retry_failed = @outbox.has_failed(errand)
   @free_senders += 1
   changed.wake_all()
   max(@outbox.retry_later(errand, now), pause)

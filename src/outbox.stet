@@ -185,6 +185,9 @@ pub fn Outbox.retry_later(edit self, errand: Errand, now: MonotonicTime) -> Dura
   delay
 }
 
+// Returns whether the errand's notice has had a failed call in this run.
+pub fn Outbox.has_failed(self, errand: Errand) -> Bool { @retry_delays.has(errand) }
+
 pub fn Outbox.next_retry(self) -> MonotonicTime? {
   claim every retry in @retries.items() { result is some(first) and first <= retry.at }
   claim if result is some(first) {

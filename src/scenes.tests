@@ -177,6 +177,18 @@ test "a letter that keeps failing doesn't hold up the others" {
   })
 }
 
+test "nor do failing letters when calls are further apart than the longest retry delay" {
+  with_worker(() => {
+    for name in each("ann", "ann bo").words() { Peers.statuses[name] = 500 }
+    worker = start_command("{run} --rate 100 --per 24h")
+    worker.type_text(builders("ann bo cy di") + tender_line(bridge()))
+    worker.close_input()
+    expect worker.wait_for_exit(3h) is none and Peers.delivered.size == 4 - Peers.statuses.size
+    Peers.statuses.clear()
+    expect worker.wait_for_exit(1h) == 0 and Peers.delivered.size == 4
+  })
+}
+
 test "a refused letter is reported, and the next run tries it again" {
   with_worker(() => {
     Peers.statuses["ann"] = 422
