@@ -44,6 +44,12 @@ test "a journal that makes no sense is refused" {
   expect open("data") fails error.Error { cause: :damaged, .. }
 }
 
+test "a journal that has a version twice is refused" {
+  entry = Entry.change(:published(Matched { tender: bridge(), suppliers: [] }))
+  append([entry, entry])
+  expect open("data") fails error.Error { cause: :damaged, .. }
+}
+
 test "a code is the same after it has been saved" (text: Text) {
   if Code.read(text) is some(code) { expect Code.read("{code}") == code }
 }

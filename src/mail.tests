@@ -43,3 +43,31 @@ test "a letter that's sent again has the same key, and another letter doesn't" {
   expect keys.size == 3 and keys[0] == keys[1] and keys[1] != keys[2]
   expect http.sent[0].url == "https://mail.example/v1/send"
 }
+
+// If an upgrade changed these bytes, a letter that was in doubt could be delivered twice.
+test "a letter's key is the same in every release" {
+  var http = web.FakeHttp { replies: [web.reply(200)] }
+  with web.Http = edit http { _ = service().send(letter_to("ann")) }
+
+  expect json.encode(letter_to("ann"))
+    == `{"to":"ann@example.com","subject":"Hi","text":"Text","tender":"T-1","version":1,`
+      + `"kind":"whole"}`
+  expect http.sent[0].header("idempotency-key")
+    == "d90b1949c46a188e8e1e9d415af39a6b5263a476df3f7eee99518ef97d98d3c2"
+}
+
+test "every status has the verdict that README.md gives" {
+  for status in u16(200)..600 {
+    expected: Verdict = if status < 300 {
+      :accepted
+    } else if status < 400 or [401, 403, 404, 405].has(Int(status)) {
+      :misconfigured
+    } else if [400, 413, 422].has(Int(status)) {
+      :refused
+    } else {
+      :try_again(if [429, 503].has(Int(status)) { 5s } else { 0s })
+    }
+
+    expect verdict_for(status) == expected
+  }
+}

@@ -1,6 +1,6 @@
 // These tests run the real main on a simulated machine.
-import server/scenarios { CommandResult, run_command }
-import ./samples { bridge, interest_line, removal_line, tender_line }
+import server/scenarios { CommandResult, run_command, start_command, wait }
+import ./samples { bridge, codes, interest_line, removal_line, tender_line }
 import ./tender { Tender }
 
 fn with_tool(scene: fn()) { scenarios.run(main, autostart: false, scene) }
@@ -44,5 +44,29 @@ test "an empty feed is fine, and a wrong command line isn't" with scenarios {
     expect run_command("match") == CommandResult {}
     expect run_command("matches").exit_code == 2
     expect run_command("--help").stdout.contains("usage")
+  })
+}
+
+test "a line may arrive in two pieces, even in the middle of a character" with scenarios {
+  input = interest_line("ann", "café")
+    + tender_line(Tender { ..bridge(), categories: codes("CAFÉ/tables") })
+  accent = input.find_bytes("é") else panic("it has one")
+  line_end = input.find('\n') else panic("it has two lines")
+  cut = each(1, accent + 1, line_end, line_end + 1, line_end + 2, input.size - 1)
+  with_tool(() => {
+    tool = start_command("match")
+    tool.type_bytes(input.bytes[..cut])
+    wait(1s)
+    tool.type_bytes(input.bytes[cut..])
+    tool.close_input()
+    expect tool.wait_for_exit(1s) == 0
+    expect tool.stdout() == `{"tender":"T-1","version":1,"suppliers":["ann@example.com"]}` + "\n"
+  })
+}
+
+test "a run with no mail service is refused" with scenarios {
+  with_tool(() => {
+    ended = run_command("run --data data", input: tender_line(bridge()))
+    expect ended.exit_code == 2 and ended.stdout == "" and ended.stderr.contains("MAIL_URL")
   })
 }

@@ -1,7 +1,7 @@
 // These tests run the whole worker on a simulated machine, against a fake mail service.
 import server/scenarios {
-  CommandResult, PeerResponse, Peers, becomes_true, peer_address, run_command, set_disk_fault,
-  set_peer, start_command, wait,
+  CommandResult, PeerResponse, Peers, becomes_true, move_clock, peer_address, run_command,
+  set_disk_fault, set_peer, start_command, wait,
 }
 import ./fake_mail { FakeMail, deliveries }
 import ./main
@@ -83,6 +83,39 @@ test "calls are paced, and a near deadline overtakes notices that are waiting" {
     expect order == "T-1:ann T-2:bo T-2:cy T-2:ann T-1:bo T-1:cy"
     times = Peers.call_times
     for at in 1..times.size { expect times[at] - times[at - 1] >= 10s }
+  })
+}
+
+test "retries and restarts count against the rate" {
+  with_worker(() => {
+    Peers.statuses["ann"] = 500
+    for _ in 0..3 {
+      worker = start_command("{run} --rate 2 --per 10s")
+      worker.type_text(builders("ann bo cy") + tender_line(bridge()))
+      calls = Peers.call_times.size
+      expect becomes_true(1m, () => Peers.call_times.size >= calls + 3)
+      worker.signal(:kill)
+      expect worker.wait_for_exit(1s) is not none
+    }
+
+    times = Peers.call_times
+    for at in 2..times.size { expect times[at] - times[at - 2] > 10s }
+    expect delivered().sorted() == ["bo T-1 v1 whole", "cy T-1 v1 whole"]
+  })
+}
+
+test "a clock that was wrong for a while doesn't hold back a near deadline" {
+  with_worker(() => {
+    worker = start_command("{run} --rate 1 --per 10s")
+    wait(1s)
+    move_clock(24h * 5)
+    worker.type_text(builders("ann") + tender_line(bridge()))
+    worker.type_text(tender_line(Tender { ..bridge(), id: "T-2", deadline: day(2) }))
+    wait(1s)
+    move_clock(24h * -5)
+    worker.close_input()
+    expect worker.wait_for_exit(30s) == 0
+    expect delivered() == ["ann T-2 v1 whole", "ann T-1 v1 whole"]
   })
 }
 
