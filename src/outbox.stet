@@ -80,7 +80,6 @@ pub fn Outbox.publish(edit self, tender: Tender, matches: [Supplier], now: Momen
 pub fn Outbox.is_idle(self) -> Bool {
   claim result == every errand, _ in @ledger.turns { @set_aside.has(errand) }
 
-  prove every errand in @set_aside { @ledger.turns.has(errand) }
   proof pigeonhole(@set_aside.keys(), errand => errand, @ledger.turns.keys())
   prove if every errand, _ in @ledger.turns { @set_aside.has(errand) } {
     @ledger.turns.size <= @set_aside.size

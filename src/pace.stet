@@ -35,8 +35,6 @@ proof fn calls_are_apart(pace: Pace, first: Int, last: Int) {
 
   claim (pace.calls[last] - pace.calls[first]).micros() >= pace.gap.micros() * (last - first)
 
-  prove every at in 0..pace.calls.size { pace.calls[at] < pace.next_call }
-
   if first < last { calls_are_apart(pace, first, last - 1) }
 }
 
