@@ -80,6 +80,7 @@ pub fn Outbox.publish(edit self, tender: Tender, matches: [Supplier], now: Momen
 pub fn Outbox.is_idle(self) -> Bool {
   claim result == every errand, _ in @ledger.turns { @set_aside.has(errand) }
 
+  // Only owed errands are set aside, so it's enough to count them.
   proof pigeonhole(@set_aside.keys(), errand => errand, @ledger.turns.keys())
   prove if every errand, _ in @ledger.turns { @set_aside.has(errand) } {
     @ledger.turns.size <= @set_aside.size
