@@ -53,7 +53,11 @@ pub fn Dossier.new(take tender: Tender, matches: [Supplier]) -> Dossier {
   Dossier { versions: [tender], matches: Set.of(matches), contacts: Map() }
 }
 
-pub fn Dossier.latest(self) -> read Tender { @versions[@versions.size - 1] }
+pub fn Dossier.latest(self) -> read Tender {
+  claim @versions.has(result) and every other in @versions { other.version <= result.version }
+
+  @versions[@versions.size - 1]
+}
 
 pub fn Dossier.compare(self, tender: Tender) -> Arrival {
   claim (result is :newer) == every known in @versions { known.version < tender.version }

@@ -195,6 +195,8 @@ pub fn Ledger.begin(edit self, errand: Errand) -> Notice? {
 }
 
 pub fn Ledger.is_sending(self, errand: Errand) -> Bool {
+  claim result == (@contact(errand) is some(contact) and contact.outcome is none)
+
   @dossiers.get(errand.tender) is some(dossier) and dossier.is_sending_to(errand.supplier)
 }
 
