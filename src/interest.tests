@@ -26,6 +26,7 @@ test wants_bridge {
   `"excluded_words":["asbestos","rep"]`        => true
   `"excluded_words":["asbestos","LEAD"]`       => false
   `"excluded_words":["repaint"]`               => false
+  `"excluded_words":["T-1","roads","wales"]`   => true
 }
 
 test "one of a tender's categories is enough" {

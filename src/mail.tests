@@ -71,3 +71,9 @@ test "every status has the verdict that README.md gives" {
     expect verdict_for(status) == expected
   }
 }
+
+test "a bad certificate stops the worker, and isn't taken for a refusal" {
+  with web.Http = web.FakeHttp { replies: [:not_sent(:untrusted(:wrong_host))] } {
+    expect service().send(letter_to("ann")).verdict is :misconfigured
+  }
+}

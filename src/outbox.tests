@@ -203,3 +203,16 @@ test "a tender that only seemed closed goes first again when the clock is put ba
   outbox.publish(Tender { ..bridge(), id: "far", deadline: day(30) }, [supplier("ann")], day(9))
   expect outbox.take_next(day(1))?.tender == "near"
 }
+
+test "the delay starts again for the next notice" {
+  var outbox = Outbox.new(Ledger.new(), day(0))
+  for version in 1..=2 {
+    outbox.publish(Tender { ..bridge(), version, title: "{version}" }, [supplier("ann")], day(0))
+    errand = outbox.take_next(day(0)) else panic("it's owed")
+    _ = outbox.begin(errand)
+    expect outbox.retry_later(errand, Clock.monotonic()) == 1s
+    outbox.release_retries(MonotonicTime.distant_future(), day(0))
+    expect outbox.take_next(day(0)) == errand
+    outbox.finish(errand, :delivered, day(0))
+  }
+}

@@ -6,7 +6,7 @@ import server/scenarios {
 import ./fake_mail { FakeMail, deliveries }
 import ./main
 import ./samples { bridge, codes, day, interest_line, removal_line, tender_line }
-import ./tender { Tender }
+import ./tender { Status, Tender }
 
 with scenarios, Peers = FakeMail {}
 
@@ -51,6 +51,77 @@ test "a tender is followed from its first notice to its cancellation, across run
       "bo T-1 v3 cancellation",
     ]
   })
+}
+
+type Person = ann | bo
+type Trade = works | food
+data Terms { trade: Trade, status: Status, is_postponed: Bool }
+
+// One run of the worker, which saves or removes some interests and then gets the next version.
+data Session { saved: List<(Person, Trade)>, removed: List<(Person, Trade)>, terms: Terms }
+
+type Sessions = List<Session> where it.size <= 5
+
+fn check_sessions(sessions: [Session]) {
+  with_worker(() => {
+    var interests = Set<(Person, Trade)>(), known = Map<Person, Terms>()
+    for at, session in sessions {
+      var input = ""
+      for (person, trade) in session.saved {
+        input.add(interest_line(person.name, trade.name))
+        interests.add((person, trade))
+      }
+
+      for (person, trade) in session.removed {
+        input.add(removal_line(person.name, trade.name))
+        interests.swap_remove((person, trade))
+      }
+
+      terms = session.terms
+      input.add(tender_line(Tender {
+        ..bridge(),
+        version: at + 1,
+        status: terms.status,
+        categories: codes(terms.trade.name),
+        deadline: day(if terms.is_postponed { 40 } else { 30 }),
+      }))
+
+      expected = Person.all.filter(person => if known.get(person) is some(told) {
+        told != terms
+      } else {
+        terms.status is :open and interests.has((person, terms.trade))
+      })
+
+      for person in expected { known[person] = terms }
+
+      earlier = Peers.delivered.size
+      expect run_command(run, input: input).exit_code == 0
+      expect Peers.delivered[earlier..].map(mail => "{mail.to} {mail.version}").sorted()
+        == expected.map(person => "{person.name} {at + 1}")
+    }
+  })
+}
+
+test "across restarts, just those whom a plain model names hear of each version" (
+  sessions: Sessions,
+) {
+  check_sessions(sessions)
+}
+
+test "an interest that was removed doesn't come back after a restart" {
+  food = Terms { trade: :food, status: :open, is_postponed: false }
+  check_sessions([
+    Session { saved: [(:ann, :works), (:bo, :works)], removed: [(:ann, :works)], terms: food },
+    Session { saved: [], removed: [], terms: Terms { ..food, trade: :works } },
+  ])
+}
+
+test "an amendment that matches nobody still goes to those who were told" {
+  works = Terms { trade: :works, status: :open, is_postponed: false }
+  check_sessions([
+    Session { saved: [(:ann, :works)], removed: [], terms: works },
+    Session { saved: [], removed: [], terms: Terms { ..works, trade: :food, is_postponed: true } },
+  ])
 }
 
 test "repeated, late and conflicting versions send nothing" {
@@ -219,6 +290,19 @@ test "nor do failing letters when calls are further apart than the longest retry
     expect worker.wait_for_exit(3h) is none and Peers.delivered.size == 4 - Peers.statuses.size
     Peers.statuses.clear()
     expect worker.wait_for_exit(1h) == 0 and Peers.delivered.size == 4
+  })
+}
+
+test "a letter that failed twice doesn't wait for all the others" {
+  with_worker(() => {
+    Peers.statuses["a"] = 500
+    worker = start_command("{run} --rate 1 --per 10s")
+    worker.type_text(builders("a b c d") + tender_line(bridge()))
+    worker.close_input()
+    expect becomes_true(1m, () => Peers.call_times.size == 2)
+    Peers.statuses.clear()
+    expect worker.wait_for_exit(1m) == 0
+    expect Peers.delivered.map(mail => mail.to) == ["b", "a", "c", "d"]
   })
 }
 
