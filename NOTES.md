@@ -35,6 +35,7 @@
   notice has the whole tender, and it's sent even if the tender no longer matches or is canceled.
 - News of a changed deadline is ranked by the earlier of the old and the new one. A tender whose
   deadlines have all passed is still sent, but after the open ones.
+- Whether a deadline has passed goes by this machine's clock at the time that a notice is chosen.
 - Among equal deadlines, the notice that was owed first goes first. Within a tender, those who were
   told before go ahead of newcomers.
 - Suppliers line up by how long it is since each was first. First notices and later ones rotate

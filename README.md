@@ -71,27 +71,51 @@ Each notice is a POST to `MAIL_URL`, with `MAIL_TOKEN` as a bearer token and an 
 
 ## What's proved, and what's tested
 
-Proved:
-- The index finds exactly the suppliers that checking every saved interest would. The rule for whether
-  one interest matches is only tested.
-- Someone who hasn't been contacted is owed the whole latest version if they're among its matches, and
-  otherwise nothing. After a delivery, the next notice starts from the version that was delivered.
-- Someone who has been contacted is owed a notice until one has been delivered with the tender's
-  current status and deadline, and every notice that's owed has a turn in the ledger. That the queue
-  then sends it is only tested.
-- A supplier's next notice is never of an older version than their last, and a notice that's under
-  way isn't replaced before it has an outcome. The order of arrival also depends on the service's keys.
-- The fields chosen for a change notice include a changed status or deadline, and there's at least one
-  if anything changed. The wording is only tested.
-- Of the suppliers who line up together, the first is one who has waited longest to be first. That
-  their notices go in that order is only tested.
-- The task that picks a notice syncs the journal, and then waits for the pace, before it lets the
-  notice go. What the journal holds is only tested.
+Each item says what's proved, and then where that proof stops. The proofs are about calls that return,
+so they don't rule out a panic, or show that a waiting notice is ever sent.
 
-Only tested:
-- The order by deadline, the rate that the service sees, retries, signals and reading the feed.
+- **Matches.** Each tender gets exactly the suppliers that checking every interest would find, as the
+  interests stood at its place in the feed. One interest matches by the rule above for status, value,
+  categories and regions, and only if no excluded word is found. Finding those words, ignoring case and
+  reading the feed are only tested.
+- **Who is owed a notice.** The ledger records just the version and the matches that it's given. A
+  newcomer is owed the whole latest version if they match, and otherwise nothing. After a delivery, a
+  supplier is owed a notice if and only if the terms now differ from those delivered. After a refusal,
+  they're owed the whole tender. That every tender in the feed is passed to the ledger is only tested.
+- **Nobody is left out.** Every notice that's owed is waiting, held for a call or a retry, or set aside
+  because the latest version was refused. Sending only finishes once the feed has ended, and all who
+  match or were ever told have been delivered the current terms, apart from those refusals. Only a 2xx
+  reply counts as a delivery. That a held notice gets its call, and that failing letters don't crowd
+  out the others, are only tested.
+- **Versions.** A supplier's next notice is never of an older version than their last, and a notice
+  that's under way isn't replaced before it has an outcome. The order of arrival also depends on the
+  service's keys.
+- **Only what changed.** All the fields are chosen for a whole notice. For a later one, each is chosen if
+  and only if it changed. A letter names the right supplier and version. Its text is only tested.
+- **Urgency.** The notice that's chosen is the most urgent of those waiting: open tenders before closed
+  ones, then by deadline, then by turn. That holds even if the clock has been put back. When a retry
+  rejoins those waiting is only tested.
+- **Who hears first.** Suppliers who line up together get their turns by how long it is since each was
+  first, with those who were told before ahead of newcomers. Whoever is first in a group goes behind the
+  rest of it next time. Calls overlap, so letters may arrive in another order.
+- **The pace.** In one run, the pace allows no more calls in any period than its rate, and a pause never
+  brings a call forward. A notice is only handed to a sender when the pace allows, and the sender makes
+  at most one call for it. The rate that the service sees, and the rate across restarts, are only tested.
+- **The journal.** A new version, the start of a notice and its outcome each get a journal entry, or the
+  ledger stays as it was. The journal is synced before a notice is handed to a sender, and before a
+  receipt is printed. A letter's key is the hash of its body. That a restart rebuilds the same interests,
+  ledger and letters is only tested.
+
+Checked as it runs:
+- Each line of the feed is checked against the rules above.
+- A journal that's damaged, or whose entries can't have followed one another, stops the worker.
+- It panics if the index lists an interest that isn't saved, or if a call ends that never began.
+
+Only tested, as well as the above:
+- Signals, exit codes, how retry delays grow, and what's done for each reply other than 2xx.
 - That no notice is lost, doubled or out of order, with the whole program simulated under kills, power
-  cuts, a failing disk, and lost or late replies (src/scenes.tests).
+  cuts, a failing disk, and lost or late replies, and against a plain model across restarts
+  (src/scenes.tests).
 - The built program against a plain scan of 20,000 interests, with a kill (test/large.py).
 
 ## Size
