@@ -83,10 +83,10 @@ so they don't rule out a panic, or show that a waiting notice is ever sent.
   supplier is owed a notice if and only if the terms now differ from those delivered. After a refusal,
   they're owed the whole tender. That every tender in the feed is passed to the ledger is only tested.
 - **Nobody is left out.** Every notice that's owed is waiting, held for a call or a retry, or set aside
-  because the latest version was refused. Sending only finishes once the feed has ended, and all who
-  match or were ever told have been delivered the current terms, apart from those refusals. Only a 2xx
-  reply counts as a delivery. That a held notice gets its call, and that failing letters don't crowd
-  out the others, are only tested.
+  because the latest version was refused. The work only counts as done once the feed has ended, and all
+  who match or were ever told have been delivered the current terms, apart from those refusals. Only a
+  2xx reply counts as a delivery. That the worker goes on until then, that a held notice gets its call,
+  and that failing letters don't crowd out the others, are only tested.
 - **Versions.** A supplier's next notice is never of an older version than their last, and a notice
   that's under way isn't replaced before it has an outcome. The order of arrival also depends on the
   service's keys.
