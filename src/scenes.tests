@@ -269,6 +269,22 @@ test "an outage delays notices, and loses none" {
   })
 }
 
+test "after an outage, a near deadline doesn't wait behind far ones" {
+  with_worker(() => {
+    set_peer("mail", :status(503))
+    worker = start_command(run)
+    worker.type_text(builders("ann") + tender_line(Tender { ..bridge(), deadline: day(1) }))
+    wait(10m)
+    set_peer("mail", :ok)
+    worker.type_text(builders("bo cy di") + tender_line(Tender { ..bridge(), id: "far" }))
+    worker.close_input()
+    expect worker.wait_for_exit(10m) == 0
+
+    // One notice may go ahead, to find out that the service is back.
+    expect delivered()[..2].has("ann T-1 v1 whole")
+  })
+}
+
 test "a letter that keeps failing doesn't hold up the others" {
   with_worker(() => {
     Peers.statuses["ann"] = 500
