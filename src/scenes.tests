@@ -285,6 +285,61 @@ test "after an outage, a near deadline doesn't wait behind far ones" {
   })
 }
 
+type Outage = unreachable | unavailable | busy
+type Minutes = u8 where 1 <= it <= 12
+
+// When a tender is published, as a share of the outage, and the days that it then has to run.
+data Publication { share: u8, days: u8 }
+
+type Publications = List<Publication> where it.size <= 6
+
+test "however the service was away, what's waiting then goes out by deadline" (
+  outage: Outage,
+  minutes: Minutes,
+  publications: Publications,
+) {
+  with_worker(() => {
+    match outage {
+      :unreachable => set_peer("mail", :down)
+      :unavailable => set_peer("mail", :status(503))
+      :busy => Peers.busy_calls = 1000
+    }
+
+    worker = start_command(run)
+    worker.type_text(builders("ann bo"))
+    length = 1m * Int(minutes)
+    var elapsed = 0s, deadlines = Map<Text, Moment>()
+    for at, publication in publications.sorted_by(each => each.share) {
+      moment = length * Int(publication.share) / 255
+      wait(moment - elapsed)
+      elapsed = moment
+      tender = Tender { ..bridge(), id: "T-{at}", deadline: day(publication.days) + 24h }
+      deadlines[tender.id] = tender.deadline
+      worker.type_text(tender_line(tender))
+    }
+
+    worker.close_input()
+    wait(length - elapsed + 1ms)
+    set_peer("mail", :ok)
+    Peers.busy_calls = 0
+    expect worker.wait_for_exit(10m) == 0 and Peers.delivered.size == 2 * publications.size
+
+    // One notice may go ahead, to find out that the service is back.
+    order = Peers.delivered.map(mail => deadlines[mail.tender])
+    expect order.is_empty() or order[1..].is_sorted()
+  })
+}
+
+test "a letter that alone gets the service to ask for pauses does so less and less often" {
+  with_worker(() => {
+    Peers.statuses["ann"] = each(429, 503)
+    worker = start_command("{run} --rate 1")
+    others = List.filled_by(100, number => "s{number}").join(" ")
+    worker.type_text(builders("ann {others}") + tender_line(bridge()))
+    expect becomes_true(3m, () => Peers.delivered.size == 100)
+  })
+}
+
 test "a letter that keeps failing doesn't hold up the others" {
   with_worker(() => {
     Peers.statuses["ann"] = 500
