@@ -44,5 +44,8 @@
   still goes first afterward.
 - When a retry fails, no more notices come back from their delays until a call has ended in some other
   way, or nothing else is waiting. So letters that keep failing can't take every call.
+- A notice that's met with a pause has a delay of its own too, from 1 s. That only grows if other
+  letters were delivered or refused in between. So after such an outage near deadlines still go first,
+  though calls that start before the first reply may go ahead of them.
 - Calls are 5% further apart than the rate needs, and the first waits for one such gap.
 - Addresses are compared and sent in lower case, and categories and regions are shown in lower case.

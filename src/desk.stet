@@ -180,7 +180,7 @@ pub fn State.retry_later(edit self, errand: Errand, pause: Duration) -> Duration
   @has_retry_failed = @outbox.has_failed(errand)
   @free_senders += 1
   changed.wake_all()
-  max(@outbox.retry_later(errand, now), pause)
+  max(@outbox.retry_later(errand, now, is_paused: pause > 0s), pause)
 }
 
 pub fn State.refused_count(self) -> Int { @outbox.set_aside.size }

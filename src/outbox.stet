@@ -19,7 +19,10 @@ pub type Outbox {
   // The errands that are with a sender, or in `retries`.
   pub readonly held: Set<Errand> = Set(),
   retries: Heap<Retry> = Heap(),
+  // The latest delay of each errand whose notice has had a failed call.
   retry_delays: Map<Errand, Duration> = Map(),
+  // These were met with a pause, and no call has had an outcome since, so the service may be down.
+  turned_away: Set<Errand> = Set(),
   // These were refused, and wait for another version of their tender or for the next run.
   pub readonly set_aside: Set<Errand> = Set(),
 }
@@ -160,6 +163,7 @@ pub fn Outbox.finish(edit self, errand: Errand, outcome: Outcome, now: Moment) {
   @ledger.finish(errand, outcome)
   @held.swap_remove(errand)
   _ = @retry_delays.swap_remove(errand)
+  @turned_away.clear()
 
   dossier = @ledger.dossiers[errand.tender]
   was_latest = dossier.contacts[errand.supplier].notice.at == dossier.versions.size - 1
@@ -172,15 +176,31 @@ pub fn Outbox.finish(edit self, errand: Errand, outcome: Outcome, now: Moment) {
 
 // Holds an errand for longer after each failure, so that it can't crowd out the others. It's never
 // given up. Returns the delay.
-pub fn Outbox.retry_later(edit self, errand: Errand, now: MonotonicTime) -> Duration {
+//
+// While the service pauses every call, the delay doesn't grow. If it did, the most urgent notices,
+// which are tried most, would be the last to come back.
+pub fn Outbox.retry_later(
+  edit self,
+  errand: Errand,
+  now: MonotonicTime,
+  is_paused: Bool = false,
+) -> Duration {
   claim 1s <= result <= 5m
   claim is_permutation(
     @retries.items(),
     (old @retries).items() + [Retry { at: now + result, errand }],
   )
 
-  delay = @retry_delays.get(errand) else first_retry_delay
-  @retry_delays[errand] = min(delay * 2, max_retry_delay)
+  is_same_outage = is_paused and @turned_away.has(errand)
+  if is_paused { @turned_away.add(errand) }
+
+  delay = match @retry_delays.get(errand) {
+    none => first_retry_delay
+    some(last) if is_same_outage => last
+    some(last) => min(last * 2, max_retry_delay)
+  }
+
+  @retry_delays[errand] = delay
   @retries.push(Retry { at: now + delay, errand }, is_sooner)
   delay
 }
