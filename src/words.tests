@@ -14,6 +14,15 @@ test mentions {
   "", "salt"                         => false
 }
 
+test "a soft hyphen doesn't end a word" {
+  expect not mentions("Car\u{ad}pet for a school", "car")
+  expect mentions("Remove as\u{ad}bes\u{ad}tos", "asbestos")
+}
+
+test "an emoji doesn't hide the word after it" {
+  expect mentions("\u{26a0}\u{fe0f}Asbestos removal", "asbestos")
+}
+
 test "a phrase doesn't span two texts" {
   words = Words.of(["New road", "Salt isn't needed"])
   expect Phrase.read("road salt") is some(phrase) and not words.has(phrase)
