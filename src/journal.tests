@@ -4,6 +4,7 @@ import ./code { Code }
 import ./interest { Interest, Supplier }
 import ./matching { Matched }
 import ./samples { bridge, codes, supplier }
+import ./words { Phrase }
 
 with Fs, Disk, FileInfo, FileControl = FakeDisk.new()
 
@@ -48,6 +49,18 @@ test "a journal that has a version twice is refused" {
   entry = Entry.change(:published(Matched { tender: bridge(), suppliers: [] }))
   append([entry, entry])
   expect open("data") fails error.Error { cause: :damaged, .. }
+}
+
+// If one were refused now, no run could open a journal that has it.
+test "an excluded phrase that an earlier release saved is still read" {
+  saved = each("\u{fe0f}", "\u{301}", "\u{3164}", "\u{fe0f} \u{fe0f}", "\u{fe0f}asbestos")
+  phrase = Phrase.read(saved) else panic("it was accepted then")
+  interest = Interest { supplier: supplier("ann"), name: "mine", excluded_words: [phrase] }
+  append([:change(:saved(interest))])
+
+  (_, state) = open("data")
+  expect state.index.interests.values() == [interest]
+  expect state.index.matches(bridge()).size == 1
 }
 
 test "a code is the same after it has been saved" (text: Text) {

@@ -51,17 +51,30 @@ table Gap | text: Str {
   hyphen  | "-"
   newline | "\r\n"
   unicode | "\u{a0}“"
+  unseen  | "\u{200b}"
+  emoji   | "\u{26a0}\u{fe0f}"
+  marked  | " \u{301}"
 }
 
-data Token { word: Word, is_varied: Bool, gap: Gap }
-
-fn spell(tokens: [Token]) -> Text {
-  tokens
-    .map(token => {
-      "{if token.is_varied { token.word.varied } else { token.word.plain }}{token.gap.text}"
-    })
-    .join("")
+// A reader sees the same word with any of these in it.
+table Unseen  | text: Str {
+  soft_hyphen | "\u{ad}"
+  joiner      | "\u{200d}"
+  word_joiner | "\u{2060}"
+  direction   | "\u{200e}"
+  variation   | "\u{fe0f}"
 }
+
+data Token { word: Word, is_varied: Bool, unseen: (Unseen, u8)?, gap: Gap }
+
+fn Token.spell(self) -> Text {
+  word = if @is_varied { @word.varied } else { @word.plain }
+  (unseen, place) = @unseen else return "{word}{@gap.text}"
+  start = word.first_bytes(Int(place) % (word.size + 1))
+  "{start}{unseen.text}{word[start.size..]}{@gap.text}"
+}
+
+fn spell(tokens: [Token]) -> Text { tokens.map(token => token.spell()).join("") }
 
 // The model, which compares words and never sees their spelling.
 fn has_run(tokens: [Token], run: [Token]) -> Bool {
