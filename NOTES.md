@@ -27,6 +27,8 @@
   published aren't matched again.
 - Removing an interest doesn't withdraw a notice that's waiting, or stop news of a tender that the
   supplier has been told of.
+- A word is a run of letters and digits, with their accents. Anything else that can be seen ends it,
+  and so does a zero-width space. Other invisible characters, such as a soft hyphen, are ignored.
 - A supplier gets one notice of a tender, however many of their interests match.
 - Amendments that arrive before a supplier's turn are merged into one notice. If they cancel each
   other out, none is sent. Someone who stops matching before their first notice starts gets nothing.
