@@ -84,6 +84,12 @@ def test_match():
         assert report["suppliers"] == check_every_interest(tender), tender["id"]
 
 
+def test_deep_category():
+    tender = dict(new_tender(0), categories=[code(200_000)])
+    subprocess.run([PROGRAM, "match"], input=lines([tender]), stdout=subprocess.DEVNULL, check=True,
+                   timeout=20)
+
+
 def test_run():
     letters = []
     server = mail_service.create(0, letters.append)
@@ -130,4 +136,5 @@ def test_run():
 
 interests = [new_interest(number) for number in range(20_000)]
 test_match()
+test_deep_category()
 test_run()
