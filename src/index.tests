@@ -8,6 +8,10 @@ table Place | path: Str {
   a_b_c     | "a/b/c"
   a_bc      | "a/bc"
   b         | "b"
+  deep      | "a/b/c/d/e/f/g/h"
+  deeper    | "a/b/c/d/e/f/g/h/i"
+  beside    | "a/b/c/d/e/f/g/h/j"
+  deepest   | "a/b/c/d/e/f/g/h/i/j"
 }
 
 type Places = List<Place> where it.size <= 3

@@ -84,10 +84,23 @@ def test_match():
         assert report["suppliers"] == check_every_interest(tender), tender["id"]
 
 
-def test_deep_category():
-    tender = dict(new_tender(0), categories=[code(200_000)])
-    subprocess.run([PROGRAM, "match"], input=lines([tender]), stdout=subprocess.DEVNULL, check=True,
-                   timeout=20)
+def test_long_fields():
+    """Makes each field very long in turn. Time in the square of its length would be minutes."""
+    size = 200_000
+    deep, many = "/".join(["a"] * size), [f"a/{n}" for n in range(size)]
+    texts = ["a" * size, "a " * size, "a" + "\u0301\u0323" * size, "a\u00ad" * size]
+    cases = [({}, {field: text}) for field in ["id", "title", "description"] for text in texts]
+    cases += [({"excluded_words": [text + " z"]}, {"description": text}) for text in texts]
+    cases += [({"excluded_words": many}, {})]
+    for field in ["categories", "regions"]:
+        for wanted, offered in [(["a"], [deep]), ([deep], [deep]), (["a"], many), (many, ["a/7"])]:
+            cases.append(({field: wanted}, {field: offered}))
+
+    for wanted, offered in cases:
+        interest = {"type": "interest", "supplier": "ann@example.com", "name": "n", **wanted}
+        feed = lines([interest, {**new_tender(0), **offered}])
+        printed = subprocess.check_output([PROGRAM, "match"], input=feed, timeout=20)
+        assert json.loads(printed)["suppliers"] == ["ann@example.com"], [*wanted, *offered]
 
 
 def test_run():
@@ -136,5 +149,5 @@ def test_run():
 
 interests = [new_interest(number) for number in range(20_000)]
 test_match()
-test_deep_category()
+test_long_fields()
 test_run()
