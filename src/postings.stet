@@ -2,8 +2,15 @@
 import ./code { Code }
 import ./interest { InterestId }
 
-// A code's levels. The empty path is above every code, and lists the interests that name none.
+// A code's first levels. The empty path is above every code, and lists the interests that name
+// none.
 pub type CodePath = List<Text>
+
+// A deeper code is listed under this many of its levels. A lookup hashes each path above a code,
+// which would otherwise take time in the square of its depth.
+const max_path_size = 8
+
+fn path_size(code: Code) -> Int { min(code.levels.size, max_path_size) }
 
 pub type Postings { lists: Map<CodePath, Set<InterestId>> = Map() }
 
@@ -18,7 +25,7 @@ pub spec fn Postings.has(self, id: InterestId, wanted: [Code]) -> Bool {
   if wanted.size == 0 {
     @lists_under([], id)
   } else {
-    every code in wanted { @lists_under(code.levels, id) }
+    every code in wanted { @lists_under(code.levels[..path_size(code)], id) }
   }
 }
 
@@ -53,7 +60,8 @@ pub fn Postings.remove(edit self, id: InterestId, wanted: [Code]) {
   }
 }
 
-// Returns each interest that accepts these codes. One that does so in several ways is repeated.
+// Returns each interest that accepts these codes, and any that differs only in the levels that
+// aren't listed. One that's found in several ways is repeated.
 pub fn Postings.find(self, offered: [Code]) -> List<InterestId> {
   claim every path: CodePath {
     every id: InterestId {
@@ -75,17 +83,16 @@ pub fn Postings.count(self, offered: [Code]) -> Int {
 }
 
 fn paths_of(wanted: [Code]) -> List<CodePath> {
-  if wanted.is_empty() { [[]] } else { wanted.map(code => copy code.levels) }
+  if wanted.is_empty() { [[]] } else { wanted.map(code => copy code.levels[..path_size(code)]) }
 }
 
 pub spec fn is_above(path: CodePath, offered: [Code]) -> Bool {
   path.size == 0 or any code in offered {
-    path.size <= code.levels.size and code.levels[..path.size] == path
+    path.size <= path_size(code) and code.levels[..path.size] == path
   }
 }
 
-// Returns the paths of these codes, and of all that they're nested in. They're borrowed, since
-// copies of them all would take memory in the square of a code's depth.
+// Returns the paths of these codes, and of all that they're nested in.
 fn paths_above(offered: [Code]) -> Set<[Text]> {
   claim every path: CodePath {
     if is_above(path, offered) { result.has(path) }
@@ -94,7 +101,7 @@ fn paths_above(offered: [Code]) -> Set<[Text]> {
   var paths = Set<[Text]>()
   paths.put([])
   for at, code in offered {
-    for depth in 1..code.levels.size + 1 {
+    for depth in 1..path_size(code) + 1 {
       invariant every path: CodePath {
         if is_above(path, offered[..at]) { paths.has(path) }
       }
