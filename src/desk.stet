@@ -43,12 +43,17 @@ pub type State {
   claim every method except [publish, take_job, finish] {
     identical(@outbox.ledger, old @outbox.ledger)
   }
+  claim every method except [end_feed] { @has_feed_ended == old @has_feed_ended }
+  // An errand that's with a sender is never let go by accident, and so given to a second one.
+  claim every method except [advise, take_job, finish] { identical(@outbox.held, old @outbox.held) }
   // The pace is never started afresh, which would forget its calls.
   claim every method {
     @pace.gap == old @pace.gap and (old @pace.calls).is_prefix_of(@pace.calls)
   }
 
 pub fn State.new(take ledger: Ledger, pace: Pace, senders: Int) -> State {
+  claim not result.has_feed_ended and identical(result.outbox.ledger, old ledger)
+
   State { outbox: Outbox.new(ledger, Clock.now()), pace, free_senders: senders }
 }
 
@@ -121,6 +126,13 @@ pub fn State.take_job(edit self) -> Job? fails error.Error {
       and @outbox.ledger.changes_only_contact(old @outbox.ledger, job.errand)
   } else {
     identical(@outbox.ledger, old @outbox.ledger)
+  }
+
+  // The letter is the one for the notice that the ledger has as under way.
+  claim if succeeds and result is some(job) {
+    @outbox.ledger.contact(job.errand) is some(contact)
+      and job.letter
+        == letter.write(@outbox.ledger.dossiers[job.errand.tender], job.letter.to, contact.notice)
   }
 
   claim every other: Errand {

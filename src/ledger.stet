@@ -26,6 +26,13 @@ pub type Ledger {
   claim every errand: Errand { @turns.has(errand) == is_owed(@dossiers, errand) }
   // No two share a turn, or one would push the other out of the agenda.
   claim are_distinct_turns(@turns, @next_turn)
+  // Nobody's turn at being first is forgotten.
+  claim every method {
+    every supplier: Supplier {
+      @first_notices.last_round_led(supplier) >= (old @first_notices).last_round_led(supplier)
+        and @later_notices.last_round_led(supplier) >= (old @later_notices).last_round_led(supplier)
+    }
+  }
   // No dossier is dropped or started afresh.
   claim every method {
     every id, was in old @dossiers { @dossiers.get(id) is some(dossier) and dossier.follows(was) }

@@ -36,6 +36,10 @@ pub fn Rotation.line_up(edit self, suppliers: [Supplier]) -> List<Supplier> {
       or @last_round_led(other) == (old self).last_round_led(other)
   }
 
+  claim every any_supplier: Supplier {
+    @last_round_led(any_supplier) >= (old self).last_round_led(any_supplier)
+  }
+
   line = suppliers.sorted_by(supplier => @last_round_led(supplier))
 
   // Being the only one to hear isn't a head start, so it doesn't use up a turn.

@@ -69,6 +69,8 @@ fn take_in(edit index: Index) -> Int {
     after save_interest_change returned _ { journal.sync returned _ }
   }
 
+  claim before Desk.end_feed() { last Feed.next_events returned none }
+
   var feed = Feed.open(), conflicts = 0
   while feed.next_events() is some(events) {
     var receipts = List<LogLine>()
