@@ -110,15 +110,36 @@ fn receipt(matched: Matched, arrival: Arrival) -> LogLine {
 fn send_all(service: MailService, senders: Size) {
   _ = queue.Queue<Job>.new(senders).with_handle(
     jobs => tasks.all(
-      () => {
-        while next_job() is some(job) and queue.put(jobs, job) {}
-        queue.close(jobs)
-      },
-      () => tasks.each_index(senders, _ => {
-        while queue.pop(jobs) is :ok(job) { as_cleanup(() => deliver(service, job)) }
-      }),
+      () => dispatch(jobs),
+      () => tasks.each_index(senders, _ => send_each(service, jobs)),
     )
   )
+}
+
+fn dispatch(jobs: concurrent fn(take queue.Request<Job>) -> queue.Response<Job>) {
+  // Each time that the pace allows a call, that one job is queued, and only once.
+  claim before queue.put<Job>(_, job) {
+    last next_job returned some(allowed)
+      and allowed == job
+      and after queue.put<Job> returned _ { next_job returned _ }
+  } except [jobs]
+
+  while next_job() is some(job) and queue.put(jobs, job) {}
+  queue.close(jobs)
+}
+
+fn send_each(
+  service: MailService,
+  jobs: concurrent fn(take queue.Request<Job>) -> queue.Response<Job>,
+) {
+  // A job that's taken from the queue gets only one call.
+  claim before deliver(_, job) {
+    last queue.pop<Job> returned :ok(taken)
+      and taken == job
+      and after deliver returned _ { queue.pop<Job> returned _ }
+  } except [jobs]
+
+  while queue.pop(jobs) is :ok(job) { as_cleanup(() => deliver(service, job)) }
 }
 
 // Waits for a job whose call may start at once. Returns none when there will be no more.
