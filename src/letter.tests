@@ -1,3 +1,6 @@
+import codec
+import json
+import sha256
 import ./samples { bridge, codes, day, supplier }
 
 fn whole_letter(tender: Tender) -> Letter {
@@ -107,4 +110,23 @@ test "for every set of changes, a later notice has just those lines" {
   }
 
   expect change_letter(bridge(), later).text.lines()[3..] == lines
+}
+
+// A letter's key is the hash of its body. If an upgrade changed the wording, a letter that was in
+// doubt could be delivered twice. See NOTES.md before you change this hash.
+test "every kind of letter is worded the same in every release" {
+  canceled = Tender { ..bridge(), status: :canceled }
+  bare = Tender { id: "T-1", version: 1, title: "Paint", deadline: day(1) + 1500ms }
+  letters = [
+    whole_letter(bridge()),
+    whole_letter(bare),
+    change_letter(bridge(), Tender { ..bridge(), description: "One\n\nTwo", value: 1234.5 }),
+    change_letter(bridge(), bare, is_match: false),
+    change_letter(bridge(), canceled),
+    change_letter(canceled, bridge()),
+  ]
+
+  expect Kind.all.all(kind => letters.any(letter => letter.kind == kind))
+  expect codec.hex(sha256.sha256(json.encode(letters)))
+    == "ebb2ceb286a1c3e0fb686cad450a7937c27e5e4635532e226772c863a0eda6de"
 }
