@@ -22,8 +22,11 @@ open. `--rate 10 --per 1s` is the mail service's limit and `--senders 8` the mos
 Those are the defaults.
 
 Everything is kept in the `--data` folder, so after a signal or a crash, the next run carries on.
-A line such as `"T-1" version 1: saved, with 2 matching` means that the feed up to that tender is on
-disk. Send the feed again from there, or from any earlier point: versions already saved are skipped.
+Each tender gets a receipt, such as `"T-1" version 1: saved, with 2 matching` or `... skipped`, once
+the feed up to it is on disk. Send the feed again from the **latest run's** last receipt, or if it
+printed none, from where its input began. Any earlier point will do too, as versions already saved are
+skipped. But interests have no versions, and go back to how they were until the later lines have come
+again, so don't go by the receipts of a run before that one.
 
 | Exit code | Meaning |
 |-|-|

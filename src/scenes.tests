@@ -124,6 +124,25 @@ test "an amendment that matches nobody still goes to those who were told" {
   ])
 }
 
+// Lines that are sent again take the interests back to how they were, until the rest have come.
+test "when a resent feed stops short, going on from that run's last receipt restores the interests" {
+  with_worker(() => {
+    lines = [
+      builders("ann"),
+      tender_line(bridge()),
+      removal_line("ann", "works") + builders("bo"),
+      tender_line(Tender { ..bridge(), id: "T-2" }),
+    ]
+
+    expect run_command(run, input: lines.join("")).exit_code == 0
+    cut_short = run_command(run, input: lines[..each(1, 2, 3, 4)].join(""))
+    receipts = cut_short.stdout.lines().size
+    rest = lines[2 * receipts..].join("") + tender_line(Tender { ..bridge(), id: "T-3" })
+    expect run_command(run, input: rest).exit_code == 0
+    expect delivered() == ["ann T-1 v1 whole", "bo T-2 v1 whole", "bo T-3 v1 whole"]
+  })
+}
+
 test "repeated, late and conflicting versions send nothing" {
   with_worker(() => {
     second = Tender { ..bridge(), version: 2 }
