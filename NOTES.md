@@ -6,7 +6,27 @@
   only `uk`.
 - **Which mail service is it?** The spec names none, so the worker calls a small HTTP interface, which
   README.md gives. Rules 3 and 5 need the service to honor an idempotency key: without one, a call
-  that timed out could be delivered twice, or after a later one.
+  that timed out could be delivered twice, or after a later one. The same can happen if it refuses a
+  retry and then delivers the first try. These depend on the service too:
+  - **Does it allow one key for two bodies?** Today the key is the body's hash, so a release that
+    rewords letters can deliver one twice, unless the last run sent all that it owed. If so, the key
+    could name the notice instead.
+  - **Can it answer 403 or 404 for one recipient?** Today that stops the worker, at every run.
+- **Should a cancellation be sent bare if its letter is refused?** Today the notice after a refusal has
+  the whole tender. So if an amendment is too large for the service, its cancellation or new deadline
+  is refused as well, and those who were told never get it, against rule 2. The refusals are reported.
+  A short letter with just the status and the deadline would get through.
+- **Must the service never see more than its rate?** Today calls are spaced by when they start. If a
+  new connection takes 200 ms, it can see 12 in a second at `--rate 10`, against rule 6, unless `--per`
+  allows for that. Counting each call until its reply would keep to the rate, but would send fewer.
+- **Should a pause outlast a restart?** Today it doesn't, and nor do retry delays, so each restart
+  calls a service that asked to be left alone. Saving it would take a new kind of journal entry, which
+  earlier releases couldn't read, and a restart would no longer clear a pause of up to a day.
+- **When may a failing letter be given up, or lose its place?** Today never. When many fail, or calls
+  are far apart, they take most of the calls: at 100 a day, nine letters that always got a 500 let only
+  five others out in a day. Capping their share would make urgent notices wait longer after a fault.
+- **Should symbols count in an excluded word?** Today they don't, so excluding `C++` also excludes
+  `C#` and `Annex C`. And in a script without spaces, such as Japanese, a word inside a run isn't found.
 - **When may a tender be forgotten?** Today never, since a cancellation can come long after the
   deadline. So the journal, the memory and the time to start all grow with the notices sent.
 
@@ -38,8 +58,8 @@
 - News of a changed deadline is ranked by the earlier of the old and the new one. A tender whose
   deadlines have all passed is still sent, but after the open ones.
 - Whether a deadline has passed goes by this machine's clock at the time that a notice is chosen.
-- Among equal deadlines, the notice that was owed first goes first. Within a tender, those who were
-  told before go ahead of newcomers.
+- Among equal deadlines, the notice that was owed first goes first. Of those who become owed one by
+  the same version, those who were told before go ahead of newcomers.
 - Suppliers line up by how long it is since each was first. First notices and later ones rotate
   separately, and being the only one to hear doesn't use up a turn.
 - A notice is chosen about 20 ms before its call. If the service then asks for a pause, that notice
@@ -49,5 +69,6 @@
 - A notice that's met with a pause has a delay of its own too, from 1 s. That only grows if other
   letters were delivered or refused in between. So after such an outage near deadlines still go first,
   though calls that start before the first reply may go ahead of them.
+- A `Retry-After` of more than a day counts as a day.
 - Calls are 5% further apart than the rate needs, and the first waits for one such gap.
 - Addresses are compared and sent in lower case, and categories and regions are shown in lower case.

@@ -19,7 +19,8 @@ Build it with `stet release -o out/tenders`, and keep the files in out/ together
 
 `run` goes on until its input has ended and all notices are sent, so for a live feed, keep a pipe
 open. `--rate 10 --per 1s` is the mail service's limit and `--senders 8` the most calls at once.
-Those are the defaults.
+Those are the defaults. Calls are spaced by when they start, so if the limit is strict, add the time
+that a new connection takes to `--per`.
 
 Everything is kept in the `--data` folder, so after a signal or a crash, the next run carries on.
 Each tender gets a receipt, such as `"T-1" version 1: saved, with 2 matching` or `... skipped`, once
@@ -34,6 +35,8 @@ again, so don't go by the receipts of a run before that one.
 | 1 | The rest was sent, but some lines were rejected or notices refused |
 | 2 | A wrong option or setting |
 | 3 | It had to stop: the disk failed, the folder is in use, or the service's address or token is wrong |
+| 101 | Standard output couldn't be written, or it panicked |
+| Above 128 | A signal stopped it, or standard output was closed (141) |
 
 ## The feed
 
@@ -60,14 +63,14 @@ An interest matches an open tender if all of these hold. Case is ignored.
 ## The mail service
 
 Each notice is a POST to `MAIL_URL`, with `MAIL_TOKEN` as a bearer token and an `Idempotency-Key`.
-**The service must deliver only once for each key.** The JSON body has `to`, `subject`, `text`,
-`tender`, `version` and `kind`, which is `whole`, `amendment`, `deadline_change`, `cancellation` or
-`reopening`.
+**The service must deliver only once for each key,** and never refuse a repeat of a letter that it may
+yet deliver. The JSON body has `to`, `subject`, `text`, `tender`, `version` and `kind`, which is
+`whole`, `amendment`, `deadline_change`, `cancellation` or `reopening`.
 
 | Reply | What the worker does |
 |-|-|
 | 2xx | Counts the notice as delivered |
-| 429, 503, or no connection | Pauses all calls for the `Retry-After` time, or 5 s, and tries again |
+| 429, 503, or no connection | Pauses all of this run's calls for the `Retry-After` time, or 5 s, and tries again |
 | 400, 413, 422 | Reports it as refused, and tries again at the tender's next version or the next run |
 | 3xx, 401, 403, 404, 405, or a bad certificate | Stops, and keeps every notice for the next run |
 | Anything else, or none in 30 s | Tries that notice again, after a delay that grows from 1 s to 5 minutes |
@@ -89,7 +92,7 @@ so they don't rule out a panic, or show that a waiting notice is ever sent.
   because the latest version was refused. The work only counts as done once the feed has ended, and all
   who match or were ever told have been delivered the current terms, apart from those refusals. Only a
   2xx reply counts as a delivery. That the worker goes on until then, that a held notice gets its call,
-  and that failing letters don't crowd out the others, are only tested.
+  and that failing letters don't take every call, are only tested. They can take most.
 - **Versions.** A supplier's next notice is never of an older version than their last, and a notice
   that's under way isn't replaced before it has an outcome. The order of arrival also depends on the
   service's keys.
@@ -97,13 +100,14 @@ so they don't rule out a panic, or show that a waiting notice is ever sent.
   and only if it changed. A letter names the right supplier and version. Its text is only tested.
 - **Urgency.** The notice that's chosen is the most urgent of those waiting: open tenders before closed
   ones, then by deadline, then by turn. That holds even if the clock has been put back. When a retry
-  rejoins those waiting is only tested.
+  rejoins those waiting, and so the order after an outage, is only tested.
 - **Who hears first.** Suppliers who line up together get their turns by how long it is since each was
   first, with those who were told before ahead of newcomers. Whoever is first in a group goes behind the
   rest of it next time. Calls overlap, so letters may arrive in another order.
 - **The pace.** In one run, the pace allows no more calls in any period than its rate, and a pause never
-  brings a call forward. A notice is only handed to a sender when the pace allows, and the sender makes
-  at most one call for it. The rate that the service sees, and the rate across restarts, are only tested.
+  brings a call forward. A notice is only queued for a sender when the pace allows, and just once, and
+  the sender makes at most one call for it. The rate across restarts is only tested. So is the rate that
+  the service sees, and only when every call takes as long to reach it.
 - **The journal.** A new version, the start of a notice and its outcome each get a journal entry, or the
   ledger stays as it was. The journal is synced before a notice is handed to a sender, and before a
   receipt is printed. A letter's key is the hash of its body. That a restart rebuilds the same interests,
@@ -119,7 +123,8 @@ Only tested, as well as the above:
 - That no notice is lost, doubled or out of order, with the whole program simulated under kills, power
   cuts, a failing disk, and lost or late replies, and against a plain model across restarts
   (src/scenes.tests).
-- The built program against a plain scan of 20,000 interests, with a kill (test/large.py).
+- The built program against a plain scan of 20,000 interests, with a kill, and on very long fields
+  (test/large.py).
 
 ## Size
 
