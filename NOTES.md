@@ -1,34 +1,16 @@
 # Notes
 
 ## Open questions
-- **Is a broad tender of interest to a narrow supplier?** Today nesting works one way. An interest in
-  `uk` matches a tender in `uk/wales`, but an interest in `uk/wales` doesn't match a tender that says
-  only `uk`.
-- **Which mail service is it?** The spec names none, so the worker calls a small HTTP interface, which
-  README.md gives. Rules 3 and 5 need the service to honor an idempotency key: without one, a call
-  that timed out could be delivered twice, or after a later one. The same can happen if it refuses a
-  retry and then delivers the first try. These depend on the service too:
-  - **Does it allow one key for two bodies?** Today the key is the body's hash, so a release that
-    rewords letters can deliver one twice, unless the last run sent all that it owed. If so, the key
-    could name the notice instead.
-  - **Can it answer 403 or 404 for one recipient?** Today that stops the worker, at every run.
+- **Can the mail service answer 403 for one recipient?** Today that stops the worker, at every run.
 - **Should a cancellation be sent bare if its letter is refused?** Today the notice after a refusal has
   the whole tender. So if an amendment is too large for the service, its cancellation or new deadline
   is refused as well, and those who were told never get it, against rule 2. The refusals are reported.
   A short letter with just the status and the deadline would get through.
-- **Must the service never see more than its rate?** Today calls are spaced by when they start. If a
-  new connection takes 200 ms, it can see 12 in a second at `--rate 10`, against rule 6, unless `--per`
-  allows for that. Counting each call until its reply would keep to the rate, but would send fewer.
-- **Should a pause outlast a restart?** Today it doesn't, and nor do retry delays, so each restart
-  calls a service that asked to be left alone. Saving it would take a new kind of journal entry, which
-  earlier releases couldn't read, and a restart would no longer clear a pause of up to a day.
 - **When may a failing letter be given up, or lose its place?** Today never. When many fail, or calls
   are far apart, they take most of the calls: at 100 a day, nine letters that always got a 500 let only
   five others out in a day. Capping their share would make urgent notices wait longer after a fault.
 - **Should symbols count in an excluded word?** Today they don't, so excluding `C++` also excludes
-  `C#` and `Annex C`. And in a script without spaces, such as Japanese, a word inside a run isn't found.
-- **When may a tender be forgotten?** Today never, since a cancellation can come long after the
-  deadline. So the journal, the memory and the time to start all grow with the notices sent.
+  `C#` and `Annex C`.
 
 ## Rules that must always hold
 1. I hear of a tender if one of my saved interests matches it, and never otherwise. The matches are
@@ -44,7 +26,8 @@
 
 ## Other rules that a user would notice
 - A new or changed interest applies from the next tender or amendment on. Tenders that were already
-  published aren't matched again.
+  published aren't matched again, even by a release whose rules for matching differ.
+- Regions nest both ways, and a tender that names no region matches any. Categories nest one way.
 - Removing an interest doesn't withdraw a notice that's waiting, or stop news of a tender that the
   supplier has been told of.
 - A word is a run of letters and digits, with their accents. Anything else that can be seen ends it,

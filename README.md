@@ -19,8 +19,7 @@ Build it with `stet release -o out/tenders`, and keep the files in out/ together
 
 `run` goes on until its input has ended and all notices are sent, so for a live feed, keep a pipe
 open. `--rate 10 --per 1s` is the mail service's limit and `--senders 8` the most calls at once.
-Those are the defaults. Calls are spaced by when they start, so if the limit is strict, add the time
-that a new connection takes to `--per`.
+Those are the defaults.
 
 Everything is kept in the `--data` folder, so after a signal or a crash, the next run carries on.
 Each tender gets a receipt, such as `"T-1" version 1: saved, with 2 matching` or `... skipped`, once
@@ -74,6 +73,18 @@ yet deliver. The JSON body has `to`, `subject`, `text`, `tender`, `version` and 
 | 400, 413, 422 | Reports it as refused, and tries again at the tender's next version or the next run |
 | 3xx, 401, 403, 404, 405, or a bad certificate | Stops, and keeps every notice for the next run |
 | Anything else, or none in 30 s | Tries that notice again, after a delay that grows from 1 s to 5 minutes |
+
+## Limits
+
+- **The mail service has to keep to the interface above.** If it ignores keys, a call that timed out can
+  be delivered twice, or after a later one. So can a first try whose retry it has refused. A key is the
+  hash of the letter's body, so no release may reword a letter.
+- **Calls are spaced by when they start.** If a new connection takes 200 ms, the service can see 12 in a
+  second at `--rate 10`. If its limit is strict, add that time to `--per`.
+- **A restart clears pauses and retry delays,** so it calls a service that asked to be left alone.
+- **A word inside a run of unspaced script,** such as Japanese, isn't found.
+- **No tender is forgotten,** since a cancellation can come long after the deadline. So the journal, the
+  memory and the time to start all grow with the notices sent.
 
 ## What's proved, and what's tested
 
