@@ -409,6 +409,20 @@ test "a refused letter is reported, and the next run tries it again" {
   })
 }
 
+test "one blocked address doesn't stop the others' mail" {
+  with_worker(() => {
+    Peers.statuses["ann"] = 403
+    ended = run_command(run, input: builders("ann bo cy") + tender_line(bridge()))
+    expect ended.exit_code == 1 and ended.stderr.contains("notices refused: 1")
+    expect ended.stderr.contains(`notice to "ann@example.com" was refused`)
+    expect delivered() == ["bo T-1 v1 whole", "cy T-1 v1 whole"]
+
+    Peers.statuses.clear()
+    expect run_command(run).exit_code == 0
+    expect delivered()[2..] == ["ann T-1 v1 whole"]
+  })
+}
+
 test "a wrong token stops the worker, though its feed is open, and loses nothing" {
   with_worker(() => {
     set_peer("mail", :status(401))
