@@ -423,6 +423,20 @@ test "one blocked address doesn't stop the others' mail" {
   })
 }
 
+test "no error for one address keeps mail from the others, unless README.md says that it stops" {
+  status = each(400..600)
+  with_worker(() => {
+    Peers.statuses["ann"] = status
+    worker = start_command("{run} --senders 1")
+    worker.type_text(builders("ann bo cy") + tender_line(bridge()))
+    if [401, 404, 405].has(status) {
+      expect worker.wait_for_exit(1s) == 3
+    } else {
+      expect becomes_true(1m, () => delivered() == ["bo T-1 v1 whole", "cy T-1 v1 whole"])
+    }
+  })
+}
+
 test "a wrong token stops the worker, though its feed is open, and loses nothing" {
   with_worker(() => {
     set_peer("mail", :status(401))
