@@ -1,7 +1,6 @@
 # Notes
 
 ## Open questions
-- **Can the mail service answer 403 for one recipient?** Today that stops the worker, at every run.
 - **Should a cancellation be sent bare if its letter is refused?** Today the notice after a refusal has
   the whole tender. So if an amendment is too large for the service, its cancellation or new deadline
   is refused as well, and those who were told never get it, against rule 2. The refusals are reported.

@@ -70,9 +70,12 @@ yet deliver. The JSON body has `to`, `subject`, `text`, `tender`, `version` and 
 |-|-|
 | 2xx | Counts the notice as delivered |
 | 429, 503, or no connection | Pauses all of this run's calls for the `Retry-After` time, or 5 s, and tries again |
-| 400, 413, 422 | Reports it as refused, and tries again at the tender's next version or the next run |
-| 3xx, 401, 403, 404, 405, or a bad certificate | Stops, and keeps every notice for the next run |
+| 400, 403, 413, 422 | Reports it as refused, and tries again at the tender's next version or the next run |
+| 3xx, 401, 404, 405, or a bad certificate | Stops, and keeps every notice for the next run |
 | Anything else, or none in 30 s | Tries that notice again, after a delay that grows from 1 s to 5 minutes |
+
+A 403 refuses just that letter, so a token that gets 403 shows as every letter being refused, with exit
+code 1. A 404 stops the worker, even if it's only for one recipient.
 
 ## Limits
 

@@ -72,9 +72,9 @@ pub fn MailService.send(self, letter: Letter) -> Reply {
 fn judge(status: u16, pause: Duration) -> Verdict {
   match status {
     200..=299 => :accepted
-    400 | 413 | 422 => :refused
+    400 | 403 | 413 | 422 => :refused
     429 | 503 => :try_again(pause)
-    300..=399 | 401 | 403 | 404 | 405 => :misconfigured
+    300..=399 | 401 | 404 | 405 => :misconfigured
     else => :try_again(0s)
   }
 }

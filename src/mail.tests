@@ -60,9 +60,9 @@ test "every status has the verdict that README.md gives" {
   for status in u16(200)..600 {
     expected: Verdict = if status < 300 {
       :accepted
-    } else if status < 400 or [401, 403, 404, 405].has(Int(status)) {
+    } else if status < 400 or [401, 404, 405].has(Int(status)) {
       :misconfigured
-    } else if [400, 413, 422].has(Int(status)) {
+    } else if [400, 403, 413, 422].has(Int(status)) {
       :refused
     } else {
       :try_again(if [429, 503].has(Int(status)) { 5s } else { 0s })
