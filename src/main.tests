@@ -70,3 +70,58 @@ test "a run with no mail service is refused" with scenarios {
     expect ended.exit_code == 2 and ended.stdout == "" and ended.stderr.contains("MAIL_URL")
   })
 }
+
+// Each interest is a supplier's name and their criteria. Each case is a tender's terms, and the
+// names that match it.
+fn expect_matches(interests: [(Str, Str)], cases: [(Str, Str)]) {
+  var input = "", expected = ""
+  for (name, criteria) in interests {
+    input.add(`{"type":"interest","name":"main","supplier":"` + name + `@example.com",`)
+    input.add("{criteria}\}\n")
+  }
+
+  for at, (terms, names) in cases {
+    id = "T-{at + 1}"
+    input.add(`{"type":"tender","version":1,"deadline":"2031-05-01T12:00:00Z","id":"` + id)
+    input.add("\",{terms}\}\n")
+    addresses = names.words().map(name => "\"{name}@example.com\"").join(",")
+    expected.add(`{"tender":"` + id + `","version":1,"suppliers":[` + addresses + "]\}\n")
+  }
+
+  with_tool(() => {
+    expect run_command("match", input: input) == CommandResult { stdout: expected }
+  })
+}
+
+test "an excluded word's signs have to be the same in the tender" with scenarios {
+  interests: [(Str, Str)] = [
+    ("ann", `"excluded_words":["C++"]`),
+    ("bo", `"excluded_words":["C#"]`),
+    ("cy", `"excluded_words":["C"]`),
+  ]
+
+  expect_matches(interests, [
+    (`"title":"Block C roof"`, "ann bo"),
+    (`"title":"C# developers"`, "ann"),
+    (`"title":"Training in c++17"`, "bo"),
+    (`"title":"Grade C+ glass"`, "ann bo"),
+    (`"title":"Software","description":"Written in C#/C++."`, ""),
+    (`"title":"ABC++ licences"`, "ann bo cy"),
+  ])
+}
+
+test "signs count in a phrase, and other symbols don't" with scenarios {
+  interests: [(Str, Str)] = [
+    ("ann", `"excluded_words":["C++ developers"]`),
+    ("bo", `"excluded_words":["asbestos","R&D"]`),
+  ]
+
+  expect_matches(interests, [
+    (`"title":"Senior C++ developers"`, "bo"),
+    (`"title":"C developers"`, "ann bo"),
+    (`"title":"C ++ developers"`, "ann bo"),
+    (`"title":"C++ training"`, "ann bo"),
+    (`"title":"Remove asbestos+lead"`, "ann"),
+    (`"title":"R & D services"`, "ann"),
+  ])
+}

@@ -14,6 +14,11 @@ test mentions {
   "", "salt"                         => false
 }
 
+test "excluding C++ doesn't hide C or C#" {
+  expect not mentions("Block C roof", "C++") and not mentions("C# developers", "C++")
+  expect mentions("Written in C#/C++.", "C++") and mentions("Written in C++", "C")
+}
+
 test "a soft hyphen doesn't end a word" {
   expect not mentions("Car\u{ad}pet for a school", "car")
   expect mentions("Remove as\u{ad}bes\u{ad}tos", "asbestos")
