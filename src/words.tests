@@ -59,6 +59,16 @@ table Gap | text: Str {
   unseen  | "\u{200b}"
   emoji   | "\u{26a0}\u{fe0f}"
   marked  | " \u{301}"
+  symbol  | "&"
+  stray   | " +"
+  apart   | "\u{200b}#"
+}
+
+table Suffix | text: Str {
+  plus       | "+"
+  plus_plus  | "++"
+  hash       | "#"
+  plus_hash  | "+#"
 }
 
 // A reader sees the same word with any of these in it.
@@ -70,26 +80,42 @@ table Unseen  | text: Str {
   variation   | "\u{fe0f}"
 }
 
-data Token { word: Word, is_varied: Bool, unseen: (Unseen, u8)?, gap: Gap }
+// A suffix ends its word, so there needn't be a gap after it.
+type Ending = bare(Gap) | signed(Suffix, Gap?)
+
+data Token { word: Word, is_varied: Bool, unseen: (Unseen, u8)?, ending: Ending }
+
+fn Token.suffix(self) -> Suffix? {
+  if @ending is :signed(suffix, _) { suffix } else { none }
+}
 
 fn Token.spell(self) -> Text {
   word = if @is_varied { @word.varied } else { @word.plain }
-  (unseen, place) = @unseen else return "{word}{@gap.text}"
-  start = word.first_bytes(Int(place) % (word.size + 1))
-  "{start}{unseen.text}{word[start.size..]}{@gap.text}"
+  (seen, gap) = match @ending {
+    :bare(after) => ("{word}", "{after.text}")
+    :signed(suffix, after) => ("{word}{suffix.text}", "{after?.text else ""}")
+  }
+
+  (unseen, place) = @unseen else return "{seen}{gap}"
+  start = seen.first_bytes(Int(place) % (seen.size + 1))
+  "{start}{unseen.text}{seen[start.size..]}{gap}"
 }
 
 fn spell(tokens: [Token]) -> Text { tokens.map(token => token.spell()).join("") }
 
-// The model, which compares words and never sees their spelling.
+// The model, which compares words and suffixes, and never sees their spelling.
 fn has_run(tokens: [Token], run: [Token]) -> Bool {
   for start in 0..tokens.size - run.size + 1 {
-    if tokens[start..start + run.size].map(each => each.word) == run.map(each => each.word) {
+    if List.filled_by(run.size, at => tokens[start + at].fits(run[at])).all(fits => fits) {
       return true
     }
   }
 
   false
+}
+
+fn Token.fits(self, excluded: Token) -> Bool {
+  @word == excluded.word and (excluded.suffix() is none or @suffix() == excluded.suffix())
 }
 
 type ShortPhrase = List<Token> where 1 <= it.size <= 2
@@ -99,7 +125,29 @@ test "a phrase is found just where its words come in a row" (
   description: List<Token>,
   phrase: ShortPhrase,
 ) {
+  check_phrase(title, description, phrase)
+}
+
+type Endings = List<Ending> where 1 <= it.size <= 3
+
+// With only one word, the phrase nearly fits at every place.
+test "the same when only the signs differ" (
+  title: List<Ending>,
+  description: List<Ending>,
+  phrase: Endings,
+) {
+  check_phrase(one_word(title), one_word(description), one_word(phrase))
+}
+
+fn one_word(endings: [Ending]) -> List<Token> {
+  endings.map(ending => Token { word: :accented, is_varied: true, unseen: none, ending })
+}
+
+fn check_phrase(title: [Token], description: [Token], phrase: [Token]) {
   words = Words.of([spell(title), spell(description)])
   excluded = Phrase.read(spell(phrase)) else panic("that's a phrase")
   expect words.has(excluded) == (has_run(title, phrase) or has_run(description, phrase))
+
+  // The journal saves a phrase as its text.
+  expect Phrase.read("{excluded}") == excluded
 }
