@@ -8,8 +8,6 @@
 - **When may a failing letter be given up, or lose its place?** Today never. When many fail, or calls
   are far apart, they take most of the calls: at 100 a day, nine letters that always got a 500 let only
   five others out in a day. Capping their share would make urgent notices wait longer after a fault.
-- **Should symbols count in an excluded word?** Today they don't, so excluding `C++` also excludes
-  `C#` and `Annex C`.
 
 ## Rules that must always hold
 1. I hear of a tender if one of my saved interests matches it, and never otherwise. The matches are
@@ -31,6 +29,8 @@
   supplier has been told of.
 - A word is a run of letters and digits, with their accents. Anything else that can be seen ends it,
   and so does a zero-width space. Other invisible characters, such as a soft hyphen, are ignored.
+- An exclusion that was saved before `+` and `#` counted has lost its signs, until its interest is sent
+  again. Only those two ASCII signs count, and they end a word, so `c++17` is `c++` and then `17`.
 - A supplier gets one notice of a tender, however many of their interests match.
 - Amendments that arrive before a supplier's turn are merged into one notice. If they cancel each
   other out, none is sent. Someone who stops matching before their first notice starts gets nothing.

@@ -57,7 +57,9 @@ An interest matches an open tender if all of these hold. Case is ignored.
   `works`. The same goes for regions. An interest that names none accepts any.
 - The value is in the range, including its ends, or the tender gives none. Values are in one
   currency, with up to two decimal places.
-- No excluded word or phrase is in the title or the description. Only whole words count.
+- No excluded word or phrase is in the title or the description. Only whole words count. Where an
+  excluded word is directly followed by `+` or `#` signs, the tender's word must be followed by exactly
+  those. So `C++` doesn't exclude "C#", but `C` excludes both. Other symbols don't count.
 
 ## The mail service
 

@@ -1,44 +1,94 @@
 // Finding whole words in a tender's text, whatever their case and the punctuation around them.
 import unicode
 
-// The words of some texts. Each word has a space on both sides, so that a search can't match part
-// of one, and each text has a line of its own, so that a phrase can't span two.
-pub type Words { spaced: Text }
-
-pub fn Words.of(texts: [Str]) -> Words {
-  Words { spaced: texts.map(text => spaced_words(text)).join("\n") }
+// The words of some texts.
+pub type Words {
+  // Each word has a space on both sides, so that a search can't match part of one, and each text
+  // has a line of its own, so that a phrase can't span two.
+  spaced: Text,
+  // For each run of signs, the ends of the words that have it.
+  ends_by_signs: Map<Text, Set<Int>>,
 }
 
-pub fn Words.has(self, phrase: Phrase) -> Bool { @spaced.contains(phrase.spaced) }
+// The + and # signs that directly follow a word, as in C++, and where it ends in the spaced text.
+data Suffix { signs: Text, end: Size }
+
+pub fn Words.of(texts: [Str]) -> Words {
+  var spaced = "", ends_by_signs = Map<Text, Set<Int>>()
+  for text in texts {
+    for suffix in add_words(edit spaced, text) {
+      ends_by_signs.get_or_insert(suffix.signs, Set()).add(suffix.end)
+    }
+
+    spaced.push('\n')
+  }
+
+  Words { spaced, ends_by_signs }
+}
+
+// Where the phrase has signs, the text needs the same ones. Its other signs don't count.
+pub fn Words.has(self, phrase: Phrase) -> Bool {
+  if not @spaced.contains(phrase.spaced) { return false }
+
+  // The phrase can only be where its rarest signs are.
+  rarest = phrase.suffixes.min_by(suffix => @ends_by_signs.get(suffix.signs)?.size else 0)
+  anchor = rarest else return true
+  ends = @ends_by_signs.get(anchor.signs) else return false
+  ends.any(end => end >= anchor.end and @has_at(end - anchor.end, phrase))
+}
+
+fn Words.has_at(self, start: Size, phrase: Phrase) -> Bool {
+  @spaced.bytes[start..].starts_with(phrase.spaced) and phrase.suffixes.all(suffix => {
+    @ends_by_signs.get(suffix.signs) is some(ends) and ends.has(start + suffix.end)
+  })
+}
 
 // One word, or several in a row.
-pub type Phrase { spaced: Text }
+pub type Phrase { spaced: Text, suffixes: List<Suffix> }
 
 pub Phrase is Shown, FromText {
   misfit = "must have a letter or a digit"
 
-  fn text(self) -> Text { copy @spaced.trim() }
+  fn text(self) -> Text {
+    var text = "", done = 0
+    for suffix in @suffixes {
+      text.add("{@spaced[done..suffix.end]}{suffix.signs}")
+      done = suffix.end
+    }
+
+    text.add(@spaced[done..])
+    copy text.trim()
+  }
 
   fn read(text: Str) -> Phrase? {
-    spaced = spaced_words(text)
-    if not spaced.is_blank() { return Phrase { spaced } }
+    var spaced = ""
+    suffixes = add_words(edit spaced, text)
+    if not spaced.is_blank() { return Phrase { spaced, suffixes } }
 
     // A journal may hold a phrase of marks alone, so that has to be read. It's never found.
     folded = unicode.name_key(text)
-    if folded.chars.any(c => is_part_of_word(c)) { Phrase { spaced: " {folded} " } } else { none }
+    if not folded.chars.any(c => is_part_of_word(c)) { return none }
+    Phrase { spaced: " {folded} ", suffixes: [] }
   }
 }
 
-fn spaced_words(text: Str) -> Text {
+// Adds the text's words, with a space on both sides of each, and returns their suffixes.
+fn add_words(edit spaced: Text, text: Str) -> List<Suffix> {
   folded = unicode.name_key(unicode.split_where(text, c => is_ignored(c)).join(""))
-  var spaced = " "
-  for run in unicode.split_where(folded, c => not is_part_of_word(c)) {
-    // A mark belongs to the character before it, so it can't begin a word.
-    (_, word) = unicode.split_prefix_where(run, c => is_mark(c))
-    if not word.is_empty() { spaced.add("{word} ") }
-  }
+  var rest: Str = folded, suffixes = List<Suffix>()
+  loop {
+    spaced.push(' ')
 
-  spaced
+    // A mark belongs to the character before it, so it can't begin a word.
+    (_, from_word) = unicode.split_prefix_where(rest, c => not is_part_of_word(c) or is_mark(c))
+    if from_word.is_empty() { return suffixes }
+
+    (word, after_word) = unicode.split_prefix_where(from_word, c => is_part_of_word(c))
+    (signs, after_signs) = unicode.split_prefix_where(after_word, c => c is '+' | '#')
+    spaced.add(word)
+    if not signs.is_empty() { suffixes.push(Suffix { signs, end: spaced.size }) }
+    rest = after_signs
+  }
 }
 
 const zero_width_space: Char = '\u{200b}'

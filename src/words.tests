@@ -64,11 +64,11 @@ table Gap | text: Str {
   apart   | "\u{200b}#"
 }
 
-table Suffix | text: Str {
-  plus       | "+"
-  plus_plus  | "++"
-  hash       | "#"
-  plus_hash  | "+#"
+table Signs | text: Str {
+  plus      | "+"
+  plus_plus | "++"
+  hash      | "#"
+  plus_hash | "+#"
 }
 
 // A reader sees the same word with any of these in it.
@@ -81,11 +81,11 @@ table Unseen  | text: Str {
 }
 
 // A suffix ends its word, so there needn't be a gap after it.
-type Ending = bare(Gap) | signed(Suffix, Gap?)
+type Ending = bare(Gap) | signed(Signs, Gap?)
 
 data Token { word: Word, is_varied: Bool, unseen: (Unseen, u8)?, ending: Ending }
 
-fn Token.suffix(self) -> Suffix? {
+fn Token.suffix(self) -> Signs? {
   if @ending is :signed(suffix, _) { suffix } else { none }
 }
 

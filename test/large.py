@@ -92,6 +92,8 @@ def test_long_fields():
     cases = [({}, {field: text}) for field in ["id", "title", "description"] for text in texts]
     cases += [({"excluded_words": [text + " z"]}, {"description": text}) for text in texts]
     cases += [({"excluded_words": many}, {})]
+    for phrase in ["a+ " * size + "z", "a+ " * size + "a#", "a " * size + "a#", "a" + "+" * size]:
+        cases.append(({"excluded_words": [phrase]}, {"description": "a# " + "a+ " * 2 * size}))
     for field in ["categories", "regions"]:
         for wanted, offered in [(["a"], [deep]), ([deep], [deep]), (["a"], many), (many, ["a/7"])]:
             cases.append(({field: wanted}, {field: offered}))
