@@ -383,6 +383,23 @@ test "nor do failing letters when calls are further apart than the longest retry
   })
 }
 
+fn numbered(prefix: Str, count: Size) -> Text {
+  List.filled_by(count, number => "{prefix}{number}").join(" ")
+}
+
+test "nine urgent letters that always fail leave a third of the calls to sixty others" {
+  with_worker(() => {
+    for name in numbered("bad", 9).words() { Peers.statuses[name] = 500 }
+    worker = start_command("{run} --rate 1 --senders 1")
+    worker.type_text(builders(numbered("bad", 9)) + tender_line(bridge()))
+    for name in numbered("good", 60).words() { worker.type_text(interest_line(name, "it")) }
+    later = Tender { ..bridge(), id: "T-2", categories: codes("it"), deadline: day(40) }
+    worker.type_text(tender_line(later))
+    expect becomes_true(2m, () => Peers.call_times.size == 60)
+    expect Peers.delivered.size >= 20
+  })
+}
+
 test "a letter that failed twice doesn't wait for all the others" {
   with_worker(() => {
     Peers.statuses["a"] = 500
