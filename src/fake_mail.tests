@@ -7,9 +7,12 @@ pub data Mail { to: Text, tender: Text, version: Int, kind: Text, text: Text }
 pub shared type FakeMail {
   pub delivered: List<Mail> = [],
   pub call_times: List<Moment> = [],
+  pub addressees: List<Text> = [],  // One for each call.
   pub keys: Set<Text> = Set(),
   // The status for a supplier whose letters aren't taken.
   pub statuses: Map<Text, Int> = Map(),
+  // How many more of a supplier's calls get a 500.
+  pub failures: Map<Text, Int> = Map(),
   // How many calls are told to come back in a minute.
   pub busy_calls: Int = 0,
   pub delay_ms: Int = 0,
@@ -27,7 +30,13 @@ pub FakeMail is Peers {
       text: request.text_at("text"),
     }
 
+    @addressees.push(mail.to)
     if @statuses.get(mail.to) is some(status) { return FakeResponse { status } }
+    if edit @failures.get(mail.to) is some(left) and left > 0 {
+      left -= 1
+      return FakeResponse { status: 500 }
+    }
+
     if @busy_calls > 0 {
       @busy_calls -= 1
       return FakeResponse { status: 429, headers: [("retry-after", "60")] }

@@ -400,6 +400,57 @@ test "nine urgent letters that always fail leave a third of the calls to sixty o
   })
 }
 
+table Speed | options: Str {
+  brisk     | "--rate 10"
+  slow      | "--rate 1"
+  sparse    | "--rate 100 --per 24h"
+}
+
+type Few = u8 where it <= 4
+
+// One supplier's letter: how many of its calls fail, and the days until its deadline.
+data Trouble { failures: Few, days: Few }
+
+type Troubles = List<Trouble> where it.size <= 8
+
+test "whichever letters fail, a retry that fails is followed by a first try, and all get through" (
+  speed: Speed,
+  troubles: Troubles,
+) {
+  with_worker(() => {
+    var input = ""
+    for at, trouble in troubles {
+      Peers.failures["{at}"] = Int(trouble.failures)
+      deadline = day(trouble.days + 10)
+      input.add(interest_line("{at}", "{at}"))
+      input.add(tender_line(Tender { ..bridge(), id: "{at}", categories: codes("{at}"), deadline }))
+    }
+
+    worker = start_command("{run} {speed.options} --senders 1")
+    worker.type_text(input)
+    worker.close_input()
+    expect worker.wait_for_exit(24h) == 0 and Peers.delivered.size == troubles.size
+
+    calls = Peers.addressees
+    for at, name in calls {
+      is_failed_retry = calls[..at].has(name) and calls[at + 1..].has(name)
+      if is_failed_retry and Set.of(calls[..at]).size < troubles.size {
+        expect not calls[..at].has(calls[at + 1])
+      }
+    }
+  })
+}
+
+test "a letter that failed once isn't kept behind one that always fails until all the rest have gone" {
+  with_worker(() => {
+    Peers.statuses["a"] = 500
+    Peers.failures["b"] = 1
+    worker = start_command("{run} --rate 100 --per 24h")
+    worker.type_text(builders("a b {numbered("s", 30)}") + tender_line(bridge()))
+    expect becomes_true(3h, () => delivered().has("b T-1 v1 whole"))
+  })
+}
+
 test "a letter that failed twice doesn't wait for all the others" {
   with_worker(() => {
     Peers.statuses["a"] = 500
