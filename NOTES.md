@@ -5,9 +5,6 @@
   the whole tender. So if an amendment is too large for the service, its cancellation or new deadline
   is refused as well, and those who were told never get it, against rule 2. The refusals are reported.
   A short letter with just the status and the deadline would get through.
-- **When may a failing letter be given up, or lose its place?** Today never. When many fail, or calls
-  are far apart, they take most of the calls: at 100 a day, nine letters that always got a 500 let only
-  five others out in a day. Capping their share would make urgent notices wait longer after a fault.
 
 ## Rules that must always hold
 1. I hear of a tender if one of my saved interests matches it, and never otherwise. The matches are
@@ -18,7 +15,9 @@
 4. My first notice of a tender has all of it, as it stands. A later one has only what has changed
    since the last that I got.
 5. A crash, a restart or a failure of the mail service neither loses my notice nor sends it twice.
-6. The mail service isn't called faster than its limit, and notices with near deadlines go first.
+6. The mail service isn't called faster than its limit, and notices with near deadlines go first. But after
+   a retry fails again, other than by a pause, the next notice is one that hasn't failed, if any is
+   waiting. No letter is given up.
 7. The same supplier doesn't always hear first.
 
 ## Other rules that a user would notice
@@ -46,8 +45,10 @@
   separately, and being the only one to hear doesn't use up a turn.
 - A notice is chosen about 20 ms before its call. If the service then asks for a pause, that notice
   still goes first afterward.
+- A notice has failed once any call for it in this run has ended without an outcome, even by a pause.
 - When a retry fails, no more notices come back from their delays until a call has ended in some other
-  way, or nothing else is waiting. So letters that keep failing can't take every call.
+  way, or nothing else is waiting. Nor do they just after a first try has gone ahead of a more urgent
+  retry. So a letter that keeps failing can't take the turns of the other retries.
 - A notice that's met with a pause has a delay of its own too, from 1 s. That only grows if other
   letters were delivered or refused in between. So after such an outage near deadlines still go first,
   though calls that start before the first reply may go ahead of them.

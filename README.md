@@ -76,6 +76,9 @@ yet deliver. The JSON body has `to`, `subject`, `text`, `tender`, `version` and 
 | 3xx, 401, 404, 405, or a bad certificate | Stops, and keeps every notice for the next run |
 | Anything else, or none in 30 s | Tries that notice again, after a delay that grows from 1 s to 5 minutes |
 
+No letter is given up. But after a retry fails again, other than by a pause, the next notice is one that
+hasn't failed, if any is waiting, even if its deadline is later.
+
 A 403 refuses just that letter, so a token that gets 403 shows as every letter being refused, with exit
 code 1. A 404 stops the worker, even if it's only for one recipient.
 

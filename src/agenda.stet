@@ -48,11 +48,21 @@ pub fn Agenda.is_empty(self) -> Bool {
   @entries.is_empty()
 }
 
-// Removes and returns the most urgent errand.
-pub fn Agenda.take_first(edit self, ledger: Ledger, now: Moment) -> Errand? {
-  claim if result is some(first) { ledger.turns.has(first) } else { @is_empty() }
+// Removes and returns the most urgent errand that's wanted, and drops any that were ahead of it.
+pub fn Agenda.take_first(
+  edit self,
+  ledger: Ledger,
+  now: Moment,
+  is_wanted: fn(Errand) -> Bool,
+) -> Errand? {
+  claim if result is some(first) {
+    ledger.turns.has(first) and is_wanted(first)
+  } else {
+    @is_empty()
+  }
+
   claim every other: Errand {
-    if (old self).lists(ledger, other) and result != other {
+    if (old self).lists(ledger, other) and is_wanted(other) and result != other {
       @lists(ledger, other) and result is some(first) and ledger.goes_before(first, other, now)
     }
   }
@@ -64,10 +74,11 @@ pub fn Agenda.take_first(edit self, ledger: Ledger, now: Moment) -> Errand? {
   while @entries.pop_first() is some(entry) {
     invariant @entries.is_valid() and @ranked_at == now
     invariant every other: Errand {
-      if (old self).lists(ledger, other) { @lists(ledger, other) }
+      if (old self).lists(ledger, other) and is_wanted(other) { @lists(ledger, other) }
     }
 
     errand = entry.value
+    if not is_wanted(errand) { continue }
     rank = ledger.rank(errand, now) else continue
     if rank == entry.key { return errand }
     _ = @entries.put(rank, errand)

@@ -46,6 +46,10 @@ pub type State {
   claim every method except [end_feed] { @has_feed_ended == old @has_feed_ended }
   // An errand that's with a sender is never let go by accident, and so given to a second one.
   claim every method except [advise, take_job, finish] { identical(@outbox.held, old @outbox.held) }
+  // The turn that a failed retry leaves to a first try lasts until a notice is chosen.
+  claim every method except [take_job, retry_later] {
+    @outbox.is_turn_of_first_try == old @outbox.is_turn_of_first_try
+  }
   // The pace is never started afresh, which would forget its calls.
   claim every method {
     @pace.gap == old @pace.gap and (old @pace.calls).is_prefix_of(@pace.calls)
@@ -102,8 +106,9 @@ pub fn State.advise(edit self, lead: Duration) -> Advice {
 
   now = Clock.monotonic()
 
-  // At a low rate, every delay has ended by the next call, so retries could take all the calls.
-  is_turn_of_others = @has_retry_failed and @outbox.may_have_next()
+  // At a low rate, every delay has ended by the next call, so one failing letter could take the
+  // place of all the other retries, including one that has just been passed over.
+  is_turn_of_others = (@has_retry_failed or @outbox.has_passed_over) and @outbox.may_have_next()
   if not is_turn_of_others { @outbox.release_retries(now, Clock.now()) }
 
   if @has_feed_ended and @outbox.is_idle() { return :stop }
@@ -139,7 +144,7 @@ pub fn State.take_job(edit self) -> Job? fails error.Error {
     if succeeds and (old @outbox).is_waiting(other) {
       result is some(job)
         and any Clock.now returned now {
-          job.errand == other or (old @outbox.ledger).goes_before(job.errand, other, now)
+          job.errand == other or (old @outbox).prefers(job.errand, other, now)
         }
     }
   }
@@ -186,6 +191,7 @@ pub fn State.finish(edit self, errand: Errand, outcome: Outcome) fails error.Err
 // Holds back every call for `pause`. Returns the least time before this errand's next try.
 pub fn State.retry_later(edit self, errand: Errand, pause: Duration) -> Duration {
   claim any Clock.monotonic returned now { @pace.next_call >= now + pause }
+  claim if (old @outbox).has_failed(errand) and pause == 0s { @outbox.is_turn_of_first_try }
 
   now = Clock.monotonic()
   @pace.hold(now + pause)

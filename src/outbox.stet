@@ -15,7 +15,9 @@ fn is_sooner(a: Retry, b: Retry) -> Bool { a.at < b.at }
 
 pub type Outbox {
   pub readonly ledger: Ledger,
-  agenda: Agenda,
+  // One agenda is for the notices that haven't failed, and one for those that have.
+  first_tries: Agenda,
+  later_tries: Agenda,
   // The errands that are with a sender, or in `retries`.
   pub readonly held: Set<Errand> = Set(),
   retries: Heap<Retry> = Heap(),
@@ -25,11 +27,15 @@ pub type Outbox {
   turned_away: Set<Errand> = Set(),
   // These were refused, and wait for another version of their tender or for the next run.
   pub readonly set_aside: Set<Errand> = Set(),
+  // Whether a retry has failed again, other than by a pause, since a notice was last chosen.
+  pub readonly is_turn_of_first_try: Bool = false,
+  // Whether the last choice put a first try ahead of a more urgent retry.
+  pub readonly has_passed_over: Bool = false,
 }
-  // Every notice that's owed is on the agenda, held or set aside.
+  // Every notice that's owed is on its agenda, held or set aside.
   claim every errand: Errand {
     if @ledger.turns.has(errand) and not @held.has(errand) and not @set_aside.has(errand) {
-      @agenda.lists(@ledger, errand)
+      (if @retry_delays.has(errand) { @later_tries } else { @first_tries }).lists(@ledger, errand)
     }
   }
   // None is set aside unless the latest version was refused.
@@ -39,10 +45,23 @@ pub type Outbox {
   claim every method except [retry_later, release_retries] { identical(@retries, old @retries) }
   claim every method except [publish, begin, finish] { identical(@ledger, old @ledger) }
   claim every method except [take_next, finish, release_retries] { identical(@held, old @held) }
+  claim every method except [take_next, retry_later] {
+    @is_turn_of_first_try == old @is_turn_of_first_try
+  }
 
 // Says that the errand is owed, and that nothing keeps it from being sent.
 pub spec fn Outbox.is_waiting(self, errand: Errand) -> Bool {
   @ledger.turns.has(errand) and not @held.has(errand) and not @set_aside.has(errand)
+}
+
+// Says that the first errand may be chosen while the other waits: it's more urgent, or it has the
+// turn that a failed retry left to a notice that hasn't failed.
+pub spec fn Outbox.prefers(self, first: Errand, other: Errand, now: Moment) -> Bool {
+  if @is_turn_of_first_try and @has_failed(first) != @has_failed(other) {
+    @has_failed(other)
+  } else {
+    @ledger.goes_before(first, other, now)
+  }
 }
 
 pub fn Outbox.new(take ledger: Ledger, now: Moment) -> Outbox {
@@ -50,8 +69,8 @@ pub fn Outbox.new(take ledger: Ledger, now: Moment) -> Outbox {
     and result.held.is_empty()
     and result.set_aside.is_empty()
 
-  agenda = Agenda.new(ledger, now)
-  Outbox { ledger, agenda }
+  first_tries = Agenda.new(ledger, now)
+  Outbox { ledger, first_tries, later_tries: Agenda.new(Ledger.new(), now) }
 }
 
 pub fn Outbox.publish(edit self, tender: Tender, matches: [Supplier], now: Moment) {
@@ -70,12 +89,13 @@ pub fn Outbox.publish(edit self, tender: Tender, matches: [Supplier], now: Momen
 
     invariant every other: Errand {
       if owed[..at].has(other) or (other.tender != tender.id and (old self).is_waiting(other)) {
-        @agenda.lists(@ledger, other)
+        (if @retry_delays.has(other) { @later_tries } else { @first_tries }).lists(@ledger, other)
       }
     }
 
     @set_aside.swap_remove(errand)
-    @agenda.add(@ledger, errand, now)
+    edit agenda = if @retry_delays.has(errand) { @later_tries } else { @first_tries }
+    agenda.add(@ledger, errand, now)
   }
 }
 
@@ -112,15 +132,15 @@ pub proof fn nobody_is_left_behind(outbox: Outbox, errand: Errand) {
 pub fn Outbox.may_have_next(self) -> Bool {
   claim every errand: Errand { result or not @is_waiting(errand) }
 
-  not @agenda.is_empty()
+  not (@first_tries.is_empty() and @later_tries.is_empty())
 }
 
-// Returns the most urgent errand, and holds it until `finish` or its retry.
+// Returns the errand that's next, and holds it until `finish` or its retry.
 pub fn Outbox.take_next(edit self, now: Moment) -> Errand? {
   claim if result is some(first) { (old self).is_waiting(first) }
   claim every other: Errand {
     if (old self).is_waiting(other) and result != other {
-      result is some(first) and @ledger.goes_before(first, other, now)
+      result is some(first) and (old self).prefers(first, other, now)
     }
   }
 
@@ -129,12 +149,40 @@ pub fn Outbox.take_next(edit self, now: Moment) -> Errand? {
   }
 
   claim identical(@set_aside, old @set_aside)
+  claim @is_turn_of_first_try == (old @is_turn_of_first_try and result is none)
 
-  while @agenda.take_first(@ledger, now) is some(errand) {
-    if not @set_aside.has(errand) and @held.add(errand) { return errand }
+  first_try = @first_tries.take_first(@ledger, now, errand => {
+    not (@held.has(errand) or @set_aside.has(errand) or @retry_delays.has(errand))
+  })
+
+  retry = @later_tries.take_first(@ledger, now, errand => {
+    not (@held.has(errand) or @set_aside.has(errand)) and @retry_delays.has(errand)
+  })
+
+  var chosen = try (first_try else retry)
+  @has_passed_over = false
+  if first_try is some(untried) and retry is some(failed) {
+    is_retry_more_urgent = is_more_urgent(@ledger, failed, untried, now)
+    if is_retry_more_urgent and not @is_turn_of_first_try {
+      chosen = failed
+      @first_tries.add(@ledger, untried, now)
+    } else {
+      @has_passed_over = is_retry_more_urgent
+      @later_tries.add(@ledger, failed, now)
+    }
   }
 
-  none
+  @is_turn_of_first_try = false
+  @held.add(chosen)
+  chosen
+}
+
+fn is_more_urgent(ledger: Ledger, errand: Errand, other: Errand, now: Moment) -> Bool {
+  (some(rank), some(other_rank)) = (ledger.rank(errand, now), ledger.rank(other, now)) else {
+    panic("an agenda only returns an errand that's owed")
+  }
+
+  rank < other_rank
 }
 
 // Call this with what `take_next` has just returned.
@@ -170,7 +218,7 @@ pub fn Outbox.finish(edit self, errand: Errand, outcome: Outcome, now: Moment) {
   if outcome is :refused and was_latest {
     @set_aside.add(errand)
   } else {
-    @agenda.add(@ledger, errand, now)
+    @first_tries.add(@ledger, errand, now)
   }
 }
 
@@ -185,7 +233,11 @@ pub fn Outbox.retry_later(
   now: MonotonicTime,
   is_paused: Bool = false,
 ) -> Duration {
+  require @held.has(errand)
   claim 1s <= result <= 5m
+  claim @has_failed(errand)
+  claim @is_turn_of_first_try
+    == (old @is_turn_of_first_try or ((old self).has_failed(errand) and not is_paused))
   claim is_permutation(
     @retries.items(),
     (old @retries).items() + [Retry { at: now + result, errand }],
@@ -193,6 +245,7 @@ pub fn Outbox.retry_later(
 
   is_same_outage = is_paused and @turned_away.has(errand)
   if is_paused { @turned_away.add(errand) }
+  if @has_failed(errand) and not is_paused { @is_turn_of_first_try = true }
 
   delay = match @retry_delays.get(errand) {
     none => first_retry_delay
@@ -246,6 +299,7 @@ pub fn Outbox.release_retries(edit self, until: MonotonicTime, now: Moment) {
 
     retry = @retries.pop(is_sooner) else panic("there's a next retry")
     @held.swap_remove(retry.errand)
-    @agenda.add(@ledger, retry.errand, now)
+    edit agenda = if @retry_delays.has(retry.errand) { @later_tries } else { @first_tries }
+    agenda.add(@ledger, retry.errand, now)
   }
 }

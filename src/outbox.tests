@@ -5,7 +5,7 @@ type Person = ann | bo | cy
 type Lot = one | two
 type Day = u8 where it <= 3
 data Terms { status: Status, deadline: Day, is_large: Bool }
-type Ending = delivered | refused | lost | unconfirmed
+type Ending = delivered | refused | lost | unconfirmed | paused
 
 type Step =
   | publish(Lot, Terms, Set<Person>)
@@ -29,6 +29,8 @@ type World {
   matches: Map<Text, List<Supplier>> = Map(),
   calls: List<Call> = [],
   resting: Set<Errand> = Set(),
+  failed: Set<Errand> = Set(),
+  has_retry_failed: Bool = false,
   seen: List<Letter> = [],
   was_refused: Set<Errand> = Set(),
   begun: Set<Errand> = Set(),
@@ -50,6 +52,8 @@ fn World.take_step(edit self, step: Step) {
     :restart => {
       @outbox = Outbox.new(@outbox.ledger, now)
       @calls.clear()
+      @failed.clear()
+      @has_retry_failed = false
       @resting.clear()
     }
   }
@@ -79,9 +83,14 @@ fn World.send(edit self) -> Bool {
       or @outbox.set_aside.has(errand))
   })
 
-  most_urgent = waiting.min_by(errand => @outbox.ledger.rank(errand, now) else panic("it's owed"))
-  expect @outbox.take_next(now) == most_urgent
-  errand = most_urgent else return false
+  next = waiting.min_by(errand => {
+    rank = @outbox.ledger.rank(errand, now) else panic("it's owed")
+    (@has_retry_failed and @failed.has(errand), rank)
+  })
+
+  expect @outbox.take_next(now) == next
+  errand = next else return false
+  @has_retry_failed = false
 
   // Nobody's first notice is of a tender that doesn't match.
   if @begun.add(errand) { expect @matches[errand.tender].has(errand.supplier) }
@@ -92,14 +101,16 @@ fn World.send(edit self) -> Bool {
 fn World.end_call(edit self, at: Int, ending: Ending) {
   call = @calls.remove(at)
   if ending is :delivered | :unconfirmed { @receive(call) }
+  if ending is :delivered | :refused { @failed.swap_remove(call.errand) }
   match ending {
     :delivered => @outbox.finish(call.errand, :delivered, day(@today))
     :refused => {
       @outbox.finish(call.errand, :refused, day(@today))
       @was_refused.add(call.errand)
     }
-    :lost | :unconfirmed => {
-      _ = @outbox.retry_later(call.errand, Clock.monotonic())
+    :lost | :unconfirmed | :paused => {
+      _ = @outbox.retry_later(call.errand, Clock.monotonic(), is_paused: ending is :paused)
+      if not @failed.add(call.errand) and ending is not :paused { @has_retry_failed = true }
       @resting.add(call.errand)
     }
   }
@@ -168,6 +179,20 @@ test "the same when each amendment overtakes a call" (
 ) {
   check_story(rounds.flat_map(((terms, people, which, ending, extra)) => {
     [Step.publish(:one, terms, people), :end_call(which, ending), :send, extra]
+  }))
+}
+
+// Nor do they often have a retry fail while other retries and first tries wait.
+test "the same when calls overlap and most are retried" (
+  rounds: List<(Lot, Terms, Set<Person>, List<(u8, Ending)>)>,
+) {
+  check_story(rounds.flat_map(((lot, terms, people, endings)) => {
+    var steps: List<Step> = [:publish(lot, terms, people), :send]
+    for (which, ending) in endings {
+      steps.extend([:send, :end_call(which, ending), :release_retries])
+    }
+
+    steps
   }))
 }
 
