@@ -2,7 +2,9 @@
 // happen at every call.
 import server/scenarios { FakeResponse, PeerRequest, Peers }
 
-pub data Mail { to: Text, tender: Text, version: Int, kind: Text, text: Text }
+pub data Mail { to: Text, tender: Text, version: Int, kind: Text, subject: Text, text: Text }
+
+pub fn Mail.is_short(self) -> Bool { @text.contains("The other details couldn't be sent.") }
 
 pub shared type FakeMail {
   pub delivered: List<Mail> = [],
@@ -11,6 +13,10 @@ pub shared type FakeMail {
   pub keys: Set<Text> = Set(),
   // The status for a supplier whose letters aren't taken.
   pub statuses: Map<Text, Int> = Map(),
+  // Whether a body over 10 KB gets a 413.
+  pub limits_size: Bool = false,
+  // The suppliers and tenders that have had a letter refused.
+  pub refused: Set<(Text, Text)> = Set(),
   // How many more of a supplier's calls get a 500.
   pub failures: Map<Text, Int> = Map(),
   // How many calls are told to come back in a minute.
@@ -27,11 +33,17 @@ pub FakeMail is Peers {
       tender: request.text_at("tender"),
       version: request.int_at("version"),
       kind: request.text_at("kind"),
+      subject: request.text_at("subject"),
       text: request.text_at("text"),
     }
 
     @addressees.push(mail.to)
-    if @statuses.get(mail.to) is some(status) { return FakeResponse { status } }
+    is_too_large = @limits_size and request.body.size > 10_000
+    if (if is_too_large { 413 } else { @statuses.get(mail.to) }) is some(status) {
+      if status is 400 | 403 | 413 | 422 { @refused.add((mail.to, mail.tender)) }
+      return FakeResponse { status }
+    }
+
     if edit @failures.get(mail.to) is some(left) and left > 0 {
       left -= 1
       return FakeResponse { status: 500 }
@@ -43,10 +55,23 @@ pub FakeMail is Peers {
     }
 
     if @keys.add(request.header("idempotency-key") else panic("every call has a key")) {
-      // Nobody gets a version twice, or an older one after a newer.
+      // Nobody gets an older version after a newer, nor one twice, unless the first was short.
       earlier = @delivered.filter(other => other.to == mail.to and other.tender == mail.tender)
-      expect earlier.all(other => other.version < mail.version)
-      expect (mail.kind == "whole") == earlier.is_empty()
+      expect earlier.all(other => {
+        other.version < mail.version
+          or (other.version == mail.version and other.is_short() and not mail.is_short())
+      })
+
+      // A first letter is whole, though after a refusal the tender may have been canceled. A later
+      // one is only whole or short after a refusal.
+      was_refused = @refused.has((mail.to, mail.tender))
+      if earlier.is_empty() {
+        expect mail.kind == "whole" or (was_refused and mail.kind == "cancellation")
+        expect not mail.is_short()
+      } else if mail.kind == "whole" or mail.is_short() {
+        expect was_refused
+      }
+
       @delivered.push(mail)
     }
 
@@ -56,5 +81,7 @@ pub FakeMail is Peers {
 
 // Returns what has been delivered, with a line such as "ann T-1 v1 whole" for each.
 pub fn deliveries(mails: [Mail]) -> List<Text> {
-  mails.map(mail => "{mail.to} {mail.tender} v{mail.version} {mail.kind}")
+  mails.map(mail => {
+    "{mail.to} {mail.tender} v{mail.version} {if mail.is_short() { "short " } else { "" }}{mail.kind}"
+  })
 }

@@ -477,6 +477,53 @@ test "a refused letter is reported, and the next run tries it again" {
   })
 }
 
+fn long_text() -> Text { "word ".repeat(4000) }
+
+fn long_cancellation() -> Text {
+  tender_line(Tender { ..bridge(), version: 2, status: :canceled, description: long_text() })
+}
+
+// Ann is delivered version 1, by a service that refuses long letters.
+fn tell_ann() {
+  Peers.limits_size = true
+  expect run_command(run, input: builders("ann") + tender_line(bridge())).exit_code == 0
+}
+
+test "a cancellation that's too long for the service is sent short, and later whole" {
+  with_worker(() => {
+    tell_ann()
+    ended = run_command(run, input: long_cancellation())
+    expect ended.exit_code == 1 and ended.stderr.contains("notices refused: 1")
+    expect delivered()[1..] == ["ann T-1 v2 short cancellation"]
+    expect Peers.delivered[1].subject == "Canceled tender T-1"
+
+    expect run_command(run).exit_code == 1 and Peers.delivered.size == 2
+
+    Peers.limits_size = false
+    expect run_command(run).exit_code == 0
+    expect delivered()[2..] == ["ann T-1 v2 cancellation"]
+    expect Peers.delivered[2].text.contains("Title: Repaint the bridge")
+  })
+}
+
+test "with a long title, those who were told get a short letter for each new deadline" {
+  with_worker(() => {
+    tell_ann()
+    long = Tender { ..bridge(), title: long_text() }
+    for input in [
+      tender_line(Tender { ..long, version: 2 }),
+      builders("bo") + tender_line(Tender { ..long, version: 3, deadline: day(40) }),
+      tender_line(Tender { ..long, version: 4 }),
+      tender_line(Tender { ..long, version: 5, value: 7 }),
+    ] {
+      expect run_command(run, input: input).exit_code == 1
+    }
+
+    expect delivered()[1..]
+      == ["ann T-1 v3 short deadline_change", "ann T-1 v4 short deadline_change"]
+  })
+}
+
 test "one blocked address doesn't stop the others' mail" {
   with_worker(() => {
     Peers.statuses["ann"] = 403
