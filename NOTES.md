@@ -1,20 +1,21 @@
 # Notes
 
 ## Open questions
-- **Should a cancellation be sent bare if its letter is refused?** Today the notice after a refusal has
-  the whole tender. So if an amendment is too large for the service, its cancellation or new deadline
-  is refused as well, and those who were told never get it, against rule 2. The refusals are reported.
-  A short letter with just the status and the deadline would get through.
+- **Does a call with no reply count as telling a supplier?** Today only a 2xx does. So if the service
+  delivers a letter, its reply is lost, and it then refuses the retry, short letters go by the letter
+  before that one, and the supplier may miss one. The whole tender is still tried.
 
 ## Rules that must always hold
 1. I hear of a tender if one of my saved interests matches it, and never otherwise. The matches are
    exactly those that checking every saved interest would find.
 2. Once I've been told of a tender, I'm sent its cancellation or its new deadline, even if it no
-   longer matches my interests.
-3. I never get an older version of a tender after a newer one.
+   longer matches my interests, and however long its title or description, if the service takes the
+   short letter.
+3. I never get an older version of a tender after a newer one, short letters included.
 4. My first notice of a tender has all of it, as it stands. A later one has only what has changed
    since the last that I got.
-5. A crash, a restart or a failure of the mail service neither loses my notice nor sends it twice.
+5. A crash, a restart, an upgrade or a failure of the mail service neither loses my notice nor sends it
+   twice.
 6. The mail service isn't called faster than its limit, and notices with near deadlines go first. But after
    a retry fails again, other than by a pause, the next notice is one that hasn't failed, if any is
    waiting. No letter is given up.
@@ -35,9 +36,13 @@
   other out, none is sent. Someone who stops matching before their first notice starts gets nothing.
 - A higher version with the status `open` reopens a canceled tender.
 - After a refusal, it isn't certain what the supplier knows. So as an exception to rule 4, their next
-  notice has the whole tender, and it's sent even if the tender no longer matches or is canceled.
-- News of a changed deadline is ranked by the earlier of the old and the new one. A tender whose
-  deadlines have all passed is still sent, but after the open ones.
+  notice has the whole tender, and it's sent even if the tender no longer matches or is canceled. A
+  short letter may go in between, so they can get one version short, and later whole.
+- A short letter keeps the turn of the notice that was refused. If a new version or a restart comes
+  before it has begun, the whole tender is tried first. One that has begun is finished first.
+- A supplier whose notice and short letter are both refused counts once in `notices refused`.
+- News of a changed deadline is ranked by the earlier of the new one and the last that was delivered,
+  even after a refusal. A tender whose deadlines have all passed is still sent, but after the open ones.
 - Whether a deadline has passed goes by this machine's clock at the time that a notice is chosen.
 - Among equal deadlines, the notice that was owed first goes first. Of those who become owed one by
   the same version, those who were told before go ahead of newcomers.

@@ -72,9 +72,15 @@ yet deliver. The JSON body has `to`, `subject`, `text`, `tender`, `version` and 
 |-|-|
 | 2xx | Counts the notice as delivered |
 | 429, 503, or no connection | Pauses all of this run's calls for the `Retry-After` time, or 5 s, and tries again |
-| 400, 403, 413, 422 | Reports it as refused, and tries again at the tender's next version or the next run |
+| 400, 403, 413, 422 | Reports it as refused, may send a short letter, and tries the whole tender at the tender's next version or the next run |
 | 3xx, 401, 404, 405, or a bad certificate | Stops, and keeps every notice for the next run |
 | Anything else, or none in 30 s | Tries that notice again, after a delay that grows from 1 s to 5 minutes |
+
+When a notice of the latest version is refused, a **short letter** follows in the same run, if the last
+letter that the supplier was delivered left them with another status or deadline. It has only those two
+fields, and no title in its subject. Its kind is `cancellation` or `reopening` if the status differs, and
+otherwise `deadline_change`. It's paced, ranked and retried like any notice, and the refused one still
+counts as refused. Once one has begun, a release that has no short letters can't open the data folder.
 
 No letter is given up. But after a retry fails again, other than by a pause, the next notice is one that
 hasn't failed, if any is waiting, even if its deadline is later.

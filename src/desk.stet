@@ -12,7 +12,7 @@ import ./matching { Matched }
 import ./outbox { Outbox }
 import ./pace { Pace }
 
-pub data Job { errand: Errand, letter: Letter }
+pub data Job { errand: Errand, letter: Letter, is_short: Bool }
 
 // What the dispatcher should do. It can stop waiting early when `changed` is woken.
 pub type Advice = take_job | wait(Duration) | stop
@@ -136,6 +136,7 @@ pub fn State.take_job(edit self) -> Job? fails error.Error {
   // The letter is the one for the notice that the ledger has as under way.
   claim if succeeds and result is some(job) {
     @outbox.ledger.contact(job.errand) is some(contact)
+      and job.is_short == contact.notice.is_short
       and job.letter
         == letter.write(@outbox.ledger.dossiers[job.errand.tender], job.letter.to, contact.notice)
   }
@@ -151,13 +152,20 @@ pub fn State.take_job(edit self) -> Job? fails error.Error {
 
   // No notice starts without a record.
   claim if succeeds and result is some(job) and not (old @outbox.ledger).is_sending(job.errand) {
-    any journal.write(entry) returned _ { entry == :began(job.errand) }
+    any journal.write(entry) returned _ {
+      entry == if job.is_short { :began_short(job.errand) } else { :began(job.errand) }
+    }
   }
 
   errand = try @outbox.take_next(Clock.now())
-  if not @outbox.ledger.is_sending(errand) { journal.write(:began(errand)) }
+  if not @outbox.ledger.is_sending(errand) {
+    journal.write(if @outbox.shortened.has(errand) { :began_short(errand) } else { :began(errand) })
+  }
+
   @free_senders -= 1
-  Job { errand, letter: @outbox.begin(errand) }
+  letter = @outbox.begin(errand)
+  notice = @outbox.ledger.dossiers[errand.tender].contacts[errand.supplier].notice
+  Job { errand, letter, is_short: notice.is_short }
 }
 
 pub fn State.try_call(edit self) -> Bool {

@@ -8,14 +8,27 @@ import ./tender { Tender }
 // `at` and `since` are positions in the dossier's versions.
 pub data Notice {
   at: Size,
-  since: Size?,    // The version that the supplier knows, or none to send the whole tender.
-  is_match: Bool,  // Whether the tender still matches one of the supplier's interests.
+  since: Size?,            // The version that the supplier knows, or none to send the whole tender.
+  is_match: Bool,          // Whether the tender still matches one of the supplier's interests.
+  is_short: Bool = false,  // Whether it has only the status and the deadline.
 }
 
 pub type Outcome = delivered | refused
 
 // A supplier's latest notice. Until it has an outcome, it may or may not have reached them.
-pub data Contact { notice: Notice, outcome: Outcome? }
+pub data Contact {
+  notice: Notice,
+  outcome: Outcome?,
+  told: Size?,  // The position of the last version that they were delivered, short or not.
+}
+
+// Says that the supplier has all of the notice's version.
+pub spec fn Contact.is_complete(self) -> Bool { @outcome == :delivered and not @notice.is_short }
+
+// Only a delivery changes what the supplier has been told.
+pub spec fn Contact.ended(self, outcome: Outcome) -> Contact {
+  Contact { notice: @notice, outcome, told: if outcome is :delivered { @notice.at } else { @told } }
+}
 
 // How a version that has just arrived compares with those in the dossier.
 pub type Arrival = newer | repeated | outdated | conflicting
@@ -31,6 +44,14 @@ pub type Dossier {
   claim every _, contact in @contacts { contact.notice.at < @versions.size }
   claim every _, contact in @contacts {
     if contact.notice.since is some(known) { known < contact.notice.at }
+  }
+  claim every _, contact in @contacts {
+    if contact.outcome == :delivered {
+      contact.told == contact.notice.at
+    } else {
+      (contact.told else 0) <= contact.notice.at
+        and (contact.notice.since is none or contact.notice.since == contact.told)
+    }
   }
   claim every method { @follows(old self) }
 
@@ -79,6 +100,8 @@ pub fn Dossier.amend(edit self, take tender: Tender, matches: [Supplier]) {
   @matches = Set.of(matches)
 }
 
+pub fn Dossier.told(self, supplier: Supplier) -> Size? { (try @contacts.get(supplier)).told }
+
 // Returns the notice that the supplier is owed, or none if they're up to date.
 pub fn Dossier.owed_to(self, supplier: Supplier) -> Notice? {
   // A newcomer is owed the whole of the latest version, if it matches, and otherwise nothing.
@@ -89,7 +112,7 @@ pub fn Dossier.owed_to(self, supplier: Supplier) -> Notice? {
 
   // Nobody who may have heard of the tender is left with a wrong status or deadline.
   claim if result is none and @contacts.get(supplier) is some(last) {
-    last.outcome == :delivered
+    last.is_complete()
       and @versions[last.notice.at].status == @latest().status
       and @versions[last.notice.at].deadline == @latest().deadline
   }
@@ -99,28 +122,29 @@ pub fn Dossier.owed_to(self, supplier: Supplier) -> Notice? {
     notice.at < @versions.size and @versions[notice.at].version >= @versions[last.notice.at].version
   }
 
-  // After a delivery, the next notice is of a newer version, and starts from the one delivered.
-  claim if result is some(notice)
-      and @contacts.get(supplier) is some(last)
-      and last.outcome == :delivered {
+  // After a full delivery, the next notice is of a newer version, and starts from the one
+  // delivered.
+  claim if result is some(notice) and @contacts.get(supplier) is some(last) and last.is_complete() {
     notice.since == last.notice.at and last.notice.at < notice.at == @versions.size - 1
   }
 
   // Someone who was told is owed news of any change to the terms, and nothing if there's none.
-  claim if @contacts.get(supplier) is some(last) and last.outcome == :delivered {
+  claim if @contacts.get(supplier) is some(last) and last.is_complete() {
     (result is none) == @versions[last.notice.at].has_same_terms(@latest())
   }
 
-  // A notice with no outcome is owed again unchanged, and a refusal is followed by the whole
-  // tender.
+  // A notice with no outcome is owed again unchanged, and a refusal or a short notice is followed
+  // by the whole tender.
   claim if @contacts.get(supplier) is some(last) and last.outcome is none { result == last.notice }
-  claim if @contacts.get(supplier) is some(last) and last.outcome == :refused {
+  claim if @contacts.get(supplier) is some(last)
+      and last.outcome is not none
+      and not last.is_complete() {
     result is some(notice) and notice.since is none and notice.at == @versions.size - 1
   }
 
-  // A new notice says truly whether the tender still matches.
+  // A new notice says truly whether the tender still matches, and isn't short.
   claim if result is some(notice) and not @is_sending_to(supplier) {
-    notice.is_match == @matches.has(supplier)
+    notice.is_match == @matches.has(supplier) and not notice.is_short
   }
 
   whole = Notice { at: @versions.size - 1, since: none, is_match: @matches.has(supplier) }
@@ -131,23 +155,72 @@ pub fn Dossier.owed_to(self, supplier: Supplier) -> Notice? {
     none => contact.notice
     // An earlier try may have got through, so there's no telling which version they know.
     some(:refused) => whole
+    some(:delivered) if contact.notice.is_short => whole
     some(:delivered) if @versions[known].has_same_terms(@latest()) => none
     some(:delivered) => Notice { ..whole, since: known }
   }
 }
 
+// Returns the short notice of the latest version that may go in place of the one that's owed.
+pub fn Dossier.short_notice_to(self, supplier: Supplier) -> Notice? {
+  spec last = @contacts.get(supplier)
+  spec is_misled = @told(supplier) is some(at)
+    and (@versions[at].status != @latest().status or @versions[at].deadline != @latest().deadline)
+
+  // A new one follows a refusal of the latest version, for just those who have been left with
+  // another status or deadline.
+  claim if not @is_sending_to(supplier) {
+    (result is not none)
+      == (is_misled
+        and last is some(contact)
+        and contact.outcome == :refused
+        and not contact.notice.is_short
+        and contact.notice.at == @versions.size - 1)
+  }
+
+  claim if result is some(notice) {
+    notice.is_short
+      and notice.at == @versions.size - 1
+      and if @is_sending_to(supplier) {
+        notice == last?.notice
+      } else {
+        notice.since == @told(supplier)
+      }
+  }
+
+  contact = try @contacts.get(supplier)
+  notice = contact.notice
+  if notice.at < @versions.size - 1 { return none }
+  if notice.is_short {
+    return if contact.outcome is none { notice } else { none }
+  }
+
+  if contact.outcome != :refused { return none }
+
+  known = @versions[try contact.told]
+  if known.status == @latest().status and known.deadline == @latest().deadline { return none }
+  Notice { ..notice, since: contact.told, is_short: true }
+}
+
+pub fn Dossier.notice_to(self, supplier: Supplier, is_short: Bool) -> Notice? {
+  if is_short { @short_notice_to(supplier) } else { @owed_to(supplier) }
+}
+
 // Returns the notice to send. No other can follow it until `finish` is called.
-pub fn Dossier.begin(edit self, supplier: Supplier) -> Notice? {
-  claim result == (old self).owed_to(supplier)
-  claim if result is some(notice) { @contacts.get(supplier) == Contact { notice, outcome: none } }
+pub fn Dossier.begin(edit self, supplier: Supplier, is_short: Bool = false) -> Notice? {
+  claim result == (old self).notice_to(supplier, is_short)
+  claim if result is some(notice) {
+    @contacts.get(supplier) == Contact { notice, outcome: none, told: (old self).told(supplier) }
+  }
+
   claim if result is none { identical(self, old self) }
   claim @versions == old @versions and identical(@matches, old @matches)
   claim every other: Supplier {
     other == supplier or @contacts.get(other) == (old @contacts).get(other)
   }
 
-  notice = try @owed_to(supplier)
-  @contacts[supplier] = Contact { notice, outcome: none }
+  notice = try @notice_to(supplier, is_short)
+  @contacts[supplier] = Contact { notice, outcome: none, told: @told(supplier) }
   notice
 }
 
@@ -157,13 +230,15 @@ pub fn Dossier.is_sending_to(self, supplier: Supplier) -> Bool {
 
 pub fn Dossier.finish(edit self, supplier: Supplier, outcome: Outcome) {
   require @is_sending_to(supplier)
-  claim @contacts.get(supplier) == Contact { notice: (old @contacts)[supplier].notice, outcome }
+  claim @contacts.get(supplier) == (old @contacts)[supplier].ended(outcome)
   claim @versions == old @versions and identical(@matches, old @matches)
   claim every other: Supplier {
     other == supplier or @contacts.get(other) == (old @contacts).get(other)
   }
 
-  @contacts[supplier].outcome = outcome
+  edit contact = @contacts[supplier]
+  contact.outcome = outcome
+  if outcome is :delivered { contact.told = contact.notice.at }
 }
 
 // Returns everyone who is owed a notice.

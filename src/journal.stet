@@ -12,6 +12,7 @@ pub type Entry =
   | change(Change)  // A tender is saved with its matches, so a replay doesn't search again.
   | began(Errand)   // Which notice it was follows from the entries before this one.
   | finished(Errand, Outcome)
+  | began_short(Errand)  // Only the run knew that a short notice was next, and not the whole.
 
 pub Entry is Bytes { is_saved = true }
 
@@ -39,6 +40,13 @@ fn Recovered.replay(edit self, entry: Entry) -> Bool {
       and (not result or @ledger.records(old @ledger, matched.tender, matched.suppliers))
     :began(errand) => result == (old @ledger).turns.has(errand)
       and (not result or @ledger.is_sending(errand))
+      and (not result
+        or @ledger.contact(errand)?.notice
+          == (old @ledger).dossiers[errand.tender].owed_to(errand.supplier))
+      and @ledger.changes_only_contact(old @ledger, errand)
+    :began_short(errand) => result == ((old @ledger).short_notice(errand) is not none)
+      and (not result or @ledger.is_sending(errand))
+      and (not result or @ledger.contact(errand)?.notice == (old @ledger).short_notice(errand))
       and @ledger.changes_only_contact(old @ledger, errand)
     :finished(errand, outcome) => result == (old @ledger).is_sending(errand)
       and (not result or @ledger.contact(errand)?.outcome == outcome)
@@ -53,6 +61,7 @@ fn Recovered.replay(edit self, entry: Entry) -> Bool {
       _ = @ledger.publish(matched.tender, matched.suppliers)
     }
     :began(errand) => return @ledger.begin(errand) is not none
+    :began_short(errand) => return @ledger.begin(errand, is_short: true) is not none
     :finished(errand, outcome) => {
       if not @ledger.is_sending(errand) { return false }
       @ledger.finish(errand, outcome)

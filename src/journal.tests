@@ -1,9 +1,11 @@
 import error
 import system { FakeDisk }
 import ./code { Code }
+import ./dossier { Notice }
 import ./interest { Interest, Supplier }
 import ./matching { Matched }
 import ./samples { bridge, codes, supplier }
+import ./tender { Tender }
 import ./words { Phrase }
 
 with Fs, Disk, FileInfo, FileControl = FakeDisk.new()
@@ -40,8 +42,29 @@ test "a replay restores the interests, and what was sent, under way and waiting"
   expect state.ledger.is_sending(errand("bo")) and not state.ledger.is_sending(errand("cy"))
 }
 
+// Earlier releases had no short letters. If this were taken for one, its key would change.
+test "a notice that began after a refusal is replayed as the whole tender" {
+  ann = errand("ann")
+  canceled = Tender { ..bridge(), version: 2, status: :canceled }
+  append([
+    :change(:published(Matched { tender: bridge(), suppliers: [ann.supplier] })),
+    :began(ann),
+    :finished(ann, :delivered),
+    :change(:published(Matched { tender: canceled, suppliers: [] })),
+    :began(ann),
+    :finished(ann, :refused),
+    :began(ann),
+  ])
+
+  var (_, state) = open("data")
+  expect state.ledger.begin(ann) == Notice { at: 1, since: none, is_match: false }
+  state.ledger.finish(ann, :refused)
+  expect state.ledger.short_notice(ann)?.since == 0
+}
+
 test "a journal that makes no sense is refused" {
-  append([each(Entry.began(errand("ann")), Entry.finished(errand("ann"), :delivered))])
+  ann = errand("ann")
+  append([each(Entry.began(ann), Entry.began_short(ann), Entry.finished(ann, :delivered))])
   expect open("data") fails error.Error { cause: :damaged, .. }
 }
 

@@ -191,14 +191,21 @@ fn end_turns(edit turns: Map<Errand, Int>, tender: Str, suppliers: [Supplier]) {
   for supplier in suppliers { _ = turns.swap_remove(Errand { tender, supplier }) }
 }
 
-pub fn Ledger.begin(edit self, errand: Errand) -> Notice? {
-  claim result == (old @dossiers).get(errand.tender)?.owed_to(errand.supplier)
-  claim if result is some(notice) { @contact(errand) == Contact { notice, outcome: none } }
+pub fn Ledger.short_notice(self, errand: Errand) -> Notice? {
+  (try @dossiers.get(errand.tender)).short_notice_to(errand.supplier)
+}
+
+pub fn Ledger.begin(edit self, errand: Errand, is_short: Bool = false) -> Notice? {
+  claim result == (old @dossiers).get(errand.tender)?.notice_to(errand.supplier, is_short)
+  claim if result is some(notice) {
+    @contact(errand) == Contact { notice, outcome: none, told: (old self).contact(errand)?.told }
+  }
+
   claim @changes_only_contact(old self, errand)
   claim every any_errand: Errand { @standing(any_errand) == (old self).standing(any_errand) }
 
   edit dossier = try @dossiers.get(errand.tender)
-  dossier.begin(errand.supplier)
+  dossier.begin(errand.supplier, is_short)
 }
 
 pub fn Ledger.is_sending(self, errand: Errand) -> Bool {
@@ -209,8 +216,7 @@ pub fn Ledger.is_sending(self, errand: Errand) -> Bool {
 
 pub fn Ledger.finish(edit self, errand: Errand, outcome: Outcome) {
   require @is_sending(errand)
-  claim (old self).contact(errand) is some(was)
-    and @contact(errand) == Contact { notice: was.notice, outcome }
+  claim (old self).contact(errand) is some(was) and @contact(errand) == was.ended(outcome)
   claim @changes_only_contact(old self, errand)
   claim every other: Errand {
     other == errand or @standing(other) == (old self).standing(other)
@@ -243,7 +249,7 @@ pub fn Ledger.rank(self, errand: Errand, now: Moment) -> Rank? {
   dossier = @dossiers[errand.tender]
   notice = dossier.owed_to(errand.supplier) else panic("only an errand that's owed has a turn")
   sent = dossier.versions[notice.at].deadline
-  known = dossier.versions[notice.since else notice.at].deadline
+  known = dossier.versions[dossier.told(errand.supplier) else notice.at].deadline
   latest = dossier.latest().deadline
   Rank { is_closed: max(known, max(sent, latest)) < now, due: min(known, min(sent, latest)), turn }
 }

@@ -18,7 +18,7 @@ pub spec fn Ledger.standing(self, errand: Errand) -> Standing? {
   dossier = try @dossiers.get(errand.tender)
   notice = try dossier.owed_to(errand.supplier)
   sent = (try dossier.versions.get(notice.at)).deadline
-  known = (try dossier.versions.get(notice.since else notice.at)).deadline
+  known = (try dossier.versions.get(dossier.told(errand.supplier) else notice.at)).deadline
   latest = dossier.latest().deadline
   Standing { due: min(latest, min(sent, known)), closes: max(latest, max(sent, known)), turn }
 }
@@ -44,11 +44,13 @@ pub spec fn Ledger.contact(self, errand: Errand) -> Contact? {
   (try @dossiers.get(errand.tender)).contacts.get(errand.supplier)
 }
 
-// Says that the mail service refused this supplier's notice of the latest version.
+// Says that the mail service refused this supplier's notice of the latest version. A short notice
+// only ever follows such a refusal.
 pub spec fn Ledger.was_refused(self, errand: Errand) -> Bool {
   @dossiers.get(errand.tender) is some(dossier)
     and dossier.contacts.get(errand.supplier) is some(contact)
-    and contact.outcome == :refused
+    and contact.outcome is not none
+    and not contact.is_complete()
     and contact.notice.at == dossier.versions.size - 1
 }
 

@@ -51,18 +51,27 @@ pub fn write(dossier: Dossier, to: Supplier, notice: Notice) -> Letter {
   kind = kind_of(known, tender)
 
   var text = "Tender {one_line(tender.id)}, version {tender.version}\n"
-  if known is some(earlier) {
-    text.add("This has changed since version {earlier.version}:\n")
+  var subject = "{kind.heading} {tender.id}"
+  if notice.is_short {
+    text.add("\n{field_lines([:status, :deadline], tender)}")
+    text.add("\nThe other details couldn't be sent.\n")
+  } else {
+    subject.add(": {tender.title}")
+    if known is some(earlier) {
+      text.add("This has changed since version {earlier.version}:\n")
+    }
+
+    text.add("\n{field_lines(fields_to_send(known, tender), tender)}")
+    if tender.status is :open and not notice.is_match {
+      text.add("\nIt no longer matches your saved interests, but you'll still hear of changes.\n")
+    }
   }
 
-  text.add("\n")
-  for field in fields_to_send(known, tender) { text.add("{field.label}: {field.show(tender)}\n") }
-  if tender.status is :open and not notice.is_match {
-    text.add("\nIt no longer matches your saved interests, but you'll still hear of changes.\n")
-  }
+  Letter { to, subject: one_line(subject), text, tender: tender.id, version: tender.version, kind }
+}
 
-  subject = one_line("{kind.heading} {tender.id}: {tender.title}")
-  Letter { to, subject, text, tender: tender.id, version: tender.version, kind }
+fn field_lines(fields: [Field], tender: Tender) -> Text {
+  fields.map(field => "{field.label}: {field.show(tender)}\n").join("")
 }
 
 // Names the most important thing that a notice says.

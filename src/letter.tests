@@ -47,6 +47,35 @@ test "a later notice has only what changed" {
     """
 }
 
+fn short_letter(earlier: Tender, later: Tender) -> Letter {
+  var dossier = Dossier.new(earlier, [])
+  dossier.amend(Tender { ..later, version: 2, title: "New", description: "New", value: 1 }, [])
+  notice = Notice { at: 1, since: 0, is_match: each(false, true), is_short: true }
+  write(dossier, supplier("ann"), notice)
+}
+
+// Its key depends on this wording too.
+test "a short letter has only the status and the deadline" {
+  letter = short_letter(bridge(), Tender { ..bridge(), deadline: day(40) })
+  expect letter.subject == "New deadline for tender T-1" and letter.kind is :deadline_change
+  expect letter.text == """
+    Tender T-1, version 2
+
+    Status: open
+    Deadline: 2027-04-10T00:00:00Z
+
+    The other details couldn't be sent.
+
+    """
+}
+
+test "a short letter's subject names a change of status before one of the deadline" {
+  canceled = Tender { ..bridge(), status: :canceled, deadline: day(1) }
+  expect short_letter(bridge(), canceled).subject == "Canceled tender T-1"
+  expect short_letter(canceled, bridge()).subject == "Reopened tender T-1"
+  expect short_letter(canceled, Tender { ..canceled, deadline: day(2) }).kind is :deadline_change
+}
+
 test "the subject names the most important change" {
   canceled = Tender { ..bridge(), status: :canceled, deadline: day(1) }
   expect change_letter(bridge(), canceled).kind is :cancellation

@@ -25,6 +25,8 @@ pub type Outbox {
   retry_delays: Map<Errand, Duration> = Map(),
   // These were met with a pause, and no call has had an outcome since, so the service may be down.
   turned_away: Set<Errand> = Set(),
+  // These were refused in this run, and have a short notice waiting or under way.
+  pub readonly shortened: Set<Errand> = Set(),
   // These were refused, and wait for another version of their tender or for the next run.
   pub readonly set_aside: Set<Errand> = Set(),
   // Whether a retry has failed again, other than by a pause, since a notice was last chosen.
@@ -38,8 +40,12 @@ pub type Outbox {
       (if @retry_delays.has(errand) { @later_tries } else { @first_tries }).lists(@ledger, errand)
     }
   }
-  // None is set aside unless the latest version was refused.
-  claim every errand in @set_aside { @ledger.was_refused(errand) }
+  // None is set aside unless the latest version was refused, nor while a short notice is called
+  // for.
+  claim every errand in @set_aside {
+    @ledger.was_refused(errand) and @ledger.short_notice(errand) is none
+  }
+  claim every errand in @shortened { @ledger.short_notice(errand) is not none }
   claim is_heap(@retries.items(), is_sooner)
   claim every _, delay in @retry_delays { first_retry_delay <= delay <= max_retry_delay }
   claim every method except [retry_later, release_retries] { identical(@retries, old @retries) }
@@ -67,6 +73,7 @@ pub spec fn Outbox.prefers(self, first: Errand, other: Errand, now: Moment) -> B
 pub fn Outbox.new(take ledger: Ledger, now: Moment) -> Outbox {
   claim identical(result.ledger, old ledger)
     and result.held.is_empty()
+    and result.shortened.is_empty()
     and result.set_aside.is_empty()
 
   first_tries = Agenda.new(ledger, now)
@@ -79,6 +86,10 @@ pub fn Outbox.publish(edit self, tender: Tender, matches: [Supplier], now: Momen
     @set_aside.has(errand) == ((old @set_aside).has(errand) and errand.tender != tender.id)
   }
 
+  claim every errand: Errand {
+    @shortened.has(errand) == ((old @shortened).has(errand) and errand.tender != tender.id)
+  }
+
   // allow(slow-guard): for a newer version, the check is one comparison.
   owed = @ledger.publish(tender, matches)
   prove every errand in @set_aside { errand.tender != tender.id or owed.has(errand) }
@@ -88,12 +99,17 @@ pub fn Outbox.publish(edit self, tender: Tender, matches: [Supplier], now: Momen
     }
 
     invariant every other: Errand {
+      @shortened.has(other) == ((old @shortened).has(other) and not owed[..at].has(other))
+    }
+
+    invariant every other: Errand {
       if owed[..at].has(other) or (other.tender != tender.id and (old self).is_waiting(other)) {
         (if @retry_delays.has(other) { @later_tries } else { @first_tries }).lists(@ledger, other)
       }
     }
 
     @set_aside.swap_remove(errand)
+    @shortened.swap_remove(errand)
     edit agenda = if @retry_delays.has(errand) { @later_tries } else { @first_tries }
     agenda.add(@ledger, errand, now)
   }
@@ -123,8 +139,25 @@ pub proof fn nobody_is_left_behind(outbox: Outbox, errand: Errand) {
       and (dossier.matches.has(errand.supplier) or dossier.contacts.has(errand.supplier))
       and not outbox.ledger.was_refused(errand) {
     dossier.contacts.get(errand.supplier) is some(last)
-      and last.outcome == :delivered
+      and last.is_complete()
       and dossier.versions[last.notice.at].has_same_terms(dossier.latest())
+  }
+}
+
+// Once it's idle, the last letter that anyone was delivered has the tender's current status and
+// deadline, unless the mail service refused even the short letter of the latest version.
+pub proof fn nobody_is_misled(outbox: Outbox, errand: Errand) {
+  require outbox.is_idle()
+
+  claim if outbox.ledger.dossiers.get(errand.tender) is some(dossier)
+      and dossier.contacts.get(errand.supplier) is some(last)
+      and last.told is some(at) {
+    latest = dossier.latest()
+    (dossier.versions[at].status == latest.status
+        and dossier.versions[at].deadline == latest.deadline)
+      or (last.notice.is_short
+        and last.outcome == :refused
+        and last.notice.at == dossier.versions.size - 1)
   }
 }
 
@@ -148,7 +181,7 @@ pub fn Outbox.take_next(edit self, now: Moment) -> Errand? {
     @held.has(errand) == ((old @held).has(errand) or result == errand)
   }
 
-  claim identical(@set_aside, old @set_aside)
+  claim identical(@set_aside, old @set_aside) and identical(@shortened, old @shortened)
   claim @is_turn_of_first_try == (old @is_turn_of_first_try and result is none)
 
   first_try = @first_tries.take_first(@ledger, now, errand => {
@@ -190,12 +223,15 @@ pub fn Outbox.begin(edit self, errand: Errand) -> Letter {
   proved require @ledger.turns.has(errand) and not @set_aside.has(errand)
   claim @ledger.is_sending(errand) and @ledger.changes_only_contact(old @ledger, errand)
 
-  // The letter is the one for the notice that was owed, which is the one that's now under way.
-  claim (old @ledger).dossiers[errand.tender].owed_to(errand.supplier) is some(notice)
+  // The letter is the one for the notice that was next, which is the one that's now under way.
+  spec is_short = (old @shortened).has(errand)
+  claim identical(@shortened, old @shortened)
+  claim (old @ledger).dossiers[errand.tender].notice_to(errand.supplier, is_short) is some(notice)
     and @ledger.contact(errand)?.notice == notice
     and result == letter.write(@ledger.dossiers[errand.tender], errand.supplier, notice)
 
-  notice = @ledger.begin(errand) else panic("take_next only returns an errand that's owed")
+  notice = @ledger.begin(errand, @shortened.has(errand))
+    else panic("take_next only returns an errand that's owed")
   letter.write(@ledger.dossiers[errand.tender], errand.supplier, notice)
 }
 
@@ -206,7 +242,13 @@ pub fn Outbox.finish(edit self, errand: Errand, outcome: Outcome, now: Moment) {
     @held.has(other) == ((old @held).has(other) and other != errand)
   }
 
-  claim @set_aside.has(errand) == @ledger.was_refused(errand)
+  // A short notice that's called for is next. After one that an earlier run began, the whole tender
+  // has yet to be tried in this run.
+  spec is_left_over =
+    (old @ledger).contact(errand)?.notice.is_short == true and not (old @shortened).has(errand)
+  claim @shortened.has(errand) == (@ledger.short_notice(errand) is not none)
+  claim @set_aside.has(errand)
+    == (@ledger.was_refused(errand) and not @shortened.has(errand) and not is_left_over)
 
   @ledger.finish(errand, outcome)
   @held.swap_remove(errand)
@@ -214,8 +256,15 @@ pub fn Outbox.finish(edit self, errand: Errand, outcome: Outcome, now: Moment) {
   @turned_away.clear()
 
   dossier = @ledger.dossiers[errand.tender]
-  was_latest = dossier.contacts[errand.supplier].notice.at == dossier.versions.size - 1
-  if outcome is :refused and was_latest {
+  notice = dossier.contacts[errand.supplier].notice
+  is_latest_refused = if notice.is_short {
+    @shortened.swap_remove(errand)
+  } else {
+    outcome is :refused and notice.at == dossier.versions.size - 1
+  }
+
+  if @ledger.short_notice(errand) is not none { @shortened.add(errand) }
+  if is_latest_refused and not @shortened.has(errand) {
     @set_aside.add(errand)
   } else {
     @first_tries.add(@ledger, errand, now)

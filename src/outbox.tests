@@ -126,7 +126,10 @@ fn World.receive(edit self, call: Call) {
   }
 
   edit belief = @beliefs.get_or_insert(call.errand, Belief {})
-  if @was_refused.has(call.errand) {
+  if call.letter.text.contains("The other details couldn't be sent.") {
+    expect @was_refused.has(call.errand) and call.letter.version >= belief.version > 0
+    expect fields.keys() == ["Status", "Deadline"]
+  } else if @was_refused.has(call.errand) {
     expect call.letter.version >= belief.version
   } else if belief.version == 0 {
     expect fields.size == 7
@@ -240,4 +243,73 @@ test "the delay starts again for the next notice" {
     expect outbox.take_next(day(0)) == errand
     outbox.finish(errand, :delivered, day(0))
   }
+}
+
+// Ann has been delivered a deadline of day 5, and its postponement to day 60 has been refused.
+fn refused_postponement() -> (Outbox, Errand) {
+  var outbox = Outbox.new(Ledger.new(), day(0))
+  errand = Errand { tender: "T-1", supplier: supplier("ann") }
+  for (version, deadline, outcome) in [
+    (1, day(5), Outcome.delivered),
+    (2, day(60), Outcome.refused),
+  ] {
+    outbox.publish(Tender { ..bridge(), version, deadline }, [errand.supplier], day(0))
+    expect outbox.take_next(day(0)) == errand
+    _ = outbox.begin(errand)
+    outbox.finish(errand, outcome, day(0))
+  }
+
+  (outbox, errand)
+}
+
+// Sends all that's waiting, with one outcome. Returns the subjects.
+fn Outbox.send_all(edit self, outcome: Outcome) -> List<Text> {
+  var subjects = List<Text>()
+  while @take_next(day(0)) is some(errand) {
+    subjects.push(@begin(errand).subject)
+    @finish(errand, outcome, day(0))
+  }
+
+  expect @is_idle()
+  subjects
+}
+
+const short_subject = "New deadline for tender T-1"
+const whole_subject = "Tender T-1: Repaint the bridge"
+
+test "a short letter is ranked by the deadline that the supplier knows" {
+  var (outbox, _) = refused_postponement()
+  for (id, deadline) in [("near", day(2)), ("far", day(20))] {
+    outbox.publish(Tender { ..bridge(), id, title: "x", deadline }, [supplier("bo")], day(0))
+  }
+
+  expect outbox.send_all(:delivered) == ["Tender near: x", short_subject, "Tender far: x"]
+}
+
+test "a short letter that's refused is tried again at the next run or version, after the whole" {
+  var (outbox, _) = refused_postponement()
+  expect outbox.send_all(:refused) == [short_subject] and outbox.set_aside.size == 1
+  if each(false, true) {
+    outbox = Outbox.new(outbox.ledger, day(0))
+  } else {
+    outbox.publish(Tender { ..bridge(), version: 3, deadline: day(60) }, [], day(0))
+  }
+
+  expect outbox.send_all(:refused) == [whole_subject, short_subject]
+}
+
+test "a short letter that's under way is finished, and the next run or version still sends all" {
+  var (outbox, errand) = refused_postponement()
+  expect outbox.take_next(day(0)) == errand
+  _ = outbox.begin(errand)
+  _ = outbox.retry_later(errand, Clock.monotonic())
+  outbox.release_retries(MonotonicTime.distant_future(), day(0))
+  if each(false, true) {
+    outbox = Outbox.new(outbox.ledger, day(0))
+  } else {
+    outbox.publish(Tender { ..bridge(), version: 3 }, [], day(0))
+  }
+
+  expect outbox.send_all(:delivered) == [short_subject, whole_subject]
+  expect outbox.set_aside.is_empty()
 }

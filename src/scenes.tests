@@ -495,6 +495,7 @@ test "a cancellation that's too long for the service is sent short, and later wh
     ended = run_command(run, input: long_cancellation())
     expect ended.exit_code == 1 and ended.stderr.contains("notices refused: 1")
     expect delivered()[1..] == ["ann T-1 v2 short cancellation"]
+    expect ended.stdout.contains(`version 2: cancellation notice (short) to "ann@example.com" sent`)
     expect Peers.delivered[1].subject == "Canceled tender T-1"
 
     expect run_command(run).exit_code == 1 and Peers.delivered.size == 2

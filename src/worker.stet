@@ -196,8 +196,9 @@ fn deliver(service: MailService, job: Job) {
 
   letter = job.letter
   reply = service.send(letter)
+  form: LogLine = if job.is_short { "notice (short)" } else { "notice" }
   notice: LogLine =
-    "{letter.tender} version {letter.version}: {letter.kind.name} notice to {letter.to}"
+    "{letter.tender} version {letter.version}: {letter.kind.name} {form} to {letter.to}"
   match reply.verdict {
     :accepted => {
       Desk.finish(job.errand, :delivered)
