@@ -24,7 +24,6 @@
 ## Other rules that a user would notice
 - A new or changed interest applies from the next tender or amendment on. Tenders that were already
   published aren't matched again, even by a release whose rules for matching differ.
-- Regions nest both ways, and a tender that names no region matches any. Categories nest one way.
 - Removing an interest doesn't withdraw a notice that's waiting, or stop news of a tender that the
   supplier has been told of.
 - A word is a run of letters and digits, with their accents. Anything else that can be seen ends it,

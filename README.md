@@ -54,7 +54,9 @@ saved version's number for other terms is rejected.
 
 An interest matches an open tender if all of these hold. Case is ignored.
 - One of the tender's categories is one of the interest's or is nested in it, as `works/roads` is in
-  `works`. The same goes for regions. An interest that names none accepts any.
+  `works`. An interest that names none accepts any.
+- One of the tender's regions is one of the interest's, or either is nested in the other. So a tender in
+  `uk` matches `uk/wales`, but one in `uk/scotland` doesn't. If either names no region, any will do.
 - The value is in the range, including its ends, or the tender gives none. Values are in one
   currency, with up to two decimal places.
 - No excluded word or phrase is in the title or the description. Only whole words count. Where an

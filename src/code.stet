@@ -30,3 +30,15 @@ pub fn accepts(wanted: [Code], offered: [Code]) -> Bool {
 
   wanted.is_empty() or wanted.any(outer => offered.any(inner => outer.covers(inner)))
 }
+
+// Returns whether a code on either side covers one on the other. Naming none overlaps anything.
+pub fn overlap(wanted: [Code], offered: [Code]) -> Bool {
+  claim result
+    == (wanted.size == 0 or offered.size == 0 or any a in wanted {
+      any b in offered {
+        a.levels.is_prefix_of(b.levels) or b.levels.is_prefix_of(a.levels)
+      }
+    })
+
+  accepts(wanted, offered) or accepts(offered, wanted)
+}

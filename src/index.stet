@@ -1,19 +1,37 @@
 // The saved interests, indexed so that a tender is checked against only a few of them.
-import ./code
+import ./code { Code }
 import ./interest { Interest, InterestId, Supplier }
-import ./postings { Postings }
+import ./postings { CodePath, Postings, is_above, is_path_of, paths_above, paths_of }
 import ./tender { Tender }
 
 pub type Index {
   pub readonly interests: Map<InterestId, Interest>,
   by_category: Postings,
   by_region: Postings,
+  by_outer_region: Postings,  // Under the regions that the interest's own are nested in.
 }
-  claim every id, interest in @interests { @by_category.has(id, interest.categories) }
-  claim every id, interest in @interests { @by_region.has(id, interest.regions) }
+  claim every id, interest in @interests {
+    every path: CodePath {
+      (not is_path_of(path, interest.categories) or @by_category.lists_under(path, id))
+        and if is_path_of(path, interest.regions) {
+          @by_region.lists_under(path, id)
+        } else {
+          not is_above(path, interest.regions) or @by_outer_region.lists_under(path, id)
+        }
+    }
+  }
 
 pub fn Index.new() -> Index {
-  Index { interests: Map(), by_category: Postings.new(), by_region: Postings.new() }
+  Index {
+    interests: Map(),
+    by_category: Postings.new(),
+    by_region: Postings.new(),
+    by_outer_region: Postings.new(),
+  }
+}
+
+fn outer_paths(regions: [Code]) -> Set<[Text]> {
+  paths_above(regions).difference(paths_of(regions))
 }
 
 // Replaces any interest of the same supplier and name.
@@ -25,8 +43,9 @@ pub fn Index.save(edit self, take interest: Interest) {
 
   id = interest.id()
   @remove(id)
-  @by_category.add(id, interest.categories)
-  @by_region.add(id, interest.regions)
+  @by_category.add(id, paths_of(interest.categories))
+  @by_region.add(id, paths_of(interest.regions))
+  @by_outer_region.add(id, outer_paths(interest.regions))
   @interests[id] = interest
 }
 
@@ -37,8 +56,9 @@ pub fn Index.remove(edit self, id: InterestId) {
   }
 
   removed = @interests.swap_remove(id) else return
-  @by_category.remove(id, removed.categories)
-  @by_region.remove(id, removed.regions)
+  @by_category.remove(id, paths_of(removed.categories))
+  @by_region.remove(id, paths_of(removed.regions))
+  @by_outer_region.remove(id, outer_paths(removed.regions))
 }
 
 // Returns the suppliers who have an interest that matches the tender.
@@ -75,14 +95,39 @@ pub fn Index.matches(self, tender: Tender) -> Set<Supplier> {
 fn Index.candidates(self, tender: Tender) -> List<InterestId> {
   claim every id, interest in @interests {
     if code.accepts(interest.categories, tender.categories)
-        and code.accepts(interest.regions, tender.regions) {
+        and code.overlap(interest.regions, tender.regions) {
       result.has(id)
     }
   }
 
-  if @by_category.count(tender.categories) <= @by_region.count(tender.regions) {
-    @by_category.find(tender.categories)
+  prove every _, interest in @interests {
+    if code.accepts(interest.categories, tender.categories) {
+      any path: CodePath {
+        is_path_of(path, interest.categories) and is_above(path, tender.categories)
+      }
+    }
+  } by {
+    postings.accepted_is_below(interest.categories, tender.categories)
+  }
+
+  prove every _, interest in @interests {
+    if code.overlap(interest.regions, tender.regions) {
+      any path: CodePath {
+        (is_path_of(path, interest.regions) and is_above(path, tender.regions))
+          or (is_path_of(path, tender.regions) and is_above(path, interest.regions))
+      }
+    }
+  } by {
+    postings.accepted_is_below(interest.regions, tender.regions)
+    postings.accepted_is_below(tender.regions, interest.regions)
+  }
+
+  categories = paths_above(tender.categories)
+  broader = paths_above(tender.regions)
+  regions = paths_of(tender.regions)
+  if @by_category.count(categories) <= @by_region.count(broader) + @by_outer_region.count(regions) {
+    @by_category.find(categories)
   } else {
-    @by_region.find(tender.regions)
+    @by_region.find(broader) + @by_outer_region.find(regions)
   }
 }

@@ -67,13 +67,19 @@ fn overlaps(wanted: [Place], offered: [Place]) -> Bool {
     or wanted.any(outer => offered.any(inner => "{inner.path}/".starts_with("{outer.path}/")))
 }
 
+fn share_ground(wanted: [Place], offered: [Place]) -> Bool {
+  wanted.size == 0 or offered.size == 0 or wanted.any(a => offered.any(b => {
+    "{a.path}/".starts_with("{b.path}/") or "{b.path}/".starts_with("{a.path}/")
+  }))
+}
+
 fn Wish.wants(self, offer: Offer) -> Bool {
   if offer.value is some(value) and not (@low else 0) <= value <= (@high() else 255) {
     return false
   }
 
   overlaps(@categories, offer.categories)
-    and overlaps(@regions, offer.regions)
+    and share_ground(@regions, offer.regions)
     and @excluded != offer.title
 }
 
@@ -104,5 +110,8 @@ test "an interest in another category or region isn't even looked at" {
   index.save(Interest { supplier: ann, name: "far", regions: codes("fr") })
   index.save(Interest { supplier: ann, name: "farther", regions: codes("nz") })
   index.save(Interest { supplier: ann, name: "near", regions: codes("uk") })
-  expect index.candidates(bridge()).map(id => id.name) == ["near"]
+  index.save(Interest { supplier: ann, name: "next door", regions: codes("uk/scotland") })
+  index.save(Interest { supplier: ann, name: "same", regions: codes("uk/wales") })
+  index.save(Interest { supplier: ann, name: "inside", regions: codes("uk/wales/conwy") })
+  expect index.candidates(bridge()).map(id => id.name) == ["near", "same", "inside"]
 }

@@ -65,13 +65,13 @@ pub fn Interest.matches(self, tender: Tender, words: Words) -> Bool {
     == (tender.status != :canceled
       and not (is_too_low or is_too_high)
       and code.accepts(@categories, tender.categories)
-      and code.accepts(@regions, tender.regions)
+      and code.overlap(@regions, tender.regions)
       and every phrase in @excluded_words { not words.has(phrase) })
 
   tender.status is :open
     and @accepts_value(tender.value)
     and code.accepts(@categories, tender.categories)
-    and code.accepts(@regions, tender.regions)
+    and code.overlap(@regions, tender.regions)
     and not @excluded_words.any(phrase => words.has(phrase))
 }
 

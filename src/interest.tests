@@ -18,6 +18,7 @@ test wants_bridge {
   `"categories":["roads"]`                     => false
   `"categories":["works/roads/bridges/steel"]` => false
   `"regions":["uk"]`                           => true
+  `"regions":["uk/wales/conwy"]`               => true
   `"regions":["uk/scotland"]`                  => false
   `"categories":["works"],"regions":["fr"]`    => false
   `"min_value":50000,"max_value":50000`        => true
@@ -33,9 +34,10 @@ test "one of a tender's categories is enough" {
   expect wants(`"categories":["it"]`, Tender { ..bridge(), categories: codes("works it/web") })
 }
 
-test "a tender with no region matches only interests that name none" {
+test "a tender with no region matches any, but one with no category doesn't" {
   expect wants(`"regions":[]`, Tender { ..bridge(), regions: [] })
-  expect not wants(`"regions":["uk"]`, Tender { ..bridge(), regions: [] })
+  expect wants(`"regions":["uk"]`, Tender { ..bridge(), regions: [] })
+  expect not wants(`"categories":["works"]`, Tender { ..bridge(), categories: [] })
 }
 
 test "a tender with no value is in every range" {

@@ -125,3 +125,39 @@ test "signs count in a phrase, and other symbols don't" with scenarios {
     (`"title":"R & D services"`, "ann"),
   ])
 }
+
+test "regions nest both ways, and neighbors don't match" with scenarios {
+  interests: [(Str, Str)] = [
+    ("ann", `"regions":["uk/wales"]`),
+    ("bo", `"regions":["uk/scotland"]`),
+    ("cy", `"regions":["fr"]`),
+    ("di", `"regions":["uk"]`),
+  ]
+
+  expect_matches(interests, [
+    (`"title":"Road works","regions":["UK"]`, "ann bo di"),
+    (`"title":"Road works","regions":["uk/wales/conwy"]`, "ann di"),
+    (`"title":"Road works"`, "ann bo cy di"),
+    (`"title":"Road works","regions":["uk/wal"]`, "di"),
+    (`"title":"Road works","regions":["fr/paris","uk/scotland"]`, "bo cy di"),
+  ])
+}
+
+test "categories nest one way, and regions both ways at any depth" with scenarios {
+  interests: [(Str, Str)] = [
+    ("ann", `"categories":["works/roads"],"regions":["uk/wales"],"max_value":1000`),
+    ("bo", `"regions":["a/b/c/d/e/f/g/h/i/j"]`),
+  ]
+
+  expect_matches(interests, [
+    (
+      `"title":"Road works","categories":["works/roads/bridges"],"regions":["uk"],"value":1000`,
+      "ann",
+    ),
+    (`"title":"Road works","categories":["works"],"regions":["uk"]`, ""),
+    (`"title":"Road works"`, "bo"),
+    (`"title":"Road works","categories":["works/roads"],"regions":["uk"],"value":1000.01`, ""),
+    (`"title":"Road works","regions":["a/b/c/d/e/f/g/h/i"]`, "bo"),
+    (`"title":"Road works","regions":["a/b/c/d/e/f/g/h/x"]`, ""),
+  ])
+}

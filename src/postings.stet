@@ -1,4 +1,4 @@
-// Lists interests under the codes that they name, either their categories or their regions.
+// Lists interests under the paths of their categories or their regions.
 import ./code { Code }
 import ./interest { InterestId }
 
@@ -20,15 +20,6 @@ pub spec fn Postings.lists_under(self, path: CodePath, id: InterestId) -> Bool {
   @lists.get(path) is some(ids) and ids.has(id)
 }
 
-// Says that the interest is listed under all of its codes.
-pub spec fn Postings.has(self, id: InterestId, wanted: [Code]) -> Bool {
-  if wanted.size == 0 {
-    @lists_under([], id)
-  } else {
-    every code in wanted { @lists_under(code.levels[..path_size(code)], id) }
-  }
-}
-
 // Says that every other interest is listed just as it was.
 pub spec fn Postings.differs_only_in(self, before: Postings, id: InterestId) -> Bool {
   every path: CodePath {
@@ -38,39 +29,35 @@ pub spec fn Postings.differs_only_in(self, before: Postings, id: InterestId) -> 
   }
 }
 
-pub fn Postings.add(edit self, id: InterestId, wanted: [Code]) {
-  claim @has(id, wanted) and @differs_only_in(old self, id)
-
-  paths = paths_of(wanted)
-  for at, path in paths {
-    invariant @differs_only_in(old self, id)
-    invariant every done in 0..at { @lists_under(paths[done], id) }
-
-    @lists.get_or_insert(path, Set()).add(id)
+pub fn Postings.add(edit self, id: InterestId, paths: Set<[Text]>) {
+  claim @differs_only_in(old self, id)
+  claim every path: CodePath {
+    if paths.has(path) { @lists_under(path, id) }
   }
+
+  for path in paths { @lists.get_or_insert(path, Set()).add(id) }
 }
 
-pub fn Postings.remove(edit self, id: InterestId, wanted: [Code]) {
+pub fn Postings.remove(edit self, id: InterestId, paths: Set<[Text]>) {
   claim @differs_only_in(old self, id)
 
-  for path in paths_of(wanted) {
-    edit ids = @lists.get(path) else continue  // An interest may name a code twice.
+  for path in paths {
+    edit ids = @lists.get(path) else continue
     ids.swap_remove(id)
     if ids.is_empty() { _ = @lists.swap_remove(path) }
   }
 }
 
-// Returns each interest that accepts these codes, and any that differs only in the levels that
-// aren't listed. One that's found in several ways is repeated.
-pub fn Postings.find(self, offered: [Code]) -> List<InterestId> {
+// Returns the interests that are listed under these paths, once for each.
+pub fn Postings.find(self, paths: Set<[Text]>) -> List<InterestId> {
   claim every path: CodePath {
     every id: InterestId {
-      if is_above(path, offered) and @lists_under(path, id) { result.has(id) }
+      if paths.has(path) and @lists_under(path, id) { result.has(id) }
     }
   }
 
   var found = List<InterestId>()
-  for path in paths_above(offered) {
+  for path in paths {
     for id in @lists.get(path) else continue { found.push(id) }
   }
 
@@ -78,32 +65,46 @@ pub fn Postings.find(self, offered: [Code]) -> List<InterestId> {
 }
 
 // Returns how many interests `find` would, without visiting them.
-pub fn Postings.count(self, offered: [Code]) -> Int {
-  paths_above(offered).keys().sum(path => @lists.get(path)?.size else 0)
+pub fn Postings.count(self, paths: Set<[Text]>) -> Int {
+  paths.keys().sum(path => @lists.get(path)?.size else 0)
 }
 
-fn paths_of(wanted: [Code]) -> List<CodePath> {
-  if wanted.is_empty() { [[]] } else { wanted.map(code => copy code.levels[..path_size(code)]) }
+pub spec fn is_path_of(path: CodePath, codes: [Code]) -> Bool {
+  if codes.size == 0 {
+    path.size == 0
+  } else {
+    any code in codes { code.levels[..path_size(code)] == path }
+  }
 }
 
-pub spec fn is_above(path: CodePath, offered: [Code]) -> Bool {
-  path.size == 0 or any code in offered {
+// Returns the paths of these codes, or the empty path if there are none.
+pub fn paths_of(codes: [Code]) -> Set<[Text]> {
+  claim every path: CodePath { result.has(path) == is_path_of(path, codes) }
+
+  var paths = Set<[Text]>()
+  if codes.is_empty() { paths.put([]) }
+  for code in codes { paths.put(code.levels[..path_size(code)]) }
+  paths
+}
+
+pub spec fn is_above(path: CodePath, codes: [Code]) -> Bool {
+  path.size == 0 or any code in codes {
     path.size <= path_size(code) and code.levels[..path.size] == path
   }
 }
 
 // Returns the paths of these codes, and of all that they're nested in.
-fn paths_above(offered: [Code]) -> Set<[Text]> {
+pub fn paths_above(codes: [Code]) -> Set<[Text]> {
   claim every path: CodePath {
-    if is_above(path, offered) { result.has(path) }
+    if is_above(path, codes) { result.has(path) }
   }
 
   var paths = Set<[Text]>()
   paths.put([])
-  for at, code in offered {
+  for at, code in codes {
     for depth in 1..path_size(code) + 1 {
       invariant every path: CodePath {
-        if is_above(path, offered[..at]) { paths.has(path) }
+        if is_above(path, codes[..at]) { paths.has(path) }
       }
 
       invariant every path: CodePath {
@@ -115,4 +116,21 @@ fn paths_above(offered: [Code]) -> Set<[Text]> {
   }
 
   paths
+}
+
+// A code that covers another is listed under a path that's above it.
+pub proof fn accepted_is_below(wanted: [Code], offered: [Code]) {
+  claim if code.accepts(wanted, offered) {
+    any path: CodePath { is_path_of(path, wanted) and is_above(path, offered) }
+  }
+
+  prove if wanted.size == 0 { is_path_of([], wanted) and is_above([], offered) }
+  prove every outer in wanted {
+    every inner in offered {
+      if outer.levels.is_prefix_of(inner.levels) {
+        is_path_of(outer.levels[..path_size(outer)], wanted)
+          and is_above(outer.levels[..path_size(outer)], offered)
+      }
+    }
+  }
 }

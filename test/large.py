@@ -47,7 +47,7 @@ def new_tender(number, version=1):
         "title": "Supplies",
         "description": " ".join(rng.sample(WORDS, 60)),
         "categories": [code(3) for _ in range(rng.randint(1, 2))],
-        "regions": [code(2)],
+        "regions": [code(rng.randint(1, 3)) for _ in range(rng.choice([0] + [1] * 19))],
         "value": rng.randrange(1000),
         "deadline": f"2090-01-{rng.randint(1, 28):02}T12:00:00Z",
     }
@@ -57,6 +57,12 @@ def accepts(wanted, offered):
     return not wanted or any(f"{b}/".startswith(f"{a}/") for a in wanted for b in offered)
 
 
+def overlap(wanted, offered):
+    return not wanted or not offered or any(
+        all(x == y for x, y in zip(a.split("/"), b.split("/"))) for a in wanted for b in offered
+    )
+
+
 def check_every_interest(tender):
     words = set(tender["description"].split())
     return sorted({
@@ -64,7 +70,7 @@ def check_every_interest(tender):
         for interest in interests
         if tender["status"] == "open"
         and interest["min_value"] <= tender["value"] <= interest["max_value"]
-        and accepts(interest["regions"], tender["regions"])
+        and overlap(interest["regions"], tender["regions"])
         and accepts(interest["categories"], tender["categories"])
         and words.isdisjoint(interest["excluded_words"])
     })
@@ -97,6 +103,8 @@ def test_long_fields():
     for field in ["categories", "regions"]:
         for wanted, offered in [(["a"], [deep]), ([deep], [deep]), (["a"], many), (many, ["a/7"])]:
             cases.append(({field: wanted}, {field: offered}))
+    for wanted in [[deep], many]:
+        cases += [({"regions": wanted}, {"regions": offered}) for offered in [["a"], []]]
 
     for wanted, offered in cases:
         interest = {"type": "interest", "supplier": "ann@example.com", "name": "n", **wanted}
