@@ -100,6 +100,11 @@ def test_long_fields():
     cases += [({"excluded_words": many}, {})]
     for phrase in ["a+ " * size + "z", "a+ " * size + "a#", "a " * size + "a#", "a" + "+" * size]:
         cases.append(({"excluded_words": [phrase]}, {"description": "a# " + "a+ " * 2 * size}))
+    nearly_everywhere = [
+        ("a+ " * size + "a# a+", "a+ " * 2 * size + "a# " * 2 * size),
+        ("a+ a# " * (size // 2) + "a#", "a+ a# " * size),
+    ]
+    cases += [({"excluded_words": [phrase]}, {"description": text}) for phrase, text in nearly_everywhere]
     for field in ["categories", "regions"]:
         for wanted, offered in [(["a"], [deep]), ([deep], [deep]), (["a"], many), (many, ["a/7"])]:
             cases.append(({field: wanted}, {field: offered}))
