@@ -1,4 +1,5 @@
 // Finding whole words in a tender's text, whatever their case and the punctuation around them.
+import bitset { BitSet }
 import unicode
 
 // The words of some texts.
@@ -7,17 +8,17 @@ pub type Words {
   // has a line of its own, so that a phrase can't span two.
   spaced: Text,
   // For each run of signs, the ends of the words that have it.
-  ends_by_signs: Map<Text, Set<Int>>,
+  ends_by_signs: Map<Text, List<Size>>,
 }
 
 // The + and # signs that directly follow a word, as in C++, and where it ends in the spaced text.
 data Suffix { signs: Text, end: Size }
 
 pub fn Words.of(texts: [Str]) -> Words {
-  var spaced = "", ends_by_signs = Map<Text, Set<Int>>()
+  var spaced = "", ends_by_signs = Map<Text, List<Size>>()
   for text in texts {
     for suffix in add_words(edit spaced, text) {
-      ends_by_signs.get_or_insert(suffix.signs, Set()).add(suffix.end)
+      ends_by_signs.get_or_insert(suffix.signs, []).push(suffix.end)
     }
 
     spaced.push('\n')
@@ -29,18 +30,30 @@ pub fn Words.of(texts: [Str]) -> Words {
 // Where the phrase has signs, the text needs the same ones. Its other signs don't count.
 pub fn Words.has(self, phrase: Phrase) -> Bool {
   if not @spaced.contains(phrase.spaced) { return false }
+  if phrase.suffixes.is_empty() { return true }
 
-  // The phrase can only be where its rarest signs are.
-  rarest = phrase.suffixes.min_by(suffix => @ends_by_signs.get(suffix.signs)?.size else 0)
-  anchor = rarest else return true
-  ends = @ends_by_signs.get(anchor.signs) else return false
-  ends.any(end => end >= anchor.end and @has_at(end - anchor.end, phrase))
+  // This has a bit for each place where the phrase may start. A long one can nearly fit at every
+  // place, so each suffix is checked at 64 of them at once.
+  var starts = List.filled((@spaced.size - phrase.spaced.size) / 64 + 1, ~u64(0))
+  for signs, suffixes in phrase.suffixes.group_by(suffix => suffix.signs) {
+    var ends = List.filled(@spaced.size / 64 + 2, u64(0))
+    for end in @ends_by_signs.get(signs) else return false {
+      ends[end / 64] |= u64(1) << (end % 64)
+    }
+
+    for suffix in suffixes { keep_if_followed(edit starts, ends, suffix.end) }
+  }
+
+  BitSet.of_words(starts).list().any(start => @spaced.bytes[start..].starts_with(phrase.spaced))
 }
 
-fn Words.has_at(self, start: Size, phrase: Phrase) -> Bool {
-  @spaced.bytes[start..].starts_with(phrase.spaced) and phrase.suffixes.all(suffix => {
-    @ends_by_signs.get(suffix.signs) is some(ends) and ends.has(start + suffix.end)
-  })
+// Clears each bit of `starts` unless `ends` has the bit that's `distance` further on.
+fn keep_if_followed(edit starts: [u64], ends: [u64], distance: Size) {
+  from = ends[distance / 64..]
+  shift = distance % 64
+  for at in 0..starts.size {
+    starts[at] &= (from[at] >> shift) | ((from[at + 1] <<% 1) <<% (63 - shift))
+  }
 }
 
 // One word, or several in a row.

@@ -151,3 +151,11 @@ fn check_phrase(title: [Token], description: [Token], phrase: [Token]) {
   // The journal saves a phrase as its text.
   expect Phrase.read("{excluded}") == excluded
 }
+
+test "signs are found at any distance into a text and into a phrase" {
+  lead = "x".repeat(each(1..70))
+  middle = "y".repeat(each(1, 58, 59, 60, 130))
+  text = "{lead} a+ {middle} b# a+ {middle} b+"
+  expect mentions(text, "a+ {middle} b#") and mentions(text, "a+ {middle} b+")
+  expect not mentions(text, "a# {middle} b+") and not mentions(text, "b+ a+")
+}
