@@ -112,22 +112,30 @@ so they don't rule out a panic, or show that a waiting notice is ever sent.
   categories and regions, and only if no excluded word is found. Finding those words, ignoring case and
   reading the feed are only tested.
 - **Who is owed a notice.** The ledger records just the version and the matches that it's given. A
-  newcomer is owed the whole latest version if they match, and otherwise nothing. After a delivery, a
-  supplier is owed a notice if and only if the terms now differ from those delivered. After a refusal,
-  they're owed the whole tender. That every tender in the feed is passed to the ledger is only tested.
+  newcomer is owed the whole latest version if they match, and otherwise nothing. After a full
+  letter is delivered, a supplier is owed a notice if and only if the terms now differ from its. After a
+  refusal or a short letter, they're owed the whole tender. That every tender in the feed is passed to
+  the ledger is only tested.
+- **Short letters.** One can only begin after a refusal of the latest version, for a supplier whose last
+  delivered letter had another status or deadline. The work doesn't count as done while anyone's last
+  delivered letter has, unless the short letter of the latest version was refused too. What a short
+  letter says, and so that it's short however long the tender is, is only tested.
 - **Nobody is left out.** Every notice that's owed is waiting, held for a call or a retry, or set aside
   because the latest version was refused. The work only counts as done once the feed has ended, and all
   who match or were ever told have been delivered the current terms, apart from those refusals. Only a
-  2xx reply counts as a delivery. That the worker goes on until then, that a held notice gets its call,
-  and that failing letters don't take every call, are only tested. They can take most.
+  2xx reply counts as a delivery. That the worker goes on until then, and that a held notice gets its
+  call, are only tested.
 - **Versions.** A supplier's next notice is never of an older version than their last, and a notice
   that's under way isn't replaced before it has an outcome. The order of arrival also depends on the
   service's keys.
-- **Only what changed.** All the fields are chosen for a whole notice. For a later one, each is chosen if
-  and only if it changed. A letter names the right supplier and version. Its text is only tested.
+- **Only what changed.** All the fields are chosen for a whole notice. For a later one that isn't short,
+  each is chosen if and only if it changed. A letter names the right supplier and version. Its text is
+  only tested.
 - **Urgency.** The notice that's chosen is the most urgent of those waiting: open tenders before closed
-  ones, then by deadline, then by turn. That holds even if the clock has been put back. When a retry
-  rejoins those waiting, and so the order after an outage, is only tested.
+  ones, then by deadline, then by turn. That holds even if the clock has been put back. The one
+  exception is that after a retry fails again, other than by a pause, the next is the most urgent that
+  hasn't failed, if one is waiting. When a retry rejoins those waiting is only tested, and so are the
+  order after an outage and the share of calls that failing letters take.
 - **Who hears first.** Suppliers who line up together get their turns by how long it is since each was
   first, with those who were told before ahead of newcomers. Whoever is first in a group goes behind the
   rest of it next time. Calls overlap, so letters may arrive in another order.

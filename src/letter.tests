@@ -142,7 +142,7 @@ test "for every set of changes, a later notice has just those lines" {
 }
 
 // A letter's key is the hash of its body. If an upgrade changed the wording, a letter that was in
-// doubt could be delivered twice. See NOTES.md before you change this hash.
+// doubt could be delivered twice. README.md rules that out, so never change this hash.
 test "every kind of letter is worded the same in every release" {
   canceled = Tender { ..bridge(), status: :canceled }
   bare = Tender { id: "T-1", version: 1, title: "Paint", deadline: day(1) + 1500ms }

@@ -525,6 +525,20 @@ test "with a long title, those who were told get a short letter for each new dea
   })
 }
 
+test "a short letter that's refused too is reported, and the next run sends it" {
+  with_worker(() => {
+    tell_ann()
+    Peers.statuses["ann"] = 403
+    ended = run_command(run, input: long_cancellation())
+    expect ended.exit_code == 1 and ended.stderr.contains("notices refused: 1")
+    expect ended.stderr.contains(`notice (short) to "ann@example.com" was refused`)
+
+    Peers.statuses.clear()
+    expect run_command(run).exit_code == 1
+    expect delivered()[1..] == ["ann T-1 v2 short cancellation"]
+  })
+}
+
 type Bulk = title | description
 data Edition { status: Status, is_postponed: Bool, has_value: Bool, long_field: Bulk? }
 
