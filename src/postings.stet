@@ -124,7 +124,6 @@ pub proof fn accepted_is_below(wanted: [Code], offered: [Code]) {
     any path: CodePath { is_path_of(path, wanted) and is_above(path, offered) }
   }
 
-  prove if wanted.size == 0 { is_path_of([], wanted) and is_above([], offered) }
   prove every outer in wanted {
     every inner in offered {
       if outer.levels.is_prefix_of(inner.levels) {
