@@ -16,9 +16,9 @@
    since the last that I got.
 5. A crash, a restart, an upgrade or a failure of the mail service neither loses my notice nor sends it
    twice.
-6. The mail service isn't called faster than its limit, and notices with near deadlines go first. But after
-   a retry fails again, other than by a pause, the next notice is one that hasn't failed, if any is
-   waiting. No letter is given up.
+6. The mail service isn't called faster than its limit, and notices with near deadlines go first. But
+   after a retry fails again, other than by a pause, the next notice is one that hasn't failed, if any
+   is waiting. No letter is given up.
 7. The same supplier doesn't always hear first.
 
 ## Other rules that a user would notice

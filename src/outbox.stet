@@ -51,6 +51,8 @@ pub type Outbox {
   claim every method except [retry_later, release_retries] { identical(@retries, old @retries) }
   claim every method except [publish, begin, finish] { identical(@ledger, old @ledger) }
   claim every method except [take_next, finish, release_retries] { identical(@held, old @held) }
+  // Only a notice's own calls change whether it has failed.
+  claim every method except [retry_later, finish] { identical(@retry_delays, old @retry_delays) }
   claim every method except [take_next, retry_later] {
     @is_turn_of_first_try == old @is_turn_of_first_try
   }
@@ -242,8 +244,12 @@ pub fn Outbox.finish(edit self, errand: Errand, outcome: Outcome, now: Moment) {
     @held.has(other) == ((old @held).has(other) and other != errand)
   }
 
-  // A short notice that's called for is next. After one that an earlier run began, the whole tender
-  // has yet to be tried in this run.
+  claim every other: Errand {
+    @has_failed(other) == ((old self).has_failed(other) and other != errand)
+  }
+
+  // A short notice that's called for is next. After one that an earlier run began, or one of an
+  // older version, the whole tender has yet to be tried.
   spec is_left_over =
     (old @ledger).contact(errand)?.notice.is_short == true and not (old @shortened).has(errand)
   claim @shortened.has(errand) == (@ledger.short_notice(errand) is not none)
@@ -257,14 +263,14 @@ pub fn Outbox.finish(edit self, errand: Errand, outcome: Outcome, now: Moment) {
 
   dossier = @ledger.dossiers[errand.tender]
   notice = dossier.contacts[errand.supplier].notice
-  is_latest_refused = if notice.is_short {
+  is_refused_in_this_run = if notice.is_short {
     @shortened.swap_remove(errand)
   } else {
     outcome is :refused and notice.at == dossier.versions.size - 1
   }
 
   if @ledger.short_notice(errand) is not none { @shortened.add(errand) }
-  if is_latest_refused and not @shortened.has(errand) {
+  if is_refused_in_this_run and not @shortened.has(errand) {
     @set_aside.add(errand)
   } else {
     @first_tries.add(@ledger, errand, now)
@@ -284,7 +290,10 @@ pub fn Outbox.retry_later(
 ) -> Duration {
   require @held.has(errand)
   claim 1s <= result <= 5m
-  claim @has_failed(errand)
+  claim every other: Errand {
+    @has_failed(other) == ((old self).has_failed(other) or other == errand)
+  }
+
   claim @is_turn_of_first_try
     == (old @is_turn_of_first_try or ((old self).has_failed(errand) and not is_paused))
   claim is_permutation(
