@@ -633,9 +633,10 @@ test "whatever fails, a long cancellation is delivered once short and once whole
       expect delivered()[1..] == ["ann T-1 v2 short cancellation"]
     }
 
+    // Late calls arrive first, as the service may not deliver a try whose repeat it has refused.
+    wait(1m)
     Peers.limits_size = false
     expect run_command(run, input: long_cancellation()).exit_code == 0
-    wait(1m)  // Any late calls arrive.
     expect delivered().last() == "ann T-1 v2 cancellation"
   })
 }
