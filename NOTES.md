@@ -1,9 +1,7 @@
 # Notes
 
 ## Open questions
-- **Does a call with no reply count as telling a supplier?** Today only a 2xx does. So if the service
-  delivers a letter, its reply is lost, and it then refuses the retry, short letters go by the letter
-  before that one, and the supplier may miss one. The whole tender is still tried.
+None.
 
 ## Rules that must always hold
 1. I hear of a tender if one of my saved interests matches it, and never otherwise. The matches are

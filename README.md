@@ -95,6 +95,9 @@ code 1. A 404 stops the worker, even if it's only for one recipient.
 - **The mail service has to keep to the interface above.** If it ignores keys, a call that timed out can
   be delivered twice, or after a later one. So can a first try whose retry it has refused. A key is the
   hash of the letter's body, so no release may reword a letter.
+- **Only a 2xx counts as telling a supplier.** If the service delivers a letter, its reply is lost, and it
+  then refuses the retry, short letters go by the letter before that one, and the supplier may miss one.
+  The whole tender is still tried.
 - **Calls are spaced by when they start.** If a new connection takes 200 ms, the service can see 12 in a
   second at `--rate 10`. If its limit is strict, add that time to `--per`.
 - **A restart clears pauses and retry delays,** so it calls a service that asked to be left alone.
