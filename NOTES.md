@@ -18,12 +18,25 @@ None.
    after a retry fails again, other than by a pause, the next notice is one that hasn't failed, if any
    is waiting. No letter is given up.
 7. The same supplier doesn't always hear first.
+8. A catch-up request picks exactly what checking each of my interests against each tender would find,
+   among the open tenders that I have no letter of. Rules 2 to 7 hold for its letters too.
+9. A request takes effect once, whole or not at all, however often the feed is sent again or the worker
+   crashes.
 
 ## Other rules that a user would notice
 - A new or changed interest applies from the next tender or amendment on. Tenders that were already
-  published aren't matched again, even by a release whose rules for matching differ.
-- Removing an interest doesn't withdraw a notice that's waiting, or stop news of a tender that the
-  supplier has been told of.
+  published are only matched again for a catch-up request, even by a release whose rules for matching
+  differ.
+- Removing an interest doesn't withdraw a notice that's waiting, even one that a request picked, or stop
+  news of a tender that the supplier has been told of.
+- A supplier whose first notice was dropped by an amendment before it started has no letter of that
+  tender, so a request can pick it. `match` has listed them, so it doesn't.
+- A request's `limit` only counts what that request picks. An amendment goes to all who then match, even
+  if a request's limit had left that tender out for them.
+- In a request, a field that's `null` counts as left out, so `"supplier":null` is for every supplier. Ids
+  are compared exactly, and an invalid line doesn't use up its id.
+- Suppliers whom a request picks for one tender share the rotation of other first notices, and go behind
+  those who were already waiting for it.
 - A word is a run of letters and digits, with their accents. Anything else that can be seen ends it,
   and so does a zero-width space. Other invisible characters, such as a soft hyphen, are ignored.
 - An exclusion that was saved before `+` and `#` counted has lost its signs, until its interest is sent
