@@ -1,14 +1,15 @@
 // The saved interests, indexed so that a tender is checked against only a few of them.
-import ./code { Code }
+import ./code
 import ./interest { Interest, InterestId, Supplier }
-import ./postings { CodePath, Postings, is_above, is_path_of, paths_above, paths_of }
+import ./postings { CodePath, Postings, is_above, is_path_of, outer_paths, paths_above, paths_of }
 import ./tender { Tender }
 
 pub type Index {
   pub readonly interests: Map<InterestId, Interest>,
-  by_category: Postings,
-  by_region: Postings,
-  by_outer_region: Postings,  // Under the regions that the interest's own are nested in.
+  by_category: Postings<InterestId>,
+  by_region: Postings<InterestId>,
+  // Under the regions that the interest's own are nested in.
+  by_outer_region: Postings<InterestId>,
 }
   claim every id, interest in @interests {
     every path: CodePath {
@@ -28,10 +29,6 @@ pub fn Index.new() -> Index {
     by_region: Postings.new(),
     by_outer_region: Postings.new(),
   }
-}
-
-fn outer_paths(regions: [Code]) -> Set<[Text]> {
-  paths_above(regions).difference(paths_of(regions))
 }
 
 // Replaces any interest of the same supplier and name.

@@ -1,9 +1,7 @@
-// Lists interests under the paths of their categories or their regions.
+// Lists interests or tenders under the paths of their categories or their regions.
 import ./code { Code }
-import ./interest { InterestId }
 
-// A code's first levels. The empty path is above every code, and lists the interests that name
-// none.
+// A code's first levels. The empty path is above every code, and lists those that name none.
 pub type CodePath = List<Text>
 
 // A deeper code is listed under this many of its levels. A lookup hashes each path above a code,
@@ -12,24 +10,24 @@ const max_path_size = 8
 
 fn path_size(code: Code) -> Int { min(code.levels.size, max_path_size) }
 
-pub type Postings { lists: Map<CodePath, Set<InterestId>> = Map() }
+pub type Postings<Id: Key + Copy + Owned> { lists: Map<CodePath, Set<Id>> = Map() }
 
-pub fn Postings.new() -> Postings { Postings {} }
+pub fn Postings.new() -> Postings<Id> { Postings {} }
 
-pub spec fn Postings.lists_under(self, path: CodePath, id: InterestId) -> Bool {
+pub spec fn Postings.lists_under(self, path: CodePath, id: Id) -> Bool {
   @lists.get(path) is some(ids) and ids.has(id)
 }
 
-// Says that every other interest is listed just as it was.
-pub spec fn Postings.differs_only_in(self, before: Postings, id: InterestId) -> Bool {
+// Says that every other id is listed just as it was.
+pub spec fn Postings.differs_only_in(self, before: Postings<Id>, id: Id) -> Bool {
   every path: CodePath {
-    every other: InterestId {
+    every other: Id {
       other == id or @lists_under(path, other) == before.lists_under(path, other)
     }
   }
 }
 
-pub fn Postings.add(edit self, id: InterestId, paths: Set<[Text]>) {
+pub fn Postings.add(edit self, id: Id, paths: Set<[Text]>) {
   claim @differs_only_in(old self, id)
   claim every path: CodePath {
     if paths.has(path) { @lists_under(path, id) }
@@ -38,7 +36,7 @@ pub fn Postings.add(edit self, id: InterestId, paths: Set<[Text]>) {
   for path in paths { @lists.get_or_insert(path, Set()).add(id) }
 }
 
-pub fn Postings.remove(edit self, id: InterestId, paths: Set<[Text]>) {
+pub fn Postings.remove(edit self, id: Id, paths: Set<[Text]>) {
   claim @differs_only_in(old self, id)
 
   for path in paths {
@@ -48,15 +46,15 @@ pub fn Postings.remove(edit self, id: InterestId, paths: Set<[Text]>) {
   }
 }
 
-// Returns the interests that are listed under these paths, once for each.
-pub fn Postings.find(self, paths: Set<[Text]>) -> List<InterestId> {
+// Returns the ids that are listed under these paths, once for each.
+pub fn Postings.find(self, paths: Set<[Text]>) -> List<Id> {
   claim every path: CodePath {
-    every id: InterestId {
+    every id: Id {
       if paths.has(path) and @lists_under(path, id) { result.has(id) }
     }
   }
 
-  var found = List<InterestId>()
+  var found = List<Id>()
   for path in paths {
     for id in @lists.get(path) else continue { found.push(id) }
   }
@@ -64,7 +62,7 @@ pub fn Postings.find(self, paths: Set<[Text]>) -> List<InterestId> {
   found
 }
 
-// Returns how many interests `find` would, without visiting them.
+// Returns how many ids `find` would, without visiting them.
 pub fn Postings.count(self, paths: Set<[Text]>) -> Int {
   paths.keys().sum(path => @lists.get(path)?.size else 0)
 }
@@ -117,6 +115,9 @@ pub fn paths_above(codes: [Code]) -> Set<[Text]> {
 
   paths
 }
+
+// Returns the paths that these codes are nested in, without their own.
+pub fn outer_paths(codes: [Code]) -> Set<[Text]> { paths_above(codes).difference(paths_of(codes)) }
 
 // A code that covers another is listed under a path that's above it.
 pub proof fn accepted_is_below(wanted: [Code], offered: [Code]) {
