@@ -1,12 +1,23 @@
-// The feed on standard input: one JSON object on each line, for an interest or a tender.
+// The feed on standard input: one JSON object on each line, for an interest, a tender or a request.
 import io
 import json { Json }
 import ./interest { Interest, InterestId }
+import ./request { Request }
 import ./tender { Tender }
+
+pub type Line =
+  | interest(Interest)
+  | remove_interest(InterestId)
+  | tender(Tender)
+  | catch_up(Request)
+
+pub Line is Json { tag = :member("type") }
 
 pub type Event = interest(Interest) | remove_interest(InterestId) | tender(Tender)
 
-pub Event is Json { tag = :member("type") }
+// Some events, and any request that directly follows them. It has to be answered before later
+// events change the interests or the tenders.
+pub data Stretch { events: List<Event>, request: Request? }
 
 pub type Feed {
   input: io.Reader,
@@ -17,26 +28,32 @@ pub type Feed {
 
 pub fn Feed.open() -> Feed { Feed { input: io.stdin() } }
 
-// Waits for a line, and returns the events of all that have arrived with it, or none at the end.
+// Waits for a line, and returns all that have arrived with it, or none at the end.
 // An invalid line is reported and left out, so that it doesn't hold up other tenders.
-pub fn Feed.next_events(edit self) -> List<Event>? {
+pub fn Feed.next_stretches(edit self) -> List<Stretch>? {
   lines = try @next_lines()
-  var events = List<Event>()
+  var stretches = List<Stretch>(), events = List<Event>()
   for line in lines.split('\n') {
     @line_number += 1
     if line.trim().is_empty() { continue }
 
     // A misspelled field is an error, or it could turn a cancellation into an amendment.
-    event = json.decode_strict<Event>(line) catch e {
+    decoded = json.decode_strict<Line>(line) catch e {
       Log.line("line {@line_number} is invalid: {e}")
       @invalid_lines += 1
       continue
     }
 
-    events.push(event)
+    match take decoded {
+      :interest(interest) => events.push(:interest(interest))
+      :remove_interest(id) => events.push(:remove_interest(id))
+      :tender(tender) => events.push(:tender(tender))
+      :catch_up(request) => stretches.push(Stretch { events: replace(edit events, []), request })
+    }
   }
 
-  events
+  stretches.push(Stretch { events, request: none })
+  stretches
 }
 
 // Returns whole lines, without the last one's ending. A batching LineReader won't do here, since it

@@ -10,8 +10,10 @@ import ./feed { Feed }
 import ./index { Index }
 import ./interest { Supplier }
 import ./mail { MailService }
-import ./matching
+import ./matching { Matched }
 import ./pace
+import ./preview { Preview }
+import ./request { Pick }
 import ./worker
 
 // Every call to the mail service is a job's, so none gets round the pace or the journal.
@@ -64,26 +66,52 @@ fn report_leftovers(left: worker.Leftovers) -> u8 {
 }
 
 data MatchReport is Json { tender: Text, version: Int, suppliers: List<Supplier> }
+data PickReport is Json { catch_up: Text, tender: Text, version: Int, suppliers: List<Supplier> }
 
 fn print_matches() -> u8 {
   claim never uses network
 
-  var feed = Feed.open(), index = Index.new()
-  while feed.next_events() is some(events) {
-    for change in matching.resolve(edit index, events) {
-      :published(matched) = change else continue
-      tender = matched.tender
-      report = MatchReport {
-        tender: tender.id,
-        version: tender.version,
-        suppliers: matched.suppliers,
+  var feed = Feed.open(), index = Index.new(), preview = Preview.new(), conflicts = 0
+  while feed.next_stretches() is some(stretches) {
+    for stretch in stretches {
+      for change in take matching.resolve(edit index, stretch.events) {
+        :published(matched) = take change else continue
+        print_match(matched)
+        preview.publish(matched)
       }
 
-      Console.print(json.encode(report))
+      request = stretch.request else continue
+      match request.compare(preview.requests) {
+        :new => for pick in preview.catch_up(request, index, Clock.now()) {
+          print_pick(request.id, pick)
+        }
+        :repeated => {}
+        :conflicting => {
+          Log.line("{request.label()}: rejected, as that id is saved with other terms")
+          conflicts += 1
+        }
+      }
     }
   }
 
-  if feed.invalid_lines > 0 { exit_incomplete } else { 0 }
+  if feed.invalid_lines + conflicts > 0 { exit_incomplete } else { 0 }
+}
+
+fn print_match(matched: Matched) {
+  tender = matched.tender
+  report = MatchReport { tender: tender.id, version: tender.version, suppliers: matched.suppliers }
+  Console.print(json.encode(report))
+}
+
+fn print_pick(catch_up: Str, pick: Pick) {
+  report = PickReport {
+    catch_up,
+    tender: pick.tender,
+    version: pick.version,
+    suppliers: pick.suppliers,
+  }
+
+  Console.print(json.encode(report))
 }
 
 fn main() -> u8 {

@@ -14,5 +14,16 @@ pub data Request {
 
 pub Request is Json
 
+// Begins a line about the request. The id is quoted as a tender's is, even if it's a plain word.
+pub fn Request.label(self) -> LogLine { "catch-up {quoted_line(@id)}" }
+
+// How a request that has just arrived compares with those that are saved.
+pub type Novelty = new | repeated | conflicting
+
+pub fn Request.compare(self, saved: Map<Text, Request>) -> Novelty {
+  known = saved.get(@id) else return :new
+  if known == self { :repeated } else { :conflicting }
+}
+
 // A tender that a request has picked, and for whom.
 pub data Pick { tender: Text, version: Version, suppliers: List<Supplier> }

@@ -1,8 +1,9 @@
 // Values that several modules' tests use.
 import json
 import ./code { Code }
-import ./feed { Event }
+import ./feed { Line }
 import ./interest { Interest, InterestId, Supplier }
+import ./request { Request }
 import ./tender { Money, Tender }
 
 pub fn codes(text: Str) -> List<Code> {
@@ -34,11 +35,13 @@ pub fn money(amount: u8) -> Money { Money.units(Int(amount) * 100) }
 // The feed's line for an interest in one category, which is also the interest's name.
 pub fn interest_line(name: Str, category: Str) -> Text {
   interest = Interest { supplier: supplier(name), name: category, categories: codes(category) }
-  json.encode(Event.interest(interest)) + "\n"
+  json.encode(Line.interest(interest)) + "\n"
 }
 
 pub fn removal_line(name: Str, category: Str) -> Text {
-  json.encode(Event.remove_interest(InterestId { supplier: supplier(name), name: category })) + "\n"
+  json.encode(Line.remove_interest(InterestId { supplier: supplier(name), name: category })) + "\n"
 }
 
-pub fn tender_line(tender: Tender) -> Text { json.encode(Event.tender(tender)) + "\n" }
+pub fn tender_line(tender: Tender) -> Text { json.encode(Line.tender(tender)) + "\n" }
+
+pub fn request_line(request: Request) -> Text { json.encode(Line.catch_up(request)) + "\n" }

@@ -69,20 +69,26 @@ fn take_in(edit index: Index) -> Int {
     after save_interest_change returned _ { journal.sync returned _ }
   }
 
-  claim before Desk.end_feed() { last Feed.next_events returned none }
+  claim before Desk.end_feed() { last Feed.next_stretches returned none }
 
   var feed = Feed.open(), conflicts = 0
-  while feed.next_events() is some(events) {
+  while feed.next_stretches() is some(stretches) {
     var receipts = List<LogLine>()
-    for change in matching.resolve(edit index, events) {
-      :published(matched) = change else {
-        save_interest_change(change)
-        continue
+    for stretch in stretches {
+      for change in matching.resolve(edit index, stretch.events) {
+        :published(matched) = change else {
+          save_interest_change(change)
+          continue
+        }
+
+        arrival = Desk.publish(matched)
+        if arrival is :conflicting { conflicts += 1 }
+        receipts.push(receipt(matched, arrival))
       }
 
-      arrival = Desk.publish(matched)
-      if arrival is :conflicting { conflicts += 1 }
-      receipts.push(receipt(matched, arrival))
+      request = stretch.request else continue
+      conflicts += 1
+      receipts.push("{request.label()}: rejected, as only `match` takes requests so far")
     }
 
     // Whoever writes the feed can rely on a receipt, and needn't send the lines up to it again.

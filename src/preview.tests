@@ -1,0 +1,177 @@
+// These tests run `match` on feeds with catch-up requests.
+import server/scenarios { CommandResult, run_command }
+import ./main
+import ./samples { interest_line, removal_line }
+
+with scenarios
+
+fn run_match(lines: [Text]) -> CommandResult {
+  var ended = CommandResult {}
+  scenarios.run(main.main, autostart: false, () => {
+    ended = run_command("match", input: lines.join(""))
+  })
+
+  ended
+}
+
+fn tender(id: Str, version: Int, category: Str, deadline: Str, more: Str = "") -> Text {
+  time = if deadline.contains("T") { copy deadline } else { "{deadline}T12:00:00Z" }
+  `{"type":"tender","title":"Repairs","id":"`
+    + id
+    + `","version":`
+    + "{version}"
+    + `,"categories":["`
+    + category
+    + `"],"deadline":"`
+    + time
+    + `"`
+    + more
+    + "\}\n"
+}
+
+fn interest(name: Str, fields: Str) -> Text {
+  `{"type":"interest","name":"main","supplier":"` + name + `@example.com",` + fields + "\}\n"
+}
+
+fn catch_up(id: Str, fields: Str = "") -> Text {
+  `{"type":"catch_up","id":"` + id + `"` + fields + "\}\n"
+}
+
+const for_ann = `,"supplier":"ann@example.com"`
+
+// Each row is a request's id or a dash, a tender's id and version, and the suppliers' names.
+fn output(rows: Str) -> Text {
+  rows.split(';')
+    .map(row => {
+      words = row.words().list()
+      request = if words[0] == "-" { "" } else { `"catch_up":"` + words[0] + `",` }
+      addresses = words[3..].map(name => "\"{name}@example.com\"").join(",")
+      "\{{request}\"tender\":\"{words[1]}\",\"version\":{words[2]},\"suppliers\":[{addresses}]\}\n"
+    })
+    .join("")
+}
+
+test "a request lists the open tenders that a supplier missed, nearest first and only once" {
+  ended = run_match([
+    tender("T-1", 1, "works/roads", "2091-05-01"),
+    tender("T-2", 1, "works/buildings", "2091-04-01"),
+    tender("T-3", 1, "services", "2091-03-01"),
+    tender("T-4", 1, "works", "2020-03-01"),
+    tender("T-5", 1, "works", "2091-03-01").replace("Repairs", "Remove asbestos"),
+    interest("ann", `"categories":["works"],"excluded_words":["asbestos"]`),
+    interest_line("ann", "works/roads"),
+    interest_line("bo", "works"),
+    tender("T-6", 1, "works", "2091-02-01"),
+    catch_up("C-1", for_ann),
+    catch_up("C-2", for_ann),
+    catch_up("C-3", `,"supplier":"zed@example.com"`),
+    tender("T-7", 1, "works", "2091-01-01"),
+  ])
+
+  expect ended == CommandResult {
+    stdout: output("- T-1 1; - T-2 1; - T-3 1; - T-4 1; - T-5 1; - T-6 1 ann bo")
+      + output("C-1 T-2 1 ann; C-1 T-1 1 ann; - T-7 1 ann bo"),
+  }
+}
+
+test "a request goes by the latest versions, and not by lines that run would skip or reject" {
+  canceled = `,"status":"canceled"`
+  ended = run_match([
+    tender("T-1", 1, "works", "2091-01-01"),
+    tender("T-1", 2, "works", "2091-01-01", canceled),
+    tender("T-2", 1, "works", "2091-02-01"),
+    tender("T-2", 2, "services", "2091-02-01"),
+    tender("T-3", 3, "works", "2091-03-01"),
+    tender("T-3", 2, "services", "2091-03-01"),
+    tender("T-4", 1, "works", "2020-04-01"),
+    tender("T-4", 2, "works", "2091-04-01"),
+    tender("T-5", 1, "works", "2091-05-01", canceled),
+    tender("T-5", 2, "works", "2091-05-01"),
+    tender("T-6", 1, "services", "2091-06-01"),
+    interest_line("ann", "works"),
+    tender("T-6", 1, "works", "2091-06-01"),
+    tender("T-3", 3, "works", "2091-03-01"),
+    catch_up("C-1", for_ann),
+  ])
+
+  expect ended == CommandResult {
+    stdout: output("- T-1 1; - T-1 2; - T-2 1; - T-2 2; - T-3 3; - T-3 2; - T-4 1; - T-4 2")
+      + output("- T-5 1; - T-5 2; - T-6 1; - T-6 1 ann; - T-3 3 ann")
+      + output("C-1 T-3 3 ann; C-1 T-4 2 ann; C-1 T-5 2 ann"),
+  }
+}
+
+test "a limit pages through the tenders that close after a time, with ties in the ids' order" {
+  ended = run_match([
+    tender("T-9", 1, "works", "2091-05-01T11:00:00-01:00"),
+    tender("T-10", 1, "works", "2091-05-01T14:00:00+02:00"),
+    tender("T-2", 1, "works", "2091-04-01T12:00:01Z"),
+    tender("T-3", 1, "works", "2091-04-01"),
+    tender("T-4", 1, "works", "2091-06-01"),
+    tender("T-5", 1, "works", "2020-06-01"),
+    interest_line("ann", "works"),
+    catch_up("C-1", for_ann + `,"closes_after":"2091-04-01T12:00:00Z","limit":2`),
+    catch_up("C-2", for_ann + `,"closes_after":"2091-04-01T12:00:00Z","limit":1`),
+    catch_up("C-3", for_ann + `,"closes_after":"2019-01-01T00:00:00Z","limit":5`),
+  ])
+
+  expect ended == CommandResult {
+    stdout: output("- T-9 1; - T-10 1; - T-2 1; - T-3 1; - T-4 1; - T-5 1")
+      + output("C-1 T-2 1 ann; C-1 T-10 1 ann; C-2 T-9 1 ann; C-3 T-3 1 ann; C-3 T-4 1 ann"),
+  }
+}
+
+test "in a request for everyone, each has their own limit, and an earlier version's listing counts" {
+  ended = run_match([
+    interest("bo", `"categories":["works/roads"]`),
+    tender("T-1", 1, "works/roads", "2091-01-01"),
+    tender("T-1", 2, "works/buildings", "2091-01-01"),
+    tender("T-2", 1, "works/buildings", "2091-02-01"),
+    tender("T-3", 1, "works/buildings", "2091-03-01", `,"value":500`),
+    interest("cy", `"categories":["works"],"max_value":499.99`),
+    interest("bo", `"categories":["works"]`),
+    interest_line("ann", "works"),
+    interest_line("di", "works"),
+    removal_line("di", "works"),
+    catch_up("C-1", `,"limit":1`),
+    catch_up("C-2"),
+  ])
+
+  expect ended == CommandResult {
+    stdout: output("- T-1 1 bo; - T-1 2; - T-2 1; - T-3 1")
+      + output("C-1 T-1 2 ann cy; C-1 T-2 1 bo; C-2 T-2 1 ann cy; C-2 T-3 1 ann bo"),
+  }
+}
+
+test "a repeated request prints nothing, and a conflicting or invalid one is reported" {
+  ended = run_match([
+    tender("T-1", 1, "works", "2091-01-01"),
+    tender("T-2", 1, "works", "2091-02-01"),
+    catch_up("C-1", for_ann),
+    interest_line("ann", "works"),
+    catch_up("C-1", `,"supplier":"ANN@example.com"`),
+    catch_up("C-1"),
+    catch_up("C-2", for_ann + `,"limit":0`),
+    catch_up(" ", for_ann),
+    catch_up("C-3", for_ann + `,"name":"main"`),
+    catch_up("C-2", for_ann + `,"limit":1`),
+    catch_up("C-2", for_ann + `,"limit":1`),
+    catch_up("T-1", for_ann),
+  ])
+
+  expect ended.exit_code == 1
+    and ended.stdout == output("- T-1 1; - T-2 1; C-2 T-1 1 ann; T-1 T-2 1 ann")
+  expect ended.stderr.lines().map(line => line.cut(':').0).sorted()
+    == [`catch-up "C-1"`, "line 7 is invalid", "line 8 is invalid", "line 9 is invalid"]
+}
+
+test "other terms alone make the exit code 1, and another time zone doesn't" {
+  (terms, exit_code) = each(
+    (`,"closes_after":"2091-01-01T14:00:00+02:00"`, u8(0)),
+    (`,"closes_after":"2091-01-01T14:00:00Z"`, u8(1)),
+    (`,"closes_after":"2091-01-01T12:00:00Z","limit":1`, u8(1)),
+  )
+
+  first = catch_up("C-1", `,"closes_after":"2091-01-01T12:00:00Z"`)
+  expect run_match([first, catch_up("C-1", terms)]).exit_code == exit_code
+}
