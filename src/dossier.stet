@@ -35,7 +35,7 @@ pub type Arrival = newer | repeated | outdated | conflicting
 
 pub type Dossier {
   pub readonly versions: List<Tender>,
-  pub readonly matches: Set<Supplier>,  // The latest version's.
+  pub readonly matches: Set<Supplier>,  // The latest version's, and those whom a request picked.
   pub readonly contacts: Map<Supplier, Contact>,
 } where versions.size > 0
   claim every later in 0..@versions.size {
@@ -98,6 +98,15 @@ pub fn Dossier.amend(edit self, take tender: Tender, matches: [Supplier]) {
 
   @versions.push(tender)
   @matches = Set.of(matches)
+}
+
+// Adds suppliers whom the latest version has come to match since it was published.
+pub fn Dossier.add_matches(edit self, suppliers: [Supplier]) { @matches.extend(suppliers) }
+
+// Returns whether the supplier has a letter of the tender: delivered, waiting, under way or
+// refused.
+pub fn Dossier.has_letter_for(self, supplier: Supplier) -> Bool {
+  @matches.has(supplier) or @contacts.has(supplier)
 }
 
 pub fn Dossier.told(self, supplier: Supplier) -> Size? { (try @contacts.get(supplier)).told }

@@ -1,8 +1,10 @@
-// Every tender's dossier, and the order of the notices that are owed. This is what outlasts a run.
+// Every tender's dossier, the catch-up requests that have been answered, and the order of the
+// notices that are owed. This is what outlasts a run.
 part ledger_terms
 
 import ./dossier { Arrival, Contact, Dossier, Notice, Outcome }
 import ./interest { Supplier }
+import ./request { Pick, Request }
 import ./rotation { Rotation }
 import ./tender { Tender }
 
@@ -16,6 +18,7 @@ pub Rank is Ordered
 
 pub type Ledger {
   pub readonly dossiers: Map<Text, Dossier> = Map(),
+  pub readonly requests: Map<Text, Request> = Map(),
   pub readonly turns: Map<Errand, Int> = Map(),
   next_turn: Int = 0,
   // With one rotation for both, a supplier's turns to be first might all fall on amendments.
@@ -151,6 +154,28 @@ pub fn Ledger.publish(edit self, tender: Tender, matches: [Supplier]) -> List<Er
   }
 
   owed.map(supplier => Errand { tender: id, supplier })
+}
+
+// Returns whether the request is new, and only picks latest versions for those with no letter.
+pub fn Ledger.can_catch_up(self, request: Request, picks: [Pick]) -> Bool {
+  not @requests.has(request.id) and picks.all(pick => {
+    @dossiers.get(pick.tender) is some(dossier)
+      and dossier.latest().version == pick.version
+      and not pick.suppliers.any(supplier => dossier.has_letter_for(supplier))
+  })
+}
+
+// Saves a request. Those whom it picked are then owed the tenders, like any other newcomers.
+pub fn Ledger.catch_up(edit self, request: Request, picks: [Pick]) {
+  proved require @can_catch_up(request, picks)
+
+  @requests[request.id] = request
+  for pick in picks { @add_newcomers(pick.tender, pick.suppliers) }
+}
+
+fn Ledger.add_newcomers(edit self, id: Text, suppliers: [Supplier]) {
+  @dossiers[id].add_matches(suppliers)
+  give_turns(edit @turns, edit @next_turn, id, @first_notices.line_up(suppliers))
 }
 
 fn give_turns(edit turns: Map<Errand, Int>, edit next_turn: Int, tender: Str, line: [Supplier]) {

@@ -60,3 +60,36 @@ test "amendments don't use up anyone's turn to hear of a new tender first" {
     expect ledger.deliver_all() == expected
   }
 }
+
+// Each pick is a tender's number and some names.
+fn Ledger.add_request(edit self, id: Str, picked: [(Str, Str)]) {
+  request = Request { id }
+  picks = picked.map(((number, names)) => Pick {
+    tender: "T-{number}",
+    version: @dossiers["T-{number}"].latest().version,
+    suppliers: names.words().map(name => supplier(name)),
+  })
+
+  if not @can_catch_up(request, picks) { panic("the ledger can't take that request") }
+  @catch_up(request, picks)
+}
+
+test "those whom a request picks go by deadline, behind those who wait, and take turns to be first" {
+  var ledger = Ledger.new()
+  ledger.add("1", 1, 10, "")
+  ledger.add("2", 1, 20, "zed")
+  ledger.add("3", 1, 15, "zed")
+  ledger.add_request("C-1", [("1", "ann bo"), ("2", "ann bo")])
+  ledger.add("4", 1, 30, "ann bo cy")
+  expect ledger.deliver_all() == "1:ann 1:bo 3:zed 2:zed 2:bo 2:ann 4:cy 4:ann 4:bo"
+}
+
+test "an amendment drops a pick that no longer matches, and a later request can pick it again" {
+  var ledger = Ledger.new()
+  ledger.add("1", 1, 30, "")
+  ledger.add_request("C-1", [("1", "ann bo")])
+  ledger.add("1", 2, 31, "bo")
+  expect ledger.deliver_all() == "1:bo"
+  ledger.add_request("C-2", [("1", "ann")])
+  expect ledger.deliver_all() == "1:ann"
+}

@@ -4,6 +4,7 @@ import ./dossier { Outcome }
 import ./interest { Supplier }
 import ./ledger { Errand, Ledger }
 import ./letter { Letter }
+import ./request { Pick, Request }
 import ./tender { Tender }
 
 const first_retry_delay = 1s
@@ -49,7 +50,7 @@ pub type Outbox {
   claim is_heap(@retries.items(), is_sooner)
   claim every _, delay in @retry_delays { first_retry_delay <= delay <= max_retry_delay }
   claim every method except [retry_later, release_retries] { identical(@retries, old @retries) }
-  claim every method except [publish, begin, finish] { identical(@ledger, old @ledger) }
+  claim every method except [publish, catch_up, begin, finish] { identical(@ledger, old @ledger) }
   claim every method except [take_next, finish, release_retries] { identical(@held, old @held) }
   // Only a notice's own calls change whether it has failed.
   claim every method except [retry_later, finish] { identical(@retry_delays, old @retry_delays) }
@@ -114,6 +115,19 @@ pub fn Outbox.publish(edit self, tender: Tender, matches: [Supplier], now: Momen
     @shortened.swap_remove(errand)
     edit agenda = if @retry_delays.has(errand) { @later_tries } else { @first_tries }
     agenda.add(@ledger, errand, now)
+  }
+}
+
+pub fn Outbox.catch_up(edit self, request: Request, picks: [Pick], now: Moment) {
+  proved require @ledger.can_catch_up(request, picks)
+
+  @ledger.catch_up(request, picks)
+  for pick in picks {
+    for supplier in pick.suppliers {
+      errand = Errand { tender: pick.tender, supplier }
+      edit agenda = if @retry_delays.has(errand) { @later_tries } else { @first_tries }
+      agenda.add(@ledger, errand, now)
+    }
   }
 }
 

@@ -9,6 +9,7 @@ type Ending = delivered | refused | lost | unconfirmed | paused
 
 type Step =
   | publish(Lot, Terms, Set<Person>)
+  | catch_up(Set<Person>)
   | send
   | end_call(u8, Ending)
   | release_retries
@@ -41,6 +42,7 @@ fn World.take_step(edit self, step: Step) {
   now = day(@today)
   match step {
     :publish(lot, terms, people) => @publish(lot.name, terms, people)
+    :catch_up(people) => @catch_up(people)
     :send => _ = @send()
     :end_call(which, ending) => if @calls.size > 0 { @end_call(Int(which) % @calls.size, ending) }
     :release_retries => {
@@ -73,6 +75,25 @@ fn World.publish(edit self, id: Str, terms: Terms, people: Set<Person>) {
   @outbox.publish(tender, matches, day(@today))
   @published[id] = tender
   @matches[id] = matches
+}
+
+// Picks every open tender for these people, unless they have a letter of it.
+fn World.catch_up(edit self, people: Set<Person>) {
+  var picks = List<Pick>()
+  for id, tender in @published {
+    missed = people.map(person => supplier(person.name)).filter(to => {
+      has_letter = @matches[id].has(to) or @begun.has(Errand { tender: id, supplier: to })
+      expect @outbox.ledger.dossiers[id].has_letter_for(to) == has_letter
+      tender.status is :open and not has_letter
+    })
+
+    @matches[id].extend(missed)
+    picks.push(Pick { tender: id, version: tender.version, suppliers: missed })
+  }
+
+  request = Request { id: "C-{@outbox.ledger.requests.size}" }
+  if not @outbox.ledger.can_catch_up(request, picks) { panic("the ledger can't take that request") }
+  @outbox.catch_up(request, picks, day(@today))
 }
 
 fn World.send(edit self) -> Bool {
@@ -223,6 +244,16 @@ test "a refused notice is set aside until the tender changes" {
 
   outbox.publish(Tender { ..bridge(), version: 2 }, [], day(0))
   expect not outbox.is_idle() and outbox.take_next(day(0)) == errand
+}
+
+test "a request doesn't bring back another supplier's refused notice of the same tender" {
+  var world = World { outbox: Outbox.new(Ledger.new(), day(0)) }
+  world.publish("T-1", Terms { status: :open, deadline: 3, is_large: false }, Set.of([Person.ann]))
+  expect world.send()
+  world.end_call(0, :refused)
+  world.catch_up(Set.of(Person.all))
+  while world.send() {}
+  expect world.calls.map(call => call.letter.to) == [supplier("bo"), supplier("cy")]
 }
 
 test "a tender that only seemed closed goes first again when the clock is put back" {
