@@ -4,13 +4,17 @@
 // same change in memory, and a replay sees the changes in the order that they were made.
 import error
 import tasks
+import ./catalog { Catalog }
 import ./dossier { Arrival, Outcome }
+import ./index { Index }
 import ./journal
 import ./ledger { Errand, Ledger }
 import ./letter { Letter }
 import ./matching { Matched }
 import ./outbox { Outbox }
 import ./pace { Pace }
+import ./picking
+import ./request { Novelty, Request }
 
 pub data Job { errand: Errand, letter: Letter, is_short: Bool }
 
@@ -21,6 +25,8 @@ pub const changed = tasks.Notify.new()
 
 pub shared port Desk = State {
   publish,
+  compare_request,
+  catch_up,
   end_feed,
   advise,
   take_job,
@@ -33,14 +39,15 @@ pub shared port Desk = State {
 
 pub type State {
   outbox: Outbox,
+  catalog: Catalog,
   pace: Pace,
   free_senders: Int,
   has_feed_ended: Bool = false,
   // Whether the latest call to end was a retry that failed again.
   has_retry_failed: Bool = false,
 }
-  // These three are the changes that the journal records, and the ledger has no others.
-  claim every method except [publish, take_job, finish] {
+  // These four are the changes that the journal records, and the ledger has no others.
+  claim every method except [publish, catch_up, take_job, finish] {
     identical(@outbox.ledger, old @outbox.ledger)
   }
   claim every method except [end_feed] { @has_feed_ended == old @has_feed_ended }
@@ -58,7 +65,9 @@ pub type State {
 pub fn State.new(take ledger: Ledger, pace: Pace, senders: Int) -> State {
   claim not result.has_feed_ended and identical(result.outbox.ledger, old ledger)
 
-  State { outbox: Outbox.new(ledger, Clock.now()), pace, free_senders: senders }
+  var catalog = Catalog.new()
+  for _, dossier in ledger.dossiers { catalog.put(dossier.latest()) }
+  State { outbox: Outbox.new(ledger, Clock.now()), catalog, pace, free_senders: senders }
 }
 
 // Does nothing unless the version is newer than any so far.
@@ -77,10 +86,31 @@ pub fn State.publish(edit self, matched: Matched) -> Arrival fails error.Error {
   if arrival is :newer {
     journal.write(:change(:published(matched)))
     @outbox.publish(matched.tender, matched.suppliers, Clock.now())
+    @catalog.put(matched.tender)
     changed.wake_all()
   }
 
   arrival
+}
+
+pub fn State.compare_request(self, request: Request) -> Novelty {
+  request.compare(@outbox.ledger.requests)
+}
+
+// Saves a new request with its picks, and returns how many letters they come to.
+pub fn State.catch_up(edit self, request: Request, index: Index) -> Int fails error.Error {
+  require not @outbox.ledger.requests.has(request.id)
+
+  now = Clock.now()
+  dossiers = @outbox.ledger.dossiers
+  picks = picking.pick(request, index, edit @catalog, now, (id, to) => {
+    dossiers[id].has_letter_for(to)
+  })
+
+  journal.write(:caught_up(request, picks))
+  @outbox.catch_up(request, picks, now)
+  changed.wake_all()
+  picks.sum(pick => pick.suppliers.size)
 }
 
 pub fn State.end_feed(edit self) {

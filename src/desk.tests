@@ -1,5 +1,6 @@
 import system { FakeDisk }
 import server/wal
+import ./interest { Interest }
 import ./samples { bridge, day, supplier }
 import ./tender { Status, Tender }
 
@@ -13,8 +14,11 @@ type Ending = delivered | refused | lost
 // Versions come in any order, so some are late, repeated or conflicting.
 data Edition { lot: Lot, version: Small, status: Status, deadline: Small, people: Set<Person> }
 
-// A version arrives, a call starts, and one of the calls that are under way may end.
-data Round { edition: Edition?, which_call: u8, ending: Ending? }
+// A request from some people, who are interested in everything.
+data Asking { people: Set<Person>, limit: Small }
+
+// A version and a request arrive, a call starts, and one of the calls that are under way may end.
+data Round { edition: Edition?, asking: Asking?, which_call: u8, ending: Ending? }
 
 type Rounds = List<Round> where it.size <= 12
 
@@ -32,6 +36,16 @@ fn Edition.matched(self) -> Matched {
 
 fn State.play(edit self, edit calls: List<Job>, round: Round) {
   if round.edition is some(edition) { _ = @publish(edition.matched()) }
+  if round.asking is some(asking) {
+    var index = Index.new()
+    for person in asking.people {
+      index.save(Interest { supplier: supplier(person.name), name: "all" })
+    }
+
+    id = "C-{@outbox.ledger.requests.size}"
+    _ = @catch_up(Request { id, limit: Int(asking.limit) }, index)
+  }
+
   @outbox.release_retries(MonotonicTime.distant_future(), Clock.now())
   if @take_job() is some(job) { calls.push(job) }
 

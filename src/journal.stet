@@ -7,12 +7,14 @@ import ./dossier { Outcome }
 import ./index { Index }
 import ./ledger { Errand, Ledger }
 import ./matching { Change }
+import ./request { Pick, Request }
 
 pub type Entry =
   | change(Change)  // A tender is saved with its matches, so a replay doesn't search again.
   | began(Errand)   // Which notice it was follows from the entries before this one.
   | finished(Errand, Outcome)
   | began_short(Errand)  // Only the run knew that a short notice was next, and not the whole.
+  | caught_up(Request, List<Pick>)  // One entry has all the picks, so a crash keeps all or none.
 
 pub Entry is Bytes { is_saved = true }
 
@@ -51,6 +53,7 @@ fn Recovered.replay(edit self, entry: Entry) -> Bool {
     :finished(errand, outcome) => result == (old @ledger).is_sending(errand)
       and (not result or @ledger.contact(errand)?.outcome == outcome)
       and @ledger.changes_only_contact(old @ledger, errand)
+    :caught_up(request, picks) => result == (old @ledger).can_catch_up(request, picks)
   }
 
   match entry {
@@ -65,6 +68,10 @@ fn Recovered.replay(edit self, entry: Entry) -> Bool {
     :finished(errand, outcome) => {
       if not @ledger.is_sending(errand) { return false }
       @ledger.finish(errand, outcome)
+    }
+    :caught_up(request, picks) => {
+      if not @ledger.can_catch_up(request, picks) { return false }
+      @ledger.catch_up(request, picks)
     }
   }
 

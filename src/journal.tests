@@ -74,6 +74,25 @@ test "a journal that has a version twice is refused" {
   expect open("data") fails error.Error { cause: :damaged, .. }
 }
 
+test "a journal is refused if it has a request twice, or a pick that couldn't have been made" {
+  published = Entry.change(:published(Matched { tender: bridge(), suppliers: [supplier("ann")] }))
+  pick = Pick { tender: "T-1", version: 1, suppliers: [supplier("bo")] }
+  append([published, :caught_up(Request { id: "C-1" }, [pick])])
+  expect open("data").1.ledger.turns.keys() == [errand("ann"), errand("bo")]
+
+  other = Pick { ..pick, suppliers: [supplier("cy")] }
+  append([
+    each(
+      Entry.caught_up(Request { id: "C-1" }, []),
+      Entry.caught_up(Request { id: "C-2" }, [pick]),
+      Entry.caught_up(Request { id: "C-2" }, [Pick { ..other, tender: "T-2" }]),
+      Entry.caught_up(Request { id: "C-2" }, [Pick { ..other, version: 2 }]),
+    ),
+  ])
+
+  expect open("data") fails error.Error { cause: :damaged, .. }
+}
+
 // If one were refused now, no run could open a journal that has it.
 test "an excluded phrase that an earlier release saved is still read" {
   saved = each("\u{fe0f}", "\u{301}", "\u{3164}", "\u{fe0f} \u{fe0f}", "\u{fe0f}asbestos")

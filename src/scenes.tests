@@ -5,7 +5,10 @@ import server/scenarios {
 }
 import ./fake_mail { FakeMail, deliveries }
 import ./main
-import ./samples { bridge, codes, day, interest_line, removal_line, tender_line }
+import ./request { Request }
+import ./samples {
+  bridge, codes, day, interest_line, removal_line, request_line, supplier, tender_line,
+}
 import ./tender { Status, Tender }
 
 with scenarios, Peers = FakeMail {}
@@ -751,5 +754,95 @@ test "amendments race with a flaky service's late and lost replies" {
     wait(30s)  // Any late calls arrive.
     expect_cancellations(Peers.delivered.map(mail => mail.to).join(" "))
     expect Peers.delivered.size >= 2
+  })
+}
+
+fn ask(id: Str, name: Str? = none, limit: request.Limit? = none) -> Text {
+  request_line(Request { id, supplier: name.map(who => supplier(who)), limit })
+}
+
+// Tenders T-1, T-2 and so on, which close on these days.
+fn tenders_closing(days: [u8]) -> Text {
+  var lines = ""
+  for at, number in days {
+    lines.add(tender_line(Tender { ..bridge(), id: "T-{at + 1}", deadline: day(number) }))
+  }
+
+  lines
+}
+
+fn request_receipts(stdout: Str) -> List<Str> {
+  stdout.lines().filter(line => line.starts_with("catch-up "))
+}
+
+test "a supplier catches up on an earlier run's tenders, and then hears of a cancellation" {
+  with_worker(() => {
+    expect run_command(run, input: tenders_closing([30, 20])).exit_code == 0
+    ended = run_command("{run} --senders 1", input: builders("ann") + ask("C-1", "ann"))
+    expect ended.exit_code == 0
+      and ended.stdout.lines()[0] == `catch-up "C-1": saved, with 2 to send`
+    expect run_command(run, input: removal_line("ann", "works") + cancellation(2)).exit_code == 0
+    expect delivered() == ["ann T-2 v1 whole", "ann T-1 v1 whole", "ann T-1 v2 cancellation"]
+  })
+}
+
+test "a request that picked nothing doesn't pick afresh when the feed is sent again" {
+  with_worker(() => {
+    works = interest_line("ann", "works")
+    feed =
+      works + ask("C-1", "ann") + works.replace(`["works"]`, `["services"]`) + tender_line(bridge())
+    first = run_command(run, input: feed)
+    expect first.exit_code == 0
+      and first.stdout.lines()
+        == [`catch-up "C-1": saved, with 0 to send`, `"T-1" version 1: saved, with 0 matching`]
+
+    expect run_command(run, input: feed) == CommandResult {
+      stdout: "catch-up \"C-1\": skipped, as it's already saved\n"
+        + "\"T-1\" version 1: skipped, as it's already saved\n",
+    }
+
+    expect Peers.call_times.is_empty()
+  })
+}
+
+test "letters that are waiting or under way aren't picked again, and outlast a kill" {
+  with_worker(() => {
+    Peers.statuses["ann"] = 503
+    worker = start_command(run)
+    worker.type_text(tenders_closing([10, 20, 30]) + builders("ann") + ask("C-1", "ann", 2))
+    wait(each(0s, 1m))
+    worker.type_text(ask("C-2", "ann") + ask("C-3"))
+    wait(1s)
+    worker.signal(:kill)
+    expect worker.wait_for_exit(1s) is not none
+    expect request_receipts(worker.stdout()) == [
+      `catch-up "C-1": saved, with 2 to send`,
+      `catch-up "C-2": saved, with 1 to send`,
+      `catch-up "C-3": saved, with 0 to send`,
+    ]
+
+    Peers.statuses.clear()
+    expect run_command(run).exit_code == 0
+    expect delivered() == ["ann T-1 v1 whole", "ann T-2 v1 whole", "ann T-3 v1 whole"]
+  })
+}
+
+test "after a restart, a request's id is rejected for other terms, but not for another spelling" {
+  with_worker(() => {
+    line = `{"type":"catch_up","id":"T-1","supplier":"ann@example.com",`
+      + `"closes_after":"2027-03-02T12:00:00.123456789Z"}`
+      + "\n"
+    expect run_command(run, input: tender_line(bridge()) + line).exit_code == 0
+
+    respelled = line.replace("ann", "Ann").replace("T12", "T14").replace("Z", "+02:00")
+    expect run_command(run, input: builders("ann") + respelled + ask("T-1", "ann"))
+      == CommandResult {
+        exit_code: 1,
+        stdout: "catch-up \"T-1\": skipped, as it's already saved\n"
+          + "catch-up \"T-1\": rejected, as that id is saved with other terms\n",
+        stderr: "tenders: lines rejected: 1, notices refused: 0\n",
+      }
+
+    expect Peers.call_times.is_empty()
   })
 }

@@ -66,6 +66,10 @@ fn take_in(edit index: Index) -> Int {
   }
 
   claim before Console.line(_) {
+    after Desk.catch_up returned _ { journal.sync returned _ }
+  }
+
+  claim before Console.line(_) {
     after save_interest_change returned _ { journal.sync returned _ }
   }
 
@@ -87,8 +91,15 @@ fn take_in(edit index: Index) -> Int {
       }
 
       request = stretch.request else continue
-      conflicts += 1
-      receipts.push("{request.label()}: rejected, as only `match` takes requests so far")
+      novelty = Desk.compare_request(request)
+      if novelty is :conflicting { conflicts += 1 }
+      news: LogLine = match novelty {
+        :new => "saved, with {Desk.catch_up(request, index)} to send"
+        :repeated => "skipped, as it's already saved"
+        :conflicting => "rejected, as that id is saved with other terms"
+      }
+
+      receipts.push("{request.label()}: {news}")
     }
 
     // Whoever writes the feed can rely on a receipt, and needn't send the lines up to it again.
