@@ -60,6 +60,17 @@ type Person = ann | bo
 type Trade = works | food
 data Terms { trade: Trade, status: Status, is_postponed: Bool }
 
+fn Terms.line(self, id: Str, version: tender.Version) -> Text {
+  tender_line(Tender {
+    ..bridge(),
+    id,
+    version,
+    status: @status,
+    categories: codes(@trade.name),
+    deadline: day(if @is_postponed { 40 } else { 30 }),
+  })
+}
+
 // One run of the worker, which saves or removes some interests and then gets the next version.
 data Session { saved: List<(Person, Trade)>, removed: List<(Person, Trade)>, terms: Terms }
 
@@ -81,13 +92,7 @@ fn check_sessions(sessions: [Session]) {
       }
 
       terms = session.terms
-      input.add(tender_line(Tender {
-        ..bridge(),
-        version: at + 1,
-        status: terms.status,
-        categories: codes(terms.trade.name),
-        deadline: day(if terms.is_postponed { 40 } else { 30 }),
-      }))
+      input.add(terms.line("T-1", at + 1))
 
       expected = Person.all.filter(person => if known.get(person) is some(told) {
         told != terms
@@ -844,5 +849,200 @@ test "after a restart, a request's id is rejected for other terms, but not for a
       }
 
     expect Peers.call_times.is_empty()
+  })
+}
+
+// One run of the worker, which gets some interests, the next version of a tender, and a request.
+// There are few ids, so that some requests are repeated or conflicting.
+data Visit {
+  saved: List<(Person, Trade)>,
+  removed: (Person, Trade)?,
+  edition: (Few, Terms)?,
+  id: Few,
+  asking: Asking,
+}
+
+data Asking { person: Person?, is_limited: Bool }
+type Visits = List<Visit> where it.size <= 6
+
+// The model of all that's saved. `known` has the terms that each was last told of each tender.
+data Office {
+  interests: Set<(Person, Trade)> = Set(),
+  tenders: Map<Few, Terms> = Map(),
+  requests: Map<Few, Asking> = Map(),
+  known: Map<(Person, Few), Terms> = Map(),
+}
+
+fn Office.suits(self, person: Person, terms: Terms) -> Bool {
+  terms.status is :open and @interests.has((person, terms.trade))
+}
+
+// Returns who hears of the new version.
+fn Office.publish(edit self, lot: Few, terms: Terms) -> List<(Person, Few)> {
+  @tenders[lot] = terms
+  Person.all.map(person => (person, lot)).filter(pair => {
+    if @known.get(pair) is some(told) { told != terms } else { @suits(pair.0, terms) }
+  })
+}
+
+fn Office.picks(self, asking: Asking) -> List<(Person, Few)> {
+  lots = @tenders.keys().sorted_by(lot => (@tenders[lot].is_postponed, lot))
+  Person.all.filter(person => (asking.person else person) == person).flat_map(person => {
+    missed = lots.filter(lot => @suits(person, @tenders[lot]) and not @known.has((person, lot)))
+    missed.first_items(if asking.is_limited { 1 } else { missed.size }).map(lot => (person, lot))
+  })
+}
+
+test "across restarts, requests send just the letters that a plain model names" (visits: Visits) {
+  with_worker(() => {
+    var office = Office {}, input = ""
+
+    // Every tender is published before anyone is interested.
+    for lot in u8(0)..=4 {
+      terms = Terms { trade: :works, status: :open, is_postponed: lot < 2 }
+      _ = office.publish(lot, terms)
+      input.add(terms.line("T-{lot}", 1))
+    }
+
+    for at, visit in visits {
+      for (person, trade) in visit.saved {
+        input.add(interest_line(person.name, trade.name))
+        office.interests.add((person, trade))
+      }
+
+      if visit.removed is some((person, trade)) {
+        input.add(removal_line(person.name, trade.name))
+        office.interests.swap_remove((person, trade))
+      }
+
+      var expected = List<(Person, Few)>()
+      if visit.edition is some((lot, terms)) {
+        input.add(terms.line("T-{lot}", at + 2))
+        expected = office.publish(lot, terms)
+        for pair in expected { office.known[pair] = terms }
+      }
+
+      asking = visit.asking
+      input.add(ask("C-{visit.id}", asking.person?.name, if asking.is_limited { 1 } else { none }))
+      news = if office.requests.get(visit.id) is some(saved) {
+        if saved == asking { "skipped" } else { "rejected" }
+      } else {
+        office.requests[visit.id] = asking
+        picks = office.picks(asking)
+        for pair in picks { office.known[pair] = office.tenders[pair.1] }
+        expected.extend(picks)
+        "saved, with {picks.size} to send"
+      }
+
+      earlier = Peers.delivered.size
+      ended = run_command(run, input: replace(edit input, ""))
+      expect (ended.exit_code == 1) == (news == "rejected") and ended.exit_code <= 1
+      expect ended.stdout.contains("catch-up \"C-{visit.id}\": {news}")
+      expect Peers.delivered[earlier..].map(mail => "{mail.to} {mail.tender}").sorted()
+        == expected.map(((person, lot)) => "{person.name} T-{lot}").sorted()
+    }
+  })
+}
+
+test "whatever fails, a request takes effect once when the feed is sent again" {
+  with_worker(() => {
+    feed = tenders_closing([30, 10, 20]) + builders("ann bo") + ask("C-1", limit: 2)
+    _ = simulate(() => run_command(run, input: feed))
+    expect run_command(run, input: feed).exit_code == 0
+    expect delivered().sorted()
+      == ["ann T-2 v1 whole", "ann T-3 v1 whole", "bo T-2 v1 whole", "bo T-3 v1 whole"]
+  })
+}
+
+test "whatever fails, a request is saved whole or not at all, and is saved if it got a receipt" {
+  with_worker(() => {
+    expect run_command(run, input: tenders_closing([30, 20]) + builders("ann bo")).exit_code == 0
+    ended = simulate(() => run_command(run, input: ask("C-1")))
+    expect run_command(run).exit_code == 0
+    expect Peers.delivered.size == 4 or (Peers.delivered.is_empty() and ended.stdout == "")
+  })
+}
+
+test "whatever fails in a request, whoever it told also gets the cancellation" {
+  with_worker(() => {
+    _ = simulate(
+      () => run_command(run, input: tender_line(bridge()) + builders("ann bo") + ask("C-1"))
+    )
+    told = Peers.delivered.map(mail => mail.to).join(" ")
+    expect run_command(run, input: cancellation(2)).exit_code == 0
+    expect_cancellations(told)
+  })
+}
+
+test "an amendment before a picked letter starts is sent whole, or not at all if it doesn't match" {
+  with_worker(() => {
+    worker = start_command("{run} --rate 1 --per 10s")
+    worker.type_text(tender_line(bridge()) + builders("ann bo cy") + interest_line("cy", "it"))
+    worker.type_text(ask("C-1"))
+    expect becomes_true(1m, () => Peers.delivered.size == 1)
+    worker.type_text(tender_line(Tender { ..bridge(), version: 2, categories: codes("it") }))
+    worker.close_input()
+    expect worker.wait_for_exit(1m) == 0
+    expect delivered() == ["ann T-1 v1 whole", "cy T-1 v2 whole", "ann T-1 v2 amendment"]
+  })
+}
+
+test "a request neither picks nor retries a letter that was refused" {
+  with_worker(() => {
+    Peers.statuses["ann"] = 403
+    worker = start_command(run)
+    worker.type_text(builders("ann") + tender_line(bridge()))
+    wait(1s)
+    worker.type_text(builders("bo") + ask("C-1"))
+    worker.close_input()
+    expect worker.wait_for_exit(1m) == 1 and Peers.addressees == ["ann", "bo"]
+    expect request_receipts(worker.stdout()) == [`catch-up "C-1": saved, with 1 to send`]
+  })
+}
+
+test "a request goes by the clock when it's taken in, even one that has been put back" {
+  with_worker(() => {
+    worker = start_command(run)
+    worker.type_text(tenders_closing([2, 30]) + builders("ann"))
+    for (id, shift) in [("C-1", 24h * 5), ("C-2", 24h * -5)] {
+      move_clock(shift)
+      worker.type_text(ask(id))
+      wait(1s)
+    }
+
+    worker.close_input()
+    expect worker.wait_for_exit(1s) == 0
+    expect delivered() == ["ann T-2 v1 whole", "ann T-1 v1 whole"]
+  })
+}
+
+test "requests and amendments race with a flaky service's late and lost replies" {
+  with_worker(() => {
+    set_peer("mail", :flaky(40))
+    simulate(only: [], () => {
+      worker = start_command(run)
+      worker.type_text(tenders_closing([10, 20]) + builders("ann bo cy") + ask("C-0", limit: 1))
+      expect becomes_true(10m, () => Peers.delivered.size > 0)
+      for version in 2..=3 {
+        worker.type_text(ask("C-{version}"))
+        worker.type_text(tender_line(Tender { ..bridge(), version, deadline: day(u8(version)) }))
+        wait(250ms)
+      }
+
+      worker.type_text(cancellation(4) + ask("C-4"))
+      worker.close_input()
+      wait(40s)
+      set_peer("mail", :ok)
+      expect worker.wait_for_exit(10m) == 0
+    })
+
+    wait(30s)  // Any late calls arrive.
+    first = Peers.delivered.filter(mail => mail.tender == "T-1")
+    second = Peers.delivered.filter(mail => mail.tender == "T-2")
+    for mail in first {
+      expect first.last_where(other => other.to == mail.to)?.kind == "cancellation"
+    }
+
+    expect second.map(mail => mail.to).sorted() == ["ann", "bo", "cy"]
   })
 }
