@@ -1,7 +1,8 @@
 // Works out which tenders a catch-up request picks for whom.
+import parallel
 import ./catalog { Catalog }
 import ./index { Index }
-import ./interest { Supplier }
+import ./interest { Interest, Supplier }
 import ./request { Limit, Pick, Request }
 import ./tender { Tender }
 
@@ -24,10 +25,15 @@ fn find_missed(
   catalog: Catalog,
   has_letter: fn(Text, Supplier) -> Bool,
 ) -> Map<Size, Set<Supplier>> {
-  var missed = Map<Size, Set<Supplier>>()
+  var interests = List<Interest>()
   for _, interest in index.interests {
-    if request.supplier is some(only) and only != interest.supplier { continue }
-    for place in catalog.matches(interest) {
+    if request.is_for(interest.supplier) { interests.push(interest) }
+  }
+
+  matches = parallel.map(interests, interest => catalog.matches(interest))
+  var missed = Map<Size, Set<Supplier>>()
+  for at, interest in interests {
+    for place in matches[at] {
       tender = catalog.tenders[place]
       if request.closes_after is some(time) and tender.deadline <= time { continue }
       if not has_letter(tender.id, interest.supplier) {

@@ -14,6 +14,10 @@ pub data Request {
 
 pub Request is Json
 
+pub fn Request.is_for(self, supplier: Supplier) -> Bool {
+  @supplier is none or @supplier == supplier
+}
+
 // Begins a line about the request. The id is quoted as a tender's is, even if it's a plain word.
 pub fn Request.label(self) -> LogLine { "catch-up {quoted_line(@id)}" }
 
