@@ -69,4 +69,6 @@ None.
   though calls that start before the first reply may go ahead of them.
 - A `Retry-After` of more than a day counts as a day.
 - Calls are 5% further apart than the rate needs, and the first waits for one such gap.
+- No call is made while a request is being worked out, and that time doesn't count toward the gap between
+  two calls, or toward a pause.
 - Addresses are compared and sent in lower case, and categories and regions are shown in lower case.

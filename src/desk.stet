@@ -101,6 +101,7 @@ pub fn State.compare_request(self, request: Request) -> Novelty {
 pub fn State.catch_up(edit self, request: Request, index: Index) -> Int fails error.Error {
   require not @outbox.ledger.requests.has(request.id)
 
+  started = Clock.monotonic()
   now = Clock.now()
   dossiers = @outbox.ledger.dossiers
   picks = picking.pick(request, index, edit @catalog, now, (id, to) => {
@@ -109,6 +110,10 @@ pub fn State.catch_up(edit self, request: Request, index: Index) -> Int fails er
 
   journal.write(:caught_up(request, picks))
   @outbox.catch_up(request, picks, now)
+
+  // A large request keeps the senders from running for seconds. A call that had been allowed but
+  // not yet made then goes late, so the next one has to as well.
+  @pace.hold(@pace.next_call + (Clock.monotonic() - started))
   changed.wake_all()
   picks.sum(pick => pick.suppliers.size)
 }

@@ -90,3 +90,19 @@ test "a restart has the same ledger, and repeats each unanswered letter exactly"
     expect unanswered.all(job => letters.has(job.letter))
   }
 }
+
+test "the time that a request takes doesn't count toward the gap between two calls" {
+  (log, recovered) = journal.open("data")
+  start = Clock.monotonic()
+  var state = State.new(recovered.ledger, Pace.new(1, 1s, start), 1)
+  with wal.Wal = take log {
+    journal.while_syncing(() => {
+      // It seems to have begun 3 s before it ends.
+      _ = tasks.sleep(3s)
+      Clock.monotonic.answer_next(Clock.monotonic() - 3s)
+      _ = state.catch_up(Request { id: "C-1" }, Index.new())
+    })
+  }
+
+  expect state.pace.next_call == start + 3s + state.pace.gap
+}
