@@ -3,6 +3,7 @@
 
 The worker is also killed in the middle of its work, and given the feed again.
 """
+import collections
 import json
 import os
 import random
@@ -90,6 +91,24 @@ def test_match():
         assert report["suppliers"] == check_every_interest(tender), tender["id"]
 
 
+def test_catch_up():
+    """Asks for each supplier's first two tenders, and then for the rest."""
+    tenders = [new_tender(number) for number in range(100)]
+    requests = [{"type": "catch_up", "id": "first", "limit": 2}, {"type": "catch_up", "id": "rest"}]
+    printed = subprocess.check_output([PROGRAM, "match"], input=lines(tenders + interests + requests))
+
+    expected, counts = {"first": [], "rest": []}, collections.Counter()
+    for tender in sorted(tenders, key=lambda tender: (tender["deadline"], tender["id"])):
+        matches = check_every_interest(tender)
+        counts.update(matches)
+        for name, picks in expected.items():
+            suppliers = [each for each in matches if (counts[each] <= 2) == (name == "first")]
+            if suppliers:
+                picks.append({"catch_up": name, "tender": tender["id"], "version": 1, "suppliers": suppliers})
+    reports = [json.loads(line) for line in printed.splitlines()]
+    assert reports[len(tenders):] == expected["first"] + expected["rest"]
+
+
 def test_long_fields():
     """Makes each field very long in turn. Time in the square of its length would be minutes."""
     size = 200_000
@@ -116,6 +135,10 @@ def test_long_fields():
         feed = lines([interest, {**new_tender(0), **offered}])
         printed = subprocess.check_output([PROGRAM, "match"], input=feed, timeout=20)
         assert json.loads(printed)["suppliers"] == ["ann@example.com"], [*wanted, *offered]
+
+        feed = lines([{**new_tender(0), **offered}, interest, {"type": "catch_up", "id": "C-1"}])
+        printed = subprocess.check_output([PROGRAM, "match"], input=feed, timeout=20)
+        assert json.loads(printed.splitlines()[1])["suppliers"] == ["ann@example.com"], [*wanted, *offered]
 
 
 def test_run():
@@ -164,5 +187,6 @@ def test_run():
 
 interests = [new_interest(number) for number in range(20_000)]
 test_match()
+test_catch_up()
 test_long_fields()
 test_run()
