@@ -1,8 +1,9 @@
 // The latest version of every tender, indexed so that an interest is checked against only a few.
 //
 // Only `refresh` adds to the index, so a feed with no catch-up requests doesn't pay for that.
+import ./code
 import ./interest { Interest }
-import ./postings { Postings, outer_paths, paths_above, paths_of }
+import ./postings { CodePath, Postings, is_above, is_path_of, outer_paths, paths_above, paths_of }
 import ./tender { Tender }
 import ./words { Words }
 
@@ -16,13 +17,43 @@ pub type Catalog {
   by_region: Postings<Size> = Postings.new(),
   by_outer_region: Postings<Size> = Postings.new(),
 }
+  claim @words.size == @tenders.size
+  claim every place, tender in @tenders { @places.get(tender.id) == place }
+  claim every id, place in @places { place < @tenders.size and @tenders[place].id == id }
+  // The words are never an earlier version's.
+  claim every place, tender in @tenders {
+    if @words[place] is some(words) { identical(words, tender.words()) }
+  }
+  claim every place, tender in @tenders {
+    every path: CodePath {
+      if @words[place] is not none {
+        (not is_above(path, tender.categories) or @by_category.lists_under(path, place))
+          and if is_path_of(path, tender.regions) {
+            @by_region.lists_under(path, place)
+          } else {
+            not is_above(path, tender.regions) or @by_outer_region.lists_under(path, place)
+          }
+      }
+    }
+  }
 
-pub fn Catalog.new() -> Catalog { Catalog {} }
+pub spec fn Catalog.is_listed(self, place: Int) -> Bool { @words.get(place) is some(some(_)) }
+
+pub fn Catalog.new() -> Catalog {
+  claim every id: Text { result.latest(id) is none }
+
+  Catalog {}
+}
 
 pub fn Catalog.latest(self, id: Str) -> read Tender? { @tenders[try @places.get(id)] }
 
 // Replaces any tender of the same id.
 pub fn Catalog.put(edit self, take tender: Tender) {
+  claim @latest((old tender).id) is some(saved) and saved == old tender
+  claim every other: Text {
+    other == (old tender).id or @latest(other) == (old self).latest(other)
+  }
+
   if @places.get(tender.id) is some(place) {
     if @words[place] is not none { @unlist(place) }
     @tenders[place] = tender
@@ -35,6 +66,12 @@ pub fn Catalog.put(edit self, take tender: Tender) {
 
 // Lists just the tenders that are open now, even if the clock has been put back.
 pub fn Catalog.refresh(edit self, now: Moment) {
+  claim identical(@tenders, old @tenders)
+  claim every id: Text { @latest(id) == (old self).latest(id) }
+  claim every place, tender in @tenders {
+    @is_listed(place) == (tender.status is :open and tender.deadline > now)
+  }
+
   for place in 0..@tenders.size {
     is_open = @tenders[place].status is :open and @tenders[place].deadline > now
     if is_open == (@words[place] is not none) { continue }
@@ -43,6 +80,10 @@ pub fn Catalog.refresh(edit self, now: Moment) {
 }
 
 fn Catalog.list(edit self, place: Size) {
+  claim every other: Int {
+    @is_listed(other) == (other == place or (old self).is_listed(other))
+  }
+
   tender = @tenders[place]
   @by_category.add(place, paths_above(tender.categories))
   @by_region.add(place, paths_of(tender.regions))
@@ -51,6 +92,10 @@ fn Catalog.list(edit self, place: Size) {
 }
 
 fn Catalog.unlist(edit self, place: Size) {
+  claim every other: Int {
+    @is_listed(other) == (other != place and (old self).is_listed(other))
+  }
+
   tender = @tenders[place]
   @words[place] = none
   @by_category.remove(place, paths_above(tender.categories))
@@ -60,6 +105,12 @@ fn Catalog.unlist(edit self, place: Size) {
 
 // Returns the places of the listed tenders that match the interest, some perhaps more than once.
 pub fn Catalog.matches(self, interest: Interest) -> List<Size> {
+  // They're exactly those that checking every listed tender would find.
+  claim every place in result { place < @tenders.size }
+  claim every place, tender in @tenders {
+    result.has(place) == (@is_listed(place) and interest.matches(tender, tender.words()))
+  }
+
   @candidates(interest).filter(place => {
     words = @words[place] else panic("only a listed tender is a candidate")
     interest.matches(@tenders[place], words)
@@ -68,6 +119,36 @@ pub fn Catalog.matches(self, interest: Interest) -> List<Size> {
 
 // A match is listed both by category and by region, so the shorter list will do.
 fn Catalog.candidates(self, interest: Interest) -> List<Size> {
+  claim every place, tender in @tenders {
+    if @is_listed(place)
+        and code.accepts(interest.categories, tender.categories)
+        and code.overlap(interest.regions, tender.regions) {
+      result.has(place)
+    }
+  }
+
+  prove every tender in @tenders {
+    if code.accepts(interest.categories, tender.categories) {
+      any path: CodePath {
+        is_path_of(path, interest.categories) and is_above(path, tender.categories)
+      }
+    }
+  } by {
+    postings.accepted_is_below(interest.categories, tender.categories)
+  }
+
+  prove every tender in @tenders {
+    if code.overlap(interest.regions, tender.regions) {
+      any path: CodePath {
+        (is_path_of(path, interest.regions) and is_above(path, tender.regions))
+          or (is_path_of(path, tender.regions) and is_above(path, interest.regions))
+      }
+    }
+  } by {
+    postings.accepted_is_below(interest.regions, tender.regions)
+    postings.accepted_is_below(tender.regions, interest.regions)
+  }
+
   categories = paths_of(interest.categories)
   broader = paths_above(interest.regions)
   regions = paths_of(interest.regions)
