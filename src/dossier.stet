@@ -101,11 +101,20 @@ pub fn Dossier.amend(edit self, take tender: Tender, matches: [Supplier]) {
 }
 
 // Adds suppliers whom the latest version has come to match since it was published.
-pub fn Dossier.add_matches(edit self, suppliers: [Supplier]) { @matches.extend(suppliers) }
+pub fn Dossier.add_matches(edit self, suppliers: [Supplier]) {
+  claim @versions == old @versions and identical(@contacts, old @contacts)
+  claim every supplier: Supplier {
+    @matches.has(supplier) == ((old @matches).has(supplier) or suppliers.has(supplier))
+  }
+
+  @matches.extend(suppliers)
+}
 
 // Returns whether the supplier has a letter of the tender: delivered, waiting, under way or
 // refused.
 pub fn Dossier.has_letter_for(self, supplier: Supplier) -> Bool {
+  claim result == (@contacts.has(supplier) or @owed_to(supplier) is not none)
+
   @matches.has(supplier) or @contacts.has(supplier)
 }
 

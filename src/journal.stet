@@ -54,6 +54,8 @@ fn Recovered.replay(edit self, entry: Entry) -> Bool {
       and (not result or @ledger.contact(errand)?.outcome == outcome)
       and @ledger.changes_only_contact(old @ledger, errand)
     :caught_up(request, picks) => result == (old @ledger).can_catch_up(request, picks)
+      and (not result or @ledger.records_request(old @ledger, request))
+      and (not result or @ledger.records_picks(old @ledger, picks))
   }
 
   match entry {

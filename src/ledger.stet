@@ -4,7 +4,7 @@ part ledger_terms
 
 import ./dossier { Arrival, Contact, Dossier, Notice, Outcome }
 import ./interest { Supplier }
-import ./request { Pick, Request }
+import ./request { Pick, Request, is_picked }
 import ./rotation { Rotation }
 import ./tender { Tender }
 
@@ -39,6 +39,10 @@ pub type Ledger {
   // No dossier is dropped or started afresh.
   claim every method {
     every id, was in old @dossiers { @dossiers.get(id) is some(dossier) and dossier.follows(was) }
+  }
+  // No request is forgotten or replaced, so none can take effect twice.
+  claim every method {
+    every id, request in old @requests { @requests.get(id) == request }
   }
 
 spec fn is_owed(dossiers: Map<Text, Dossier>, errand: Errand) -> Bool {
@@ -168,14 +172,65 @@ pub fn Ledger.can_catch_up(self, request: Request, picks: [Pick]) -> Bool {
 // Saves a request. Those whom it picked are then owed the tenders, like any other newcomers.
 pub fn Ledger.catch_up(edit self, request: Request, picks: [Pick]) {
   proved require @can_catch_up(request, picks)
+  claim @records_request(old self, request) and @records_picks(old self, picks)
+
+  // Each pick is a first letter. Nobody else is owed a new one, or loses their place.
+  claim every errand: Errand {
+    if is_picked(picks, errand.tender, errand.supplier) {
+      @turns.has(errand) and not (old @turns).has(errand) and @contact(errand) is none
+    } else {
+      @standing(errand) == (old self).standing(errand)
+    }
+  }
+
+  for at, pick in picks {
+    invariant identical(@requests, old @requests)
+    invariant @records_picks(old self, picks[..at])
+    invariant every errand: Errand {
+      is_picked(picks[..at], errand.tender, errand.supplier)
+        or @turns.get(errand) == (old @turns).get(errand)
+    }
+
+    @add_newcomers(pick)
+  }
 
   @requests[request.id] = request
-  for pick in picks { @add_newcomers(pick.tender, pick.suppliers) }
 }
 
-fn Ledger.add_newcomers(edit self, id: Text, suppliers: [Supplier]) {
-  @dossiers[id].add_matches(suppliers)
-  give_turns(edit @turns, edit @next_turn, id, @first_notices.line_up(suppliers))
+fn Ledger.add_newcomers(edit self, pick: Pick) {
+  proved require @dossiers.get(pick.tender) is some(dossier)
+    and every supplier in pick.suppliers { not dossier.contacts.has(supplier) }
+  claim @records_picks(old self, [pick])
+  claim every errand: Errand {
+    if errand.tender == pick.tender and pick.suppliers.has(errand.supplier) {
+      @turns.get(errand) is some(turn) and turn >= old @next_turn
+    } else {
+      @turns.get(errand) == (old @turns).get(errand)
+    }
+  }
+
+  // They take their turns in the rotation's order, and the first goes behind the rest next time.
+  claim every a: Errand {
+    every b: Errand {
+      if @has_joined(old self, a) and @has_joined(old self, b) and @turns[a] < @turns[b] {
+        (old self).lines_up_before(a, b)
+      }
+    }
+  }
+
+  claim every first: Errand {
+    every other: Errand {
+      if @has_joined(old self, first)
+          and @turns[first] == old @next_turn
+          and other != first
+          and @has_joined(old self, other) {
+        not @lines_up_before(first, other)
+      }
+    }
+  }
+
+  @dossiers[pick.tender].add_matches(pick.suppliers)
+  give_turns(edit @turns, edit @next_turn, pick.tender, @first_notices.line_up(pick.suppliers))
 }
 
 fn give_turns(edit turns: Map<Errand, Int>, edit next_turn: Int, tender: Str, line: [Supplier]) {

@@ -66,6 +66,29 @@ pub spec fn Ledger.records(self, before: Ledger, tender: Tender, matches: [Suppl
     }
 }
 
+// Says that just these picks were added to the matches, and nobody is counted as told of them.
+pub spec fn Ledger.records_picks(self, before: Ledger, picks: [Pick]) -> Bool {
+  every id: Text {
+    if before.dossiers.get(id) is some(was) {
+      @dossiers.get(id) is some(now)
+        and now.versions == was.versions
+        and identical(now.contacts, was.contacts)
+        and every supplier: Supplier {
+          now.matches.has(supplier) == (was.matches.has(supplier) or is_picked(picks, id, supplier))
+        }
+    } else {
+      not @dossiers.has(id)
+    }
+  }
+}
+
+// Says that this request was added, and that the others are as they were.
+pub spec fn Ledger.records_request(self, before: Ledger, request: Request) -> Bool {
+  @requests.get(request.id) == request and every other: Text {
+    other == request.id or @requests.get(other) == before.requests.get(other)
+  }
+}
+
 // Says that no version or match has changed, nor what anyone was told, apart from this one errand.
 pub spec fn Ledger.changes_only_contact(self, before: Ledger, errand: Errand) -> Bool {
   @differs_only_in(before, errand.tender)

@@ -4,7 +4,7 @@ import ./dossier { Outcome }
 import ./interest { Supplier }
 import ./ledger { Errand, Ledger }
 import ./letter { Letter }
-import ./request { Pick, Request }
+import ./request { Pick, Request, is_picked }
 import ./tender { Tender }
 
 const first_retry_delay = 1s
@@ -120,10 +120,28 @@ pub fn Outbox.publish(edit self, tender: Tender, matches: [Supplier], now: Momen
 
 pub fn Outbox.catch_up(edit self, request: Request, picks: [Pick], now: Moment) {
   proved require @ledger.can_catch_up(request, picks)
+  claim @ledger.records_request(old @ledger, request) and @ledger.records_picks(old @ledger, picks)
+
+  // No refused notice is tried again because of it.
+  claim identical(@set_aside, old @set_aside) and identical(@shortened, old @shortened)
 
   @ledger.catch_up(request, picks)
-  for pick in picks {
-    for supplier in pick.suppliers {
+  for at, pick in picks {
+    invariant every other: Errand {
+      if is_picked(picks[..at], other.tender, other.supplier) or (old self).is_waiting(other) {
+        (if @retry_delays.has(other) { @later_tries } else { @first_tries }).lists(@ledger, other)
+      }
+    }
+
+    for done, supplier in pick.suppliers {
+      invariant every other: Errand {
+        if is_picked(picks[..at], other.tender, other.supplier)
+            or (other.tender == pick.tender and pick.suppliers[..done].has(other.supplier))
+            or (old self).is_waiting(other) {
+          (if @retry_delays.has(other) { @later_tries } else { @first_tries }).lists(@ledger, other)
+        }
+      }
+
       errand = Errand { tender: pick.tender, supplier }
       edit agenda = if @retry_delays.has(errand) { @later_tries } else { @first_tries }
       agenda.add(@ledger, errand, now)

@@ -25,9 +25,16 @@ pub fn Request.label(self) -> LogLine { "catch-up {quoted_line(@id)}" }
 pub type Novelty = new | repeated | conflicting
 
 pub fn Request.compare(self, saved: Map<Text, Request>) -> Novelty {
+  claim (result is :new) == not saved.has(@id)
+  claim (result is :repeated) == (saved.get(@id) == self)
+
   known = saved.get(@id) else return :new
   if known == self { :repeated } else { :conflicting }
 }
 
 // A tender that a request has picked, and for whom.
 pub data Pick { tender: Text, version: Version, suppliers: List<Supplier> }
+
+pub spec fn is_picked(picks: [Pick], tender: Text, supplier: Supplier) -> Bool {
+  any pick in picks { pick.tender == tender and pick.suppliers.has(supplier) }
+}
