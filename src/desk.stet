@@ -46,6 +46,10 @@ pub type State {
   // Whether the latest call to end was a retry that failed again.
   has_retry_failed: Bool = false,
 }
+  // A request sees the latest version of every tender in the ledger, and no other.
+  claim every id: Text {
+    @catalog.latest(id) == @outbox.ledger.dossiers.get(id)?.latest()
+  }
   // These four are the changes that the journal records, and the ledger has no others.
   claim every method except [publish, catch_up, take_job, finish] {
     identical(@outbox.ledger, old @outbox.ledger)
@@ -100,6 +104,31 @@ pub fn State.compare_request(self, request: Request) -> Novelty {
 // Saves a new request with its picks, and returns how many letters they come to.
 pub fn State.catch_up(edit self, request: Request, index: Index) -> Int fails error.Error {
   require not @outbox.ledger.requests.has(request.id)
+
+  // What's saved is what checking each interest against each tender finds, for those who neither
+  // have had a letter of it nor are owed one.
+  claim before journal.write(entry) {
+    entry is :caught_up(saved, picks)
+      and saved == request
+      and last Clock.now returned now
+      and picking.are_first_missed(picks, request.limit, old @catalog, (tender, supplier) => {
+        picking.is_wanted(request, index, now, tender, supplier)
+          and not (old @outbox.ledger).has_letter(Errand { tender: tender.id, supplier })
+      })
+  }
+
+  // The ledger takes just what's saved, which is one entry or nothing.
+  claim journal.write.calls.size <= 1
+  claim if succeeds {
+    @outbox.ledger.records_request(old @outbox.ledger, request)
+      and any journal.write(entry) returned _ {
+        entry is :caught_up(_, picks)
+          and @outbox.ledger.records_picks(old @outbox.ledger, picks)
+          and result == picks.sum(pick => pick.suppliers.size)
+      }
+  } else {
+    not journal.write returned _ and identical(@outbox, old @outbox)
+  }
 
   started = Clock.monotonic()
   now = Clock.now()

@@ -25,6 +25,7 @@ pub type Ledger {
   first_notices: Rotation = Rotation.new(),
   later_notices: Rotation = Rotation.new(),
 }
+  claim every id, dossier in @dossiers { dossier.latest().id == id }
   // Every notice that's owed has a turn, and no other does.
   claim every errand: Errand { @turns.has(errand) == is_owed(@dossiers, errand) }
   // No two share a turn, or one would push the other out of the agenda.
@@ -128,7 +129,12 @@ pub fn Ledger.publish(edit self, tender: Tender, matches: [Supplier]) -> List<Er
   }
 
   joining = owed.filter(supplier => not @turns.has(Errand { tender: id, supplier }))
+  prove joining.all_distinct(supplier => supplier)
+  prove joining
+    .filter(supplier => dossier.contacts.has(supplier))
+    .all_distinct(supplier => supplier)
   told = @later_notices.line_up(joining.filter(supplier => dossier.contacts.has(supplier)))
+  prove told.all_distinct(supplier => supplier)
   untold = @first_notices.line_up(joining.filter(supplier => not dossier.contacts.has(supplier)))
   prove every supplier: Supplier {
     told.has(supplier) == (joining.has(supplier) and dossier.contacts.has(supplier))
@@ -139,7 +145,7 @@ pub fn Ledger.publish(edit self, tender: Tender, matches: [Supplier]) -> List<Er
   }
 
   prove every supplier: Supplier { (told + untold).has(supplier) == joining.has(supplier) }
-  prove told.all_distinct(supplier => supplier) and untold.all_distinct(supplier => supplier)
+  prove untold.all_distinct(supplier => supplier)
   prove (told + untold).all_distinct(supplier => supplier)
   spec start = @next_turn
   spec front = told

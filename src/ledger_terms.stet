@@ -44,6 +44,11 @@ pub spec fn Ledger.contact(self, errand: Errand) -> Contact? {
   (try @dossiers.get(errand.tender)).contacts.get(errand.supplier)
 }
 
+// Says that the supplier's letter of the tender is delivered, waiting, under way or refused.
+pub spec fn Ledger.has_letter(self, errand: Errand) -> Bool {
+  @turns.has(errand) or @contact(errand) is not none
+}
+
 // Says that the mail service refused this supplier's notice of the latest version. A short notice
 // only ever follows such a refusal.
 pub spec fn Ledger.was_refused(self, errand: Errand) -> Bool {

@@ -1,9 +1,11 @@
 // Works out which tenders a catch-up request picks for whom.
+part picking_terms
+
 import parallel
 import ./catalog { Catalog }
 import ./index { Index }
 import ./interest { Interest, Supplier }
-import ./request { Limit, Pick, Request }
+import ./request { Limit, Pick, Request, is_picked }
 import ./tender { Tender }
 
 // Returns the picks by deadline and then by id, each with its suppliers sorted.
@@ -14,52 +16,173 @@ pub fn pick(
   now: Moment,
   has_letter: fn(Text, Supplier) -> Bool,
 ) -> List<Pick> {
+  claim every id: Text { catalog.latest(id) == (old catalog).latest(id) }
+  claim are_first_missed(result, request.limit, old catalog, (tender, supplier) => {
+    is_wanted(request, index, now, tender, supplier) and not has_letter(tender.id, supplier)
+  })
+
   catalog.refresh(now)
-  keep_first(request.limit, catalog.tenders, find_missed(request, index, catalog, has_letter))
+  keep_first(request.limit, catalog, find_missed(request, index, catalog, has_letter))
 }
 
-// Returns who has missed each tender, by its place in the catalog.
+// Who has missed each tender, by its place in the catalog.
+type Missed = Map<Size, Set<Supplier>>
+
+spec fn lists(missed: Missed, place: Int, supplier: Supplier) -> Bool {
+  missed.get(place) is some(suppliers) and suppliers.has(supplier)
+}
+
 fn find_missed(
   request: Request,
   index: Index,
   catalog: Catalog,
   has_letter: fn(Text, Supplier) -> Bool,
-) -> Map<Size, Set<Supplier>> {
-  var interests = List<Interest>()
-  for _, interest in index.interests {
-    if request.is_for(interest.supplier) { interests.push(interest) }
+) -> Missed {
+  claim every place, _ in result { place < catalog.tenders.size }
+  claim every place, tender in catalog.tenders {
+    every supplier: Supplier {
+      lists(result, place, supplier)
+        == (catalog.is_listed(place)
+          and request.is_for(supplier)
+          and request.takes_deadline(tender.deadline)
+          and not has_letter(tender.id, supplier)
+          and any _, interest in index.interests {
+            interest.supplier == supplier and interest.matches(tender, tender.words())
+          })
+    }
   }
 
+  interests = interests_for(request, index)
   matches = parallel.map(interests, interest => catalog.matches(interest))
-  var missed = Map<Size, Set<Supplier>>()
+  var missed = Missed()
   for at, interest in interests {
-    for place in matches[at] {
-      tender = catalog.tenders[place]
-      if request.closes_after is some(time) and tender.deadline <= time { continue }
-      if not has_letter(tender.id, interest.supplier) {
-        missed.get_or_insert(place, Set()).add(interest.supplier)
+    invariant every place, _ in missed { place < catalog.tenders.size }
+    invariant every place, tender in catalog.tenders {
+      every supplier: Supplier {
+        lists(missed, place, supplier)
+          == (request.takes_deadline(tender.deadline)
+            and not has_letter(tender.id, supplier)
+            and any done in 0..at {
+              interests[done].supplier == supplier and matches[done].has(place)
+            })
       }
     }
+
+    add_missed(edit missed, interest.supplier, matches[at].filter(place => {
+      tender = catalog.tenders[place]
+      request.takes_deadline(tender.deadline) and not has_letter(tender.id, interest.supplier)
+    }))
   }
 
   missed
 }
 
+fn interests_for(request: Request, index: Index) -> List<Interest> {
+  claim every _, interest in index.interests {
+    if request.is_for(interest.supplier) {
+      any found in result { identical(found, interest) }
+    }
+  }
+
+  claim every found in result {
+    request.is_for(found.supplier)
+      and any _, interest in index.interests { identical(found, interest) }
+  }
+
+  var interests = List<Interest>()
+  for _, interest in index.interests {
+    if request.is_for(interest.supplier) { interests.push(interest) }
+  }
+
+  interests
+}
+
+fn add_missed(edit missed: Missed, supplier: Supplier, places: [Size]) {
+  claim every place, _ in missed { (old missed).has(place) or places.has(place) }
+  claim every place: Size {
+    every other: Supplier {
+      lists(missed, place, other)
+        == (lists(old missed, place, other) or (other == supplier and places.has(place)))
+    }
+  }
+
+  for place in places { missed.get_or_insert(place, Set()).add(supplier) }
+}
+
 // Puts the tenders in order, and leaves each supplier their first `limit`.
-fn keep_first(limit: Limit?, tenders: [Tender], missed: Map<Size, Set<Supplier>>) -> List<Pick> {
+fn keep_first(limit: Limit?, catalog: Catalog, missed: Missed) -> List<Pick> {
+  proved require every place, _ in missed { place < catalog.tenders.size }
+  claim are_first_missed(result, limit, catalog, (tender, supplier) => {
+    any place, other in catalog.tenders { other.id == tender.id and lists(missed, place, supplier) }
+  })
+
+  tenders = catalog.tenders
+  order = in_order(catalog, missed.keys())
   var picks = List<Pick>(), counts = Map<Supplier, Int>()
-  for place in missed.keys().sorted_by(at => (tenders[at].deadline, tenders[at].id[..])) {
-    var suppliers = List<Supplier>()
-    for supplier in missed[place] {
-      if limit is some(most) and (counts.get(supplier) else 0) >= most { continue }
-      counts.increment(supplier)
-      suppliers.push(supplier)
+  for at, place in order {
+    invariant every supplier: Supplier {
+      (counts.get(supplier) else 0) == count_for(picks, supplier)
     }
 
+    invariant every pick in picks {
+      every later in at..order.size { is_ahead_of(pick, catalog, tenders[order[later]]) }
+    }
+
+    invariant are_first_missed(picks, limit, catalog, (tender, supplier) => {
+      any done in order[..at] {
+        tenders[done].id == tender.id and lists(missed, done, supplier)
+      }
+    })
+
+    suppliers = admit(missed[place], limit, edit counts)
     if suppliers.is_empty() { continue }
-    suppliers.sort()
     picks.push(Pick { tender: tenders[place].id, version: tenders[place].version, suppliers })
   }
 
   picks
+}
+
+fn in_order(catalog: Catalog, places: [Size]) -> List<Size> {
+  proved require places.all_distinct(place => place)
+    and every place in places { place < catalog.tenders.size }
+  claim is_permutation(result, places)
+  claim every later in 0..result.size {
+    every earlier in 0..later {
+      comes_before(catalog.tenders[result[earlier]], catalog.tenders[result[later]])
+    }
+  }
+
+  places.sorted_by(place => (catalog.tenders[place].deadline, catalog.tenders[place].id[..]))
+}
+
+// Returns those who have yet to reach the limit, in order, and counts a pick for each of them.
+fn admit(
+  suppliers: Set<Supplier>,
+  limit: Limit?,
+  edit counts: Map<Supplier, Int>,
+) -> List<Supplier> {
+  claim every supplier: Supplier {
+    result.has(supplier) == (suppliers.has(supplier) and has_room(old counts, supplier, limit))
+  }
+
+  claim every supplier: Supplier {
+    (counts.get(supplier) else 0) == ((old counts).get(supplier) else 0) + Int(result.has(supplier))
+  }
+
+  admitted = suppliers.keys().filter(supplier => has_room(counts, supplier, limit)).sorted()
+  prove admitted.all_distinct(supplier => supplier)
+  for at, supplier in admitted {
+    invariant every other: Supplier {
+      (counts.get(other) else 0)
+        == ((old counts).get(other) else 0) + Int(admitted[..at].has(other))
+    }
+
+    counts.get_or_insert(supplier, 0) += 1
+  }
+
+  admitted
+}
+
+fn has_room(counts: Map<Supplier, Int>, supplier: Supplier, limit: Limit?) -> Bool {
+  if limit is some(most) { (counts.get(supplier) else 0) < most } else { true }
 }

@@ -12,6 +12,11 @@ pub type Preview {
   listed: Map<Text, Set<Supplier>> = Map(),
   pub readonly requests: Map<Text, Request> = Map(),
 }
+  claim every id: Text { @listed.has(id) == (@catalog.latest(id) is not none) }
+
+spec fn Preview.has_listed(self, id: Text, supplier: Supplier) -> Bool {
+  @listed.get(id) is some(suppliers) and suppliers.has(supplier)
+}
 
 pub fn Preview.new() -> Preview { Preview {} }
 
@@ -25,6 +30,10 @@ pub fn Preview.publish(edit self, take matched: Matched) {
 
 pub fn Preview.catch_up(edit self, request: Request, index: Index, now: Moment) -> List<Pick> {
   require not @requests.has(request.id)
+  claim picking.are_first_missed(result, request.limit, old @catalog, (tender, supplier) => {
+    picking.is_wanted(request, index, now, tender, supplier)
+      and not (old self).has_listed(tender.id, supplier)
+  })
 
   picks = picking.pick(request, index, edit @catalog, now, (id, to) => @listed[id].has(to))
   for pick in picks { @listed[pick.tender].extend(pick.suppliers) }

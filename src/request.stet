@@ -18,6 +18,10 @@ pub fn Request.is_for(self, supplier: Supplier) -> Bool {
   @supplier is none or @supplier == supplier
 }
 
+pub fn Request.takes_deadline(self, deadline: Moment) -> Bool {
+  if @closes_after is some(time) { deadline > time } else { true }
+}
+
 // Begins a line about the request. The id is quoted as a tender's is, even if it's a plain word.
 pub fn Request.label(self) -> LogLine { "catch-up {quoted_line(@id)}" }
 
