@@ -224,10 +224,15 @@ fn Ledger.add_newcomers(edit self, pick: Pick) {
     }
   }
 
+  spec are_new = pick.suppliers.all_distinct(supplier => supplier)
+    and every supplier in pick.suppliers {
+      not (old @turns).has(Errand { tender: pick.tender, supplier })
+    }
+
   claim every first: Errand {
     every other: Errand {
-      if @has_joined(old self, first)
-          and @turns[first] == old @next_turn
+      if are_new
+          and @leads_group(old self, first)
           and other != first
           and @has_joined(old self, other) {
         not @lines_up_before(first, other)
@@ -236,7 +241,16 @@ fn Ledger.add_newcomers(edit self, pick: Pick) {
   }
 
   @dossiers[pick.tender].add_matches(pick.suppliers)
-  give_turns(edit @turns, edit @next_turn, pick.tender, @first_notices.line_up(pick.suppliers))
+  line = @first_notices.line_up(pick.suppliers)
+  prove if pick.suppliers.all_distinct(supplier => supplier) {
+    line.all_distinct(supplier => supplier)
+  }
+
+  give_turns(edit @turns, edit @next_turn, pick.tender, line)
+  prove if are_new and line.size > 0 {
+    head = Errand { tender: pick.tender, supplier: line[0] }
+    @turns.get(head) == old @next_turn and @has_joined(old self, head) and not @is_told(head)
+  }
 }
 
 fn give_turns(edit turns: Map<Errand, Int>, edit next_turn: Int, tender: Str, line: [Supplier]) {

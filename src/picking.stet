@@ -161,6 +161,7 @@ fn admit(
   limit: Limit?,
   edit counts: Map<Supplier, Int>,
 ) -> List<Supplier> {
+  claim result.all_distinct(supplier => supplier)
   claim every supplier: Supplier {
     result.has(supplier) == (suppliers.has(supplier) and has_room(old counts, supplier, limit))
   }

@@ -42,6 +42,7 @@ pub spec fn are_first_missed(
     catalog.latest(pick.tender) is some(tender)
       and tender.version == pick.version
       and pick.suppliers.size > 0
+      and pick.suppliers.all_distinct(supplier => supplier)
       and (every supplier in pick.suppliers { has_missed(tender, supplier) })
       and every earlier in 0..at { is_ahead_of(picks[earlier], catalog, tender) }
   })
