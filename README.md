@@ -3,7 +3,8 @@
 `tenders` matches each public tender against suppliers' saved interests, and mails those who match.
 When a tender is amended, newcomers get all of it, and everyone who was told before gets only what
 changed, even if it no longer matches them. Tenders are matched on all cores while notices go out at
-the mail service's pace, with near deadlines first and a different supplier first each time.
+the mail service's pace, with near deadlines first and a different supplier first each time. A supplier
+can also ask to catch up on tenders that are still open.
 
 ## Try it
 
@@ -47,6 +48,7 @@ is reported and skipped.
 | `interest` | `supplier` (a mail address), `name` | `categories`, `regions`, `min_value`, `max_value`, `excluded_words` |
 | `remove_interest` | `supplier`, `name` | |
 | `tender` | `id`, `version` (from 1), `title`, `deadline` (RFC 3339) | `status` (`open` or `canceled`), `description`, `categories`, `regions`, `value` |
+| `catch_up` | `id` | `supplier`, `closes_after` (RFC 3339), `limit` (from 1) |
 
 An interest replaces any with the same supplier and name. An amendment or a cancellation is the whole
 tender again with a higher `version`. A lower one that arrives late is skipped, and one that reuses a
@@ -62,6 +64,37 @@ An interest matches an open tender if all of these hold. Case is ignored.
 - No excluded word or phrase is in the title or the description. Only whole words count. Where an
   excluded word is directly followed by `+` or `#` signs, the tender's word must be followed by exactly
   those. So `C++` doesn't exclude "C#", but `C` excludes both. Other symbols don't count.
+
+## Catching up
+
+Saving an interest sends nothing by itself. This line asks for what a supplier has missed, or without
+`supplier`, for what everyone has:
+
+    {"type":"catch_up","id":"C-1","supplier":"ann@example.com","closes_after":"2031-05-01T12:00:00Z","limit":20}
+
+It goes by the interests and tenders at its place in the feed, and picks a tender for a supplier if:
+- its latest version is open, and matches one of their interests,
+- its deadline is later than the clock, and than any `closes_after`, and
+- they have no letter of it, whether delivered, waiting, under way or refused.
+
+Picks go by deadline, nearest first, and then by the bytes of the id. With `limit`, each supplier gets
+only their first that many, so a request with another id gives the next ones. Each pick is then owed the
+`whole` letter like any other newcomer, and hears of later changes.
+
+A request is saved whole or not at all, and takes effect once. Its receipt comes in order among the
+tenders', and counts pairs of supplier and tender. The last of these is a rejected line:
+
+    catch-up "C-1": saved, with 3 to send
+    catch-up "C-1": skipped, as it's already saved
+    catch-up "C-1": rejected, as that id is saved with other terms
+
+`match` prints a line for each tender that's picked, and nothing for a repeated request. It reports an id
+that's reused for other terms on standard error, and exits with 1. Everyone whom it has listed for a
+tender counts as having a letter, unless `run` would have skipped or rejected that tender's line.
+
+    {"catch_up":"C-1","tender":"T-2","version":3,"suppliers":["ann@example.com"]}
+
+Once a request is saved, a release that has no requests can't open the data folder.
 
 ## The mail service
 
@@ -103,7 +136,9 @@ code 1. A 404 stops the worker, even if it's only for one recipient.
 - **A restart clears pauses and retry delays,** so it calls a service that asked to be left alone.
 - **A word inside a run of unspaced script,** such as Japanese, isn't found.
 - **No tender is forgotten,** since a cancellation can come long after the deadline. So the journal, the
-  memory and the time to start all grow with the notices sent.
+  memory and the time to start all grow with the notices sent. `match` also remembers every tender, and
+  whom it has listed.
+- **Mail waits while a request is worked out,** which takes about two seconds for a million picks.
 
 ## What's proved, and what's tested
 
@@ -114,6 +149,12 @@ so they don't rule out a panic, or show that a waiting notice is ever sent.
   interests stood at its place in the feed. One interest matches by the rule above for status, value,
   categories and regions, and only if no excluded word is found. Finding those words, ignoring case and
   reading the feed are only tested.
+- **Catching up.** A request picks, in order and up to its limit, exactly what checking each interest
+  against each tender's latest version would find, for those who have no letter of it. `run` saves the
+  request and those picks in one journal entry, and then just those suppliers are newly owed a letter.
+  No saved request is forgotten or replaced in a run. That a request is answered at its place in the feed,
+  that it takes effect once across crashes, its receipt, and what `match` remembers and prints are only
+  tested.
 - **Who is owed a notice.** The ledger records just the version and the matches that it's given. A
   newcomer is owed the whole latest version if they match, and otherwise nothing. After a full
   letter is delivered, a supplier is owed a notice if and only if the terms now differ from its. After a
@@ -141,7 +182,7 @@ so they don't rule out a panic, or show that a waiting notice is ever sent.
   order after an outage and the share of calls that failing letters take.
 - **Who hears first.** Suppliers who line up together get their turns by how long it is since each was
   first, with those who were told before ahead of newcomers. Whoever is first in a group goes behind the
-  rest of it next time. Calls overlap, so letters may arrive in another order.
+  rest of it next time. That includes those whom a request picks for one tender. Calls overlap, so letters may arrive in another order.
 - **The pace.** In one run, the pace allows no more calls in any period than its rate, and a pause never
   brings a call forward. A notice is only queued for a sender when the pace allows, and just once, and
   the sender makes at most one call for it. The rate across restarts is only tested. So is the rate that
@@ -154,7 +195,8 @@ so they don't rule out a panic, or show that a waiting notice is ever sent.
 Checked as it runs:
 - Each line of the feed is checked against the rules above.
 - A journal that's damaged, or whose entries can't have followed one another, stops the worker.
-- It panics if the index lists an interest that isn't saved, or if a call ends that never began.
+- It panics if an index lists an interest that isn't saved or a tender that isn't open, if a request would
+  be saved twice, or if a call ends that never began.
 
 Only tested, as well as the above:
 - Signals, exit codes, how retry delays grow, and what's done for each reply other than 2xx.
@@ -162,10 +204,13 @@ Only tested, as well as the above:
   cuts, a failing disk, and lost or late replies, and against a plain model across restarts
   (src/scenes.tests).
 - The built program against a plain scan of 20,000 interests, with a kill, and on very long fields
-  (test/large.py).
+  (test/large.py), and the time that requests take (test/large_requests.py).
 
 ## Size
 
 On four cores, with 20,000 interests, it matches about 8,000 tenders a second. Nothing is forgotten,
 so allow about 150 bytes of disk and 500 bytes of memory for each notice. With a million notices
 waiting, it starts in about two seconds.
+
+With 100,000 interests and 10,000 open tenders of 100 matches each, a request for everyone takes about
+two seconds, and 1,000 requests that share the same picks between them take about five.
