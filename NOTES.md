@@ -1,14 +1,19 @@
 # Notes
 
 ## Open questions
-None.
+- **Should a supplier who was told of a tender, and then declines it, still get its cancellation or a new
+  deadline?** The ticket for declines says to stop sending updates. But SPEC.md and rule 2 promise those
+  two to everyone who was told, and the ticket doesn't name that rule. So they're still sent, and every
+  other update is stopped, even a reopening that keeps the deadline. To stop them too, the owner would
+  have to change SPEC.md and rule 2.
 
 ## Rules that must always hold
-1. I hear of a tender if one of my saved interests matches it, and never otherwise. The matches are
-   exactly those that checking every saved interest would find.
+1. I hear of a tender if one of my saved interests matches it and I haven't declined it, and never
+   otherwise. The matches are exactly those that checking every saved interest would find, apart from
+   those who have declined.
 2. Once I've been told of a tender, I'm sent its cancellation or its new deadline, even if it no
-   longer matches my interests, and however long its title or description, if the service takes the
-   short letter.
+   longer matches my interests or I've declined it, and however long its title or description, if the
+   service takes the short letter.
 3. I never get an older version of a tender after a newer one, short letters included.
 4. My first notice of a tender has all of it, as it stands. A later one has only what has changed
    since the last that I got.
@@ -19,9 +24,13 @@ None.
    is waiting. No letter is given up.
 7. The same supplier doesn't always hear first.
 8. A catch-up request picks exactly what checking each of my interests against each tender would find,
-   among the open tenders that I have no letter of. Rules 2 to 7 hold for its letters too.
+   among the open tenders that I have no letter of and haven't declined. Rules 2 to 7 hold for its
+   letters too.
 9. A request takes effect once, whole or not at all, however often the feed is sent again or the worker
    crashes.
+10. If I decline a tender before my first letter of it has begun, I never hear of it. If I decline it
+    later, no letter of it begins unless rule 2 calls for one.
+11. My declining a tender never costs anyone else a letter, or me a letter of another tender.
 
 ## Other rules that a user would notice
 - A new or changed interest applies from the next tender or amendment on. Tenders that were already
@@ -37,6 +46,14 @@ None.
   are compared exactly, and an invalid line doesn't use up its id.
 - Suppliers whom a request picks for one tender share the rotation of other first notices, and go behind
   those who were already waiting for it.
+- A letter has begun once it's chosen, so a decline doesn't stop its retries, even after a restart. If
+  it's delivered, the supplier has been told.
+- A letter that was refused is over, and tells the supplier nothing. So after a decline, a refused first
+  letter isn't tried again, nor is the whole tender after a short letter, until rule 2 calls for another.
+  The refusal still counts in `notices refused`, in the run that met it.
+- A cancellation or a new deadline after a decline is an ordinary notice, with all that has changed since
+  their last letter. If the tender is open, a full one says that they declined it, in place of saying that
+  it no longer matches.
 - A word is a run of letters and digits, with their accents. Anything else that can be seen ends it,
   and so does a zero-width space. Other invisible characters, such as a soft hyphen, are ignored.
 - An exclusion that was saved before `+` and `#` counted has lost its signs, until its interest is sent
@@ -46,8 +63,9 @@ None.
   other out, none is sent. Someone who stops matching before their first notice starts gets nothing.
 - A higher version with the status `open` reopens a canceled tender.
 - After a refusal, it isn't certain what the supplier knows. So as an exception to rule 4, their next
-  notice has the whole tender, and it's sent even if the tender no longer matches or is canceled. A
-  short letter may go in between, so they can get one version short, and later whole.
+  notice has the whole tender, and it's sent even if the tender no longer matches or is canceled,
+  though a decline can stop it. A short letter may go in between, so they can get one version short, and
+  later whole.
 - A short letter keeps the turn of the notice that was refused. If a new version or a restart comes
   before it has begun, the whole tender is tried first. One that has begun is finished first.
 - A supplier whose notice and short letter are both refused counts once in `notices refused`.
