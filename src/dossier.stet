@@ -8,9 +8,10 @@ import ./tender { Tender }
 // `at` and `since` are positions in the dossier's versions.
 pub data Notice {
   at: Size,
-  since: Size?,            // The version that the supplier knows, or none to send the whole tender.
-  is_match: Bool,          // Whether the tender still matches one of the supplier's interests.
+  since: Size?,  // The version that the supplier knows, or none to send the whole tender.
+  is_match: Bool,  // Whether the tender still matches one of the supplier's interests.
   is_short: Bool = false,  // Whether it has only the status and the deadline.
+  is_declined: Bool = false,  // Whether the supplier had declined the tender before it began.
 }
 
 pub type Outcome = delivered | refused
@@ -37,7 +38,9 @@ pub type Dossier {
   pub readonly versions: List<Tender>,
   pub readonly matches: Set<Supplier>,  // The latest version's, and those whom a request picked.
   pub readonly contacts: Map<Supplier, Contact>,
+  pub readonly declined: Set<Supplier>,
 } where versions.size > 0
+  claim every supplier in @declined { not @matches.has(supplier) }
   claim every later in 0..@versions.size {
     every earlier in 0..later { @versions[earlier].version < @versions[later].version }
   }
@@ -54,6 +57,7 @@ pub type Dossier {
     }
   }
   claim every method { @follows(old self) }
+  claim every method except [decline] { identical(@declined, old @declined) }
 
 // Says that history is never rewritten, nobody who was contacted is forgotten or taken back to an
 // older version, and a notice that's under way isn't replaced.
@@ -67,11 +71,39 @@ pub spec fn Dossier.follows(self, before: Dossier) -> Bool {
     }
 }
 
-pub fn Dossier.new(take tender: Tender, matches: [Supplier]) -> Dossier {
-  claim result.versions == [old tender] and result.contacts.is_empty()
-  claim every supplier: Supplier { result.matches.has(supplier) == matches.has(supplier) }
+// Says that the last letter that the supplier was delivered has another deadline than the latest
+// version, or lacks its cancellation.
+pub spec fn Dossier.is_due_warning(self, supplier: Supplier) -> Bool {
+  @told(supplier) is some(at)
+    and @versions.get(at) is some(known)
+    and (known.deadline != @latest().deadline
+      or (@latest().status is :canceled and known.status is not :canceled))
+}
 
-  Dossier { versions: [tender], matches: Set.of(matches), contacts: Map() }
+// Says that a decline spares the supplier any letter, as none is under way and no warning is due.
+pub spec fn Dossier.spares(self, supplier: Supplier) -> Bool {
+  @declined.has(supplier) and not @is_sending_to(supplier) and not @is_due_warning(supplier)
+}
+
+// `declined` has those who declined the tender before it was published.
+pub fn Dossier.new(
+  take tender: Tender,
+  matches: [Supplier],
+  take declined: Set<Supplier> = Set(),
+) -> Dossier {
+  claim result.versions == [old tender] and result.contacts.is_empty()
+  claim identical(result.declined, old declined)
+  claim every supplier: Supplier {
+    result.matches.has(supplier) == (matches.has(supplier) and not (old declined).has(supplier))
+  }
+
+  Dossier { versions: [tender], matches: all_but(matches, declined), contacts: Map(), declined }
+}
+
+fn all_but(suppliers: [Supplier], declined: Set<Supplier>) -> Set<Supplier> {
+  var rest = Set.of(suppliers)
+  if not declined.is_empty() { rest.retain(supplier => not declined.has(supplier)) }
+  rest
 }
 
 pub fn Dossier.latest(self) -> read Tender {
@@ -94,20 +126,34 @@ pub fn Dossier.compare(self, tender: Tender) -> Arrival {
 pub fn Dossier.amend(edit self, take tender: Tender, matches: [Supplier]) {
   require tender.version > @latest().version
   claim @versions == old @versions + [old tender] and identical(@contacts, old @contacts)
-  claim every supplier: Supplier { @matches.has(supplier) == matches.has(supplier) }
+  claim every supplier: Supplier {
+    @matches.has(supplier) == (matches.has(supplier) and not @declined.has(supplier))
+  }
 
   @versions.push(tender)
-  @matches = Set.of(matches)
+  @matches = all_but(matches, @declined)
 }
 
 // Adds suppliers whom the latest version has come to match since it was published.
 pub fn Dossier.add_matches(edit self, suppliers: [Supplier]) {
+  proved require every supplier in suppliers { not @declined.has(supplier) }
   claim @versions == old @versions and identical(@contacts, old @contacts)
   claim every supplier: Supplier {
     @matches.has(supplier) == ((old @matches).has(supplier) or suppliers.has(supplier))
   }
 
   @matches.extend(suppliers)
+}
+
+pub fn Dossier.decline(edit self, supplier: Supplier) {
+  claim @versions == old @versions and identical(@contacts, old @contacts)
+  claim every other: Supplier {
+    @declined.has(other) == ((old @declined).has(other) or other == supplier)
+      and @matches.has(other) == ((old @matches).has(other) and other != supplier)
+  }
+
+  @declined.add(supplier)
+  @matches.swap_remove(supplier)
 }
 
 // Returns whether the supplier has a letter of the tender: delivered, waiting, under way or
@@ -120,6 +166,15 @@ pub fn Dossier.has_letter_for(self, supplier: Supplier) -> Bool {
 
 pub fn Dossier.told(self, supplier: Supplier) -> Size? { (try @contacts.get(supplier)).told }
 
+// Everyone who was told of a tender is sent its cancellation or its new deadline, so a decline
+// stops any new notice but those.
+fn Dossier.withholds_from(self, supplier: Supplier) -> Bool {
+  if not @declined.has(supplier) or @is_sending_to(supplier) { return false }
+  known = @versions[@told(supplier) else return true]
+  is_newly_canceled = known.status is :open and @latest().status is :canceled
+  known.deadline == @latest().deadline and not is_newly_canceled
+}
+
 // Returns the notice that the supplier is owed, or none if they're up to date.
 pub fn Dossier.owed_to(self, supplier: Supplier) -> Notice? {
   // A newcomer is owed the whole of the latest version, if it matches, and otherwise nothing.
@@ -128,8 +183,13 @@ pub fn Dossier.owed_to(self, supplier: Supplier) -> Notice? {
     notice.since is none and notice.at == @versions.size - 1
   }
 
-  // Nobody who may have heard of the tender is left with a wrong status or deadline.
-  claim if result is none and @contacts.get(supplier) is some(last) {
+  // Everyone who was told is owed a cancellation or a new deadline. Someone who has declined is
+  // owed nothing else, apart from a notice that's under way.
+  claim if @is_due_warning(supplier) { result is not none }
+  claim if @spares(supplier) { result is none }
+
+  // Nobody else who may have heard of the tender is left with a wrong status or deadline.
+  claim if result is none and @contacts.get(supplier) is some(last) and not @spares(supplier) {
     last.is_complete()
       and @versions[last.notice.at].status == @latest().status
       and @versions[last.notice.at].deadline == @latest().deadline
@@ -146,8 +206,9 @@ pub fn Dossier.owed_to(self, supplier: Supplier) -> Notice? {
     notice.since == last.notice.at and last.notice.at < notice.at == @versions.size - 1
   }
 
-  // Someone who was told is owed news of any change to the terms, and nothing if there's none.
-  claim if @contacts.get(supplier) is some(last) and last.is_complete() {
+  // Unless they're spared it, someone who was told is owed news of any change to the terms, and
+  // nothing if there's none.
+  claim if @contacts.get(supplier) is some(last) and last.is_complete() and not @spares(supplier) {
     (result is none) == @versions[last.notice.at].has_same_terms(@latest())
   }
 
@@ -156,16 +217,26 @@ pub fn Dossier.owed_to(self, supplier: Supplier) -> Notice? {
   claim if @contacts.get(supplier) is some(last) and last.outcome is none { result == last.notice }
   claim if @contacts.get(supplier) is some(last)
       and last.outcome is not none
-      and not last.is_complete() {
+      and not last.is_complete()
+      and not @spares(supplier) {
     result is some(notice) and notice.since is none and notice.at == @versions.size - 1
   }
 
-  // A new notice says truly whether the tender still matches, and isn't short.
+  // A new notice says truly whether the tender still matches or was declined, and isn't short.
   claim if result is some(notice) and not @is_sending_to(supplier) {
-    notice.is_match == @matches.has(supplier) and not notice.is_short
+    notice.is_match == @matches.has(supplier)
+      and notice.is_declined == @declined.has(supplier)
+      and not notice.is_short
   }
 
-  whole = Notice { at: @versions.size - 1, since: none, is_match: @matches.has(supplier) }
+  if @withholds_from(supplier) { return none }
+  whole = Notice {
+    at: @versions.size - 1,
+    since: none,
+    is_match: @matches.has(supplier),
+    is_declined: @declined.has(supplier),
+  }
+
   contact = @contacts.get(supplier) else return if whole.is_match { whole } else { none }
   known = contact.notice.at
   match contact.outcome {
@@ -186,10 +257,11 @@ pub fn Dossier.short_notice_to(self, supplier: Supplier) -> Notice? {
     and (@versions[at].status != @latest().status or @versions[at].deadline != @latest().deadline)
 
   // A new one follows a refusal of the latest version, for just those who have been left with
-  // another status or deadline.
+  // another status or deadline, and whom no decline spares.
   claim if not @is_sending_to(supplier) {
     (result is not none)
       == (is_misled
+        and not @spares(supplier)
         and last is some(contact)
         and contact.outcome == :refused
         and not contact.notice.is_short
@@ -213,7 +285,7 @@ pub fn Dossier.short_notice_to(self, supplier: Supplier) -> Notice? {
     return if contact.outcome is none { notice } else { none }
   }
 
-  if contact.outcome != :refused { return none }
+  if contact.outcome != :refused or @withholds_from(supplier) { return none }
 
   known = @versions[try contact.told]
   if known.status == @latest().status and known.deadline == @latest().deadline { return none }

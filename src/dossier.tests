@@ -68,3 +68,48 @@ test "only a higher version is newer" {
   expect dossier.compare(postponed(2, 40)) is :outdated
   expect dossier.compare(postponed(3, 41)) is :conflicting
 }
+
+fn canceled(version: tender.Version) -> Tender { Tender { ..bridge(), version, status: :canceled } }
+
+test "someone who declines before their first notice begins is never owed one" {
+  var dossier = Dossier.new(bridge(), [ann(), bo()])
+  dossier.decline(ann())
+  expect dossier.owed_suppliers() == [bo()]
+  dossier.amend(postponed(2, 40), [ann(), bo()])
+  expect dossier.owed_suppliers() == [bo()]
+  expect Dossier.new(bridge(), [ann(), bo()], Set.of([ann()])).owed_suppliers() == [bo()]
+}
+
+test "someone who was told and declines is only owed a cancellation or a new deadline" {
+  var dossier = told_to_ann()
+  dossier.amend(Tender { ..bridge(), version: 2, title: "Paint" }, [ann()])
+  dossier.decline(ann())
+  expect dossier.owed_to(ann()) is none
+  dossier.amend(each(postponed(3, 40), postponed(3, 20), canceled(3)), [ann()])
+  expect dossier.owed_to(ann()) == Notice { at: 2, since: 0, is_match: false, is_declined: true }
+}
+
+test "after a decline, a reopening is only owed if it has a new deadline" {
+  var dossier = told_to_ann()
+  dossier.decline(ann())
+  dossier.amend(canceled(2), [])
+  _ = dossier.begin(ann())
+  dossier.finish(ann(), :delivered)
+  dossier.amend(postponed(3, 30), [ann()])
+  expect dossier.owed_to(ann()) is none
+  dossier.amend(postponed(4, 40), [ann()])
+  expect dossier.owed_to(ann())?.since == 1
+}
+
+test "a decline leaves a notice that's under way as it is, and only a delivery tells the supplier" {
+  var dossier = Dossier.new(bridge(), [ann()])
+  first = dossier.begin(ann())
+  dossier.decline(ann())
+  expect dossier.begin(ann()) == first
+
+  outcome = each(Outcome.all)
+  dossier.finish(ann(), outcome)
+  expect dossier.owed_to(ann()) is none
+  dossier.amend(canceled(2), [])
+  expect (dossier.owed_to(ann()) is not none) == (outcome is :delivered)
+}

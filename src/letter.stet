@@ -62,7 +62,9 @@ pub fn write(dossier: Dossier, to: Supplier, notice: Notice) -> Letter {
     }
 
     text.add("\n{field_lines(fields_to_send(known, tender), tender)}")
-    if tender.status is :open and not notice.is_match {
+    if tender.status is :open and notice.is_declined {
+      text.add("\nYou declined it, so you'll only hear of its cancellation or a new deadline.\n")
+    } else if tender.status is :open and not notice.is_match {
       text.add("\nIt no longer matches your saved interests, but you'll still hear of changes.\n")
     }
   }

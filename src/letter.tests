@@ -47,6 +47,22 @@ test "a later notice has only what changed" {
     """
 }
 
+// Its key depends on this wording too.
+test "a notice after a decline says so, and not that the tender no longer matches" {
+  var dossier = Dossier.new(bridge(), [])
+  dossier.amend(Tender { ..bridge(), version: 2, deadline: day(40) }, [])
+  notice = Notice { at: 1, since: 0, is_match: false, is_declined: true }
+  expect write(dossier, supplier("ann"), notice).text == """
+    Tender T-1, version 2
+    This has changed since version 1:
+
+    Deadline: 2027-04-10T00:00:00Z
+
+    You declined it, so you'll only hear of its cancellation or a new deadline.
+
+    """
+}
+
 fn short_letter(earlier: Tender, later: Tender) -> Letter {
   var dossier = Dossier.new(earlier, [])
   dossier.amend(Tender { ..later, version: 2, title: "New", description: "New", value: 1 }, [])
