@@ -106,7 +106,7 @@ pub fn State.catch_up(edit self, request: Request, index: Index) -> Int fails er
   require not @outbox.ledger.requests.has(request.id)
 
   // What's saved is what checking each interest against each tender finds, for those who neither
-  // have had a letter of it nor are owed one.
+  // have had a letter of it nor are owed one, and haven't declined it.
   claim before journal.write(entry) {
     entry is :caught_up(saved, picks)
       and saved == request
@@ -114,6 +114,7 @@ pub fn State.catch_up(edit self, request: Request, index: Index) -> Int fails er
       and picking.are_first_missed(picks, request.limit, old @catalog, (tender, supplier) => {
         picking.is_wanted(request, index, now, tender, supplier)
           and not (old @outbox.ledger).has_letter(Errand { tender: tender.id, supplier })
+          and not (old @outbox.ledger).has_declined(Errand { tender: tender.id, supplier })
       })
   }
 
@@ -134,7 +135,7 @@ pub fn State.catch_up(edit self, request: Request, index: Index) -> Int fails er
   now = Clock.now()
   dossiers = @outbox.ledger.dossiers
   picks = picking.pick(request, index, edit @catalog, now, (id, to) => {
-    dossiers[id].has_letter_for(to)
+    dossiers[id].rules_out_pick(to)
   })
 
   journal.write(:caught_up(request, picks))

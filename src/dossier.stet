@@ -164,6 +164,10 @@ pub fn Dossier.has_letter_for(self, supplier: Supplier) -> Bool {
   @matches.has(supplier) or @contacts.has(supplier)
 }
 
+pub fn Dossier.rules_out_pick(self, supplier: Supplier) -> Bool {
+  @has_letter_for(supplier) or @declined.has(supplier)
+}
+
 pub fn Dossier.told(self, supplier: Supplier) -> Size? { (try @contacts.get(supplier)).told }
 
 // Everyone who was told of a tender is sent its cancellation or its new deadline, so a decline

@@ -1,5 +1,5 @@
-// Every tender's dossier, the catch-up requests that have been answered, and the order of the
-// notices that are owed. This is what outlasts a run.
+// Every tender's dossier, the catch-up requests that have been answered, who has declined what, and
+// the order of the notices that are owed. This is what outlasts a run.
 part ledger_terms
 
 import ./dossier { Arrival, Contact, Dossier, Notice, Outcome }
@@ -21,6 +21,8 @@ pub type Ledger {
   pub readonly requests: Map<Text, Request> = Map(),
   pub readonly turns: Map<Errand, Int> = Map(),
   next_turn: Int = 0,
+  // Who has declined each tender that has yet to be published. Its dossier then takes them over.
+  early_declines: Map<Text, Set<Supplier>> = Map(),
   // With one rotation for both, a supplier's turns to be first might all fall on amendments.
   first_notices: Rotation = Rotation.new(),
   later_notices: Rotation = Rotation.new(),
@@ -44,6 +46,16 @@ pub type Ledger {
   // No request is forgotten or replaced, so none can take effect twice.
   claim every method {
     every id, request in old @requests { @requests.get(id) == request }
+  }
+  // No decline is forgotten or made up.
+  claim every method except [decline] { @has_same_declines(old self) }
+  // Someone who declines before their first letter has begun is never owed one, and none begins.
+  claim every method {
+    every errand: Errand {
+      if (old self).has_declined(errand) and (old self).contact(errand) is none {
+        @has_declined(errand) and not @has_letter(errand)
+      }
+    }
   }
 
 spec fn is_owed(dossiers: Map<Text, Dossier>, errand: Errand) -> Bool {
@@ -114,7 +126,7 @@ pub fn Ledger.publish(edit self, tender: Tender, matches: [Supplier]) -> List<Er
     dossier.amend(tender, matches)
     end_turns(edit @turns, id, were_owed.filter(supplier => dossier.owed_to(supplier) is none))
   } else {
-    @dossiers[id] = Dossier.new(tender, matches)
+    @dossiers[id] = Dossier.new(tender, matches, @early_declines.swap_remove(id) else Set())
   }
 
   // Those who were already waiting keep their turns.
@@ -166,12 +178,37 @@ pub fn Ledger.publish(edit self, tender: Tender, matches: [Supplier]) -> List<Er
   owed.map(supplier => Errand { tender: id, supplier })
 }
 
-// Returns whether the request is new, and only picks latest versions for those with no letter.
+pub fn Ledger.has_declined(self, errand: Errand) -> Bool {
+  if @dossiers.get(errand.tender) is some(dossier) { return dossier.declined.has(errand.supplier) }
+  @early_declines.get(errand.tender) is some(suppliers) and suppliers.has(errand.supplier)
+}
+
+// Notes that the errand's supplier has declined its tender.
+pub fn Ledger.decline(edit self, errand: Errand) {
+  claim @records_decline(old self, errand)
+
+  // What's left is a notice that's under way, a cancellation or a new deadline, and it keeps its
+  // place.
+  claim @turns.has(errand)
+    == (@dossiers.get(errand.tender) is some(dossier) and not dossier.spares(errand.supplier))
+  claim not @turns.has(errand) or @standing(errand) == (old self).standing(errand)
+
+  edit dossier = @dossiers.get(errand.tender) else {
+    @early_declines.get_or_insert(errand.tender, Set()).add(errand.supplier)
+    return
+  }
+
+  dossier.decline(errand.supplier)
+  if dossier.owed_to(errand.supplier) is none { _ = @turns.swap_remove(errand) }
+}
+
+// Returns whether the request is new, and only picks latest versions for those who have no letter
+// and haven't declined.
 pub fn Ledger.can_catch_up(self, request: Request, picks: [Pick]) -> Bool {
   not @requests.has(request.id) and picks.all(pick => {
     @dossiers.get(pick.tender) is some(dossier)
       and dossier.latest().version == pick.version
-      and not pick.suppliers.any(supplier => dossier.has_letter_for(supplier))
+      and not pick.suppliers.any(supplier => dossier.rules_out_pick(supplier))
   })
 }
 
@@ -204,8 +241,10 @@ pub fn Ledger.catch_up(edit self, request: Request, picks: [Pick]) {
 }
 
 fn Ledger.add_newcomers(edit self, pick: Pick) {
-  proved require @dossiers.get(pick.tender) is some(dossier)
-    and every supplier in pick.suppliers { not dossier.contacts.has(supplier) }
+  proved require @dossiers.get(pick.tender) is some(dossier) and every supplier in pick.suppliers {
+    not dossier.contacts.has(supplier) and not dossier.declined.has(supplier)
+  }
+
   claim @records_picks(old self, [pick])
   claim every errand: Errand {
     if errand.tender == pick.tender and pick.suppliers.has(errand.supplier) {

@@ -93,3 +93,38 @@ test "an amendment drops a pick that no longer matches, and a later request can 
   ledger.add_request("C-2", [("1", "ann")])
   expect ledger.deliver_all() == "1:ann"
 }
+
+fn Ledger.add_decline(edit self, id: Str, name: Str) {
+  @decline(Errand { tender: "T-{id}", supplier: supplier(name) })
+}
+
+test "a decline drops just that letter, and the others keep their order" {
+  var ledger = Ledger.new()
+  ledger.add("1", 1, 30, "ann bo cy di")
+  ledger.add("2", 1, 31, "ann bo")
+  ledger.add_decline("1", "bo")
+  ledger.add_decline("1", "bo")
+  ledger.add_decline("1", "zed")
+  expect ledger.deliver_all() == "1:ann 1:cy 1:di 2:bo 2:ann"
+}
+
+test "a decline from before a tender is published holds for all its versions, and for requests" {
+  var ledger = Ledger.new()
+  ledger.add_decline("1", "ann")
+  ledger.add("1", 1, 30, "ann bo")
+  ledger.add("1", 2, 31, "ann bo")
+  ledger.add("10", 1, 40, "ann")
+  expect ledger.deliver_all() == "1:bo 10:ann"
+
+  pick = Pick { tender: "T-1", version: 2, suppliers: [supplier("ann")] }
+  expect not ledger.can_catch_up(Request { id: "C-1" }, [pick])
+}
+
+test "a new deadline that's waiting keeps its turn after a decline" {
+  var ledger = Ledger.new()
+  ledger.add("1", 1, 30, "ann bo")
+  _ = ledger.deliver_all()
+  ledger.add("1", 2, 40, "ann bo")
+  ledger.add_decline("1", "ann")
+  expect ledger.deliver_all() == "1:ann 1:bo"
+}

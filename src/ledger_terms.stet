@@ -59,11 +59,16 @@ pub spec fn Ledger.was_refused(self, errand: Errand) -> Bool {
     and contact.notice.at == dossier.versions.size - 1
 }
 
-// Says that just this version and these matches were added, and nobody is counted as told of it.
+// Says that just this version and these matches were added, apart from those who have declined it,
+// and nobody is counted as told of it.
 pub spec fn Ledger.records(self, before: Ledger, tender: Tender, matches: [Supplier]) -> Bool {
   @differs_only_in(before, tender.id)
     and @dossiers.get(tender.id) is some(now)
-    and (every supplier: Supplier { now.matches.has(supplier) == matches.has(supplier) })
+    and (every supplier: Supplier {
+      now.matches.has(supplier)
+        == (matches.has(supplier)
+          and not before.has_declined(Errand { tender: tender.id, supplier }))
+    })
     and if before.dossiers.get(tender.id) is some(was) {
       now.versions == was.versions + [tender] and identical(now.contacts, was.contacts)
     } else {
@@ -92,6 +97,34 @@ pub spec fn Ledger.records_request(self, before: Ledger, request: Request) -> Bo
   @requests.get(request.id) == request and every other: Text {
     other == request.id or @requests.get(other) == before.requests.get(other)
   }
+}
+
+pub spec fn Ledger.has_same_declines(self, before: Ledger) -> Bool {
+  every errand: Errand { @has_declined(errand) == before.has_declined(errand) }
+}
+
+// The notice that's next for the errand, if one is owed.
+spec fn Ledger.notice(self, errand: Errand, is_short: Bool) -> Notice? {
+  (try @dossiers.get(errand.tender)).notice_to(errand.supplier, is_short)
+}
+
+// Says that just this decline was added. No version has changed, nor what anyone was told, and
+// every other errand is owed the same notice in the same place.
+pub spec fn Ledger.records_decline(self, before: Ledger, errand: Errand) -> Bool {
+  @has_declined(errand)
+    and @contact(errand) == before.contact(errand)
+    and (every id: Text {
+      @dossiers.get(id)?.versions == before.dossiers.get(id)?.versions
+    })
+    and every other: Errand {
+      if other != errand {
+        @has_declined(other) == before.has_declined(other)
+          and @contact(other) == before.contact(other)
+          and @notice(other, false) == before.notice(other, false)
+          and @notice(other, true) == before.notice(other, true)
+          and @standing(other) == before.standing(other)
+      }
+    }
 }
 
 // Says that no version or match has changed, nor what anyone was told, apart from this one errand.

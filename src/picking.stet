@@ -14,15 +14,15 @@ pub fn pick(
   index: Index,
   edit catalog: Catalog,
   now: Moment,
-  has_letter: fn(Text, Supplier) -> Bool,
+  is_ruled_out: fn(Text, Supplier) -> Bool,
 ) -> List<Pick> {
   claim every id: Text { catalog.latest(id) == (old catalog).latest(id) }
   claim are_first_missed(result, request.limit, old catalog, (tender, supplier) => {
-    is_wanted(request, index, now, tender, supplier) and not has_letter(tender.id, supplier)
+    is_wanted(request, index, now, tender, supplier) and not is_ruled_out(tender.id, supplier)
   })
 
   catalog.refresh(now)
-  keep_first(request.limit, catalog, find_missed(request, index, catalog, has_letter))
+  keep_first(request.limit, catalog, find_missed(request, index, catalog, is_ruled_out))
 }
 
 // Who has missed each tender, by its place in the catalog.
@@ -36,7 +36,7 @@ fn find_missed(
   request: Request,
   index: Index,
   catalog: Catalog,
-  has_letter: fn(Text, Supplier) -> Bool,
+  is_ruled_out: fn(Text, Supplier) -> Bool,
 ) -> Missed {
   claim every place, _ in result { place < catalog.tenders.size }
   claim every place, tender in catalog.tenders {
@@ -45,7 +45,7 @@ fn find_missed(
         == (catalog.is_listed(place)
           and request.is_for(supplier)
           and request.takes_deadline(tender.deadline)
-          and not has_letter(tender.id, supplier)
+          and not is_ruled_out(tender.id, supplier)
           and any _, interest in index.interests {
             interest.supplier == supplier and interest.matches(tender, tender.words())
           })
@@ -61,7 +61,7 @@ fn find_missed(
       every supplier: Supplier {
         lists(missed, place, supplier)
           == (request.takes_deadline(tender.deadline)
-            and not has_letter(tender.id, supplier)
+            and not is_ruled_out(tender.id, supplier)
             and any done in 0..at {
               interests[done].supplier == supplier and matches[done].has(place)
             })
@@ -70,7 +70,7 @@ fn find_missed(
 
     add_missed(edit missed, interest.supplier, matches[at].filter(place => {
       tender = catalog.tenders[place]
-      request.takes_deadline(tender.deadline) and not has_letter(tender.id, interest.supplier)
+      request.takes_deadline(tender.deadline) and not is_ruled_out(tender.id, interest.supplier)
     }))
   }
 
