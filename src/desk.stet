@@ -274,4 +274,4 @@ pub fn State.retry_later(edit self, errand: Errand, pause: Duration) -> Duration
   max(@outbox.retry_later(errand, now, is_paused: pause > 0s), pause)
 }
 
-pub fn State.refused_count(self) -> Int { @outbox.set_aside.size }
+pub fn State.refused_count(self) -> Int { @outbox.refused.size }

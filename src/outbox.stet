@@ -30,6 +30,9 @@ pub type Outbox {
   pub readonly shortened: Set<Errand> = Set(),
   // These were refused, and wait for another version of their tender or for the next run.
   pub readonly set_aside: Set<Errand> = Set(),
+  // These were refused in this run, and haven't had a full letter since. After a decline they may
+  // be owed none, and so not be set aside.
+  pub readonly refused: Set<Errand> = Set(),
   // Whether a retry has failed again, other than by a pause, since a notice was last chosen.
   pub readonly is_turn_of_first_try: Bool = false,
   // Whether the last choice put a first try ahead of a more urgent retry.
@@ -50,7 +53,9 @@ pub type Outbox {
   claim is_heap(@retries.items(), is_sooner)
   claim every _, delay in @retry_delays { first_retry_delay <= delay <= max_retry_delay }
   claim every method except [retry_later, release_retries] { identical(@retries, old @retries) }
-  claim every method except [publish, catch_up, begin, finish] { identical(@ledger, old @ledger) }
+  claim every method except [publish, decline, catch_up, begin, finish] {
+    identical(@ledger, old @ledger)
+  }
   claim every method except [take_next, finish, release_retries] { identical(@held, old @held) }
   // Only a notice's own calls change whether it has failed.
   claim every method except [retry_later, finish] { identical(@retry_delays, old @retry_delays) }
@@ -95,14 +100,26 @@ pub fn Outbox.publish(edit self, tender: Tender, matches: [Supplier], now: Momen
 
   // allow(slow-guard): for a newer version, the check is one comparison.
   owed = @ledger.publish(tender, matches)
+
+  // Someone who has declined may be owed nothing now, even after a refusal.
+  dossier = @ledger.dossiers[tender.id]
+  for supplier in dossier.declined {
+    if not dossier.contacts.has(supplier) { continue }
+    errand = Errand { tender: tender.id, supplier }
+    @set_aside.swap_remove(errand)
+    @shortened.swap_remove(errand)
+  }
+
+  spec set_aside = @set_aside
+  spec shortened = @shortened
   prove every errand in @set_aside { errand.tender != tender.id or owed.has(errand) }
   for at, errand in owed {
     invariant every other: Errand {
-      @set_aside.has(other) == ((old @set_aside).has(other) and not owed[..at].has(other))
+      @set_aside.has(other) == (set_aside.has(other) and not owed[..at].has(other))
     }
 
     invariant every other: Errand {
-      @shortened.has(other) == ((old @shortened).has(other) and not owed[..at].has(other))
+      @shortened.has(other) == (shortened.has(other) and not owed[..at].has(other))
     }
 
     invariant every other: Errand {
@@ -115,6 +132,21 @@ pub fn Outbox.publish(edit self, tender: Tender, matches: [Supplier], now: Momen
     @shortened.swap_remove(errand)
     edit agenda = if @retry_delays.has(errand) { @later_tries } else { @first_tries }
     agenda.add(@ledger, errand, now)
+  }
+}
+
+pub fn Outbox.decline(edit self, errand: Errand) {
+  claim @ledger.records_decline(old @ledger, errand)
+
+  // No other notice is held back or brought back because of it.
+  claim every other: Errand {
+    other == errand or @is_waiting(other) == (old self).is_waiting(other)
+  }
+
+  @ledger.decline(errand)
+  if not @ledger.turns.has(errand) {
+    @set_aside.swap_remove(errand)
+    @shortened.swap_remove(errand)
   }
 }
 
@@ -165,12 +197,14 @@ pub fn Outbox.is_idle(self) -> Bool {
 }
 
 // Once it's idle, everyone who matches a tender or was ever told of it has been delivered its
-// current terms, unless the mail service refused their notice of the latest version.
+// current terms, unless they've declined it or the mail service refused their notice of the latest
+// version.
 pub proof fn nobody_is_left_behind(outbox: Outbox, errand: Errand) {
   require outbox.is_idle()
 
   claim if outbox.ledger.dossiers.get(errand.tender) is some(dossier)
       and (dossier.matches.has(errand.supplier) or dossier.contacts.has(errand.supplier))
+      and not outbox.ledger.has_declined(errand)
       and not outbox.ledger.was_refused(errand) {
     dossier.contacts.get(errand.supplier) is some(last)
       and last.is_complete()
@@ -179,7 +213,8 @@ pub proof fn nobody_is_left_behind(outbox: Outbox, errand: Errand) {
 }
 
 // Once it's idle, the last letter that anyone was delivered has the tender's current status and
-// deadline, unless the mail service refused even the short letter of the latest version.
+// deadline, unless the mail service refused even the short letter of the latest version. Someone
+// who has declined it may have missed a reopening, but nothing else.
 pub proof fn nobody_is_misled(outbox: Outbox, errand: Errand) {
   require outbox.is_idle()
 
@@ -187,7 +222,8 @@ pub proof fn nobody_is_misled(outbox: Outbox, errand: Errand) {
       and dossier.contacts.get(errand.supplier) is some(last)
       and last.told is some(at) {
     latest = dossier.latest()
-    (dossier.versions[at].status == latest.status
+    is_spared_reopening = outbox.ledger.has_declined(errand) and latest.status is :open
+    ((dossier.versions[at].status == latest.status or is_spared_reopening)
         and dossier.versions[at].deadline == latest.deadline)
       or (last.notice.is_short
         and last.outcome == :refused
@@ -286,7 +322,10 @@ pub fn Outbox.finish(edit self, errand: Errand, outcome: Outcome, now: Moment) {
     (old @ledger).contact(errand)?.notice.is_short == true and not (old @shortened).has(errand)
   claim @shortened.has(errand) == (@ledger.short_notice(errand) is not none)
   claim @set_aside.has(errand)
-    == (@ledger.was_refused(errand) and not @shortened.has(errand) and not is_left_over)
+    == (@ledger.turns.has(errand)
+      and @ledger.was_refused(errand)
+      and not @shortened.has(errand)
+      and not is_left_over)
 
   @ledger.finish(errand, outcome)
   @held.swap_remove(errand)
@@ -295,6 +334,12 @@ pub fn Outbox.finish(edit self, errand: Errand, outcome: Outcome, now: Moment) {
 
   dossier = @ledger.dossiers[errand.tender]
   notice = dossier.contacts[errand.supplier].notice
+  if outcome is :refused {
+    @refused.add(errand)
+  } else if not notice.is_short {
+    @refused.swap_remove(errand)
+  }
+
   is_refused_in_this_run = if notice.is_short {
     @shortened.swap_remove(errand)
   } else {
@@ -302,7 +347,7 @@ pub fn Outbox.finish(edit self, errand: Errand, outcome: Outcome, now: Moment) {
   }
 
   if @ledger.short_notice(errand) is not none { @shortened.add(errand) }
-  if is_refused_in_this_run and not @shortened.has(errand) {
+  if is_refused_in_this_run and not @shortened.has(errand) and @ledger.turns.has(errand) {
     @set_aside.add(errand)
   } else {
     @first_tries.add(@ledger, errand, now)

@@ -10,6 +10,7 @@ type Ending = delivered | refused | lost | unconfirmed | paused
 type Step =
   | publish(Lot, Terms, Set<Person>)
   | catch_up(Set<Person>)
+  | decline(Lot, Person)
   | send
   | end_call(u8, Ending)
   | release_retries
@@ -36,6 +37,11 @@ type World {
   was_refused: Set<Errand> = Set(),
   begun: Set<Errand> = Set(),
   beliefs: Map<Errand, Belief> = Map(),
+  declined: Set<Errand> = Set(),
+  // The tender as it stood when each letter with no outcome began, and each that was last
+  // delivered.
+  under_way: Map<Errand, Tender> = Map(),
+  told: Map<Errand, Tender> = Map(),
 }
 
 fn World.take_step(edit self, step: Step) {
@@ -43,6 +49,7 @@ fn World.take_step(edit self, step: Step) {
   match step {
     :publish(lot, terms, people) => @publish(lot.name, terms, people)
     :catch_up(people) => @catch_up(people)
+    :decline(lot, person) => @decline(Errand { tender: lot.name, supplier: supplier(person.name) })
     :send => _ = @send()
     :end_call(which, ending) => if @calls.size > 0 { @end_call(Int(which) % @calls.size, ending) }
     :release_retries => {
@@ -74,17 +81,34 @@ fn World.publish(edit self, id: Str, terms: Terms, people: Set<Person>) {
   matches = people.map(person => supplier(person.name)).filter(_ => terms.status is :open)
   @outbox.publish(tender, matches, day(@today))
   @published[id] = tender
-  @matches[id] = matches
+  @matches[id] = matches.filter(to => not @declined.has(Errand { tender: id, supplier: to }))
 }
 
-// Picks every open tender for these people, unless they have a letter of it.
+fn World.decline(edit self, errand: Errand) {
+  @outbox.decline(errand)
+  @declined.add(errand)
+  if edit @matches.get(errand.tender) is some(matches) {
+    matches.retain(other => other != errand.supplier)
+  }
+}
+
+// Returns whether they were told of the tender, and have yet to get its cancellation or deadline.
+fn World.needs_warning(self, errand: Errand) -> Bool {
+  told = @told.get(errand) else return false
+  latest = @published[errand.tender]
+  told.deadline != latest.deadline or (told.status, latest.status) is (:open, :canceled)
+}
+
+// Picks every open tender for these people, unless they have a letter of it or have declined it.
 fn World.catch_up(edit self, people: Set<Person>) {
   var picks = List<Pick>()
   for id, tender in @published {
     missed = people.map(person => supplier(person.name)).filter(to => {
       has_letter = @matches[id].has(to) or @begun.has(Errand { tender: id, supplier: to })
       expect @outbox.ledger.dossiers[id].has_letter_for(to) == has_letter
-      tender.status is :open and not has_letter
+      tender.status is :open
+        and not has_letter
+        and not @declined.has(Errand { tender: id, supplier: to })
     })
 
     @matches[id].extend(missed)
@@ -115,6 +139,13 @@ fn World.send(edit self) -> Bool {
 
   // Nobody's first notice is of a tender that doesn't match.
   if @begun.add(errand) { expect @matches[errand.tender].has(errand.supplier) }
+
+  // After a decline, the only letters that begin are those that rule 2 calls for.
+  if not @under_way.has(errand) {
+    expect not @declined.has(errand) or @needs_warning(errand)
+    @under_way[errand] = @published[errand.tender]
+  }
+
   @calls.push(Call { errand, letter: @outbox.begin(errand) })
   true
 }
@@ -122,7 +153,12 @@ fn World.send(edit self) -> Bool {
 fn World.end_call(edit self, at: Int, ending: Ending) {
   call = @calls.remove(at)
   if ending is :delivered | :unconfirmed { @receive(call) }
-  if ending is :delivered | :refused { @failed.swap_remove(call.errand) }
+  if ending is :delivered { @told[call.errand] = @under_way[call.errand] }
+  if ending is :delivered | :refused {
+    @failed.swap_remove(call.errand)
+    _ = @under_way.swap_remove(call.errand)
+  }
+
   match ending {
     :delivered => @outbox.finish(call.errand, :delivered, day(@today))
     :refused => {
@@ -170,9 +206,12 @@ fn World.settle(edit self) {
   while @send() { @end_call(0, :delivered) }
   expect @outbox.is_idle()
   expect @outbox.set_aside.all(errand => @was_refused.has(errand))
+  expect @outbox.refused.has_all(@outbox.set_aside)
+  expect @outbox.refused.difference(@outbox.set_aside).all(errand => @declined.has(errand))
 
   @take_step(:restart)
   while @send() { @end_call(0, :delivered) }
+  expect @under_way.is_empty()
 }
 
 fn check_story(steps: [Step]) {
@@ -184,7 +223,9 @@ fn check_story(steps: [Step]) {
     expect suppliers.all(supplier => world.beliefs.has(Errand { tender: id, supplier }))
   }
 
+  expect world.declined.all(errand => not world.needs_warning(errand))
   for errand, belief in world.beliefs {
+    if world.declined.has(errand) { continue }
     tender = world.published[errand.tender]
     expect belief.fields["Status"] == tender.status.name and belief.fields["Title"] == tender.title
     expect belief.fields["Deadline"] == "{tender.deadline}".replace(".000", "")
@@ -218,6 +259,31 @@ test "the same when calls overlap and most are retried" (
 
     steps
   }))
+}
+
+test "the same when someone who was told declines in the middle of it" (
+  rounds: List<(Terms, Ending, Ending, Step)>,
+  decline_at: u8,
+) {
+  var steps = rounds.flat_map(((terms, first, second, extra)) => {
+    [
+      Step.publish(:one, terms, Set()),
+      :send,
+      :end_call(0, first),
+      :send,
+      :end_call(0, second),
+      extra,
+    ]
+  })
+
+  steps.insert(Int(decline_at) % (steps.size + 1), :decline(:one, :ann))
+  terms = Terms { status: :open, deadline: 1, is_large: false }
+  telling: List<Step> = [
+    :publish(:one, terms, Set.of([Person.ann])),
+    :send,
+    :end_call(0, :delivered),
+  ]
+  check_story(telling + steps)
 }
 
 test "a failing errand waits longer each time, up to a limit" {
@@ -343,4 +409,33 @@ test "a short letter that's under way is finished, and the next run or version s
 
   expect outbox.send_all(:delivered) == [short_subject, whole_subject]
   expect outbox.set_aside.is_empty()
+}
+
+test "after a decline, a refused postponement is still sent short, but isn't followed by the whole" {
+  var (outbox, errand) = refused_postponement()
+  outbox.decline(errand)
+  expect outbox.send_all(:delivered) == [short_subject] and outbox.refused.size == 1
+  outbox = Outbox.new(outbox.ledger, day(0))
+  expect outbox.is_idle()
+}
+
+test "after a decline, a refused postponement is dropped if the deadline is put back" {
+  var (outbox, errand) = refused_postponement()
+  if each(false, true) { _ = outbox.send_all(:refused) }
+  outbox.decline(errand)
+  outbox.publish(Tender { ..bridge(), version: 3, deadline: day(5) }, [supplier("bo")], day(0))
+  expect not outbox.is_idle()
+  expect outbox.send_all(:delivered) == [whole_subject] and outbox.shortened.is_empty()
+}
+
+test "declining a tender whose letter was refused doesn't end the work while another waits" {
+  var outbox = Outbox.new(Ledger.new(), day(0))
+  outbox.publish(bridge(), [supplier("ann"), supplier("bo")], day(0))
+  errand = outbox.take_next(day(0)) else panic("it's owed")
+  _ = outbox.begin(errand)
+  if each(false, true) { outbox.decline(errand) }
+  outbox.finish(errand, :refused, day(0))
+  outbox.decline(errand)
+  expect not outbox.is_idle()
+  expect outbox.send_all(:delivered) == [whole_subject] and outbox.refused.keys() == [errand]
 }
