@@ -5,6 +5,7 @@
 import error
 import tasks
 import ./catalog { Catalog }
+import ./decline { Decline }
 import ./dossier { Arrival, Outcome }
 import ./index { Index }
 import ./journal
@@ -25,6 +26,8 @@ pub const changed = tasks.Notify.new()
 
 pub shared port Desk = State {
   publish,
+  match_count,
+  decline,
   compare_request,
   catch_up,
   end_feed,
@@ -50,8 +53,8 @@ pub type State {
   claim every id: Text {
     @catalog.latest(id) == @outbox.ledger.dossiers.get(id)?.latest()
   }
-  // These four are the changes that the journal records, and the ledger has no others.
-  claim every method except [publish, catch_up, take_job, finish] {
+  // These five are the changes that the journal records, and the ledger has no others.
+  claim every method except [publish, decline, catch_up, take_job, finish] {
     identical(@outbox.ledger, old @outbox.ledger)
   }
   claim every method except [end_feed] { @has_feed_ended == old @has_feed_ended }
@@ -95,6 +98,27 @@ pub fn State.publish(edit self, matched: Matched) -> Arrival fails error.Error {
   }
 
   arrival
+}
+
+// Returns how many match a tender that has just been published, apart from those who have declined.
+pub fn State.match_count(self, id: Str) -> Int { @outbox.ledger.dossiers[id].matches.size }
+
+// Does nothing if the supplier has already declined the tender.
+pub fn State.decline(edit self, decline: Decline) fails error.Error {
+  spec is_new = not (old @outbox.ledger).has_declined(Errand.of(decline))
+  claim before journal.write(entry) { entry == :change(:declined(decline)) }
+  claim if succeeds and is_new {
+    journal.write.calls.size == 1
+      and journal.write returned _
+      and @outbox.ledger.records_decline(old @outbox.ledger, Errand.of(decline))
+  } else {
+    not journal.write returned _ and identical(self, old self)
+  }
+
+  errand = Errand.of(decline)
+  if @outbox.ledger.has_declined(errand) { return }
+  journal.write(:change(:declined(decline)))
+  @outbox.decline(errand)
 }
 
 pub fn State.compare_request(self, request: Request) -> Novelty {

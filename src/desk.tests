@@ -17,8 +17,15 @@ data Edition { lot: Lot, version: Small, status: Status, deadline: Small, people
 // A request from some people, who are interested in everything.
 data Asking { people: Set<Person>, limit: Small }
 
-// A version and a request arrive, a call starts, and one of the calls that are under way may end.
-data Round { edition: Edition?, asking: Asking?, which_call: u8, ending: Ending? }
+// A version, a decline and a request arrive, a call starts, and one of the calls that are under way
+// may end.
+data Round {
+  edition: Edition?,
+  decline: (Person, Lot)?,
+  asking: Asking?,
+  which_call: u8,
+  ending: Ending?,
+}
 
 type Rounds = List<Round> where it.size <= 12
 
@@ -36,6 +43,10 @@ fn Edition.matched(self) -> Matched {
 
 fn State.play(edit self, edit calls: List<Job>, round: Round) {
   if round.edition is some(edition) { _ = @publish(edition.matched()) }
+  if round.decline is some((person, lot)) {
+    @decline(Decline { supplier: supplier(person.name), tender: lot.name })
+  }
+
   if round.asking is some(asking) {
     var index = Index.new()
     for person in asking.people {

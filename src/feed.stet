@@ -1,6 +1,8 @@
-// The feed on standard input: one JSON object on each line, for an interest, a tender or a request.
+// The feed on standard input: one JSON object on each line, for an interest, a tender, a request or
+// a decline.
 import io
 import json { Json }
+import ./decline { Decline }
 import ./interest { Interest, InterestId }
 import ./request { Request }
 import ./tender { Tender }
@@ -10,10 +12,15 @@ pub type Line =
   | remove_interest(InterestId)
   | tender(Tender)
   | catch_up(Request)
+  | decline(Decline)
 
 pub Line is Json { tag = :member("type") }
 
-pub type Event = interest(Interest) | remove_interest(InterestId) | tender(Tender)
+pub type Event =
+  | interest(Interest)
+  | remove_interest(InterestId)
+  | tender(Tender)
+  | decline(Decline)
 
 // Some events, and any request that directly follows them. It has to be answered before later
 // events change the interests or the tenders.
@@ -48,6 +55,7 @@ pub fn Feed.next_stretches(edit self) -> List<Stretch>? {
       :interest(interest) => events.push(:interest(interest))
       :remove_interest(id) => events.push(:remove_interest(id))
       :tender(tender) => events.push(:tender(tender))
+      :decline(decline) => events.push(:decline(decline))
       :catch_up(request) => stretches.push(Stretch { events: replace(edit events, []), request })
     }
   }

@@ -40,6 +40,8 @@ fn Recovered.replay(edit self, entry: Entry) -> Bool {
     :change(:removed(id)) => result and not @index.interests.has(id)
     :change(:published(matched)) => result == ((old @ledger).compare(matched.tender) is :newer)
       and (not result or @ledger.records(old @ledger, matched.tender, matched.suppliers))
+    :change(:declined(decline)) =>
+      result and @ledger.records_decline(old @ledger, Errand.of(decline))
     :began(errand) => result == (old @ledger).turns.has(errand)
       and (not result or @ledger.is_sending(errand))
       and (not result
@@ -65,6 +67,7 @@ fn Recovered.replay(edit self, entry: Entry) -> Bool {
       if @ledger.compare(matched.tender) is not :newer { return false }
       _ = @ledger.publish(matched.tender, matched.suppliers)
     }
+    :change(:declined(decline)) => @ledger.decline(Errand.of(decline))
     :began(errand) => return @ledger.begin(errand) is not none
     :began_short(errand) => return @ledger.begin(errand, is_short: true) is not none
     :finished(errand, outcome) => {

@@ -2,6 +2,7 @@
 // the order of the notices that are owed. This is what outlasts a run.
 part ledger_terms
 
+import ./decline { Decline }
 import ./dossier { Arrival, Contact, Dossier, Notice, Outcome }
 import ./interest { Supplier }
 import ./request { Pick, Request, is_picked }
@@ -10,6 +11,12 @@ import ./tender { Tender }
 
 // The job of bringing one supplier up to date on one tender.
 pub data Errand { tender: Text, supplier: Supplier }
+
+pub fn Errand.of(decline: Decline) -> Errand {
+  claim result.tender == decline.tender and result.supplier == decline.supplier
+
+  Errand { tender: decline.tender, supplier: decline.supplier }
+}
 
 // Errands go in the order of their ranks. No two have the same turn.
 pub data Rank { is_closed: Bool, due: Moment, turn: Int }

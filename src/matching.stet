@@ -1,12 +1,13 @@
 // Takes the feed's events in order, and matches tenders on several cores.
 import cores
+import ./decline { Decline }
 import ./feed { Event }
 import ./index { Index }
 import ./interest { Interest, InterestId, Supplier }
 import ./tender { Tender }
 
 pub data Matched { tender: Tender, suppliers: List<Supplier> }
-pub type Change = saved(Interest) | removed(InterestId) | published(Matched)
+pub type Change = saved(Interest) | removed(InterestId) | published(Matched) | declined(Decline)
 
 // Some events of the feed, and the interests that were saved before them.
 pub spec data Batch { saved: Map<InterestId, Interest>, events: List<Event> }
@@ -30,7 +31,7 @@ pub spec fn Batch.has_left(self, place: Int, index: Index) -> Bool {
 pub spec fn Batch.makes_change(self, place: Int) -> Bool {
   event = @events.get(place) else return false
   match event {
-    :tender(_) => true
+    :tender(_) | :decline(_) => true
     :interest(interest) => @interest_at(place, interest.id()) != interest
     :remove_interest(id) => @interest_at(place, id) is not none
   }
@@ -65,6 +66,7 @@ pub spec fn Batch.comes_to(self, place: Int, change: Change) -> Bool {
   match event {
     :interest(interest) => change is :saved(saved) and saved == interest
     :remove_interest(id) => change is :removed(removed) and removed == id
+    :decline(decline) => change is :declined(declined) and declined == decline
     :tender(tender) => change is :published(matched)
       and matched.tender == tender
       and @finds(place, tender, matched.suppliers)
@@ -72,7 +74,8 @@ pub spec fn Batch.comes_to(self, place: Int, change: Change) -> Bool {
 }
 
 // Updates the index, and returns what the events come to, in their order. Each tender is matched
-// against the interests as they stood at its place in the feed.
+// against the interests as they stood at its place in the feed. It's for the caller to leave out
+// those who have declined it.
 pub fn resolve(edit index: Index, events: [Event]) -> List<Change> {
   spec batch = Batch { saved: (old index).interests, events }
   claim batch.has_left(events.size, index)
@@ -100,6 +103,10 @@ pub fn resolve(edit index: Index, events: [Event]) -> List<Change> {
         match_all(index, edit tenders, edit changes)
         index.remove(id)
         changes.push(:removed(id))
+      }
+      :decline(decline) => {
+        match_all(index, edit tenders, edit changes)
+        changes.push(:declined(decline))
       }
     }
   }

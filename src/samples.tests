@@ -1,6 +1,7 @@
 // Values that several modules' tests use.
 import json
 import ./code { Code }
+import ./decline { Decline }
 import ./feed { Line }
 import ./interest { Interest, InterestId, Supplier }
 import ./request { Request }
@@ -45,3 +46,7 @@ pub fn removal_line(name: Str, category: Str) -> Text {
 pub fn tender_line(tender: Tender) -> Text { json.encode(Line.tender(tender)) + "\n" }
 
 pub fn request_line(request: Request) -> Text { json.encode(Line.catch_up(request)) + "\n" }
+
+pub fn decline_line(name: Str, id: Str) -> Text {
+  json.encode(Line.decline(Decline { supplier: supplier(name), tender: id })) + "\n"
+}

@@ -7,7 +7,8 @@ import ./fake_mail { FakeMail, deliveries }
 import ./main
 import ./request { Request }
 import ./samples {
-  bridge, codes, day, interest_line, removal_line, request_line, supplier, tender_line,
+  bridge, codes, day, decline_line, interest_line, removal_line, request_line, supplier,
+  tender_line,
 }
 import ./tender { Status, Tender }
 
@@ -1044,5 +1045,68 @@ test "requests and amendments race with a flaky service's late and lost replies"
     }
 
     expect second.map(mail => mail.to).sorted() == ["ann", "bo", "cy"]
+  })
+}
+
+test "someone who was told and then declines isn't sent a new description or value" {
+  with_worker(() => {
+    expect run_command(run, input: builders("ann bo") + tender_line(bridge())).exit_code == 0
+    second = Tender { ..bridge(), version: 2, description: "Includes drains" }
+    expect run_command(run, input: decline_line("ann", "T-1") + tender_line(second))
+      == CommandResult {
+        stdout: "\"T-1\" version 2: saved, with 1 matching\n"
+          + "\"T-1\" version 2: amendment notice to \"bo@example.com\" sent\n",
+      }
+
+    third = Tender { ..second, version: 3, value: 7 }
+    expect run_command(run, input: tender_line(third)).exit_code == 0
+    expect delivered()
+      == ["ann T-1 v1 whole", "bo T-1 v1 whole", "bo T-1 v2 amendment", "bo T-1 v3 amendment"]
+  })
+}
+
+test "a decline drops a first letter that's waiting, and no request or resent feed brings it back" {
+  with_worker(() => {
+    slow = "{run} --rate 1"
+    first = builders("ann bo") + tenders_closing([30, 30]) + decline_line("ann", "T-1")
+    expect run_command(slow, input: first).exit_code == 0
+    expect delivered().sorted() == ["ann T-2 v1 whole", "bo T-1 v1 whole", "bo T-2 v1 whole"]
+    expect run_command(slow, input: ask("C-1", "ann"))
+      == CommandResult { stdout: "catch-up \"C-1\": saved, with 0 to send\n" }
+    expect run_command(slow, input: first + ask("C-1", "ann")).exit_code == 0
+    expect Peers.call_times.size == 3
+  })
+}
+
+test "someone who was told and then declines still gets a new deadline and the cancellation" {
+  with_worker(() => {
+    moved = Tender { ..bridge(), version: 3, value: 7, deadline: day(40) }
+    for input in [
+      builders("ann") + tender_line(bridge()),
+      decline_line("ann", "T-1") + tender_line(Tender { ..bridge(), version: 2, value: 7 }),
+      tender_line(moved),
+      tender_line(Tender { ..moved, version: 4, status: :canceled }),
+      tender_line(Tender { ..moved, version: 5 }),
+    ] {
+      expect run_command(run, input: input).exit_code == 0
+    }
+
+    expect delivered()
+      == ["ann T-1 v1 whole", "ann T-1 v3 deadline_change", "ann T-1 v4 cancellation"]
+    expect Peers.delivered[1].text.contains("since version 1")
+      and Peers.delivered[1].text.contains("Value: 7.00")
+      and Peers.delivered[1].text.contains("You declined it")
+  })
+}
+
+test "a decline from before the tender and the interest is kept, and uses up none of a limit" {
+  with_worker(() => {
+    _ = run_command(run)  // This reports that it has made a journal.
+    expect run_command(run, input: decline_line("ann", "T-1")) == CommandResult {}
+    ended = run_command(
+      run,
+      input: tenders_closing([10, 20, 30]) + builders("ann") + ask("C-1", limit: 1),
+    )
+    expect ended.exit_code == 0 and delivered() == ["ann T-2 v1 whole"]
   })
 }

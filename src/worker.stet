@@ -73,6 +73,10 @@ fn take_in(edit index: Index) -> Int {
     after save_interest_change returned _ { journal.sync returned _ }
   }
 
+  claim before Console.line(_) {
+    after Desk.decline returned _ { journal.sync returned _ }
+  }
+
   claim before Desk.end_feed() { last Feed.next_stretches returned none }
 
   var feed = Feed.open(), conflicts = 0
@@ -80,14 +84,15 @@ fn take_in(edit index: Index) -> Int {
     var receipts = List<LogLine>()
     for stretch in stretches {
       for change in matching.resolve(edit index, stretch.events) {
-        :published(matched) = change else {
-          save_interest_change(change)
-          continue
+        match change {
+          :saved(_) | :removed(_) => save_interest_change(change)
+          :declined(decline) => Desk.decline(decline)
+          :published(matched) => {
+            arrival = Desk.publish(matched)
+            if arrival is :conflicting { conflicts += 1 }
+            receipts.push(receipt(matched, arrival))
+          }
         }
-
-        arrival = Desk.publish(matched)
-        if arrival is :conflicting { conflicts += 1 }
-        receipts.push(receipt(matched, arrival))
       }
 
       request = stretch.request else continue
@@ -115,7 +120,7 @@ fn save_interest_change(change: Change) { journal.write(:change(change)) }
 
 fn receipt(matched: Matched, arrival: Arrival) -> LogLine {
   news: LogLine = match arrival {
-    :newer => "saved, with {matched.suppliers.size} matching"
+    :newer => "saved, with {Desk.match_count(matched.tender.id)} matching"
     :repeated => "skipped, as it's already saved"
     :outdated => "skipped, as a later version is saved"
     :conflicting => "rejected, as that version is saved with other terms"
