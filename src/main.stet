@@ -75,9 +75,15 @@ fn print_matches() -> u8 {
   while feed.next_stretches() is some(stretches) {
     for stretch in stretches {
       for change in take matching.resolve(edit index, stretch.events) {
-        :published(matched) = take change else continue
-        print_match(matched)
-        preview.publish(matched)
+        match take change {
+          :saved(_) | :removed(_) => {}
+          :declined(decline) => preview.decline(decline)
+          :published(found) => {
+            matched = preview.without_declined(found)
+            print_match(matched)
+            preview.publish(matched)
+          }
+        }
       }
 
       request = stretch.request else continue

@@ -1,7 +1,7 @@
-// These tests run `match` on feeds with catch-up requests.
+// These tests run `match` on feeds with catch-up requests and declines.
 import server/scenarios { CommandResult, run_command }
 import ./main
-import ./samples { interest_line, removal_line }
+import ./samples { decline_line, interest_line, removal_line }
 
 with scenarios
 
@@ -174,4 +174,102 @@ test "other terms alone make the exit code 1, and another time zone doesn't" {
 
   first = catch_up("C-1", `,"closes_after":"2091-01-01T12:00:00Z"`)
   expect run_match([first, catch_up("C-1", terms)]).exit_code == exit_code
+}
+
+fn any_tender(name: Str) -> Text { interest(name, `"categories":[]`) }
+
+fn roads(id: Str, version: Int, more: Str = "") -> Text {
+  tender(id, version, "works/roads", "2091-05-01", more)
+}
+
+test "from a decline on, the supplier isn't listed for that tender, whatever their interests" {
+  ended = run_match([
+    interest_line("ann", "works"),
+    interest_line("ann", "works/roads"),
+    any_tender("bo"),
+    roads("T-1", 1),
+    decline_line("ann", "T-1"),
+    roads("T-1", 2, `,"value":5000`),
+    roads("T-2", 1),
+    decline_line("bo", "T-1"),
+    roads("T-1", 3, `,"value":6000`),
+  ])
+
+  expect ended
+    == CommandResult { stdout: output("- T-1 1 ann bo; - T-1 2 bo; - T-2 1 ann bo; - T-1 3") }
+}
+
+test "a decline may come first or twice, and ignores the case of the address but not of the id" {
+  ended = run_match([
+    decline_line("ann", "T-1").replace("ann", "ANN"),
+    if each(false, true) { decline_line("ann", "T-1") } else { "" },
+    decline_line("bo", "t-1"),
+    decline_line("cy", "T-1"),
+    any_tender("ann"),
+    any_tender("bo"),
+    roads("T-1", 1),
+    roads("t-1", 1),
+    roads("T-10", 1),
+  ])
+
+  expect ended == CommandResult { stdout: output("- T-1 1 bo; - t-1 1 ann; - T-10 1 ann bo") }
+}
+
+test "a decline outlasts changes to the supplier's interests" {
+  ended = run_match([
+    interest_line("ann", "services"),
+    any_tender("bo"),
+    roads("T-1", 1),
+    decline_line("ann", "T-1"),
+    removal_line("ann", "services"),
+    interest_line("ann", "works"),
+    roads("T-1", 2, `,"description":"Includes drains"`),
+    catch_up("C-1", for_ann),
+    roads("T-2", 1),
+  ])
+
+  expect ended == CommandResult { stdout: output("- T-1 1 bo; - T-1 2 bo; - T-2 1 ann bo") }
+}
+
+test "a request doesn't pick a declined tender, or count it toward a limit" {
+  ended = run_match([
+    tender("T-1", 1, "works/roads", "2091-01-01"),
+    tender("T-2", 1, "works/roads", "2091-02-01"),
+    tender("T-3", 1, "works/roads", "2091-03-01"),
+    any_tender("ann"),
+    any_tender("bo"),
+    decline_line("ann", "T-1"),
+    catch_up("C-1", `,"limit":1`),
+    decline_line("bo", "T-3"),
+    catch_up("C-2"),
+  ])
+
+  expect ended == CommandResult {
+    stdout: output("- T-1 1; - T-2 1; - T-3 1")
+      + output("C-1 T-1 1 bo; C-1 T-2 1 ann; C-2 T-2 1 bo; C-2 T-3 1 ann"),
+  }
+}
+
+test "an invalid decline is reported and skipped" {
+  ended = run_match([
+    any_tender("ann"),
+    any_tender("bo"),
+    `{"type":"decline","supplier":"ann@example.com"}` + "\n",
+    `{"type":"decline","tender":"T-1"}` + "\n",
+    `{"type":"decline","supplier":"ann@example.com","tender":" "}` + "\n",
+    `{"type":"decline","supplier":"ann","tender":"T-1"}` + "\n",
+    `{"type":"decline","supplier":"ann@example.com","tender":"T-1","reason":"busy"}` + "\n",
+    `{"type":"decline","supplier":"bo@example.com","tender":"T-1"}` + "\n",
+    roads("T-1", 1),
+  ])
+
+  expect ended.exit_code == 1 and ended.stdout == output("- T-1 1 ann")
+  expect ended.stderr.lines().map(line => copy line.cut(':').0)
+    == [3, 4, 5, 6, 7].map(number => "line {number} is invalid")
+}
+
+test "a declined tender isn't listed even on a line that run would skip" {
+  ended =
+    run_match([any_tender("ann"), roads("T-1", 2), decline_line("ann", "T-1"), roads("T-1", 1)])
+  expect ended == CommandResult { stdout: output("- T-1 2 ann; - T-1 1") }
 }

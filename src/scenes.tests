@@ -853,11 +853,12 @@ test "after a restart, a request's id is rejected for other terms, but not for a
   })
 }
 
-// One run of the worker, which gets some interests, the next version of a tender, and a request.
-// There are few ids, so that some requests are repeated or conflicting.
+// One run of the worker, which gets some interests, a decline, the next version of a tender, and a
+// request. There are few ids, so that some requests are repeated or conflicting.
 data Visit {
   saved: List<(Person, Trade)>,
   removed: (Person, Trade)?,
+  declined: (Person, Few)?,
   edition: (Few, Terms)?,
   id: Few,
   asking: Asking,
@@ -872,6 +873,7 @@ data Office {
   tenders: Map<Few, Terms> = Map(),
   requests: Map<Few, Asking> = Map(),
   known: Map<(Person, Few), Terms> = Map(),
+  declined: Set<(Person, Few)> = Set(),
 }
 
 fn Office.suits(self, person: Person, terms: Terms) -> Bool {
@@ -882,14 +884,24 @@ fn Office.suits(self, person: Person, terms: Terms) -> Bool {
 fn Office.publish(edit self, lot: Few, terms: Terms) -> List<(Person, Few)> {
   @tenders[lot] = terms
   Person.all.map(person => (person, lot)).filter(pair => {
-    if @known.get(pair) is some(told) { told != terms } else { @suits(pair.0, terms) }
+    told = @known.get(pair) else return @suits(pair.0, terms) and not @declined.has(pair)
+    is_canceled = told.status is :open and terms.status is :canceled
+    if @declined.has(pair) {
+      is_canceled or told.is_postponed != terms.is_postponed
+    } else {
+      told != terms
+    }
   })
 }
 
 fn Office.picks(self, asking: Asking) -> List<(Person, Few)> {
   lots = @tenders.keys().sorted_by(lot => (@tenders[lot].is_postponed, lot))
   Person.all.filter(person => (asking.person else person) == person).flat_map(person => {
-    missed = lots.filter(lot => @suits(person, @tenders[lot]) and not @known.has((person, lot)))
+    missed = lots.filter(lot => {
+      @suits(person, @tenders[lot])
+        and not (@known.has((person, lot)) or @declined.has((person, lot)))
+    })
+
     missed.first_items(if asking.is_limited { 1 } else { missed.size }).map(lot => (person, lot))
   })
 }
@@ -914,6 +926,11 @@ test "across restarts, requests send just the letters that a plain model names" 
       if visit.removed is some((person, trade)) {
         input.add(removal_line(person.name, trade.name))
         office.interests.swap_remove((person, trade))
+      }
+
+      if visit.declined is some((person, lot)) {
+        input.add(decline_line(person.name, "T-{lot}"))
+        office.declined.add((person, lot))
       }
 
       var expected = List<(Person, Few)>()
@@ -1108,5 +1125,138 @@ test "a decline from before the tender and the interest is kept, and uses up non
       input: tenders_closing([10, 20, 30]) + builders("ann") + ask("C-1", limit: 1),
     )
     expect ended.exit_code == 0 and delivered() == ["ann T-2 v1 whole"]
+  })
+}
+
+test "a letter that's being retried is finished after a decline, even by the next run" {
+  with_worker(() => {
+    Peers.statuses["ann"] = 500
+    worker = start_command(run)
+    worker.type_text(builders("ann") + tender_line(bridge()))
+    expect becomes_true(1m, () => Peers.call_times.size == 1)
+    worker.type_text(
+      decline_line("ann", "T-1") + tender_line(Tender { ..bridge(), version: 2, value: 7 })
+    )
+    wait(10s)
+    worker.signal(:kill)
+    expect worker.wait_for_exit(1s) is not none
+
+    Peers.statuses.clear()
+    expect run_command(run).exit_code == 0 and delivered() == ["ann T-1 v1 whole"]
+  })
+}
+
+test "a decline drops an update that's waiting, unless it has a new deadline or a cancellation" {
+  (update, expected) = each(
+    (tender_line(Tender { ..bridge(), version: 2, title: "Paint" }), ""),
+    (
+      tender_line(Tender { ..bridge(), version: 2, deadline: day(40) }),
+      "ann T-1 v2 deadline_change",
+    ),
+    (cancellation(2), "ann T-1 v2 cancellation"),
+  )
+
+  with_worker(() => {
+    tell_ann()
+    expect run_command(run, input: update + decline_line("ann", "T-1")).exit_code == 0
+    expect delivered()[1..].join(", ") == expected
+  })
+}
+
+test "a refused first letter counts in its run, and isn't tried again after a decline" {
+  with_worker(() => {
+    Peers.statuses["ann"] = 403
+    worker = start_command("{run} --rate 1 --per 10s")
+    worker.type_text(builders("ann bo") + tender_line(bridge()))
+    wait(15s)
+    worker.type_text(decline_line("ann", "T-1"))
+    worker.close_input()
+    expect worker.wait_for_exit(1m) == 1 and worker.stderr().contains("notices refused: 1")
+
+    Peers.statuses.clear()
+    expect run_command(run, input: cancellation(2)).exit_code == 0
+    expect delivered() == ["bo T-1 v1 whole", "bo T-1 v2 cancellation"]
+  })
+}
+
+test "after a decline, a cancellation that's too long is sent short, and that's all" {
+  with_worker(() => {
+    tell_ann()
+    ended = run_command(run, input: decline_line("ann", "T-1") + long_cancellation())
+    expect ended.exit_code == 1 and ended.stderr.contains("notices refused: 1")
+
+    Peers.limits_size = false
+    expect run_command(run).exit_code == 0
+    expect delivered()[1..] == ["ann T-1 v2 short cancellation"]
+  })
+}
+
+test "whatever fails, a decline is saved by the next receipt or the end of the run" {
+  with_worker(() => {
+    more = each("", tender_line(Tender { ..bridge(), id: "T-2" }))
+    ended = simulate(() => run_command(run, input: decline_line("ann", "T-1") + more))
+    expect run_command(run, input: builders("ann bo") + tender_line(bridge())).exit_code == 0
+    if ended.exit_code == 0 or ended.stdout.contains("saved") {
+      expect delivered() == ["bo T-1 v1 whole"]
+    }
+  })
+}
+
+test "whatever fails around a decline, it costs nobody another letter when the feed is sent again" {
+  with_worker(() => {
+    expect run_command(run, input: builders("ann") + tender_line(bridge())).exit_code == 0
+    feed = decline_line("ann", "T-1")
+      + decline_line("bo", "T-1")
+      + builders("bo cy")
+      + tender_line(Tender { ..bridge(), version: 2, deadline: day(40) })
+      + tender_line(Tender { ..bridge(), id: "T-2" })
+    _ = simulate(() => run_command(run, input: feed))
+    expect run_command(run, input: feed).exit_code == 0
+    expect delivered().sorted() == [
+      "ann T-1 v1 whole",
+      "ann T-1 v2 deadline_change",
+      "ann T-2 v1 whole",
+      "bo T-2 v1 whole",
+      "cy T-1 v2 whole",
+      "cy T-2 v1 whole",
+    ]
+  })
+}
+
+test "declines race with a flaky service's late and lost replies" {
+  with_worker(() => {
+    set_peer("mail", :flaky(40))
+    simulate(only: [], () => {
+      worker = start_command(run)
+      worker.type_text(builders("ann bo cy di") + tenders_closing([10, 20]))
+      expect becomes_true(10m, () => Peers.delivered.size > 0)
+      for at, name in ["cy", "ann", "bo"] {
+        worker.type_text(decline_line(name, "T-1"))
+        worker.type_text(tender_line(Tender {
+          ..bridge(),
+          version: at + 2,
+          title: "Paint {at}",
+          deadline: day(10),
+        }))
+
+        wait(100ms)
+      }
+
+      worker.type_text(cancellation(5))
+      worker.close_input()
+      wait(40s)
+      set_peer("mail", :ok)
+      expect worker.wait_for_exit(10m) == 0
+    })
+
+    wait(30s)  // Any late calls arrive.
+    first = Peers.delivered.filter(mail => mail.tender == "T-1")
+    for mail in first {
+      expect first.last_where(other => other.to == mail.to)?.kind == "cancellation"
+    }
+
+    expect not first.any(mail => mail.to == "cy" and mail.kind == "amendment")
+    second = Peers.delivered.filter(mail => mail.tender == "T-2")
+    expect second.map(mail => mail.to).sorted() == ["ann", "bo", "cy", "di"]
   })
 }
