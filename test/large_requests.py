@@ -1,5 +1,8 @@
 #!/usr/bin/env python3
-"""Times catch-up requests on 100,000 interests and 10,000 open tenders of 100 matches each."""
+"""Times catch-up requests on 100,000 interests and 10,000 open tenders of 100 matches each.
+
+One feed also has half of those million matches declined.
+"""
 import json
 import os
 import socket
@@ -37,6 +40,13 @@ interests = [
     for n in range(100_000)
 ]
 
+# Half of the suppliers who match each tender decline it.
+declines = [
+    {"type": "decline", "supplier": f"s{s}@example.com", "tender": f"T-{n}"}
+    for n in range(10_000)
+    for s in range(n % 1000 // 100, 1000, 20)
+]
+
 
 def lines(events):
     return "".join(json.dumps(event) + "\n" for event in events).encode()
@@ -65,17 +75,18 @@ def receipts(folder, feed, count):
             worker.wait()
 
 
-def test_requests(name, requests):
-    feed = lines(tenders + interests + requests)
+def test_requests(name, requests, early_declines=(), late_declines=()):
+    feed = lines([*early_declines, *tenders, *interests, *late_declines, *requests])
+    picks = 1_000_000 - len(early_declines) - len(late_declines)
     printed = subprocess.check_output([PROGRAM, "match"], input=feed, timeout=TIME_LIMIT)
-    assert printed.count(b"@") == 1_000_000
+    assert printed.count(b"@") == picks
 
     start = time.monotonic()
     saved = receipts(name, feed, len(requests))
     took = time.monotonic() - start
     print(f"{name}: {took:.1f} s")
     assert took < TIME_LIMIT
-    assert set(saved) == {f"saved, with {1_000_000 // len(requests)} to send"}
+    assert set(saved) == {f"saved, with {picks // len(requests)} to send"}
 
     # After the kill, the last request is still saved, and so is every pick.
     again = receipts(name, lines([requests[-1], {"type": "catch_up", "id": "more"}]), 2)
@@ -87,3 +98,4 @@ test_requests(
     "each",
     [{"type": "catch_up", "id": f"C-{n}", "supplier": f"s{n}@example.com"} for n in range(1000)],
 )
+test_requests("declined", [{"type": "catch_up", "id": "C-1"}], declines[::2], declines[1::2])
