@@ -368,6 +368,10 @@ pub fn Ledger.finish(edit self, errand: Errand, outcome: Outcome) {
     other == errand or @standing(other) == (old self).standing(other)
   }
 
+  claim every other: Errand {
+    other == errand or @short_notice(other) == (old self).short_notice(other)
+  }
+
   claim not @turns.has(errand) or @turns.get(errand) == (old @turns).get(errand)
 
   edit dossier = @dossiers[errand.tender]

@@ -127,7 +127,8 @@ pub spec fn Ledger.records_decline(self, before: Ledger, errand: Errand) -> Bool
     }
 }
 
-// Says that no version or match has changed, nor what anyone was told, apart from this one errand.
+// Says that no version, match or decline has changed, nor what anyone was told, apart from this one
+// errand.
 pub spec fn Ledger.changes_only_contact(self, before: Ledger, errand: Errand) -> Bool {
   @differs_only_in(before, errand.tender)
     and (every other: Errand { other == errand or @contact(other) == before.contact(other) })
@@ -135,6 +136,7 @@ pub spec fn Ledger.changes_only_contact(self, before: Ledger, errand: Errand) ->
       before.dossiers.get(errand.tender) is some(was)
         and now.versions == was.versions
         and identical(now.matches, was.matches)
+        and identical(now.declined, was.declined)
     } else {
       true
     }

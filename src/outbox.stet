@@ -44,8 +44,9 @@ pub type Outbox {
       (if @retry_delays.has(errand) { @later_tries } else { @first_tries }).lists(@ledger, errand)
     }
   }
-  // None is set aside unless the latest version was refused, nor while a short notice is called
-  // for.
+  // None is set aside unless it's owed and the latest version was refused, nor while a short notice
+  // is called for.
+  claim every errand in @set_aside { @ledger.turns.has(errand) }
   claim every errand in @set_aside {
     @ledger.was_refused(errand) and @ledger.short_notice(errand) is none
   }
@@ -103,16 +104,14 @@ pub fn Outbox.publish(edit self, tender: Tender, matches: [Supplier], now: Momen
 
   // Someone who has declined may be owed nothing now, even after a refusal.
   dossier = @ledger.dossiers[tender.id]
-  for supplier in dossier.declined {
-    if not dossier.contacts.has(supplier) { continue }
-    errand = Errand { tender: tender.id, supplier }
-    @set_aside.swap_remove(errand)
-    @shortened.swap_remove(errand)
-  }
+  decliners = dossier.declined.keys().filter(supplier => dossier.contacts.has(supplier))
+  remove_errands(edit @set_aside, tender.id, decliners)
+  remove_errands(edit @shortened, tender.id, decliners)
 
   spec set_aside = @set_aside
   spec shortened = @shortened
   prove every errand in @set_aside { errand.tender != tender.id or owed.has(errand) }
+  prove every errand in @shortened { errand.tender != tender.id or owed.has(errand) }
   for at, errand in owed {
     invariant every other: Errand {
       @set_aside.has(other) == (set_aside.has(other) and not owed[..at].has(other))
@@ -133,6 +132,16 @@ pub fn Outbox.publish(edit self, tender: Tender, matches: [Supplier], now: Momen
     edit agenda = if @retry_delays.has(errand) { @later_tries } else { @first_tries }
     agenda.add(@ledger, errand, now)
   }
+}
+
+fn remove_errands(edit errands: Set<Errand>, tender: Str, suppliers: [Supplier]) {
+  claim every errand: Errand {
+    errands.has(errand)
+      == ((old errands).has(errand)
+        and not (errand.tender == tender and suppliers.has(errand.supplier)))
+  }
+
+  for supplier in suppliers { errands.swap_remove(Errand { tender, supplier }) }
 }
 
 pub fn Outbox.decline(edit self, errand: Errand) {
@@ -328,6 +337,7 @@ pub fn Outbox.finish(edit self, errand: Errand, outcome: Outcome, now: Moment) {
       and not is_left_over)
 
   @ledger.finish(errand, outcome)
+  prove every other in @shortened { other == errand or @ledger.short_notice(other) is not none }
   @held.swap_remove(errand)
   _ = @retry_delays.swap_remove(errand)
   @turned_away.clear()
