@@ -4,7 +4,7 @@
 When a tender is amended, newcomers get all of it, and everyone who was told before gets only what
 changed, even if it no longer matches them. Tenders are matched on all cores while notices go out at
 the mail service's pace, with near deadlines first and a different supplier first each time. A supplier
-can also ask to catch up on tenders that are still open.
+can also ask to catch up on tenders that are still open, or decline one.
 
 ## Try it
 
@@ -49,6 +49,7 @@ is reported and skipped.
 | `remove_interest` | `supplier`, `name` | |
 | `tender` | `id`, `version` (from 1), `title`, `deadline` (RFC 3339) | `status` (`open` or `canceled`), `description`, `categories`, `regions`, `value` |
 | `catch_up` | `id` | `supplier`, `closes_after` (RFC 3339), `limit` (from 1) |
+| `decline` | `supplier`, `tender` (an id) | |
 
 An interest replaces any with the same supplier and name. An amendment or a cancellation is the whole
 tender again with a higher `version`. A lower one that arrives late is skipped, and one that reuses a
@@ -74,7 +75,8 @@ Saving an interest sends nothing by itself. This line asks for what a supplier h
 
 It goes by the interests and tenders at its place in the feed, and picks a tender for a supplier if:
 - its latest version is open, and matches one of their interests,
-- its deadline is later than the clock, and than any `closes_after`, and
+- its deadline is later than the clock, and than any `closes_after`,
+- they haven't declined it, and
 - they have no letter of it, whether delivered, waiting, under way or refused.
 
 Picks go by deadline, nearest first, and then by the bytes of the id. With `limit`, each supplier gets
@@ -96,6 +98,22 @@ tender counts as having a letter, unless `run` would have skipped or rejected th
 
 Once a request is saved, a release that has no requests can't open the data folder.
 
+## Declining a tender
+
+    {"type":"decline","supplier":"ann@example.com","tender":"T-1"}
+
+From this line on, the supplier is left out of that tender's matches, whatever their interests. `match`
+doesn't list them for it, receipts don't count them, and no request picks it for them. A first letter or
+an update that's waiting is dropped, but a letter that has begun is finished.
+
+**Someone who was told of the tender still gets its cancellation or a new deadline,** as everyone who was
+told does. They get no other update, not even a reopening that keeps the deadline.
+
+The address's case is ignored, and the id is compared exactly. A decline prints nothing, and is on disk by
+the next receipt or the end of the run. It may come before the tender or any interest. Saying it twice
+changes nothing, and it can't be taken back. Once one is saved, a release that has no declines can't open
+the data folder.
+
 ## The mail service
 
 Each notice is a POST to `MAIL_URL`, with `MAIL_TOKEN` as a bearer token and an `Idempotency-Key`.
@@ -116,6 +134,8 @@ letter that the supplier was delivered left them with another status or deadline
 fields, and no title in its subject. Its kind is `cancellation` or `reopening` if the status differs, and
 otherwise `deadline_change`. It's paced, ranked and retried like any notice, and the refused one still
 counts as refused. Once one has begun, a release that has no short letters can't open the data folder.
+After a decline, the whole tender or a short letter only follows a refusal if the supplier was told of the
+tender, and still lacks its cancellation or its deadline.
 
 No letter is given up. But after a retry fails again, other than by a pause, the next notice is one that
 hasn't failed, if any is waiting, even if its deadline is later.
@@ -130,14 +150,15 @@ code 1. A 404 stops the worker, even if it's only for one recipient.
   hash of the letter's body, so no release may reword a letter.
 - **Only a 2xx counts as telling a supplier.** If the service delivers a letter, its reply is lost, and it
   then refuses the retry, short letters go by the letter before that one, and the supplier may miss one.
-  The whole tender is still tried.
+  The whole tender is still tried, unless they decline it. Then all their letters go by the one before,
+  so if that was their first, they get no more.
 - **Calls are spaced by when they start.** If a new connection takes 200 ms, the service can see 12 in a
   second at `--rate 10`. If its limit is strict, add that time to `--per`.
 - **A restart clears pauses and retry delays,** so it calls a service that asked to be left alone.
 - **A word inside a run of unspaced script,** such as Japanese, isn't found.
 - **No tender is forgotten,** since a cancellation can come long after the deadline. So the journal, the
   memory and the time to start all grow with the notices sent. `match` also remembers every tender, and
-  whom it has listed.
+  whom it has listed. Both remember every decline.
 - **Mail waits while a request is worked out,** which takes about two seconds for a million picks.
 
 ## What's proved, and what's tested
@@ -146,29 +167,36 @@ Each item says what's proved, and then where that proof stops. The proofs are ab
 so they don't rule out a panic, or show that a waiting notice is ever sent.
 
 - **Matches.** Each tender gets exactly the suppliers that checking every interest would find, as the
-  interests stood at its place in the feed. One interest matches by the rule above for status, value,
-  categories and regions, and only if no excluded word is found. Finding those words, ignoring case and
-  reading the feed are only tested.
+  interests stood at its place in the feed, and then just those who have declined it are taken out. One
+  interest matches by the rule above for status, value, categories and regions, and only if no excluded
+  word is found. Finding those words, ignoring case and reading the feed are only tested.
 - **Catching up.** A request picks, in order and up to its limit, exactly what checking each interest
-  against each tender's latest version would find, for those who have no letter of it. `run` saves the
-  request and those picks in one journal entry, and then just those suppliers are newly owed a letter.
-  No saved request is forgotten or replaced in a run. That a request is answered at its place in the feed,
-  that it takes effect once across crashes, its receipt, and what `match` remembers and prints are only
+  against each tender's latest version would find, for those who have no letter of it and haven't declined
+  it. `run` saves the request and those picks in one journal entry, and then just those suppliers are newly
+  owed a letter. No saved request is forgotten or replaced in a run. That a request is answered at its
+  place in the feed, that it takes effect once across crashes, its receipt, and what `match` remembers and
+  prints are only tested.
+- **Declining.** Once the ledger has a decline, it keeps it. If no letter of that tender had begun for the
+  supplier, none is ever owed or begun. Otherwise a letter that's under way stays as it is, and another is
+  owed if and only if the last that they were delivered has another deadline, or lacks the tender's
+  cancellation. A decline leaves every other notice as it was, in the same place. That each decline is
+  passed to the ledger at its place in the feed, the count in a receipt, and what `match` prints are only
   tested.
-- **Who is owed a notice.** The ledger records just the version and the matches that it's given. A
-  newcomer is owed the whole latest version if they match, and otherwise nothing. After a full
-  letter is delivered, a supplier is owed a notice if and only if the terms now differ from its. After a
-  refusal or a short letter, they're owed the whole tender. That every tender in the feed is passed to
-  the ledger is only tested.
+- **Who is owed a notice.** The ledger records just the version and the matches that it's given, apart
+  from those who have declined. The rest of this item is about those who haven't. A newcomer is owed the
+  whole latest version if they match, and otherwise nothing. After a full letter is delivered, a supplier
+  is owed a notice if and only if the terms now differ from its. After a refusal or a short letter,
+  they're owed the whole tender. That every tender in the feed is passed to the ledger is only tested.
 - **Short letters.** One can only begin after a refusal of the latest version, for a supplier whose last
   delivered letter had another status or deadline. The work doesn't count as done while anyone's last
-  delivered letter has, unless the short letter of the latest version was refused too. What a short
-  letter says, and so that it's short however long the tender is, is only tested.
+  delivered letter has, unless the short letter of the latest version was refused too, or they've
+  declined the tender and only lack its reopening. What a short letter says, and so that it's short
+  however long the tender is, is only tested.
 - **Nobody is left out.** Every notice that's owed is waiting, held for a call or a retry, or set aside
   because the latest version was refused. The work only counts as done once the feed has ended, and all
-  who match or were ever told have been delivered the current terms, apart from those refusals. Only a
-  2xx reply counts as a delivery. That the worker goes on until then, and that a held notice gets its
-  call, are only tested.
+  who match or were ever told have been delivered the current terms, apart from those refusals and those
+  who have declined. Only a 2xx reply counts as a delivery. That the worker goes on until then, and that a
+  held notice gets its call, are only tested.
 - **Versions.** A supplier's next notice is never of an older version than their last, and a notice
   that's under way isn't replaced before it has an outcome. The order of arrival also depends on the
   service's keys.
@@ -187,10 +215,10 @@ so they don't rule out a panic, or show that a waiting notice is ever sent.
   brings a call forward. A notice is only queued for a sender when the pace allows, and just once, and
   the sender makes at most one call for it. The rate across restarts is only tested. So is the rate that
   the service sees, and only when every call takes as long to reach it.
-- **The journal.** A new version, the start of a notice and its outcome each get a journal entry, or the
-  ledger stays as it was. The journal is synced before a notice is handed to a sender, and before a
-  receipt is printed. A letter's key is the hash of its body. That a restart rebuilds the same interests,
-  ledger and letters is only tested.
+- **The journal.** A new version, a new decline, the start of a notice and its outcome each get a journal
+  entry, or the ledger stays as it was. The journal is synced before a notice is handed to a sender, and
+  before a receipt is printed. A letter's key is the hash of its body. That a restart rebuilds the same
+  interests, ledger and letters is only tested.
 
 Checked as it runs:
 - Each line of the feed is checked against the rules above.
@@ -204,7 +232,7 @@ Only tested, as well as the above:
   cuts, a failing disk, and lost or late replies, and against a plain model across restarts
   (src/scenes.tests).
 - The built program against a plain scan of 20,000 interests, with a kill, and on very long fields
-  (test/large.py), and the time that requests take (test/large_requests.py).
+  (test/large.py), and the time that requests and declines take (test/large_requests.py).
 
 ## Size
 
@@ -214,3 +242,5 @@ waiting, it starts in about two seconds.
 
 With 100,000 interests and 10,000 open tenders of 100 matches each, a request for everyone takes about
 two seconds, and 1,000 requests that share the same picks between them take about five.
+
+A million declines take about four seconds to save.
