@@ -163,66 +163,73 @@ code 1. A 404 stops the worker, even if it's only for one recipient.
 
 ## What's proved, and what's tested
 
-Each item says what's proved, and then where that proof stops. The proofs are about calls that return,
-so they don't rule out a panic, or show that a waiting notice is ever sent.
+Each item says what's proved, and then where that proof stops. Three gaps apply to them all:
+- The proofs are about one run. That a restart brings back the same interests, tenders, declines, requests
+  and letters is only tested.
+- Reading the feed is only tested, and so is acting on every line of it, in order.
+- The proofs don't rule out a panic, limit the time or memory used, or show that a waiting notice is ever
+  sent.
 
+What's proved:
 - **Matches.** Each tender gets exactly the suppliers that checking every interest would find, as the
   interests stood at its place in the feed, and then just those who have declined it are taken out. One
   interest matches by the rule above for status, value, categories and regions, and only if no excluded
-  word is found. Finding those words, ignoring case and reading the feed are only tested.
+  word is found. Finding those words, ignoring case, the count in a receipt and what `match` prints are
+  only tested.
 - **Catching up.** A request picks, in order and up to its limit, exactly what checking each interest
   against each tender's latest version would find, for those who have no letter of it and haven't declined
-  it. `run` saves the request and those picks in one journal entry, and then just those suppliers are newly
-  owed a letter. No saved request is forgotten or replaced in a run. That a request is answered at its
-  place in the feed, that it takes effect once across crashes, its receipt, and what `match` remembers and
-  prints are only tested.
-- **Declining.** Once the ledger has a decline, it keeps it. If no letter of that tender had begun for the
-  supplier, none is ever owed or begun. Otherwise a letter that's under way stays as it is, and another is
-  owed if and only if the last that they were delivered has another deadline, or lacks the tender's
-  cancellation. A decline leaves every other notice as it was, in the same place. That each decline is
-  passed to the ledger at its place in the feed, the count in a receipt, and what `match` prints are only
-  tested.
-- **Who is owed a notice.** The ledger records just the version and the matches that it's given, apart
-  from those who have declined. The rest of this item is about those who haven't. A newcomer is owed the
-  whole latest version if they match, and otherwise nothing. After a full letter is delivered, a supplier
-  is owed a notice if and only if the terms now differ from its. After a refusal or a short letter,
-  they're owed the whole tender. That every tender in the feed is passed to the ledger is only tested.
+  it. `run` saves the request and its picks together, and then just those suppliers are newly owed a
+  letter. No saved request is forgotten or replaced. That it takes effect once across crashes, its receipt,
+  and what `match` remembers and prints are only tested.
+- **Declining.** Once `run` has taken in a decline, it keeps it. If no letter of that tender had begun for
+  the supplier, none ever does. Otherwise a letter that's under way stays as it is, and they're owed
+  another if and only if the last that they were delivered has another deadline, or lacks the tender's
+  cancellation. A decline leaves every other notice as it was, in the same place in line.
+- **Who is owed a notice,** among those who haven't declined. A newcomer is owed the whole latest version if
+  they match, and otherwise nothing. After a full letter is delivered, a supplier is owed a notice if and
+  only if the tender has changed since that letter. After a refusal or a short letter, they're owed the
+  whole tender, even if it no longer matches.
 - **Short letters.** One can only begin after a refusal of the latest version, for a supplier whose last
-  delivered letter had another status or deadline. The work doesn't count as done while anyone's last
-  delivered letter has, unless the short letter of the latest version was refused too, or they've
-  declined the tender and only lack its reopening. What a short letter says, and so that it's short
-  however long the tender is, is only tested.
+  delivered letter had another status or deadline. The work doesn't count as done while anyone is left with
+  a wrong status or deadline, unless their short letter was refused too, or they've declined the tender
+  and only lack its reopening. What a short letter says, and that it's short however long the tender is,
+  are only tested.
 - **Nobody is left out.** Every notice that's owed is waiting, held for a call or a retry, or set aside
   because the latest version was refused. The work only counts as done once the feed has ended, and all
   who match or were ever told have been delivered the current terms, apart from those refusals and those
   who have declined. Only a 2xx reply counts as a delivery. That the worker goes on until then, and that a
   held notice gets its call, are only tested.
 - **Versions.** A supplier's next notice is never of an older version than their last, and a notice
-  that's under way isn't replaced before it has an outcome. The order of arrival also depends on the
-  service's keys.
-- **Only what changed.** All the fields are chosen for a whole notice. For a later one that isn't short,
-  each is chosen if and only if it changed. A letter names the right supplier and version. Its text is
-  only tested.
-- **Urgency.** The notice that's chosen is the most urgent of those waiting: open tenders before closed
-  ones, then by deadline, then by turn. That holds even if the clock has been put back. The one
-  exception is that after a retry fails again, other than by a pause, the next is the most urgent that
-  hasn't failed, if one is waiting. When a retry rejoins those waiting is only tested, and so are the
-  order after an outage and the share of calls that failing letters take.
-- **Who hears first.** Suppliers who line up together get their turns by how long it is since each was
-  first, with those who were told before ahead of newcomers. Whoever is first in a group goes behind the
-  rest of it next time. That includes those whom a request picks for one tender. Calls overlap, so letters may arrive in another order.
-- **The pace.** In one run, the pace allows no more calls in any period than its rate, and a pause never
-  brings a call forward. A notice is only queued for a sender when the pace allows, and just once, and
-  the sender makes at most one call for it. The rate across restarts is only tested. So is the rate that
-  the service sees, and only when every call takes as long to reach it.
-- **The journal.** A new version, a new decline, the start of a notice and its outcome each get a journal
-  entry, or the ledger stays as it was. The journal is synced before a notice is handed to a sender, and
-  before a receipt is printed. A letter's key is the hash of its body. That a restart rebuilds the same
-  interests, ledger and letters is only tested.
+  that's under way isn't replaced until it's delivered or refused. The order of arrival also depends on
+  the service's keys.
+- **Only what changed.** A letter names the right supplier, tender and version. The list of fields for a
+  whole notice has them all, and the list for a later one has just those that changed. That the letter's
+  text shows those fields, with the right values, is only tested.
+- **Urgency.** Of the notices that are waiting, the one with the nearest deadline is chosen, and among equal
+  deadlines, the first in line. News of a changed deadline goes by the earlier of the old and the new.
+  Tenders whose deadlines have all passed go last, even if the clock has been put back. The one exception
+  is that after a retry fails again, other than by a pause, the next is the most urgent that hasn't failed,
+  if one is waiting. When a retry rejoins those waiting is only tested, and so are the order after an
+  outage and the share of calls that failing letters take.
+- **Who hears first.** Suppliers who become owed a tender together line up by how long it is since each was
+  first on any tender, with those who were told before ahead of newcomers. That includes those whom a
+  request picks. Whoever is first goes behind each of the others, but only until that one has been first
+  somewhere too. So someone with few tenders can be first on all of them. Calls overlap, so letters may
+  arrive in another order.
+- **The pace.** No period has more calls allowed than the rate, and a pause holds back every call that
+  hasn't been allowed yet. Each one that's allowed is made at most once. That the rate comes from `--rate`
+  and `--per`, and a pause from `Retry-After`, is only tested. So are the rate across restarts, and the rate
+  that the service sees when every call takes as long to reach it.
+- **Saving.** A new version, a new decline, the start of a notice and its outcome only take effect once
+  they're written to the journal, which is the log in the `--data` folder. The journal is on disk before a
+  notice's call, and before a receipt is printed. A letter's key is the hash of its body. That interests
+  are written to the journal is only tested.
 
 Checked as it runs:
 - Each line of the feed is checked against the rules above.
-- A journal that's damaged, or whose entries can't have followed one another, stops the worker.
+- A journal that's damaged, or whose entries can't have followed one another, stops the worker. But if the
+  last run was killed, a journal that has since lost its end, as in an incomplete copy, opens without those
+  entries.
 - It panics if an index lists an interest that isn't saved or a tender that isn't open, if a request would
   be saved twice, or if a call ends that never began.
 
