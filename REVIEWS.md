@@ -78,3 +78,71 @@ I saw each of these. README.md or NOTES.md allows them, but they could hurt a su
   matches each were taken in, and for 29 s during 60 requests for everyone in a row.
 
 I didn't try a real power cut, a full disk or TLS.
+
+## 2027-01-09, second review, of 9bfe255
+
+The code is as it was for the review above, so its bug and its gaps still stand. I looked where it didn't, and
+found no new bug.
+
+### For the owner to decide
+
+I saw each of these on the built program, with the default options. README.md or NOTES.md allows them, but they
+could hurt a supplier. The worst come first, and the numbers carry on from the list above.
+
+10. **A 429 or 503 for one address can hold up everyone's mail.** Ann was owed 20 tenders, and her letters
+    always got 503. A thousand others were owed one with a later deadline, which alone takes 106 s. In 500 s,
+    all 100 calls were for Ann, and nobody else was tried. A 429 did the same for the 300 s that I watched. With
+    `Retry-After: 1`, she had 229 calls before anyone else had one, which at the usual 5 s would be 19 minutes.
+    With 500 in place of 503, the others began within 3 s. A single letter that kept getting `Retry-After: 60`
+    let three others out in five minutes. Should letters that keep being paused give way to the rest?
+11. **A long letter that gets a 500 or a closed connection, rather than a 413, blocks the cancellation.** The
+    service failed in that way over 10 KB. Ann was delivered version 1, version 2 added 20 KB, and version 3
+    canceled the tender and had no description. Over three runs, version 2 was tried 16 times, and neither the
+    cancellation nor a short letter was ever tried. That follows README.md's table of replies, but rule 2 promises
+    the cancellation "however long its title or description, if the service takes the short letter". Which is meant?
+12. **On a live feed, a moment of 403s holds back a cancellation until a restart or a new version.** The service
+    gave 403 for two seconds, so Ann's cancellation, its short letter and a new tender were refused and logged.
+    Over the next five minutes she got other mail, but not those, even after the cancellation's line came again
+    and a request was made. Only the next run sent them. Should a worker that stays up try refusals again?
+13. **News of a canceled tender can read as if it were open.** Version 2 canceled a tender, and version 3, still
+    canceled, moved its deadline. Ann's last letter was "New deadline for tender T: Roads", with the new deadline
+    and no word of its status. A change of value gave "Amended tender" in the same way.
+14. **One address whose calls hang can take all the senders.** Ann and Bo matched 100 tenders, and Ann's calls
+    got no reply. Bo had 34 of his letters after five minutes. With replies, both had all of theirs in 21 s.
+15. **An exclusion can hide tenders that it has nothing to do with,** and the supplier can't tell. `.NET`
+    excludes "Prices are net of VAT", `IT` excludes "paint it", and `heavy plant` excludes "The soil is heavy.
+    Plant 40 trees."
+16. **The rotation goes by the alphabet until a supplier has been first, and moves one place for each tender.**
+    Of 200 suppliers who shared 20 tenders, the last by address was never better than 181st. When a `new…@`
+    address signed up before each of 30 tenders, it was first on that tender, and `zed@`, who was there from the
+    start, never was.
+17. **Some letters tell a supplier nothing useful.** Putting the same categories in another order, or changing
+    only a description's line endings, mailed an amendment. A tender whose deadline was in 2020 was mailed to a
+    newcomer with "Status: open", so feeding in an archive would mail all that matches.
+18. **If standard output can't be written, a live run doesn't say so until it ends.** With it on /dev/full, the
+    worker ran for a minute with no receipts and no warning.
+
+### What else I tried
+
+None of these lost or doubled a letter, or gave a wrong answer.
+
+- **A failing disk:** 59 runs with a limit on file size, or with ENOSPC or EIO injected into writes and syncs, once
+  or from then on. Each was followed by the same feed again, and then a cancellation and a new deadline.
+- **Upgrades:** journals from builds of 1e406f5, aeb803c, eee282d and aa2103a, eight each, with kills and lost
+  replies before the upgrade.
+- **TLS,** with a trusted and an untrusted certificate. A 413 that comes before a body of up to 20 MB has been
+  read, also over TLS at up to 5 MB. Replies of 100, 103 and 204, with no length or a body that never ends, and
+  `Retry-After` as a date, a fraction or 0.
+- **Stopping:** SIGINT, SIGTERM, SIGHUP and a 401 while the feed was open in the middle of a line. Also 35 s of
+  SIGSTOP, standard output unread for 45 s, too few file descriptors for `--senders`, and bad options.
+- **The pace,** at rates of 1, 2 and 10, on a live feed with 20,000 interests. It held. After a stall at
+  `--rate 10`, I twice counted 11 calls in a second while my stand-in service was busy with other trials, but
+  not when I repeated those two alone.
+- **Reading back the journal,** with every assigned character in an exclusion and in a category, and 150,000 random
+  mixes of marks, signs and invisible characters. Also repeated JSON names, `null` fields and odd numbers.
+- **Size:** 100,000 versions of one tender, amendments to a 100 KB tender that 10,000 had been told of, 100
+  categories in each of 20,000 interests, and 2,000 requests over 300,000 closed tenders. The slowest was 100
+  tenders of 20 KB against 20,000 interests with 20 exclusions each, which took 25 s. That's four tenders a
+  second, where README.md's "Size" gives 8,000 without saying for what kind.
+
+I didn't try a real power cut, a disk that's really full, or a proxy.
