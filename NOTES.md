@@ -1,11 +1,7 @@
 # Notes
 
 ## Open questions
-- **Should a supplier who was told of a tender, and then declines it, still get its cancellation or a new
-  deadline?** The ticket for declines says to stop sending updates. But SPEC.md and rule 2 promise those
-  two to everyone who was told, and the ticket doesn't name that rule. So they're still sent, and every
-  other update is stopped, even a reopening that keeps the deadline. To stop them too, the owner would
-  have to change SPEC.md and rule 2.
+None.
 
 ## Rules that must always hold
 1. I hear of a tender if one of my saved interests matches it and I haven't declined it, and never
