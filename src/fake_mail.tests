@@ -9,7 +9,7 @@ pub fn Mail.is_short(self) -> Bool { @text.contains("The other details couldn't 
 pub shared type FakeMail {
   pub delivered: List<Mail> = [],
   pub call_times: List<Moment> = [],
-  pub addressees: List<Text> = [],  // One for each call.
+  pub tried: List<Mail> = [],  // One for each call.
   pub keys: Set<Text> = Set(),
   // The status for a supplier whose letters aren't taken.
   pub statuses: Map<Text, Int> = Map(),
@@ -37,7 +37,7 @@ pub FakeMail is Peers {
       text: request.text_at("text"),
     }
 
-    @addressees.push(mail.to)
+    @tried.push(mail)
     is_too_large = @limits_size and request.body.size > 10_000
     if (if is_too_large { 413 } else { @statuses.get(mail.to) }) is some(status) {
       if status is 400 | 403 | 413 | 422 { @refused.add((mail.to, mail.tender)) }

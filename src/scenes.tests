@@ -27,6 +27,8 @@ fn builders(names: Str) -> Text {
 
 fn delivered() -> List<Text> { deliveries(Peers.delivered) }
 
+fn addressees() -> List<Text> { Peers.tried.map(mail => mail.to) }
+
 fn cancellation(version: tender.Version) -> Text {
   tender_line(Tender { ..bridge(), version, status: :canceled })
 }
@@ -440,7 +442,7 @@ test "whichever letters fail, a retry that fails is followed by a first try, and
     worker.close_input()
     expect worker.wait_for_exit(24h) == 0 and Peers.delivered.size == troubles.size
 
-    calls = Peers.addressees
+    calls = addressees()
     for at, name in calls {
       is_failed_retry = calls[..at].has(name) and calls[at + 1..].has(name)
       if is_failed_retry and Set.of(calls[..at]).size < troubles.size {
@@ -1013,7 +1015,7 @@ test "a request neither picks nor retries a letter that was refused" {
     wait(1s)
     worker.type_text(builders("bo") + ask("C-1"))
     worker.close_input()
-    expect worker.wait_for_exit(1m) == 1 and Peers.addressees == ["ann", "bo"]
+    expect worker.wait_for_exit(1m) == 1 and addressees() == ["ann", "bo"]
     expect request_receipts(worker.stdout()) == [`catch-up "C-1": saved, with 1 to send`]
   })
 }
@@ -1258,5 +1260,63 @@ test "declines race with a flaky service's late and lost replies" {
     expect not first.any(mail => mail.to == "cy" and mail.kind == "amendment")
     second = Peers.delivered.filter(mail => mail.tender == "T-2")
     expect second.map(mail => mail.to).sorted() == ["ann", "bo", "cy", "di"]
+  })
+}
+
+test "on a live feed, what was refused for a moment is sent a minute later" {
+  with_worker(() => {
+    worker = start_command(run)
+    worker.type_text(builders("ann") + tender_line(bridge()))
+    wait(1s)
+    Peers.statuses["ann"] = 403
+    worker.type_text(cancellation(2) + tender_line(Tender { ..bridge(), id: "T-2" }))
+    wait(2s)
+    Peers.statuses.clear()
+
+    if each(true, false) {
+      wait(88s)
+      expect delivered()[1..] == ["ann T-1 v2 cancellation", "ann T-2 v1 whole"]
+      expect Peers.delivered[1].text.contains("Title: Repaint the bridge")
+      worker.close_input()
+      expect worker.wait_for_exit(1s) == 0 and Peers.delivered.size == 3
+    } else {
+      worker.close_input()
+      expect worker.wait_for_exit(1s) == 1 and Peers.delivered.size == 1
+    }
+  })
+}
+
+// Returns the whole seconds from the first try of a full letter of that version to each try.
+fn seconds_of_tries(version: Int) -> List<Int> {
+  var times = List<Moment>()
+  for at, mail in Peers.tried {
+    if mail.version == version and not mail.is_short() { times.push(Peers.call_times[at]) }
+  }
+
+  times.map(time => (time - times[0]).seconds())
+}
+
+test "a letter that stays too long is tried half as often each time, and sent short only once" {
+  with_worker(() => {
+    tell_ann()
+    worker = start_command(run)
+    worker.type_text(long_cancellation())
+    wait(5m)
+    expect seconds_of_tries(2) == [0, 60, 180]
+    wait(1h)
+    expect seconds_of_tries(2) == [0, 60, 180, 420, 900, 1860, 3780]
+    expect delivered()[1..] == ["ann T-1 v2 short cancellation"] and Peers.tried.size == 9
+  })
+}
+
+test "the wait after a refusal starts afresh with each version" {
+  with_worker(() => {
+    Peers.statuses["ann"] = 403
+    worker = start_command(run)
+    worker.type_text(builders("ann") + tender_line(bridge()))
+    wait(each(30s, 150s))
+    worker.type_text(tender_line(Tender { ..bridge(), version: 2, value: 7 }))
+    wait(5m)
+    expect seconds_of_tries(2) == [0, 60, 180]
   })
 }
