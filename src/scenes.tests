@@ -1320,3 +1320,56 @@ test "the wait after a refusal starts afresh with each version" {
     expect seconds_of_tries(2) == [0, 60, 180]
   })
 }
+
+table Answer | status: Int {
+  bad        | 400
+  forbidden  | 403
+  too_large  | 413
+  unreadable | 422
+  busy       | 429
+  broken     | 500
+  no_gateway | 502
+  away       | 503
+}
+
+// A while in which the service gives these answers, and which may begin with the next version.
+data Spell { edition: Edition?, answers: Map<Person, Answer>, limits_size: Bool, seconds: u8 }
+
+type Spells = List<Spell> where it.size <= 5
+
+test "whatever the service did for a while, everyone is brought up to date without a restart" (
+  spells: Spells,
+) {
+  with_worker(() => {
+    first = Edition { status: :open, is_postponed: false, has_value: false, long_field: none }
+    var versions: List<Tender> = [first.tender(1)], length = 0s
+    worker = start_command(run)
+    worker.type_text(builders("ann bo") + tender_line(versions[0]))
+    wait(1s)
+    for spell in spells {
+      Peers.limits_size = spell.limits_size
+      Peers.statuses.clear()
+      for person, answer in spell.answers { Peers.statuses[person.name] = answer.status }
+      if spell.edition is some(edition) {
+        versions.push(edition.tender(versions.size + 1))
+        worker.type_text(tender_line(versions[versions.size - 1]))
+      }
+
+      wait(1s * Int(spell.seconds))
+      length += 1s * Int(spell.seconds)
+    }
+
+    // No wait is much longer than the trouble that led to it.
+    Peers.limits_size = false
+    Peers.statuses.clear()
+    wait(length + 2m)
+    for person in Person.all {
+      last = Peers.delivered.last_where(mail => mail.to == person.name) else panic("they were told")
+      expect not last.is_short()
+      expect versions[last.version - 1].has_same_terms(versions[versions.size - 1])
+    }
+
+    worker.close_input()
+    expect worker.wait_for_exit(1s) == 0
+  })
+}
