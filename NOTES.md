@@ -9,7 +9,8 @@ None.
    those who have declined.
 2. Once I've been told of a tender, I'm sent its cancellation or its new deadline, even if it no
    longer matches my interests or I've declined it, and however long its title or description, if the
-   service takes the short letter.
+   service takes the short letter. On a live feed that needs no restart, even if the service refuses it
+   for a while.
 3. I never get an older version of a tender after a newer one, short letters included.
 4. My first notice of a tender has all of it, as it stands. A later one has only what has changed
    since the last that I got.
@@ -64,7 +65,11 @@ None.
   later whole.
 - A short letter keeps the turn of the notice that was refused. If a new version or a restart comes
   before it has begun, the whole tender is tried first. One that has begun is finished first.
-- A supplier whose notice and short letter are both refused counts once in `notices refused`.
+- A supplier whose notice and short letter are both refused counts once in `notices refused`, and not at
+  all once a full letter has been delivered.
+- The wait after a refusal counts from the full letter's, and a short letter's refusal doesn't lengthen it.
+  When it's over, the notice has its old turn, as one that hasn't failed. If the feed ends before it has
+  begun, it's left to the next run.
 - News of a changed deadline is ranked by the earlier of the new one and the last that was delivered,
   even after a refusal. A tender whose deadlines have all passed is still sent, but after the open ones.
 - Whether a deadline has passed goes by this machine's clock at the time that a notice is chosen.

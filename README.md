@@ -125,9 +125,13 @@ yet deliver. The JSON body has `to`, `subject`, `text`, `tender`, `version` and 
 |-|-|
 | 2xx | Counts the notice as delivered |
 | 429, 503, or no connection | Pauses all of this run's calls for the `Retry-After` time, or 5 s, and tries again |
-| 400, 403, 413, 422 | Reports it as refused, may send a short letter, and tries the whole tender at the tender's next version or the next run |
+| 400, 403, 413, 422 | Reports it as refused, may send a short letter, and tries the whole tender later |
 | 3xx, 401, 404, 405, or a bad certificate | Stops, and keeps every notice for the next run |
 | Anything else, or none in 30 s | Tries that notice again, after a delay that grows from 1 s to 5 minutes |
+
+After a refusal, the whole tender is tried at its next version or the next run. While the feed is open, it's
+also tried a minute after the refusal, and twice as long after each further refusal of that version. A run
+whose feed has ended doesn't wait for those tries.
 
 When a notice of the latest version is refused, a **short letter** follows in the same run, if the last
 letter that the supplier was delivered left them with another status or deadline. It has only those two
@@ -154,7 +158,7 @@ code 1. A 404 stops the worker, even if it's only for one recipient.
   so if that was their first, they get no more.
 - **Calls are spaced by when they start.** If a new connection takes 200 ms, the service can see 12 in a
   second at `--rate 10`. If its limit is strict, add that time to `--per`.
-- **A restart clears pauses and retry delays,** so it calls a service that asked to be left alone.
+- **A restart clears pauses and all delays,** so it calls a service that asked to be left alone.
 - **A word inside a run of unspaced script,** such as Japanese, isn't found.
 - **No tender is forgotten,** since a cancellation can come long after the deadline. So the journal, the
   memory and the time to start all grow with the notices sent. `match` also remembers every tender, and
@@ -197,8 +201,8 @@ What's proved:
 - **Nobody is left out.** Every notice that's owed is waiting, held for a call or a retry, or set aside
   because the latest version was refused. The work only counts as done once the feed has ended, and all
   who match or were ever told have been delivered the current terms, apart from those refusals and those
-  who have declined. Only a 2xx reply counts as a delivery. That the worker goes on until then, and that a
-  held notice gets its call, are only tested.
+  who have declined. Only a 2xx reply counts as a delivery. That the worker goes on until then, that a
+  held notice gets its call, and that a refused one is tried again on a live feed, are only tested.
 - **Versions.** A supplier's next notice is never of an older version than their last, and a notice
   that's under way isn't replaced until it's delivered or refused. The order of arrival also depends on
   the service's keys.

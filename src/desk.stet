@@ -57,6 +57,8 @@ pub type State {
   claim every method except [publish, decline, catch_up, take_job, finish] {
     identical(@outbox.ledger, old @outbox.ledger)
   }
+  // A refused notice is only tried again while the feed is open.
+  claim if @has_feed_ended { @outbox.recalled.is_empty() }
   claim every method except [end_feed] { @has_feed_ended == old @has_feed_ended }
   // An errand that's with a sender is never let go by accident, and so given to a second one.
   claim every method except [advise, take_job, finish] { identical(@outbox.held, old @outbox.held) }
@@ -174,6 +176,7 @@ pub fn State.catch_up(edit self, request: Request, index: Index) -> Int fails er
 
 pub fn State.end_feed(edit self) {
   @has_feed_ended = true
+  @outbox.cancel_recalls()
   changed.wake_all()
 }
 
@@ -190,7 +193,15 @@ pub fn State.advise(edit self, lead: Duration) -> Advice {
 
   // It doesn't sleep through a retry.
   claim if result is :wait(time) and @free_senders > 0 and @outbox.next_retry() is some(at) {
-    any Clock.monotonic returned now { time == at - now or time == @pace.next_call - now - lead }
+    any Clock.monotonic returned now { time <= at - now or time == @pace.next_call - now - lead }
+  }
+
+  // Nor through a recall, while the feed is open.
+  claim if result is :wait(time)
+      and @free_senders > 0
+      and not @has_feed_ended
+      and @outbox.next_recall() is some(at) {
+    any Clock.monotonic returned now { time <= at - now or time == @pace.next_call - now - lead }
   }
 
   now = Clock.monotonic()
@@ -199,15 +210,21 @@ pub fn State.advise(edit self, lead: Duration) -> Advice {
   // place of all the other retries, including one that has just been passed over.
   is_turn_of_others = (@has_retry_failed or @outbox.has_passed_over) and @outbox.may_have_next()
   if not is_turn_of_others { @outbox.release_retries(now, Clock.now()) }
+  if not @has_feed_ended { @outbox.recall(now, Clock.now()) }
 
   if @has_feed_ended and @outbox.is_idle() { return :stop }
   if @free_senders == 0 { return :wait(forever) }
   if not @outbox.may_have_next() {
-    return :wait(@outbox.next_retry().map(at => at - now) else forever)
+    next_recall = if @has_feed_ended { none } else { @outbox.next_recall() }
+    return :wait(min(time_until(@outbox.next_retry(), now), time_until(next_recall, now)))
   }
 
   delay = @pace.next_call - now - lead
   if delay > 0s { :wait(delay) } else { :take_job }
+}
+
+fn time_until(time: MonotonicTime?, now: MonotonicTime) -> Duration {
+  time.map(at => at - now) else forever
 }
 
 // The job has to end in `finish` or `retry_later`.
@@ -279,7 +296,7 @@ pub fn State.finish(edit self, errand: Errand, outcome: Outcome) fails error.Err
   }
 
   journal.write(:finished(errand, outcome))
-  @outbox.finish(errand, outcome, Clock.now())
+  @outbox.finish(errand, outcome, Clock.monotonic(), Clock.now())
   @has_retry_failed = false
   @free_senders += 1
   changed.wake_all()

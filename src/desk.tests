@@ -58,6 +58,7 @@ fn State.play(edit self, edit calls: List<Job>, round: Round) {
   }
 
   @outbox.release_retries(MonotonicTime.distant_future(), Clock.now())
+  if round.ending is none { @outbox.recall(MonotonicTime.distant_future(), Clock.now()) }
   if @take_job() is some(job) { calls.push(job) }
 
   ending = round.ending else return

@@ -9,10 +9,14 @@ import ./tender { Tender }
 
 const first_retry_delay = 1s
 const max_retry_delay = 5m
+const first_refusal_delay = 1m
 
 data Retry { at: MonotonicTime, errand: Errand }
 
 fn is_sooner(a: Retry, b: Retry) -> Bool { a.at < b.at }
+
+// A full letter's refusal, and the wait that follows it. `at` is its version's position.
+data Refusal { at: Size, delay: Duration, until: MonotonicTime }
 
 pub type Outbox {
   pub readonly ledger: Ledger,
@@ -28,8 +32,15 @@ pub type Outbox {
   turned_away: Set<Errand> = Set(),
   // These were refused in this run, and have a short notice waiting or under way.
   pub readonly shortened: Set<Errand> = Set(),
-  // These were refused, and wait for another version of their tender or for the next run.
+  // These were refused. They wait for a recall, another version of their tender or the next run,
+  // and don't keep this run from ending.
   pub readonly set_aside: Set<Errand> = Set(),
+  // The latest refusal of each errand that hasn't had a full letter since.
+  refusals: Map<Errand, Refusal> = Map(),
+  // When to recall those that are set aside. Some entries are left over from earlier versions.
+  recalls: Heap<Retry> = Heap(),
+  // These have had their wait, and may be chosen even though they're set aside.
+  pub readonly recalled: Set<Errand> = Set(),
   // These were refused in this run, and haven't had a full letter since. After a decline they may
   // be owed none, and so not be set aside.
   pub readonly refused: Set<Errand> = Set(),
@@ -38,9 +49,11 @@ pub type Outbox {
   // Whether the last choice put a first try ahead of a more urgent retry.
   pub readonly has_passed_over: Bool = false,
 }
-  // Every notice that's owed is on its agenda, held or set aside.
+  // Every notice that's owed is on its agenda, held, or set aside and not yet recalled.
   claim every errand: Errand {
-    if @ledger.turns.has(errand) and not @held.has(errand) and not @set_aside.has(errand) {
+    if @ledger.turns.has(errand)
+        and not @held.has(errand)
+        and (not @set_aside.has(errand) or @recalled.has(errand)) {
       (if @retry_delays.has(errand) { @later_tries } else { @first_tries }).lists(@ledger, errand)
     }
   }
@@ -51,7 +64,7 @@ pub type Outbox {
     @ledger.was_refused(errand) and @ledger.short_notice(errand) is none
   }
   claim every errand in @shortened { @ledger.short_notice(errand) is not none }
-  claim is_heap(@retries.items(), is_sooner)
+  claim is_heap(@retries.items(), is_sooner) and is_heap(@recalls.items(), is_sooner)
   claim every _, delay in @retry_delays { first_retry_delay <= delay <= max_retry_delay }
   claim every method except [retry_later, release_retries] { identical(@retries, old @retries) }
   claim every method except [publish, decline, catch_up, begin, finish] {
@@ -66,7 +79,9 @@ pub type Outbox {
 
 // Says that the errand is owed, and that nothing keeps it from being sent.
 pub spec fn Outbox.is_waiting(self, errand: Errand) -> Bool {
-  @ledger.turns.has(errand) and not @held.has(errand) and not @set_aside.has(errand)
+  @ledger.turns.has(errand)
+    and not @held.has(errand)
+    and (not @set_aside.has(errand) or @recalled.has(errand))
 }
 
 // Says that the first errand may be chosen while the other waits: it's more urgent, or it has the
@@ -260,15 +275,19 @@ pub fn Outbox.take_next(edit self, now: Moment) -> Errand? {
     @held.has(errand) == ((old @held).has(errand) or result == errand)
   }
 
-  claim identical(@set_aside, old @set_aside) and identical(@shortened, old @shortened)
+  claim every errand: Errand {
+    @set_aside.has(errand) == ((old @set_aside).has(errand) and result != errand)
+  }
+
+  claim identical(@shortened, old @shortened)
   claim @is_turn_of_first_try == (old @is_turn_of_first_try and result is none)
 
   first_try = @first_tries.take_first(@ledger, now, errand => {
-    not (@held.has(errand) or @set_aside.has(errand) or @retry_delays.has(errand))
+    is_free(errand, @held, @set_aside, @recalled) and not @retry_delays.has(errand)
   })
 
   retry = @later_tries.take_first(@ledger, now, errand => {
-    not (@held.has(errand) or @set_aside.has(errand)) and @retry_delays.has(errand)
+    is_free(errand, @held, @set_aside, @recalled) and @retry_delays.has(errand)
   })
 
   var chosen = try (first_try else retry)
@@ -285,8 +304,18 @@ pub fn Outbox.take_next(edit self, now: Moment) -> Errand? {
   }
 
   @is_turn_of_first_try = false
+  @set_aside.swap_remove(chosen)
   @held.add(chosen)
   chosen
+}
+
+fn is_free(
+  errand: Errand,
+  held: Set<Errand>,
+  set_aside: Set<Errand>,
+  recalled: Set<Errand>,
+) -> Bool {
+  not held.has(errand) and (not set_aside.has(errand) or recalled.has(errand))
 }
 
 fn is_more_urgent(ledger: Ledger, errand: Errand, other: Errand, now: Moment) -> Bool {
@@ -314,7 +343,13 @@ pub fn Outbox.begin(edit self, errand: Errand) -> Letter {
   letter.write(@ledger.dossiers[errand.tender], errand.supplier, notice)
 }
 
-pub fn Outbox.finish(edit self, errand: Errand, outcome: Outcome, now: Moment) {
+pub fn Outbox.finish(
+  edit self,
+  errand: Errand,
+  outcome: Outcome,
+  ended: MonotonicTime,
+  now: Moment,
+) {
   claim @ledger.contact(errand)?.outcome == outcome
   claim @ledger.changes_only_contact(old @ledger, errand)
   claim every other: Errand {
@@ -336,10 +371,18 @@ pub fn Outbox.finish(edit self, errand: Errand, outcome: Outcome, now: Moment) {
       and not @shortened.has(errand)
       and not is_left_over)
 
+  // If it's set aside, it has a time to be recalled, and isn't tried before then.
+  claim if @set_aside.has(errand) {
+    not @recalled.has(errand)
+      and @refusals.get(errand) is some(refusal)
+      and @recalls.items().has(Retry { at: refusal.until, errand })
+  }
+
   @ledger.finish(errand, outcome)
   prove every other in @shortened { other == errand or @ledger.short_notice(other) is not none }
   @held.swap_remove(errand)
   _ = @retry_delays.swap_remove(errand)
+  @recalled.swap_remove(errand)
   @turned_away.clear()
 
   dossier = @ledger.dossiers[errand.tender]
@@ -348,6 +391,11 @@ pub fn Outbox.finish(edit self, errand: Errand, outcome: Outcome, now: Moment) {
     @refused.add(errand)
   } else if not notice.is_short {
     @refused.swap_remove(errand)
+    _ = @refusals.swap_remove(errand)
+  }
+
+  if outcome is :refused and not notice.is_short {
+    @refusals[errand] = Refusal.after(@refusals.get(errand), notice.at, ended)
   }
 
   is_refused_in_this_run = if notice.is_short {
@@ -359,9 +407,42 @@ pub fn Outbox.finish(edit self, errand: Errand, outcome: Outcome, now: Moment) {
   if @ledger.short_notice(errand) is not none { @shortened.add(errand) }
   if is_refused_in_this_run and not @shortened.has(errand) and @ledger.turns.has(errand) {
     @set_aside.add(errand)
+    @recalls.push(Retry { at: @refusals[errand].until, errand }, is_sooner)
   } else {
     @first_tries.add(@ledger, errand, now)
   }
+}
+
+fn Refusal.after(earlier: Refusal?, at: Size, now: MonotonicTime) -> Refusal {
+  delay = if earlier is some(last) and last.at == at { last.delay * 2 } else { first_refusal_delay }
+  Refusal { at, delay, until: now + delay }
+}
+
+pub fn Outbox.next_recall(self) -> MonotonicTime? {
+  claim every recall in @recalls.items() { result is some(first) and first <= recall.at }
+
+  @recalls.peek()?.at
+}
+
+// Lets the refused notices whose waits have ended be chosen again, as they would in the next run.
+pub fn Outbox.recall(edit self, until: MonotonicTime, now: Moment) {
+  claim identical(@set_aside, old @set_aside)
+
+  while @next_recall() is some(at) and at <= until {
+    errand = (@recalls.pop(is_sooner) else panic("there's a next recall")).errand
+    if @set_aside.has(errand) and @refusals[errand].until <= until {
+      edit agenda = if @retry_delays.has(errand) { @later_tries } else { @first_tries }
+      agenda.add(@ledger, errand, now)
+      @recalled.add(errand)
+    }
+  }
+}
+
+// Leaves the recalled notices that haven't been chosen to the next run.
+pub fn Outbox.cancel_recalls(edit self) {
+  claim @recalled.is_empty() and identical(@set_aside, old @set_aside)
+
+  @recalled.clear()
 }
 
 // Holds an errand for longer after each failure, so that it can't crowd out the others. It's never

@@ -14,6 +14,8 @@ type Step =
   | send
   | end_call(u8, Ending)
   | release_retries
+  | recall
+  | cancel_recalls
   | next_day
   | set_clock(Day)
   | restart
@@ -33,6 +35,7 @@ type World {
   resting: Set<Errand> = Set(),
   failed: Set<Errand> = Set(),
   has_retry_failed: Bool = false,
+  has_feed_ended: Bool = false,
   seen: List<Letter> = [],
   was_refused: Set<Errand> = Set(),
   begun: Set<Errand> = Set(),
@@ -56,6 +59,14 @@ fn World.take_step(edit self, step: Step) {
       @outbox.release_retries(MonotonicTime.distant_future(), now)
       @resting.clear()
     }
+    :recall => {
+      @outbox.recall(MonotonicTime.distant_future(), now)
+      expect @outbox.recalled.has_all(@outbox.set_aside) or @has_feed_ended
+    }
+    :cancel_recalls => {
+      @outbox.cancel_recalls()
+      @has_feed_ended = true
+    }
     :next_day => @today = min(@today + 1, 4)
     :set_clock(today) => @today = today
     :restart => {
@@ -63,6 +74,7 @@ fn World.take_step(edit self, step: Step) {
       @calls.clear()
       @failed.clear()
       @has_retry_failed = false
+      @has_feed_ended = false
       @resting.clear()
     }
   }
@@ -125,7 +137,7 @@ fn World.send(edit self) -> Bool {
   waiting = @outbox.ledger.turns.keys().filter(errand => {
     not (@calls.any(call => call.errand == errand)
       or @resting.has(errand)
-      or @outbox.set_aside.has(errand))
+      or (@outbox.set_aside.has(errand) and not @outbox.recalled.has(errand)))
   })
 
   next = waiting.min_by(errand => {
@@ -160,9 +172,9 @@ fn World.end_call(edit self, at: Int, ending: Ending) {
   }
 
   match ending {
-    :delivered => @outbox.finish(call.errand, :delivered, day(@today))
+    :delivered => @outbox.finish(call.errand, :delivered, Clock.monotonic(), day(@today))
     :refused => {
-      @outbox.finish(call.errand, :refused, day(@today))
+      @outbox.finish(call.errand, :refused, Clock.monotonic(), day(@today))
       @was_refused.add(call.errand)
     }
     :lost | :unconfirmed | :paused => {
@@ -305,7 +317,7 @@ test "a refused notice is set aside until the tender changes" {
   outbox.publish(bridge(), [supplier("ann")], day(0))
   errand = outbox.take_next(day(0)) else panic("it's owed")
   _ = outbox.begin(errand)
-  outbox.finish(errand, :refused, day(0))
+  outbox.finish(errand, :refused, Clock.monotonic(), day(0))
   expect outbox.is_idle() and outbox.take_next(day(0)) is none
 
   outbox.publish(Tender { ..bridge(), version: 2 }, [], day(0))
@@ -338,7 +350,7 @@ test "the delay starts again for the next notice" {
     expect outbox.retry_later(errand, Clock.monotonic()) == 1s
     outbox.release_retries(MonotonicTime.distant_future(), day(0))
     expect outbox.take_next(day(0)) == errand
-    outbox.finish(errand, :delivered, day(0))
+    outbox.finish(errand, :delivered, Clock.monotonic(), day(0))
   }
 }
 
@@ -353,7 +365,7 @@ fn refused_postponement() -> (Outbox, Errand) {
     outbox.publish(Tender { ..bridge(), version, deadline }, [errand.supplier], day(0))
     expect outbox.take_next(day(0)) == errand
     _ = outbox.begin(errand)
-    outbox.finish(errand, outcome, day(0))
+    outbox.finish(errand, outcome, Clock.monotonic(), day(0))
   }
 
   (outbox, errand)
@@ -364,7 +376,7 @@ fn Outbox.send_all(edit self, outcome: Outcome) -> List<Text> {
   var subjects = List<Text>()
   while @take_next(day(0)) is some(errand) {
     subjects.push(@begin(errand).subject)
-    @finish(errand, outcome, day(0))
+    @finish(errand, outcome, Clock.monotonic(), day(0))
   }
 
   expect @is_idle()
@@ -434,7 +446,7 @@ test "declining a tender whose letter was refused doesn't end the work while ano
   errand = outbox.take_next(day(0)) else panic("it's owed")
   _ = outbox.begin(errand)
   if each(false, true) { outbox.decline(errand) }
-  outbox.finish(errand, :refused, day(0))
+  outbox.finish(errand, :refused, Clock.monotonic(), day(0))
   outbox.decline(errand)
   expect not outbox.is_idle()
   expect outbox.send_all(:delivered) == [whole_subject] and outbox.refused.keys() == [errand]

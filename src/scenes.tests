@@ -1373,3 +1373,53 @@ test "whatever the service did for a while, everyone is brought up to date witho
     expect worker.wait_for_exit(1s) == 0
   })
 }
+
+test "refused letters that are due again don't keep a run going once its feed has ended" {
+  with_worker(() => {
+    names = numbered("s", 20)
+    for name in names.words() { Peers.statuses[name] = 403 }
+    worker = start_command("{run} --rate 1 --per 10s")
+    worker.type_text(builders(names) + tender_line(bridge()))
+    wait(20m)
+    expect Set.of(addressees()).size == 20
+    worker.close_input()
+    expect worker.wait_for_exit(1s) == 1 and worker.stderr().contains("notices refused: 20")
+  })
+}
+
+test "a refused letter isn't tried again after a decline, or once the feed has ended" {
+  with_worker(() => {
+    Peers.statuses["ann"] = 403
+    Peers.failures["bo"] = 8
+    worker = start_command(run)
+    worker.type_text(builders("ann bo") + tender_line(bridge()))
+    wait(1s)
+    if each(false, true) {
+      worker.type_text(decline_line("ann", "T-1"))
+    } else {
+      worker.close_input()
+    }
+
+    expect becomes_true(10m, () => delivered() == ["bo T-1 v1 whole"])
+    expect addressees().count(name => name == "ann") == 1
+  })
+}
+
+test "whatever fails as a refused cancellation is tried again, it's delivered once" {
+  with_worker(() => {
+    tell_ann()
+    Peers.statuses["ann"] = 403
+    worker = start_command(run)
+    worker.type_text(cancellation(2))
+    wait(2s)
+
+    // The faults come after the refusals, as the service may not refuse what it will yet deliver.
+    Peers.statuses.clear()
+    simulate(() => wait(70s))
+    worker.signal(:kill)
+    expect worker.wait_for_exit(1s) is not none
+
+    expect run_command(run).exit_code == 0
+    expect delivered() == ["ann T-1 v1 whole", "ann T-1 v2 cancellation"]
+  })
+}
