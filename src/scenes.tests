@@ -1423,3 +1423,49 @@ test "whatever fails as a refused cancellation is tried again, it's delivered on
     expect delivered() == ["ann T-1 v1 whole", "ann T-1 v2 cancellation"]
   })
 }
+
+// Each of `urgent` matches that many tenders, and each of `others` one with a later deadline.
+fn crowd(urgent: Str, count: Size, others: Str) -> Text {
+  later = Tender { ..bridge(), id: "later", categories: codes("it"), deadline: day(40) }
+  builders(urgent)
+    + others.words().map(name => interest_line(name, "it")).join("")
+    + tenders_closing(List.filled(count, u8(30)))
+    + tender_line(later)
+}
+
+test "addresses that are always paused don't hold up a hundred others" {
+  urgent = each("ann cy", "ann")
+  with_worker(() => {
+    status = each(503, 429)
+    for name in urgent.words() { Peers.statuses[name] = status }
+    worker = start_command(run)
+    worker.type_text(crowd(urgent, 20, numbered("s", 100)))
+    worker.close_input()
+    expect becomes_true(1m, () => Peers.delivered.size == 100)
+
+    times = Peers.call_times
+    for at in 1..times.size {
+      if Peers.statuses.has(Peers.tried[at - 1].to) { expect times[at] - times[at - 1] >= 5s }
+    }
+
+    Peers.statuses.clear()
+    expect worker.wait_for_exit(1m) == 0
+    expect Peers.delivered.size == 100 + 20 * urgent.words().count()
+  })
+}
+
+test "an address that's paused between others' deliveries goes behind them for five minutes" {
+  with_worker(() => {
+    Peers.statuses["ann"] = 503
+    worker = start_command("{run} --rate 1 --per 10s")
+    worker.type_text(crowd("ann", 3, numbered("s", 40)))
+    expect becomes_true(1m, () => Peers.tried.size == 4)
+    expect addressees() == ["ann", "ann", "s0", "ann"]
+
+    Peers.statuses.clear()
+    wait(290s)
+    expect not addressees()[4..].has("ann")
+    wait(50s)
+    expect addressees().last_items(3) == ["ann", "ann", "ann"]
+  })
+}
