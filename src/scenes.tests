@@ -1469,3 +1469,42 @@ test "an address that's paused between others' deliveries goes behind them for f
     expect addressees().last_items(3) == ["ann", "ann", "ann"]
   })
 }
+
+// An address that's always paused, how many letters it's owed, and the days until their deadline.
+data Jam { is_busy: Bool, letters: Letters, days: Few }
+
+type Letters = u8 where 1 <= it <= 15
+type Jams = List<Jam> where it.size <= 3
+
+test "however many letters it's owed, an address costs the others no more than three pauses" (
+  jams: Jams,
+  others: Letters,
+  have_others_failed: Bool,
+) {
+  with_worker(() => {
+    names = numbered("s", Int(others))
+    worker = start_command(run)
+    var input = builders(names) + tender_line(Tender { ..bridge(), deadline: day(12) })
+    if have_others_failed {
+      for name in names.words() { Peers.statuses[name] = 500 }
+      worker.type_text(replace(edit input, ""))
+      wait(4s)
+      Peers.statuses.clear()
+    }
+
+    for at, jam in jams {
+      name = "jam{at}"
+      Peers.statuses[name] = if jam.is_busy { 429 } else { 503 }
+      input.add(interest_line(name, name))
+      for number in 0..jam.letters {
+        tender = Tender { ..bridge(), categories: codes(name), deadline: day(jam.days + 10) }
+        input.add(tender_line(Tender { ..tender, id: "{name}-{number}" }))
+      }
+    }
+
+    worker.type_text(input)
+    expect becomes_true(5m, () => Peers.delivered.size == others)
+    last = addressees().find_last_where(name => not Peers.statuses.has(name)) else 0
+    expect addressees()[..last].count(name => Peers.statuses.has(name)) <= 3 * jams.size
+  })
+}
