@@ -17,8 +17,9 @@ None.
 5. A crash, a restart, an upgrade or a failure of the mail service neither loses my notice nor sends it
    twice.
 6. The mail service isn't called faster than its limit, and notices with near deadlines go first. But
-   after a retry fails again, other than by a pause, the next notice is one that hasn't failed, if any
-   is waiting. No letter is given up.
+   an address that keeps getting 429 or 503 gives way to others, by README.md's two rules. And above all
+   that, after a retry fails again, other than by a pause, the next notice is one that hasn't failed, if
+   any is waiting. No letter is given up.
 7. The same supplier doesn't always hear first.
 8. A catch-up request picks exactly what checking each of my interests against each tender would find,
    among the open tenders that I have no letter of and haven't declined. Rules 2 to 7 hold for its
@@ -82,7 +83,12 @@ None.
 - A notice has failed once any call for it in this run has ended without an outcome, even by a pause.
 - When a retry fails, no more notices come back from their delays until a call has ended in some other
   way, or nothing else is waiting. Nor do they just after a first try has gone ahead of a more urgent
-  retry. So a letter that keeps failing can't take the turns of the other retries.
+  retry. So a letter that keeps failing can't take the turns of the other retries. But they do come back
+  if all that's waiting would give way to one of them.
+- Where README.md's two rules for paused addresses disagree, the first wins. The five minutes count from the
+  second pause, and only start again if there's another delivery and then another pause.
+- A failed connection pauses all calls, but doesn't count against an address. A 429 or 503 does, even with
+  a `Retry-After` of 0.
 - A notice that's met with a pause has a delay of its own too, from 1 s. That only grows if other
   letters were delivered or refused in between. So after such an outage near deadlines still go first,
   though calls that start before the first reply may go ahead of them.

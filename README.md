@@ -144,6 +144,13 @@ tender, and still lacks its cancellation or its deadline.
 No letter is given up. But after a retry fails again, other than by a pause, the next notice is one that
 hasn't failed, if any is waiting, even if its deadline is later.
 
+A letter is **paused** if it's answered with 429 or 503. So that one address can't hold up the rest, two
+rules come before deadlines:
+- While the last two calls to end were both paused, the next notice is for an address that hasn't been
+  paused since the last delivery, if any has one waiting.
+- An address that's paused twice, with deliveries in between but none to it, goes behind other addresses
+  for five minutes, or until one of its letters is delivered.
+
 A 403 refuses just that letter, so a token that gets 403 shows as every letter being refused, with exit
 code 1. A 404 stops the worker, even if it's only for one recipient.
 
@@ -158,6 +165,12 @@ code 1. A 404 stops the worker, even if it's only for one recipient.
   so if that was their first, they get no more.
 - **Calls are spaced by when they start.** If a new connection takes 200 ms, the service can see 12 in a
   second at `--rate 10`. If its limit is strict, add that time to `--per`.
+- **Paused addresses can still slow everyone's mail,** since every pause holds back all calls. Each costs up
+  to three pauses before it goes behind, and more every five minutes, or whenever nothing else is waiting. So
+  dozens of them, or one with a `Retry-After` of minutes, can take most of the time. And if every address with
+  a notice waiting has been paused since the last delivery, as after a long outage, they go by deadline. One
+  that's still paused, with 20 letters, can then hold up the rest for about 20 minutes. It can also do so
+  while other letters fail between its pauses, and none is delivered.
 - **A restart clears pauses and all delays,** so it calls a service that asked to be left alone.
 - **A word inside a run of unspaced script,** such as Japanese, isn't found.
 - **No tender is forgotten,** since a cancellation can come long after the deadline. So the journal, the
@@ -211,9 +224,10 @@ What's proved:
   text shows those fields, with the right values, is only tested.
 - **Urgency.** Of the notices that are waiting, the one with the nearest deadline is chosen, and among equal
   deadlines, the first in line. News of a changed deadline goes by the earlier of the old and the new.
-  Tenders whose deadlines have all passed go last, even if the clock has been put back. The one exception
-  is that after a retry fails again, other than by a pause, the next is the most urgent that hasn't failed,
-  if one is waiting. When a retry rejoins those waiting is only tested, and so are the order after an
+  Tenders whose deadlines have all passed go last, even if the clock has been put back. There are two
+  exceptions. Addresses that are giving way after pauses go behind the others. And after a retry fails again,
+  other than by a pause, the next is the first of those that haven't failed, if one is waiting. Which
+  addresses give way and when a retry rejoins those waiting are only tested, and so are the order after an
   outage and the share of calls that failing letters take.
 - **Who hears first.** Suppliers who become owed a tender together line up by how long it is since each was
   first on any tender, with those who were told before ahead of newcomers. That includes those whom a

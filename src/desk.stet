@@ -11,6 +11,7 @@ import ./index { Index }
 import ./journal
 import ./ledger { Errand, Ledger }
 import ./letter { Letter }
+import ./mail { Cause }
 import ./matching { Matched }
 import ./outbox { Outbox }
 import ./pace { Pace }
@@ -205,10 +206,12 @@ pub fn State.advise(edit self, lead: Duration) -> Advice {
   }
 
   now = Clock.monotonic()
+  @outbox.expire_pauses(now)
 
   // At a low rate, every delay has ended by the next call, so one failing letter could take the
   // place of all the other retries, including one that has just been passed over.
-  is_turn_of_others = (@has_retry_failed or @outbox.has_passed_over) and @outbox.may_have_next()
+  is_turn_of_others = (@has_retry_failed or @outbox.has_passed_over)
+    and @outbox.has_rival_to_retries(now, Clock.now())
   if not is_turn_of_others { @outbox.release_retries(now, Clock.now()) }
   if not @has_feed_ended { @outbox.recall(now, Clock.now()) }
 
@@ -303,7 +306,7 @@ pub fn State.finish(edit self, errand: Errand, outcome: Outcome) fails error.Err
 }
 
 // Holds back every call for `pause`. Returns the least time before this errand's next try.
-pub fn State.retry_later(edit self, errand: Errand, pause: Duration) -> Duration {
+pub fn State.retry_later(edit self, errand: Errand, pause: Duration, cause: Cause) -> Duration {
   claim any Clock.monotonic returned now { @pace.next_call >= now + pause }
   claim if (old @outbox).has_failed(errand) and pause == 0s { @outbox.is_turn_of_first_try }
 
@@ -312,7 +315,7 @@ pub fn State.retry_later(edit self, errand: Errand, pause: Duration) -> Duration
   @has_retry_failed = @outbox.has_failed(errand)
   @free_senders += 1
   changed.wake_all()
-  max(@outbox.retry_later(errand, now, is_paused: pause > 0s), pause)
+  max(@outbox.retry_later(errand, now, cause, is_all_held: pause > 0s), pause)
 }
 
 pub fn State.refused_count(self) -> Int { @outbox.refused.size }

@@ -15,8 +15,12 @@ pub type MailService { api: web.Client }
 pub type Verdict =
   | accepted
   | refused  // The service won't take this letter.
-  | try_again(pause: Duration)  // It may or may not have been taken. Send nothing during the pause.
+  | try_again(pause: Duration, Cause)  // It may have been taken. Send nothing during the pause.
   | misconfigured  // The address, the token or a certificate is wrong, so no letter can be sent.
+
+pub type Cause =
+  | paused  // 429 or 503, even with a pause of 0 s.
+  | other
 
 pub data Reply { verdict: Verdict, description: Text }
 
@@ -61,8 +65,12 @@ pub fn MailService.send(self, letter: Letter) -> Reply {
     :response(response) =>
       judge(response.status, response.retry_after(Clock.now()) else usual_pause)
     :too_large(status, _) | :truncated(status, _) => judge(status, usual_pause)
-    :not_sent(cause) => if cause.is_lasting() { :misconfigured } else { :try_again(usual_pause) }
-    :lost(_) | :timed_out | :canceled(_) => :try_again(0s)
+    :not_sent(cause) => if cause.is_lasting() {
+      :misconfigured
+    } else {
+      :try_again(usual_pause, :other)
+    }
+    :lost(_) | :timed_out | :canceled(_) => :try_again(0s, :other)
     :invalid(_) => :misconfigured
   }
 
@@ -73,8 +81,8 @@ fn judge(status: u16, pause: Duration) -> Verdict {
   match status {
     200..=299 => :accepted
     400 | 403 | 413 | 422 => :refused
-    429 | 503 => :try_again(pause)
+    429 | 503 => :try_again(pause, :paused)
     300..=399 | 401 | 404 | 405 => :misconfigured
-    else => :try_again(0s)
+    else => :try_again(0s, :other)
   }
 }

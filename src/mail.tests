@@ -26,11 +26,11 @@ test verdict_for {
   202 => :accepted
   308 => :misconfigured
   401 => :misconfigured
-  409 => :try_again(0s)
+  409 => :try_again(0s, :other)
   422 => :refused
-  429 => :try_again(5s)
-  500 => :try_again(0s)
-  503 => :try_again(5s)
+  429 => :try_again(5s, :paused)
+  500 => :try_again(0s, :other)
+  503 => :try_again(5s, :paused)
 }
 
 test "a letter that's sent again has the same key, and another letter doesn't" {
@@ -64,8 +64,10 @@ test "every status has the verdict that README.md gives" {
       :misconfigured
     } else if [400, 403, 413, 422].has(Int(status)) {
       :refused
+    } else if [429, 503].has(Int(status)) {
+      :try_again(5s, :paused)
     } else {
-      :try_again(if [429, 503].has(Int(status)) { 5s } else { 0s })
+      :try_again(0s, :other)
     }
 
     expect verdict_for(status) == expected
@@ -75,5 +77,13 @@ test "every status has the verdict that README.md gives" {
 test "a bad certificate stops the worker, and isn't taken for a refusal" {
   with web.Http = web.FakeHttp { replies: [:not_sent(:untrusted(:wrong_host))] } {
     expect service().send(letter_to("ann")).verdict is :misconfigured
+  }
+}
+
+test "only a 429 or a 503 counts against an address, however long it asks for" {
+  busy = web.reply(429, headers: [("retry-after", "0")])
+  with web.Http = web.FakeHttp { replies: [busy, :not_sent(:timed_out)] } {
+    expect service().send(letter_to("ann")).verdict == :try_again(0s, :paused)
+    expect service().send(letter_to("ann")).verdict == :try_again(5s, :other)
   }
 }

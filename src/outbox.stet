@@ -4,6 +4,8 @@ import ./dossier { Outcome }
 import ./interest { Supplier }
 import ./ledger { Errand, Ledger }
 import ./letter { Letter }
+import ./mail { Cause }
+import ./pauses { Pauses, Tier }
 import ./request { Pick, Request, is_picked }
 import ./tender { Tender }
 
@@ -30,6 +32,7 @@ pub type Outbox {
   retry_delays: Map<Errand, Duration> = Map(),
   // These were met with a pause, and no call has had an outcome since, so the service may be down.
   turned_away: Set<Errand> = Set(),
+  pauses: Pauses = Pauses.new(),
   // These were refused in this run, and have a short notice waiting or under way.
   pub readonly shortened: Set<Errand> = Set(),
   // These were refused. They wait for a recall, another version of their tender or the next run,
@@ -84,13 +87,13 @@ pub spec fn Outbox.is_waiting(self, errand: Errand) -> Bool {
     and (not @set_aside.has(errand) or @recalled.has(errand))
 }
 
-// Says that the first errand may be chosen while the other waits: it's more urgent, or it has the
-// turn that a failed retry left to a notice that hasn't failed.
+// Says that the first errand may be chosen while the other waits: it's ahead by tier and urgency,
+// or it has the turn that a failed retry left to a notice that hasn't failed.
 pub spec fn Outbox.prefers(self, first: Errand, other: Errand, now: Moment) -> Bool {
   if @is_turn_of_first_try and @has_failed(first) != @has_failed(other) {
     @has_failed(other)
   } else {
-    @ledger.goes_before(first, other, now)
+    agenda.goes_before(@ledger, @pauses, first, other, now)
   }
 }
 
@@ -262,6 +265,25 @@ pub fn Outbox.may_have_next(self) -> Bool {
   not (@first_tries.is_empty() and @later_tries.is_empty())
 }
 
+// Returns whether a notice is waiting whose address gives way to none that has a retry due.
+pub fn Outbox.has_rival_to_retries(edit self, until: MonotonicTime, now: Moment) -> Bool {
+  claim identical(@recalled, old @recalled)
+
+  first_try = @first_tries.first_tier(@ledger, @pauses, now, errand => {
+    is_free(errand, @held, @set_aside, @recalled)
+  })
+
+  retry = @later_tries.first_tier(@ledger, @pauses, now, errand => {
+    is_free(errand, @held, @set_aside, @recalled)
+  })
+
+  tier = [first_try, retry].filter_map(found => found).min() else return false
+  tier == Tier {} or @retries.unordered()
+    .all(due => { due.at > until or tier <= @pauses.tier(due.errand.supplier) })
+}
+
+pub fn Outbox.expire_pauses(edit self, now: MonotonicTime) { @pauses.expire(now) }
+
 // Returns the errand that's next, and holds it until `finish` or its retry.
 pub fn Outbox.take_next(edit self, now: Moment) -> Errand? {
   claim if result is some(first) { (old self).is_waiting(first) }
@@ -282,23 +304,23 @@ pub fn Outbox.take_next(edit self, now: Moment) -> Errand? {
   claim identical(@shortened, old @shortened)
   claim @is_turn_of_first_try == (old @is_turn_of_first_try and result is none)
 
-  first_try = @first_tries.take_first(@ledger, now, errand => {
+  first_try = @first_tries.take_first(@ledger, @pauses, now, errand => {
     is_free(errand, @held, @set_aside, @recalled) and not @retry_delays.has(errand)
   })
 
-  retry = @later_tries.take_first(@ledger, now, errand => {
+  retry = @later_tries.take_first(@ledger, @pauses, now, errand => {
     is_free(errand, @held, @set_aside, @recalled) and @retry_delays.has(errand)
   })
 
   var chosen = try (first_try else retry)
   @has_passed_over = false
   if first_try is some(untried) and retry is some(failed) {
-    is_retry_more_urgent = is_more_urgent(@ledger, failed, untried, now)
-    if is_retry_more_urgent and not @is_turn_of_first_try {
+    is_retry_ahead = is_ahead(@ledger, @pauses, failed, untried, now)
+    if is_retry_ahead and not @is_turn_of_first_try {
       chosen = failed
       @first_tries.add(@ledger, untried, now)
     } else {
-      @has_passed_over = is_retry_more_urgent
+      @has_passed_over = is_retry_ahead
       @later_tries.add(@ledger, failed, now)
     }
   }
@@ -318,12 +340,12 @@ fn is_free(
   not held.has(errand) and (not set_aside.has(errand) or recalled.has(errand))
 }
 
-fn is_more_urgent(ledger: Ledger, errand: Errand, other: Errand, now: Moment) -> Bool {
+fn is_ahead(ledger: Ledger, pauses: Pauses, errand: Errand, other: Errand, now: Moment) -> Bool {
   (some(rank), some(other_rank)) = (ledger.rank(errand, now), ledger.rank(other, now)) else {
     panic("an agenda only returns an errand that's owed")
   }
 
-  rank < other_rank
+  (pauses.tier(errand.supplier), rank) < (pauses.tier(other.supplier), other_rank)
 }
 
 // Call this with what `take_next` has just returned.
@@ -384,6 +406,11 @@ pub fn Outbox.finish(
   _ = @retry_delays.swap_remove(errand)
   @recalled.swap_remove(errand)
   @turned_away.clear()
+  if outcome is :delivered {
+    @pauses.note_delivery(errand.supplier)
+  } else {
+    @pauses.note_other_ending()
+  }
 
   dossier = @ledger.dossiers[errand.tender]
   notice = dossier.contacts[errand.supplier].notice
@@ -454,7 +481,8 @@ pub fn Outbox.retry_later(
   edit self,
   errand: Errand,
   now: MonotonicTime,
-  is_paused: Bool = false,
+  cause: Cause = :other,
+  is_all_held: Bool = false,
 ) -> Duration {
   require @held.has(errand)
   claim 1s <= result <= 5m
@@ -463,15 +491,21 @@ pub fn Outbox.retry_later(
   }
 
   claim @is_turn_of_first_try
-    == (old @is_turn_of_first_try or ((old self).has_failed(errand) and not is_paused))
+    == (old @is_turn_of_first_try or ((old self).has_failed(errand) and not is_all_held))
   claim is_permutation(
     @retries.items(),
     (old @retries).items() + [Retry { at: now + result, errand }],
   )
 
-  is_same_outage = is_paused and @turned_away.has(errand)
-  if is_paused { @turned_away.add(errand) }
-  if @has_failed(errand) and not is_paused { @is_turn_of_first_try = true }
+  if cause is :paused {
+    @pauses.note_pause(errand.supplier, now)
+  } else {
+    @pauses.note_other_ending()
+  }
+
+  is_same_outage = is_all_held and @turned_away.has(errand)
+  if is_all_held { @turned_away.add(errand) }
+  if @has_failed(errand) and not is_all_held { @is_turn_of_first_try = true }
 
   delay = match @retry_delays.get(errand) {
     none => first_retry_delay

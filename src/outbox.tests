@@ -5,7 +5,7 @@ type Person = ann | bo | cy
 type Lot = one | two
 type Day = u8 where it <= 3
 data Terms { status: Status, deadline: Day, is_large: Bool }
-type Ending = delivered | refused | lost | unconfirmed | paused
+type Ending = delivered | refused | lost | unconfirmed | paused | paused_for_no_time | unreachable
 
 type Step =
   | publish(Lot, Terms, Set<Person>)
@@ -14,6 +14,7 @@ type Step =
   | send
   | end_call(u8, Ending)
   | release_retries
+  | five_minutes
   | recall
   | cancel_recalls
   | next_day
@@ -36,6 +37,9 @@ type World {
   failed: Set<Errand> = Set(),
   has_retry_failed: Bool = false,
   has_feed_ended: Bool = false,
+  // How this run's calls ended, and how many of them did so five minutes ago or more.
+  endings: List<(Supplier, Ending)> = [],
+  expired: Size = 0,
   seen: List<Letter> = [],
   was_refused: Set<Errand> = Set(),
   begun: Set<Errand> = Set(),
@@ -59,6 +63,10 @@ fn World.take_step(edit self, step: Step) {
       @outbox.release_retries(MonotonicTime.distant_future(), now)
       @resting.clear()
     }
+    :five_minutes => {
+      @outbox.expire_pauses(Clock.monotonic() + 5m)
+      @expired = @endings.size
+    }
     :recall => {
       @outbox.recall(MonotonicTime.distant_future(), now)
       expect @outbox.recalled.has_all(@outbox.set_aside) or @has_feed_ended
@@ -75,6 +83,8 @@ fn World.take_step(edit self, step: Step) {
       @failed.clear()
       @has_retry_failed = false
       @has_feed_ended = false
+      @endings.clear()
+      @expired = 0
       @resting.clear()
     }
   }
@@ -132,6 +142,33 @@ fn World.catch_up(edit self, people: Set<Person>) {
   @outbox.catch_up(request, picks, day(@today))
 }
 
+fn Ending.is_pause(self) -> Bool { self is :paused | :paused_for_no_time }
+
+// While the last two calls to end were both paused, it has been paused since the last delivery.
+fn World.is_suspect(self, address: Supplier) -> Bool {
+  since = @endings.find_last_where(call => call.1 is :delivered) else 0
+  @endings.last_items(2).count(call => call.1.is_pause()) == 2
+    and @endings[since..].any(call => call.0 == address and call.1.is_pause())
+}
+
+// Since its own last delivery, it has had a pause and then another, with a delivery in between.
+fn World.is_behind(self, address: Supplier) -> Bool {
+  since = @endings.find_last_where(call => call == (address, :delivered)) else 0
+  var pauses = List<Int>()
+  for at in since..@endings.size {
+    if @endings[at].0 != address or not @endings[at].1.is_pause() { continue }
+    if at >= @expired
+        and pauses.last() is some(earlier)
+        and @endings[earlier..at].any(call => call.1 is :delivered) {
+      return true
+    }
+
+    pauses.push(at)
+  }
+
+  false
+}
+
 fn World.send(edit self) -> Bool {
   now = day(@today)
   waiting = @outbox.ledger.turns.keys().filter(errand => {
@@ -142,7 +179,8 @@ fn World.send(edit self) -> Bool {
 
   next = waiting.min_by(errand => {
     rank = @outbox.ledger.rank(errand, now) else panic("it's owed")
-    (@has_retry_failed and @failed.has(errand), rank)
+    tier = (@is_suspect(errand.supplier), @is_behind(errand.supplier))
+    (@has_retry_failed and @failed.has(errand), tier, rank)
   })
 
   expect @outbox.take_next(now) == next
@@ -164,6 +202,7 @@ fn World.send(edit self) -> Bool {
 
 fn World.end_call(edit self, at: Int, ending: Ending) {
   call = @calls.remove(at)
+  @endings.push((call.errand.supplier, ending))
   if ending is :delivered | :unconfirmed { @receive(call) }
   if ending is :delivered { @told[call.errand] = @under_way[call.errand] }
   if ending is :delivered | :refused {
@@ -177,9 +216,11 @@ fn World.end_call(edit self, at: Int, ending: Ending) {
       @outbox.finish(call.errand, :refused, Clock.monotonic(), day(@today))
       @was_refused.add(call.errand)
     }
-    :lost | :unconfirmed | :paused => {
-      _ = @outbox.retry_later(call.errand, Clock.monotonic(), is_paused: ending is :paused)
-      if not @failed.add(call.errand) and ending is not :paused { @has_retry_failed = true }
+    else => {
+      cause: Cause = if ending.is_pause() { :paused } else { :other }
+      is_all_held = ending is :paused | :unreachable
+      _ = @outbox.retry_later(call.errand, Clock.monotonic(), cause, is_all_held)
+      if not @failed.add(call.errand) and not is_all_held { @has_retry_failed = true }
       @resting.add(call.errand)
     }
   }
@@ -267,6 +308,19 @@ test "the same when calls overlap and most are retried" (
     var steps: List<Step> = [:publish(lot, terms, people), :send]
     for (which, ending) in endings {
       steps.extend([:send, :end_call(which, ending), :release_retries])
+    }
+
+    steps
+  }))
+}
+
+// Nor do they often pause one address again and again.
+test "the same when most calls are paused" (rounds: List<(Lot, Terms, List<(Ending?, Step?)>)>) {
+  check_story(rounds.flat_map(((lot, terms, calls)) => {
+    var steps: List<Step> = [:publish(lot, terms, Set.of(Person.all))]
+    for (ending, extra) in calls {
+      steps.extend([:send, :end_call(0, :paused), :send, :end_call(0, ending else :delivered)])
+      steps.push(extra else :release_retries)
     }
 
     steps

@@ -1465,7 +1465,7 @@ test "an address that's paused between others' deliveries goes behind them for f
     Peers.statuses.clear()
     wait(290s)
     expect not addressees()[4..].has("ann")
-    wait(50s)
+    wait(40s)
     expect addressees().last_items(3) == ["ann", "ann", "ann"]
   })
 }
@@ -1506,5 +1506,38 @@ test "however many letters it's owed, an address costs the others no more than t
     expect becomes_true(5m, () => Peers.delivered.size == others)
     last = addressees().find_last_where(name => not Peers.statuses.has(name)) else 0
     expect addressees()[..last].count(name => Peers.statuses.has(name)) <= 3 * jams.size
+  })
+}
+
+test "an address that's behind is back in its place once one of its letters is delivered" {
+  with_worker(() => {
+    Peers.statuses["ann"] = 503
+    worker = start_command("{run} --rate 1 --per 10s")
+    worker.type_text(crowd("ann", 3, "bo"))
+    expect becomes_true(1m, () => addressees() == ["ann", "ann", "bo", "ann"])
+    Peers.statuses.clear()
+    expect becomes_true(1m, () => Peers.delivered.size == 2)
+
+    worker.type_text(tender_line(Tender {
+      ..bridge(),
+      id: "far",
+      categories: codes("it"),
+      deadline: day(50),
+    }))
+
+    worker.close_input()
+    expect worker.wait_for_exit(1m) == 0 and addressees()[4..] == ["ann", "ann", "ann", "bo"]
+  })
+}
+
+test "someone who was paused in an outage isn't kept waiting for ever by an address that still is" {
+  with_worker(() => {
+    set_peer("mail", :status(503))
+    Peers.statuses["ann"] = 503
+    worker = start_command(run)
+    worker.type_text(crowd("ann", 20, "bo"))
+    wait(each(1m, 1h))
+    set_peer("mail", :ok)
+    expect becomes_true(30m, () => delivered() == ["bo later v1 whole"])
   })
 }

@@ -208,10 +208,10 @@ fn deliver(service: MailService, job: Job) {
     }
   }
 
-  claim before Desk.retry_later(errand, pause) {
+  claim before Desk.retry_later(errand, pause, cause) {
     errand == job.errand
       and last MailService.send returned reply
-      and reply.verdict == :try_again(pause)
+      and reply.verdict == :try_again(pause, cause)
   }
 
   claim if succeeds { Desk.finish.calls.size + Desk.retry_later.calls.size == 1 }
@@ -230,8 +230,8 @@ fn deliver(service: MailService, job: Job) {
       Desk.finish(job.errand, :refused)
       Log.line("{notice} was refused, and is set aside: {reply.description}")
     }
-    :try_again(pause) => {
-      delay = Desk.retry_later(job.errand, pause)
+    :try_again(pause, cause) => {
+      delay = Desk.retry_later(job.errand, pause, cause)
       Log.line("{notice} will be tried again after {delay}: {reply.description}")
     }
     :misconfigured => fail error.other("check MAIL_URL and MAIL_TOKEN: {reply.description}")
