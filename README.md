@@ -257,7 +257,8 @@ Only tested, as well as the above:
   cuts, a failing disk, and lost or late replies, and against a plain model across restarts
   (src/scenes.tests).
 - The built program against a plain scan of 20,000 interests, with a kill, and on very long fields
-  (test/large.py), and the time that requests and declines take (test/large_requests.py).
+  (test/large.py), the time that requests and declines take (test/large_requests.py), and the time and
+  memory of a request with a small `limit` (test/small_limits.py).
 
 ## Size
 
@@ -266,6 +267,7 @@ so allow about 150 bytes of disk and 500 bytes of memory for each notice. With a
 waiting, it starts in about two seconds.
 
 With 100,000 interests and 10,000 open tenders of 100 matches each, a request for everyone takes about
-two seconds, and 1,000 requests that share the same picks between them take about five.
+two seconds, and 1,000 requests that share the same picks between them take about five. With 20,000
+suppliers who each match thousands of those tenders, a request with `"limit":1` takes under a second.
 
 A million declines take about four seconds to save.

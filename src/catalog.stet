@@ -7,6 +7,11 @@ import ./postings { CodePath, Postings, is_above, is_path_of, outer_paths, paths
 import ./tender { Tender }
 import ./words { Words }
 
+pub type Side = category | region | outer_region
+
+// One of the index's lists of tenders.
+pub data Shelf { side: Side, path: CodePath }
+
 pub type Catalog {
   // A tender keeps its place through all its versions.
   pub readonly tenders: List<Tender> = [],
@@ -103,29 +108,47 @@ fn Catalog.unlist(edit self, place: Size) {
   @by_outer_region.remove(place, outer_paths(tender.regions))
 }
 
-// Returns the places of the listed tenders that match the interest, some perhaps more than once.
-pub fn Catalog.matches(self, interest: Interest) -> List<Size> {
-  // They're exactly those that checking every listed tender would find.
-  claim every place in result { place < @tenders.size }
-  claim every place, tender in @tenders {
-    result.has(place) == (@is_listed(place) and interest.matches(tender, tender.words()))
-  }
+// Only ask this of a place that's on a shelf.
+pub fn Catalog.matches(self, interest: Interest, place: Size) -> Bool {
+  claim @is_listed(place) and result == interest.matches(@tenders[place], @tenders[place].words())
 
-  @candidates(interest).filter(place => {
-    words = @words[place] else panic("only a listed tender is a candidate")
-    interest.matches(@tenders[place], words)
-  })
+  words = @words[place] else panic("only a listed tender is on a shelf")
+  interest.matches(@tenders[place], words)
 }
 
-// A match is listed both by category and by region, so the shorter list will do.
-fn Catalog.candidates(self, interest: Interest) -> List<Size> {
-  claim every place, tender in @tenders {
+pub spec fn Catalog.is_on(self, shelf: Shelf, place: Size) -> Bool {
+  match shelf.side {
+    :category => @by_category.lists_under(shelf.path, place)
+    :region => @by_region.lists_under(shelf.path, place)
+    :outer_region => @by_outer_region.lists_under(shelf.path, place)
+  }
+}
+
+pub fn Catalog.places_on(self, shelf: Shelf) -> List<Size> {
+  claim result.all_distinct(place => place)
+  claim every place: Size { result.has(place) == @is_on(shelf, place) }
+
+  match shelf.side {
+    :category => @by_category.under(shelf.path)
+    :region => @by_region.under(shelf.path)
+    :outer_region => @by_outer_region.under(shelf.path)
+  }
+}
+
+// Says that the shelves have all of the interest's matches between them.
+pub spec fn Catalog.covers(self, shelves: [Shelf], interest: Interest) -> Bool {
+  every place, tender in @tenders {
     if @is_listed(place)
         and code.accepts(interest.categories, tender.categories)
         and code.overlap(interest.regions, tender.regions) {
-      result.has(place)
+      any shelf in shelves { @is_on(shelf, place) }
     }
   }
+}
+
+// A match is listed both by category and by region, so the side that has fewer tenders will do.
+pub fn Catalog.shelves_for(self, interest: Interest) -> List<Shelf> {
+  claim @covers(result, interest)
 
   prove every tender in @tenders {
     if code.accepts(interest.categories, tender.categories) {
@@ -153,8 +176,25 @@ fn Catalog.candidates(self, interest: Interest) -> List<Size> {
   broader = paths_above(interest.regions)
   regions = paths_of(interest.regions)
   if @by_category.count(categories) <= @by_region.count(broader) + @by_outer_region.count(regions) {
-    @by_category.find(categories)
+    shelves(:category, @by_category, categories)
   } else {
-    @by_region.find(broader) + @by_outer_region.find(regions)
+    shelves(:region, @by_region, broader) + shelves(:outer_region, @by_outer_region, regions)
   }
+}
+
+fn shelves(side: Side, postings: Postings<Size>, paths: Set<[Text]>) -> List<Shelf> {
+  claim every path: CodePath {
+    every place: Size {
+      if paths.has(path) and postings.lists_under(path, place) {
+        any shelf in result { shelf.side == side and shelf.path == path }
+      }
+    }
+  }
+
+  var found = List<Shelf>()
+  for path in paths {
+    if postings.has(path) { found.push(Shelf { side, path }) }
+  }
+
+  found
 }

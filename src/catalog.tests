@@ -6,6 +6,10 @@ type Lot = one | two | three
 type Day = u8 where it <= 3
 data Edition { lot: Lot, offer: Offer, status: Status, deadline: Day }
 
+fn Catalog.candidates(self, interest: Interest) -> List<Size> {
+  @shelves_for(interest).flat_map(shelf => @places_on(shelf))
+}
+
 // The days come in any order, as if the clock were put back.
 data Round { editions: List<Edition>, today: Day, wish: Wish }
 
@@ -27,7 +31,9 @@ test "the catalog finds what checking every tender would" (rounds: List<Round>) 
     })
 
     catalog.refresh(day(round.today))
-    found = catalog.matches(round.wish.interest()).map(place => catalog.tenders[place].id)
+    interest = round.wish.interest()
+    places = catalog.candidates(interest).filter(place => catalog.matches(interest, place))
+    found = places.map(place => catalog.tenders[place].id)
     expect Set.of(found.map(id => id[..])) == Set.of(expected.map(edition => edition.lot.name))
   }
 }

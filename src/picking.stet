@@ -1,8 +1,8 @@
 // Works out which tenders a catch-up request picks for whom.
-part picking_terms
+part picking_search, picking_terms
 
 import parallel
-import ./catalog { Catalog }
+import ./catalog { Catalog, Shelf }
 import ./index { Index }
 import ./interest { Interest, Supplier }
 import ./request { Limit, Pick, Request, is_picked }
@@ -14,7 +14,7 @@ pub fn pick(
   index: Index,
   edit catalog: Catalog,
   now: Moment,
-  is_ruled_out: fn(Text, Supplier) -> Bool,
+  is_ruled_out: pure fn(Text, Supplier) -> Bool,
 ) -> List<Pick> {
   claim every id: Text { catalog.latest(id) == (old catalog).latest(id) }
   claim are_first_missed(result, request.limit, old catalog, (tender, supplier) => {
@@ -22,7 +22,47 @@ pub fn pick(
   })
 
   catalog.refresh(now)
-  keep_first(request.limit, catalog, find_missed(request, index, catalog, is_ruled_out))
+  missed = find_missed(request, index, catalog, is_ruled_out)
+  picks = keep_first(request.limit, catalog, missed)
+  prove every place, tender in catalog.tenders {
+    every supplier: Supplier {
+      every ahead: List<Size> {
+        if crowds_out(catalog, ahead, request.limit, place)
+            and every other in ahead { lists(missed, other, supplier) } {
+          is_full_before(picks, request.limit, catalog, supplier, tender)
+        }
+      }
+    }
+  } by {
+    crowded_out_is_too_late(picks, request.limit, catalog, missed, supplier, ahead, place)
+  }
+
+  picks
+}
+
+// A tender that's crowded out wouldn't have been picked, so `find_missed` needn't list it.
+proof fn crowded_out_is_too_late(
+  picks: [Pick],
+  limit: Limit?,
+  catalog: Catalog,
+  missed: Missed,
+  supplier: Supplier,
+  ahead: [Size],
+  place: Int,
+) {
+  require are_first_missed(picks, limit, catalog, (tender, to) => {
+    any at, other in catalog.tenders { other.id == tender.id and lists(missed, at, to) }
+  })
+
+  require crowds_out(catalog, ahead, limit, place)
+  require every other in ahead { lists(missed, other, supplier) }
+  claim is_full_before(picks, limit, catalog, supplier, catalog.tenders[place])
+
+  // If all of those that crowd it out were picked, they're the supplier's only picks.
+  if every other in ahead { is_picked(picks, catalog.tenders[other].id, supplier) } {
+    ids = picks.filter(pick => pick.suppliers.has(supplier)).map(pick => pick.tender)
+    pigeonhole(ahead, other => catalog.tenders[other].id, ids)
+  }
 }
 
 // Who has missed each tender, by its place in the catalog.
@@ -32,46 +72,51 @@ spec fn lists(missed: Missed, place: Int, supplier: Supplier) -> Bool {
   missed.get(place) is some(suppliers) and suppliers.has(supplier)
 }
 
+// It lists no more than the limit for each interest, so it stays small however many tenders match.
 fn find_missed(
   request: Request,
   index: Index,
   catalog: Catalog,
-  is_ruled_out: fn(Text, Supplier) -> Bool,
+  is_ruled_out: pure fn(Text, Supplier) -> Bool,
 ) -> Missed {
   claim every place, _ in result { place < catalog.tenders.size }
-  claim every place, tender in catalog.tenders {
-    every supplier: Supplier {
-      lists(result, place, supplier)
-        == (catalog.is_listed(place)
+  claim every supplier: Supplier {
+    keeps_first(
+      catalog,
+      request.limit,
+      place => lists(result, place, supplier),
+      place => {
+        catalog.is_listed(place)
           and request.is_for(supplier)
-          and request.takes_deadline(tender.deadline)
-          and not is_ruled_out(tender.id, supplier)
+          and request.takes_deadline(catalog.tenders[place].deadline)
+          and not is_ruled_out(catalog.tenders[place].id, supplier)
           and any _, interest in index.interests {
-            interest.supplier == supplier and interest.matches(tender, tender.words())
-          })
-    }
+            interest.supplier == supplier
+              and interest.matches(catalog.tenders[place], catalog.tenders[place].words())
+          }
+      },
+    )
   }
 
   interests = interests_for(request, index)
-  matches = parallel.map(interests, interest => catalog.matches(interest))
+  shelves = parallel.map(interests, interest => catalog.shelves_for(interest))
+  sorted = sort_busy_shelves(catalog, request, shelves)
+  found = parallel.filled_by(interests.size, at => {
+    search(catalog, request, sorted, interests[at], shelves[at], is_ruled_out)
+  })
+
   var missed = Missed()
   for at, interest in interests {
     invariant every place, _ in missed { place < catalog.tenders.size }
-    invariant every place, tender in catalog.tenders {
+    invariant every place: Size {
       every supplier: Supplier {
-        lists(missed, place, supplier)
-          == (request.takes_deadline(tender.deadline)
-            and not is_ruled_out(tender.id, supplier)
-            and any done in 0..at {
-              interests[done].supplier == supplier and matches[done].has(place)
-            })
+        lists(missed, place, supplier) == any done in 0..at {
+          interests[done].supplier == supplier and found[done].has(place)
+        }
       }
     }
 
-    add_missed(edit missed, interest.supplier, matches[at].filter(place => {
-      tender = catalog.tenders[place]
-      request.takes_deadline(tender.deadline) and not is_ruled_out(tender.id, interest.supplier)
-    }))
+    add_missed(edit missed, interest.supplier, found[at])
   }
 
   missed
@@ -140,19 +185,6 @@ fn keep_first(limit: Limit?, catalog: Catalog, missed: Missed) -> List<Pick> {
   }
 
   picks
-}
-
-fn in_order(catalog: Catalog, places: [Size]) -> List<Size> {
-  proved require places.all_distinct(place => place)
-    and every place in places { place < catalog.tenders.size }
-  claim is_permutation(result, places)
-  claim every later in 0..result.size {
-    every earlier in 0..later {
-      comes_before(catalog.tenders[result[earlier]], catalog.tenders[result[later]])
-    }
-  }
-
-  places.sorted_by(place => (catalog.tenders[place].deadline, catalog.tenders[place].id[..]))
 }
 
 // Returns those who have yet to reach the limit, in order, and counts a pick for each of them.

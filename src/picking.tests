@@ -48,8 +48,13 @@ fn plain_picks(
 
 fn check_picks(wishes: [Wish], editions: Map<Lot, Edition>, terms: Terms, today: Day) {
   var index = Index.new(), catalog = Catalog.new(), letters = Set<(Text, Supplier)>()
+
+  // With many interests, the shelves are sorted, and their searches stop early.
+  copies = each(1, searches_per_sort + 1)
   for at, wish in wishes {
-    index.save(interest.Interest { ..wish.interest(), name: "{at}" })
+    for number in 0..copies {
+      index.save(interest.Interest { ..wish.interest(), name: "{at}.{number}" })
+    }
   }
 
   for lot, edition in editions {

@@ -30,6 +30,19 @@ spec fn count_for(picks: [Pick], supplier: Supplier) -> Int {
   picks.count(pick => pick.suppliers.has(supplier))
 }
 
+// Says that the supplier has as many picks as the limit allows, and all come before the tender.
+spec fn is_full_before(
+  picks: [Pick],
+  limit: Limit?,
+  catalog: Catalog,
+  supplier: Supplier,
+  tender: Tender,
+) -> Bool {
+  limit is some(most) and count_for(picks, supplier) == most and every pick in picks {
+    if pick.suppliers.has(supplier) { is_ahead_of(pick, catalog, tender) }
+  }
+}
+
 // Says that the picks are the tenders that each supplier has missed, in order. The only ones left
 // out are those that come after as many as the limit allows.
 pub spec fn are_first_missed(
@@ -52,10 +65,42 @@ pub spec fn are_first_missed(
     and every tender in catalog.tenders {
       every supplier: Supplier {
         if has_missed(tender, supplier) and not is_picked(picks, tender.id, supplier) {
-          limit is some(most) and count_for(picks, supplier) == most and every pick in picks {
-            if pick.suppliers.has(supplier) { is_ahead_of(pick, catalog, tender) }
-          }
+          is_full_before(picks, limit, catalog, supplier, tender)
         }
       }
     }
+}
+
+spec fn is_in_order(catalog: Catalog, places: [Size]) -> Bool {
+  (every place in places { place < catalog.tenders.size }) and every later in 0..places.size {
+    every earlier in 0..later {
+      comes_before(catalog.tenders[places[earlier]], catalog.tenders[places[later]])
+    }
+  }
+}
+
+// Says that these are as many tenders as the limit allows, and all come before the one at `place`.
+spec fn crowds_out(catalog: Catalog, ahead: [Size], limit: Limit?, place: Int) -> Bool {
+  limit == ahead.size
+    and is_in_order(catalog, ahead)
+    and catalog.tenders.get(place) is some(tender)
+    and every other in ahead { comes_before(catalog.tenders[other], tender) }
+}
+
+// Says that only missed tenders are kept, and that any which isn't is crowded out by some that are.
+spec fn keeps_first(
+  catalog: Catalog,
+  limit: Limit?,
+  is_kept: fn(Size) -> Bool,
+  is_missed: fn(Size) -> Bool,
+) -> Bool {
+  every place in 0..catalog.tenders.size {
+    if is_kept(place) {
+      is_missed(place)
+    } else {
+      not is_missed(place) or any ahead: List<Size> {
+        crowds_out(catalog, ahead, limit, place) and every other in ahead { is_kept(other) }
+      }
+    }
+  }
 }

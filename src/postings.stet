@@ -46,6 +46,15 @@ pub fn Postings.remove(edit self, id: Id, paths: Set<[Text]>) {
   }
 }
 
+pub fn Postings.has(self, path: [Text]) -> Bool { @lists.has(path) }
+
+pub fn Postings.under(self, path: [Text]) -> List<Id> {
+  claim result.all_distinct(id => id)
+  claim every id: Id { result.has(id) == @lists_under(path, id) }
+
+  (@lists.get(path) else return []).keys()
+}
+
 // Returns the ids that are listed under these paths, once for each.
 pub fn Postings.find(self, paths: Set<[Text]>) -> List<Id> {
   claim every path: CodePath {

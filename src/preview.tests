@@ -273,3 +273,109 @@ test "a declined tender isn't listed even on a line that run would skip" {
     run_match([any_tender("ann"), roads("T-1", 2), decline_line("ann", "T-1"), roads("T-1", 1)])
   expect ended == CommandResult { stdout: output("- T-1 2 ann; - T-1 1") }
 }
+
+test "a limit counts a tender once, however many of a supplier's interests it matches" {
+  ended = run_match([
+    tender("T-1", 1, "works/roads", "2091-05-04"),
+    tender("T-2", 1, `works/roads","goods/food`, "2091-05-01"),
+    tender("T-3", 1, "goods/food", "2091-05-02"),
+    tender("T-4", 1, "works/roads", "2091-05-03"),
+    interest_line("ann", "works"),
+    interest_line("ann", "goods"),
+    interest_line("bo", "works"),
+    catch_up("C-1", `,"limit":2`),
+    catch_up("C-2", `,"limit":1`),
+  ])
+
+  expect ended == CommandResult {
+    stdout: output("- T-1 1; - T-2 1; - T-3 1; - T-4 1")
+      + output("C-1 T-2 1 ann bo; C-1 T-3 1 ann; C-1 T-4 1 bo; C-2 T-4 1 ann; C-2 T-1 1 bo"),
+  }
+}
+
+test "a limit isn't used up by a tender that doesn't match, was listed or was declined" {
+  in_wales = `,"value":500,"regions":["uk/wales"]`
+  ended = run_match([
+    any_tender("di"),
+    tender("T-1", 1, "works", "2091-05-01", in_wales).replace("Repairs", "Asbestos removal"),
+    removal_line("di", "main"),
+    tender("T-2", 1, "works", "2091-05-02", in_wales),
+    tender("T-3", 1, "works", "2091-05-03", in_wales.replace("500", "5000")),
+    tender("T-4", 1, "works", "2091-05-04", in_wales.replace("wales", "scotland")),
+    interest("ann", `"excluded_words":["asbestos"]`),
+    interest("bo", `"min_value":1000`),
+    interest("cy", `"regions":["uk/scotland"]`),
+    any_tender("di"),
+    any_tender("ed"),
+    decline_line("ed", "T-1"),
+    decline_line("ed", "T-2"),
+    any_tender("fay"),
+    catch_up("C-1", `,"limit":1`),
+  ])
+
+  expect ended == CommandResult {
+    stdout: output("- T-1 1 di; - T-2 1; - T-3 1; - T-4 1")
+      + output("C-1 T-1 1 fay; C-1 T-2 1 ann di; C-1 T-3 1 bo ed; C-1 T-4 1 cy"),
+  }
+}
+
+test "a limit breaks ties by the ids' bytes, across categories" {
+  ended = run_match([
+    tender("T-9", 1, "works/roads", "2091-05-01"),
+    tender("t-1", 1, "goods/food", "2091-05-01"),
+    tender("T-10", 1, "goods/food", "2091-05-01"),
+    tender("T-2", 1, "works/roads", "2091-05-01"),
+    any_tender("ann"),
+    interest_line("bo", "works"),
+    catch_up("C-1", `,"limit":1`),
+    catch_up("C-2", `,"limit":2`),
+    catch_up("C-3", `,"limit":2`),
+  ])
+
+  expect ended == CommandResult {
+    stdout: output("- T-9 1; - t-1 1; - T-10 1; - T-2 1; C-1 T-10 1 ann; C-1 T-2 1 bo")
+      + output("C-2 T-2 1 ann; C-2 T-9 1 ann bo; C-3 t-1 1 ann"),
+  }
+}
+
+test "a limit goes by the deadlines as amendments have left them" {
+  ended = run_match([
+    tender("T-1", 1, "works", "2091-05-01"),
+    tender("T-2", 1, "works", "2091-05-02"),
+    tender("T-3", 1, "works", "2091-05-03"),
+    tender("T-4", 1, "works", "2091-05-04"),
+    any_tender("ann"),
+    catch_up("C-1", `,"limit":1`),
+    removal_line("ann", "main"),
+    tender("T-2", 2, "works", "2091-05-02", `,"status":"canceled"`),
+    tender("T-3", 2, "works", "2091-05-09"),
+    tender("T-1", 2, "works", "2091-05-08"),
+    any_tender("ann"),
+    any_tender("bo"),
+    catch_up("C-2", `,"limit":2`),
+  ])
+
+  expect ended == CommandResult {
+    stdout: output("- T-1 1; - T-2 1; - T-3 1; - T-4 1; C-1 T-1 1 ann; - T-2 2; - T-3 2; - T-1 2")
+      + output("C-2 T-4 1 ann bo; C-2 T-1 2 bo; C-2 T-3 2 ann"),
+  }
+}
+
+test "a limit isn't used up by a tender that closes too soon, and may be far above the picks" {
+  ended = run_match([
+    tender("T-0", 1, "works", "2020-05-01"),
+    tender("T-1", 1, "works", "2091-05-01"),
+    tender("T-2", 1, "works", "2091-05-02"),
+    tender("T-3", 1, "works", "2091-05-03"),
+    any_tender("ann"),
+    interest_line("bo", "goods"),
+    catch_up("C-1", `,"limit":1,"closes_after":"2091-05-02T13:00:00+01:00"`),
+    catch_up("C-2", `,"limit":1`),
+    catch_up("C-3", `,"limit":1000000`),
+  ])
+
+  expect ended == CommandResult {
+    stdout: output("- T-0 1; - T-1 1; - T-2 1; - T-3 1")
+      + output("C-1 T-3 1 ann; C-2 T-1 1 ann; C-3 T-2 1 ann"),
+  }
+}
