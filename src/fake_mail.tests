@@ -13,8 +13,9 @@ pub shared type FakeMail {
   pub keys: Set<Text> = Set(),
   // The status for a supplier whose letters aren't taken.
   pub statuses: Map<Text, Int> = Map(),
-  // Whether a body over 10 KB gets a 413.
+  // Whether a body over 10 KB gets `size_status`, where 0 closes the connection.
   pub limits_size: Bool = false,
+  pub size_status: Int = 413,
   // The suppliers and tenders that have had a letter refused.
   pub refused: Set<(Text, Text)> = Set(),
   // How many more of a supplier's calls get a 500.
@@ -39,8 +40,12 @@ pub FakeMail is Peers {
 
     @tried.push(mail)
     is_too_large = @limits_size and request.body.size > 10_000
-    if (if is_too_large { 413 } else { @statuses.get(mail.to) }) is some(status) {
-      if status is 400 | 403 | 413 | 422 { @refused.add((mail.to, mail.tender)) }
+    if (if is_too_large { @size_status } else { @statuses.get(mail.to) }) is some(status) {
+      tries = @tried.count(other => other == mail)
+      if status is 400 | 403 | 413 | 422 or (status == 500 and tries >= 5) {
+        @refused.add((mail.to, mail.tender))
+      }
+
       return FakeResponse { status }
     }
 

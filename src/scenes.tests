@@ -1541,3 +1541,60 @@ test "someone who was paused in an outage isn't kept waiting for ever by an addr
     expect becomes_true(30m, () => delivered() == ["bo later v1 whole"])
   })
 }
+
+fn long_amendment() -> Text {
+  tender_line(Tender { ..bridge(), version: 2, description: long_text() })
+}
+
+test "a long letter that always gets 500 gives way to the cancellation that follows it" {
+  with_worker(() => {
+    tell_ann()
+    Peers.size_status = 500
+    worker = start_command(run)
+    worker.type_text(long_amendment())
+    expect becomes_true(1s, () => Peers.tried.size == 2)
+    worker.type_text(tender_line(Tender {
+      ..bridge(),
+      version: 3,
+      status: :canceled,
+      description: "",
+    }))
+
+    worker.close_input()
+    expect worker.wait_for_exit(1m) == 0
+    expect Peers.tried.map(mail => mail.version) == [1, 2, 2, 2, 2, 2, 3]
+    expect delivered()[1..] == ["ann T-1 v3 cancellation"]
+    expect Peers.delivered[1].text.contains("Title: Repaint the bridge")
+  })
+}
+
+test "a long cancellation is sent short after five 500s" {
+  with_worker(() => {
+    tell_ann()
+    Peers.size_status = 500
+    ended = run_command(run, input: long_cancellation())
+    expect ended.exit_code == 1 and ended.stderr.contains("notices refused: 1")
+    expect delivered()[1..] == ["ann T-1 v2 short cancellation"] and seconds_of_tries(2).size == 5
+  })
+}
+
+test "a failing letter is still retried if it holds back no status or deadline, or may yet arrive" {
+  (status, input) = each(
+    (500, long_amendment()),
+    (500, tender_line(Tender { ..bridge(), id: "T-2", version: 2, title: long_text() })),
+    (502, long_cancellation()),
+    (0, long_cancellation()),
+  )
+
+  with_worker(() => {
+    tell_ann()
+    Peers.size_status = status
+    worker = start_command(run)
+    worker.type_text(input)
+    worker.close_input()
+    expect worker.wait_for_exit(10m) is none and not worker.stderr().contains("refused")
+    expect seconds_of_tries(2).size >= 10 and Peers.delivered.size == 1
+    Peers.limits_size = false
+    expect worker.wait_for_exit(10m) == 0 and Peers.delivered.size == 2
+  })
+}
