@@ -1598,3 +1598,34 @@ test "a failing letter is still retried if it holds back no status or deadline, 
     expect worker.wait_for_exit(10m) == 0 and Peers.delivered.size == 2
   })
 }
+
+// The next version, how long it stands, and whether the worker is then killed and started again.
+data Revision { edition: Edition, seconds: u8, is_restarted: Bool }
+
+type Revisions = List<Revision> where it.size <= 4
+
+test "though long letters never get through, whoever was told gets the status and the deadline" (
+  revisions: Revisions,
+  is_refused_by_500: Bool,
+) {
+  with_worker(() => {
+    tell_ann()
+    Peers.size_status = if is_refused_by_500 { 500 } else { 413 }
+    var versions: List<Tender> = [bridge()], worker = start_command(run)
+    for revision in revisions {
+      versions.push(revision.edition.tender(versions.size + 1))
+      worker.type_text(tender_line(versions[versions.size - 1]))
+      wait(1s * Int(revision.seconds) + 50ms)
+      if revision.is_restarted {
+        worker.signal(:kill)
+        expect worker.wait_for_exit(1s) is not none
+        worker = start_command(run)
+      }
+    }
+
+    wait(6m)
+    told = versions[Peers.delivered[Peers.delivered.size - 1].version - 1]
+    latest = versions[versions.size - 1]
+    expect told.status == latest.status and told.deadline == latest.deadline
+  })
+}
