@@ -1,7 +1,10 @@
 # Notes
 
 ## Open questions
-None.
+- **Should a letter that always gets 500 keep a run from ending, once its short letter has been delivered?**
+  The whole tender is tried again a minute later on a live feed, or in the next run. By then the supplier has
+  the right status and deadline, so its 500s no longer count as refusals, and it's retried like any other
+  letter. I took it that a run doesn't wait for a try to begin, but does finish one that has.
 
 ## Rules that must always hold
 1. I hear of a tender if one of my saved interests matches it and I haven't declined it, and never
@@ -66,6 +69,8 @@ None.
   later whole.
 - A short letter keeps the turn of the notice that was refused. If a new version or a restart comes
   before it has begun, the whole tender is tried first. One that has begun is finished first.
+- Any other end to one of a letter's calls starts its count of 500s afresh, and so does a refusal. Other
+  letters' replies don't affect it.
 - A supplier whose notice and short letter are both refused counts once in `notices refused`, and not at
   all once a full letter has been delivered.
 - The wait after a refusal counts from the full letter's, and a short letter's refusal doesn't lengthen it.

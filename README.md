@@ -141,6 +141,10 @@ counts as refused. Once one has begun, a release that has no short letters can't
 After a decline, the whole tender or a short letter only follows a refusal if the supplier was told of the
 tender, and still lacks its cancellation or its deadline.
 
+From a letter's fifth 500 in a row in one run, **a 500 counts as a refusal,** if the last letter of that
+tender that the supplier was delivered has another status or deadline than the latest version. That doesn't
+apply to a short letter, or if none was delivered.
+
 No letter is given up. But after a retry fails again, other than by a pause, the next notice is one that
 hasn't failed, if any is waiting, even if its deadline is later.
 
@@ -159,6 +163,14 @@ code 1. A 404 stops the worker, even if it's only for one recipient.
 - **The mail service has to keep to the interface above.** If it ignores keys, a call that timed out can
   be delivered twice, or after a later one. So can a first try whose retry it has refused. A key is the
   hash of the letter's body, so no release may reword a letter.
+- **The service mustn't answer 500 five times in a row to a letter that it has delivered, or may yet
+  deliver,** since that can count as a refusal. If it does, the supplier can get that version again in other
+  letters, or after a later one.
+- **A letter that always fails in another way blocks later news of its tender.** After a timeout, a closed
+  connection or a status such as 502, it may yet arrive, so it's retried and nothing can overtake it. The
+  service has to answer a letter that it will never take with a refusal, such as 413, or else with 500. A
+  letter that always gets 500, but holds back no status or deadline, is also retried for ever, and keeps the
+  run from ending.
 - **Only a 2xx counts as telling a supplier.** If the service delivers a letter, its reply is lost, and it
   then refuses the retry, short letters go by the letter before that one, and the supplier may miss one.
   The whole tender is still tried, unless they decline it. Then all their letters go by the one before,
@@ -211,6 +223,9 @@ What's proved:
   a wrong status or deadline, unless their short letter was refused too, or they've declined the tender
   and only lack its reopening. What a short letter says, and that it's short however long the tender is,
   are only tested.
+- **500s.** Apart from the replies that refuse a letter, only a 500 is taken as a refusal. The letter then
+  isn't short, and the supplier's last delivered letter has another status or deadline than the latest
+  version. That it takes five in a row is only tested.
 - **Nobody is left out.** Every notice that's owed is waiting, held for a call or a retry, or set aside
   because the latest version was refused. The work only counts as done once the feed has ended, and all
   who match or were ever told have been delivered the current terms, apart from those refusals and those

@@ -36,6 +36,7 @@ pub shared port Desk = State {
   take_job,
   try_call,
   time_to_next_call,
+  takes_500_as_refusal,
   finish,
   retry_later,
   refused_count,
@@ -286,6 +287,10 @@ pub fn State.try_call(edit self) -> Bool {
 }
 
 pub fn State.time_to_next_call(self) -> Duration { @pace.next_call - Clock.monotonic() }
+
+pub fn State.takes_500_as_refusal(self, errand: Errand) -> Bool {
+  @outbox.takes_500_as_refusal(errand)
+}
 
 pub fn State.finish(edit self, errand: Errand, outcome: Outcome) fails error.Error {
   claim before journal.write(entry) { entry == :finished(errand, outcome) }

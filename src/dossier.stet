@@ -254,6 +254,13 @@ pub fn Dossier.owed_to(self, supplier: Supplier) -> Notice? {
   }
 }
 
+// Returns whether the last letter that the supplier was delivered has another status or deadline
+// than the latest version.
+pub fn Dossier.is_misled(self, supplier: Supplier) -> Bool {
+  known = @versions[@told(supplier) else return false]
+  known.status != @latest().status or known.deadline != @latest().deadline
+}
+
 // Returns the short notice of the latest version that may go in place of the one that's owed.
 pub fn Dossier.short_notice_to(self, supplier: Supplier) -> Notice? {
   spec last = @contacts.get(supplier)
@@ -289,10 +296,10 @@ pub fn Dossier.short_notice_to(self, supplier: Supplier) -> Notice? {
     return if contact.outcome is none { notice } else { none }
   }
 
-  if contact.outcome != :refused or @withholds_from(supplier) { return none }
+  if contact.outcome != :refused or @withholds_from(supplier) or not @is_misled(supplier) {
+    return none
+  }
 
-  known = @versions[try contact.told]
-  if known.status == @latest().status and known.deadline == @latest().deadline { return none }
   Notice { ..notice, since: contact.told, is_short: true }
 }
 

@@ -1,6 +1,6 @@
 // A mail service for scenes. It delivers a letter once for each key, and checks what may never
 // happen at every call.
-import server/scenarios { FakeResponse, PeerRequest, Peers }
+import server/scenarios { Checkpoint, FakeResponse, PeerRequest, Peers }
 
 pub data Mail { to: Text, tender: Text, version: Int, kind: Text, subject: Text, text: Text }
 
@@ -18,6 +18,8 @@ pub shared type FakeMail {
   pub size_status: Int = 413,
   // The suppliers and tenders that have had a letter refused.
   pub refused: Set<(Text, Text)> = Set(),
+  // Those whose letters only make sense after a refusal by 500s. Check them when the scene ends.
+  pub refused_by_500s: Set<(Text, Text)> = Set(),
   // How many more of a supplier's calls get a 500.
   pub failures: Map<Text, Int> = Map(),
   // How many calls are told to come back in a minute.
@@ -41,11 +43,7 @@ pub FakeMail is Peers {
     @tried.push(mail)
     is_too_large = @limits_size and request.body.size > 10_000
     if (if is_too_large { @size_status } else { @statuses.get(mail.to) }) is some(status) {
-      tries = @tried.count(other => other == mail)
-      if status is 400 | 403 | 413 | 422 or (status == 500 and tries >= 5) {
-        @refused.add((mail.to, mail.tender))
-      }
-
+      if status is 400 | 403 | 413 | 422 { @refused.add((mail.to, mail.tender)) }
       return FakeResponse { status }
     }
 
@@ -60,12 +58,15 @@ pub FakeMail is Peers {
     }
 
     if @keys.add(request.header("idempotency-key") else panic("every call has a key")) {
-      // Nobody gets an older version after a newer, nor one twice, unless the first was short.
+      // Nobody gets an older version after a newer, nor one twice, unless the first was short, or
+      // was delivered in spite of the 500s that made it count as refused.
       earlier = @delivered.filter(other => other.to == mail.to and other.tender == mail.tender)
-      expect earlier.all(other => {
-        other.version < mail.version
-          or (other.version == mail.version and other.is_short() and not mail.is_short())
-      })
+      expect earlier.all(other => other.version <= mail.version and other != mail)
+      if earlier.any(
+        other => other.version == mail.version and (mail.is_short() or not other.is_short())
+      ) {
+        @refused_by_500s.add((mail.to, mail.tender))
+      }
 
       // A first letter is whole, though after a refusal the tender may have been canceled. A later
       // one is only whole or short after a refusal.
@@ -73,8 +74,8 @@ pub FakeMail is Peers {
       if earlier.is_empty() {
         expect mail.kind == "whole" or (was_refused and mail.kind == "cancellation")
         expect not mail.is_short()
-      } else if mail.kind == "whole" or mail.is_short() {
-        expect was_refused
+      } else if (mail.kind == "whole" or mail.is_short()) and not was_refused {
+        @refused_by_500s.add((mail.to, mail.tender))
       }
 
       @delivered.push(mail)
@@ -89,4 +90,16 @@ pub fn deliveries(mails: [Mail]) -> List<Text> {
   mails.map(mail => {
     "{mail.to} {mail.tender} v{mail.version} {if mail.is_short() { "short " } else { "" }}{mail.kind}"
   })
+}
+
+// Returns whether the worker took a 500 as a refusal, after five tries of one letter. The fake
+// can't tell, since a simulation's 500s don't come from it.
+pub fn was_refused_by_500s(to: Str, tender: Str) -> Bool {
+  keys = Checkpoint {}.outgoing_calls("POST")
+    .filter(call => call.contains("\"to\":\"{to}@") and call.contains("\"tender\":\"{tender}\""))
+    .map(call => call.header("idempotency-key"))
+  keys.any(key => keys.count(other => other == key) >= 5)
+    and Checkpoint {}.was_logged(
+      "\"{to}@example.com\" was refused, and is set aside: \"answered 500"
+    )
 }

@@ -20,6 +20,7 @@ pub type Verdict =
 
 pub type Cause =
   | paused  // 429 or 503, even with a pause of 0 s.
+  | error_500
   | other
 
 pub data Reply { verdict: Verdict, description: Text }
@@ -82,6 +83,7 @@ fn judge(status: u16, pause: Duration) -> Verdict {
     200..=299 => :accepted
     400 | 403 | 413 | 422 => :refused
     429 | 503 => :try_again(pause, :paused)
+    500 => :try_again(0s, :error_500)
     300..=399 | 401 | 404 | 405 => :misconfigured
     else => :try_again(0s, :other)
   }

@@ -29,7 +29,7 @@ test verdict_for {
   409 => :try_again(0s, :other)
   422 => :refused
   429 => :try_again(5s, :paused)
-  500 => :try_again(0s, :other)
+  500 => :try_again(0s, :error_500)
   503 => :try_again(5s, :paused)
 }
 
@@ -67,7 +67,7 @@ test "every status has the verdict that README.md gives" {
     } else if [429, 503].has(Int(status)) {
       :try_again(5s, :paused)
     } else {
-      :try_again(0s, :other)
+      :try_again(0s, if status == 500 { :error_500 } else { :other })
     }
 
     expect verdict_for(status) == expected

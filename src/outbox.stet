@@ -12,6 +12,7 @@ import ./tender { Tender }
 const first_retry_delay = 1s
 const max_retry_delay = 5m
 const first_refusal_delay = 1m
+const errors_for_refusal = 5
 
 data Retry { at: MonotonicTime, errand: Errand }
 
@@ -30,6 +31,8 @@ pub type Outbox {
   retries: Heap<Retry> = Heap(),
   // The latest delay of each errand whose notice has had a failed call.
   retry_delays: Map<Errand, Duration> = Map(),
+  // How many 500s in a row each errand's letter has had, up to its latest call.
+  errors_in_a_row: Map<Errand, Int> = Map(),
   // These were met with a pause, and no call has had an outcome since, so the service may be down.
   turned_away: Set<Errand> = Set(),
   pauses: Pauses = Pauses.new(),
@@ -404,6 +407,7 @@ pub fn Outbox.finish(
   prove every other in @shortened { other == errand or @ledger.short_notice(other) is not none }
   @held.swap_remove(errand)
   _ = @retry_delays.swap_remove(errand)
+  _ = @errors_in_a_row.swap_remove(errand)
   @recalled.swap_remove(errand)
   @turned_away.clear()
   if outcome is :delivered {
@@ -503,6 +507,12 @@ pub fn Outbox.retry_later(
     @pauses.note_other_ending()
   }
 
+  if cause is :error_500 {
+    @errors_in_a_row.increment(errand)
+  } else {
+    _ = @errors_in_a_row.swap_remove(errand)
+  }
+
   is_same_outage = is_all_held and @turned_away.has(errand)
   if is_all_held { @turned_away.add(errand) }
   if @has_failed(errand) and not is_all_held { @is_turn_of_first_try = true }
@@ -516,6 +526,24 @@ pub fn Outbox.retry_later(
   @retry_delays[errand] = delay
   @retries.push(Retry { at: now + delay, errand }, is_sooner)
   delay
+}
+
+// Returns whether the 500 that the errand's letter has just had counts as a refusal. Otherwise a
+// letter that always gets one would keep the supplier from a cancellation or a new deadline.
+pub fn Outbox.takes_500_as_refusal(self, errand: Errand) -> Bool {
+  spec versions = @ledger.dossiers[errand.tender].versions
+  spec latest = versions[versions.size - 1]
+  claim result
+    == ((@errors_in_a_row.get(errand) else 0) >= 4
+      and @ledger.contact(errand) is some(contact)
+      and not contact.notice.is_short
+      and contact.told is some(at)
+      and (versions[at].status != latest.status or versions[at].deadline != latest.deadline))
+
+  dossier = @ledger.dossiers[errand.tender]
+  (@errors_in_a_row.get(errand) else 0) >= errors_for_refusal - 1
+    and not dossier.contacts[errand.supplier].notice.is_short
+    and dossier.is_misled(errand.supplier)
 }
 
 // Returns whether the errand's notice has had a failed call in this run.

@@ -3,7 +3,7 @@ import server/scenarios {
   CommandResult, PeerResponse, Peers, becomes_true, move_clock, peer_address, run_command,
   set_disk_fault, set_peer, start_command, wait,
 }
-import ./fake_mail { FakeMail, deliveries }
+import ./fake_mail { FakeMail, deliveries, was_refused_by_500s }
 import ./main
 import ./request { Request }
 import ./samples {
@@ -18,7 +18,10 @@ const run = "run --data data"
 
 fn with_worker(story: fn()) {
   settings: [Str] = ["MAIL_URL={peer_address("mail")}", "MAIL_TOKEN=secret"]
-  scenarios.run(main.main, autostart: false, settings: settings, story)
+  scenarios.run(main.main, autostart: false, settings: settings, () => {
+    story()
+    for (to, tender) in Peers.refused_by_500s { expect was_refused_by_500s(to, tender) }
+  })
 }
 
 fn builders(names: Str) -> Text {
@@ -719,6 +722,15 @@ test "whatever fails in a first notice, whoever got it also gets the cancellatio
   })
 }
 
+// What Ann should have been delivered of a new deadline. After five 500s her notice counts as
+// refused, whether or not the service took it, and a short letter and the whole follow.
+fn new_deadline_for_ann() -> List<Text> {
+  notice: List<Text> = ["ann T-1 v2 deadline_change"]
+  if not was_refused_by_500s("ann", "T-1") { return notice }
+  notice.filter(line => delivered().has(line))
+    + ["ann T-1 v2 short deadline_change", "ann T-1 v2 whole"]
+}
+
 test "whatever fails in an amendment, sending the feed again tells everyone once" {
   with_worker(() => {
     first = builders("ann") + tender_line(bridge())
@@ -728,7 +740,7 @@ test "whatever fails in an amendment, sending the feed again tells everyone once
     _ = simulate(() => run_command(run, input: feed))
     expect run_command(run, input: feed).exit_code == 0
     expect delivered().sorted()
-      == ["ann T-1 v1 whole", "ann T-1 v2 deadline_change", "bo T-1 v2 whole"]
+      == ["ann T-1 v1 whole"] + new_deadline_for_ann() + ["bo T-1 v2 whole"]
   })
 }
 
@@ -1627,5 +1639,56 @@ test "though long letters never get through, whoever was told gets the status an
     told = versions[Peers.delivered[Peers.delivered.size - 1].version - 1]
     latest = versions[versions.size - 1]
     expect told.status == latest.status and told.deadline == latest.deadline
+  })
+}
+
+test "only a letter's own 500s in a row, and in one run, make a refusal" {
+  break_in_row: Int? = each(some(0), some(502), some(503), none)  // None is a restart.
+  with_worker(() => {
+    tell_ann()
+    Peers.size_status = 500
+    var worker = start_command(run)
+    worker.type_text(long_cancellation())
+    expect becomes_true(1m, () => seconds_of_tries(2).size == 4)
+    if break_in_row is some(status) {
+      Peers.size_status = status
+      expect becomes_true(1m, () => seconds_of_tries(2).size == 5)
+      Peers.size_status = 500
+    } else {
+      worker.signal(:kill)
+      expect worker.wait_for_exit(1s) is not none
+      worker = start_command(run)
+    }
+
+    earlier = seconds_of_tries(2).size
+    worker.close_input()
+    expect worker.wait_for_exit(20m) == 1 and seconds_of_tries(2).size == earlier + 5
+  })
+}
+
+test "a short letter is never refused by 500s" {
+  with_worker(() => {
+    tell_ann()
+    Peers.statuses["ann"] = 500
+    worker = start_command(run)
+    worker.type_text(cancellation(2))
+    worker.close_input()
+    expect worker.wait_for_exit(10m) is none and seconds_of_tries(2).size == 5
+    Peers.statuses.clear()
+    expect worker.wait_for_exit(10m) == 1 and delivered()[1..] == ["ann T-1 v2 short cancellation"]
+  })
+}
+
+test "a letter that has had many 500s is refused at its next, once it holds back a cancellation" {
+  with_worker(() => {
+    tell_ann()
+    Peers.size_status = 500
+    worker = start_command(run)
+    worker.type_text(long_amendment())
+    expect becomes_true(10m, () => seconds_of_tries(2).size == 8)
+    worker.type_text(cancellation(3))
+    worker.close_input()
+    expect worker.wait_for_exit(5m) == 0 and seconds_of_tries(2).size == 9
+    expect delivered()[1..] == ["ann T-1 v3 cancellation"]
   })
 }

@@ -11,7 +11,7 @@ import ./dossier { Arrival }
 import ./feed { Feed }
 import ./index { Index }
 import ./journal { Recovered }
-import ./mail { MailService }
+import ./mail { MailService, Verdict }
 import ./matching { Change, Matched }
 import ./pace { Pace }
 
@@ -200,11 +200,14 @@ fn deliver(service: MailService, job: Job) {
   claim MailService.send.calls.size <= 1
   claim before MailService.send(_, letter) { letter == job.letter }
 
-  // It only counts as delivered or refused if the service said so. Otherwise it's tried again.
+  // It only counts as delivered or refused if the service said so, or gave it one 500 too many.
+  // Otherwise it's tried again.
   claim before Desk.finish(errand, outcome) {
     errand == job.errand and last MailService.send returned reply and match outcome {
       :delivered => reply.verdict is :accepted
       :refused => reply.verdict is :refused
+        or (reply.verdict is :try_again(_, :error_500)
+          and last Desk.takes_500_as_refusal(job.errand) returned true)
     }
   }
 
@@ -221,7 +224,9 @@ fn deliver(service: MailService, job: Job) {
   form: LogLine = if job.is_short { "notice (short)" } else { "notice" }
   notice: LogLine =
     "{letter.tender} version {letter.version}: {letter.kind.name} {form} to {letter.to}"
-  match reply.verdict {
+  is_refused = reply.verdict is :try_again(_, :error_500) and Desk.takes_500_as_refusal(job.errand)
+  verdict: Verdict = if is_refused { :refused } else { reply.verdict }
+  match verdict {
     :accepted => {
       Desk.finish(job.errand, :delivered)
       Console.line("{notice} sent")
