@@ -1692,3 +1692,31 @@ test "a letter that has had many 500s is refused at its next, once it holds back
     expect delivered()[1..] == ["ann T-1 v3 cancellation"]
   })
 }
+
+fn roof(version: tender.Version, status: Status, deadline: Moment = day(30)) -> Text {
+  tender_line(Tender { ..bridge(), version, title: "Roof", status, deadline })
+}
+
+test "a new deadline of a canceled tender says that it's still canceled" {
+  with_worker(() => {
+    for input in [
+      builders("ann") + roof(1, :open),
+      roof(2, :canceled),
+      roof(3, :canceled, day(40)),
+    ] {
+      expect run_command(run, input: input).exit_code == 0
+    }
+
+    expect delivered()[2..] == ["ann T-1 v3 deadline_change"]
+    expect Peers.delivered[2].subject == "Change to canceled tender T-1: Roof"
+    expect Peers.delivered[2].text == """
+      Tender T-1, version 3
+      This has changed since version 2:
+
+      Deadline: 2027-04-10T00:00:00Z
+
+      The tender is still canceled.
+
+      """
+  })
+}
