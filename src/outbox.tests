@@ -235,6 +235,11 @@ fn World.receive(edit self, call: Call) {
     if line.cut_text(": ") is (label, some(value)) { fields[label] = value }
   }
 
+  // Any one letter, read by itself, leaves no doubt whether the tender is canceled.
+  is_canceled = @under_way[call.errand].status is :canceled
+  expect call.letter.subject.lower_ascii().contains("canceled") == is_canceled
+  expect call.letter.text.contains("canceled") == is_canceled
+
   edit belief = @beliefs.get_or_insert(call.errand, Belief {})
   if call.letter.text.contains("The other details couldn't be sent.") {
     expect @was_refused.has(call.errand) and call.letter.version >= belief.version > 0
