@@ -121,6 +121,10 @@ Each notice is a POST to `MAIL_URL`, with `MAIL_TOKEN` as a bearer token and an 
 yet deliver. The JSON body has `to`, `subject`, `text`, `tender`, `version` and `kind`, which is
 `whole`, `amendment`, `deadline_change`, `cancellation` or `reopening`.
 
+An `amendment` or `deadline_change` of a canceled version has the subject heading "Change to canceled tender",
+and unless it's short, ends with "The tender is still canceled." Once one has begun, a release that lacks
+that wording can't open the data folder. A letter that such a release began keeps the wording that it had.
+
 | Reply | What the worker does |
 |-|-|
 | 2xx | Counts the notice as delivered |
@@ -162,7 +166,7 @@ code 1. A 404 stops the worker, even if it's only for one recipient.
 
 - **The mail service has to keep to the interface above.** If it ignores keys, a call that timed out can
   be delivered twice, or after a later one. So can a first try whose retry it has refused. A key is the
-  hash of the letter's body, so no release may reword a letter.
+  hash of the letter's body, so no release may reword a letter that has begun.
 - **The service mustn't answer 500 five times in a row to a letter that it has delivered, or may yet
   deliver,** since that can count as a refusal. If it does, the supplier can get that version again in other
   letters, or after a later one.
@@ -236,7 +240,7 @@ What's proved:
   the service's keys.
 - **Only what changed.** A letter names the right supplier, tender and version. The list of fields for a
   whole notice has them all, and the list for a later one has just those that changed. That the letter's
-  text shows those fields, with the right values, is only tested.
+  text shows those fields, with the right values, and says if the tender is still canceled, is only tested.
 - **Urgency.** Of the notices that are waiting, the one with the nearest deadline is chosen, and among equal
   deadlines, the first in line. News of a changed deadline goes by the earlier of the old and the new.
   Tenders whose deadlines have all passed go last, even if the clock has been put back. There are two

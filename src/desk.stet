@@ -263,19 +263,25 @@ pub fn State.take_job(edit self) -> Job? fails error.Error {
   // No notice starts without a record.
   claim if succeeds and result is some(job) and not (old @outbox.ledger).is_sending(job.errand) {
     any journal.write(entry) returned _ {
-      entry == if job.is_short { :began_short(job.errand) } else { :began(job.errand) }
+      if @outbox.ledger.contact(job.errand)?.notice.says_still_canceled == true {
+        entry == :began_still_canceled(job.errand, job.is_short)
+      } else {
+        entry == if job.is_short { :began_short(job.errand) } else { :began(job.errand) }
+      }
     }
   }
 
   errand = try @outbox.take_next(Clock.now())
+  notice = @outbox.ledger.dossiers[errand.tender].notice_to(
+    errand.supplier,
+    @outbox.shortened.has(errand),
+  ) else panic("take_next only returns an errand that's owed")
   if not @outbox.ledger.is_sending(errand) {
-    journal.write(if @outbox.shortened.has(errand) { :began_short(errand) } else { :began(errand) })
+    journal.write(journal.Entry.for_beginning(errand, notice))
   }
 
   @free_senders -= 1
-  letter = @outbox.begin(errand)
-  notice = @outbox.ledger.dossiers[errand.tender].contacts[errand.supplier].notice
-  Job { errand, letter, is_short: notice.is_short }
+  Job { errand, letter: @outbox.begin(errand), is_short: notice.is_short }
 }
 
 pub fn State.try_call(edit self) -> Bool {

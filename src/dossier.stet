@@ -12,6 +12,8 @@ pub data Notice {
   is_match: Bool,  // Whether the tender still matches one of the supplier's interests.
   is_short: Bool = false,  // Whether it has only the status and the deadline.
   is_declined: Bool = false,  // Whether the supplier had declined the tender before it began.
+  // Whether it reminds them of a cancellation that they know of.
+  says_still_canceled: Bool = false,
 }
 
 pub type Outcome = delivered | refused
@@ -78,6 +80,13 @@ pub spec fn Dossier.is_due_warning(self, supplier: Supplier) -> Bool {
     and @versions.get(at) is some(known)
     and (known.deadline != @latest().deadline
       or (@latest().status is :canceled and known.status is not :canceled))
+}
+
+// Says that the notice is of a canceled version, for a supplier who knows of a cancellation.
+pub spec fn Dossier.is_change_to_canceled(self, notice: Notice) -> Bool {
+  @versions.get(notice.at)?.status == :canceled
+    and notice.since is some(known)
+    and @versions.get(known)?.status == :canceled
 }
 
 // Says that a decline spares the supplier any letter, as none is under way and no warning is due.
@@ -231,6 +240,7 @@ pub fn Dossier.owed_to(self, supplier: Supplier) -> Notice? {
     notice.is_match == @matches.has(supplier)
       and notice.is_declined == @declined.has(supplier)
       and not notice.is_short
+      and notice.says_still_canceled == @is_change_to_canceled(notice)
   }
 
   if @withholds_from(supplier) { return none }
@@ -250,8 +260,14 @@ pub fn Dossier.owed_to(self, supplier: Supplier) -> Notice? {
     some(:refused) => whole
     some(:delivered) if contact.notice.is_short => whole
     some(:delivered) if @versions[known].has_same_terms(@latest()) => none
-    some(:delivered) => Notice { ..whole, since: known }
+    some(:delivered) => @change_since(known, whole)
   }
+}
+
+// Makes a notice of the latest version into one for a supplier who knows the version at `known`.
+fn Dossier.change_since(self, known: Size, notice: Notice) -> Notice {
+  says_still_canceled = @versions[known].status is :canceled and @latest().status is :canceled
+  Notice { ..notice, since: known, says_still_canceled }
 }
 
 // Returns whether the last letter that the supplier was delivered has another status or deadline
@@ -286,6 +302,7 @@ pub fn Dossier.short_notice_to(self, supplier: Supplier) -> Notice? {
         notice == last?.notice
       } else {
         notice.since == @told(supplier)
+          and notice.says_still_canceled == @is_change_to_canceled(notice)
       }
   }
 
@@ -300,16 +317,30 @@ pub fn Dossier.short_notice_to(self, supplier: Supplier) -> Notice? {
     return none
   }
 
-  Notice { ..notice, since: contact.told, is_short: true }
+  @change_since(try contact.told, Notice { ..notice, is_short: true })
 }
 
-pub fn Dossier.notice_to(self, supplier: Supplier, is_short: Bool) -> Notice? {
-  if is_short { @short_notice_to(supplier) } else { @owed_to(supplier) }
+// Earlier releases never said that a tender is still canceled. A notice that one of them began has
+// to keep its old wording, or it would have a new key, and could be delivered twice.
+pub fn Dossier.notice_to(
+  self,
+  supplier: Supplier,
+  is_short: Bool,
+  has_old_wording: Bool = false,
+) -> Notice? {
+  var notice = try if is_short { @short_notice_to(supplier) } else { @owed_to(supplier) }
+  if has_old_wording and not @is_sending_to(supplier) { notice.says_still_canceled = false }
+  notice
 }
 
 // Returns the notice to send. No other can follow it until `finish` is called.
-pub fn Dossier.begin(edit self, supplier: Supplier, is_short: Bool = false) -> Notice? {
-  claim result == (old self).notice_to(supplier, is_short)
+pub fn Dossier.begin(
+  edit self,
+  supplier: Supplier,
+  is_short: Bool = false,
+  has_old_wording: Bool = false,
+) -> Notice? {
+  claim result == (old self).notice_to(supplier, is_short, has_old_wording)
   claim if result is some(notice) {
     @contacts.get(supplier) == Contact { notice, outcome: none, told: (old self).told(supplier) }
   }
@@ -320,7 +351,7 @@ pub fn Dossier.begin(edit self, supplier: Supplier, is_short: Bool = false) -> N
     other == supplier or @contacts.get(other) == (old @contacts).get(other)
   }
 
-  notice = try @notice_to(supplier, is_short)
+  notice = try @notice_to(supplier, is_short, has_old_wording)
   @contacts[supplier] = Contact { notice, outcome: none, told: @told(supplier) }
   notice
 }

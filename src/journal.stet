@@ -3,7 +3,7 @@ import bytes { Bytes }
 import error
 import tasks
 import server/wal
-import ./dossier { Outcome }
+import ./dossier { Notice, Outcome }
 import ./index { Index }
 import ./ledger { Errand, Ledger }
 import ./matching { Change }
@@ -15,8 +15,15 @@ pub type Entry =
   | finished(Errand, Outcome)
   | began_short(Errand)  // Only the run knew that a short notice was next, and not the whole.
   | caught_up(Request, List<Pick>)  // One entry has all the picks, so a crash keeps all or none.
+  | began_still_canceled(Errand, is_short: Bool)  // The other two are for the old wording.
 
 pub Entry is Bytes { is_saved = true }
+
+// Returns the entry from which a replay gets the same notice.
+pub fn Entry.for_beginning(errand: Errand, notice: Notice) -> Entry {
+  if notice.says_still_canceled { return :began_still_canceled(errand, notice.is_short) }
+  if notice.is_short { :began_short(errand) } else { :began(errand) }
+}
 
 pub data Recovered { index: Index, ledger: Ledger }
 
@@ -43,14 +50,18 @@ fn Recovered.replay(edit self, entry: Entry) -> Bool {
     :change(:declined(decline)) =>
       result and @ledger.records_decline(old @ledger, Errand.of(decline))
     :began(errand) => result == (old @ledger).turns.has(errand)
-      and (not result or @ledger.is_sending(errand))
-      and (not result
-        or @ledger.contact(errand)?.notice
-          == (old @ledger).dossiers[errand.tender].owed_to(errand.supplier))
+      and (not result or @ledger.has_begun(old @ledger, errand, false, true))
       and @ledger.changes_only_contact(old @ledger, errand)
     :began_short(errand) => result == ((old @ledger).short_notice(errand) is not none)
-      and (not result or @ledger.is_sending(errand))
-      and (not result or @ledger.contact(errand)?.notice == (old @ledger).short_notice(errand))
+      and (not result or @ledger.has_begun(old @ledger, errand, true, true))
+      and @ledger.changes_only_contact(old @ledger, errand)
+    :began_still_canceled(errand, is_short) => result
+        == (if is_short {
+          (old @ledger).short_notice(errand) is not none
+        } else {
+          (old @ledger).turns.has(errand)
+        })
+      and (not result or @ledger.has_begun(old @ledger, errand, is_short, false))
       and @ledger.changes_only_contact(old @ledger, errand)
     :finished(errand, outcome) => result == (old @ledger).is_sending(errand)
       and (not result or @ledger.contact(errand)?.outcome == outcome)
@@ -68,8 +79,10 @@ fn Recovered.replay(edit self, entry: Entry) -> Bool {
       _ = @ledger.publish(matched.tender, matched.suppliers)
     }
     :change(:declined(decline)) => @ledger.decline(Errand.of(decline))
-    :began(errand) => return @ledger.begin(errand) is not none
-    :began_short(errand) => return @ledger.begin(errand, is_short: true) is not none
+    :began(errand) => return @ledger.begin(errand, has_old_wording: true) is not none
+    :began_short(errand) =>
+      return @ledger.begin(errand, is_short: true, has_old_wording: true) is not none
+    :began_still_canceled(errand, is_short) => return @ledger.begin(errand, is_short) is not none
     :finished(errand, outcome) => {
       if not @ledger.is_sending(errand) { return false }
       @ledger.finish(errand, outcome)

@@ -1,10 +1,10 @@
 import error
 import system { FakeDisk }
 import ./code { Code }
-import ./dossier { Notice }
 import ./interest { Interest, Supplier }
 import ./matching { Matched }
-import ./samples { bridge, codes, supplier }
+import ./outbox { Outbox }
+import ./samples { bridge, codes, day, supplier }
 import ./tender { Tender }
 import ./words { Phrase }
 
@@ -62,9 +62,51 @@ test "a notice that began after a refusal is replayed as the whole tender" {
   expect state.ledger.short_notice(ann)?.since == 0
 }
 
+// If it were reworded, it would have a new key, and Ann could get it twice.
+test "a change to a canceled tender keeps its wording if an earlier release began it" {
+  ann = errand("ann")
+  canceled = Tender { ..bridge(), version: 2, status: :canceled }
+  moved = Tender { ..canceled, version: 3, deadline: day(40) }
+  append([
+    :change(:published(Matched { tender: bridge(), suppliers: [ann.supplier] })),
+    :began(ann),
+    :finished(ann, :delivered),
+    :change(:published(Matched { tender: canceled, suppliers: [] })),
+    :began(ann),
+    :finished(ann, :delivered),
+    :change(:published(Matched { tender: moved, suppliers: [] })),
+  ])
+
+  old_subject = "New deadline for tender T-1"
+  new_subject = "Change to canceled tender T-1"
+  title = ": Repaint the bridge"
+  cases: List<(List<Entry>, Text)> = [
+    ([], new_subject + title),
+    ([:began(ann)], old_subject + title),
+    ([:began_still_canceled(ann, false)], new_subject + title),
+    ([:began(ann), :finished(ann, :refused), :began_short(ann)], old_subject),
+    ([:began(ann), :finished(ann, :refused), :began_still_canceled(ann, true)], new_subject),
+  ]
+
+  (entries, subject) = each(cases)
+  append(entries)
+  var outbox = Outbox.new(open("data").1.ledger, day(0))
+  expect outbox.take_next(day(0)) == ann
+  letter = outbox.begin(ann)
+  expect letter.subject == subject
+  expect letter.text.contains("still canceled") == (subject == new_subject + title)
+}
+
 test "a journal that makes no sense is refused" {
   ann = errand("ann")
-  append([each(Entry.began(ann), Entry.began_short(ann), Entry.finished(ann, :delivered))])
+  append([
+    each(
+      Entry.began(ann),
+      Entry.began_short(ann),
+      Entry.began_still_canceled(ann, false),
+      Entry.finished(ann, :delivered),
+    ),
+  ])
   expect open("data") fails error.Error { cause: :damaged, .. }
 }
 

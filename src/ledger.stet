@@ -341,8 +341,14 @@ pub fn Ledger.short_notice(self, errand: Errand) -> Notice? {
   (try @dossiers.get(errand.tender)).short_notice_to(errand.supplier)
 }
 
-pub fn Ledger.begin(edit self, errand: Errand, is_short: Bool = false) -> Notice? {
-  claim result == (old @dossiers).get(errand.tender)?.notice_to(errand.supplier, is_short)
+pub fn Ledger.begin(
+  edit self,
+  errand: Errand,
+  is_short: Bool = false,
+  has_old_wording: Bool = false,
+) -> Notice? {
+  claim result
+    == (old @dossiers).get(errand.tender)?.notice_to(errand.supplier, is_short, has_old_wording)
   claim if result is some(notice) {
     @contact(errand) == Contact { notice, outcome: none, told: (old self).contact(errand)?.told }
   }
@@ -351,7 +357,7 @@ pub fn Ledger.begin(edit self, errand: Errand, is_short: Bool = false) -> Notice
   claim every any_errand: Errand { @standing(any_errand) == (old self).standing(any_errand) }
 
   edit dossier = try @dossiers.get(errand.tender)
-  dossier.begin(errand.supplier, is_short)
+  dossier.begin(errand.supplier, is_short, has_old_wording)
 }
 
 pub fn Ledger.is_sending(self, errand: Errand) -> Bool {

@@ -108,6 +108,19 @@ spec fn Ledger.notice(self, errand: Errand, is_short: Bool) -> Notice? {
   (try @dossiers.get(errand.tender)).notice_to(errand.supplier, is_short)
 }
 
+// Says that the notice that was next for the errand is now under way.
+pub spec fn Ledger.has_begun(
+  self,
+  before: Ledger,
+  errand: Errand,
+  is_short: Bool,
+  has_old_wording: Bool,
+) -> Bool {
+  @is_sending(errand)
+    and before.dossiers.get(errand.tender) is some(dossier)
+    and @contact(errand)?.notice == dossier.notice_to(errand.supplier, is_short, has_old_wording)
+}
+
 // Says that just this decline was added. No version has changed, nor what anyone was told, and
 // every other errand is owed the same notice in the same place.
 pub spec fn Ledger.records_decline(self, before: Ledger, errand: Errand) -> Bool {

@@ -51,7 +51,8 @@ pub fn write(dossier: Dossier, to: Supplier, notice: Notice) -> Letter {
   kind = kind_of(known, tender)
 
   var text = "Tender {one_line(tender.id)}, version {tender.version}\n"
-  var subject = "{kind.heading} {tender.id}"
+  heading = if notice.says_still_canceled { "Change to canceled tender" } else { kind.heading }
+  var subject = "{heading} {tender.id}"
   if notice.is_short {
     text.add("\n{field_lines([:status, :deadline], tender)}")
     text.add("\nThe other details couldn't be sent.\n")
@@ -62,7 +63,9 @@ pub fn write(dossier: Dossier, to: Supplier, notice: Notice) -> Letter {
     }
 
     text.add("\n{field_lines(fields_to_send(known, tender), tender)}")
-    if tender.status is :open and notice.is_declined {
+    if notice.says_still_canceled {
+      text.add("\nThe tender is still canceled.\n")
+    } else if tender.status is :open and notice.is_declined {
       text.add("\nYou declined it, so you'll only hear of its cancellation or a new deadline.\n")
     } else if tender.status is :open and not notice.is_match {
       text.add("\nIt no longer matches your saved interests, but you'll still hear of changes.\n")

@@ -175,3 +175,37 @@ test "every kind of letter is worded the same in every release" {
   expect codec.hex(sha256.sha256(json.encode(letters)))
     == "ebb2ceb286a1c3e0fb686cad450a7937c27e5e4635532e226772c863a0eda6de"
 }
+
+// Its key depends on this wording too.
+test "a change to a canceled tender says so, and keeps its kind and its fields" {
+  canceled = Tender { ..bridge(), status: :canceled }
+  var dossier = Dossier.new(canceled, [])
+  dossier.amend(Tender { ..canceled, version: 2, value: 7 }, [])
+  dossier.amend(Tender { ..canceled, version: 3, deadline: day(40) }, [])
+  notice = Notice { at: 1, since: 0, is_match: false, says_still_canceled: true }
+
+  full = write(dossier, supplier("ann"), Notice { ..notice, is_declined: each(false, true) })
+  expect full.subject == "Change to canceled tender T-1: Repaint the bridge"
+    and full.kind is :amendment
+  expect full.text == """
+    Tender T-1, version 2
+    This has changed since version 1:
+
+    Value: 7.00
+
+    The tender is still canceled.
+
+    """
+
+  short = write(dossier, supplier("ann"), Notice { ..notice, at: 2, is_short: true })
+  expect short.subject == "Change to canceled tender T-1" and short.kind is :deadline_change
+  expect short.text == """
+    Tender T-1, version 3
+
+    Status: canceled
+    Deadline: 2027-04-10T00:00:00Z
+
+    The other details couldn't be sent.
+
+    """
+}
