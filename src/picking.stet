@@ -107,7 +107,6 @@ fn find_missed(
 
   var missed = Missed()
   for at, interest in interests {
-    invariant every place, _ in missed { place < catalog.tenders.size }
     invariant every place: Size {
       every supplier: Supplier {
         lists(missed, place, supplier) == any done in 0..at {

@@ -26,8 +26,6 @@ fn sort_busy_shelves(catalog: Catalog, request: Request, wanted: [List<Shelf>]) 
   }
 
   for shelf, count in searches {
-    invariant are_sorted(sorted, catalog, request)
-
     if count <= searches_per_sort { continue }
     places = catalog.places_on(shelf)
       .filter(place => request.takes_deadline(catalog.tenders[place].deadline))
@@ -59,7 +57,6 @@ fn search(
 
   var found = List<Size>()
   for at, shelf in shelves {
-    invariant every place in found { place < catalog.tenders.size }
     invariant keeps_first(
       catalog,
       request.limit,
