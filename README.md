@@ -135,7 +135,7 @@ that wording can't open the data folder. A letter that such a release began keep
 
 After a refusal, the whole tender is tried at its next version or the next run. While the feed is open, it's
 also tried a minute after the refusal, and twice as long after each further refusal of that version. A run
-whose feed has ended doesn't wait for those tries.
+whose feed has ended doesn't wait for those tries, though it finishes one that has begun.
 
 When a notice of the latest version is refused, a **short letter** follows in the same run, if the last
 letter that the supplier was delivered left them with another status or deadline. It has only those two
@@ -181,8 +181,8 @@ code 1. A 404 stops the worker, even if it's only for one recipient.
   so if that was their first, they get no more.
 - **Calls are spaced by when they start.** If a new connection takes 200 ms, the service can see 12 in a
   second at `--rate 10`. If its limit is strict, add that time to `--per`.
-- **Paused addresses can still slow everyone's mail,** since every pause holds back all calls. Each costs up
-  to three pauses before it goes behind, and more every five minutes, or whenever nothing else is waiting. So
+- **Paused addresses can still slow everyone's mail,** since every pause holds back all calls. Each costs
+  about three pauses before it goes behind, and more every five minutes, or whenever nothing else is waiting. So
   dozens of them, or one with a `Retry-After` of minutes, can take most of the time. And if every address with
   a notice waiting has been paused since the last delivery, as after a long outage, they go by deadline. One
   that's still paused, with 20 letters, can then hold up the rest for about 20 minutes. It can also do so
@@ -227,9 +227,9 @@ What's proved:
   a wrong status or deadline, unless their short letter was refused too, or they've declined the tender
   and only lack its reopening. What a short letter says, and that it's short however long the tender is,
   are only tested.
-- **500s.** Apart from the replies that refuse a letter, only a 500 is taken as a refusal. The letter then
-  isn't short, and the supplier's last delivered letter has another status or deadline than the latest
-  version. That it takes five in a row is only tested.
+- **500s.** A 500 only counts as a refusal if the letter isn't short, and the supplier's last delivered letter
+  has another status or deadline than the latest version. Telling a 500 from other replies, and counting five
+  in a row, are only tested.
 - **Nobody is left out.** Every notice that's owed is waiting, held for a call or a retry, or set aside
   because the latest version was refused. The work only counts as done once the feed has ended, and all
   who match or were ever told have been delivered the current terms, apart from those refusals and those
@@ -287,6 +287,6 @@ waiting, it starts in about two seconds.
 
 With 100,000 interests and 10,000 open tenders of 100 matches each, a request for everyone takes about
 two seconds, and 1,000 requests that share the same picks between them take about five. With 20,000
-suppliers who each match thousands of those tenders, a request with `"limit":1` takes under a second.
+suppliers who each match thousands of tenders, a request with `"limit":1` takes under a second.
 
 A million declines take about four seconds to save.

@@ -15,7 +15,8 @@ pub type Entry =
   | finished(Errand, Outcome)
   | began_short(Errand)  // Only the run knew that a short notice was next, and not the whole.
   | caught_up(Request, List<Pick>)  // One entry has all the picks, so a crash keeps all or none.
-  | began_still_canceled(Errand, is_short: Bool)  // The other two are for the old wording.
+  // A letter that `began` or `began_short` never says that its tender is still canceled.
+  | began_still_canceled(Errand, is_short: Bool)
 
 pub Entry is Bytes { is_saved = true }
 
@@ -50,10 +51,12 @@ fn Recovered.replay(edit self, entry: Entry) -> Bool {
     :change(:declined(decline)) =>
       result and @ledger.records_decline(old @ledger, Errand.of(decline))
     :began(errand) => result == (old @ledger).turns.has(errand)
-      and (not result or @ledger.has_begun(old @ledger, errand, false, true))
+      and (not result
+        or @ledger.has_begun(old @ledger, errand, is_short: false, has_old_wording: true))
       and @ledger.changes_only_contact(old @ledger, errand)
     :began_short(errand) => result == ((old @ledger).short_notice(errand) is not none)
-      and (not result or @ledger.has_begun(old @ledger, errand, true, true))
+      and (not result
+        or @ledger.has_begun(old @ledger, errand, is_short: true, has_old_wording: true))
       and @ledger.changes_only_contact(old @ledger, errand)
     :began_still_canceled(errand, is_short) => result
         == (if is_short {
@@ -61,7 +64,7 @@ fn Recovered.replay(edit self, entry: Entry) -> Bool {
         } else {
           (old @ledger).turns.has(errand)
         })
-      and (not result or @ledger.has_begun(old @ledger, errand, is_short, false))
+      and (not result or @ledger.has_begun(old @ledger, errand, is_short, has_old_wording: false))
       and @ledger.changes_only_contact(old @ledger, errand)
     :finished(errand, outcome) => result == (old @ledger).is_sending(errand)
       and (not result or @ledger.contact(errand)?.outcome == outcome)

@@ -281,8 +281,9 @@ pub fn Outbox.has_rival_to_retries(edit self, until: MonotonicTime, now: Moment)
   })
 
   tier = [first_try, retry].filter_map(found => found).min() else return false
-  tier == Tier {} or @retries.unordered()
-    .all(due => { due.at > until or tier <= @pauses.tier(due.errand.supplier) })
+  tier == Tier {}
+    or @retries.unordered()
+      .all(later => later.at > until or tier <= @pauses.tier(later.errand.supplier))
 }
 
 pub fn Outbox.expire_pauses(edit self, now: MonotonicTime) { @pauses.expire(now) }
@@ -477,7 +478,7 @@ pub fn Outbox.cancel_recalls(edit self) {
 }
 
 // Holds an errand for longer after each failure, so that it can't crowd out the others. It's never
-// given up. Returns the delay.
+// given up. Returns the delay. `is_all_held` is whether the failure holds back every call.
 //
 // While the service pauses every call, the delay doesn't grow. If it did, the most urgent notices,
 // which are tried most, would be the last to come back.
