@@ -1,10 +1,7 @@
 # Notes
 
 ## Open questions
-- **Should a letter that always gets 500 keep a run from ending, once its short letter has been delivered?**
-  The whole tender is tried again a minute later on a live feed, or in the next run. By then the supplier has
-  the right status and deadline, so its 500s no longer count as refusals, and it's retried like any other
-  letter. I took it that a run doesn't wait for a try to begin, but does finish one that has.
+None.
 
 ## Rules that must always hold
 1. I hear of a tender if one of my saved interests matches it and I haven't declined it, and never

@@ -172,9 +172,10 @@ code 1. A 404 stops the worker, even if it's only for one recipient.
   letters, or after a later one.
 - **A letter that always fails in another way blocks later news of its tender.** After a timeout, a closed
   connection or a status such as 502, it may yet arrive, so it's retried and nothing can overtake it. The
-  service has to answer a letter that it will never take with a refusal, such as 413, or else with 500. A
-  letter that always gets 500, but holds back no status or deadline, is also retried for ever, and keeps the
-  run from ending.
+  service has to answer a letter that it will never take with a refusal, such as 413, or else with 500.
+- **A letter that always gets 500 can keep its run from ending.** If it holds back no status or deadline, it's
+  retried for ever like any other. That includes the full letter that's tried once its short letter has been
+  delivered, whether in the next run or later on a live feed.
 - **Only a 2xx counts as telling a supplier.** If the service delivers a letter, its reply is lost, and it
   then refuses the retry, short letters go by the letter before that one, and the supplier may miss one.
   The whole tender is still tried, unless they decline it. Then all their letters go by the one before,

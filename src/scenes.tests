@@ -1590,6 +1590,25 @@ test "a long cancellation is sent short after five 500s" {
   })
 }
 
+test "once its short letter is delivered, a letter that always gets 500 keeps its run from ending" {
+  with_worker(() => {
+    tell_ann()
+    Peers.size_status = 500
+    expect run_command(run, input: long_cancellation()).exit_code == 1
+    expect delivered()[1..] == ["ann T-1 v2 short cancellation"] and seconds_of_tries(2).size == 5
+
+    earlier = Peers.tried.size
+    worker = start_command(run)
+    worker.close_input()
+    expect worker.wait_for_exit(1m) is none
+    expect deliveries(Peers.tried[earlier..]) == List.filled(6, "ann T-1 v2 cancellation")
+
+    Peers.limits_size = false
+    expect worker.wait_for_exit(1m) == 0 and delivered()[2..] == ["ann T-1 v2 cancellation"]
+    expect Peers.delivered[2].text.contains("Title: Repaint the bridge")
+  })
+}
+
 test "a failing letter is still retried if it holds back no status or deadline, or may yet arrive" {
   (status, input) = each(
     (500, long_amendment()),
