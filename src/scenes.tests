@@ -1739,3 +1739,24 @@ test "a new deadline of a canceled tender says that it's still canceled" {
       """
   })
 }
+
+// If the key differed from an earlier release's, an upgrade at that moment would send it twice.
+test "a change to a canceled tender keeps its key if the worker is killed before the reply" {
+  with_worker(() => {
+    for input in [builders("ann") + roof(1, :open), roof(2, :canceled)] {
+      expect run_command(run, input: input).exit_code == 0
+    }
+
+    Peers.delay_ms = 10_000
+    worker = start_command(run)
+    worker.type_text(roof(3, :canceled, day(40)))
+    expect becomes_true(1s, () => Peers.delivered.size == 3)
+    worker.signal(:kill)
+    expect worker.wait_for_exit(1s) is not none
+
+    expect run_command(run).exit_code == 0 and delivered()[2..] == ["ann T-1 v3 deadline_change"]
+    expect Peers.tried[2..] == [Peers.delivered[2], Peers.delivered[2]]
+    expect Peers.keys.keys()[2..]
+      == ["c6ffc0666dca66e803f448abce560b19d6d2e7fde2e50a2cc4c506ce2267a404"]
+  })
+}
