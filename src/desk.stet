@@ -11,7 +11,7 @@ import ./index { Index }
 import ./journal
 import ./ledger { Errand, Ledger }
 import ./letter { Letter }
-import ./mail { Cause }
+import ./mail { Failure }
 import ./matching { Matched }
 import ./outbox { Outbox }
 import ./pace { Pace }
@@ -36,7 +36,7 @@ pub shared port Desk = State {
   take_job,
   try_call,
   time_to_next_call,
-  takes_500_as_refusal,
+  counts_as_refusal,
   finish,
   retry_later,
   refused_count,
@@ -63,7 +63,9 @@ pub type State {
   claim if @has_feed_ended { @outbox.recalled.is_empty() }
   claim every method except [end_feed] { @has_feed_ended == old @has_feed_ended }
   // An errand that's with a sender is never let go by accident, and so given to a second one.
-  claim every method except [advise, take_job, finish] { identical(@outbox.held, old @outbox.held) }
+  claim every method except [advise, take_job, finish] {
+    identical(@outbox.taken, old @outbox.taken)
+  }
   // The turn that a failed retry leaves to a first try lasts until a notice is chosen.
   claim every method except [take_job, retry_later] {
     @outbox.is_turn_of_first_try == old @outbox.is_turn_of_first_try
@@ -294,8 +296,8 @@ pub fn State.try_call(edit self) -> Bool {
 
 pub fn State.time_to_next_call(self) -> Duration { @pace.next_call - Clock.monotonic() }
 
-pub fn State.takes_500_as_refusal(self, errand: Errand) -> Bool {
-  @outbox.takes_500_as_refusal(errand)
+pub fn State.counts_as_refusal(self, errand: Errand, failure: Failure) -> Bool {
+  @outbox.counts_as_refusal(errand, failure)
 }
 
 pub fn State.finish(edit self, errand: Errand, outcome: Outcome) fails error.Error {
@@ -316,17 +318,17 @@ pub fn State.finish(edit self, errand: Errand, outcome: Outcome) fails error.Err
   changed.wake_all()
 }
 
-// Holds back every call for `pause`. Returns the least time before this errand's next try.
-pub fn State.retry_later(edit self, errand: Errand, pause: Duration, cause: Cause) -> Duration {
-  claim any Clock.monotonic returned now { @pace.next_call >= now + pause }
-  claim if (old @outbox).has_failed(errand) and pause == 0s { @outbox.is_turn_of_first_try }
+// Returns the least time before this errand's next try.
+pub fn State.retry_later(edit self, errand: Errand, failure: Failure) -> Duration {
+  claim any Clock.monotonic returned now { @pace.next_call >= now + failure.hold }
+  claim if (old @outbox).has_failed(errand) and failure.hold == 0s { @outbox.is_turn_of_first_try }
 
   now = Clock.monotonic()
-  @pace.hold(now + pause)
+  @pace.hold(now + failure.hold)
   @has_retry_failed = @outbox.has_failed(errand)
   @free_senders += 1
   changed.wake_all()
-  max(@outbox.retry_later(errand, now, cause, is_all_held: pause > 0s), pause)
+  max(@outbox.retry_later(errand, failure, now), failure.hold)
 }
 
 pub fn State.refused_count(self) -> Int { @outbox.refused.size }

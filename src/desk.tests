@@ -67,7 +67,7 @@ fn State.play(edit self, edit calls: List<Job>, round: Round) {
   match ending {
     :delivered => @finish(job.errand, :delivered)
     :refused => @finish(job.errand, :refused)
-    :lost => _ = @retry_later(job.errand, 0s, :other)
+    :lost => _ = @retry_later(job.errand, Failure { cause: :other })
   }
 }
 

@@ -8,20 +8,30 @@ import ./letter { Letter }
 const call_timeout = 30s
 
 // How long to leave a service alone that's down, or that's busy and doesn't say for how long.
-const usual_pause = 5s
+const usual_hold = 5s
 
 pub type MailService { api: web.Client }
 
 pub type Verdict =
   | accepted
   | refused  // The service won't take this letter.
-  | try_again(pause: Duration, Cause)  // It may have been taken. Send nothing during the pause.
+  | try_again(Failure)
   | misconfigured  // The address, the token or a certificate is wrong, so no letter can be sent.
 
+// A call that ended with no outcome. The service may have taken the letter.
+pub data Failure {
+  cause: Cause,
+  hold: Duration = 0s,  // How long to make no call at all, for any letter.
+}
+
+// A pause counts against the letter's address. It needn't come with a hold, as `Retry-After` can be
+// 0, and a failed connection has a hold but isn't a pause.
 pub type Cause =
-  | paused  // 429 or 503, even with a pause of 0 s.
+  | paused  // 429 or 503.
   | error_500
   | other
+
+pub fn Failure.holds_all_calls(self) -> Bool { @hold > 0s }
 
 pub data Reply { verdict: Verdict, description: Text }
 
@@ -63,28 +73,27 @@ pub fn MailService.send(self, letter: Letter) -> Reply {
 
   sent = @api.send("/", call)
   verdict: Verdict = match sent {
-    :response(response) =>
-      judge(response.status, response.retry_after(Clock.now()) else usual_pause)
-    :too_large(status, _) | :truncated(status, _) => judge(status, usual_pause)
+    :response(response) => judge(response.status, response.retry_after(Clock.now()) else usual_hold)
+    :too_large(status, _) | :truncated(status, _) => judge(status, usual_hold)
     :not_sent(cause) => if cause.is_lasting() {
       :misconfigured
     } else {
-      :try_again(usual_pause, :other)
+      :try_again(Failure { cause: :other, hold: usual_hold })
     }
-    :lost(_) | :timed_out | :canceled(_) => :try_again(0s, :other)
+    :lost(_) | :timed_out | :canceled(_) => :try_again(Failure { cause: :other })
     :invalid(_) => :misconfigured
   }
 
   Reply { verdict, description: sent.describe() }
 }
 
-fn judge(status: u16, pause: Duration) -> Verdict {
+fn judge(status: u16, hold: Duration) -> Verdict {
   match status {
     200..=299 => :accepted
     400 | 403 | 413 | 422 => :refused
-    429 | 503 => :try_again(pause, :paused)
-    500 => :try_again(0s, :error_500)
+    429 | 503 => :try_again(Failure { cause: :paused, hold })
+    500 => :try_again(Failure { cause: :error_500 })
     300..=399 | 401 | 404 | 405 => :misconfigured
-    else => :try_again(0s, :other)
+    else => :try_again(Failure { cause: :other })
   }
 }

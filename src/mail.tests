@@ -26,11 +26,11 @@ test verdict_for {
   202 => :accepted
   308 => :misconfigured
   401 => :misconfigured
-  409 => :try_again(0s, :other)
+  409 => :try_again(Failure { cause: :other, hold: 0s })
   422 => :refused
-  429 => :try_again(5s, :paused)
-  500 => :try_again(0s, :error_500)
-  503 => :try_again(5s, :paused)
+  429 => :try_again(Failure { cause: :paused, hold: 5s })
+  500 => :try_again(Failure { cause: :error_500, hold: 0s })
+  503 => :try_again(Failure { cause: :paused, hold: 5s })
 }
 
 test "a letter that's sent again has the same key, and another letter doesn't" {
@@ -65,9 +65,9 @@ test "every status has the verdict that README.md gives" {
     } else if [400, 403, 413, 422].has(Int(status)) {
       :refused
     } else if [429, 503].has(Int(status)) {
-      :try_again(5s, :paused)
+      :try_again(Failure { cause: :paused, hold: 5s })
     } else {
-      :try_again(0s, if status == 500 { :error_500 } else { :other })
+      :try_again(Failure { cause: if status == 500 { :error_500 } else { :other }, hold: 0s })
     }
 
     expect verdict_for(status) == expected
@@ -83,7 +83,9 @@ test "a bad certificate stops the worker, and isn't taken for a refusal" {
 test "only a 429 or a 503 counts against an address, however long it asks for" {
   busy = web.reply(429, headers: [("retry-after", "0")])
   with web.Http = web.FakeHttp { replies: [busy, :not_sent(:timed_out)] } {
-    expect service().send(letter_to("ann")).verdict == :try_again(0s, :paused)
-    expect service().send(letter_to("ann")).verdict == :try_again(5s, :other)
+    expect service().send(letter_to("ann")).verdict
+      == :try_again(Failure { cause: :paused, hold: 0s })
+    expect service().send(letter_to("ann")).verdict
+      == :try_again(Failure { cause: :other, hold: 5s })
   }
 }

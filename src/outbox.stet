@@ -4,7 +4,7 @@ import ./dossier { Outcome }
 import ./interest { Supplier }
 import ./ledger { Errand, Ledger }
 import ./letter { Letter }
-import ./mail { Cause }
+import ./mail { Failure }
 import ./pauses { Pauses, Tier }
 import ./request { Pick, Request, is_picked }
 import ./tender { Tender }
@@ -27,14 +27,14 @@ pub type Outbox {
   first_tries: Agenda,
   later_tries: Agenda,
   // The errands that are with a sender, or in `retries`.
-  pub readonly held: Set<Errand> = Set(),
+  pub readonly taken: Set<Errand> = Set(),
   retries: Heap<Retry> = Heap(),
   // The latest delay of each errand whose notice has had a failed call.
   retry_delays: Map<Errand, Duration> = Map(),
   // How many 500s in a row each errand's letter has had, up to its latest call.
   errors_in_a_row: Map<Errand, Int> = Map(),
-  // These were met with a pause, and no call has had an outcome since, so the service may be down.
-  turned_away: Set<Errand> = Set(),
+  // These failed with a hold, and no call has had an outcome since, so the service may be down.
+  in_outage: Set<Errand> = Set(),
   pauses: Pauses = Pauses.new(),
   // These were refused in this run, and have a short notice waiting or under way.
   pub readonly shortened: Set<Errand> = Set(),
@@ -50,15 +50,15 @@ pub type Outbox {
   // These were refused in this run, and haven't had a full letter since. After a decline they may
   // be owed none, and so not be set aside.
   pub readonly refused: Set<Errand> = Set(),
-  // Whether a retry has failed again, other than by a pause, since a notice was last chosen.
+  // Whether a retry has failed again, with no hold, since a notice was last chosen.
   pub readonly is_turn_of_first_try: Bool = false,
   // Whether the last choice put a first try ahead of a more urgent retry.
   pub readonly has_passed_over: Bool = false,
 }
-  // Every notice that's owed is on its agenda, held, or set aside and not yet recalled.
+  // Every notice that's owed is on its agenda, taken, or set aside and not yet recalled.
   claim every errand: Errand {
     if @ledger.turns.has(errand)
-        and not @held.has(errand)
+        and not @taken.has(errand)
         and (not @set_aside.has(errand) or @recalled.has(errand)) {
       (if @retry_delays.has(errand) { @later_tries } else { @first_tries }).lists(@ledger, errand)
     }
@@ -76,7 +76,7 @@ pub type Outbox {
   claim every method except [publish, decline, catch_up, begin, finish] {
     identical(@ledger, old @ledger)
   }
-  claim every method except [take_next, finish, release_retries] { identical(@held, old @held) }
+  claim every method except [take_next, finish, release_retries] { identical(@taken, old @taken) }
   // Only a notice's own calls change whether it has failed.
   claim every method except [retry_later, finish] { identical(@retry_delays, old @retry_delays) }
   claim every method except [take_next, retry_later] {
@@ -86,7 +86,7 @@ pub type Outbox {
 // Says that the errand is owed, and that nothing keeps it from being sent.
 pub spec fn Outbox.is_waiting(self, errand: Errand) -> Bool {
   @ledger.turns.has(errand)
-    and not @held.has(errand)
+    and not @taken.has(errand)
     and (not @set_aside.has(errand) or @recalled.has(errand))
 }
 
@@ -102,7 +102,7 @@ pub spec fn Outbox.prefers(self, first: Errand, other: Errand, now: Moment) -> B
 
 pub fn Outbox.new(take ledger: Ledger, now: Moment) -> Outbox {
   claim identical(result.ledger, old ledger)
-    and result.held.is_empty()
+    and result.taken.is_empty()
     and result.shortened.is_empty()
     and result.set_aside.is_empty()
 
@@ -273,11 +273,11 @@ pub fn Outbox.has_rival_to_retries(edit self, until: MonotonicTime, now: Moment)
   claim identical(@recalled, old @recalled)
 
   first_try = @first_tries.first_tier(@ledger, @pauses, now, errand => {
-    is_free(errand, @held, @set_aside, @recalled)
+    is_free(errand, @taken, @set_aside, @recalled)
   })
 
   retry = @later_tries.first_tier(@ledger, @pauses, now, errand => {
-    is_free(errand, @held, @set_aside, @recalled)
+    is_free(errand, @taken, @set_aside, @recalled)
   })
 
   tier = [first_try, retry].filter_map(found => found).min() else return false
@@ -288,7 +288,7 @@ pub fn Outbox.has_rival_to_retries(edit self, until: MonotonicTime, now: Moment)
 
 pub fn Outbox.expire_pauses(edit self, now: MonotonicTime) { @pauses.expire(now) }
 
-// Returns the errand that's next, and holds it until `finish` or its retry.
+// Returns the errand that's next, which stays taken until `finish` or its retry.
 pub fn Outbox.take_next(edit self, now: Moment) -> Errand? {
   claim if result is some(first) { (old self).is_waiting(first) }
   claim every other: Errand {
@@ -298,7 +298,7 @@ pub fn Outbox.take_next(edit self, now: Moment) -> Errand? {
   }
 
   claim every errand: Errand {
-    @held.has(errand) == ((old @held).has(errand) or result == errand)
+    @taken.has(errand) == ((old @taken).has(errand) or result == errand)
   }
 
   claim every errand: Errand {
@@ -309,11 +309,11 @@ pub fn Outbox.take_next(edit self, now: Moment) -> Errand? {
   claim @is_turn_of_first_try == (old @is_turn_of_first_try and result is none)
 
   first_try = @first_tries.take_first(@ledger, @pauses, now, errand => {
-    is_free(errand, @held, @set_aside, @recalled) and not @retry_delays.has(errand)
+    is_free(errand, @taken, @set_aside, @recalled) and not @retry_delays.has(errand)
   })
 
   retry = @later_tries.take_first(@ledger, @pauses, now, errand => {
-    is_free(errand, @held, @set_aside, @recalled) and @retry_delays.has(errand)
+    is_free(errand, @taken, @set_aside, @recalled) and @retry_delays.has(errand)
   })
 
   var chosen = try (first_try else retry)
@@ -331,17 +331,17 @@ pub fn Outbox.take_next(edit self, now: Moment) -> Errand? {
 
   @is_turn_of_first_try = false
   @set_aside.swap_remove(chosen)
-  @held.add(chosen)
+  @taken.add(chosen)
   chosen
 }
 
 fn is_free(
   errand: Errand,
-  held: Set<Errand>,
+  taken: Set<Errand>,
   set_aside: Set<Errand>,
   recalled: Set<Errand>,
 ) -> Bool {
-  not held.has(errand) and (not set_aside.has(errand) or recalled.has(errand))
+  not taken.has(errand) and (not set_aside.has(errand) or recalled.has(errand))
 }
 
 fn is_ahead(ledger: Ledger, pauses: Pauses, errand: Errand, other: Errand, now: Moment) -> Bool {
@@ -379,7 +379,7 @@ pub fn Outbox.finish(
   claim @ledger.contact(errand)?.outcome == outcome
   claim @ledger.changes_only_contact(old @ledger, errand)
   claim every other: Errand {
-    @held.has(other) == ((old @held).has(other) and other != errand)
+    @taken.has(other) == ((old @taken).has(other) and other != errand)
   }
 
   claim every other: Errand {
@@ -406,11 +406,11 @@ pub fn Outbox.finish(
 
   @ledger.finish(errand, outcome)
   prove every other in @shortened { other == errand or @ledger.short_notice(other) is not none }
-  @held.swap_remove(errand)
+  @taken.swap_remove(errand)
   _ = @retry_delays.swap_remove(errand)
   _ = @errors_in_a_row.swap_remove(errand)
   @recalled.swap_remove(errand)
-  @turned_away.clear()
+  @in_outage.clear()
   if outcome is :delivered {
     @pauses.note_delivery(errand.supplier)
   } else {
@@ -477,46 +477,40 @@ pub fn Outbox.cancel_recalls(edit self) {
   @recalled.clear()
 }
 
-// Holds an errand for longer after each failure, so that it can't crowd out the others. It's never
-// given up. Returns the delay. `is_all_held` is whether the failure holds back every call.
+// Delays an errand for longer after each failure, so that it can't crowd out the others. It's never
+// given up. Returns the delay.
 //
-// While the service pauses every call, the delay doesn't grow. If it did, the most urgent notices,
-// which are tried most, would be the last to come back.
+// In an outage, the delay doesn't grow. If it did, the most urgent notices, which are tried most,
+// would be the last to come back.
 pub fn Outbox.retry_later(
   edit self,
   errand: Errand,
+  failure: Failure,
   now: MonotonicTime,
-  cause: Cause = :other,
-  is_all_held: Bool = false,
 ) -> Duration {
-  require @held.has(errand)
+  require @taken.has(errand)
   claim 1s <= result <= 5m
   claim every other: Errand {
     @has_failed(other) == ((old self).has_failed(other) or other == errand)
   }
 
   claim @is_turn_of_first_try
-    == (old @is_turn_of_first_try or ((old self).has_failed(errand) and not is_all_held))
+    == (old @is_turn_of_first_try or ((old self).has_failed(errand) and failure.hold <= 0s))
   claim is_permutation(
     @retries.items(),
     (old @retries).items() + [Retry { at: now + result, errand }],
   )
 
-  if cause is :paused {
+  if failure.cause is :paused {
     @pauses.note_pause(errand.supplier, now)
   } else {
     @pauses.note_other_ending()
   }
 
-  if cause is :error_500 {
-    @errors_in_a_row.increment(errand)
-  } else {
-    _ = @errors_in_a_row.swap_remove(errand)
-  }
-
-  is_same_outage = is_all_held and @turned_away.has(errand)
-  if is_all_held { @turned_away.add(errand) }
-  if @has_failed(errand) and not is_all_held { @is_turn_of_first_try = true }
+  @errors_in_a_row[errand] = @errors_ending_with(failure, errand)
+  is_same_outage = failure.holds_all_calls() and @in_outage.has(errand)
+  if failure.holds_all_calls() { @in_outage.add(errand) }
+  if @has_failed(errand) and not failure.holds_all_calls() { @is_turn_of_first_try = true }
 
   delay = match @retry_delays.get(errand) {
     none => first_retry_delay
@@ -529,20 +523,27 @@ pub fn Outbox.retry_later(
   delay
 }
 
-// Returns whether the 500 that the errand's letter has just had counts as a refusal. Otherwise a
-// letter that always gets one would keep the supplier from a cancellation or a new deadline.
-pub fn Outbox.takes_500_as_refusal(self, errand: Errand) -> Bool {
+// Returns how many 500s in a row the errand's letter has had, counting a failure that's just come.
+fn Outbox.errors_ending_with(self, failure: Failure, errand: Errand) -> Int {
+  if failure.cause is :error_500 { (@errors_in_a_row.get(errand) else 0) + 1 } else { 0 }
+}
+
+// Returns whether a failure that has just come counts as a refusal. If none did, a letter that
+// always gets 500 would keep the supplier from a cancellation or a new deadline.
+pub fn Outbox.counts_as_refusal(self, errand: Errand, failure: Failure) -> Bool {
   spec versions = @ledger.dossiers[errand.tender].versions
   spec latest = versions[versions.size - 1]
+  spec earlier_500s = @errors_in_a_row.get(errand) else 0
   claim result
-    == ((@errors_in_a_row.get(errand) else 0) >= 4
+    == (failure.cause is :error_500
+      and earlier_500s >= 4
       and @ledger.contact(errand) is some(contact)
       and not contact.notice.is_short
       and contact.told is some(at)
       and (versions[at].status != latest.status or versions[at].deadline != latest.deadline))
 
   dossier = @ledger.dossiers[errand.tender]
-  (@errors_in_a_row.get(errand) else 0) >= errors_for_refusal - 1
+  @errors_ending_with(failure, errand) >= errors_for_refusal
     and not dossier.contacts[errand.supplier].notice.is_short
     and dossier.is_misled(errand.supplier)
 }
@@ -566,8 +567,8 @@ pub fn Outbox.release_retries(edit self, until: MonotonicTime, now: Moment) {
   }
 
   claim every errand: Errand {
-    @held.has(errand)
-      == ((old @held).has(errand) and not any retry in (old @retries).items() {
+    @taken.has(errand)
+      == ((old @taken).has(errand) and not any retry in (old @retries).items() {
         retry.errand == errand and retry.at <= until
       })
   }
@@ -576,18 +577,18 @@ pub fn Outbox.release_retries(edit self, until: MonotonicTime, now: Moment) {
   while @next_retry() is some(at) and at <= until {
     invariant every retry in @retries.items() { before.has(retry) }
     invariant every retry in before {
-      @retries.items().has(retry) or (retry.at <= until and not @held.has(retry.errand))
+      @retries.items().has(retry) or (retry.at <= until and not @taken.has(retry.errand))
     }
 
-    invariant every errand: Errand { not @held.has(errand) or (old @held).has(errand) }
+    invariant every errand: Errand { not @taken.has(errand) or (old @taken).has(errand) }
     invariant every errand: Errand {
-      if (old @held).has(errand) and not @held.has(errand) {
+      if (old @taken).has(errand) and not @taken.has(errand) {
         any retry in before { retry.errand == errand and retry.at <= until }
       }
     }
 
     retry = @retries.pop(is_sooner) else panic("there's a next retry")
-    @held.swap_remove(retry.errand)
+    @taken.swap_remove(retry.errand)
     edit agenda = if @retry_delays.has(retry.errand) { @later_tries } else { @first_tries }
     agenda.add(@ledger, retry.errand, now)
   }

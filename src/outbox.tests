@@ -217,10 +217,14 @@ fn World.end_call(edit self, at: Int, ending: Ending) {
       @was_refused.add(call.errand)
     }
     else => {
-      cause: Cause = if ending.is_pause() { :paused } else { :other }
-      is_all_held = ending is :paused | :unreachable
-      _ = @outbox.retry_later(call.errand, Clock.monotonic(), cause, is_all_held)
-      if not @failed.add(call.errand) and not is_all_held { @has_retry_failed = true }
+      has_hold = ending is :paused | :unreachable
+      failure = Failure {
+        cause: if ending.is_pause() { :paused } else { :other },
+        hold: if has_hold { 5s } else { 0s },
+      }
+
+      _ = @outbox.retry_later(call.errand, failure, Clock.monotonic())
+      if not @failed.add(call.errand) and not has_hold { @has_retry_failed = true }
       @resting.add(call.errand)
     }
   }
@@ -357,13 +361,15 @@ test "the same when someone who was told declines in the middle of it" (
   check_story(telling + steps)
 }
 
+const lost_reply = Failure { cause: :other }
+
 test "a failing errand waits longer each time, up to a limit" {
   var outbox = Outbox.new(Ledger.new(), day(0)), clock = Clock.monotonic()
   outbox.publish(bridge(), [supplier("ann")], day(0))
   for seconds in [1, 2, 4, 8, 16, 32, 64, 128, 256, 300, 300] {
     errand = outbox.take_next(day(0)) else panic("it's due")
     _ = outbox.begin(errand)
-    expect outbox.retry_later(errand, clock) == 1s * seconds
+    expect outbox.retry_later(errand, lost_reply, clock) == 1s * seconds
     clock += 1s * seconds
     outbox.release_retries(clock - 1ms, day(0))
     expect outbox.take_next(day(0)) is none and not outbox.is_idle()
@@ -406,7 +412,7 @@ test "the delay starts again for the next notice" {
     outbox.publish(Tender { ..bridge(), version, title: "{version}" }, [supplier("ann")], day(0))
     errand = outbox.take_next(day(0)) else panic("it's owed")
     _ = outbox.begin(errand)
-    expect outbox.retry_later(errand, Clock.monotonic()) == 1s
+    expect outbox.retry_later(errand, lost_reply, Clock.monotonic()) == 1s
     outbox.release_retries(MonotonicTime.distant_future(), day(0))
     expect outbox.take_next(day(0)) == errand
     outbox.finish(errand, :delivered, Clock.monotonic(), day(0))
@@ -470,7 +476,7 @@ test "a short letter that's under way is finished, and the next run or version s
   var (outbox, errand) = refused_postponement()
   expect outbox.take_next(day(0)) == errand
   _ = outbox.begin(errand)
-  _ = outbox.retry_later(errand, Clock.monotonic())
+  _ = outbox.retry_later(errand, lost_reply, Clock.monotonic())
   outbox.release_retries(MonotonicTime.distant_future(), day(0))
   if each(false, true) {
     outbox = Outbox.new(outbox.ledger, day(0))

@@ -11,7 +11,7 @@ import ./dossier { Arrival }
 import ./feed { Feed }
 import ./index { Index }
 import ./journal { Recovered }
-import ./mail { MailService, Verdict }
+import ./mail { MailService, Reply }
 import ./matching { Change, Matched }
 import ./pace { Pace }
 
@@ -206,39 +206,45 @@ fn deliver(service: MailService, job: Job) {
     errand == job.errand and last MailService.send returned reply and match outcome {
       :delivered => reply.verdict is :accepted
       :refused => reply.verdict is :refused
-        or (reply.verdict is :try_again(_, :error_500)
-          and last Desk.takes_500_as_refusal(job.errand) returned true)
+        or (reply.verdict is :try_again(failure)
+          and failure.cause is :error_500
+          and last Desk.counts_as_refusal(job.errand, failure) returned true)
     }
   }
 
-  claim before Desk.retry_later(errand, pause, cause) {
+  claim before Desk.retry_later(errand, failure) {
     errand == job.errand
       and last MailService.send returned reply
-      and reply.verdict == :try_again(pause, cause)
+      and reply.verdict == :try_again(failure)
   }
 
   claim if succeeds { Desk.finish.calls.size + Desk.retry_later.calls.size == 1 }
 
-  letter = job.letter
-  reply = service.send(letter)
-  form: LogLine = if job.is_short { "notice (short)" } else { "notice" }
-  notice: LogLine =
-    "{letter.tender} version {letter.version}: {letter.kind.name} {form} to {letter.to}"
-  is_refused = reply.verdict is :try_again(_, :error_500) and Desk.takes_500_as_refusal(job.errand)
-  verdict: Verdict = if is_refused { :refused } else { reply.verdict }
-  match verdict {
+  reply = service.send(job.letter)
+  match reply.verdict {
     :accepted => {
       Desk.finish(job.errand, :delivered)
-      Console.line("{notice} sent")
+      Console.line("{label(job)} sent")
     }
-    :refused => {
-      Desk.finish(job.errand, :refused)
-      Log.line("{notice} was refused, and is set aside: {reply.description}")
-    }
-    :try_again(pause, cause) => {
-      delay = Desk.retry_later(job.errand, pause, cause)
-      Log.line("{notice} will be tried again after {delay}: {reply.description}")
+    :refused => finish_as_refused(job, reply)
+    :try_again(failure) if Desk.counts_as_refusal(job.errand, failure) =>
+      finish_as_refused(job, reply)
+    :try_again(failure) => {
+      delay = Desk.retry_later(job.errand, failure)
+      Log.line("{label(job)} will be tried again after {delay}: {reply.description}")
     }
     :misconfigured => fail error.other("check MAIL_URL and MAIL_TOKEN: {reply.description}")
   }
+}
+
+fn finish_as_refused(job: Job, reply: Reply) {
+  Desk.finish(job.errand, :refused)
+  Log.line("{label(job)} was refused, and is set aside: {reply.description}")
+}
+
+// Begins a line about the job's letter.
+fn label(job: Job) -> LogLine {
+  letter = job.letter
+  form: LogLine = if job.is_short { "notice (short)" } else { "notice" }
+  "{letter.tender} version {letter.version}: {letter.kind.name} {form} to {letter.to}"
 }
