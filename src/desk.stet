@@ -60,7 +60,9 @@ pub type State {
     identical(@outbox.ledger, old @outbox.ledger)
   }
   // A refused notice is only tried again while the feed is open.
-  claim if @has_feed_ended { @outbox.recalled.is_empty() }
+  claim every errand: Errand {
+    not (@has_feed_ended and @outbox.refusals.is_at(errand, :recalled))
+  }
   claim every method except [end_feed] { @has_feed_ended == old @has_feed_ended }
   // An errand that's with a sender is never let go by accident, and so given to a second one.
   claim every method except [advise, take_job, finish] {
@@ -276,7 +278,7 @@ pub fn State.take_job(edit self) -> Job? fails error.Error {
   errand = try @outbox.take_next(Clock.now())
   notice = @outbox.ledger.dossiers[errand.tender].notice_to(
     errand.supplier,
-    @outbox.shortened.has(errand),
+    @outbox.refusals.is_at(errand, :shortened),
   ) else panic("take_next only returns an errand that's owed")
   if not @outbox.ledger.is_sending(errand) {
     journal.write(journal.Entry.for_beginning(errand, notice))
@@ -331,4 +333,4 @@ pub fn State.retry_later(edit self, errand: Errand, failure: Failure) -> Duratio
   max(@outbox.retry_later(errand, failure, now), failure.hold)
 }
 
-pub fn State.refused_count(self) -> Int { @outbox.refused.size }
+pub fn State.refused_count(self) -> Int { @outbox.refusals.stages.size }

@@ -6,20 +6,14 @@ import ./ledger { Errand, Ledger }
 import ./letter { Letter }
 import ./mail { Failure }
 import ./pauses { Pauses, Tier }
+import ./refusals { Refusals, Stage }
 import ./request { Pick, Request, is_picked }
 import ./tender { Tender }
+import ./timetable { Due, Timetable }
 
 const first_retry_delay = 1s
 const max_retry_delay = 5m
-const first_refusal_delay = 1m
 const errors_for_refusal = 5
-
-data Retry { at: MonotonicTime, errand: Errand }
-
-fn is_sooner(a: Retry, b: Retry) -> Bool { a.at < b.at }
-
-// A full letter's refusal, and the wait that follows it. `at` is its version's position.
-data Refusal { at: Size, delay: Duration, until: MonotonicTime }
 
 pub type Outbox {
   pub readonly ledger: Ledger,
@@ -28,7 +22,7 @@ pub type Outbox {
   later_tries: Agenda,
   // The errands that are with a sender, or in `retries`.
   pub readonly taken: Set<Errand> = Set(),
-  retries: Heap<Retry> = Heap(),
+  retries: Timetable = Timetable.new(),
   // The latest delay of each errand whose notice has had a failed call.
   retry_delays: Map<Errand, Duration> = Map(),
   // How many 500s in a row each errand's letter has had, up to its latest call.
@@ -36,41 +30,30 @@ pub type Outbox {
   // These failed with a hold, and no call has had an outcome since, so the service may be down.
   in_outage: Set<Errand> = Set(),
   pauses: Pauses = Pauses.new(),
-  // These were refused in this run, and have a short notice waiting or under way.
-  pub readonly shortened: Set<Errand> = Set(),
-  // These were refused. They wait for a recall, another version of their tender or the next run,
-  // and don't keep this run from ending.
-  pub readonly set_aside: Set<Errand> = Set(),
-  // The latest refusal of each errand that hasn't had a full letter since.
-  refusals: Map<Errand, Refusal> = Map(),
-  // When to recall those that are set aside. Some entries are left over from earlier versions.
-  recalls: Heap<Retry> = Heap(),
-  // These have had their wait, and may be chosen even though they're set aside.
-  pub readonly recalled: Set<Errand> = Set(),
-  // These were refused in this run, and haven't had a full letter since. After a decline they may
-  // be owed none, and so not be set aside.
-  pub readonly refused: Set<Errand> = Set(),
+  pub readonly refusals: Refusals = Refusals.new(),
   // Whether a retry has failed again, with no hold, since a notice was last chosen.
   pub readonly is_turn_of_first_try: Bool = false,
   // Whether the last choice put a first try ahead of a more urgent retry.
   pub readonly has_passed_over: Bool = false,
 }
-  // Every notice that's owed is on its agenda, taken, or set aside and not yet recalled.
+  // Every notice that's owed is on its agenda, taken, or resting after a refusal.
   claim every errand: Errand {
-    if @ledger.turns.has(errand)
-        and not @taken.has(errand)
-        and (not @set_aside.has(errand) or @recalled.has(errand)) {
+    if @ledger.turns.has(errand) and is_free(errand, @taken, @refusals) {
       (if @retry_delays.has(errand) { @later_tries } else { @first_tries }).lists(@ledger, errand)
     }
   }
   // None is set aside unless it's owed and the latest version was refused, nor while a short notice
   // is called for.
-  claim every errand in @set_aside { @ledger.turns.has(errand) }
-  claim every errand in @set_aside {
-    @ledger.was_refused(errand) and @ledger.short_notice(errand) is none
+  claim every errand: Errand {
+    if @refusals.is_set_aside(errand) {
+      @ledger.turns.has(errand)
+        and @ledger.was_refused(errand)
+        and @ledger.short_notice(errand) is none
+    }
   }
-  claim every errand in @shortened { @ledger.short_notice(errand) is not none }
-  claim is_heap(@retries.items(), is_sooner) and is_heap(@recalls.items(), is_sooner)
+  claim every errand: Errand {
+    if @refusals.is_at(errand, :shortened) { @ledger.short_notice(errand) is not none }
+  }
   claim every _, delay in @retry_delays { first_retry_delay <= delay <= max_retry_delay }
   claim every method except [retry_later, release_retries] { identical(@retries, old @retries) }
   claim every method except [publish, decline, catch_up, begin, finish] {
@@ -85,9 +68,7 @@ pub type Outbox {
 
 // Says that the errand is owed, and that nothing keeps it from being sent.
 pub spec fn Outbox.is_waiting(self, errand: Errand) -> Bool {
-  @ledger.turns.has(errand)
-    and not @taken.has(errand)
-    and (not @set_aside.has(errand) or @recalled.has(errand))
+  @ledger.turns.has(errand) and not @taken.has(errand) and not @refusals.is_at(errand, :resting)
 }
 
 // Says that the first errand may be chosen while the other waits: it's ahead by tier and urgency,
@@ -103,8 +84,7 @@ pub spec fn Outbox.prefers(self, first: Errand, other: Errand, now: Moment) -> B
 pub fn Outbox.new(take ledger: Ledger, now: Moment) -> Outbox {
   claim identical(result.ledger, old ledger)
     and result.taken.is_empty()
-    and result.shortened.is_empty()
-    and result.set_aside.is_empty()
+    and result.refusals.stages.is_empty()
 
   first_tries = Agenda.new(ledger, now)
   Outbox { ledger, first_tries, later_tries: Agenda.new(Ledger.new(), now) }
@@ -112,12 +92,18 @@ pub fn Outbox.new(take ledger: Ledger, now: Moment) -> Outbox {
 
 pub fn Outbox.publish(edit self, tender: Tender, matches: [Supplier], now: Moment) {
   claim @ledger.records(old @ledger, tender, matches)
+
+  // It lifts the refusals of this tender, and no others.
   claim every errand: Errand {
-    @set_aside.has(errand) == ((old @set_aside).has(errand) and errand.tender != tender.id)
+    was = (old @refusals).stages.get(errand)
+    @refusals.stages.get(errand) == was
+      or (errand.tender == tender.id and @refusals.is_at(errand, :lifted))
   }
 
   claim every errand: Errand {
-    @shortened.has(errand) == ((old @shortened).has(errand) and errand.tender != tender.id)
+    if errand.tender == tender.id {
+      not @refusals.is_set_aside(errand) and not @refusals.is_at(errand, :shortened)
+    }
   }
 
   // allow(slow-guard): for a newer version, the check is one comparison.
@@ -126,43 +112,19 @@ pub fn Outbox.publish(edit self, tender: Tender, matches: [Supplier], now: Momen
   // Someone who has declined may be owed nothing now, even after a refusal.
   dossier = @ledger.dossiers[tender.id]
   decliners = dossier.declined.keys().filter(supplier => dossier.contacts.has(supplier))
-  remove_errands(edit @set_aside, tender.id, decliners)
-  remove_errands(edit @shortened, tender.id, decliners)
+  @refusals.lift_all(decliners.map(supplier => Errand { tender: tender.id, supplier }))
+  @refusals.lift_all(owed)
 
-  spec set_aside = @set_aside
-  spec shortened = @shortened
-  prove every errand in @set_aside { errand.tender != tender.id or owed.has(errand) }
-  prove every errand in @shortened { errand.tender != tender.id or owed.has(errand) }
   for at, errand in owed {
-    invariant every other: Errand {
-      @set_aside.has(other) == (set_aside.has(other) and not owed[..at].has(other))
-    }
-
-    invariant every other: Errand {
-      @shortened.has(other) == (shortened.has(other) and not owed[..at].has(other))
-    }
-
     invariant every other: Errand {
       if owed[..at].has(other) or (other.tender != tender.id and (old self).is_waiting(other)) {
         (if @retry_delays.has(other) { @later_tries } else { @first_tries }).lists(@ledger, other)
       }
     }
 
-    @set_aside.swap_remove(errand)
-    @shortened.swap_remove(errand)
     edit agenda = if @retry_delays.has(errand) { @later_tries } else { @first_tries }
     agenda.add(@ledger, errand, now)
   }
-}
-
-fn remove_errands(edit errands: Set<Errand>, tender: Str, suppliers: [Supplier]) {
-  claim every errand: Errand {
-    errands.has(errand)
-      == ((old errands).has(errand)
-        and not (errand.tender == tender and suppliers.has(errand.supplier)))
-  }
-
-  for supplier in suppliers { errands.swap_remove(Errand { tender, supplier }) }
 }
 
 pub fn Outbox.decline(edit self, errand: Errand) {
@@ -174,10 +136,7 @@ pub fn Outbox.decline(edit self, errand: Errand) {
   }
 
   @ledger.decline(errand)
-  if not @ledger.turns.has(errand) {
-    @set_aside.swap_remove(errand)
-    @shortened.swap_remove(errand)
-  }
+  if not @ledger.turns.has(errand) { @refusals.lift(errand) }
 }
 
 pub fn Outbox.catch_up(edit self, request: Request, picks: [Pick], now: Moment) {
@@ -185,7 +144,7 @@ pub fn Outbox.catch_up(edit self, request: Request, picks: [Pick], now: Moment) 
   claim @ledger.records_request(old @ledger, request) and @ledger.records_picks(old @ledger, picks)
 
   // No refused notice is tried again because of it.
-  claim identical(@set_aside, old @set_aside) and identical(@shortened, old @shortened)
+  claim identical(@refusals, old @refusals)
 
   @ledger.catch_up(request, picks)
   for at, pick in picks {
@@ -213,17 +172,18 @@ pub fn Outbox.catch_up(edit self, request: Request, picks: [Pick], now: Moment) 
 
 // Returns true if all that's owed has been delivered or set aside.
 pub fn Outbox.is_idle(self) -> Bool {
-  claim result == every errand, _ in @ledger.turns { @set_aside.has(errand) }
+  claim result == every errand, _ in @ledger.turns { @refusals.is_set_aside(errand) }
 
   // Only owed errands are set aside, so it's enough to count them.
-  proof pigeonhole(@set_aside.keys(), errand => errand, @ledger.turns.keys())
-  prove if every errand, _ in @ledger.turns { @set_aside.has(errand) } {
-    @ledger.turns.size <= @set_aside.size
+  spec set_aside = @refusals.stages.keys().filter(errand => @refusals.is_set_aside(errand))
+  proof pigeonhole(set_aside, errand => errand, @ledger.turns.keys())
+  prove if every errand, _ in @ledger.turns { @refusals.is_set_aside(errand) } {
+    @ledger.turns.size <= set_aside.size
   } by {
-    pigeonhole(@ledger.turns.keys(), errand => errand, @set_aside.keys())
+    pigeonhole(@ledger.turns.keys(), errand => errand, set_aside)
   }
 
-  @ledger.turns.size == @set_aside.size
+  @ledger.turns.size == @refusals.set_aside_count
 }
 
 // Once it's idle, everyone who matches a tender or was ever told of it has been delivered its
@@ -270,20 +230,16 @@ pub fn Outbox.may_have_next(self) -> Bool {
 
 // Returns whether a notice is waiting whose address gives way to none that has a retry due.
 pub fn Outbox.has_rival_to_retries(edit self, until: MonotonicTime, now: Moment) -> Bool {
-  claim identical(@recalled, old @recalled)
+  claim identical(@refusals, old @refusals)
 
-  first_try = @first_tries.first_tier(@ledger, @pauses, now, errand => {
-    is_free(errand, @taken, @set_aside, @recalled)
-  })
+  first_try =
+    @first_tries.first_tier(@ledger, @pauses, now, errand => { is_free(errand, @taken, @refusals) })
 
-  retry = @later_tries.first_tier(@ledger, @pauses, now, errand => {
-    is_free(errand, @taken, @set_aside, @recalled)
-  })
+  retry =
+    @later_tries.first_tier(@ledger, @pauses, now, errand => { is_free(errand, @taken, @refusals) })
 
   tier = [first_try, retry].filter_map(found => found).min() else return false
-  tier == Tier {}
-    or @retries.unordered()
-      .all(later => later.at > until or tier <= @pauses.tier(later.errand.supplier))
+  tier == Tier {} or @retries.are_all_due(until, errand => tier <= @pauses.tier(errand.supplier))
 }
 
 pub fn Outbox.expire_pauses(edit self, now: MonotonicTime) { @pauses.expire(now) }
@@ -301,19 +257,24 @@ pub fn Outbox.take_next(edit self, now: Moment) -> Errand? {
     @taken.has(errand) == ((old @taken).has(errand) or result == errand)
   }
 
+  // Being chosen lifts a recalled notice's refusal, and changes no other stage.
   claim every errand: Errand {
-    @set_aside.has(errand) == ((old @set_aside).has(errand) and result != errand)
+    @refusals.stages.get(errand)
+      == if result == errand and (old @refusals).is_at(errand, :recalled) {
+        Stage.lifted
+      } else {
+        (old @refusals).stages.get(errand)
+      }
   }
 
-  claim identical(@shortened, old @shortened)
   claim @is_turn_of_first_try == (old @is_turn_of_first_try and result is none)
 
   first_try = @first_tries.take_first(@ledger, @pauses, now, errand => {
-    is_free(errand, @taken, @set_aside, @recalled) and not @retry_delays.has(errand)
+    is_free(errand, @taken, @refusals) and not @retry_delays.has(errand)
   })
 
   retry = @later_tries.take_first(@ledger, @pauses, now, errand => {
-    is_free(errand, @taken, @set_aside, @recalled) and @retry_delays.has(errand)
+    is_free(errand, @taken, @refusals) and @retry_delays.has(errand)
   })
 
   var chosen = try (first_try else retry)
@@ -330,18 +291,13 @@ pub fn Outbox.take_next(edit self, now: Moment) -> Errand? {
   }
 
   @is_turn_of_first_try = false
-  @set_aside.swap_remove(chosen)
+  if @refusals.is_at(chosen, :recalled) { @refusals.lift(chosen) }
   @taken.add(chosen)
   chosen
 }
 
-fn is_free(
-  errand: Errand,
-  taken: Set<Errand>,
-  set_aside: Set<Errand>,
-  recalled: Set<Errand>,
-) -> Bool {
-  not taken.has(errand) and (not set_aside.has(errand) or recalled.has(errand))
+fn is_free(errand: Errand, taken: Set<Errand>, refusals: Refusals) -> Bool {
+  not taken.has(errand) and not refusals.is_at(errand, :resting)
 }
 
 fn is_ahead(ledger: Ledger, pauses: Pauses, errand: Errand, other: Errand, now: Moment) -> Bool {
@@ -354,17 +310,17 @@ fn is_ahead(ledger: Ledger, pauses: Pauses, errand: Errand, other: Errand, now: 
 
 // Call this with what `take_next` has just returned.
 pub fn Outbox.begin(edit self, errand: Errand) -> Letter {
-  proved require @ledger.turns.has(errand) and not @set_aside.has(errand)
+  proved require @ledger.turns.has(errand) and not @refusals.is_set_aside(errand)
   claim @ledger.is_sending(errand) and @ledger.changes_only_contact(old @ledger, errand)
 
   // The letter is the one for the notice that was next, which is the one that's now under way.
-  spec is_short = (old @shortened).has(errand)
-  claim identical(@shortened, old @shortened)
+  spec is_short = (old @refusals).is_at(errand, :shortened)
+  claim identical(@refusals, old @refusals)
   claim (old @ledger).dossiers[errand.tender].notice_to(errand.supplier, is_short) is some(notice)
     and @ledger.contact(errand)?.notice == notice
     and result == letter.write(@ledger.dossiers[errand.tender], errand.supplier, notice)
 
-  notice = @ledger.begin(errand, @shortened.has(errand))
+  notice = @ledger.begin(errand, @refusals.is_at(errand, :shortened))
     else panic("take_next only returns an errand that's owed")
   letter.write(@ledger.dossiers[errand.tender], errand.supplier, notice)
 }
@@ -388,28 +344,22 @@ pub fn Outbox.finish(
 
   // A short notice that's called for is next. After one that an earlier run began, or one of an
   // older version, the whole tender has yet to be tried.
-  spec is_left_over =
-    (old @ledger).contact(errand)?.notice.is_short == true and not (old @shortened).has(errand)
-  claim @shortened.has(errand) == (@ledger.short_notice(errand) is not none)
-  claim @set_aside.has(errand)
+  spec is_left_over = (old @ledger).contact(errand)?.notice.is_short == true
+    and not (old @refusals).is_at(errand, :shortened)
+  claim @refusals.is_at(errand, :shortened) == (@ledger.short_notice(errand) is not none)
+  claim @refusals.is_set_aside(errand)
     == (@ledger.turns.has(errand)
       and @ledger.was_refused(errand)
-      and not @shortened.has(errand)
+      and not @refusals.is_at(errand, :shortened)
       and not is_left_over)
 
   // If it's set aside, it has a time to be recalled, and isn't tried before then.
-  claim if @set_aside.has(errand) {
-    not @recalled.has(errand)
-      and @refusals.get(errand) is some(refusal)
-      and @recalls.items().has(Retry { at: refusal.until, errand })
-  }
+  claim if @refusals.is_set_aside(errand) { @refusals.awaits_recall(errand) }
 
   @ledger.finish(errand, outcome)
-  prove every other in @shortened { other == errand or @ledger.short_notice(other) is not none }
   @taken.swap_remove(errand)
   _ = @retry_delays.swap_remove(errand)
   _ = @errors_in_a_row.swap_remove(errand)
-  @recalled.swap_remove(errand)
   @in_outage.clear()
   if outcome is :delivered {
     @pauses.note_delivery(errand.supplier)
@@ -417,64 +367,36 @@ pub fn Outbox.finish(
     @pauses.note_other_ending()
   }
 
-  dossier = @ledger.dossiers[errand.tender]
-  notice = dossier.contacts[errand.supplier].notice
-  if outcome is :refused {
-    @refused.add(errand)
-  } else if not notice.is_short {
-    @refused.swap_remove(errand)
-    _ = @refusals.swap_remove(errand)
-  }
-
-  if outcome is :refused and not notice.is_short {
-    @refusals[errand] = Refusal.after(@refusals.get(errand), notice.at, ended)
-  }
-
-  is_refused_in_this_run = if notice.is_short {
-    @shortened.swap_remove(errand)
-  } else {
-    outcome is :refused and notice.at == dossier.versions.size - 1
-  }
-
-  if @ledger.short_notice(errand) is not none { @shortened.add(errand) }
-  if is_refused_in_this_run and not @shortened.has(errand) and @ledger.turns.has(errand) {
-    @set_aside.add(errand)
-    @recalls.push(Retry { at: @refusals[errand].until, errand }, is_sooner)
-  } else {
-    @first_tries.add(@ledger, errand, now)
-  }
-}
-
-fn Refusal.after(earlier: Refusal?, at: Size, now: MonotonicTime) -> Refusal {
-  delay = if earlier is some(last) and last.at == at { last.delay * 2 } else { first_refusal_delay }
-  Refusal { at, delay, until: now + delay }
+  @refusals.note_outcome(@ledger, errand, outcome, ended)
+  if not @refusals.is_set_aside(errand) { @first_tries.add(@ledger, errand, now) }
 }
 
 pub fn Outbox.next_recall(self) -> MonotonicTime? {
-  claim every recall in @recalls.items() { result is some(first) and first <= recall.at }
+  claim every due in @refusals.wait_ends.items() { result is some(first) and first <= due.at }
 
-  @recalls.peek()?.at
+  @refusals.wait_ends.next_time()
 }
 
 // Lets the refused notices whose waits have ended be chosen again, as they would in the next run.
 pub fn Outbox.recall(edit self, until: MonotonicTime, now: Moment) {
-  claim identical(@set_aside, old @set_aside)
+  claim every errand: Errand {
+    @refusals.is_set_aside(errand) == (old @refusals).is_set_aside(errand)
+  }
 
-  while @next_recall() is some(at) and at <= until {
-    errand = (@recalls.pop(is_sooner) else panic("there's a next recall")).errand
-    if @set_aside.has(errand) and @refusals[errand].until <= until {
-      edit agenda = if @retry_delays.has(errand) { @later_tries } else { @first_tries }
-      agenda.add(@ledger, errand, now)
-      @recalled.add(errand)
-    }
+  for errand in @refusals.recall(until) {
+    edit agenda = if @retry_delays.has(errand) { @later_tries } else { @first_tries }
+    agenda.add(@ledger, errand, now)
   }
 }
 
 // Leaves the recalled notices that haven't been chosen to the next run.
 pub fn Outbox.cancel_recalls(edit self) {
-  claim @recalled.is_empty() and identical(@set_aside, old @set_aside)
+  claim every errand: Errand {
+    not @refusals.is_at(errand, :recalled)
+      and @refusals.is_set_aside(errand) == (old @refusals).is_set_aside(errand)
+  }
 
-  @recalled.clear()
+  @refusals.cancel_recalls()
 }
 
 // Delays an errand for longer after each failure, so that it can't crowd out the others. It's never
@@ -498,7 +420,7 @@ pub fn Outbox.retry_later(
     == (old @is_turn_of_first_try or ((old self).has_failed(errand) and failure.hold <= 0s))
   claim is_permutation(
     @retries.items(),
-    (old @retries).items() + [Retry { at: now + result, errand }],
+    (old @retries).items() + [Due { at: now + result, errand }],
   )
 
   if failure.cause is :paused {
@@ -519,7 +441,7 @@ pub fn Outbox.retry_later(
   }
 
   @retry_delays[errand] = delay
-  @retries.push(Retry { at: now + delay, errand }, is_sooner)
+  @retries.add(errand, now + delay)
   delay
 }
 
@@ -557,12 +479,12 @@ pub fn Outbox.next_retry(self) -> MonotonicTime? {
     any retry in @retries.items() { retry.at == first }
   }
 
-  @retries.peek()?.at
+  @retries.next_time()
 }
 
 // Puts the errands whose delays have ended back in their places.
 pub fn Outbox.release_retries(edit self, until: MonotonicTime, now: Moment) {
-  claim every retry: Retry {
+  claim every retry: Due {
     @retries.items().has(retry) == ((old @retries).items().has(retry) and retry.at > until)
   }
 
@@ -573,23 +495,9 @@ pub fn Outbox.release_retries(edit self, until: MonotonicTime, now: Moment) {
       })
   }
 
-  spec before = @retries.items()
-  while @next_retry() is some(at) and at <= until {
-    invariant every retry in @retries.items() { before.has(retry) }
-    invariant every retry in before {
-      @retries.items().has(retry) or (retry.at <= until and not @taken.has(retry.errand))
-    }
-
-    invariant every errand: Errand { not @taken.has(errand) or (old @taken).has(errand) }
-    invariant every errand: Errand {
-      if (old @taken).has(errand) and not @taken.has(errand) {
-        any retry in before { retry.errand == errand and retry.at <= until }
-      }
-    }
-
-    retry = @retries.pop(is_sooner) else panic("there's a next retry")
-    @taken.swap_remove(retry.errand)
-    edit agenda = if @retry_delays.has(retry.errand) { @later_tries } else { @first_tries }
-    agenda.add(@ledger, retry.errand, now)
+  for errand in @retries.take_due(until) {
+    @taken.swap_remove(errand)
+    edit agenda = if @retry_delays.has(errand) { @later_tries } else { @first_tries }
+    agenda.add(@ledger, errand, now)
   }
 }

@@ -51,6 +51,12 @@ type World {
   told: Map<Errand, Tender> = Map(),
 }
 
+fn Outbox.at_stage(self, stage: Stage) -> List<Errand> {
+  @refusals.stages.keys().filter(errand => @refusals.is_at(errand, stage))
+}
+
+fn Outbox.set_aside(self) -> List<Errand> { @at_stage(:resting) + @at_stage(:recalled) }
+
 fn World.take_step(edit self, step: Step) {
   now = day(@today)
   match step {
@@ -69,7 +75,7 @@ fn World.take_step(edit self, step: Step) {
     }
     :recall => {
       @outbox.recall(MonotonicTime.distant_future(), now)
-      expect @outbox.recalled.has_all(@outbox.set_aside) or @has_feed_ended
+      expect @outbox.at_stage(:resting).is_empty() or @has_feed_ended
     }
     :cancel_recalls => {
       @outbox.cancel_recalls()
@@ -174,7 +180,7 @@ fn World.send(edit self) -> Bool {
   waiting = @outbox.ledger.turns.keys().filter(errand => {
     not (@calls.any(call => call.errand == errand)
       or @resting.has(errand)
-      or (@outbox.set_aside.has(errand) and not @outbox.recalled.has(errand)))
+      or @outbox.refusals.is_at(errand, :resting))
   })
 
   next = waiting.min_by(errand => {
@@ -267,9 +273,11 @@ fn World.settle(edit self) {
   @take_step(:release_retries)
   while @send() { @end_call(0, :delivered) }
   expect @outbox.is_idle()
-  expect @outbox.set_aside.all(errand => @was_refused.has(errand))
-  expect @outbox.refused.has_all(@outbox.set_aside)
-  expect @outbox.refused.difference(@outbox.set_aside).all(errand => @declined.has(errand))
+  expect @outbox.set_aside().size == @outbox.refusals.set_aside_count
+  expect @outbox.set_aside().all(errand => @was_refused.has(errand))
+  expect @outbox.refusals.stages.all((errand, _) => {
+    @outbox.refusals.is_set_aside(errand) or @declined.has(errand)
+  })
 
   @take_step(:restart)
   while @send() { @end_call(0, :delivered) }
@@ -462,7 +470,7 @@ test "a short letter is ranked by the deadline that the supplier knows" {
 
 test "a short letter that's refused is tried again at the next run or version, after the whole" {
   var (outbox, _) = refused_postponement()
-  expect outbox.send_all(:refused) == [short_subject] and outbox.set_aside.size == 1
+  expect outbox.send_all(:refused) == [short_subject] and outbox.set_aside().size == 1
   if each(false, true) {
     outbox = Outbox.new(outbox.ledger, day(0))
   } else {
@@ -485,13 +493,13 @@ test "a short letter that's under way is finished, and the next run or version s
   }
 
   expect outbox.send_all(:delivered) == [short_subject, whole_subject]
-  expect outbox.set_aside.is_empty()
+  expect outbox.set_aside().is_empty()
 }
 
 test "after a decline, a refused postponement is still sent short, but isn't followed by the whole" {
   var (outbox, errand) = refused_postponement()
   outbox.decline(errand)
-  expect outbox.send_all(:delivered) == [short_subject] and outbox.refused.size == 1
+  expect outbox.send_all(:delivered) == [short_subject] and outbox.refusals.stages.size == 1
   outbox = Outbox.new(outbox.ledger, day(0))
   expect outbox.is_idle()
 }
@@ -502,7 +510,7 @@ test "after a decline, a refused postponement is dropped if the deadline is put 
   outbox.decline(errand)
   outbox.publish(Tender { ..bridge(), version: 3, deadline: day(5) }, [supplier("bo")], day(0))
   expect not outbox.is_idle()
-  expect outbox.send_all(:delivered) == [whole_subject] and outbox.shortened.is_empty()
+  expect outbox.send_all(:delivered) == [whole_subject] and outbox.at_stage(:shortened).is_empty()
 }
 
 test "declining a tender whose letter was refused doesn't end the work while another waits" {
@@ -514,5 +522,6 @@ test "declining a tender whose letter was refused doesn't end the work while ano
   outbox.finish(errand, :refused, Clock.monotonic(), day(0))
   outbox.decline(errand)
   expect not outbox.is_idle()
-  expect outbox.send_all(:delivered) == [whole_subject] and outbox.refused.keys() == [errand]
+  expect outbox.send_all(:delivered) == [whole_subject]
+    and outbox.refusals.stages.keys() == [errand]
 }
