@@ -323,11 +323,13 @@ pub fn State.finish(edit self, errand: Errand, outcome: Outcome) fails error.Err
 // Returns the least time before this errand's next try.
 pub fn State.retry_later(edit self, errand: Errand, failure: Failure) -> Duration {
   claim any Clock.monotonic returned now { @pace.next_call >= now + failure.hold }
-  claim if (old @outbox).has_failed(errand) and failure.hold == 0s { @outbox.is_turn_of_first_try }
+  claim if (old @outbox).retries.has_failed(errand) and failure.hold == 0s {
+    @outbox.is_turn_of_first_try
+  }
 
   now = Clock.monotonic()
   @pace.hold(now + failure.hold)
-  @has_retry_failed = @outbox.has_failed(errand)
+  @has_retry_failed = @outbox.retries.has_failed(errand)
   @free_senders += 1
   changed.wake_all()
   max(@outbox.retry_later(errand, failure, now), failure.hold)

@@ -8,11 +8,10 @@ import ./mail { Failure }
 import ./pauses { Pauses, Tier }
 import ./refusals { Refusals, Stage }
 import ./request { Pick, Request, is_picked }
+import ./retries { Retries }
 import ./tender { Tender }
-import ./timetable { Due, Timetable }
+import ./timetable { Due }
 
-const first_retry_delay = 1s
-const max_retry_delay = 5m
 const errors_for_refusal = 5
 
 pub type Outbox {
@@ -20,15 +19,9 @@ pub type Outbox {
   // One agenda is for the notices that haven't failed, and one for those that have.
   first_tries: Agenda,
   later_tries: Agenda,
-  // The errands that are with a sender, or in `retries`.
+  // The errands that are with a sender, or delayed for a retry.
   pub readonly taken: Set<Errand> = Set(),
-  retries: Timetable = Timetable.new(),
-  // The latest delay of each errand whose notice has had a failed call.
-  retry_delays: Map<Errand, Duration> = Map(),
-  // How many 500s in a row each errand's letter has had, up to its latest call.
-  errors_in_a_row: Map<Errand, Int> = Map(),
-  // These failed with a hold, and no call has had an outcome since, so the service may be down.
-  in_outage: Set<Errand> = Set(),
+  pub readonly retries: Retries = Retries.new(),
   pauses: Pauses = Pauses.new(),
   pub readonly refusals: Refusals = Refusals.new(),
   // Whether a retry has failed again, with no hold, since a notice was last chosen.
@@ -39,7 +32,7 @@ pub type Outbox {
   // Every notice that's owed is on its agenda, taken, or resting after a refusal.
   claim every errand: Errand {
     if @ledger.turns.has(errand) and is_free(errand, @taken, @refusals) {
-      (if @retry_delays.has(errand) { @later_tries } else { @first_tries }).lists(@ledger, errand)
+      (if @retries.has_failed(errand) { @later_tries } else { @first_tries }).lists(@ledger, errand)
     }
   }
   // None is set aside unless it's owed and the latest version was refused, nor while a short notice
@@ -54,14 +47,15 @@ pub type Outbox {
   claim every errand: Errand {
     if @refusals.is_at(errand, :shortened) { @ledger.short_notice(errand) is not none }
   }
-  claim every _, delay in @retry_delays { first_retry_delay <= delay <= max_retry_delay }
-  claim every method except [retry_later, release_retries] { identical(@retries, old @retries) }
+  claim every method except [retry_later, release_retries] {
+    identical(@retries.delayed, old @retries.delayed)
+  }
   claim every method except [publish, decline, catch_up, begin, finish] {
     identical(@ledger, old @ledger)
   }
   claim every method except [take_next, finish, release_retries] { identical(@taken, old @taken) }
   // Only a notice's own calls change whether it has failed.
-  claim every method except [retry_later, finish] { identical(@retry_delays, old @retry_delays) }
+  claim every method except [retry_later, finish] { @retries.has_same_failures(old @retries) }
   claim every method except [take_next, retry_later] {
     @is_turn_of_first_try == old @is_turn_of_first_try
   }
@@ -74,8 +68,8 @@ pub spec fn Outbox.is_waiting(self, errand: Errand) -> Bool {
 // Says that the first errand may be chosen while the other waits: it's ahead by tier and urgency,
 // or it has the turn that a failed retry left to a notice that hasn't failed.
 pub spec fn Outbox.prefers(self, first: Errand, other: Errand, now: Moment) -> Bool {
-  if @is_turn_of_first_try and @has_failed(first) != @has_failed(other) {
-    @has_failed(other)
+  if @is_turn_of_first_try and @retries.has_failed(first) != @retries.has_failed(other) {
+    @retries.has_failed(other)
   } else {
     agenda.goes_before(@ledger, @pauses, first, other, now)
   }
@@ -118,11 +112,11 @@ pub fn Outbox.publish(edit self, tender: Tender, matches: [Supplier], now: Momen
   for at, errand in owed {
     invariant every other: Errand {
       if owed[..at].has(other) or (other.tender != tender.id and (old self).is_waiting(other)) {
-        (if @retry_delays.has(other) { @later_tries } else { @first_tries }).lists(@ledger, other)
+        (if @retries.has_failed(other) { @later_tries } else { @first_tries }).lists(@ledger, other)
       }
     }
 
-    edit agenda = if @retry_delays.has(errand) { @later_tries } else { @first_tries }
+    edit agenda = if @retries.has_failed(errand) { @later_tries } else { @first_tries }
     agenda.add(@ledger, errand, now)
   }
 }
@@ -150,7 +144,7 @@ pub fn Outbox.catch_up(edit self, request: Request, picks: [Pick], now: Moment) 
   for at, pick in picks {
     invariant every other: Errand {
       if is_picked(picks[..at], other.tender, other.supplier) or (old self).is_waiting(other) {
-        (if @retry_delays.has(other) { @later_tries } else { @first_tries }).lists(@ledger, other)
+        (if @retries.has_failed(other) { @later_tries } else { @first_tries }).lists(@ledger, other)
       }
     }
 
@@ -159,12 +153,14 @@ pub fn Outbox.catch_up(edit self, request: Request, picks: [Pick], now: Moment) 
         if is_picked(picks[..at], other.tender, other.supplier)
             or (other.tender == pick.tender and pick.suppliers[..done].has(other.supplier))
             or (old self).is_waiting(other) {
-          (if @retry_delays.has(other) { @later_tries } else { @first_tries }).lists(@ledger, other)
+          (if @retries.has_failed(other) { @later_tries } else { @first_tries }).lists(
+            @ledger, other,
+          )
         }
       }
 
       errand = Errand { tender: pick.tender, supplier }
-      edit agenda = if @retry_delays.has(errand) { @later_tries } else { @first_tries }
+      edit agenda = if @retries.has_failed(errand) { @later_tries } else { @first_tries }
       agenda.add(@ledger, errand, now)
     }
   }
@@ -239,7 +235,8 @@ pub fn Outbox.has_rival_to_retries(edit self, until: MonotonicTime, now: Moment)
     @later_tries.first_tier(@ledger, @pauses, now, errand => { is_free(errand, @taken, @refusals) })
 
   tier = [first_try, retry].filter_map(found => found).min() else return false
-  tier == Tier {} or @retries.are_all_due(until, errand => tier <= @pauses.tier(errand.supplier))
+  tier == Tier {}
+    or @retries.delayed.are_all_due(until, errand => tier <= @pauses.tier(errand.supplier))
 }
 
 pub fn Outbox.expire_pauses(edit self, now: MonotonicTime) { @pauses.expire(now) }
@@ -270,11 +267,11 @@ pub fn Outbox.take_next(edit self, now: Moment) -> Errand? {
   claim @is_turn_of_first_try == (old @is_turn_of_first_try and result is none)
 
   first_try = @first_tries.take_first(@ledger, @pauses, now, errand => {
-    is_free(errand, @taken, @refusals) and not @retry_delays.has(errand)
+    is_free(errand, @taken, @refusals) and not @retries.has_failed(errand)
   })
 
   retry = @later_tries.take_first(@ledger, @pauses, now, errand => {
-    is_free(errand, @taken, @refusals) and @retry_delays.has(errand)
+    is_free(errand, @taken, @refusals) and @retries.has_failed(errand)
   })
 
   var chosen = try (first_try else retry)
@@ -339,7 +336,7 @@ pub fn Outbox.finish(
   }
 
   claim every other: Errand {
-    @has_failed(other) == ((old self).has_failed(other) and other != errand)
+    @retries.has_failed(other) == ((old @retries).has_failed(other) and other != errand)
   }
 
   // A short notice that's called for is next. After one that an earlier run began, or one of an
@@ -358,9 +355,7 @@ pub fn Outbox.finish(
 
   @ledger.finish(errand, outcome)
   @taken.swap_remove(errand)
-  _ = @retry_delays.swap_remove(errand)
-  _ = @errors_in_a_row.swap_remove(errand)
-  @in_outage.clear()
+  @retries.note_outcome(errand)
   if outcome is :delivered {
     @pauses.note_delivery(errand.supplier)
   } else {
@@ -384,7 +379,7 @@ pub fn Outbox.recall(edit self, until: MonotonicTime, now: Moment) {
   }
 
   for errand in @refusals.recall(until) {
-    edit agenda = if @retry_delays.has(errand) { @later_tries } else { @first_tries }
+    edit agenda = if @retries.has_failed(errand) { @later_tries } else { @first_tries }
     agenda.add(@ledger, errand, now)
   }
 }
@@ -399,11 +394,7 @@ pub fn Outbox.cancel_recalls(edit self) {
   @refusals.cancel_recalls()
 }
 
-// Delays an errand for longer after each failure, so that it can't crowd out the others. It's never
-// given up. Returns the delay.
-//
-// In an outage, the delay doesn't grow. If it did, the most urgent notices, which are tried most,
-// would be the last to come back.
+// The errand stays taken until its delay is over. Returns the delay.
 pub fn Outbox.retry_later(
   edit self,
   errand: Errand,
@@ -413,14 +404,14 @@ pub fn Outbox.retry_later(
   require @taken.has(errand)
   claim 1s <= result <= 5m
   claim every other: Errand {
-    @has_failed(other) == ((old self).has_failed(other) or other == errand)
+    @retries.has_failed(other) == ((old @retries).has_failed(other) or other == errand)
   }
 
   claim @is_turn_of_first_try
-    == (old @is_turn_of_first_try or ((old self).has_failed(errand) and failure.hold <= 0s))
+    == (old @is_turn_of_first_try or ((old @retries).has_failed(errand) and failure.hold <= 0s))
   claim is_permutation(
-    @retries.items(),
-    (old @retries).items() + [Due { at: now + result, errand }],
+    @retries.delayed.items(),
+    (old @retries).delayed.items() + [Due { at: now + result, errand }],
   )
 
   if failure.cause is :paused {
@@ -429,25 +420,8 @@ pub fn Outbox.retry_later(
     @pauses.note_other_ending()
   }
 
-  @errors_in_a_row[errand] = @errors_ending_with(failure, errand)
-  is_same_outage = failure.holds_all_calls() and @in_outage.has(errand)
-  if failure.holds_all_calls() { @in_outage.add(errand) }
-  if @has_failed(errand) and not failure.holds_all_calls() { @is_turn_of_first_try = true }
-
-  delay = match @retry_delays.get(errand) {
-    none => first_retry_delay
-    some(last) if is_same_outage => last
-    some(last) => min(last * 2, max_retry_delay)
-  }
-
-  @retry_delays[errand] = delay
-  @retries.add(errand, now + delay)
-  delay
-}
-
-// Returns how many 500s in a row the errand's letter has had, counting a failure that's just come.
-fn Outbox.errors_ending_with(self, failure: Failure, errand: Errand) -> Int {
-  if failure.cause is :error_500 { (@errors_in_a_row.get(errand) else 0) + 1 } else { 0 }
+  if @retries.has_failed(errand) and not failure.holds_all_calls() { @is_turn_of_first_try = true }
+  @retries.delay(errand, failure, now)
 }
 
 // Returns whether a failure that has just come counts as a refusal. If none did, a letter that
@@ -455,49 +429,46 @@ fn Outbox.errors_ending_with(self, failure: Failure, errand: Errand) -> Int {
 pub fn Outbox.counts_as_refusal(self, errand: Errand, failure: Failure) -> Bool {
   spec versions = @ledger.dossiers[errand.tender].versions
   spec latest = versions[versions.size - 1]
-  spec earlier_500s = @errors_in_a_row.get(errand) else 0
   claim result
     == (failure.cause is :error_500
-      and earlier_500s >= 4
+      and @retries.errors_so_far(errand) >= 4
       and @ledger.contact(errand) is some(contact)
       and not contact.notice.is_short
       and contact.told is some(at)
       and (versions[at].status != latest.status or versions[at].deadline != latest.deadline))
 
   dossier = @ledger.dossiers[errand.tender]
-  @errors_ending_with(failure, errand) >= errors_for_refusal
+  @retries.errors_ending_with(failure, errand) >= errors_for_refusal
     and not dossier.contacts[errand.supplier].notice.is_short
     and dossier.is_misled(errand.supplier)
 }
 
-// Returns whether the errand's notice has had a failed call in this run.
-pub fn Outbox.has_failed(self, errand: Errand) -> Bool { @retry_delays.has(errand) }
-
 pub fn Outbox.next_retry(self) -> MonotonicTime? {
-  claim every retry in @retries.items() { result is some(first) and first <= retry.at }
+  claim every retry in @retries.delayed.items() { result is some(first) and first <= retry.at }
   claim if result is some(first) {
-    any retry in @retries.items() { retry.at == first }
+    any retry in @retries.delayed.items() { retry.at == first }
   }
 
-  @retries.next_time()
+  @retries.delayed.next_time()
 }
 
 // Puts the errands whose delays have ended back in their places.
 pub fn Outbox.release_retries(edit self, until: MonotonicTime, now: Moment) {
   claim every retry: Due {
-    @retries.items().has(retry) == ((old @retries).items().has(retry) and retry.at > until)
+    @retries.delayed.items().has(retry)
+      == ((old @retries).delayed.items().has(retry) and retry.at > until)
   }
 
   claim every errand: Errand {
     @taken.has(errand)
-      == ((old @taken).has(errand) and not any retry in (old @retries).items() {
+      == ((old @taken).has(errand) and not any retry in (old @retries).delayed.items() {
         retry.errand == errand and retry.at <= until
       })
   }
 
   for errand in @retries.take_due(until) {
     @taken.swap_remove(errand)
-    edit agenda = if @retry_delays.has(errand) { @later_tries } else { @first_tries }
+    edit agenda = if @retries.has_failed(errand) { @later_tries } else { @first_tries }
     agenda.add(@ledger, errand, now)
   }
 }
