@@ -48,8 +48,6 @@ pub type State {
   pace: Pace,
   free_senders: Int,
   has_feed_ended: Bool = false,
-  // Whether the latest call to end was a retry that failed again.
-  has_retry_failed: Bool = false,
 }
   // A request sees the latest version of every tender in the ledger, and no other.
   claim every id: Text {
@@ -70,7 +68,7 @@ pub type State {
   }
   // The turn that a failed retry leaves to a first try lasts until a notice is chosen.
   claim every method except [take_job, retry_later] {
-    @outbox.is_turn_of_first_try == old @outbox.is_turn_of_first_try
+    @outbox.lineup.is_turn_of_first_try == old @outbox.lineup.is_turn_of_first_try
   }
   // The pace is never started afresh, which would forget its calls.
   claim every method {
@@ -211,13 +209,7 @@ pub fn State.advise(edit self, lead: Duration) -> Advice {
   }
 
   now = Clock.monotonic()
-  @outbox.expire_pauses(now)
-
-  // At a low rate, every delay has ended by the next call, so one failing letter could take the
-  // place of all the other retries, including one that has just been passed over.
-  is_turn_of_others = (@has_retry_failed or @outbox.has_passed_over)
-    and @outbox.has_rival_to_retries(now, Clock.now())
-  if not is_turn_of_others { @outbox.release_retries(now, Clock.now()) }
+  @outbox.pass_time(now, Clock.now())
   if not @has_feed_ended { @outbox.recall(now, Clock.now()) }
 
   if @has_feed_ended and @outbox.is_idle() { return :stop }
@@ -315,7 +307,6 @@ pub fn State.finish(edit self, errand: Errand, outcome: Outcome) fails error.Err
 
   journal.write(:finished(errand, outcome))
   @outbox.finish(errand, outcome, Clock.monotonic(), Clock.now())
-  @has_retry_failed = false
   @free_senders += 1
   changed.wake_all()
 }
@@ -324,12 +315,11 @@ pub fn State.finish(edit self, errand: Errand, outcome: Outcome) fails error.Err
 pub fn State.retry_later(edit self, errand: Errand, failure: Failure) -> Duration {
   claim any Clock.monotonic returned now { @pace.next_call >= now + failure.hold }
   claim if (old @outbox).retries.has_failed(errand) and failure.hold == 0s {
-    @outbox.is_turn_of_first_try
+    @outbox.lineup.is_turn_of_first_try
   }
 
   now = Clock.monotonic()
   @pace.hold(now + failure.hold)
-  @has_retry_failed = @outbox.retries.has_failed(errand)
   @free_senders += 1
   changed.wake_all()
   max(@outbox.retry_later(errand, failure, now), failure.hold)

@@ -1,11 +1,14 @@
-// Chooses the next notice to send. Apart from its ledger, this is rebuilt at each start.
-import ./agenda { Agenda }
+// Follows each notice that's owed through one run. Apart from its ledger, this is rebuilt at each
+// start. A notice is always in one of three states:
+// - Waiting. It's in the lineup, until `take_next` chooses it.
+// - Taken. It's with a sender, or after a failed call, delayed in `retries` until it waits again.
+// - Resting. It was refused, and `refusals` says when it waits again.
 import ./dossier { Outcome }
 import ./interest { Supplier }
 import ./ledger { Errand, Ledger }
 import ./letter { Letter }
+import ./lineup { Lineup }
 import ./mail { Failure }
-import ./pauses { Pauses, Tier }
 import ./refusals { Refusals, Stage }
 import ./request { Pick, Request, is_picked }
 import ./retries { Retries }
@@ -16,23 +19,17 @@ const errors_for_refusal = 5
 
 pub type Outbox {
   pub readonly ledger: Ledger,
-  // One agenda is for the notices that haven't failed, and one for those that have.
-  first_tries: Agenda,
-  later_tries: Agenda,
-  // The errands that are with a sender, or delayed for a retry.
+  pub readonly lineup: Lineup,
   pub readonly taken: Set<Errand> = Set(),
   pub readonly retries: Retries = Retries.new(),
-  pauses: Pauses = Pauses.new(),
   pub readonly refusals: Refusals = Refusals.new(),
-  // Whether a retry has failed again, with no hold, since a notice was last chosen.
-  pub readonly is_turn_of_first_try: Bool = false,
-  // Whether the last choice put a first try ahead of a more urgent retry.
-  pub readonly has_passed_over: Bool = false,
 }
-  // Every notice that's owed is on its agenda, taken, or resting after a refusal.
+  // Every notice that's owed is in the lineup, unless it's taken or resting.
   claim every errand: Errand {
-    if @ledger.turns.has(errand) and is_free(errand, @taken, @refusals) {
-      (if @retries.has_failed(errand) { @later_tries } else { @first_tries }).lists(@ledger, errand)
+    if @ledger.turns.has(errand)
+        and not @taken.has(errand)
+        and not @refusals.is_at(errand, :resting) {
+      @lineup.lists(@ledger, @retries, errand)
     }
   }
   // None is set aside unless it's owed and the latest version was refused, nor while a short notice
@@ -47,17 +44,19 @@ pub type Outbox {
   claim every errand: Errand {
     if @refusals.is_at(errand, :shortened) { @ledger.short_notice(errand) is not none }
   }
-  claim every method except [retry_later, release_retries] {
+  claim every method except [retry_later, pass_time, release_retries] {
     identical(@retries.delayed, old @retries.delayed)
   }
   claim every method except [publish, decline, catch_up, begin, finish] {
     identical(@ledger, old @ledger)
   }
-  claim every method except [take_next, finish, release_retries] { identical(@taken, old @taken) }
+  claim every method except [take_next, finish, pass_time, release_retries] {
+    identical(@taken, old @taken)
+  }
   // Only a notice's own calls change whether it has failed.
   claim every method except [retry_later, finish] { @retries.has_same_failures(old @retries) }
   claim every method except [take_next, retry_later] {
-    @is_turn_of_first_try == old @is_turn_of_first_try
+    @lineup.is_turn_of_first_try == old @lineup.is_turn_of_first_try
   }
 
 // Says that the errand is owed, and that nothing keeps it from being sent.
@@ -65,14 +64,9 @@ pub spec fn Outbox.is_waiting(self, errand: Errand) -> Bool {
   @ledger.turns.has(errand) and not @taken.has(errand) and not @refusals.is_at(errand, :resting)
 }
 
-// Says that the first errand may be chosen while the other waits: it's ahead by tier and urgency,
-// or it has the turn that a failed retry left to a notice that hasn't failed.
+// Says that the first errand may be chosen while the other waits.
 pub spec fn Outbox.prefers(self, first: Errand, other: Errand, now: Moment) -> Bool {
-  if @is_turn_of_first_try and @retries.has_failed(first) != @retries.has_failed(other) {
-    @retries.has_failed(other)
-  } else {
-    agenda.goes_before(@ledger, @pauses, first, other, now)
-  }
+  @lineup.prefers(@ledger, @retries, first, other, now)
 }
 
 pub fn Outbox.new(take ledger: Ledger, now: Moment) -> Outbox {
@@ -80,8 +74,8 @@ pub fn Outbox.new(take ledger: Ledger, now: Moment) -> Outbox {
     and result.taken.is_empty()
     and result.refusals.stages.is_empty()
 
-  first_tries = Agenda.new(ledger, now)
-  Outbox { ledger, first_tries, later_tries: Agenda.new(Ledger.new(), now) }
+  lineup = Lineup.new(ledger, now)
+  Outbox { ledger, lineup }
 }
 
 pub fn Outbox.publish(edit self, tender: Tender, matches: [Supplier], now: Moment) {
@@ -108,17 +102,7 @@ pub fn Outbox.publish(edit self, tender: Tender, matches: [Supplier], now: Momen
   decliners = dossier.declined.keys().filter(supplier => dossier.contacts.has(supplier))
   @refusals.lift_all(decliners.map(supplier => Errand { tender: tender.id, supplier }))
   @refusals.lift_all(owed)
-
-  for at, errand in owed {
-    invariant every other: Errand {
-      if owed[..at].has(other) or (other.tender != tender.id and (old self).is_waiting(other)) {
-        (if @retries.has_failed(other) { @later_tries } else { @first_tries }).lists(@ledger, other)
-      }
-    }
-
-    edit agenda = if @retries.has_failed(errand) { @later_tries } else { @first_tries }
-    agenda.add(@ledger, errand, now)
-  }
+  @lineup.add_all(@ledger, @retries, owed, now)
 }
 
 pub fn Outbox.decline(edit self, errand: Errand) {
@@ -144,7 +128,7 @@ pub fn Outbox.catch_up(edit self, request: Request, picks: [Pick], now: Moment) 
   for at, pick in picks {
     invariant every other: Errand {
       if is_picked(picks[..at], other.tender, other.supplier) or (old self).is_waiting(other) {
-        (if @retries.has_failed(other) { @later_tries } else { @first_tries }).lists(@ledger, other)
+        @lineup.lists(@ledger, @retries, other)
       }
     }
 
@@ -153,15 +137,11 @@ pub fn Outbox.catch_up(edit self, request: Request, picks: [Pick], now: Moment) 
         if is_picked(picks[..at], other.tender, other.supplier)
             or (other.tender == pick.tender and pick.suppliers[..done].has(other.supplier))
             or (old self).is_waiting(other) {
-          (if @retries.has_failed(other) { @later_tries } else { @first_tries }).lists(
-            @ledger, other,
-          )
+          @lineup.lists(@ledger, @retries, other)
         }
       }
 
-      errand = Errand { tender: pick.tender, supplier }
-      edit agenda = if @retries.has_failed(errand) { @later_tries } else { @first_tries }
-      agenda.add(@ledger, errand, now)
+      @lineup.add(@ledger, @retries, Errand { tender: pick.tender, supplier }, now)
     }
   }
 }
@@ -221,25 +201,8 @@ pub proof fn nobody_is_misled(outbox: Outbox, errand: Errand) {
 pub fn Outbox.may_have_next(self) -> Bool {
   claim every errand: Errand { result or not @is_waiting(errand) }
 
-  not (@first_tries.is_empty() and @later_tries.is_empty())
+  not @lineup.is_empty()
 }
-
-// Returns whether a notice is waiting whose address gives way to none that has a retry due.
-pub fn Outbox.has_rival_to_retries(edit self, until: MonotonicTime, now: Moment) -> Bool {
-  claim identical(@refusals, old @refusals)
-
-  first_try =
-    @first_tries.first_tier(@ledger, @pauses, now, errand => { is_free(errand, @taken, @refusals) })
-
-  retry =
-    @later_tries.first_tier(@ledger, @pauses, now, errand => { is_free(errand, @taken, @refusals) })
-
-  tier = [first_try, retry].filter_map(found => found).min() else return false
-  tier == Tier {}
-    or @retries.delayed.are_all_due(until, errand => tier <= @pauses.tier(errand.supplier))
-}
-
-pub fn Outbox.expire_pauses(edit self, now: MonotonicTime) { @pauses.expire(now) }
 
 // Returns the errand that's next, which stays taken until `finish` or its retry.
 pub fn Outbox.take_next(edit self, now: Moment) -> Errand? {
@@ -264,30 +227,10 @@ pub fn Outbox.take_next(edit self, now: Moment) -> Errand? {
       }
   }
 
-  claim @is_turn_of_first_try == (old @is_turn_of_first_try and result is none)
+  claim @lineup.is_turn_of_first_try == (old @lineup.is_turn_of_first_try and result is none)
 
-  first_try = @first_tries.take_first(@ledger, @pauses, now, errand => {
-    is_free(errand, @taken, @refusals) and not @retries.has_failed(errand)
-  })
-
-  retry = @later_tries.take_first(@ledger, @pauses, now, errand => {
-    is_free(errand, @taken, @refusals) and @retries.has_failed(errand)
-  })
-
-  var chosen = try (first_try else retry)
-  @has_passed_over = false
-  if first_try is some(untried) and retry is some(failed) {
-    is_retry_ahead = is_ahead(@ledger, @pauses, failed, untried, now)
-    if is_retry_ahead and not @is_turn_of_first_try {
-      chosen = failed
-      @first_tries.add(@ledger, untried, now)
-    } else {
-      @has_passed_over = is_retry_ahead
-      @later_tries.add(@ledger, failed, now)
-    }
-  }
-
-  @is_turn_of_first_try = false
+  chosen =
+    try @lineup.take_next(@ledger, @retries, now, errand => is_free(errand, @taken, @refusals))
   if @refusals.is_at(chosen, :recalled) { @refusals.lift(chosen) }
   @taken.add(chosen)
   chosen
@@ -295,14 +238,6 @@ pub fn Outbox.take_next(edit self, now: Moment) -> Errand? {
 
 fn is_free(errand: Errand, taken: Set<Errand>, refusals: Refusals) -> Bool {
   not taken.has(errand) and not refusals.is_at(errand, :resting)
-}
-
-fn is_ahead(ledger: Ledger, pauses: Pauses, errand: Errand, other: Errand, now: Moment) -> Bool {
-  (some(rank), some(other_rank)) = (ledger.rank(errand, now), ledger.rank(other, now)) else {
-    panic("an agenda only returns an errand that's owed")
-  }
-
-  (pauses.tier(errand.supplier), rank) < (pauses.tier(other.supplier), other_rank)
 }
 
 // Call this with what `take_next` has just returned.
@@ -356,42 +291,9 @@ pub fn Outbox.finish(
   @ledger.finish(errand, outcome)
   @taken.swap_remove(errand)
   @retries.note_outcome(errand)
-  if outcome is :delivered {
-    @pauses.note_delivery(errand.supplier)
-  } else {
-    @pauses.note_other_ending()
-  }
-
+  @lineup.note_outcome(errand, outcome)
   @refusals.note_outcome(@ledger, errand, outcome, ended)
-  if not @refusals.is_set_aside(errand) { @first_tries.add(@ledger, errand, now) }
-}
-
-pub fn Outbox.next_recall(self) -> MonotonicTime? {
-  claim every due in @refusals.wait_ends.items() { result is some(first) and first <= due.at }
-
-  @refusals.wait_ends.next_time()
-}
-
-// Lets the refused notices whose waits have ended be chosen again, as they would in the next run.
-pub fn Outbox.recall(edit self, until: MonotonicTime, now: Moment) {
-  claim every errand: Errand {
-    @refusals.is_set_aside(errand) == (old @refusals).is_set_aside(errand)
-  }
-
-  for errand in @refusals.recall(until) {
-    edit agenda = if @retries.has_failed(errand) { @later_tries } else { @first_tries }
-    agenda.add(@ledger, errand, now)
-  }
-}
-
-// Leaves the recalled notices that haven't been chosen to the next run.
-pub fn Outbox.cancel_recalls(edit self) {
-  claim every errand: Errand {
-    not @refusals.is_at(errand, :recalled)
-      and @refusals.is_set_aside(errand) == (old @refusals).is_set_aside(errand)
-  }
-
-  @refusals.cancel_recalls()
+  if not @refusals.is_set_aside(errand) { @lineup.add(@ledger, @retries, errand, now) }
 }
 
 // The errand stays taken until its delay is over. Returns the delay.
@@ -407,20 +309,15 @@ pub fn Outbox.retry_later(
     @retries.has_failed(other) == ((old @retries).has_failed(other) or other == errand)
   }
 
-  claim @is_turn_of_first_try
-    == (old @is_turn_of_first_try or ((old @retries).has_failed(errand) and failure.hold <= 0s))
+  claim @lineup.is_turn_of_first_try
+    == (old @lineup.is_turn_of_first_try
+      or ((old @retries).has_failed(errand) and failure.hold <= 0s))
   claim is_permutation(
     @retries.delayed.items(),
     (old @retries).delayed.items() + [Due { at: now + result, errand }],
   )
 
-  if failure.cause is :paused {
-    @pauses.note_pause(errand.supplier, now)
-  } else {
-    @pauses.note_other_ending()
-  }
-
-  if @retries.has_failed(errand) and not failure.holds_all_calls() { @is_turn_of_first_try = true }
+  @lineup.note_failure(errand, failure, is_retry: @retries.has_failed(errand), now: now)
   @retries.delay(errand, failure, now)
 }
 
@@ -452,6 +349,19 @@ pub fn Outbox.next_retry(self) -> MonotonicTime? {
   @retries.delayed.next_time()
 }
 
+// Lets back the addresses whose time behind is up, and the retries that are due, unless it's the
+// turn of others.
+pub fn Outbox.pass_time(edit self, until: MonotonicTime, now: Moment) {
+  claim identical(@refusals, old @refusals)
+
+  @lineup.expire_pauses(until)
+  is_turn_of_others = @lineup.keeps_retries_out(@ledger, @retries, until, now, errand => {
+    is_free(errand, @taken, @refusals)
+  })
+
+  if not is_turn_of_others { @release_retries(until, now) }
+}
+
 // Puts the errands whose delays have ended back in their places.
 pub fn Outbox.release_retries(edit self, until: MonotonicTime, now: Moment) {
   claim every retry: Due {
@@ -466,9 +376,32 @@ pub fn Outbox.release_retries(edit self, until: MonotonicTime, now: Moment) {
       })
   }
 
-  for errand in @retries.take_due(until) {
-    @taken.swap_remove(errand)
-    edit agenda = if @retries.has_failed(errand) { @later_tries } else { @first_tries }
-    agenda.add(@ledger, errand, now)
+  due = @retries.take_due(until)
+  for errand in due { @taken.swap_remove(errand) }
+  @lineup.add_all(@ledger, @retries, due, now)
+}
+
+pub fn Outbox.next_recall(self) -> MonotonicTime? {
+  claim every due in @refusals.wait_ends.items() { result is some(first) and first <= due.at }
+
+  @refusals.wait_ends.next_time()
+}
+
+// Lets the refused notices whose waits have ended be chosen again, as they would in the next run.
+pub fn Outbox.recall(edit self, until: MonotonicTime, now: Moment) {
+  claim every errand: Errand {
+    @refusals.is_set_aside(errand) == (old @refusals).is_set_aside(errand)
   }
+
+  @lineup.add_all(@ledger, @retries, @refusals.recall(until), now)
+}
+
+// Leaves the recalled notices that haven't been chosen to the next run.
+pub fn Outbox.cancel_recalls(edit self) {
+  claim every errand: Errand {
+    not @refusals.is_at(errand, :recalled)
+      and @refusals.is_set_aside(errand) == (old @refusals).is_set_aside(errand)
+  }
+
+  @refusals.cancel_recalls()
 }

@@ -70,7 +70,7 @@ fn World.take_step(edit self, step: Step) {
       @resting.clear()
     }
     :five_minutes => {
-      @outbox.expire_pauses(Clock.monotonic() + 5m)
+      @outbox.lineup.expire_pauses(Clock.monotonic() + 5m)
       @expired = @endings.size
     }
     :recall => {

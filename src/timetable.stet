@@ -56,6 +56,6 @@ pub fn Timetable.take_due(edit self, now: MonotonicTime) -> List<Errand> {
 }
 
 // Returns whether the test holds for every errand whose time has come.
-pub fn Timetable.are_all_due(self, now: MonotonicTime, test: fn(Errand) -> Bool) -> Bool {
+pub fn Timetable.all_due(self, now: MonotonicTime, test: fn(Errand) -> Bool) -> Bool {
   @heap.unordered().all(due => due.at > now or test(due.errand))
 }
