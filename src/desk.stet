@@ -268,16 +268,13 @@ pub fn State.take_job(edit self) -> Job? fails error.Error {
   }
 
   errand = try @outbox.take_next(Clock.now())
-  notice = @outbox.ledger.dossiers[errand.tender].notice_to(
-    errand.supplier,
-    @outbox.refusals.is_at(errand, :shortened),
-  ) else panic("take_next only returns an errand that's owed")
+  notice = @outbox.next_notice(errand)
   if not @outbox.ledger.is_sending(errand) {
     journal.write(journal.Entry.for_beginning(errand, notice))
   }
 
   @free_senders -= 1
-  Job { errand, letter: @outbox.begin(errand), is_short: notice.is_short }
+  Job { errand, letter: @outbox.begin(errand, notice), is_short: notice.is_short }
 }
 
 pub fn State.try_call(edit self) -> Bool {

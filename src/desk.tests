@@ -98,7 +98,10 @@ test "a restart has the same ledger, and repeats each unanswered letter exactly"
 
     // If a letter differed, it would have a new key, and could be delivered twice.
     var outbox = Outbox.new(recovered.ledger, Clock.now()), letters = List<Letter>()
-    while outbox.take_next(Clock.now()) is some(errand) { letters.push(outbox.begin(errand)) }
+    while outbox.take_next(Clock.now()) is some(errand) {
+      letters.push(outbox.begin(errand, outbox.next_notice(errand)))
+    }
+
     expect unanswered.all(job => letters.has(job.letter))
   }
 }

@@ -16,6 +16,9 @@ pub data Notice {
   says_still_canceled: Bool = false,
 }
 
+// Earlier releases never said that a tender is still canceled.
+pub fn Notice.in_old_wording(self) -> Notice { Notice { ..self, says_still_canceled: false } }
+
 pub type Outcome = delivered | refused
 
 // A supplier's latest notice. Until it has an outcome, it may or may not have reached them.
@@ -320,40 +323,25 @@ pub fn Dossier.short_notice_to(self, supplier: Supplier) -> Notice? {
   @change_since(try contact.told, Notice { ..notice, is_short: true })
 }
 
-// Earlier releases never said that a tender is still canceled. A notice that one of them began has
-// to keep its old wording, or it would have a new key, and could be delivered twice.
-pub fn Dossier.notice_to(
-  self,
-  supplier: Supplier,
-  is_short: Bool,
-  has_old_wording: Bool = false,
-) -> Notice? {
-  var notice = try if is_short { @short_notice_to(supplier) } else { @owed_to(supplier) }
-  if has_old_wording and not @is_sending_to(supplier) { notice.says_still_canceled = false }
-  notice
+// Says that the notice is the one under way, or else is one of the two that can be next, with
+// either wording.
+pub spec fn Dossier.may_begin(self, supplier: Supplier, notice: Notice) -> Bool {
+  if @is_sending_to(supplier) { return @owed_to(supplier) == notice }
+  @owed_to(supplier)?.in_old_wording() == notice.in_old_wording()
+    or @short_notice_to(supplier)?.in_old_wording() == notice.in_old_wording()
 }
 
-// Returns the notice to send. No other can follow it until `finish` is called.
-pub fn Dossier.begin(
-  edit self,
-  supplier: Supplier,
-  is_short: Bool = false,
-  has_old_wording: Bool = false,
-) -> Notice? {
-  claim result == (old self).notice_to(supplier, is_short, has_old_wording)
-  claim if result is some(notice) {
-    @contacts.get(supplier) == Contact { notice, outcome: none, told: (old self).told(supplier) }
-  }
-
-  claim if result is none { identical(self, old self) }
+// No other notice can follow this one until `finish` is called.
+pub fn Dossier.begin(edit self, supplier: Supplier, notice: Notice) {
+  proved require @may_begin(supplier, notice)
+  claim @contacts.get(supplier)
+    == Contact { notice, outcome: none, told: (old self).told(supplier) }
   claim @versions == old @versions and identical(@matches, old @matches)
   claim every other: Supplier {
     other == supplier or @contacts.get(other) == (old @contacts).get(other)
   }
 
-  notice = try @notice_to(supplier, is_short, has_old_wording)
   @contacts[supplier] = Contact { notice, outcome: none, told: @told(supplier) }
-  notice
 }
 
 pub fn Dossier.is_sending_to(self, supplier: Supplier) -> Bool {

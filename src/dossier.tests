@@ -8,9 +8,16 @@ fn postponed(version: tender.Version, to: u8) -> Tender {
   Tender { ..bridge(), version, deadline: day(to) }
 }
 
+// Begins and returns the notice that's owed, if there is one.
+fn Dossier.begin_owed(edit self, supplier: Supplier) -> Notice? {
+  notice = try @owed_to(supplier)
+  @begin(supplier, notice)
+  notice
+}
+
 fn told_to_ann() -> Dossier {
   var dossier = Dossier.new(bridge(), [ann()])
-  expect dossier.begin(ann()) == Notice { at: 0, since: none, is_match: true }
+  expect dossier.begin_owed(ann()) == Notice { at: 0, since: none, is_match: true }
   dossier.finish(ann(), :delivered)
   dossier
 }
@@ -30,16 +37,16 @@ test "a newcomer is owed the whole tender, and a past match what changed" {
 test "someone who stops matching before they're told is never told" {
   var dossier = Dossier.new(bridge(), [ann()])
   dossier.amend(Tender { ..bridge(), version: 2, status: :canceled }, [])
-  expect dossier.begin(ann()) is none
+  expect dossier.begin_owed(ann()) is none
 }
 
 test "a notice that's under way is finished before the cancellation follows it" {
   var dossier = Dossier.new(bridge(), [ann()])
-  first = dossier.begin(ann())
+  first = dossier.begin_owed(ann())
   dossier.amend(Tender { ..bridge(), version: 2, status: :canceled }, [])
-  expect dossier.begin(ann()) == first
+  expect dossier.begin_owed(ann()) == first
   dossier.finish(ann(), :delivered)
-  expect dossier.begin(ann()) == Notice { at: 1, since: 0, is_match: false }
+  expect dossier.begin_owed(ann()) == Notice { at: 1, since: 0, is_match: false }
 }
 
 test "amendments that arrive before a supplier's turn are merged, and may cancel out" {
@@ -54,7 +61,7 @@ test "amendments that arrive before a supplier's turn are merged, and may cancel
 test "after a refusal, the whole tender is owed" {
   var dossier = told_to_ann()
   dossier.amend(postponed(2, 40), [ann()])
-  _ = dossier.begin(ann())
+  _ = dossier.begin_owed(ann())
   dossier.finish(ann(), :refused)
   dossier.amend(Tender { ..bridge(), version: 3 }, [])
   expect dossier.owed_to(ann()) == Notice { at: 2, since: none, is_match: false }
@@ -93,7 +100,7 @@ test "after a decline, a reopening is only owed if it has a new deadline" {
   var dossier = told_to_ann()
   dossier.decline(ann())
   dossier.amend(canceled(2), [])
-  _ = dossier.begin(ann())
+  _ = dossier.begin_owed(ann())
   dossier.finish(ann(), :delivered)
   dossier.amend(postponed(3, 30), [ann()])
   expect dossier.owed_to(ann()) is none
@@ -103,9 +110,9 @@ test "after a decline, a reopening is only owed if it has a new deadline" {
 
 test "a decline leaves a notice that's under way as it is, and only a delivery tells the supplier" {
   var dossier = Dossier.new(bridge(), [ann()])
-  first = dossier.begin(ann())
+  first = dossier.begin_owed(ann())
   dossier.decline(ann())
-  expect dossier.begin(ann()) == first
+  expect dossier.begin_owed(ann()) == first
 
   outcome = each(Outcome.all)
   dossier.finish(ann(), outcome)

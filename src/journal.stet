@@ -26,6 +26,30 @@ pub fn Entry.for_beginning(errand: Errand, notice: Notice) -> Entry {
   if notice.is_short { :began_short(errand) } else { :began(errand) }
 }
 
+// Returns the notice that one of the three `began` entries stands for, or none if there can't be
+// one.
+//
+// Earlier releases only had `began` and `began_short`. A notice that one of them began has to keep
+// its old wording, or it would have a new key, and could be delivered twice.
+fn Entry.notice_begun(self, ledger: Ledger, errand: Errand) -> Notice? {
+  spec next = match self {
+    :began_short(_) | :began_still_canceled(_, true) => ledger.short_notice(errand)
+    else => ledger.owed_notice(errand)
+  }
+
+  claim result
+    == if self is :began_still_canceled(_, _) or ledger.is_sending(errand) {
+      next
+    } else {
+      next.map(notice => Notice { ..notice, says_still_canceled: false })
+    }
+
+  is_short = self is :began_short(_) | :began_still_canceled(_, true)
+  has_old_wording = self is :began(_) | :began_short(_) and not ledger.is_sending(errand)
+  notice = try if is_short { ledger.short_notice(errand) } else { ledger.owed_notice(errand) }
+  if has_old_wording { notice.in_old_wording() } else { notice }
+}
+
 pub data Recovered { index: Index, ledger: Ledger }
 
 // Creates the folder if it's missing, and keeps other workers out of it. Use the log as `wal.Wal`,
@@ -50,22 +74,13 @@ fn Recovered.replay(edit self, entry: Entry) -> Bool {
       and (not result or @ledger.records(old @ledger, matched.tender, matched.suppliers))
     :change(:declined(decline)) =>
       result and @ledger.records_decline(old @ledger, Errand.of(decline))
-    :began(errand) => result == (old @ledger).turns.has(errand)
-      and (not result
-        or @ledger.has_begun(old @ledger, errand, is_short: false, has_old_wording: true))
-      and @ledger.changes_only_contact(old @ledger, errand)
-    :began_short(errand) => result == ((old @ledger).short_notice(errand) is not none)
-      and (not result
-        or @ledger.has_begun(old @ledger, errand, is_short: true, has_old_wording: true))
-      and @ledger.changes_only_contact(old @ledger, errand)
-    :began_still_canceled(errand, is_short) => result
-        == (if is_short {
-          (old @ledger).short_notice(errand) is not none
-        } else {
-          (old @ledger).turns.has(errand)
-        })
-      and (not result or @ledger.has_begun(old @ledger, errand, is_short, has_old_wording: false))
-      and @ledger.changes_only_contact(old @ledger, errand)
+    :began(errand)
+      | :began_short(errand)
+      | :began_still_canceled(errand, _) => @ledger.changes_only_contact(old @ledger, errand)
+        and match entry.notice_begun(old @ledger, errand) {
+          some(notice) => result and @ledger.has_begun(errand, notice)
+          none => not result
+        }
     :finished(errand, outcome) => result == (old @ledger).is_sending(errand)
       and (not result or @ledger.contact(errand)?.outcome == outcome)
       and @ledger.changes_only_contact(old @ledger, errand)
@@ -82,10 +97,10 @@ fn Recovered.replay(edit self, entry: Entry) -> Bool {
       _ = @ledger.publish(matched.tender, matched.suppliers)
     }
     :change(:declined(decline)) => @ledger.decline(Errand.of(decline))
-    :began(errand) => return @ledger.begin(errand, has_old_wording: true) is not none
-    :began_short(errand) =>
-      return @ledger.begin(errand, is_short: true, has_old_wording: true) is not none
-    :began_still_canceled(errand, is_short) => return @ledger.begin(errand, is_short) is not none
+    :began(errand) | :began_short(errand) | :began_still_canceled(errand, _) => {
+      notice = entry.notice_begun(@ledger, errand) else return false
+      @ledger.begin(errand, notice)
+    }
     :finished(errand, outcome) => {
       if not @ledger.is_sending(errand) { return false }
       @ledger.finish(errand, outcome)

@@ -57,7 +57,8 @@ test "a notice that began after a refusal is replayed as the whole tender" {
   ])
 
   var (_, state) = open("data")
-  expect state.ledger.begin(ann) == Notice { at: 1, since: none, is_match: false }
+  expect state.ledger.is_sending(ann)
+  expect state.ledger.owed_notice(ann) == Notice { at: 1, since: none, is_match: false }
   state.ledger.finish(ann, :refused)
   expect state.ledger.short_notice(ann)?.since == 0
 }
@@ -92,7 +93,7 @@ test "a change to a canceled tender keeps its wording if an earlier release bega
   append(entries)
   var outbox = Outbox.new(open("data").1.ledger, day(0))
   expect outbox.take_next(day(0)) == ann
-  letter = outbox.begin(ann)
+  letter = outbox.begin(ann, outbox.next_notice(ann))
   expect letter.subject == subject
   expect letter.text.contains("still canceled") == (subject == new_subject + title)
 }

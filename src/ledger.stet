@@ -337,27 +337,24 @@ fn end_turns(edit turns: Map<Errand, Int>, tender: Str, suppliers: [Supplier]) {
   for supplier in suppliers { _ = turns.swap_remove(Errand { tender, supplier }) }
 }
 
+pub fn Ledger.owed_notice(self, errand: Errand) -> Notice? {
+  claim (result is not none) == @turns.has(errand)
+
+  (try @dossiers.get(errand.tender)).owed_to(errand.supplier)
+}
+
 pub fn Ledger.short_notice(self, errand: Errand) -> Notice? {
   (try @dossiers.get(errand.tender)).short_notice_to(errand.supplier)
 }
 
-pub fn Ledger.begin(
-  edit self,
-  errand: Errand,
-  is_short: Bool = false,
-  has_old_wording: Bool = false,
-) -> Notice? {
-  claim result
-    == (old @dossiers).get(errand.tender)?.notice_to(errand.supplier, is_short, has_old_wording)
-  claim if result is some(notice) {
-    @contact(errand) == Contact { notice, outcome: none, told: (old self).contact(errand)?.told }
-  }
-
+pub fn Ledger.begin(edit self, errand: Errand, notice: Notice) {
+  proved require @dossiers.get(errand.tender)?.may_begin(errand.supplier, notice) == true
+  claim @contact(errand)
+    == Contact { notice, outcome: none, told: (old self).contact(errand)?.told }
   claim @changes_only_contact(old self, errand)
   claim every any_errand: Errand { @standing(any_errand) == (old self).standing(any_errand) }
 
-  edit dossier = try @dossiers.get(errand.tender)
-  dossier.begin(errand.supplier, is_short, has_old_wording)
+  @dossiers[errand.tender].begin(errand.supplier, notice)
 }
 
 pub fn Ledger.is_sending(self, errand: Errand) -> Bool {

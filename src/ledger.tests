@@ -9,7 +9,7 @@ fn Ledger.add(edit self, id: Str, version: tender.Version, deadline: u8, names: 
 fn Ledger.deliver_all(edit self, today: u8 = 0) -> Text {
   errands = @turns.keys().sorted_by(errand => @rank(errand, day(today)) else panic("it's owed"))
   for errand in errands {
-    expect @begin(errand) is not none
+    @begin(errand, @owed_notice(errand) else panic("it's owed"))
     @finish(errand, :delivered)
   }
 

@@ -103,22 +103,9 @@ pub spec fn Ledger.has_same_declines(self, before: Ledger) -> Bool {
   every errand: Errand { @has_declined(errand) == before.has_declined(errand) }
 }
 
-// The notice that's next for the errand, if one is owed.
-spec fn Ledger.notice(self, errand: Errand, is_short: Bool) -> Notice? {
-  (try @dossiers.get(errand.tender)).notice_to(errand.supplier, is_short)
-}
-
-// Says that the notice that was next for the errand is now under way.
-pub spec fn Ledger.has_begun(
-  self,
-  before: Ledger,
-  errand: Errand,
-  is_short: Bool,
-  has_old_wording: Bool,
-) -> Bool {
-  @is_sending(errand)
-    and before.dossiers.get(errand.tender) is some(dossier)
-    and @contact(errand)?.notice == dossier.notice_to(errand.supplier, is_short, has_old_wording)
+// Says that this notice is under way.
+pub spec fn Ledger.has_begun(self, errand: Errand, notice: Notice) -> Bool {
+  @is_sending(errand) and @contact(errand)?.notice == notice
 }
 
 // Says that just this decline was added. No version has changed, nor what anyone was told, and
@@ -133,8 +120,8 @@ pub spec fn Ledger.records_decline(self, before: Ledger, errand: Errand) -> Bool
       if other != errand {
         @has_declined(other) == before.has_declined(other)
           and @contact(other) == before.contact(other)
-          and @notice(other, false) == before.notice(other, false)
-          and @notice(other, true) == before.notice(other, true)
+          and @owed_notice(other) == before.owed_notice(other)
+          and @short_notice(other) == before.short_notice(other)
           and @standing(other) == before.standing(other)
       }
     }

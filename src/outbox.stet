@@ -3,7 +3,7 @@
 // - Waiting. It's in the lineup, until `take_next` chooses it.
 // - Taken. It's with a sender, or after a failed call, delayed in `retries` until it waits again.
 // - Resting. It was refused, and `refusals` says when it waits again.
-import ./dossier { Outcome }
+import ./dossier { Notice, Outcome }
 import ./interest { Supplier }
 import ./ledger { Errand, Ledger }
 import ./letter { Letter }
@@ -240,20 +240,31 @@ fn is_free(errand: Errand, taken: Set<Errand>, refusals: Refusals) -> Bool {
   not taken.has(errand) and not refusals.is_at(errand, :resting)
 }
 
-// Call this with what `take_next` has just returned.
-pub fn Outbox.begin(edit self, errand: Errand) -> Letter {
+// Returns the notice to send for an errand that `take_next` has just returned.
+pub fn Outbox.next_notice(self, errand: Errand) -> Notice {
+  proved require @ledger.turns.has(errand)
+
+  is_short = @refusals.is_at(errand, :shortened)
+  notice = if is_short { @ledger.short_notice(errand) } else { @ledger.owed_notice(errand) }
+  notice else panic("take_next only returns an errand that's owed")
+}
+
+pub fn Outbox.begin(edit self, errand: Errand, notice: Notice) -> Letter {
   proved require @ledger.turns.has(errand) and not @refusals.is_set_aside(errand)
-  claim @ledger.is_sending(errand) and @ledger.changes_only_contact(old @ledger, errand)
 
-  // The letter is the one for the notice that was next, which is the one that's now under way.
-  spec is_short = (old @refusals).is_at(errand, :shortened)
+  // It's the notice that's next, and the letter is the one for that notice.
+  proved require notice
+    == if @refusals.is_at(errand, :shortened) {
+      @ledger.short_notice(errand)
+    } else {
+      @ledger.owed_notice(errand)
+    }
+
+  claim @ledger.has_begun(errand, notice) and @ledger.changes_only_contact(old @ledger, errand)
+  claim result == letter.write(@ledger.dossiers[errand.tender], errand.supplier, notice)
   claim identical(@refusals, old @refusals)
-  claim (old @ledger).dossiers[errand.tender].notice_to(errand.supplier, is_short) is some(notice)
-    and @ledger.contact(errand)?.notice == notice
-    and result == letter.write(@ledger.dossiers[errand.tender], errand.supplier, notice)
 
-  notice = @ledger.begin(errand, @refusals.is_at(errand, :shortened))
-    else panic("take_next only returns an errand that's owed")
+  @ledger.begin(errand, notice)
   letter.write(@ledger.dossiers[errand.tender], errand.supplier, notice)
 }
 

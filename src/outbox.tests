@@ -51,6 +51,8 @@ type World {
   told: Map<Errand, Tender> = Map(),
 }
 
+fn Outbox.begin_next(edit self, errand: Errand) -> Letter { @begin(errand, @next_notice(errand)) }
+
 fn Outbox.at_stage(self, stage: Stage) -> List<Errand> {
   @refusals.stages.keys().filter(errand => @refusals.is_at(errand, stage))
 }
@@ -202,7 +204,7 @@ fn World.send(edit self) -> Bool {
     @under_way[errand] = @published[errand.tender]
   }
 
-  @calls.push(Call { errand, letter: @outbox.begin(errand) })
+  @calls.push(Call { errand, letter: @outbox.begin_next(errand) })
   true
 }
 
@@ -376,7 +378,7 @@ test "a failing errand waits longer each time, up to a limit" {
   outbox.publish(bridge(), [supplier("ann")], day(0))
   for seconds in [1, 2, 4, 8, 16, 32, 64, 128, 256, 300, 300] {
     errand = outbox.take_next(day(0)) else panic("it's due")
-    _ = outbox.begin(errand)
+    _ = outbox.begin_next(errand)
     expect outbox.retry_later(errand, lost_reply, clock) == 1s * seconds
     clock += 1s * seconds
     outbox.release_retries(clock - 1ms, day(0))
@@ -389,7 +391,7 @@ test "a refused notice is set aside until the tender changes" {
   var outbox = Outbox.new(Ledger.new(), day(0))
   outbox.publish(bridge(), [supplier("ann")], day(0))
   errand = outbox.take_next(day(0)) else panic("it's owed")
-  _ = outbox.begin(errand)
+  _ = outbox.begin_next(errand)
   outbox.finish(errand, :refused, Clock.monotonic(), day(0))
   expect outbox.is_idle() and outbox.take_next(day(0)) is none
 
@@ -419,7 +421,7 @@ test "the delay starts again for the next notice" {
   for version in 1..=2 {
     outbox.publish(Tender { ..bridge(), version, title: "{version}" }, [supplier("ann")], day(0))
     errand = outbox.take_next(day(0)) else panic("it's owed")
-    _ = outbox.begin(errand)
+    _ = outbox.begin_next(errand)
     expect outbox.retry_later(errand, lost_reply, Clock.monotonic()) == 1s
     outbox.release_retries(MonotonicTime.distant_future(), day(0))
     expect outbox.take_next(day(0)) == errand
@@ -437,7 +439,7 @@ fn refused_postponement() -> (Outbox, Errand) {
   ] {
     outbox.publish(Tender { ..bridge(), version, deadline }, [errand.supplier], day(0))
     expect outbox.take_next(day(0)) == errand
-    _ = outbox.begin(errand)
+    _ = outbox.begin_next(errand)
     outbox.finish(errand, outcome, Clock.monotonic(), day(0))
   }
 
@@ -448,7 +450,7 @@ fn refused_postponement() -> (Outbox, Errand) {
 fn Outbox.send_all(edit self, outcome: Outcome) -> List<Text> {
   var subjects = List<Text>()
   while @take_next(day(0)) is some(errand) {
-    subjects.push(@begin(errand).subject)
+    subjects.push(@begin_next(errand).subject)
     @finish(errand, outcome, Clock.monotonic(), day(0))
   }
 
@@ -483,7 +485,7 @@ test "a short letter that's refused is tried again at the next run or version, a
 test "a short letter that's under way is finished, and the next run or version still sends all" {
   var (outbox, errand) = refused_postponement()
   expect outbox.take_next(day(0)) == errand
-  _ = outbox.begin(errand)
+  _ = outbox.begin_next(errand)
   _ = outbox.retry_later(errand, lost_reply, Clock.monotonic())
   outbox.release_retries(MonotonicTime.distant_future(), day(0))
   if each(false, true) {
@@ -517,7 +519,7 @@ test "declining a tender whose letter was refused doesn't end the work while ano
   var outbox = Outbox.new(Ledger.new(), day(0))
   outbox.publish(bridge(), [supplier("ann"), supplier("bo")], day(0))
   errand = outbox.take_next(day(0)) else panic("it's owed")
-  _ = outbox.begin(errand)
+  _ = outbox.begin_next(errand)
   if each(false, true) { outbox.decline(errand) }
   outbox.finish(errand, :refused, Clock.monotonic(), day(0))
   outbox.decline(errand)
