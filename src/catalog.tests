@@ -7,7 +7,7 @@ type Day = u8 where it <= 3
 data Edition { lot: Lot, offer: Offer, status: Status, deadline: Day }
 
 fn Catalog.candidates(self, interest: Interest) -> List<Size> {
-  @shelves_for(interest).flat_map(shelf => @places_on(shelf))
+  @shelves_for(interest).flat_map(shelf => @shelves.ids_on(shelf))
 }
 
 // The days come in any order, as if the clock were put back.

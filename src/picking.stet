@@ -2,10 +2,11 @@
 part picking_search, picking_terms
 
 import parallel
-import ./catalog { Catalog, Shelf }
+import ./catalog { Catalog }
 import ./index { Index }
 import ./interest { Interest, Supplier }
 import ./request { Limit, Pick, Request, is_picked }
+import ./shelves { Shelf }
 import ./tender { Tender }
 
 // Returns the picks by deadline and then by id, each with its suppliers sorted.

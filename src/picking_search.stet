@@ -10,7 +10,8 @@ type SortedShelves = Map<Shelf, List<Size>>
 spec fn are_sorted(shelves: SortedShelves, catalog: Catalog, request: Request) -> Bool {
   every shelf, places in shelves {
     is_in_order(catalog, places) and every place, tender in catalog.tenders {
-      places.has(place) == (catalog.is_on(shelf, place) and request.takes_deadline(tender.deadline))
+      places.has(place)
+        == (catalog.shelves.is_on(shelf, place) and request.takes_deadline(tender.deadline))
     }
   }
 }
@@ -27,7 +28,7 @@ fn sort_busy_shelves(catalog: Catalog, request: Request, wanted: [List<Shelf>]) 
 
   for shelf, count in searches {
     if count <= searches_per_sort { continue }
-    places = catalog.places_on(shelf)
+    places = catalog.shelves.ids_on(shelf)
       .filter(place => request.takes_deadline(catalog.tenders[place].deadline))
     sorted[shelf] = in_order(catalog, places)
   }
@@ -63,7 +64,7 @@ fn search(
       place => found.has(place),
       place => {
         is_missed(catalog, request, interest, is_ruled_out, place)
-          and any done in shelves[..at] { catalog.is_on(done, place) }
+          and any done in shelves[..at] { catalog.shelves.is_on(done, place) }
       },
     )
 
@@ -102,13 +103,14 @@ fn search_shelf(
   proved require are_sorted(sorted, catalog, request)
   claim every place in result { is_missed(catalog, request, interest, is_ruled_out, place) }
   claim every place in 0..catalog.tenders.size {
-    if catalog.is_on(shelf, place) and is_missed(catalog, request, interest, is_ruled_out, place) {
+    if catalog.shelves.is_on(shelf, place)
+        and is_missed(catalog, request, interest, is_ruled_out, place) {
       result.has(place) or crowds_out(catalog, result, request.limit, place)
     }
   }
 
   is_sorted = sorted.has(shelf)
-  places = if is_sorted { sorted[shelf] } else { catalog.places_on(shelf) }
+  places = if is_sorted { sorted[shelf] } else { catalog.shelves.ids_on(shelf) }
   var found = List<Size>()
   for at, place in places {
     invariant not is_sorted or is_in_order(catalog, found)

@@ -55,23 +55,7 @@ pub fn Postings.under(self, path: [Text]) -> List<Id> {
   (@lists.get(path) else return []).keys()
 }
 
-// Returns the ids that are listed under these paths, once for each.
-pub fn Postings.find(self, paths: Set<[Text]>) -> List<Id> {
-  claim every path: CodePath {
-    every id: Id {
-      if paths.has(path) and @lists_under(path, id) { result.has(id) }
-    }
-  }
-
-  var found = List<Id>()
-  for path in paths {
-    for id in @lists.get(path) else continue { found.push(id) }
-  }
-
-  found
-}
-
-// Returns how many ids `find` would, without visiting them.
+// Returns how many ids are listed under these paths, once for each, without visiting them.
 pub fn Postings.count(self, paths: Set<[Text]>) -> Int {
   paths.keys().sum(path => @lists.get(path)?.size else 0)
 }
