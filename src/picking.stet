@@ -24,7 +24,7 @@ pub fn pick(
 
   catalog.refresh(now)
   missed = find_missed(request, index, catalog, is_ruled_out)
-  picks = keep_first(request.limit, catalog, missed)
+  picks = picks_within_limit(request.limit, catalog, missed)
   prove every place, tender in catalog.tenders {
     every supplier: Supplier {
       every ahead: List<Size> {
@@ -82,7 +82,7 @@ fn find_missed(
 ) -> Missed {
   claim every place, _ in result { place < catalog.tenders.size }
   claim every supplier: Supplier {
-    keeps_first(
+    omits_only_crowded_out(
       catalog,
       request.limit,
       place => lists(result, place, supplier),
@@ -155,7 +155,7 @@ fn add_missed(edit missed: Missed, supplier: Supplier, places: [Size]) {
 }
 
 // Puts the tenders in order, and leaves each supplier their first `limit`.
-fn keep_first(limit: Limit?, catalog: Catalog, missed: Missed) -> List<Pick> {
+fn picks_within_limit(limit: Limit?, catalog: Catalog, missed: Missed) -> List<Pick> {
   proved require every place, _ in missed { place < catalog.tenders.size }
   claim are_first_missed(result, limit, catalog, (tender, supplier) => {
     any place, other in catalog.tenders { other.id == tender.id and lists(missed, place, supplier) }

@@ -49,7 +49,7 @@ fn search(
   proved require are_sorted(sorted, catalog, request) and catalog.covers(shelves, interest)
   claim every place in result { place < catalog.tenders.size }
   claim if request.limit is some(most) { result.size <= most }
-  claim keeps_first(
+  claim omits_only_crowded_out(
     catalog,
     request.limit,
     place => result.has(place),
@@ -58,7 +58,7 @@ fn search(
 
   var found = List<Size>()
   for at, shelf in shelves {
-    invariant keeps_first(
+    invariant omits_only_crowded_out(
       catalog,
       request.limit,
       place => found.has(place),

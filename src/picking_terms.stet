@@ -88,7 +88,7 @@ spec fn crowds_out(catalog: Catalog, ahead: [Size], limit: Limit?, place: Int) -
 }
 
 // Says that only missed tenders are kept, and that any which isn't is crowded out by some that are.
-spec fn keeps_first(
+spec fn omits_only_crowded_out(
   catalog: Catalog,
   limit: Limit?,
   is_kept: fn(Size) -> Bool,
