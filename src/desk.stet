@@ -36,7 +36,7 @@ pub shared port Desk = State {
   take_job,
   try_call,
   time_to_next_call,
-  counts_as_refusal,
+  takes_500_as_refusal,
   finish,
   retry_later,
   refused_count,
@@ -287,8 +287,8 @@ pub fn State.try_call(edit self) -> Bool {
 
 pub fn State.time_to_next_call(self) -> Duration { @pace.next_call - Clock.monotonic() }
 
-pub fn State.counts_as_refusal(self, errand: Errand, failure: Failure) -> Bool {
-  @outbox.counts_as_refusal(errand, failure)
+pub fn State.takes_500_as_refusal(self, errand: Errand) -> Bool {
+  @outbox.takes_500_as_refusal(errand)
 }
 
 pub fn State.finish(edit self, errand: Errand, outcome: Outcome) fails error.Error {

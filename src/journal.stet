@@ -45,7 +45,7 @@ fn Entry.notice_begun(self, ledger: Ledger, errand: Errand) -> Notice? {
     }
 
   is_short = self is :began_short(_) | :began_still_canceled(_, true)
-  has_old_wording = self is :began(_) | :began_short(_) and not ledger.is_sending(errand)
+  has_old_wording = self is not :began_still_canceled(_, _) and not ledger.is_sending(errand)
   notice = try if is_short { ledger.short_notice(errand) } else { ledger.owed_notice(errand) }
   if has_old_wording { notice.in_old_wording() } else { notice }
 }

@@ -332,21 +332,20 @@ pub fn Outbox.retry_later(
   @retries.delay(errand, failure, now)
 }
 
-// Returns whether a failure that has just come counts as a refusal. If none did, a letter that
-// always gets 500 would keep the supplier from a cancellation or a new deadline.
-pub fn Outbox.counts_as_refusal(self, errand: Errand, failure: Failure) -> Bool {
+// Returns whether the 500 that the errand's letter has just had counts as a refusal. If none did, a
+// letter that always gets 500 would keep the supplier from a cancellation or a new deadline.
+pub fn Outbox.takes_500_as_refusal(self, errand: Errand) -> Bool {
   spec versions = @ledger.dossiers[errand.tender].versions
   spec latest = versions[versions.size - 1]
   claim result
-    == (failure.cause is :error_500
-      and @retries.errors_so_far(errand) >= 4
+    == (@retries.errors_so_far(errand) + 1 >= 5
       and @ledger.contact(errand) is some(contact)
       and not contact.notice.is_short
       and contact.told is some(at)
       and (versions[at].status != latest.status or versions[at].deadline != latest.deadline))
 
   dossier = @ledger.dossiers[errand.tender]
-  @retries.errors_ending_with(failure, errand) >= errors_for_refusal
+  @retries.errors_with_new_500(errand) >= errors_for_refusal
     and not dossier.contacts[errand.supplier].notice.is_short
     and dossier.is_misled(errand.supplier)
 }

@@ -34,9 +34,8 @@ pub spec fn Retries.errors_so_far(self, errand: Errand) -> Int {
   @histories.get(errand)?.errors_in_a_row else 0
 }
 
-// Returns how many 500s in a row the errand's letter has had, counting a failure that's just come.
-pub fn Retries.errors_ending_with(self, failure: Failure, errand: Errand) -> Int {
-  if failure.cause is not :error_500 { return 0 }
+// Returns that count with one more, for a 500 that has just come and has yet to be noted.
+pub fn Retries.errors_with_new_500(self, errand: Errand) -> Int {
   (@histories.get(errand)?.errors_in_a_row else 0) + 1
 }
 
@@ -65,7 +64,8 @@ pub fn Retries.delay(edit self, errand: Errand, failure: Failure, now: Monotonic
     some(last) => min(last * 2, max_delay)
   }
 
-  @histories[errand] = History { delay, errors_in_a_row: @errors_ending_with(failure, errand) }
+  errors_in_a_row = if failure.cause is :error_500 { @errors_with_new_500(errand) } else { 0 }
+  @histories[errand] = History { delay, errors_in_a_row }
   @delayed.add(errand, now + delay)
   delay
 }

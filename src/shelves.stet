@@ -98,12 +98,22 @@ pub fn Shelves.ids_on(self, shelf: Shelf) -> List<Id> {
 pub spec fn Shelves.lists_match(self, id: Id, categories: [Code], regions: [Code]) -> Bool {
   any its_categories: List<Code> {
     any its_regions: List<Code> {
-      @lists(id, its_categories, its_regions) and match @stock {
-        :interests =>
-          code.accepts(its_categories, categories) and code.overlap(its_regions, regions)
-        :tenders => code.accepts(categories, its_categories) and code.overlap(regions, its_regions)
-      }
+      @lists(id, its_categories, its_regions)
+        and @stock.matches(its_categories, its_regions, categories, regions)
     }
+  }
+}
+
+spec fn Stock.matches(
+  self,
+  its_categories: [Code],
+  its_regions: [Code],
+  categories: [Code],
+  regions: [Code],
+) -> Bool {
+  match self {
+    :interests => code.accepts(its_categories, categories) and code.overlap(its_regions, regions)
+    :tenders => code.accepts(categories, its_categories) and code.overlap(regions, its_regions)
   }
 }
 
@@ -116,32 +126,34 @@ pub fn Shelves.to_search(self, categories: [Code], regions: [Code]) -> List<Shel
     }
   }
 
-  prove every other: List<Code> {
-    meets(categories, other)
-      and meets(other, categories)
-      and meets(regions, other)
-      and meets(other, regions)
-  } by {
-    postings.accepted_is_below(categories, other)
-    postings.accepted_is_below(other, categories)
-    postings.accepted_is_below(regions, other)
-    postings.accepted_is_below(other, regions)
-  }
-
   paths = @stock.paths_to_search(categories)
   broader = paths_above(regions)
   same = paths_of(regions)
+  prove every id: Id {
+    every its_categories: List<Code> {
+      every its_regions: List<Code> {
+        if @lists(id, its_categories, its_regions)
+            and @stock.matches(its_categories, its_regions, categories, regions) {
+          (any path: CodePath { paths.has(path) and @by_category.lists_under(path, id) })
+            and any path: CodePath {
+              (broader.has(path) and @by_region.lists_under(path, id))
+                or (same.has(path) and @by_outer_region.lists_under(path, id))
+            }
+        }
+      }
+    }
+  } by {
+    postings.accepted_is_below(categories, its_categories)
+    postings.accepted_is_below(its_categories, categories)
+    postings.accepted_is_below(regions, its_regions)
+    postings.accepted_is_below(its_regions, regions)
+  }
+
   if @by_category.count(paths) <= @by_region.count(broader) + @by_outer_region.count(same) {
     in_use(:category, @by_category, paths)
   } else {
     in_use(:region, @by_region, broader) + in_use(:outer_region, @by_outer_region, same)
   }
-}
-
-// Says that if the wanted codes accept those offered, one of their paths is above those offered.
-spec fn meets(wanted: [Code], offered: [Code]) -> Bool {
-  not code.accepts(wanted, offered)
-    or any path: CodePath { is_path_of(path, wanted) and is_above(path, offered) }
 }
 
 // Returns the shelves at these paths, apart from the empty ones.

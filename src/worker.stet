@@ -208,7 +208,7 @@ fn deliver(service: MailService, job: Job) {
       :refused => reply.verdict is :refused
         or (reply.verdict is :try_again(failure)
           and failure.cause is :error_500
-          and last Desk.counts_as_refusal(job.errand, failure) returned true)
+          and last Desk.takes_500_as_refusal(job.errand) returned true)
     }
   }
 
@@ -227,7 +227,7 @@ fn deliver(service: MailService, job: Job) {
       Console.line("{label(job)} sent")
     }
     :refused => finish_as_refused(job, reply)
-    :try_again(failure) if Desk.counts_as_refusal(job.errand, failure) =>
+    :try_again(failure) if failure.cause is :error_500 and Desk.takes_500_as_refusal(job.errand) =>
       finish_as_refused(job, reply)
     :try_again(failure) => {
       delay = Desk.retry_later(job.errand, failure)
