@@ -65,7 +65,8 @@ pub fn Index.matches(self, tender: Tender) -> Set<Supplier> {
   suppliers
 }
 
-fn Index.candidates(self, tender: Tender) -> List<InterestId> {
+// The ids are borrowed, as copying them would take a quarter of the time that matching does.
+fn Index.candidates(self, tender: Tender) -> List<read InterestId> {
   claim every id, interest in @interests {
     if code.accepts(interest.categories, tender.categories)
         and code.overlap(interest.regions, tender.regions) {
@@ -73,5 +74,15 @@ fn Index.candidates(self, tender: Tender) -> List<InterestId> {
     }
   }
 
-  @shelves.to_search(tender.categories, tender.regions).flat_map(shelf => @shelves.ids_on(shelf))
+  shelves = @shelves.to_search(tender.categories, tender.regions)
+  var ids = List<read InterestId>()
+  for at, shelf in shelves {
+    invariant every id: InterestId {
+      if any done in shelves[..at] { @shelves.is_on(done, id) } { ids.has(id) }
+    }
+
+    for id in @shelves.get(shelf) else continue { ids.push(id) }
+  }
+
+  ids
 }

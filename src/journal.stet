@@ -45,9 +45,11 @@ fn Entry.notice_begun(self, ledger: Ledger, errand: Errand) -> Notice? {
     }
 
   is_short = self is :began_short(_) | :began_still_canceled(_, true)
-  has_old_wording = self is not :began_still_canceled(_, _) and not ledger.is_sending(errand)
   notice = try if is_short { ledger.short_notice(errand) } else { ledger.owed_notice(errand) }
-  if has_old_wording { notice.in_old_wording() } else { notice }
+  needs_old_wording = notice.says_still_canceled
+    and self is not :began_still_canceled(_, _)
+    and not ledger.is_sending(errand)
+  if needs_old_wording { notice.in_old_wording() } else { notice }
 }
 
 pub data Recovered { index: Index, ledger: Ledger }

@@ -46,13 +46,10 @@ pub fn Postings.remove(edit self, id: Id, paths: Set<[Text]>) {
   }
 }
 
-pub fn Postings.has(self, path: [Text]) -> Bool { @lists.has(path) }
+pub fn Postings.under(self, path: [Text]) -> read Set<Id>? {
+  from self
 
-pub fn Postings.under(self, path: [Text]) -> List<Id> {
-  claim result.all_distinct(id => id)
-  claim every id: Id { result.has(id) == @lists_under(path, id) }
-
-  (@lists.get(path) else return []).keys()
+  @lists.get(path)
 }
 
 // Returns how many ids are listed under these paths, once for each, without visiting them.

@@ -83,15 +83,23 @@ pub fn Shelves.remove(edit self, id: Id, categories: [Code], regions: [Code]) {
   @by_outer_region.remove(id, outer_paths(regions))
 }
 
-pub fn Shelves.ids_on(self, shelf: Shelf) -> List<Id> {
-  claim result.all_distinct(id => id)
-  claim every id: Id { result.has(id) == @is_on(shelf, id) }
+// Returns none if the shelf is empty.
+pub fn Shelves.get(self, shelf: Shelf) -> read Set<Id>? {
+  from self
+  claim every id: Id { (result is some(ids) and ids.has(id)) == @is_on(shelf, id) }
 
   match shelf.side {
     :category => @by_category.under(shelf.path)
     :region => @by_region.under(shelf.path)
     :outer_region => @by_outer_region.under(shelf.path)
   }
+}
+
+pub fn Shelves.ids_on(self, shelf: Shelf) -> List<Id> {
+  claim result.all_distinct(id => id)
+  claim every id: Id { result.has(id) == @is_on(shelf, id) }
+
+  (@get(shelf) else return []).keys()
 }
 
 // Says that the id is listed with categories and regions that match these.
@@ -172,7 +180,7 @@ fn in_use<Id: Key + Copy + Owned>(
 
   var found = List<Shelf>()
   for path in paths {
-    if postings.has(path) { found.push(Shelf { side, path }) }
+    if postings.under(path) is not none { found.push(Shelf { side, path }) }
   }
 
   found
