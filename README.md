@@ -275,7 +275,7 @@ Only tested, as well as the above:
 - Signals, exit codes, how retry delays grow, and what's done for each reply other than 2xx.
 - That no notice is lost, doubled or out of order, with the whole program simulated under kills, power
   cuts, a failing disk, and lost or late replies, and against a plain model across restarts
-  (src/scenes.tests).
+  (src/scenes/).
 - The built program against a plain scan of 20,000 interests, with a kill, and on very long fields
   (test/large.py), the time that requests and declines take (test/large_requests.py), and the time and
   memory of a request with a small `limit` (test/small_limits.py).
