@@ -4,6 +4,17 @@ import server/scenarios { Checkpoint, FakeResponse, PeerRequest, Peers }
 
 pub data Mail { to: Text, tender: Text, version: Int, kind: Text, subject: Text, text: Text }
 
+fn Mail.of(request: PeerRequest) -> Mail {
+  Mail {
+    to: request.text_at("to").cut('@').0,
+    tender: request.text_at("tender"),
+    version: request.int_at("version"),
+    kind: request.text_at("kind"),
+    subject: request.text_at("subject"),
+    text: request.text_at("text"),
+  }
+}
+
 pub fn Mail.is_short(self) -> Bool { @text.contains("The other details couldn't be sent.") }
 
 pub shared type FakeMail {
@@ -30,58 +41,61 @@ pub shared type FakeMail {
 pub FakeMail is Peers {
   fn respond(edit self, request: PeerRequest) -> FakeResponse {
     expect request.route == ["POST"] and request.header("authorization") == "Bearer secret"
+    mail = Mail.of(request)
     @call_times.push(request.at)
-    mail = Mail {
-      to: request.text_at("to").cut('@').0,
-      tender: request.text_at("tender"),
-      version: request.int_at("version"),
-      kind: request.text_at("kind"),
-      subject: request.text_at("subject"),
-      text: request.text_at("text"),
-    }
-
     @tried.push(mail)
-    is_too_large = @limits_size and request.body.size > 10_000
-    if (if is_too_large { @size_status } else { @statuses.get(mail.to) }) is some(status) {
-      if status is 400 | 403 | 413 | 422 { @refused.add((mail.to, mail.tender)) }
-      return FakeResponse { status }
-    }
-
-    if edit @failures.get(mail.to) is some(left) and left > 0 {
-      left -= 1
-      return FakeResponse { status: 500 }
-    }
-
-    if @busy_calls > 0 {
-      @busy_calls -= 1
-      return FakeResponse { status: 429, headers: [("retry-after", "60")] }
-    }
+    if @turn_away(mail, request.body.size) is some(response) { return response }
 
     if @keys.add(request.header("idempotency-key") else panic("every call has a key")) {
-      // Nobody gets an older version after a newer, nor one twice, unless the first was short, or
-      // was delivered in spite of the 500s that made it count as refused.
-      earlier = @delivered.filter(other => other.to == mail.to and other.tender == mail.tender)
-      expect earlier.all(other => other.version <= mail.version and other != mail)
-      if earlier.any(
-        other => other.version == mail.version and (mail.is_short() or not other.is_short())
-      ) {
-        @refused_by_500s.add((mail.to, mail.tender))
-      }
-
-      // A first letter is whole, though after a refusal the tender may have been canceled. A later
-      // one is only whole or short after a refusal.
-      was_refused = @refused.has((mail.to, mail.tender))
-      if earlier.is_empty() {
-        expect mail.kind == "whole" or (was_refused and mail.kind == "cancellation")
-        expect not mail.is_short()
-      } else if (mail.kind == "whole" or mail.is_short()) and not was_refused {
-        @refused_by_500s.add((mail.to, mail.tender))
-      }
-
+      @check_delivery(mail)
       @delivered.push(mail)
     }
 
     FakeResponse { status: 202, delay_ms: @delay_ms }
+  }
+}
+
+// Returns the reply that the scene has asked for, or none if the letter is to be taken.
+fn FakeMail.turn_away(edit self, mail: Mail, body_size: Size) -> FakeResponse? {
+  is_too_large = @limits_size and body_size > 10_000
+  if (if is_too_large { @size_status } else { @statuses.get(mail.to) }) is some(status) {
+    if status is 400 | 403 | 413 | 422 { @refused.add((mail.to, mail.tender)) }
+    return FakeResponse { status }
+  }
+
+  if edit @failures.get(mail.to) is some(left) and left > 0 {
+    left -= 1
+    return FakeResponse { status: 500 }
+  }
+
+  if @busy_calls > 0 {
+    @busy_calls -= 1
+    return FakeResponse { status: 429, headers: [("retry-after", "60")] }
+  }
+
+  none
+}
+
+// Checks a letter against the earlier ones for its supplier and tender.
+fn FakeMail.check_delivery(edit self, mail: Mail) {
+  // Nobody gets an older version after a newer, nor one twice, unless the first was short, or was
+  // delivered in spite of the 500s that made it count as refused.
+  earlier = @delivered.filter(other => other.to == mail.to and other.tender == mail.tender)
+  expect earlier.all(other => other.version <= mail.version and other != mail)
+  if earlier.any(
+    other => other.version == mail.version and (mail.is_short() or not other.is_short())
+  ) {
+    @refused_by_500s.add((mail.to, mail.tender))
+  }
+
+  // A first letter is whole, though after a refusal the tender may have been canceled. A later one
+  // is only whole or short after a refusal.
+  was_refused = @refused.has((mail.to, mail.tender))
+  if earlier.is_empty() {
+    expect mail.kind == "whole" or (was_refused and mail.kind == "cancellation")
+    expect not mail.is_short()
+  } else if (mail.kind == "whole" or mail.is_short()) and not was_refused {
+    @refused_by_500s.add((mail.to, mail.tender))
   }
 }
 
