@@ -198,7 +198,7 @@ fn World.send(edit self) -> Bool {
   // Nobody's first notice is of a tender that doesn't match.
   if @begun.add(errand) { expect @matches[errand.tender].has(errand.supplier) }
 
-  // After a decline, the only letters that begin are those that rule 2 calls for.
+  // After a decline, the only letters that begin are those with a cancellation or a new deadline.
   if not @under_way.has(errand) {
     expect not @declined.has(errand) or @needs_warning(errand)
     @under_way[errand] = @published[errand.tender]
@@ -311,7 +311,7 @@ test "whatever happens, each supplier hears in order and ends up knowing the tru
 }
 
 // Steps in no order seldom get a supplier through several versions.
-test "the same when each amendment overtakes a call" (
+test "each supplier ends up knowing the truth when each amendment overtakes a call" (
   rounds: List<(Terms, Set<Person>, u8, Ending, Step)>,
 ) {
   check_story(rounds.flat_map(((terms, people, which, ending, extra)) => {
@@ -319,8 +319,8 @@ test "the same when each amendment overtakes a call" (
   }))
 }
 
-// Nor do they often have a retry fail while other retries and first tries wait.
-test "the same when calls overlap and most are retried" (
+// Steps in no order seldom have a retry fail while other retries and first tries wait.
+test "each supplier ends up knowing the truth when calls overlap and most are retried" (
   rounds: List<(Lot, Terms, Set<Person>, List<(u8, Ending)>)>,
 ) {
   check_story(rounds.flat_map(((lot, terms, people, endings)) => {
@@ -333,8 +333,10 @@ test "the same when calls overlap and most are retried" (
   }))
 }
 
-// Nor do they often pause one address again and again.
-test "the same when most calls are paused" (rounds: List<(Lot, Terms, List<(Ending?, Step?)>)>) {
+// Steps in no order seldom pause one address again and again.
+test "each supplier ends up knowing the truth when most calls are paused" (
+  rounds: List<(Lot, Terms, List<(Ending?, Step?)>)>,
+) {
   check_story(rounds.flat_map(((lot, terms, calls)) => {
     var steps: List<Step> = [:publish(lot, terms, Set.of(Person.all))]
     for (ending, extra) in calls {
@@ -346,7 +348,7 @@ test "the same when most calls are paused" (rounds: List<(Lot, Terms, List<(Endi
   }))
 }
 
-test "the same when someone who was told declines in the middle of it" (
+test "someone who was told and declines midway still gets each cancellation and new deadline" (
   rounds: List<(Terms, Ending, Ending, Step)>,
   decline_at: u8,
 ) {

@@ -19,7 +19,7 @@ fn Edition.status(self) -> Status {
   if @is_canceled == true { :canceled } else { :open }
 }
 
-// The model, which goes through the ticket's rules for one supplier.
+// The model, which goes through README.md's rules for catching up, for one supplier.
 fn plain_picks(
   person: Person,
   terms: Terms,
@@ -93,7 +93,7 @@ test "a request picks what a plain model does" (
 }
 
 // Otherwise few suppliers have enough matches to reach a limit.
-test "the same when every interest matches every tender" (
+test "a request picks what a plain model does when every interest matches every tender" (
   people: List<Person>,
   editions: Map<Lot, Edition>,
   terms: Terms,

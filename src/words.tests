@@ -131,7 +131,7 @@ test "a phrase is found just where its words come in a row" (
 type Endings = List<Ending> where 1 <= it.size <= 3
 
 // With only one word, the phrase nearly fits at every place.
-test "the same when only the signs differ" (
+test "a phrase is found just where its words come in a row, when only their signs differ" (
   title: List<Ending>,
   description: List<Ending>,
   phrase: Endings,

@@ -19,7 +19,7 @@ test "a letter that keeps failing doesn't hold up the others" {
   })
 }
 
-test "nor do failing letters when calls are further apart than the longest retry delay" {
+test "failing letters don't hold up the others when calls are further apart than any retry delay" {
   with_worker(() => {
     for name in each("ann", "ann bo").words() { Peers.statuses[name] = 500 }
     worker = start_command("{run} --rate 100 --per 24h")
