@@ -1,16 +1,9 @@
 // These tests give the program feeds that are written out as a user would write them. The lines
 // that other tests build have every field, in the program's own spelling.
-import server/scenarios { CommandResult, run_command }
-import ./main
+import server/scenarios
+import ./tool { run_tool }
 
 with scenarios
-
-fn run_feed(command: Str, input: Str) -> CommandResult {
-  var ended = CommandResult {}
-  scenarios.run(main.main, autostart: false, () => { ended = run_command(command, input: input) })
-
-  ended
-}
 
 test "an interest is replaced or removed by its exact name, and its address in any case" {
   feed: List<Text> = [
@@ -29,7 +22,7 @@ test "an interest is replaced or removed by its exact name, and its address in a
     `{"type":"tender","id":"T-6","version":1,"title":"Repairs","deadline":"2091-05-01T12:00:00Z","categories":["goods"]}`,
   ]
 
-  ended = run_feed("match", feed.join("\n") + "\n")
+  ended = run_tool("match", feed.join("\n") + "\n")
   expect ended.exit_code == 0
   expect ended.stdout.lines() == [
     `{"tender":"T-1","version":1,"suppliers":["ann@example.com","bo@example.com"]}`,
@@ -55,7 +48,7 @@ test "a value range includes its ends, and a tender with no value is in every ra
     `{"type":"tender","id":"T-5","version":1,"title":"Repairs","deadline":"2020-01-01T00:00:00Z","value":100}`,
   ]
 
-  ended = run_feed("match", feed.join("\n") + "\n")
+  ended = run_tool("match", feed.join("\n") + "\n")
   expect ended.exit_code == 0
   expect ended.stdout.lines() == [
     `{"tender":"T-1","version":1,"suppliers":["bo@example.com"]}`,
@@ -83,7 +76,7 @@ test "an excluded phrase is found across a full stop, but not across fields or i
       + `of a school","deadline":"2091-05-01T12:00:00Z"}`,
   ]
 
-  ended = run_feed("match", feed.join("\n") + "\n")
+  ended = run_tool("match", feed.join("\n") + "\n")
   expect ended.exit_code == 0
   expect ended.stdout.lines() == [
     `{"tender":"T-1","version":1,"suppliers":["ann@example.com","bo@example.com","cy@example.com"]}`,
@@ -104,7 +97,7 @@ test "codes ignore spaces and case, but a Turkish İ is not an i" {
     `{"type":"tender","id":"T-2","version":1,"title":"Repairs","deadline":"2091-05-01T12:00:00Z","categories":["works/road"],"regions":["tr/İstanbul"]}`,
   ]
 
-  ended = run_feed("match", feed.join("\n") + "\n")
+  ended = run_tool("match", feed.join("\n") + "\n")
   expect ended.exit_code == 0
   expect ended.stdout.lines() == [
     `{"tender":"T-1","version":1,"suppliers":["ann@example.com","bo@example.com"]}`,
@@ -127,7 +120,7 @@ test "invalid lines are skipped, in a feed with CR LF endings and none after its
     `{"type":"tender","id":"T-6","version":1,"title":"Repairs","deadline":"2091-05-01T12:00:00Z","categories":["works"]}`,
   ]
 
-  ended = run_feed("match", feed.join("\r\n"))
+  ended = run_tool("match", feed.join("\r\n"))
   expect ended.exit_code == 1 and ended.stderr.contains("invalid")
   expect ended.stdout.lines() == [
     `{"tender":"T-5","version":1,"suppliers":[]}`,
@@ -141,6 +134,6 @@ test "a run with no senders is refused before it reads the feed" {
     `{"type":"tender","id":"T-1","version":1,"title":"Repairs","deadline":"2091-05-01T12:00:00Z"}`,
   ]
 
-  ended = run_feed("run --data data --senders 0", feed.join("\n") + "\n")
+  ended = run_tool("run --data data --senders 0", feed.join("\n") + "\n")
   expect ended.exit_code == 2 and ended.stdout == "" and ended.stderr.contains("senders")
 }

@@ -1,6 +1,9 @@
 // These tests run the real main on a simulated machine.
 import server/scenarios { CommandResult, run_command, start_command, wait }
-import ./samples { bridge, codes, interest_line, removal_line, tender_line }
+import ./interest { Interest }
+import ./samples {
+  anything, bridge, codes, feed_line, interest_line, phrase, removal_line, tender_line,
+}
 import ./tender { Tender }
 
 fn with_tool(scene: fn()) { scenarios.run(main, autostart: false, scene) }
@@ -71,19 +74,28 @@ test "a run with no mail service is refused" with scenarios {
   })
 }
 
-// Each interest is a supplier's name and their criteria. Each case is a tender's terms, and the
-// names that match it.
-fn expect_matches(interests: [(Str, Str)], cases: [(Str, Str)]) {
-  var input = "", expected = ""
-  for (name, criteria) in interests {
-    input.add(`{"type":"interest","name":"main","supplier":"` + name + `@example.com",`)
-    input.add("{criteria}\}\n")
-  }
+fn excluding(name: Str, phrases: [Str]) -> Interest {
+  Interest { ..anything(name), excluded_words: phrases.map(text => phrase(text)) }
+}
 
-  for at, (terms, names) in cases {
+fn within(name: Str, region: Str) -> Interest {
+  Interest { ..anything(name), regions: codes(region) }
+}
+
+fn titled(title: Str) -> Tender {
+  Tender { id: "T", version: 1, title, deadline: bridge().deadline }
+}
+
+fn road_works(regions: Str, categories: Str = "") -> Tender {
+  Tender { ..titled("Road works"), categories: codes(categories), regions: codes(regions) }
+}
+
+// Each case is a tender, and the names of those who match it.
+fn expect_matches(interests: [Interest], cases: [(Tender, Str)]) {
+  var input = interests.map(interest => feed_line(:interest(interest))).join(""), expected = ""
+  for at, (tender, names) in cases {
     id = "T-{at + 1}"
-    input.add(`{"type":"tender","version":1,"deadline":"2031-05-01T12:00:00Z","id":"` + id)
-    input.add("\",{terms}\}\n")
+    input.add(tender_line(Tender { ..tender, id }))
     addresses = names.words().map(name => "\"{name}@example.com\"").join(",")
     expected.add(`{"tender":"` + id + `","version":1,"suppliers":[` + addresses + "]\}\n")
   }
@@ -94,70 +106,67 @@ fn expect_matches(interests: [(Str, Str)], cases: [(Str, Str)]) {
 }
 
 test "an excluded word's signs have to be the same in the tender" with scenarios {
-  interests: [(Str, Str)] = [
-    ("ann", `"excluded_words":["C++"]`),
-    ("bo", `"excluded_words":["C#"]`),
-    ("cy", `"excluded_words":["C"]`),
+  interests: List<Interest> = [
+    excluding("ann", ["C++"]),
+    excluding("bo", ["C#"]),
+    excluding("cy", ["C"]),
   ]
 
   expect_matches(interests, [
-    (`"title":"Block C roof"`, "ann bo"),
-    (`"title":"C# developers"`, "ann"),
-    (`"title":"Training in c++17"`, "bo"),
-    (`"title":"Grade C+ glass"`, "ann bo"),
-    (`"title":"Software","description":"Written in C#/C++."`, ""),
-    (`"title":"ABC++ licences"`, "ann bo cy"),
+    (titled("Block C roof"), "ann bo"),
+    (titled("C# developers"), "ann"),
+    (titled("Training in c++17"), "bo"),
+    (titled("Grade C+ glass"), "ann bo"),
+    (Tender { ..titled("Software"), description: "Written in C#/C++." }, ""),
+    (titled("ABC++ licences"), "ann bo cy"),
   ])
 }
 
 test "signs count in a phrase, and other symbols don't" with scenarios {
-  interests: [(Str, Str)] = [
-    ("ann", `"excluded_words":["C++ developers"]`),
-    ("bo", `"excluded_words":["asbestos","R&D"]`),
+  interests: List<Interest> = [
+    excluding("ann", ["C++ developers"]),
+    excluding("bo", ["asbestos", "R&D"]),
   ]
 
   expect_matches(interests, [
-    (`"title":"Senior C++ developers"`, "bo"),
-    (`"title":"C developers"`, "ann bo"),
-    (`"title":"C ++ developers"`, "ann bo"),
-    (`"title":"C++ training"`, "ann bo"),
-    (`"title":"Remove asbestos+lead"`, "ann"),
-    (`"title":"R & D services"`, "ann"),
+    (titled("Senior C++ developers"), "bo"),
+    (titled("C developers"), "ann bo"),
+    (titled("C ++ developers"), "ann bo"),
+    (titled("C++ training"), "ann bo"),
+    (titled("Remove asbestos+lead"), "ann"),
+    (titled("R & D services"), "ann"),
   ])
 }
 
 test "regions nest both ways, and neighbors don't match" with scenarios {
-  interests: [(Str, Str)] = [
-    ("ann", `"regions":["uk/wales"]`),
-    ("bo", `"regions":["uk/scotland"]`),
-    ("cy", `"regions":["fr"]`),
-    ("di", `"regions":["uk"]`),
+  interests: List<Interest> = [
+    within("ann", "uk/wales"),
+    within("bo", "uk/scotland"),
+    within("cy", "fr"),
+    within("di", "uk"),
   ]
 
   expect_matches(interests, [
-    (`"title":"Road works","regions":["UK"]`, "ann bo di"),
-    (`"title":"Road works","regions":["uk/wales/conwy"]`, "ann di"),
-    (`"title":"Road works"`, "ann bo cy di"),
-    (`"title":"Road works","regions":["uk/wal"]`, "di"),
-    (`"title":"Road works","regions":["fr/paris","uk/scotland"]`, "bo cy di"),
+    (road_works("UK"), "ann bo di"),
+    (road_works("uk/wales/conwy"), "ann di"),
+    (road_works(""), "ann bo cy di"),
+    (road_works("uk/wal"), "di"),
+    (road_works("fr/paris uk/scotland"), "bo cy di"),
   ])
 }
 
 test "categories nest one way, and regions both ways at any depth" with scenarios {
-  interests: [(Str, Str)] = [
-    ("ann", `"categories":["works/roads"],"regions":["uk/wales"],"max_value":1000`),
-    ("bo", `"regions":["a/b/c/d/e/f/g/h/i/j"]`),
+  interests: List<Interest> = [
+    Interest { ..within("ann", "uk/wales"), categories: codes("works/roads"), max_value: 1000 },
+    within("bo", "a/b/c/d/e/f/g/h/i/j"),
   ]
 
   expect_matches(interests, [
-    (
-      `"title":"Road works","categories":["works/roads/bridges"],"regions":["uk"],"value":1000`,
-      "ann",
-    ),
-    (`"title":"Road works","categories":["works"],"regions":["uk"]`, ""),
-    (`"title":"Road works"`, "bo"),
-    (`"title":"Road works","categories":["works/roads"],"regions":["uk"],"value":1000.01`, ""),
-    (`"title":"Road works","regions":["a/b/c/d/e/f/g/h/i"]`, "bo"),
-    (`"title":"Road works","regions":["a/b/c/d/e/f/g/h/x"]`, ""),
+    (Tender { ..road_works("uk", "works/roads/bridges"), value: 1000 }, "ann"),
+    (road_works("uk", "works"), ""),
+    (road_works(""), "bo"),
+    (Tender { ..road_works("uk", "works/roads"), value: 1000.01 }, ""),
+    (road_works("a/b/c/d/e/f/g/h/i"), "bo"),
+    (road_works("a/b/c/d/e/f/g/h/x"), ""),
   ])
 }

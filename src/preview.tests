@@ -1,43 +1,31 @@
 // These tests run `match` on feeds with catch-up requests and declines.
-import server/scenarios { CommandResult, run_command }
-import ./main
-import ./samples { decline_line, interest_line, removal_line }
+import server/scenarios { CommandResult }
+import ./interest { Interest }
+import ./samples {
+  anything, codes, decline_line, feed_line, interest_line, noon, phrase, removal_line, request_line,
+  tender_line,
+}
+import ./tender { Tender }
+import ./tool { run_tool }
 
 with scenarios
 
-fn run_match(lines: [Text]) -> CommandResult {
-  var ended = CommandResult {}
-  scenarios.run(main.main, autostart: false, () => {
-    ended = run_command("match", input: lines.join(""))
-  })
+fn run_match(lines: [Text]) -> CommandResult { run_tool("match", lines.join("")) }
 
-  ended
+fn repairs(
+  id: Str,
+  version: tender.Version,
+  categories: Str = "works/roads",
+  deadline: Str = "2091-05-01",
+) -> Tender {
+  Tender { id, version, title: "Repairs", categories: codes(categories), deadline: noon(deadline) }
 }
 
-fn tender(id: Str, version: Int, category: Str, deadline: Str, more: Str = "") -> Text {
-  time = if deadline.contains("T") { copy deadline } else { "{deadline}T12:00:00Z" }
-  `{"type":"tender","title":"Repairs","id":"`
-    + id
-    + `","version":`
-    + "{version}"
-    + `,"categories":["`
-    + category
-    + `"],"deadline":"`
-    + time
-    + `"`
-    + more
-    + "\}\n"
-}
+fn any_tender(name: Str) -> Text { feed_line(:interest(anything(name))) }
 
-fn interest(name: Str, fields: Str) -> Text {
-  `{"type":"interest","name":"main","supplier":"` + name + `@example.com",` + fields + "\}\n"
+fn in_wales(id: Str, deadline: Str) -> Tender {
+  Tender { ..repairs(id, 1, "works", deadline), value: 500, regions: codes("uk/wales") }
 }
-
-fn catch_up(id: Str, fields: Str = "") -> Text {
-  `{"type":"catch_up","id":"` + id + `"` + fields + "\}\n"
-}
-
-const for_ann = `,"supplier":"ann@example.com"`
 
 // Each row is a request's id or a dash, a tender's id and version, and the suppliers' names.
 fn output(rows: Str) -> Text {
@@ -53,19 +41,23 @@ fn output(rows: Str) -> Text {
 
 test "a request lists the open tenders that a supplier missed, nearest first and only once" {
   ended = run_match([
-    tender("T-1", 1, "works/roads", "2091-05-01"),
-    tender("T-2", 1, "works/buildings", "2091-04-01"),
-    tender("T-3", 1, "services", "2091-03-01"),
-    tender("T-4", 1, "works", "2020-03-01"),
-    tender("T-5", 1, "works", "2091-03-01").replace("Repairs", "Remove asbestos"),
-    interest("ann", `"categories":["works"],"excluded_words":["asbestos"]`),
+    tender_line(repairs("T-1", 1, "works/roads", "2091-05-01")),
+    tender_line(repairs("T-2", 1, "works/buildings", "2091-04-01")),
+    tender_line(repairs("T-3", 1, "services", "2091-03-01")),
+    tender_line(repairs("T-4", 1, "works", "2020-03-01")),
+    tender_line(Tender { ..repairs("T-5", 1, "works", "2091-03-01"), title: "Remove asbestos" }),
+    feed_line(:interest(Interest {
+      ..anything("ann"),
+      categories: codes("works"),
+      excluded_words: [phrase("asbestos")],
+    })),
     interest_line("ann", "works/roads"),
     interest_line("bo", "works"),
-    tender("T-6", 1, "works", "2091-02-01"),
-    catch_up("C-1", for_ann),
-    catch_up("C-2", for_ann),
-    catch_up("C-3", `,"supplier":"zed@example.com"`),
-    tender("T-7", 1, "works", "2091-01-01"),
+    tender_line(repairs("T-6", 1, "works", "2091-02-01")),
+    request_line("C-1", "ann"),
+    request_line("C-2", "ann"),
+    request_line("C-3", "zed"),
+    tender_line(repairs("T-7", 1, "works", "2091-01-01")),
   ])
 
   expect ended == CommandResult {
@@ -75,23 +67,22 @@ test "a request lists the open tenders that a supplier missed, nearest first and
 }
 
 test "a request goes by the latest versions, and not by lines that run would skip or reject" {
-  canceled = `,"status":"canceled"`
   ended = run_match([
-    tender("T-1", 1, "works", "2091-01-01"),
-    tender("T-1", 2, "works", "2091-01-01", canceled),
-    tender("T-2", 1, "works", "2091-02-01"),
-    tender("T-2", 2, "services", "2091-02-01"),
-    tender("T-3", 3, "works", "2091-03-01"),
-    tender("T-3", 2, "services", "2091-03-01"),
-    tender("T-4", 1, "works", "2020-04-01"),
-    tender("T-4", 2, "works", "2091-04-01"),
-    tender("T-5", 1, "works", "2091-05-01", canceled),
-    tender("T-5", 2, "works", "2091-05-01"),
-    tender("T-6", 1, "services", "2091-06-01"),
+    tender_line(repairs("T-1", 1, "works", "2091-01-01")),
+    tender_line(Tender { ..repairs("T-1", 2, "works", "2091-01-01"), status: :canceled }),
+    tender_line(repairs("T-2", 1, "works", "2091-02-01")),
+    tender_line(repairs("T-2", 2, "services", "2091-02-01")),
+    tender_line(repairs("T-3", 3, "works", "2091-03-01")),
+    tender_line(repairs("T-3", 2, "services", "2091-03-01")),
+    tender_line(repairs("T-4", 1, "works", "2020-04-01")),
+    tender_line(repairs("T-4", 2, "works", "2091-04-01")),
+    tender_line(Tender { ..repairs("T-5", 1, "works", "2091-05-01"), status: :canceled }),
+    tender_line(repairs("T-5", 2, "works", "2091-05-01")),
+    tender_line(repairs("T-6", 1, "services", "2091-06-01")),
     interest_line("ann", "works"),
-    tender("T-6", 1, "works", "2091-06-01"),
-    tender("T-3", 3, "works", "2091-03-01"),
-    catch_up("C-1", for_ann),
+    tender_line(repairs("T-6", 1, "works", "2091-06-01")),
+    tender_line(repairs("T-3", 3, "works", "2091-03-01")),
+    request_line("C-1", "ann"),
   ])
 
   expect ended == CommandResult {
@@ -103,16 +94,22 @@ test "a request goes by the latest versions, and not by lines that run would ski
 
 test "a limit pages through the tenders that close after a time, with ties in the ids' order" {
   ended = run_match([
-    tender("T-9", 1, "works", "2091-05-01T11:00:00-01:00"),
-    tender("T-10", 1, "works", "2091-05-01T14:00:00+02:00"),
-    tender("T-2", 1, "works", "2091-04-01T12:00:01Z"),
-    tender("T-3", 1, "works", "2091-04-01"),
-    tender("T-4", 1, "works", "2091-06-01"),
-    tender("T-5", 1, "works", "2020-06-01"),
+    `{"type":"tender","id":"T-9","version":1,"title":"Repairs","categories":["works"],`
+      + `"deadline":"2091-05-01T11:00:00-01:00"}`
+      + "\n",
+    `{"type":"tender","id":"T-10","version":1,"title":"Repairs","categories":["works"],`
+      + `"deadline":"2091-05-01T14:00:00+02:00"}`
+      + "\n",
+    `{"type":"tender","id":"T-2","version":1,"title":"Repairs","categories":["works"],`
+      + `"deadline":"2091-04-01T12:00:01Z"}`
+      + "\n",
+    tender_line(repairs("T-3", 1, "works", "2091-04-01")),
+    tender_line(repairs("T-4", 1, "works", "2091-06-01")),
+    tender_line(repairs("T-5", 1, "works", "2020-06-01")),
     interest_line("ann", "works"),
-    catch_up("C-1", for_ann + `,"closes_after":"2091-04-01T12:00:00Z","limit":2`),
-    catch_up("C-2", for_ann + `,"closes_after":"2091-04-01T12:00:00Z","limit":1`),
-    catch_up("C-3", for_ann + `,"closes_after":"2019-01-01T00:00:00Z","limit":5`),
+    request_line("C-1", "ann", limit: 2, closes_after: noon("2091-04-01")),
+    request_line("C-2", "ann", limit: 1, closes_after: noon("2091-04-01")),
+    request_line("C-3", "ann", limit: 5, closes_after: noon("2019-01-01")),
   ])
 
   expect ended == CommandResult {
@@ -123,18 +120,22 @@ test "a limit pages through the tenders that close after a time, with ties in th
 
 test "in a request for everyone, each has their own limit, and an earlier version's listing counts" {
   ended = run_match([
-    interest("bo", `"categories":["works/roads"]`),
-    tender("T-1", 1, "works/roads", "2091-01-01"),
-    tender("T-1", 2, "works/buildings", "2091-01-01"),
-    tender("T-2", 1, "works/buildings", "2091-02-01"),
-    tender("T-3", 1, "works/buildings", "2091-03-01", `,"value":500`),
-    interest("cy", `"categories":["works"],"max_value":499.99`),
-    interest("bo", `"categories":["works"]`),
+    feed_line(:interest(Interest { ..anything("bo"), categories: codes("works/roads") })),
+    tender_line(repairs("T-1", 1, "works/roads", "2091-01-01")),
+    tender_line(repairs("T-1", 2, "works/buildings", "2091-01-01")),
+    tender_line(repairs("T-2", 1, "works/buildings", "2091-02-01")),
+    tender_line(Tender { ..repairs("T-3", 1, "works/buildings", "2091-03-01"), value: 500 }),
+    feed_line(:interest(Interest {
+      ..anything("cy"),
+      categories: codes("works"),
+      max_value: 499.99,
+    })),
+    feed_line(:interest(Interest { ..anything("bo"), categories: codes("works") })),
     interest_line("ann", "works"),
     interest_line("di", "works"),
     removal_line("di", "works"),
-    catch_up("C-1", `,"limit":1`),
-    catch_up("C-2"),
+    request_line("C-1", limit: 1),
+    request_line("C-2"),
   ])
 
   expect ended == CommandResult {
@@ -145,18 +146,18 @@ test "in a request for everyone, each has their own limit, and an earlier versio
 
 test "a repeated request prints nothing, and a conflicting or invalid one is reported" {
   ended = run_match([
-    tender("T-1", 1, "works", "2091-01-01"),
-    tender("T-2", 1, "works", "2091-02-01"),
-    catch_up("C-1", for_ann),
+    tender_line(repairs("T-1", 1, "works", "2091-01-01")),
+    tender_line(repairs("T-2", 1, "works", "2091-02-01")),
+    request_line("C-1", "ann"),
     interest_line("ann", "works"),
-    catch_up("C-1", `,"supplier":"ANN@example.com"`),
-    catch_up("C-1"),
-    catch_up("C-2", for_ann + `,"limit":0`),
-    catch_up(" ", for_ann),
-    catch_up("C-3", for_ann + `,"name":"main"`),
-    catch_up("C-2", for_ann + `,"limit":1`),
-    catch_up("C-2", for_ann + `,"limit":1`),
-    catch_up("T-1", for_ann),
+    `{"type":"catch_up","id":"C-1","supplier":"ANN@example.com"}` + "\n",
+    request_line("C-1"),
+    `{"type":"catch_up","id":"C-2","supplier":"ann@example.com","limit":0}` + "\n",
+    `{"type":"catch_up","id":" ","supplier":"ann@example.com"}` + "\n",
+    `{"type":"catch_up","id":"C-3","supplier":"ann@example.com","name":"main"}` + "\n",
+    request_line("C-2", "ann", limit: 1),
+    request_line("C-2", "ann", limit: 1),
+    request_line("T-1", "ann"),
   ])
 
   expect ended.exit_code == 1
@@ -166,20 +167,14 @@ test "a repeated request prints nothing, and a conflicting or invalid one is rep
 }
 
 test "other terms alone make the exit code 1, and another time zone doesn't" {
-  (terms, exit_code) = each(
-    (`,"closes_after":"2091-01-01T14:00:00+02:00"`, u8(0)),
-    (`,"closes_after":"2091-01-01T14:00:00Z"`, u8(1)),
-    (`,"closes_after":"2091-01-01T12:00:00Z","limit":1`, u8(1)),
+  (again, exit_code) = each(
+    (`{"type":"catch_up","id":"C-1","closes_after":"2091-01-01T14:00:00+02:00"}`, u8(0)),
+    (`{"type":"catch_up","id":"C-1","closes_after":"2091-01-01T14:00:00Z"}`, u8(1)),
+    (`{"type":"catch_up","id":"C-1","closes_after":"2091-01-01T12:00:00Z","limit":1}`, u8(1)),
   )
 
-  first = catch_up("C-1", `,"closes_after":"2091-01-01T12:00:00Z"`)
-  expect run_match([first, catch_up("C-1", terms)]).exit_code == exit_code
-}
-
-fn any_tender(name: Str) -> Text { interest(name, `"categories":[]`) }
-
-fn roads(id: Str, version: Int, more: Str = "") -> Text {
-  tender(id, version, "works/roads", "2091-05-01", more)
+  first = request_line("C-1", closes_after: noon("2091-01-01"))
+  expect run_match([first, again + "\n"]).exit_code == exit_code
 }
 
 test "from a decline on, the supplier isn't listed for that tender, whatever their interests" {
@@ -187,12 +182,12 @@ test "from a decline on, the supplier isn't listed for that tender, whatever the
     interest_line("ann", "works"),
     interest_line("ann", "works/roads"),
     any_tender("bo"),
-    roads("T-1", 1),
+    tender_line(repairs("T-1", 1)),
     decline_line("ann", "T-1"),
-    roads("T-1", 2, `,"value":5000`),
-    roads("T-2", 1),
+    tender_line(Tender { ..repairs("T-1", 2), value: 5000 }),
+    tender_line(repairs("T-2", 1)),
     decline_line("bo", "T-1"),
-    roads("T-1", 3, `,"value":6000`),
+    tender_line(Tender { ..repairs("T-1", 3), value: 6000 }),
   ])
 
   expect ended
@@ -207,9 +202,9 @@ test "a decline may come first or twice, and ignores the case of the address but
     decline_line("cy", "T-1"),
     any_tender("ann"),
     any_tender("bo"),
-    roads("T-1", 1),
-    roads("t-1", 1),
-    roads("T-10", 1),
+    tender_line(repairs("T-1", 1)),
+    tender_line(repairs("t-1", 1)),
+    tender_line(repairs("T-10", 1)),
   ])
 
   expect ended == CommandResult { stdout: output("- T-1 1 bo; - t-1 1 ann; - T-10 1 ann bo") }
@@ -219,13 +214,13 @@ test "a decline outlasts changes to the supplier's interests" {
   ended = run_match([
     interest_line("ann", "services"),
     any_tender("bo"),
-    roads("T-1", 1),
+    tender_line(repairs("T-1", 1)),
     decline_line("ann", "T-1"),
     removal_line("ann", "services"),
     interest_line("ann", "works"),
-    roads("T-1", 2, `,"description":"Includes drains"`),
-    catch_up("C-1", for_ann),
-    roads("T-2", 1),
+    tender_line(Tender { ..repairs("T-1", 2), description: "Includes drains" }),
+    request_line("C-1", "ann"),
+    tender_line(repairs("T-2", 1)),
   ])
 
   expect ended == CommandResult { stdout: output("- T-1 1 bo; - T-1 2 bo; - T-2 1 ann bo") }
@@ -233,15 +228,15 @@ test "a decline outlasts changes to the supplier's interests" {
 
 test "a request doesn't pick a declined tender, or count it toward a limit" {
   ended = run_match([
-    tender("T-1", 1, "works/roads", "2091-01-01"),
-    tender("T-2", 1, "works/roads", "2091-02-01"),
-    tender("T-3", 1, "works/roads", "2091-03-01"),
+    tender_line(repairs("T-1", 1, "works/roads", "2091-01-01")),
+    tender_line(repairs("T-2", 1, "works/roads", "2091-02-01")),
+    tender_line(repairs("T-3", 1, "works/roads", "2091-03-01")),
     any_tender("ann"),
     any_tender("bo"),
     decline_line("ann", "T-1"),
-    catch_up("C-1", `,"limit":1`),
+    request_line("C-1", limit: 1),
     decline_line("bo", "T-3"),
-    catch_up("C-2"),
+    request_line("C-2"),
   ])
 
   expect ended == CommandResult {
@@ -260,7 +255,7 @@ test "an invalid decline is reported and skipped" {
     `{"type":"decline","supplier":"ann","tender":"T-1"}` + "\n",
     `{"type":"decline","supplier":"ann@example.com","tender":"T-1","reason":"busy"}` + "\n",
     `{"type":"decline","supplier":"bo@example.com","tender":"T-1"}` + "\n",
-    roads("T-1", 1),
+    tender_line(repairs("T-1", 1)),
   ])
 
   expect ended.exit_code == 1 and ended.stdout == output("- T-1 1 ann")
@@ -269,22 +264,26 @@ test "an invalid decline is reported and skipped" {
 }
 
 test "a declined tender isn't listed even on a line that run would skip" {
-  ended =
-    run_match([any_tender("ann"), roads("T-1", 2), decline_line("ann", "T-1"), roads("T-1", 1)])
+  ended = run_match([
+    any_tender("ann"),
+    tender_line(repairs("T-1", 2)),
+    decline_line("ann", "T-1"),
+    tender_line(repairs("T-1", 1)),
+  ])
   expect ended == CommandResult { stdout: output("- T-1 2 ann; - T-1 1") }
 }
 
 test "a limit counts a tender once, however many of a supplier's interests it matches" {
   ended = run_match([
-    tender("T-1", 1, "works/roads", "2091-05-04"),
-    tender("T-2", 1, `works/roads","goods/food`, "2091-05-01"),
-    tender("T-3", 1, "goods/food", "2091-05-02"),
-    tender("T-4", 1, "works/roads", "2091-05-03"),
+    tender_line(repairs("T-1", 1, "works/roads", "2091-05-04")),
+    tender_line(repairs("T-2", 1, "works/roads goods/food", "2091-05-01")),
+    tender_line(repairs("T-3", 1, "goods/food", "2091-05-02")),
+    tender_line(repairs("T-4", 1, "works/roads", "2091-05-03")),
     interest_line("ann", "works"),
     interest_line("ann", "goods"),
     interest_line("bo", "works"),
-    catch_up("C-1", `,"limit":2`),
-    catch_up("C-2", `,"limit":1`),
+    request_line("C-1", limit: 2),
+    request_line("C-2", limit: 1),
   ])
 
   expect ended == CommandResult {
@@ -294,23 +293,22 @@ test "a limit counts a tender once, however many of a supplier's interests it ma
 }
 
 test "a limit isn't used up by a tender that doesn't match, was listed or was declined" {
-  in_wales = `,"value":500,"regions":["uk/wales"]`
   ended = run_match([
     any_tender("di"),
-    tender("T-1", 1, "works", "2091-05-01", in_wales).replace("Repairs", "Asbestos removal"),
+    tender_line(Tender { ..in_wales("T-1", "2091-05-01"), title: "Asbestos removal" }),
     removal_line("di", "main"),
-    tender("T-2", 1, "works", "2091-05-02", in_wales),
-    tender("T-3", 1, "works", "2091-05-03", in_wales.replace("500", "5000")),
-    tender("T-4", 1, "works", "2091-05-04", in_wales.replace("wales", "scotland")),
-    interest("ann", `"excluded_words":["asbestos"]`),
-    interest("bo", `"min_value":1000`),
-    interest("cy", `"regions":["uk/scotland"]`),
+    tender_line(in_wales("T-2", "2091-05-02")),
+    tender_line(Tender { ..in_wales("T-3", "2091-05-03"), value: 5000 }),
+    tender_line(Tender { ..in_wales("T-4", "2091-05-04"), regions: codes("uk/scotland") }),
+    feed_line(:interest(Interest { ..anything("ann"), excluded_words: [phrase("asbestos")] })),
+    feed_line(:interest(Interest { ..anything("bo"), min_value: 1000 })),
+    feed_line(:interest(Interest { ..anything("cy"), regions: codes("uk/scotland") })),
     any_tender("di"),
     any_tender("ed"),
     decline_line("ed", "T-1"),
     decline_line("ed", "T-2"),
     any_tender("fay"),
-    catch_up("C-1", `,"limit":1`),
+    request_line("C-1", limit: 1),
   ])
 
   expect ended == CommandResult {
@@ -321,15 +319,15 @@ test "a limit isn't used up by a tender that doesn't match, was listed or was de
 
 test "a limit breaks ties by the ids' bytes, across categories" {
   ended = run_match([
-    tender("T-9", 1, "works/roads", "2091-05-01"),
-    tender("t-1", 1, "goods/food", "2091-05-01"),
-    tender("T-10", 1, "goods/food", "2091-05-01"),
-    tender("T-2", 1, "works/roads", "2091-05-01"),
+    tender_line(repairs("T-9", 1, "works/roads", "2091-05-01")),
+    tender_line(repairs("t-1", 1, "goods/food", "2091-05-01")),
+    tender_line(repairs("T-10", 1, "goods/food", "2091-05-01")),
+    tender_line(repairs("T-2", 1, "works/roads", "2091-05-01")),
     any_tender("ann"),
     interest_line("bo", "works"),
-    catch_up("C-1", `,"limit":1`),
-    catch_up("C-2", `,"limit":2`),
-    catch_up("C-3", `,"limit":2`),
+    request_line("C-1", limit: 1),
+    request_line("C-2", limit: 2),
+    request_line("C-3", limit: 2),
   ])
 
   expect ended == CommandResult {
@@ -340,19 +338,19 @@ test "a limit breaks ties by the ids' bytes, across categories" {
 
 test "a limit goes by the deadlines as amendments have left them" {
   ended = run_match([
-    tender("T-1", 1, "works", "2091-05-01"),
-    tender("T-2", 1, "works", "2091-05-02"),
-    tender("T-3", 1, "works", "2091-05-03"),
-    tender("T-4", 1, "works", "2091-05-04"),
+    tender_line(repairs("T-1", 1, "works", "2091-05-01")),
+    tender_line(repairs("T-2", 1, "works", "2091-05-02")),
+    tender_line(repairs("T-3", 1, "works", "2091-05-03")),
+    tender_line(repairs("T-4", 1, "works", "2091-05-04")),
     any_tender("ann"),
-    catch_up("C-1", `,"limit":1`),
+    request_line("C-1", limit: 1),
     removal_line("ann", "main"),
-    tender("T-2", 2, "works", "2091-05-02", `,"status":"canceled"`),
-    tender("T-3", 2, "works", "2091-05-09"),
-    tender("T-1", 2, "works", "2091-05-08"),
+    tender_line(Tender { ..repairs("T-2", 2, "works", "2091-05-02"), status: :canceled }),
+    tender_line(repairs("T-3", 2, "works", "2091-05-09")),
+    tender_line(repairs("T-1", 2, "works", "2091-05-08")),
     any_tender("ann"),
     any_tender("bo"),
-    catch_up("C-2", `,"limit":2`),
+    request_line("C-2", limit: 2),
   ])
 
   expect ended == CommandResult {
@@ -363,15 +361,15 @@ test "a limit goes by the deadlines as amendments have left them" {
 
 test "a limit isn't used up by a tender that closes too soon, and may be far above the picks" {
   ended = run_match([
-    tender("T-0", 1, "works", "2020-05-01"),
-    tender("T-1", 1, "works", "2091-05-01"),
-    tender("T-2", 1, "works", "2091-05-02"),
-    tender("T-3", 1, "works", "2091-05-03"),
+    tender_line(repairs("T-0", 1, "works", "2020-05-01")),
+    tender_line(repairs("T-1", 1, "works", "2091-05-01")),
+    tender_line(repairs("T-2", 1, "works", "2091-05-02")),
+    tender_line(repairs("T-3", 1, "works", "2091-05-03")),
     any_tender("ann"),
     interest_line("bo", "goods"),
-    catch_up("C-1", `,"limit":1,"closes_after":"2091-05-02T13:00:00+01:00"`),
-    catch_up("C-2", `,"limit":1`),
-    catch_up("C-3", `,"limit":1000000`),
+    `{"type":"catch_up","id":"C-1","limit":1,"closes_after":"2091-05-02T13:00:00+01:00"}` + "\n",
+    request_line("C-2", limit: 1),
+    request_line("C-3", limit: 1000000),
   ])
 
   expect ended == CommandResult {

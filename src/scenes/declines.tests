@@ -1,11 +1,10 @@
 // Suppliers who decline a tender.
 import server/scenarios { CommandResult, Peers, becomes_true, run_command, start_command, wait }
-import ../samples { bridge, day, decline_line, tender_line }
+import ../samples { bridge, day, decline_line, request_line, tender_line }
 import ../tender { Tender }
 import ./fake_mail { FakeMail }
 import ./helpers {
-  ask, builders, cancellation, delivered, long_cancellation, run, tell_ann, tenders_closing,
-  with_worker,
+  builders, cancellation, delivered, long_cancellation, run, tell_ann, tenders_closing, with_worker,
 }
 
 with scenarios, Peers = FakeMail {}
@@ -33,9 +32,9 @@ test "a decline drops a first letter that's waiting, and no request or resent fe
     first = builders("ann bo") + tenders_closing([30, 30]) + decline_line("ann", "T-1")
     expect run_command(slow, input: first).exit_code == 0
     expect delivered().sorted() == ["ann T-2 v1 whole", "bo T-1 v1 whole", "bo T-2 v1 whole"]
-    expect run_command(slow, input: ask("C-1", "ann"))
+    expect run_command(slow, input: request_line("C-1", "ann"))
       == CommandResult { stdout: "catch-up \"C-1\": saved, with 0 to send\n" }
-    expect run_command(slow, input: first + ask("C-1", "ann")).exit_code == 0
+    expect run_command(slow, input: first + request_line("C-1", "ann")).exit_code == 0
     expect Peers.call_times.size == 3
   })
 }
@@ -67,7 +66,7 @@ test "a decline from before the tender and the interest is kept, and uses up non
     expect run_command(run, input: decline_line("ann", "T-1")) == CommandResult {}
     ended = run_command(
       run,
-      input: tenders_closing([10, 20, 30]) + builders("ann") + ask("C-1", limit: 1),
+      input: tenders_closing([10, 20, 30]) + builders("ann") + request_line("C-1", limit: 1),
     )
     expect ended.exit_code == 0 and delivered() == ["ann T-2 v1 whole"]
   })

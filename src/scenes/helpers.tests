@@ -2,8 +2,7 @@
 // a fake mail service.
 import server/scenarios { Peers, peer_address, run_command }
 import ../main
-import ../request { Request }
-import ../samples { bridge, codes, day, interest_line, request_line, supplier, tender_line }
+import ../samples { bridge, codes, day, interest_line, tender_line }
 import ../tender { Status, Tender }
 import ./fake_mail { FakeMail, deliveries, was_refused_by_500s }
 
@@ -46,10 +45,12 @@ pub fn tell_ann() {
   expect run_command(run, input: builders("ann") + tender_line(bridge())).exit_code == 0
 }
 
+// Returns that many names, as in "s0 s1 s2".
 pub fn numbered(prefix: Str, count: Size) -> Text {
   List.filled_by(count, number => "{prefix}{number}").join(" ")
 }
 
+// Gives each of them an interest in works, which `bridge` matches.
 pub fn builders(names: Str) -> Text {
   names.words().map(name => interest_line(name, "works")).join("")
 }
@@ -58,6 +59,7 @@ pub fn cancellation(version: tender.Version) -> Text {
   tender_line(Tender { ..bridge(), version, status: :canceled })
 }
 
+// It's too long for a service that `limits_size`.
 pub fn long_text() -> Text { "word ".repeat(4000) }
 
 pub fn long_cancellation() -> Text {
@@ -74,10 +76,7 @@ pub fn tenders_closing(days: [u8]) -> Text {
   lines
 }
 
-pub fn ask(id: Str, name: Str? = none, limit: request.Limit? = none) -> Text {
-  request_line(Request { id, supplier: name.map(who => supplier(who)), limit })
-}
-
+// Small types for tests to draw, so that their values often repeat.
 pub type Few = u8 where it <= 4
 
 pub type Person = ann | bo

@@ -1,9 +1,9 @@
 // The feed races with a flaky service's late and lost replies.
 import server/scenarios { HostProcess, Peers, becomes_true, set_peer, start_command, wait }
-import ../samples { bridge, day, decline_line, tender_line }
+import ../samples { bridge, day, decline_line, request_line, tender_line }
 import ../tender { Tender }
 import ./fake_mail { FakeMail, Mail }
-import ./helpers { ask, builders, cancellation, run, tenders_closing, with_worker }
+import ./helpers { builders, cancellation, run, tenders_closing, with_worker }
 
 with scenarios, Peers = FakeMail {}
 
@@ -57,15 +57,18 @@ test "amendments race with a flaky service's late and lost replies" {
 
 test "requests and amendments race with a flaky service's late and lost replies" {
   with_worker(() => {
-    race(tenders_closing([10, 20]) + builders("ann bo cy") + ask("C-0", limit: 1), worker => {
-      for version in 2..=3 {
-        worker.type_text(ask("C-{version}"))
-        worker.type_text(new_deadline(version))
-        wait(250ms)
-      }
+    race(
+      tenders_closing([10, 20]) + builders("ann bo cy") + request_line("C-0", limit: 1),
+      worker => {
+        for version in 2..=3 {
+          worker.type_text(request_line("C-{version}"))
+          worker.type_text(new_deadline(version))
+          wait(250ms)
+        }
 
-      worker.type_text(cancellation(4) + ask("C-4"))
-    })
+        worker.type_text(cancellation(4) + request_line("C-4"))
+      },
+    )
 
     expect_canceled("T-1")
     expect letters_of("T-2").map(mail => mail.to).sorted() == ["ann", "bo", "cy"]

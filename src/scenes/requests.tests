@@ -3,13 +3,13 @@ import server/scenarios {
   CommandResult, Peers, becomes_true, move_clock, run_command, start_command, wait,
 }
 import ../samples {
-  bridge, codes, decline_line, interest_line, removal_line, supplier, tender_line,
+  bridge, codes, decline_line, interest_line, removal_line, supplier, request_line, tender_line,
 }
 import ../tender { Tender }
 import ./fake_mail { FakeMail }
 import ./helpers {
-  Few, Person, Terms, Trade, addressees, ask, builders, cancellation, delivered,
-  expect_cancellations, run, tenders_closing, with_worker,
+  Few, Person, Terms, Trade, addressees, builders, cancellation, delivered, expect_cancellations,
+  run, tenders_closing, with_worker,
 }
 
 with scenarios, Peers = FakeMail {}
@@ -21,7 +21,7 @@ fn request_receipts(stdout: Str) -> List<Str> {
 test "a supplier catches up on an earlier run's tenders, and then hears of a cancellation" {
   with_worker(() => {
     expect run_command(run, input: tenders_closing([30, 20])).exit_code == 0
-    ended = run_command("{run} --senders 1", input: builders("ann") + ask("C-1", "ann"))
+    ended = run_command("{run} --senders 1", input: builders("ann") + request_line("C-1", "ann"))
     expect ended.exit_code == 0
       and ended.stdout.lines()[0] == `catch-up "C-1": saved, with 2 to send`
     expect run_command(run, input: removal_line("ann", "works") + cancellation(2)).exit_code == 0
@@ -32,8 +32,10 @@ test "a supplier catches up on an earlier run's tenders, and then hears of a can
 test "a request that picked nothing doesn't pick afresh when the feed is sent again" {
   with_worker(() => {
     works = interest_line("ann", "works")
-    feed =
-      works + ask("C-1", "ann") + works.replace(`["works"]`, `["services"]`) + tender_line(bridge())
+    feed = works
+      + request_line("C-1", "ann")
+      + works.replace(`["works"]`, `["services"]`)
+      + tender_line(bridge())
     first = run_command(run, input: feed)
     expect first.exit_code == 0
       and first.stdout.lines()
@@ -52,9 +54,11 @@ test "letters that are waiting or under way aren't picked again, and outlast a k
   with_worker(() => {
     Peers.statuses["ann"] = 503
     worker = start_command(run)
-    worker.type_text(tenders_closing([10, 20, 30]) + builders("ann") + ask("C-1", "ann", 2))
+    worker.type_text(
+      tenders_closing([10, 20, 30]) + builders("ann") + request_line("C-1", "ann", 2)
+    )
     wait(each(0s, 1m))
-    worker.type_text(ask("C-2", "ann") + ask("C-3"))
+    worker.type_text(request_line("C-2", "ann") + request_line("C-3"))
     wait(1s)
     worker.signal(:kill)
     expect worker.wait_for_exit(1s) is not none
@@ -78,7 +82,7 @@ test "after a restart, a request's id is rejected for other terms, but not for a
     expect run_command(run, input: tender_line(bridge()) + line).exit_code == 0
 
     respelled = line.replace("ann", "Ann").replace("T12", "T14").replace("Z", "+02:00")
-    expect run_command(run, input: builders("ann") + respelled + ask("T-1", "ann"))
+    expect run_command(run, input: builders("ann") + respelled + request_line("T-1", "ann"))
       == CommandResult {
         exit_code: 1,
         stdout: "catch-up \"T-1\": skipped, as it's already saved\n"
@@ -94,7 +98,7 @@ test "an amendment before a picked letter starts is sent whole, or not at all if
   with_worker(() => {
     worker = start_command("{run} --rate 1 --per 10s")
     worker.type_text(tender_line(bridge()) + builders("ann bo cy") + interest_line("cy", "it"))
-    worker.type_text(ask("C-1"))
+    worker.type_text(request_line("C-1"))
     expect becomes_true(1m, () => Peers.delivered.size == 1)
     worker.type_text(tender_line(Tender { ..bridge(), version: 2, categories: codes("it") }))
     worker.close_input()
@@ -109,7 +113,7 @@ test "a request neither picks nor retries a letter that was refused" {
     worker = start_command(run)
     worker.type_text(builders("ann") + tender_line(bridge()))
     wait(1s)
-    worker.type_text(builders("bo") + ask("C-1"))
+    worker.type_text(builders("bo") + request_line("C-1"))
     worker.close_input()
     expect worker.wait_for_exit(1m) == 1 and addressees() == ["ann", "bo"]
     expect request_receipts(worker.stdout()) == [`catch-up "C-1": saved, with 1 to send`]
@@ -122,7 +126,7 @@ test "a request goes by the clock when it's taken in, even one that has been put
     worker.type_text(tenders_closing([2, 30]) + builders("ann"))
     for (id, shift) in [("C-1", 24h * 5), ("C-2", 24h * -5)] {
       move_clock(shift)
-      worker.type_text(ask(id))
+      worker.type_text(request_line(id))
       wait(1s)
     }
 
@@ -134,7 +138,7 @@ test "a request goes by the clock when it's taken in, even one that has been put
 
 test "whatever fails, a request takes effect once when the feed is sent again" {
   with_worker(() => {
-    feed = tenders_closing([30, 10, 20]) + builders("ann bo") + ask("C-1", limit: 2)
+    feed = tenders_closing([30, 10, 20]) + builders("ann bo") + request_line("C-1", limit: 2)
     _ = simulate(() => run_command(run, input: feed))
     expect run_command(run, input: feed).exit_code == 0
     expect delivered().sorted()
@@ -145,7 +149,7 @@ test "whatever fails, a request takes effect once when the feed is sent again" {
 test "whatever fails, a request is saved whole or not at all, and is saved if it got a receipt" {
   with_worker(() => {
     expect run_command(run, input: tenders_closing([30, 20]) + builders("ann bo")).exit_code == 0
-    ended = simulate(() => run_command(run, input: ask("C-1")))
+    ended = simulate(() => run_command(run, input: request_line("C-1")))
     expect run_command(run).exit_code == 0
     expect Peers.delivered.size == 4 or (Peers.delivered.is_empty() and ended.stdout == "")
   })
@@ -154,7 +158,10 @@ test "whatever fails, a request is saved whole or not at all, and is saved if it
 test "whatever fails in a request, whoever it told also gets the cancellation" {
   with_worker(() => {
     _ = simulate(
-      () => run_command(run, input: tender_line(bridge()) + builders("ann bo") + ask("C-1"))
+      () => run_command(
+        run,
+        input: tender_line(bridge()) + builders("ann bo") + request_line("C-1"),
+      )
     )
     told = Peers.delivered.map(mail => mail.to).join(" ")
     expect run_command(run, input: cancellation(2)).exit_code == 0
@@ -250,7 +257,9 @@ test "across restarts, requests send just the letters that a plain model names" 
       }
 
       asking = visit.asking
-      input.add(ask("C-{visit.id}", asking.person?.name, if asking.is_limited { 1 } else { none }))
+      input.add(
+        request_line("C-{visit.id}", asking.person?.name, if asking.is_limited { 1 } else { none })
+      )
       news = if office.requests.get(visit.id) is some(saved) {
         if saved == asking { "skipped" } else { "rejected" }
       } else {
