@@ -15,8 +15,8 @@ import time
 sys.dont_write_bytecode = True
 sys.path.insert(0, os.path.join(os.path.dirname(__file__), "..", "examples"))
 import mail_service
+from harness import PROGRAM, lines
 
-PROGRAM = os.environ["PROGRAM"]
 WORDS = [f"word{n}" for n in range(300)]
 rng = random.Random(1)
 
@@ -75,10 +75,6 @@ def check_every_interest(tender):
         and accepts(interest["categories"], tender["categories"])
         and words.isdisjoint(interest["excluded_words"])
     })
-
-
-def lines(events):
-    return "".join(json.dumps(event) + "\n" for event in events).encode()
 
 
 def test_match():

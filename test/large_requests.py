@@ -3,14 +3,12 @@
 
 One feed also has half of those million matches declined.
 """
-import json
-import os
-import socket
 import subprocess
-import tempfile
-import time
+import sys
 
-PROGRAM = os.environ["PROGRAM"]
+sys.dont_write_bytecode = True
+from harness import PROGRAM, run_until_receipts, write_feed
+
 TIME_LIMIT = 20
 DESCRIPTION = " ".join(f"word{n}" for n in range(100))
 
@@ -48,49 +46,27 @@ declines = [
 ]
 
 
-def lines(events):
-    return "".join(json.dumps(event) + "\n" for event in events).encode()
-
-
-def receipts(folder, feed, count):
-    """Runs the worker until that many requests have their receipts, and then kills it."""
-    with tempfile.TemporaryFile() as file, socket.socket() as unreachable:
-        file.write(feed)
-        file.seek(0)
-        unreachable.bind(("127.0.0.1", 0))
-        url = f"http://127.0.0.1:{unreachable.getsockname()[1]}"
-        worker = subprocess.Popen(
-            [PROGRAM, "run", "--data", folder],
-            stdin=file,
-            stdout=subprocess.PIPE,
-            stderr=subprocess.DEVNULL,
-            env=dict(os.environ, MAIL_URL=url, MAIL_TOKEN="t"),
-            text=True,
-        )
-        try:
-            found = (line for line in worker.stdout if line.startswith("catch-up "))
-            return [next(found).strip().split(": ")[1] for _ in range(count)]
-        finally:
-            worker.kill()
-            worker.wait()
+def news(run):
+    """Returns what each receipt says, without its request's id."""
+    return [line.split(": ")[1] for line in run.lines]
 
 
 def test_requests(name, requests, early_declines=(), late_declines=()):
-    feed = lines([*early_declines, *tenders, *interests, *late_declines, *requests])
+    write_feed([*early_declines, *tenders, *interests, *late_declines, *requests])
     picks = 1_000_000 - len(early_declines) - len(late_declines)
-    printed = subprocess.check_output([PROGRAM, "match"], input=feed, timeout=TIME_LIMIT)
+    with open("feed", "rb") as feed:
+        printed = subprocess.check_output([PROGRAM, "match"], stdin=feed, timeout=TIME_LIMIT)
     assert printed.count(b"@") == picks
 
-    start = time.monotonic()
-    saved = receipts(name, feed, len(requests))
-    took = time.monotonic() - start
-    print(f"{name}: {took:.1f} s")
-    assert took < TIME_LIMIT
-    assert set(saved) == {f"saved, with {picks // len(requests)} to send"}
+    run = run_until_receipts(name, len(requests))
+    print(f"{name}: {run.seconds:.1f} s")
+    assert run.seconds < TIME_LIMIT
+    assert news(run) == [f"saved, with {picks // len(requests)} to send"] * len(requests)
 
     # After the kill, the last request is still saved, and so is every pick.
-    again = receipts(name, lines([requests[-1], {"type": "catch_up", "id": "more"}]), 2)
-    assert again == ["skipped, as it's already saved", "saved, with 0 to send"]
+    write_feed([requests[-1], {"type": "catch_up", "id": "more"}])
+    again = run_until_receipts(name, 2)
+    assert news(again) == ["skipped, as it's already saved", "saved, with 0 to send"]
 
 
 test_requests("everyone", [{"type": "catch_up", "id": "C-1"}])

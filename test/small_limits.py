@@ -1,15 +1,14 @@
 #!/usr/bin/env python3
 """Checks that a request with a small limit is quick and small, however many tenders match."""
 import collections
+import itertools
 import json
-import os
 import random
-import socket
-import subprocess
-import threading
-import time
+import sys
 
-PROGRAM = os.environ["PROGRAM"]
+sys.dont_write_bytecode = True
+from harness import run_on_feed, run_until_receipts, write_feed
+
 TIME_LIMIT = 10
 MEGABYTES = 500
 TENDERS, SUPPLIERS = 10_000, 20_000
@@ -32,48 +31,24 @@ def interest(number, **fields):
     return {"type": "interest", "supplier": f"s{number}@example.com", "name": "n", **fields}
 
 
-def request_lines(arguments, url=""):
-    """Runs the program on the feed, and returns what it prints about the request."""
-    start = time.monotonic()
-    with open("feed", "rb") as feed:
-        program = subprocess.Popen(
-            [PROGRAM, *arguments],
-            stdin=feed,
-            stdout=subprocess.PIPE,
-            stderr=subprocess.DEVNULL,
-            env=dict(os.environ, MAIL_URL=url, MAIL_TOKEN="t"),
-            text=True,
-        )
-    timer = threading.Timer(TIME_LIMIT, os.kill, [program.pid, 9])
-    timer.start()
-    found = []
-    for line in program.stdout:
-        if "C-1" in line:
-            found.append(line)
-        if line.startswith("catch-up "):
-            os.kill(program.pid, 9)  # The worker would go on to send the letters.
-    timer.cancel()
-    megabytes = os.wait4(program.pid, 0)[2].ru_maxrss // 1024
-    took = time.monotonic() - start
-    print(f"  {arguments[0]}: {took:.1f} s, {megabytes} MB", flush=True)
-    assert took < TIME_LIMIT and megabytes < MEGABYTES
-    return found
+def check_cost(command, run):
+    print(f"  {command}: {run.seconds:.1f} s, {run.megabytes} MB", flush=True)
+    assert run.seconds < TIME_LIMIT and run.megabytes < MEGABYTES
 
 
 def picks(name, tenders, interests, **terms):
     """Returns how many suppliers each tender is picked for, in `match`, and checks `run` too."""
     print(name)
-    with open("feed", "w") as feed:
-        for events in [tenders, interests, [{"type": "catch_up", "id": "C-1", **terms}]]:
-            feed.writelines(json.dumps(event) + "\n" for event in events)
+    write_feed(itertools.chain(tenders, interests, [{"type": "catch_up", "id": "C-1", **terms}]))
 
-    reports = map(json.loads, request_lines(["match"]))
+    matched = run_on_feed(["match"], '{"catch_up":"C-1"', time_limit=TIME_LIMIT)
+    check_cost("match", matched)
+    reports = map(json.loads, matched.lines)
     counts = collections.Counter({each["tender"]: len(each["suppliers"]) for each in reports})
-    with socket.socket() as unreachable:
-        unreachable.bind(("127.0.0.1", 0))
-        url = f"http://127.0.0.1:{unreachable.getsockname()[1]}"
-        receipts = request_lines(["run", "--data", name], url)
-    assert receipts == [f'catch-up "C-1": saved, with {sum(counts.values())} to send\n']
+
+    worked = run_until_receipts(name, 1, TIME_LIMIT)
+    check_cost("run", worked)
+    assert worked.lines == [f'catch-up "C-1": saved, with {sum(counts.values())} to send']
     return counts
 
 
