@@ -1,22 +1,99 @@
 # Tender interest matching
 
-`tenders` matches each public tender against suppliers' saved interests, and mails those who match.
-When a tender is amended, newcomers get all of it, and everyone who was told before gets only what
-changed, even if it no longer matches them. Tenders are matched on all cores while notices go out at
-the mail service's pace, with near deadlines first and a different supplier first each time. A supplier
-can also ask to catch up on tenders that are still open, or decline one.
+A procurement office publishes tenders, which are invitations to bid. Suppliers save interests, which say
+what kind of work they want. `tenders` reads both from a feed, and mails each tender to the suppliers whose
+interests match it.
+
+When a tender is amended, newcomers get all of it, and everyone who was told before gets only what changed,
+even if it no longer matches them. Tenders are matched on all cores while notices go out at the mail
+service's pace, with near deadlines first, and suppliers take turns to hear first. A supplier can also ask to
+catch up on tenders that are still open, or decline one.
 
 ## Try it
 
-Build it with `stet release -o out/tenders`, and keep the files in out/ together.
+Build it with `stet release -o out/tenders`, and keep the files in out/ together. The example feed has three
+suppliers' interests and two tenders. `match` prints who matches each tender, and neither sends nor saves
+anything.
 
-    out/tenders match < examples/feed.jsonl    # only prints who matches
+```sh
+out/tenders match < examples/feed.jsonl
+```
 
-    python3 examples/mail_service.py 8025 &    # a stand-in that prints each letter
-    export MAIL_URL=http://127.0.0.1:8025 MAIL_TOKEN=anything
-    out/tenders run --data data < examples/feed.jsonl
-    out/tenders run --data data < examples/amendments.jsonl
-    kill %1
+```text
+{"tender":"T-1","version":1,"suppliers":["ann@example.com","bo@example.com"]}
+{"tender":"T-2","version":1,"suppliers":["cy@example.com"]}
+```
+
+`run` is the main job, and sends the letters. Here they go to a stand-in for the mail service, which starts
+the worker once it's listening, and prints each letter that it gets. Cy's is first, as its deadline is
+nearest. Ann's and Bo's follow, and are left out here.
+
+```sh
+export MAIL_URL=http://127.0.0.1:8025 MAIL_TOKEN=anything
+python3 examples/mail_service.py 8025 out/tenders run --data data < examples/feed.jsonl
+```
+
+```text
+journal: journal wasn't in data, so a new empty one was created there
+"T-1" version 1: saved, with 2 matching
+"T-2" version 1: saved, with 1 matching
+To: cy@example.com
+Subject: Tender T-2: Remove asbestos from a school
+
+Tender T-2, version 1
+
+Status: open
+Title: Remove asbestos from a school
+Deadline: 2031-04-01T12:00:00Z
+Value: 300,000.00
+Categories: works/buildings
+Regions: uk/wales/cardiff
+Description: not given
+
+"T-2" version 1: whole notice to "cy@example.com" sent
+...
+```
+
+A second run remembers who was told. It cancels T-2, and gives T-1 a new deadline and value. After the two
+letters shown here, Bo gets the same changes as Ann, and Cy, who now matches T-1, gets the whole of it.
+
+```sh
+python3 examples/mail_service.py 8025 out/tenders run --data data < examples/amendments.jsonl
+```
+
+```text
+"T-1" version 2: saved, with 2 matching
+"T-2" version 2: saved, with 0 matching
+To: cy@example.com
+Subject: Canceled tender T-2: Remove asbestos from a school
+
+Tender T-2, version 2
+This has changed since version 1:
+
+Status: canceled
+
+"T-2" version 2: cancellation notice to "cy@example.com" sent
+To: ann@example.com
+Subject: New deadline for tender T-1: Repaint the Conwy bridge
+
+Tender T-1, version 2
+This has changed since version 1:
+
+Deadline: 2031-06-01T12:00:00Z
+Value: 250,000.00
+
+It no longer matches your saved interests, but you'll still hear of changes.
+
+"T-1" version 2: deadline_change notice to "ann@example.com" sent
+...
+```
+
+To start the example again, remove the folder `data`.
+
+## Running it
+
+Set `MAIL_URL` and `MAIL_TOKEN` to your mail service's address and token, and give the feed to
+`out/tenders run --data FOLDER` on standard input.
 
 `run` goes on until its input has ended and all notices are sent, so for a live feed, keep a pipe
 open. `--rate 10 --per 1s` is the mail service's limit and `--senders 8` the most calls at once.

@@ -1,8 +1,11 @@
 """A stand-in for the mail service, which prints each letter once.
 
-    python3 examples/mail_service.py PORT
+    python3 examples/mail_service.py PORT [COMMAND...]
+
+If there's a command, it's run once the stand-in is listening, and the two end together.
 """
 import json
+import subprocess
 import sys
 import threading
 from http.server import BaseHTTPRequestHandler, ThreadingHTTPServer
@@ -37,4 +40,8 @@ def show(letter):
 
 
 if __name__ == "__main__":
-    create(int(sys.argv[1]), show).serve_forever()
+    server = create(int(sys.argv[1]), show)
+    if command := sys.argv[2:]:
+        threading.Thread(target=server.serve_forever, daemon=True).start()
+        sys.exit(subprocess.call(command))
+    server.serve_forever()
