@@ -93,11 +93,11 @@ To start the example again, remove the folder `data`.
 ## Running it
 
 Set `MAIL_URL` and `MAIL_TOKEN` to your mail service's address and token, and give the feed to
-`out/tenders run --data FOLDER` on standard input.
+`out/tenders run --data FOLDER` on standard input. It goes on until its input has ended and all notices are
+sent, so for a live feed, keep a pipe open.
 
-`run` goes on until its input has ended and all notices are sent, so for a live feed, keep a pipe
-open. `--rate 10 --per 1s` is the mail service's limit and `--senders 8` the most calls at once.
-Those are the defaults.
+By default it makes up to 10 calls a second, with up to 8 under way at once. To change that, give the
+service's limit as in `--rate 100 --per 1m`, and the most calls at once as in `--senders 4`.
 
 Everything is kept in the `--data` folder, so after a signal or a crash, the next run carries on.
 Each tender gets a receipt, such as `"T-1" version 1: saved, with 2 matching` or `... skipped`, once
@@ -132,7 +132,7 @@ An interest replaces any with the same supplier and name. An amendment or a canc
 tender again with a higher `version`. A lower one that arrives late is skipped, and one that reuses a
 saved version's number for other terms is rejected.
 
-An interest matches an open tender if all of these hold. Case is ignored.
+An interest matches an open tender if all of these hold. Case is ignored, with the exceptions under "Limits".
 - One of the tender's categories is one of the interest's or is nested in it, as `works/roads` is in
   `works`. An interest that names none accepts any.
 - One of the tender's regions is one of the interest's, or either is nested in the other. So a tender in
@@ -173,8 +173,6 @@ tender counts as having a letter, unless `run` would have skipped or rejected th
 
     {"catch_up":"C-1","tender":"T-2","version":3,"suppliers":["ann@example.com"]}
 
-Once a request is saved, a release that has no requests can't open the data folder.
-
 ## Declining a tender
 
     {"type":"decline","supplier":"ann@example.com","tender":"T-1"}
@@ -188,8 +186,106 @@ told does. They get no other update, not even a reopening that keeps the deadlin
 
 The address's case is ignored, and the id is compared exactly. A decline prints nothing, and is on disk by
 the next receipt or the end of the run. It may come before the tender or any interest. Saying it twice
-changes nothing, and it can't be taken back. Once one is saved, a release that has no declines can't open
-the data folder.
+changes nothing, and it can't be taken back.
+
+## What's proved, and what's tested
+
+The compiler proves, for every input, that the matches are those that checking every interest would find, and
+that whoever was told of a tender is owed its cancellation or its new deadline. It also proves that nobody's
+next notice is of an older version than their last, and that calls are allowed no faster than the rate. Only
+tests show that those notices do get sent, and that a crash or a failing mail service neither loses one nor
+sends it twice.
+
+The rest of this section says just where each proof stops. A **notice** is what a supplier is owed about one
+tender, and a **letter** is the mail that carries it. If the mail service refuses a full letter, a **short
+letter** with only the status and the deadline may follow. If the service is busy or down, there's a **hold**,
+in which no call is made. "Retries, refusals and pauses" has the details.
+
+Three gaps apply to every proof:
+- The proofs are about one run. That a restart brings back the same interests, tenders, declines, requests
+  and letters is only tested.
+- Reading the feed is only tested, and so is acting on every line of it, in order.
+- The proofs don't rule out a panic, limit the time or memory used, or show that a waiting notice is ever
+  sent.
+
+These things are proved:
+- **Matches.** Each tender gets exactly the suppliers that checking every interest would find, as the
+  interests stood at its place in the feed, and then just those who have declined it are taken out. One
+  interest matches by the rule above for status, value, categories and regions, and only if no excluded
+  word is found. Finding those words, ignoring case, the count in a receipt and what `match` prints are
+  only tested.
+- **Catching up.** A request picks, in order and up to its limit, exactly what checking each interest
+  against each tender's latest version would find, for those who have no letter of it and haven't declined
+  it. `run` saves the request and its picks together, and then just those suppliers are newly owed a
+  letter. No saved request is forgotten or replaced. That it takes effect once across crashes, its receipt,
+  and what `match` remembers and prints are only tested.
+- **Declining.** Once `run` has taken in a decline, it keeps it. If no letter of that tender had begun for
+  the supplier, none ever does. Otherwise a letter that's under way stays as it is, and they're owed
+  another if and only if the last that they were delivered has another deadline, or lacks the tender's
+  cancellation. A decline leaves every other notice as it was, in the same place in line.
+- **Who is owed a notice,** among those who haven't declined. A newcomer is owed the whole latest version if
+  they match, and otherwise nothing. After a full letter is delivered, a supplier is owed a notice if and
+  only if the tender has changed since that letter. After a refusal or a short letter, they're owed the
+  whole tender, even if it no longer matches.
+- **Short letters.** One can only begin after a refusal of the latest version, for a supplier whose last
+  delivered letter had another status or deadline. The work doesn't count as done while anyone is left with
+  a wrong status or deadline, unless their short letter was refused too, or they've declined the tender
+  and only lack its reopening. What a short letter says, and that it's short however long the tender is,
+  are only tested.
+- **500s.** A 500 only counts as a refusal if the letter isn't short, and the supplier's last delivered letter
+  has another status or deadline than the latest version. Telling a 500 from other replies, and counting five
+  in a row, are only tested.
+- **Nobody is left out.** Every notice that's owed is waiting its turn, under way, delayed for a retry, or set
+  aside because the latest version was refused. The work only counts as done once the feed has ended, and all
+  who match or were ever told have been delivered the current terms, apart from those refusals and those
+  who have declined. Only a 2xx reply counts as a delivery. That the worker goes on until then, that a notice
+  that's under way or delayed gets its call, and that a refused one is tried again on a live feed, are only
+  tested.
+- **Versions.** A supplier's next notice is never of an older version than their last, and a notice
+  that's under way isn't replaced until it's delivered or refused. The order of arrival also depends on
+  the service's keys.
+- **Only what changed.** A letter names the right supplier, tender and version. The list of fields for a
+  whole notice has them all, and the list for a later one has just those that changed. That the letter's
+  text shows those fields, with the right values, and says if the tender is still canceled, is only tested.
+- **Urgency.** Of the notices that are waiting, the one with the nearest deadline is chosen, and among equal
+  deadlines, the first in line. News of a changed deadline goes by the earlier of the old and the new.
+  Tenders whose deadlines have all passed go last, even if the clock has been put back. There are two
+  exceptions. Addresses that are giving way after 429s or 503s go behind the others. And after a retry fails,
+  unless that holds back all calls, the next is the first of those that haven't failed, if one is waiting.
+  Which addresses give way and when a retry rejoins those waiting are only tested, and so are the order after
+  an outage and the share of calls that failing letters take.
+- **Who hears first.** Suppliers who become owed a tender together line up by how long it is since each was
+  first on any tender, with those who were told before ahead of newcomers. That includes those whom a
+  request picks. Whoever is first goes behind each of the others, but only until that one has been first
+  somewhere too. So someone with few tenders can be first on all of them. Calls overlap, so letters may
+  arrive in another order.
+- **The pace.** No period has more calls allowed than the rate, and a hold stops every call that
+  hasn't been allowed yet. Each one that's allowed is made at most once. That the rate comes from `--rate`
+  and `--per`, and a hold from `Retry-After`, is only tested. So are the rate across restarts, and the rate
+  that the service sees when every call takes as long to reach it.
+- **Saving.** A new version, a new decline, the start of a notice and its outcome only take effect once
+  they're written to the journal, which is the log in the `--data` folder. The journal is on disk before a
+  notice's call, and before a receipt is printed. A letter's key is the hash of its body. That interests
+  are written to the journal is only tested.
+
+These things are checked as it runs:
+- Each line of the feed is checked against the rules above.
+- A journal that's damaged, or whose entries can't have followed one another, stops the worker. But if the
+  last run was killed, a journal that has since lost its end, as in an incomplete copy, opens without those
+  entries.
+- It panics if an index lists an interest that isn't saved or a tender that isn't open, if a request would
+  be saved twice, or if a call ends that never began.
+
+The tests also cover what no proof is about:
+- They check signals, exit codes, how retry delays grow, and what's done for each reply other than 2xx.
+- They check that no notice is lost, doubled or out of order. The scenes in src/scenes/ run the whole program
+  under simulated kills, power cuts, a failing disk, and lost or late replies, and compare it with plain models
+  across restarts.
+- Scripts run the built program. test/large.py compares it with a plain scan of 20,000 interests, kills it, and
+  gives it very long fields. test/large_requests.py times requests and declines, and test/small_limits.py
+  measures the time and memory of a request with a small `limit`.
+
+`stet prove --thorough` checks the proofs, and `stet test --thorough --scripts` runs the tests.
 
 ## The mail service
 
@@ -199,13 +295,14 @@ yet deliver. The JSON body has `to`, `subject`, `text`, `tender`, `version` and 
 `whole`, `amendment`, `deadline_change`, `cancellation` or `reopening`.
 
 An `amendment` or `deadline_change` of a canceled version has the subject heading "Change to canceled tender",
-and unless it's short, ends with "The tender is still canceled." Once one has begun, a release that lacks
-that wording can't open the data folder. A letter that such a release began keeps the wording that it had.
+and unless it's short, ends with "The tender is still canceled."
+
+## Retries, refusals and pauses
 
 | Reply | What the worker does |
 |-|-|
 | 2xx | Counts the notice as delivered |
-| 429, 503, or no connection | Pauses all of this run's calls for the `Retry-After` time, or 5 s, and tries again |
+| 429, 503, or no connection | Holds back all of this run's calls for the `Retry-After` time, or 5 s, and tries again |
 | 400, 403, 413, 422 | Reports it as refused, may send a short letter, and tries the whole tender later |
 | 3xx, 401, 404, 405, or a bad certificate | Stops, and keeps every notice for the next run |
 | Anything else, or none in 30 s | Tries that notice again, after a delay that grows from 1 s to 5 minutes |
@@ -218,15 +315,14 @@ When a notice of the latest version is refused, a **short letter** follows in th
 letter that the supplier was delivered left them with another status or deadline. It has only those two
 fields, and no title in its subject. Its kind is `cancellation` or `reopening` if the status differs, and
 otherwise `deadline_change`. It's paced, ranked and retried like any notice, and the refused one still
-counts as refused. Once one has begun, a release that has no short letters can't open the data folder.
-After a decline, the whole tender or a short letter only follows a refusal if the supplier was told of the
-tender, and still lacks its cancellation or its deadline.
+counts as refused. After a decline, the whole tender or a short letter only follows a refusal if the supplier
+was told of the tender, and still lacks its cancellation or its deadline.
 
 From a letter's fifth 500 in a row in one run, **a 500 counts as a refusal,** if the last letter of that
 tender that the supplier was delivered has another status or deadline than the latest version. That doesn't
 apply to a short letter, or if none was delivered.
 
-No letter is given up. But after a retry fails again, other than by a pause, the next notice is one that
+No letter is given up. But after a retry fails, unless that holds back all calls, the next notice is one that
 hasn't failed, if any is waiting, even if its deadline is later.
 
 A letter is **paused** if it's answered with 429 or 503. So that one address can't hold up the rest, two
@@ -259,109 +355,44 @@ code 1. A 404 stops the worker, even if it's only for one recipient.
   so if that was their first, they get no more.
 - **Calls are spaced by when they start.** If a new connection takes 200 ms, the service can see 12 in a
   second at `--rate 10`. If its limit is strict, add that time to `--per`.
-- **Paused addresses can still slow everyone's mail,** since every pause holds back all calls. Each costs
+- **Paused addresses can still slow everyone's mail,** since a pause usually holds back all calls. Each costs
   about three pauses before it goes behind, and more every five minutes, or whenever nothing else is waiting. So
   dozens of them, or one with a `Retry-After` of minutes, can take most of the time. And if every address with
   a notice waiting has been paused since the last delivery, as after a long outage, they go by deadline. One
   that's still paused, with 20 letters, can then hold up the rest for about 20 minutes. It can also do so
   while other letters fail between its pauses, and none is delivered.
-- **A restart clears pauses and all delays,** so it calls a service that asked to be left alone.
+- **An address whose calls hang can take all the senders,** since each such call keeps one for 30 s. If it's
+  owed many letters, everyone else's mail is slowed.
+- **A restart clears holds, pauses and all delays,** so it calls a service that asked to be left alone.
+- **Case isn't ignored for Turkish İ, or for Greek capitals that drop an accent.** The region `tr/istanbul`
+  doesn't match `tr/İstanbul`, and `οδός` doesn't exclude "ΟΔΟΣ".
+- **An exclusion can hide a tender that it has nothing to do with,** and the supplier isn't told. `.NET` excludes
+  "Prices are net of VAT". A phrase is found across a full stop, so `heavy plant` excludes "The soil is heavy.
+  Plant 40 trees."
 - **A word inside a run of unspaced script,** such as Japanese, isn't found.
 - **No tender is forgotten,** since a cancellation can come long after the deadline. So the journal, the
   memory and the time to start all grow with the notices sent. `match` also remembers every tender, and
   whom it has listed. Both remember every decline.
 - **Mail waits while a request is worked out,** which takes about two seconds for a million picks.
 
-## What's proved, and what's tested
+## Changing releases
 
-Each item says what's proved, and then where that proof stops. Three gaps apply to them all:
-- The proofs are about one run. That a restart brings back the same interests, tenders, declines, requests
-  and letters is only tested.
-- Reading the feed is only tested, and so is acting on every line of it, in order.
-- The proofs don't rule out a panic, limit the time or memory used, or show that a waiting notice is ever
-  sent.
-
-What's proved:
-- **Matches.** Each tender gets exactly the suppliers that checking every interest would find, as the
-  interests stood at its place in the feed, and then just those who have declined it are taken out. One
-  interest matches by the rule above for status, value, categories and regions, and only if no excluded
-  word is found. Finding those words, ignoring case, the count in a receipt and what `match` prints are
-  only tested.
-- **Catching up.** A request picks, in order and up to its limit, exactly what checking each interest
-  against each tender's latest version would find, for those who have no letter of it and haven't declined
-  it. `run` saves the request and its picks together, and then just those suppliers are newly owed a
-  letter. No saved request is forgotten or replaced. That it takes effect once across crashes, its receipt,
-  and what `match` remembers and prints are only tested.
-- **Declining.** Once `run` has taken in a decline, it keeps it. If no letter of that tender had begun for
-  the supplier, none ever does. Otherwise a letter that's under way stays as it is, and they're owed
-  another if and only if the last that they were delivered has another deadline, or lacks the tender's
-  cancellation. A decline leaves every other notice as it was, in the same place in line.
-- **Who is owed a notice,** among those who haven't declined. A newcomer is owed the whole latest version if
-  they match, and otherwise nothing. After a full letter is delivered, a supplier is owed a notice if and
-  only if the tender has changed since that letter. After a refusal or a short letter, they're owed the
-  whole tender, even if it no longer matches.
-- **Short letters.** One can only begin after a refusal of the latest version, for a supplier whose last
-  delivered letter had another status or deadline. The work doesn't count as done while anyone is left with
-  a wrong status or deadline, unless their short letter was refused too, or they've declined the tender
-  and only lack its reopening. What a short letter says, and that it's short however long the tender is,
-  are only tested.
-- **500s.** A 500 only counts as a refusal if the letter isn't short, and the supplier's last delivered letter
-  has another status or deadline than the latest version. Telling a 500 from other replies, and counting five
-  in a row, are only tested.
-- **Nobody is left out.** Every notice that's owed is waiting, held for a call or a retry, or set aside
-  because the latest version was refused. The work only counts as done once the feed has ended, and all
-  who match or were ever told have been delivered the current terms, apart from those refusals and those
-  who have declined. Only a 2xx reply counts as a delivery. That the worker goes on until then, that a
-  held notice gets its call, and that a refused one is tried again on a live feed, are only tested.
-- **Versions.** A supplier's next notice is never of an older version than their last, and a notice
-  that's under way isn't replaced until it's delivered or refused. The order of arrival also depends on
-  the service's keys.
-- **Only what changed.** A letter names the right supplier, tender and version. The list of fields for a
-  whole notice has them all, and the list for a later one has just those that changed. That the letter's
-  text shows those fields, with the right values, and says if the tender is still canceled, is only tested.
-- **Urgency.** Of the notices that are waiting, the one with the nearest deadline is chosen, and among equal
-  deadlines, the first in line. News of a changed deadline goes by the earlier of the old and the new.
-  Tenders whose deadlines have all passed go last, even if the clock has been put back. There are two
-  exceptions. Addresses that are giving way after pauses go behind the others. And after a retry fails again,
-  other than by a pause, the next is the first of those that haven't failed, if one is waiting. Which
-  addresses give way and when a retry rejoins those waiting are only tested, and so are the order after an
-  outage and the share of calls that failing letters take.
-- **Who hears first.** Suppliers who become owed a tender together line up by how long it is since each was
-  first on any tender, with those who were told before ahead of newcomers. That includes those whom a
-  request picks. Whoever is first goes behind each of the others, but only until that one has been first
-  somewhere too. So someone with few tenders can be first on all of them. Calls overlap, so letters may
-  arrive in another order.
-- **The pace.** No period has more calls allowed than the rate, and a pause holds back every call that
-  hasn't been allowed yet. Each one that's allowed is made at most once. That the rate comes from `--rate`
-  and `--per`, and a pause from `Retry-After`, is only tested. So are the rate across restarts, and the rate
-  that the service sees when every call takes as long to reach it.
-- **Saving.** A new version, a new decline, the start of a notice and its outcome only take effect once
-  they're written to the journal, which is the log in the `--data` folder. The journal is on disk before a
-  notice's call, and before a receipt is printed. A letter's key is the hash of its body. That interests
-  are written to the journal is only tested.
-
-Checked as it runs:
-- Each line of the feed is checked against the rules above.
-- A journal that's damaged, or whose entries can't have followed one another, stops the worker. But if the
-  last run was killed, a journal that has since lost its end, as in an incomplete copy, opens without those
-  entries.
-- It panics if an index lists an interest that isn't saved or a tender that isn't open, if a request would
-  be saved twice, or if a call ends that never began.
-
-Only tested, as well as the above:
-- Signals, exit codes, how retry delays grow, and what's done for each reply other than 2xx.
-- That no notice is lost, doubled or out of order, with the whole program simulated under kills, power
-  cuts, a failing disk, and lost or late replies, and against a plain model across restarts
-  (src/scenes/).
-- The built program against a plain scan of 20,000 interests, with a kill, and on very long fields
-  (test/large.py), the time that requests and declines take (test/large_requests.py), and the time and
-  memory of a request with a small `limit` (test/small_limits.py).
+A newer release opens an older one's data folder, and a letter that had begun keeps the wording that it had.
+An older release can't open the folder once it holds something that the release doesn't have. That can be:
+- a catch-up request that has been saved,
+- a decline that has been saved,
+- a short letter that has begun, or
+- a letter that has begun with the heading "Change to canceled tender".
 
 ## Size
 
-On four cores, with 20,000 interests, it matches about 8,000 tenders a second. Nothing is forgotten,
-so allow about 150 bytes of disk and 500 bytes of memory for each notice. With a million notices
-waiting, it starts in about two seconds.
+On four cores, with 20,000 interests, it matches 8,000 or more short tenders a second. That's for tenders of
+about 60 words, and interests that mostly name a few categories and regions and exclude up to two words, as in
+test/large.py. Long tenders and many exclusions are far slower. Checking 100 tenders of 20 KB against 20,000
+interests with 20 exclusions each takes about seven seconds.
+
+Nothing is forgotten, so allow about 150 bytes of disk and 500 bytes of memory for each notice. With a million
+notices waiting, it starts in about two seconds.
 
 With 100,000 interests and 10,000 open tenders of 100 matches each, a request for everyone takes about
 two seconds, and 1,000 requests that share the same picks between them take about five. With 20,000
