@@ -12,7 +12,7 @@ pub type Stage =
   | shortened  // A short letter is waiting or under way in its place.
   | resting    // It can't be chosen until its wait is over.
   | recalled   // Its wait is over. It may be chosen, but rests again if the feed ends first.
-  | lifted     // It's like any other notice again, as it was chosen, amended or declined.
+  | lifted     // It's like any other notice again, but still counts in the run's report.
 
 // A notice that's set aside doesn't keep the run from ending.
 fn Stage.is_set_aside(self) -> Bool { self is :resting | :recalled }
@@ -112,7 +112,8 @@ fn Refusals.set_aside(edit self, ledger: Ledger, errand: Errand) {
   }
 }
 
-// Does nothing unless the errand's notice was refused.
+// For a recalled notice that's chosen, one with a new version, or one that's no longer owed. Does
+// nothing unless it was refused.
 pub fn Refusals.lift(edit self, errand: Errand) {
   claim @differs_only_in(old self, errand)
   claim @stages.get(errand) == if (old @stages).has(errand) { Stage.lifted } else { none }

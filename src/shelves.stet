@@ -112,6 +112,7 @@ pub spec fn Shelves.lists_match(self, id: Id, categories: [Code], regions: [Code
   }
 }
 
+// Says that something listed with the first categories and regions matches a search for the others.
 spec fn Stock.matches(
   self,
   its_categories: [Code],
@@ -137,6 +138,8 @@ pub fn Shelves.to_search(self, categories: [Code], regions: [Code]) -> List<Shel
   paths = @stock.paths_to_search(categories)
   broader = paths_above(regions)
   same = paths_of(regions)
+
+  // Each match is under one of the paths by category, and also under one of those by region.
   prove every id: Id {
     every its_categories: List<Code> {
       every its_regions: List<Code> {
